@@ -1,0 +1,64 @@
+// Pen strokes, and a way to arrange them that forgets the order and direction they were drawn in.
+//
+// Shapes are only ever compared after they've been arranged, so nothing about the pen's route can
+// reach a score, not even through a tie or a rounding error.
+
+// A position of the pen, in any unit, with y growing the same way in models and attempts.
+pub data Point { x: i32, y: i32 }
+
+pub Point is Ordered
+
+// The positions that the pen passed through between touching down and lifting.
+pub type Stroke = List<Point>
+
+// Says which of the original strokes an arranged one is, and whether it was turned end for end.
+pub data Origin { index: Size, is_turned: Bool }
+
+// Returns the same list for any order of the strokes, and for either direction of each.
+pub fn arrange(strokes: [Stroke]) -> List<Stroke> {
+  claim result.size == strokes.size
+  claim result.sorted((x, y) => x < y)
+  claim is_permutation(result, strokes.map(stroke => undirected(stroke)))
+
+  strokes.map(stroke => undirected(stroke)).sorted()
+}
+
+// Returns the origin of each stroke in `arrange(strokes)`.
+pub fn origins(strokes: [Stroke]) -> List<Origin> {
+  claim result.size == strokes.size
+
+  keys = strokes.map(stroke => undirected(stroke))
+  indexes = List.filled_by(strokes.size, index => index).sorted_by(index => keys[index][..])
+  indexes.map(index => Origin { index, is_turned: keys[index] != strokes[index] })
+}
+
+fn undirected(stroke: Stroke) -> Stroke {
+  turned = stroke.reversed()
+  if turned < stroke { turned } else { stroke }
+}
+
+pub proof fn order_is_forgotten(a: [Stroke], b: [Stroke]) {
+  require is_permutation(a, b)
+  claim arrange(a) == arrange(b)
+
+  permutation_map(a, b, stroke => undirected(stroke))
+  left = a.map(stroke => undirected(stroke))
+  right = b.map(stroke => undirected(stroke))
+  permutation_transitive(arrange(a), left, right)
+  permutation_transitive(arrange(a), right, arrange(b))
+  has_one_sorted_order(arrange(a), arrange(b))
+}
+
+proof fn has_one_sorted_order(a: [Stroke], b: [Stroke]) {
+  require is_permutation(a, b), a.sorted((x, y) => x < y), b.sorted((x, y) => x < y)
+  claim a == b
+
+  prove every i in 1..b.size { b[i - 1] < b[i] or identical(b[i - 1], b[i]) } by {
+    never_tie(b[i - 1], b[i])
+  }
+  permutation_sorted(a, b, (x, y) => x < y)
+}
+
+proof fn never_tie(a: Stroke, b: Stroke) {
+  claim a < b or b < a or identical(a, b)
+}
