@@ -56,9 +56,8 @@ proof fn has_one_sorted_order(a: [Stroke], b: [Stroke]) {
   prove every i in 1..b.size { b[i - 1] < b[i] or identical(b[i - 1], b[i]) } by {
     never_tie(b[i - 1], b[i])
   }
+
   permutation_sorted(a, b, (x, y) => x < y)
 }
 
-proof fn never_tie(a: Stroke, b: Stroke) {
-  claim a < b or b < a or identical(a, b)
-}
+proof fn never_tie(a: Stroke, b: Stroke) { claim a < b or b < a or identical(a, b) }
