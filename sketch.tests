@@ -1,0 +1,51 @@
+import ./helpers { pen }
+import ./ink { Point }
+import ./trace { distance }
+
+test "samples are evenly spaced along the stroke, around a corner too" {
+  outline = resample(without_rests(pen([0, 0, 100, 0, 100, 50]), 1.0))
+  expect outline.length == 150.0
+  for k, spot in outline.spots {
+    along = 10.0 * F64(k)
+    expect spot.distance(Spot { x: min(along, 100.0), y: max(along - 100.0, 0.0) }) < 1e-9
+  }
+}
+
+test "a level line is centered, and heads to the right" {
+  trace = sketch([pen([10, 70, 90, 70])])[0]
+  expect trace[x_row] == -208 and trace[x_row + 15] == 208
+  for k in 0..samples {
+    expect trace[y_row + k] == 0
+    expect trace[heading_x_row + k] == 72 and trace[heading_y_row + k] == 0
+  }
+}
+
+test "size, place and the pen's speed don't matter" {
+  small = sketch([pen([0, 10, 30, 10]), pen([14, 0, 14, 33])])
+  large = sketch([pen([-900, 600, -899, 600, -500, 600, 2100, 600]), pen([500, -400, 500, 2900])])
+  expect small == large
+}
+
+test "a pen that trembles where it lands doesn't bend the stroke" {
+  rest = List.filled_by(200, at => Point { x: i32(at % 3), y: i32(at % 2) })
+  expect distance(sketch([rest + pen([300, 0])])[0], sketch([pen([0, 0, 300, 0])])[0]) < 100
+}
+
+test "a far tap doesn't move the other strokes" {
+  cross = [pen([0, 50, 100, 50]), pen([50, 0, 50, 100])]
+  traces = sketch([cross[0], cross[1], pen([90_000, 0])])
+  expect traces[..2] == sketch(cross)
+  expect traces[2][x_row] == max_feature and traces[2][heading_x_row] == 0
+}
+
+test "no strokes, taps alone and the largest coordinates all have a sketch" {
+  expect sketch([]).is_empty()
+  expect sketch([pen([7, 7, 7, 7])])[0].all(feature => feature == 0)
+  expect sketch([pen([0, 0]), pen([8, 0])]).map(trace => trace[x_row]) == [-128, 128]
+  expect sketch([pen([-2_147_483_648, 0, 2_147_483_647, 0])]) == sketch([pen([0, 0, 1, 0])])
+}
+
+test "any strokes have a sketch" (strokes: List<Stroke>) {
+  inked = strokes.filter(stroke => not stroke.is_empty())
+  expect sketch(inked).size == inked.size
+}
