@@ -1,0 +1,46 @@
+// Pairs drawn strokes with model strokes, given the distances between them, and scores the result.
+
+import graph
+
+// Strokes this far apart are never paired. It's about what a stroke gets for being a third of the
+// character out of place, or for lying across its model.
+pub const too_far: u32 = 200_000
+
+pub const perfect_score = 1000
+
+pub type Score = Int where 0 <= it <= perfect_score
+
+// The distances from `trace.measure`, with a row for each drawn stroke.
+pub data Table { drawn_count: Size, model_count: Size, distances: List<u32> }
+
+pub data Pair { drawn: Size, model: Size }
+pub data Pairing { pairs: List<Pair>, score: Score }
+
+// Returns the pairs that give the highest score. Taking the nearest pair first wouldn't, since one
+// stroke could take its neighbor's model and leave the neighbor with nothing.
+pub fn Table.best_pairing(self) -> Pairing {
+  // A pair that's too far apart costs the same as leaving both of its strokes unpaired.
+  costs = @distances.map(distance => min(distance, too_far))
+  var pairs = List<Pair>(), closeness = 0
+  for drawn, choice in graph.min_cost_assignment(@drawn_count, @model_count, costs) {
+    model = choice else continue
+    distance = @row(drawn)[model]
+    if distance < too_far {
+      pairs.push(Pair { drawn, model })
+      closeness += too_far - distance
+    }
+  }
+
+  Pairing { pairs, score: score_for(closeness, @drawn_count, @model_count) }
+}
+
+fn Table.row(self, drawn: Size) -> [u32] {
+  @distances[drawn * @model_count..(drawn + 1) * @model_count]
+}
+
+// The score is the mean over the strokes of both characters. A stroke earns everything if it lies
+// on its partner, and nothing if it has none.
+fn score_for(closeness: Int, drawn_count: Size, model_count: Size) -> Score {
+  if closeness == 0 { return 0 }
+  2 * closeness * perfect_score / (Int(too_far) * (drawn_count + model_count))
+}

@@ -1,0 +1,54 @@
+import random
+
+fn table_of(rows: [List<u32>]) -> Table {
+  Table { drawn_count: rows.size, model_count: rows[0].size, distances: rows.flat_map(row => row) }
+}
+
+// Few values, so that there are many ties, and some on each side of the limit.
+fn any_table(seed: u32) -> Table {
+  var rng = random.new(seed)
+  values: List<u32> = [0, 1, 50_000, 120_000, 199_999, 200_000, 200_001, 9_000_000]
+  (drawn_count, model_count) = (rng.below(6), rng.below(6))
+  distances = List.filled_by(drawn_count * model_count, _ => values[rng.below(values.size)])
+  Table { drawn_count, model_count, distances }
+}
+
+// Tries every way to pair the drawn strokes from this one on.
+fn plain_closeness(table: Table, drawn: Size, taken: List<Int>) -> Int {
+  if drawn == table.drawn_count { return 0 }
+  var best = plain_closeness(table, drawn + 1, taken)
+  for model in 0..table.model_count {
+    if taken.has(model) { continue }
+    earned = 200_000 - Int(table.distances[drawn * table.model_count + model])
+    best = max(best, earned + plain_closeness(table, drawn + 1, taken + [model]))
+  }
+
+  best
+}
+
+test "the nearest pair gives way if that's better for the whole character" {
+  pairing = table_of([[0, 10_000], [10_000, 900_000]]).best_pairing()
+  expect pairing.pairs == [Pair { drawn: 0, model: 1 }, Pair { drawn: 1, model: 0 }]
+  expect pairing.score == 950
+}
+
+test "strokes that are too far apart stay unpaired" {
+  expect table_of([[199_999]]).best_pairing().pairs.size == 1
+  expect table_of([[200_000]]).best_pairing() == Pairing { pairs: [], score: 0 }
+}
+
+test "a missing stroke costs the same as an extra one" {
+  expect table_of([[0, 0]]).best_pairing().score == 666
+  expect table_of([[0], [0]]).best_pairing().score == 666
+}
+
+test "no stroke is used twice, and no other pairing is closer" (seed: u32) {
+  table = any_table(seed)
+  Pairing { pairs, score } = table.best_pairing()
+  expect Set.of(pairs.map(pair => pair.drawn)).size == pairs.size
+  expect Set.of(pairs.map(pair => pair.model)).size == pairs.size
+
+  best = plain_closeness(table, 0, [])
+  expect pairs.sum(pair => 200_000 - Int(table.row(pair.drawn)[pair.model])) == best
+  expect score == best / (100 * max(table.drawn_count + table.model_count, 1))
+}
