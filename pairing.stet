@@ -34,6 +34,47 @@ pub fn Table.best_pairing(self) -> Pairing {
   Pairing { pairs, score: score_for(closeness, @drawn_count, @model_count) }
 }
 
+// Each stroke's nearest partner, which takes far less work to find than the best pairing.
+pub data Estimate {
+  // The strokes that are each other's nearest.
+  anchors: List<Pair>,
+  // No pairing scores more than this.
+  max_score: Score,
+}
+
+pub fn Table.estimate(self) -> Estimate {
+  var nearest_drawn = List.filled(@model_count, too_far)
+  for drawn in 0..@drawn_count {
+    for model, distance in @row(drawn) {
+      nearest_drawn[model] = min(nearest_drawn[model], distance)
+    }
+  }
+
+  var anchors = List<Pair>(), drawn_closeness = 0
+  anchors.reserve(@drawn_count)
+  for drawn in 0..@drawn_count {
+    var nearest = too_far, nearest_model: Size = 0
+    for model, distance in @row(drawn) {
+      nearest_model = if distance < nearest { model } else { nearest_model }
+      nearest = min(nearest, distance)
+    }
+
+    drawn_closeness += too_far - nearest
+    if nearest < too_far and nearest == nearest_drawn[nearest_model] {
+      anchors.push(Pair { drawn, model: nearest_model })
+    }
+  }
+
+  model_closeness = nearest_drawn.sum(distance => Int(too_far - distance))
+  closeness = min(drawn_closeness, model_closeness)
+  Estimate { anchors, max_score: score_for(closeness, @drawn_count, @model_count) }
+}
+
+// Returns the most that characters with these numbers of strokes could score.
+pub fn max_score(drawn_count: Size, model_count: Size) -> Score {
+  score_for(min(drawn_count, model_count) * Int(too_far), drawn_count, model_count)
+}
+
 fn Table.row(self, drawn: Size) -> [u32] {
   @distances[drawn * @model_count..(drawn + 1) * @model_count]
 }

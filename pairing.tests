@@ -52,3 +52,14 @@ test "no stroke is used twice, and no other pairing is closer" (seed: u32) {
   expect pairs.sum(pair => 200_000 - Int(table.row(pair.drawn)[pair.model])) == best
   expect score == best / (100 * max(table.drawn_count + table.model_count, 1))
 }
+
+test "no pairing beats the quick limits on its score" (seed: u32) {
+  table = any_table(seed)
+  limit = table.estimate().max_score
+  expect table.best_pairing().score <= limit <= max_score(table.drawn_count, table.model_count)
+}
+
+test "anchors are strokes that are each other's nearest" {
+  table = table_of([[10, 20, 900_000], [30, 40, 900_000], [900_000, 900_000, 200_000]])
+  expect table.estimate().anchors == [Pair { drawn: 0, model: 0 }]
+}

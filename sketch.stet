@@ -39,7 +39,7 @@ pub fn sketch(strokes: [Stroke]) -> List<Trace> {
 
 // Rounds a number to a feature. Ink that's beyond the edge of the frame, which is eight radii out,
 // is moved to that edge.
-pub inline fn to_feature(value: F64) -> Feature {
+fn to_feature(value: F64) -> Feature {
   i16(value.round().to_int_clamped(-max_feature, max_feature))
 }
 

@@ -1,0 +1,99 @@
+// Compares the shapes of two whole characters.
+
+import ./pairing { Estimate, Pair, Pairing, Score, Table, max_score }
+import ./trace { Feature, Trace, max_feature, measure, samples, x_row, y_row }
+
+// A scale is a fixed-point number, with this many bits after the point.
+const scale_bits = 12
+const unit_scale = 1 << scale_bits
+
+// Lining up may shrink or enlarge the drawing by at most this. A larger change would come from
+// strokes that only matched by accident.
+const max_rescale = 4
+
+// Returns the best pairing of the drawn strokes with the model's.
+pub fn compare(drawn: [Trace], model: [Trace]) -> Pairing {
+  line_up(drawn, model).table.best_pairing()
+}
+
+// Returns the score that `compare` gives, or none if that's below `min_score`. Most of a large set
+// of models can be ruled out without pairing their strokes.
+pub fn score_if_at_least(drawn: [Trace], model: [Trace], min_score: Int) -> Score? {
+  if max_score(drawn.size, model.size) < min_score { return none }
+  fit = line_up(drawn, model)
+  if fit.estimate.max_score < min_score { return none }
+  score = fit.table.best_pairing().score
+  if score >= min_score { score } else { none }
+}
+
+type Fit { table: Table, estimate: Estimate }
+
+fn Fit.of(drawn: [Trace], model: [Trace]) -> Fit {
+  table = Table {
+    drawn_count: drawn.size,
+    model_count: model.size,
+    distances: measure(drawn, model),
+  }
+
+  Fit { estimate: table.estimate(), table }
+}
+
+// A missing or extra stroke changes the center and size of the ink, which puts every other stroke
+// out of place. So this also tries the drawing with its clearest matches laid over their models.
+fn line_up(drawn: [Trace], model: [Trace]) -> Fit {
+  centered = Fit.of(drawn, model)
+  anchors = centered.estimate.anchors
+  if anchors.is_empty() { return centered }
+  anchored = Fit.of(lay_over(drawn, model, anchors), model)
+  if anchored.estimate.max_score > centered.estimate.max_score { anchored } else { centered }
+}
+
+// Moves and scales the drawing, so that its anchors have the same center and size as the model's.
+simd fn lay_over(drawn: [Trace], model: [Trace], anchors: [Pair]) -> List<Trace> {
+  var from = Moments {}, to = Moments {}
+  for anchor in anchors {
+    from.add(drawn[anchor.drawn])
+    to.add(model[anchor.model])
+  }
+
+  ratio = if from.variance() > 0.0 { (to.variance() / from.variance()).sqrt() } else { 1.0 }
+  (min_scale, max_scale) = (unit_scale / max_rescale, unit_scale * max_rescale)
+  scale = i32((ratio * F64(unit_scale)).to_int_clamped(min_scale, max_scale))
+  var moved = copy drawn
+  for edit trace in moved {
+    move_row(edit trace, x_row, from.center(from.x), scale, to.center(to.x))
+    move_row(edit trace, y_row, from.center(from.y), scale, to.center(to.y))
+  }
+
+  moved
+}
+
+// As in a sketch, ink that leaves the frame stops at its edge.
+inline fn move_row(edit trace: Trace, row: Int, from: Feature, scale: i32, to: Feature) {
+  for k in 0..samples {
+    position = ((i32(trace[row + k] - from) * scale) >> scale_bits) + i32(to)
+    trace[row + k] = i16(position.clamp(-max_feature, max_feature))
+  }
+}
+
+// Sums over the positions of some samples.
+type Moments { count: Int = 0, x: Int = 0, y: Int = 0, squares: Int = 0 }
+
+inline fn Moments.add(edit self, trace: Trace) {
+  var x: i32 = 0, y: i32 = 0, squares: i32 = 0
+  for k in 0..samples {
+    (sample_x, sample_y) = (i32(trace[x_row + k]), i32(trace[y_row + k]))
+    x += sample_x
+    y += sample_y
+    squares += sample_x * sample_x + sample_y * sample_y
+  }
+
+  self = Moments { count: @count + samples, x: @x + x, y: @y + y, squares: @squares + squares }
+}
+
+fn Moments.center(self, sum: Int) -> Feature { i16(sum / @count) }
+
+fn Moments.variance(self) -> F64 {
+  count = F64(@count)
+  F64(@squares) / count - (F64(@x) / count).powi(2) - (F64(@y) / count).powi(2)
+}
