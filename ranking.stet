@@ -1,0 +1,67 @@
+// Decides which characters to name, from their shape scores.
+
+import ./pairing { Score }
+
+// Unless some character scores this much, the attempt isn't read as any.
+pub const min_readable_score = 600
+
+// A character is likely if it's within this of the best score.
+pub const likely_margin = 100
+
+// A character that's within this of the best score ties with it.
+pub const tie_margin = 20
+
+pub data Candidate { name: Text, score: Score }
+
+pub type Reading =
+  | unreadable
+  | clear(Text)
+  | near_tie(List<Text>)  // Two or more names, with the best first.
+
+pub data Recognition {
+  reading: Reading,
+  // The likely characters, with the best first. Equal scores are in order of their names.
+  candidates: List<Candidate>,
+}
+
+// Returns whether the attempt was read as this character, alone or in a near tie.
+pub fn Reading.names(self, name: Str) -> Bool {
+  match self {
+    :unreadable => false
+    :clear(only) => only == name
+    :near_tie(names) => names.any(tied => tied == name)
+  }
+}
+
+pub fn rank(scored: [Candidate]) -> Recognition {
+  claim (result.reading is :unreadable) == scored.all(each => each.score < 600)
+
+  // Near ties name every character in them, and nothing else is named.
+  claim if result.reading is not :unreadable {
+    every each in scored {
+      if is_near_best(each, scored) { result.reading.names(each.name) }
+    }
+  }
+
+  claim every name: Text {
+    if result.reading.names(name) {
+      any each in scored { each.name == name and is_near_best(each, scored) }
+    }
+  }
+
+  best = scored.max_by(each => each.score)?.score else 0
+  if best < min_readable_score { return Recognition { reading: :unreadable, candidates: [] } }
+
+  candidates = scored
+    .filter(each => each.score >= best - likely_margin)
+    .sorted_by(each => (-each.score, each.name[..]))
+  tied = candidates.filter(each => each.score >= best - tie_margin).map(each => each.name)
+  Recognition {
+    reading: if tied.size == 1 { :clear(tied[0]) } else { :near_tie(tied) },
+    candidates,
+  }
+}
+
+spec fn is_near_best(candidate: Candidate, scored: [Candidate]) -> Bool {
+  every other in scored { other.score <= candidate.score + 20 }
+}
