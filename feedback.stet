@@ -1,0 +1,126 @@
+// Says which strokes are missing, extra, reversed or out of order.
+
+// Strokes are numbered from 0, in the order that the learner or the teacher drew them.
+pub data Feedback {
+  // For each drawn stroke, the model stroke that it's paired with, or none if it's extra.
+  partners: List<Size?>,
+  // Model strokes that nothing was paired with.
+  missing: List<Size>,
+  // The rest are drawn strokes.
+  extra: List<Size>,
+  reversed: List<Size>,
+  // As few strokes as possible that, if they were moved, would leave the rest in order.
+  out_of_order: List<Size>,
+}
+
+// The drawn stroke that was paired with some model stroke.
+pub data Link { drawn: Size, is_reversed: Bool }
+
+// `links` has an item for each model stroke.
+pub fn Feedback.of(links: [Link?], drawn_count: Size) -> Feedback {
+  claim result.accounts_for(drawn_count, links.size)
+  claim is_in_order_without(result.partners, result.out_of_order)
+
+  var partners = List<Size?>(), extra = List<Size>(), reversed = List<Size>()
+  for drawn in 0..drawn_count {
+    partner = links.find_where(link => link?.drawn == drawn)
+    partners.push(partner)
+    match partner {
+      none => extra.push(drawn)
+      some(model) => if links[model]?.is_reversed == true { reversed.push(drawn) }
+    }
+  }
+
+  var missing = List<Size>()
+  for model in 0..links.size {
+    if not partners.has(model) { missing.push(model) }
+  }
+
+  Feedback { out_of_order: out_of_order(partners), partners, missing, extra, reversed }
+}
+
+// Returns a sentence for each fault, with strokes counted from 1 as a learner would.
+pub fn Feedback.advice(self) -> List<Text> {
+  var lines = @missing.map(model => "Stroke {model + 1} of the model is missing.")
+  for drawn, partner in @partners {
+    yours = "Your stroke {drawn + 1}"
+    model = partner else {
+      lines.push("{yours} is extra.")
+      continue
+    }
+
+    if @reversed.has(drawn) { lines.push("{yours} is reversed. Start from its other end.") }
+    if @out_of_order.has(drawn) {
+      lines.push("{yours} is out of order. It is stroke {model + 1} of the model.")
+    }
+  }
+
+  lines
+}
+
+// Keeps the longest chain of strokes whose partners rise, and returns the other paired strokes. So
+// one stroke that's drawn late isn't blamed on all those that it should have come before.
+fn out_of_order(partners: [Size?]) -> List<Size> {
+  claim is_in_order_without(partners, result)
+
+  // The worth of the best chain that starts at each stroke.
+  var chains = List.filled(partners.size, 0)
+  for drawn, partner in reverse partners {
+    model = partner else continue
+    var rest = 0
+    for later in drawn + 1..partners.size {
+      if partners[later] is some(next) and next > model { rest = max(rest, chains[later]) }
+    }
+
+    chains[drawn] = worth(drawn, model, partners.size) + rest
+  }
+
+  var misplaced = List<Size>(), remaining = chains.max() else 0, last_kept = -1
+  for drawn, partner in partners {
+    invariant is_in_order_without(partners[..drawn], misplaced)
+    invariant every earlier in 0..drawn {
+      if partners[earlier] is some(its) { its <= last_kept or misplaced.has(earlier) }
+    }
+
+    model = partner else continue
+    if model > last_kept and chains[drawn] == remaining {
+      remaining -= worth(drawn, model, partners.size)
+      last_kept = model
+    } else {
+      misplaced.push(drawn)
+    }
+  }
+
+  misplaced
+}
+
+// Between chains of one length, the better one keeps more strokes that have their model's number.
+fn worth(drawn: Size, model: Size, stroke_count: Size) -> Int {
+  stroke_count + 1 + Int(drawn == model)
+}
+
+// Each drawn stroke is either extra or has a model stroke to itself, and each model stroke is
+// either paired or missing.
+pub spec fn Feedback.accounts_for(self, drawn_count: Int, model_count: Int) -> Bool {
+  @partners.size == drawn_count
+    and (every drawn, partner in @partners { @extra.has(drawn) == (partner is none) })
+    and (every drawn, partner in @partners {
+      if partner is some(model) {
+        model < model_count and every other in 0..drawn { @partners[other] != partner }
+      }
+    })
+    and (every model in 0..model_count { @missing.has(model) == not @partners.has(model) })
+    and (every drawn in @extra { drawn < drawn_count })
+    and every model in @missing { model < model_count }
+}
+
+// The paired strokes that aren't listed were drawn in the model's order.
+pub spec fn is_in_order_without(partners: [Size?], listed: [Size]) -> Bool {
+  every later in 0..partners.size {
+    every earlier in 0..later {
+      if partners[earlier] is some(first) and partners[later] is some(second) {
+        first < second or listed.has(earlier) or listed.has(later)
+      }
+    }
+  }
+}

@@ -1,0 +1,54 @@
+import random
+
+fn link(drawn: Size, is_reversed: Bool = false) -> Link? { Link { drawn, is_reversed } }
+
+fn misplaced(order: [Size]) -> List<Size> { out_of_order(order.map(model => some(model))) }
+
+// Tries every set of strokes, and returns the size of the largest that's in order.
+fn plain_most_in_order(order: [Size]) -> Int {
+  var most = 0
+  for set in 0..1 << order.size {
+    var kept = List<Size>()
+    for at, model in order {
+      if (set >> at) % 2 == 1 { kept.push(model) }
+    }
+
+    if kept.is_sorted() { most = max(most, kept.size) }
+  }
+
+  most
+}
+
+test "each kind of fault is found and worded" {
+  feedback = Feedback.of([link(3), link(0), none, link(2, true)], 4)
+  expect feedback.partners == [1, none, 3, 0]
+  expect feedback.missing == [2] and feedback.extra == [1]
+  expect feedback.reversed == [2] and feedback.out_of_order == [3]
+  expect feedback.advice() == [
+    "Stroke 3 of the model is missing.",
+    "Your stroke 2 is extra.",
+    "Your stroke 3 is reversed. Start from its other end.",
+    "Your stroke 4 is out of order. It is stroke 1 of the model.",
+  ]
+}
+
+test "a missing or extra stroke doesn't put the later ones out of order" {
+  expect Feedback.of([none, link(0), link(1)], 2).out_of_order.is_empty()
+  expect Feedback.of([link(1), link(2)], 3).out_of_order.is_empty()
+}
+
+test "one stroke that's early or late is the only one blamed" {
+  expect misplaced([3, 0, 1, 2]) == [0]
+  expect misplaced([1, 2, 3, 0]) == [3]
+}
+
+test "a stroke that has its proper number isn't blamed if another will do" {
+  expect misplaced([2, 1, 0]) == [0, 2]
+}
+
+test "no fewer strokes could be blamed" (seed: u32) {
+  var rng = random.new(seed)
+  var order: List<Size> = List.filled_by(rng.below(8), at => at)
+  rng.shuffle(edit order)
+  expect misplaced(order).size == order.size - plain_most_in_order(order)
+}
