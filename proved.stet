@@ -1,0 +1,13 @@
+// Laws that compare two calls. This file is only here for its proofs.
+
+import ./ink { Stroke, order_is_forgotten }
+import ./strokecoach { Coach }
+
+pub proof fn reordering_keeps_the_recognition(coach: Coach, a: [Stroke], b: [Stroke]) {
+  require is_permutation(a, b)
+  claim if coach.recognize(a) returns first and coach.recognize(b) returns second {
+    first == second
+  }
+
+  order_is_forgotten(a, b)
+}
