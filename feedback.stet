@@ -17,7 +17,7 @@ pub data Feedback {
 pub data Link { drawn: Size, is_reversed: Bool }
 
 // `links` has an item for each model stroke.
-pub fn Feedback.of(links: [Link?], drawn_count: Size) -> Feedback {
+pub fn feedback_for(links: [Link?], drawn_count: Size) -> Feedback {
   claim result.accounts_for(drawn_count, links.size)
   claim is_in_order_without(result.partners, result.out_of_order)
 
@@ -112,6 +112,10 @@ pub spec fn Feedback.accounts_for(self, drawn_count: Int, model_count: Int) -> B
     and (every model in 0..model_count { @missing.has(model) == not @partners.has(model) })
     and (every drawn in @extra { drawn < drawn_count })
     and every model in @missing { model < model_count }
+}
+
+pub spec fn Feedback.is_faultless(self) -> Bool {
+  @missing.size == 0 and @extra.size == 0 and @reversed.size == 0 and @out_of_order.size == 0
 }
 
 // The paired strokes that aren't listed were drawn in the model's order.

@@ -20,7 +20,7 @@ fn plain_most_in_order(order: [Size]) -> Int {
 }
 
 test "each kind of fault is found and worded" {
-  feedback = Feedback.of([link(3), link(0), none, link(2, true)], 4)
+  feedback = feedback_for([link(3), link(0), none, link(2, true)], 4)
   expect feedback.partners == [1, none, 3, 0]
   expect feedback.missing == [2] and feedback.extra == [1]
   expect feedback.reversed == [2] and feedback.out_of_order == [3]
@@ -33,8 +33,8 @@ test "each kind of fault is found and worded" {
 }
 
 test "a missing or extra stroke doesn't put the later ones out of order" {
-  expect Feedback.of([none, link(0), link(1)], 2).out_of_order.is_empty()
-  expect Feedback.of([link(1), link(2)], 3).out_of_order.is_empty()
+  expect feedback_for([none, link(0), link(1)], 2).out_of_order.is_empty()
+  expect feedback_for([link(1), link(2)], 3).out_of_order.is_empty()
 }
 
 test "one stroke that's early or late is the only one blamed" {

@@ -1,15 +1,18 @@
 // Compares handwritten characters with a teacher's models, stroke by stroke.
 //
-// Teach a Coach each model once. Then `recognize` says which characters an attempt looks like.
+// Teach a Coach each model once. Then `recognize` says which characters an attempt looks like, and
+// `review` also says what to correct in an attempt at a given one.
 
 pub module
 
+import ./feedback { Link, feedback_for, is_in_order_without }
 import ./ink { Origin, arrange, origins }
 import ./ranking { likely_margin, min_readable_score, rank }
+import ./review { judge }
 import ./shape
 import ./sketch { sketch }
-import ./trace { Trace, measure }
-import ./pairing
+import ./trace { Trace, distance, measure, turned }
+import ./pairing { Pair, Pairing }
 
 pub type Score = pairing.Score
 
@@ -18,6 +21,16 @@ pub type Stroke = ink.Stroke
 pub type Candidate = ranking.Candidate
 pub type Reading = ranking.Reading
 pub type Recognition = ranking.Recognition
+pub type Feedback = feedback.Feedback
+pub type Verdict = review.Verdict
+pub type Review = review.Review
+
+// A stroke is only called reversed if it's this much closer to its model when it's turned, so a tap
+// or a tiny dot, which has no real direction, never is.
+const min_reversal_gain = 80_000
+
+// Two drawn strokes this close, about a twelfth of the character apart, are one stroke drawn twice.
+const max_retrace_distance = 15_000
 
 // Strokes are numbered from 0 here, and from 1 in the messages.
 pub type Problem =
@@ -25,6 +38,7 @@ pub type Problem =
   | empty_model
   | repeated_stroke(Size, Size)
   | already_taught(Text)
+  | not_taught(Text)
 
 Problem is Shown {
   fn text(self) -> Text {
@@ -33,6 +47,7 @@ Problem is Shown {
       :empty_model => "a model needs at least one stroke"
       :repeated_stroke(a, b) => "strokes {a + 1} and {b + 1} of the model are the same"
       :already_taught(name) => "there's already a model for {name}"
+      :not_taught(name) => "there's no model for {name}"
     }
   }
 }
@@ -46,7 +61,7 @@ pub fn Coach.new() -> Coach { Coach { models: Map() } }
 
 // Adds a model, whose strokes are in their proper order and direction.
 pub fn Coach.teach(edit self, name: Str, strokes: [Stroke]) fails Problem {
-  claim if fails { identical(self, old self) }
+  claim if succeeds { @stroke_count(name) == strokes.size } else { identical(self, old self) }
 
   if @models.has(name) { fail :already_taught(name) }
   if strokes.is_empty() { fail :empty_model }
@@ -58,9 +73,44 @@ pub fn Coach.teach(edit self, name: Str, strokes: [Stroke]) fails Problem {
   @models[name] = model
 }
 
+// Returns how many strokes a model has, or none if it hasn't been taught.
+pub fn Coach.stroke_count(self, name: Str) -> Size? { @models.get(name)?.origins.size }
+
 // Says which of the models an attempt looks like, whatever the order and direction of its strokes.
 pub fn Coach.recognize(self, attempt: [Stroke]) -> Recognition fails Problem {
+  claim fails == attempt.any(stroke => stroke.is_empty())
+
   rank(@contenders(traces_of(attempt)))
+}
+
+// Judges an attempt at the character `target`, and says which strokes to correct.
+pub fn Coach.review(self, target: Str, attempt: [Stroke]) -> Review fails Problem {
+  claim fails == (@stroke_count(target) is none or attempt.any(stroke => stroke.is_empty()))
+  claim if succeeds and @stroke_count(target) is some(count) {
+    result.feedback.accounts_for(attempt.size, count)
+  }
+
+  claim if succeeds {
+    is_in_order_without(result.feedback.partners, result.feedback.out_of_order)
+  }
+
+  // Nobody is passed for another character, or with a fault in their strokes.
+  claim if succeeds and result.verdict is :correct | :near_tie {
+    result.recognition.reading.names(target) and result.feedback.is_faultless()
+  }
+
+  // An attempt is the wrong character only if its shape is read as another.
+  claim if succeeds {
+    (result.verdict is :wrong_character | :unreadable) != result.recognition.reading.names(target)
+  }
+
+  model = @models.get(target) else fail :not_taught(target)
+  drawn = Character { traces: traces_of(attempt), origins: origins(attempt) }
+  Pairing { pairs, score } = shape.compare(drawn.traces, model.traces)
+  recognition = rank(@contenders(drawn.traces))
+  faults = feedback_for(link(drawn, model, pairs), attempt.size)
+  verdict = judge(target, recognition.reading, score, faults)
+  Review { target, verdict, score, feedback: faults, recognition }
 }
 
 // Returns every model that could be a likely character, with its score, and perhaps some others.
@@ -85,6 +135,45 @@ fn traces_of(strokes: [Stroke]) -> List<Trace> fails Problem {
 
   if strokes.find_where(stroke => stroke.is_empty()) is some(at) { fail :empty_stroke(at) }
   sketch(arrange(strokes))
+}
+
+// Brings order and direction back. Returns a link for each model stroke, in the teacher's order.
+fn link(drawn: Character, model: Character, pairs: [Pair]) -> List<Link?> {
+  var links = List<Link?>.filled(model.origins.size, none)
+  var unpaired = List
+    .filled_by(drawn.traces.size, at => at)
+    .filter(at => not pairs.any(pair => pair.drawn == at))
+  for pair in pairs {
+    first = drawn.first_tracing(pair.drawn, unpaired)
+    unpaired.retain(at => at != first)
+
+    (stroke, proper) = (drawn.as_drawn(first), model.as_drawn(pair.model))
+    gain = Int(distance(stroke, proper)) - distance(turned(stroke), proper)
+    links[model.origins[pair.model].index] = Link {
+      drawn: drawn.origins[first].index,
+      is_reversed: gain >= min_reversal_gain,
+    }
+  }
+
+  links
+}
+
+// Returns the earliest of a stroke and the unpaired ones that lie on it. If a learner goes over a
+// stroke again, the second tracing is the extra one, even if it fits the model better.
+fn Character.first_tracing(self, paired: Size, unpaired: [Int]) -> Size {
+  var first = paired
+  for other in unpaired {
+    (a, b) = (@traces[other], @traces[paired])
+    is_on_it = min(distance(a, b), distance(turned(a), b)) <= max_retrace_distance
+    if is_on_it and @origins[other].index < @origins[first].index { first = other }
+  }
+
+  first
+}
+
+// Returns an arranged stroke in the direction that the pen went.
+fn Character.as_drawn(self, at: Size) -> Trace {
+  if @origins[at].is_turned { turned(@traces[at]) } else { @traces[at] }
 }
 
 // Returns the numbers of two strokes that are at no distance from each other.

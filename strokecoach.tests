@@ -68,6 +68,103 @@ test "the order and direction of strokes don't change what's recognized" (seed: 
   expect coach.recognize(scrambled(attempt, edit rng)) == coach.recognize(attempt)
 }
 
+test "an exact copy of any model scores 1000, and has nothing to correct" (model: List<Stroke>) {
+  var coach = Coach.new()
+  coach.teach("a", model) catch _ { return }
+  found = coach.review("a", model)
+  expect found.score == 1000 and found.verdict == :correct
+}
+
+test "whichever strokes of a sample are swapped or reversed, that's what is reported" {
+  coach = ward_coach()
+  var rng = random.new(3)
+  for (name, model) in characters.all() {
+    var order: List<Size> = List.filled_by(model.size, at => at)
+    rng.shuffle(edit order)
+    backward: List<Size> = order.filter(_ => rng.chance(0.3)).sorted()
+    var attempt = handwrite(order.map(at => model[at]), 1.5, edit rng)
+    for at in backward { attempt[at].reverse() }
+
+    found = coach.review(name, attempt)
+    expect found.feedback.partners == order.map(at => some(at))
+    expect found.feedback.reversed == backward
+    expect (found.verdict == :wrong_order) == not order.is_sorted()
+  }
+}
+
+test "reordering changes no score, nor what's missing" (seed: u32) {
+  coach = ward_coach()
+  var rng = random.new(seed)
+  attempt = any_attempt(edit rng)
+  redrawn = scrambled(attempt, edit rng)
+  target = coach.recognize(attempt).candidates.first()?.name else "病"
+  (first, second) = (coach.review(target, attempt), coach.review(target, redrawn))
+  expect first.score == second.score and first.recognition == second.recognition
+  expect first.feedback.missing == second.feedback.missing
+  expect first.feedback.extra.size == second.feedback.extra.size
+}
+
+test "going over a stroke again makes the second tracing extra, even if it's the better one" {
+  attempt = strokes("10,49 90,47 / 50,10 50,92 / 90,44 10,46")
+  expect ward_coach().review("十", attempt).feedback.advice() == ["Your stroke 3 is extra."]
+}
+
+// Reviews a sample's strokes, drawn in the given order.
+fn advice_for(target: Str, drawn: Str, order: [Size]) -> List<Text> {
+  model = model_of(drawn)
+  ward_coach().review(target, order.map(at => model[at])).advice()
+}
+
+test "the wrong order isn't mistaken for the wrong character, or the other way around" {
+  expect advice_for("右", "右", [0, 1, 2, 3, 4]) == ["This is 右, written correctly."]
+  expect advice_for("右", "右", [1, 0, 2, 3, 4]) == [
+    "This is 右, drawn in the wrong order.",
+    "Your stroke 2 is out of order. It is stroke 1 of the model.",
+  ]
+
+  expect advice_for("土", "士", [0, 1, 2]) == ["This looks like 士, not 土."]
+  expect advice_for("心", "力", [0, 1]) == ["This looks like 力 or カ, not 心."]
+}
+
+test "missing and extra strokes are named" {
+  expect advice_for("病", "病", [0, 1, 2, 4, 5, 6, 7, 8, 9])
+    == ["This is close to 病, but check which strokes it has.", "Stroke 4 of the model is missing."]
+
+  expect advice_for("水", "水", [0, 1, 2, 3, 1])[1..] == ["Your stroke 5 is extra."]
+  expect advice_for("体", "休", [0, 1, 2, 3, 4, 5])
+    == ["This looks like 休, not 体.", "Stroke 7 of the model is missing."]
+}
+
+test "a near tie names both characters, whatever the verdict" {
+  expect advice_for("カ", "カ", [0, 1])
+    == ["The strokes are right for カ.", "It could be read as カ or 力."]
+  expect advice_for("カ", "力", [1, 0])[..2]
+    == ["This is カ, drawn in the wrong order.", "It could be read as 力 or カ."]
+}
+
+test "a blank page lacks every stroke" {
+  found = ward_coach().review("三", [])
+  expect found.score == 0 and found.feedback.missing == [0, 1, 2]
+  expect found.advice() == ["This can't be read as 三."]
+}
+
+test "a backward stroke is reported, but a tap in place of a dot isn't" {
+  coach = ward_coach()
+  expect coach.review("一", strokes("90,50 10,50")).advice() == [
+    "This is 一, but check which way the strokes go.",
+    "Your stroke 1 is reversed. Start from its other end.",
+  ]
+
+  var attempt = model_of("病")
+  attempt[3] = strokes(each("12,38", "13,39 12,38"))[0]
+  expect coach.review("病", attempt).verdict == :correct
+}
+
+test "a crooked character isn't passed just because nothing else is closer" {
+  expect ward_coach().review("十", strokes("10,70 90,25 / 60,10 30,92")).advice()
+    == ["This is close to 十, but follow the model's shape more closely."]
+}
+
 test "bad models and attempts are refused" {
   var coach = Coach.new()
   coach.teach("一", model_of("一"))
@@ -76,6 +173,8 @@ test "bad models and attempts are refused" {
   expect coach.teach("a", strokes("0,0 9,0 / ")) fails :empty_stroke(1)
   expect coach.teach("a", strokes("0,0 9,0 / 0,5 9,5 / 9,0 0,0")) fails :repeated_stroke(0, 2)
   expect coach.recognize(strokes(" / 0,0 9,0")) fails :empty_stroke(0)
+  expect coach.review("一", strokes("0,0 9,0 / ")) fails :empty_stroke(1)
+  expect coach.review("二", model_of("二")) fails :not_taught("二")
   expect coach.models.size == 1
 }
 
@@ -86,4 +185,5 @@ test message {
   :empty_model           => "a model needs at least one stroke"
   :repeated_stroke(0, 2) => "strokes 1 and 3 of the model are the same"
   :already_taught("一")  => "there's already a model for 一"
+  :not_taught("二")      => "there's no model for 二"
 }
