@@ -1,0 +1,64 @@
+// Runs the built package on as many models as there are everyday kanji, and on outsize attempts.
+// It prints the times, and panics if an answer is wrong.
+
+import random
+import strokecoach { Coach, Point, Stroke }
+import ../demo/characters
+import ../demo/learner { handwrite }
+
+const model_count = 2136
+
+// Makes a character as most kanji are made, with a part on the left and two on the right.
+fn compound(left: [Stroke], top: [Stroke], bottom: [Stroke]) -> List<Stroke> {
+  squeezed(left, 0, 0, 40, 100) + squeezed(top, 40, 0, 60, 50) + squeezed(bottom, 40, 50, 60, 50)
+}
+
+fn squeezed(part: [Stroke], x: i32, y: i32, width: i32, height: i32) -> List<Stroke> {
+  part.map(stroke => stroke.map(p => Point { x: x + p.x * width / 100, y: y + p.y * height / 100 }))
+}
+
+fn scribble(stroke_count: Size, point_count: Size, edit rng: random.Rng) -> List<Stroke> {
+  List.filled_by(stroke_count, _ => {
+    List.filled_by(point_count, _ => Point { x: i32(rng.below(1000)), y: i32(rng.below(1000)) })
+  })
+}
+
+fn main() {
+  var rng = random.new(1)
+  parts = characters.all().map(((_, strokes)) => strokes).filter(part => part.size <= 10)
+  models = List.filled_by(model_count, _ => {
+    picks = rng.sample(parts, 3)
+    compound(picks[0], picks[1], picks[2])
+  })
+
+  var coach = Coach.new(), start = Clock.monotonic()
+  for number, model in models { coach.teach("{number}", model) }
+  stroke_count = models.sum(model => model.size)
+  Console.print(
+    "taught {model_count} models of {stroke_count} strokes: {Clock.monotonic() - start}"
+  )
+
+  var attempts = models.map(model => handwrite(model, 1.0, edit rng))
+  for edit attempt in attempts { rng.shuffle(edit attempt) }
+  start = Clock.monotonic()
+  for number, attempt in attempts {
+    review = coach.review("{number}", attempt)
+    if not review.recognition.reading.names("{number}") { panic("model {number} was misread") }
+  }
+
+  Console.print("a review: {(Clock.monotonic() - start) / model_count}")
+
+  for (strokes, points) in [(12, 100_000), (10_000, 2)] {
+    attempt = scribble(strokes, points, edit rng)
+    start = Clock.monotonic()
+    review = coach.review("0", attempt)
+    if review.verdict != :unreadable { panic("a scribble was read") }
+    Console.print("{strokes} strokes of {points} points: {Clock.monotonic() - start}")
+  }
+
+  huge = scribble(2000, 4, edit rng)
+  start = Clock.monotonic()
+  coach.teach("huge", huge)
+  if coach.review("huge", huge).verdict != :correct { panic("an exact copy was corrected") }
+  Console.print("a model of {huge.size} strokes, and its copy: {Clock.monotonic() - start}")
+}
