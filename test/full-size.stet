@@ -1,5 +1,6 @@
 // Runs the built package on as many models as there are everyday kanji, and on outsize attempts.
-// It prints the times, and panics if an answer is wrong.
+// It prints the times, and panics if an answer is wrong. It reviews an attempt at every twentieth
+// model, or at every one if its argument is `all`, which is slow in a build that isn't optimized.
 
 import random
 import strokecoach { Coach, Point, Stroke }
@@ -38,15 +39,20 @@ fn main() {
     "taught {model_count} models of {stroke_count} strokes: {Clock.monotonic() - start}"
   )
 
-  var attempts = models.map(model => handwrite(model, 1.0, edit rng))
-  for edit attempt in attempts { rng.shuffle(edit attempt) }
-  start = Clock.monotonic()
-  for number, attempt in attempts {
+  is_every_model = Env.args().any(arg => arg == "all")
+  var spent = 0s, review_count = 0
+  for number, model in models {
+    if not is_every_model and number % 20 != 0 { continue }
+    var attempt = handwrite(model, 1.0, edit rng)
+    rng.shuffle(edit attempt)
+    start = Clock.monotonic()
     review = coach.review("{number}", attempt)
+    spent += Clock.monotonic() - start
+    review_count += 1
     if not review.recognition.reading.names("{number}") { panic("model {number} was misread") }
   }
 
-  Console.print("a review: {(Clock.monotonic() - start) / model_count}")
+  Console.print("the mean of {review_count} reviews: {spent / review_count}")
 
   for (strokes, points) in [(12, 100_000), (10_000, 2)] {
     attempt = scribble(strokes, points, edit rng)
