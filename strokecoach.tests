@@ -100,6 +100,8 @@ test "reordering changes no score, nor what's missing" (seed: u32) {
   target = coach.recognize(attempt).candidates.first()?.name else "病"
   (first, second) = (coach.review(target, attempt), coach.review(target, redrawn))
   expect first.score == second.score and first.recognition == second.recognition
+  expect first.recognition == coach.recognize(attempt)
+  expect first.recognition.candidates.all(each => each.name != target or each.score == first.score)
   expect first.feedback.missing == second.feedback.missing
   expect first.feedback.extra.size == second.feedback.extra.size
 }
