@@ -1,4 +1,98 @@
 # strokecoach
 
 A Stet package that compares handwritten Japanese characters with a teacher's models, stroke by
-stroke. It's being built: SPEC.md says what it will do, and NOTES.md has its rules.
+stroke. It tells a wrong character from the right one drawn in the wrong order, and says which
+strokes are missing, extra, reversed or out of order.
+
+## Using it
+Add it to your program with `stet add PATH/TO/THIS/FOLDER local/strokecoach`.
+
+```stet
+import local/strokecoach { Coach, Point, Stroke }
+
+fn main() {
+  // The teacher's 十: the level stroke, and then the upright one.
+  var coach = Coach.new()
+  coach.teach("十", [line(10, 45, 90, 45), line(50, 10, 50, 90)])
+
+  // The learner writes it larger, and starts with the upright.
+  review = coach.review("十", [line(305, 110, 298, 420), line(140, 255, 460, 245)])
+  for sentence in review.advice() { Console.print(sentence) }
+}
+
+fn line(x: i32, y: i32, end_x: i32, end_y: i32) -> Stroke {
+  [Point { x, y }, Point { x: end_x, y: end_y }]
+}
+```
+```text
+This is 十, drawn in the wrong order.
+Your stroke 2 is out of order. It is stroke 1 of the model.
+```
+
+A stroke is the list of points from pen down to pen up. Size, place and the pen's speed don't
+matter, but points are whole numbers, so use a unit that makes a character 100 or more across.
+**Teach the look-alikes too.** A coach that knows 土 but not 士 will accept 士 as a slightly
+uneven 土.
+
+| Call | What it does |
+|-|-|
+| `coach.teach(name, strokes)` | Adds a model. It fails for a name that's taken, no strokes, or the same stroke twice. |
+| `coach.recognize(attempt)` | Returns the likely `candidates` with their scores, and a `reading`: `:clear(name)`, `:near_tie(names)` or `:unreadable`. |
+| `coach.review(name, attempt)` | Returns that `recognition`, with a `verdict`, a `score` and `feedback` for the character that was asked for. It fails if that wasn't taught. |
+| `review.advice()` | Words a review in English. For another language, use its fields. |
+| `coach.stroke_count(name)` | Returns a model's number of strokes, if it was taught. |
+
+The first three fail with a `Problem`, and all refuse a stroke that has no points.
+
+A shape score runs from 0 to 1000. A character is likely if it's within 100 of the best score, and
+in a near tie if it's within 20. `feedback` has each drawn stroke's model stroke in `partners`, and
+lists of the `missing`, `extra`, `reversed` and `out_of_order` ones, numbered from 0. The verdict is
+the first of these that applies:
+
+| Verdict | Meaning |
+|-|-|
+| `:unreadable` | No model scores 600. |
+| `:wrong_character` | Another model fits clearly better. |
+| `:wrong_strokes` | Strokes are missing or extra. |
+| `:misshapen` | All the strokes are there, but the score is below 850. |
+| `:wrong_order` | The right character, with strokes out of order. |
+| `:wrong_direction` | The right character, with strokes reversed. |
+| `:near_tie` | Nothing to correct, but it could be read as another character, as 力 and カ can. |
+| `:correct` | Nothing to correct. |
+
+demo/ is a short lesson with 32 sample characters. Build and run it with
+`stet build demo/main.stet -o tmp/demo && tmp/demo`.
+
+## How it works
+1. Strokes are sorted into an order and direction of their own, so the pen's route can't affect a
+   score (ink.stet).
+2. Each is resampled to 16 positions and headings, as 64 small integers (sketch.stet).
+3. SIMD code measures every drawn stroke against every model stroke, both ways (trace.stet).
+4. The drawing is laid over the model by its clearest matches and measured again (shape.stet), and
+   the strokes are paired for the highest score (pairing.stet).
+5. The real order and direction are brought back for the feedback (feedback.stet).
+
+With 2,136 models of 11 strokes on average, a review took 1.3 ms on one x86-64 core with AVX2.
+test/full-size.stet measures that. Time and memory grow with drawn strokes times model strokes.
+
+## What's proved
+These hold for every call that returns.
+- In a review, each drawn stroke is either paired with a model stroke that no other has, or marked
+  as extra. The missing strokes are exactly the model's unpaired ones. Choosing good pairs is only
+  tested, against a search of every pairing.
+- Reordering an attempt's strokes changes neither its score, nor the candidates and their scores,
+  nor the reading. That reversing strokes doesn't either is only tested.
+- The SIMD distances equal a plain sum of squares, taken in the nearer of the two directions. They're
+  also tested against a plain loop.
+- Among the scored models, if any reaches 600, the reading names exactly those within 20 of the
+  best. That the models skipped for speed couldn't have been among them is only tested.
+- The paired strokes that aren't listed as out of order are in the model's order. That no fewer
+  could be listed is only tested.
+- A review is only `:correct` or `:near_tie` if the attempt was read as that character and the
+  feedback lists no faults. It's `:wrong_character` or `:unreadable` exactly when the attempt wasn't
+  read as that character.
+
+Also only tested are resampling, finding reversed strokes, the wording of advice, and that an exact
+copy scores 1000 with nothing to correct. Indexes and arithmetic that aren't proved safe are checked
+at run time. The thresholds were chosen with the demo's simulated learner, and **haven't been tried
+on real handwriting**.
