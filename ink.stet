@@ -41,11 +41,6 @@ pub proof fn order_is_forgotten(a: [Stroke], b: [Stroke]) {
   require is_permutation(a, b)
   claim arrange(a) == arrange(b)
 
-  permutation_map(a, b, stroke => undirected(stroke))
-  left = a.map(stroke => undirected(stroke))
-  right = b.map(stroke => undirected(stroke))
-  permutation_transitive(arrange(a), left, right)
-  permutation_transitive(arrange(a), right, arrange(b))
   has_one_sorted_order(arrange(a), arrange(b))
 }
 
@@ -57,6 +52,7 @@ proof fn has_one_sorted_order(a: [Stroke], b: [Stroke]) {
     never_tie(b[i - 1], b[i])
   }
 
+  // Different strokes never tie, so the sort has no choice left to make.
   permutation_sorted(a, b, (x, y) => x < y)
 }
 

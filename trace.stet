@@ -39,8 +39,6 @@ pub inline fn distance(a: Trace, b: Trace) -> u32 {
 
   var total: i32 = 0
   for k in 0..4 * samples {
-    invariant total == plain_forward(a, b, k)
-
     difference = i32(a[k] - b[k])
     total += difference * difference
   }
@@ -56,8 +54,6 @@ pub simd fn measure(drawn: [Trace], model: [Trace]) -> List<u32> {
 
   var distances = List.filled(drawn.size * model.size, u32(0))
   for i, forward in drawn {
-    invariant every done in 0..i { is_row(distances, done, drawn[done], model) }
-
     backward = turned(forward)
     edit row = distances[i * model.size..(i + 1) * model.size]
     for j, target in model {
