@@ -189,3 +189,46 @@ test message {
   :already_taught("一")  => "there's already a model for 一"
   :not_taught("二")      => "there's no model for 二"
 }
+
+// Returns an exact copy of a sample, but for one stroke, which is counted from 1 as in the advice.
+fn with_stroke(name: Str, number: Size, path: Str) -> List<Stroke> {
+  var attempt = model_of(name)
+  attempt[number - 1] = strokes(path)[0]
+  attempt
+}
+
+test "a stroke that lies across its model is one missing stroke and one extra" {
+  (name, number, path) = each(
+    ("薬", 7, "50,35 50,55"),
+    ("病", 4, "18,34 6,41"),
+    ("病", 4, "6,41 18,34"),
+    ("病", 10, "75,62 62,75"),
+    ("心", 3, "60,22 44,34"),
+  )
+
+  found = ward_coach().review(name, with_stroke(name, number, path))
+  expect found.verdict == :wrong_strokes
+  expect found.feedback.advice()
+    == ["Stroke {number} of the model is missing.", "Your stroke {number} is extra."]
+}
+
+test "a stroke lies across its model whenever it was drawn" {
+  coach = ward_coach()
+  attempt = with_stroke("病", 4, "18,34 6,41")
+  (forward, backward) = (coach.review("病", attempt), coach.review("病", attempt.reversed()))
+  expect backward.score == forward.score and backward.recognition == forward.recognition
+  expect backward.feedback.missing == [3] and backward.feedback.extra == [6]
+  expect backward.feedback.out_of_order.size == 8 and backward.feedback.reversed.is_empty()
+}
+
+test "a stroke that's a little off, a tap and a tiny dot don't lie across their models" {
+  (number, path) = each((10, "60,65 77,72"), (4, "12,38"), (4, "13,37 12,38"))
+  expect ward_coach().review("病", with_stroke("病", number, path)).advice()
+    == ["This is 病, written correctly."]
+}
+
+test "a dot that's drawn from its other end is only reversed" {
+  found = ward_coach().review("病", with_stroke("病", 4, "16,44 9,32"))
+  expect found.score == 1000 and found.verdict == :wrong_direction
+  expect found.feedback.advice() == ["Your stroke 4 is reversed. Start from its other end."]
+}
