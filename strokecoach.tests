@@ -232,3 +232,89 @@ test "a dot that's drawn from its other end is only reversed" {
   expect found.score == 1000 and found.verdict == :wrong_direction
   expect found.feedback.advice() == ["Your stroke 4 is reversed. Start from its other end."]
 }
+
+// A character of one to nine samples, which has up to about 80 strokes, on a grid of 9000.
+fn any_character(edit rng: random.Rng) -> List<Stroke> {
+  side = i32(rng.between(1, 3))
+  var character = List<Stroke>()
+  for at, (_, part) in rng.sample(characters.all(), side * side) {
+    (left, top) = (i32(at) % side * 100, i32(at) / side * 100)
+    character.append(part.map(stroke => {
+      stroke.map(p => Point { x: (left + p.x) * 90 / side, y: (top + p.y) * 90 / side })
+    }))
+  }
+
+  character
+}
+
+// A straight stroke on that grid, which is longer than a tiny dot.
+data Bar { x: Int, y: Int, length: Int, degrees: Int }
+
+fn any_bar(max_length: Int, edit rng: random.Rng) -> Bar {
+  Bar {
+    x: rng.between(2000, 7000),
+    y: rng.between(2000, 7000),
+    length: rng.between(280, if rng.chance(0.5) { 400 } else { max_length }),
+    degrees: rng.below(360),
+  }
+}
+
+fn Bar.turned_by(self, degrees: Int) -> Stroke {
+  angle = F64(@degrees + degrees).to_radians()
+  reach = F64(@length) / 2.0
+  dx = (reach * angle.cos()).to_int() else panic("a bar is finite")
+  dy = (reach * angle.sin()).to_int() else panic("a bar is finite")
+  [Point { x: i32(@x - dx), y: i32(@y - dy) }, Point { x: i32(@x + dx), y: i32(@y + dy) }]
+}
+
+fn review_of(model: [Stroke], attempt: [Stroke]) -> Review {
+  var coach = Coach.new()
+  coach.teach("a", model)
+  coach.review("a", attempt)
+}
+
+test "no stroke of any length, in any character, is paired with one that it lies across" (
+  seed: u32,
+) {
+  var rng = random.new(seed)
+  (rest, bar) = (any_character(edit rng), any_bar(4000, edit rng))
+  across = bar.turned_by(rng.between(63, 117) + 180 * rng.below(2))
+
+  // The learner may go there and back, or go over it again at a better slant.
+  drawn = if rng.chance(0.3) { across + [across[0]] } else { across }
+  again = [bar.turned_by(rng.between(0, 57))].filter(_ => rng.chance(0.5))
+  found = review_of([bar.turned_by(0)] + rest, [drawn] + rest + again)
+  expect found.feedback.partners[0] != 0 and found.verdict != :correct
+}
+
+// The bar may fall on another stroke, and then either can stand for either.
+test "a short stroke that's up to 30 degrees off is paired, in any character" (seed: u32) {
+  var rng = random.new(seed)
+  (rest, bar) = (any_character(edit rng), any_bar(1500, edit rng))
+  found = review_of([bar.turned_by(0)] + rest, [bar.turned_by(rng.between(-30, 30))] + rest)
+  expect found.feedback.missing.is_empty() and found.feedback.extra.is_empty()
+}
+
+test "no straight stroke of a sample is paired with its model after a quarter turn" {
+  coach = ward_coach()
+  var count = 0
+  for (name, sample) in characters.all() {
+    // Twice the size, so that a stroke's middle is on the grid.
+    model = sample.map(stroke => stroke.map(p => Point { x: 2 * p.x, y: 2 * p.y }))
+    for at, stroke in model {
+      [from, to] = stroke else continue
+      (x, y) = ((from.x + to.x) / 2, (from.y + to.y) / 2)
+      across = stroke.map(p => Point { x: x - (p.y - y), y: y + (p.x - x) })
+      for turned_stroke in [across, across.reversed()] {
+        var attempt = copy model
+        attempt[at] = turned_stroke
+        found = coach.review(name, attempt)
+        expect found.feedback.partners[at] != at
+        expect found.verdict is :wrong_strokes | :wrong_character | :unreadable
+        count += 1
+      }
+    }
+  }
+
+  expect count == 174
+}
