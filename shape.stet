@@ -1,6 +1,8 @@
 // Compares the shapes of two whole characters.
 
 import ./pairing { Estimate, Pair, Pairing, Score, Table, max_score }
+import ./sketch { Sketch }
+import ./slant { is_across }
 import ./trace { Feature, Trace, max_feature, measure, samples, x_row, y_row }
 
 // A scale is a fixed-point number, with this many bits after the point.
@@ -12,15 +14,21 @@ const unit_scale = 1 << scale_bits
 const max_rescale = 4
 
 // Returns the best pairing of the drawn strokes with the model's.
-pub fn compare(drawn: [Trace], model: [Trace]) -> Pairing {
-  line_up(drawn, model).table.best_pairing()
+pub fn compare(drawn: Sketch, model: Sketch) -> Pairing {
+  claim every pair in result.pairs {
+    pair.drawn < drawn.slants.size
+      and pair.model < model.slants.size
+      and not is_across(drawn.slants[pair.drawn], model.slants[pair.model])
+  }
+
+  line_up(drawn.traces, model.traces).table.best_pairing()
 }
 
 // Returns the score that `compare` gives, or none if that's below `min_score`. Most of a large set
 // of models can be ruled out without pairing their strokes.
-pub fn score_if_at_least(drawn: [Trace], model: [Trace], min_score: Int) -> Score? {
-  if max_score(drawn.size, model.size) < min_score { return none }
-  fit = line_up(drawn, model)
+pub fn score_if_at_least(drawn: Sketch, model: Sketch, min_score: Int) -> Score? {
+  if max_score(drawn.traces.size, model.traces.size) < min_score { return none }
+  fit = line_up(drawn.traces, model.traces)
   if fit.estimate.max_score < min_score { return none }
   score = fit.table.best_pairing().score
   if score >= min_score { score } else { none }

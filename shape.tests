@@ -36,7 +36,7 @@ test "a stray line beside the character doesn't upset its strokes" {
   }
 }
 
-test "ruling a model out never changes an answer" (drawn: List<Trace>, model: List<Trace>) {
+test "ruling a model out never changes an answer" (drawn: Sketch, model: Sketch) {
   score = compare(drawn, model).score
   expect score_if_at_least(drawn, model, score) == score
   expect score_if_at_least(drawn, model, score + 1) is none

@@ -2,6 +2,7 @@
 // written, how large it is and how fast the pen moved.
 
 import ./ink { Stroke }
+import ./slant { Slant }
 import ./trace { Feature, Trace, heading_x_row, heading_y_row, max_feature, samples, x_row, y_row }
 
 // The ink is centered on 0, and scaled so that its root mean square distance from there is this.
@@ -21,20 +22,33 @@ const heading_reach = 2
 // The pen counts as resting until it has moved this share of the span of the widest stroke.
 const resting_share = 1.0 / 32.0
 
+// A stroke that reaches less far than this is a tiny dot, which has no slant.
+const min_slanted_length = radius / 16.0
+
+// Nor has a stroke that isn't this many times as long as it's wide, such as a ring.
+const min_slanted_aspect = 1.5
+
+// A character's strokes, ready to be compared.
+pub data Sketch { traces: List<Trace>, slants: List<Slant?> } where slants.size == traces.size
+
 data Spot { x: F64, y: F64 }
 
 type Outline { spots: [Spot; samples], length: F64 }
 type Frame { center: Spot, scale: F64 }
 
-// Returns a trace for each stroke.
-pub fn sketch(strokes: [Stroke]) -> List<Trace> {
+// Returns a trace and a slant for each stroke.
+pub fn sketch(strokes: [Stroke]) -> Sketch {
   require strokes.all(stroke => not stroke.is_empty())
-  claim result.size == strokes.size
+  claim result.traces.size == strokes.size
 
-  min_step = resting_share * (strokes.map(stroke => span(stroke)).max() else return [])
+  widest = strokes.map(stroke => span(stroke)).max() else return Sketch { traces: [], slants: [] }
+  min_step = resting_share * widest
   outlines = strokes.map(stroke => resample(without_rests(stroke, min_step)))
   frame = frame_of(outlines)
-  outlines.map(outline => trace_of(outline, frame))
+  Sketch {
+    traces: outlines.map(outline => trace_of(outline, frame)),
+    slants: outlines.map(outline => slant_of(outline, frame)),
+  }
 }
 
 // Rounds a number to a feature. Ink that's beyond the edge of the frame, which is eight radii out,
@@ -139,4 +153,43 @@ fn trace_of(outline: Outline, frame: Frame) -> Trace {
   }
 
   trace
+}
+
+// Returns the slant of the straight line that fits a stroke best. The line between its ends
+// wouldn't do, since a dot that's drawn there and back ends where it began.
+fn slant_of(outline: Outline, frame: Frame) -> Slant? {
+  var center = Spot { x: 0.0, y: 0.0 }
+  for spot in outline.spots {
+    center.x += spot.x / F64(samples)
+    center.y += spot.y / F64(samples)
+  }
+
+  var xx = 0.0, xy = 0.0, yy = 0.0
+  for spot in outline.spots {
+    (x, y) = (spot.x - center.x, spot.y - center.y)
+    xx += x * x
+    xy += x * y
+    yy += y * y
+  }
+
+  angle = (2.0 * xy).atan2(xx - yy) / 2.0
+  (cos, sin) = (angle.cos(), angle.sin())
+  (length, width) = (outline.extent(cos, sin), outline.extent(-sin, cos))
+  if length * frame.scale < min_slanted_length or length < min_slanted_aspect * width {
+    return none
+  }
+
+  degrees = angle.to_degrees().round().to_int() else panic("an angle is finite")
+  degrees.floor_mod(180)
+}
+
+// Returns how far a stroke reaches along the unit vector (x, y).
+fn Outline.extent(self, x: F64, y: F64) -> F64 {
+  var low = F64.infinity(), high = -F64.infinity()
+  for spot in @spots {
+    along = spot.x * x + spot.y * y
+    (low, high) = (min(low, along), max(high, along))
+  }
+
+  high - low
 }

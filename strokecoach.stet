@@ -10,7 +10,8 @@ import ./ink { Origin, arrange, origins }
 import ./ranking { likely_margin, min_readable_score, rank }
 import ./review { judge }
 import ./shape
-import ./sketch { sketch }
+import ./sketch { Sketch, sketch }
+import ./slant { is_across }
 import ./trace { Trace, distance, measure, turned }
 import ./pairing { Pair, Pairing }
 
@@ -53,7 +54,7 @@ Problem is Shown {
 }
 
 // A character's strokes in their arranged order, and how the pen really went.
-type Character { traces: List<Trace>, origins: List<Origin> }
+type Character { sketch: Sketch, origins: List<Origin> }
 
 pub type Coach { models: Map<Text, Character> }
 
@@ -65,7 +66,7 @@ pub fn Coach.teach(edit self, name: Str, strokes: [Stroke]) fails Problem {
 
   if @models.has(name) { fail :already_taught(name) }
   if strokes.is_empty() { fail :empty_model }
-  model = Character { traces: traces_of(strokes), origins: origins(strokes) }
+  model = Character.of(strokes)
 
   // Nothing could show which of two equal strokes came first, so even an exact copy might be told
   // that they were out of order.
@@ -80,7 +81,7 @@ pub fn Coach.stroke_count(self, name: Str) -> Size? { @models.get(name)?.origins
 pub fn Coach.recognize(self, attempt: [Stroke]) -> Recognition fails Problem {
   claim fails == attempt.any(stroke => stroke.is_empty())
 
-  rank(@contenders(traces_of(attempt)))
+  rank(@contenders(sketch_of(attempt)))
 }
 
 // Judges an attempt at the character `target`, and says which strokes to correct.
@@ -94,6 +95,17 @@ pub fn Coach.review(self, target: Str, attempt: [Stroke]) -> Review fails Proble
     is_in_order_without(result.feedback.partners, result.feedback.out_of_order)
   }
 
+  // No stroke is paired with one that it lies across.
+  claim if succeeds and @models.get(target) is some(model) and Character.of(attempt) returns drawn {
+    every i, stroke in drawn.origins {
+      every j, proper in model.origins {
+        if result.feedback.partners[stroke.index] == proper.index {
+          not is_across(drawn.sketch.slants[i], model.sketch.slants[j])
+        }
+      }
+    }
+  }
+
   // Nobody is passed for another character, or with a fault in their strokes.
   claim if succeeds and result.verdict is :correct | :near_tie {
     result.recognition.reading.names(target) and result.feedback.is_faultless()
@@ -105,23 +117,23 @@ pub fn Coach.review(self, target: Str, attempt: [Stroke]) -> Review fails Proble
   }
 
   model = @models.get(target) else fail :not_taught(target)
-  drawn = Character { traces: traces_of(attempt), origins: origins(attempt) }
-  Pairing { pairs, score } = shape.compare(drawn.traces, model.traces)
-  recognition = rank(@contenders(drawn.traces))
+  drawn = Character.of(attempt)
+  Pairing { pairs, score } = shape.compare(drawn.sketch, model.sketch)
+  recognition = rank(@contenders(drawn.sketch))
   faults = feedback_for(link(drawn, model, pairs), attempt.size)
   verdict = judge(target, recognition.reading, score, faults)
   Review { target, verdict, score, feedback: faults, recognition }
 }
 
 // Returns every model that could be a likely character, with its score, and perhaps some others.
-fn Coach.contenders(self, drawn: [Trace]) -> List<Candidate> {
+fn Coach.contenders(self, drawn: Sketch) -> List<Candidate> {
   var scored = List<Candidate>(), best = min_readable_score
 
   // The winner usually has as many strokes as were drawn, and finding it early rules out the most.
   for has_same_count in [true, false] {
     for name, model in @models {
-      if (model.traces.size == drawn.size) != has_same_count { continue }
-      score = shape.score_if_at_least(drawn, model.traces, best - likely_margin) else continue
+      if (model.sketch.traces.size == drawn.traces.size) != has_same_count { continue }
+      score = shape.score_if_at_least(drawn, model.sketch, best - likely_margin) else continue
       scored.push(Candidate { name, score })
       best = max(best, score)
     }
@@ -130,7 +142,11 @@ fn Coach.contenders(self, drawn: [Trace]) -> List<Candidate> {
   scored
 }
 
-fn traces_of(strokes: [Stroke]) -> List<Trace> fails Problem {
+fn Character.of(strokes: [Stroke]) -> Character fails Problem {
+  Character { sketch: sketch_of(strokes), origins: origins(strokes) }
+}
+
+fn sketch_of(strokes: [Stroke]) -> Sketch fails Problem {
   claim fails == strokes.any(stroke => stroke.is_empty())
 
   if strokes.find_where(stroke => stroke.is_empty()) is some(at) { fail :empty_stroke(at) }
@@ -141,7 +157,7 @@ fn traces_of(strokes: [Stroke]) -> List<Trace> fails Problem {
 fn link(drawn: Character, model: Character, pairs: [Pair]) -> List<Link?> {
   var links = List<Link?>.filled(model.origins.size, none)
   var unpaired = List
-    .filled_by(drawn.traces.size, at => at)
+    .filled_by(drawn.sketch.traces.size, at => at)
     .filter(at => not pairs.any(pair => pair.drawn == at))
   for pair in pairs {
     first = drawn.first_tracing(pair.drawn, unpaired)
@@ -163,7 +179,7 @@ fn link(drawn: Character, model: Character, pairs: [Pair]) -> List<Link?> {
 fn Character.first_tracing(self, paired: Size, unpaired: [Int]) -> Size {
   var first = paired
   for other in unpaired {
-    (a, b) = (@traces[other], @traces[paired])
+    (a, b) = (@sketch.traces[other], @sketch.traces[paired])
     is_on_it = min(distance(a, b), distance(turned(a), b)) <= max_retrace_distance
     if is_on_it and @origins[other].index < @origins[first].index { first = other }
   }
@@ -173,13 +189,13 @@ fn Character.first_tracing(self, paired: Size, unpaired: [Int]) -> Size {
 
 // Returns an arranged stroke in the direction that the pen went.
 fn Character.as_drawn(self, at: Size) -> Trace {
-  if @origins[at].is_turned { turned(@traces[at]) } else { @traces[at] }
+  if @origins[at].is_turned { turned(@sketch.traces[at]) } else { @sketch.traces[at] }
 }
 
 // Returns the numbers of two strokes that are at no distance from each other.
 fn Character.find_repeat(self) -> (Size, Size)? {
-  for at in 1..@traces.size {
-    earlier = measure(@traces[at..at + 1], @traces[..at]).find(0) else continue
+  for at in 1..@sketch.traces.size {
+    earlier = measure(@sketch.traces[at..at + 1], @sketch.traces[..at]).find(0) else continue
     return (@origins[earlier].index, @origins[at].index)
   }
 

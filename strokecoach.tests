@@ -53,9 +53,9 @@ test "ruling models out early gives the same answer as scoring them all" (seed: 
   coach = ward_coach()
   var rng = random.new(seed)
   attempt = any_attempt(edit rng)
-  drawn = traces_of(attempt)
+  drawn = sketch_of(attempt)
   scored = coach.models.map((name, model) => {
-    Candidate { name, score: shape.compare(drawn, model.traces).score }
+    Candidate { name, score: shape.compare(drawn, model.sketch).score }
   })
 
   expect coach.recognize(attempt) == rank(scored)

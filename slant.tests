@@ -1,0 +1,10 @@
+test lies_across {
+  0, 90    => true
+  10, 70   => false
+  10, 71   => true
+  10, 129  => true
+  10, 130  => false
+  179, 0   => false
+  none, 90 => false
+  90, none => false
+}
