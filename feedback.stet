@@ -20,6 +20,9 @@ pub data Link { drawn: Size, is_reversed: Bool }
 pub fn feedback_for(links: [Link?], drawn_count: Size) -> Feedback {
   claim result.accounts_for(drawn_count, links.size)
   claim is_in_order_without(result.partners, result.out_of_order)
+  claim every drawn, partner in result.partners {
+    if partner is some(model) { links[model]?.drawn == drawn }
+  }
 
   var partners = List<Size?>(), extra = List<Size>(), reversed = List<Size>()
   for drawn in 0..drawn_count {

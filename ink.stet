@@ -26,10 +26,18 @@ pub fn arrange(strokes: [Stroke]) -> List<Stroke> {
 // Returns the origin of each stroke in `arrange(strokes)`.
 pub fn origins(strokes: [Stroke]) -> List<Origin> {
   claim result.size == strokes.size
+  claim is_each_once(result)
 
   keys = strokes.map(stroke => undirected(stroke))
   indexes = List.filled_by(strokes.size, index => index).sorted_by(index => keys[index][..])
   indexes.map(index => Origin { index, is_turned: keys[index] != strokes[index] })
+}
+
+// Each of the original strokes is the origin of one arranged stroke.
+pub spec fn is_each_once(all: [Origin]) -> Bool {
+  every at, origin in all {
+    origin.index < all.size and every earlier in 0..at { all[earlier].index != origin.index }
+  }
 }
 
 fn undirected(stroke: Stroke) -> Stroke {

@@ -3,7 +3,7 @@
 import graph
 
 // Strokes this far apart are never paired. It's about what a stroke gets for being a third of the
-// character out of place, or for lying across its model.
+// character out of place.
 pub const too_far: u32 = 200_000
 
 pub const perfect_score = 1000
@@ -19,6 +19,12 @@ pub data Pairing { pairs: List<Pair>, score: Score }
 // Returns the pairs that give the highest score. Taking the nearest pair first wouldn't, since one
 // stroke could take its neighbor's model and leave the neighbor with nothing.
 pub fn Table.best_pairing(self) -> Pairing {
+  claim every pair in result.pairs {
+    pair.drawn < @drawn_count
+      and pair.model < @model_count
+      and @distances[pair.drawn * @model_count + pair.model] < too_far
+  }
+
   // A pair that's too far apart costs the same as leaving both of its strokes unpaired.
   costs = @distances.map(distance => min(distance, too_far))
   var pairs = List<Pair>(), closeness = 0

@@ -1,8 +1,8 @@
 // Compares the shapes of two whole characters.
 
-import ./pairing { Estimate, Pair, Pairing, Score, Table, max_score }
+import ./pairing { Estimate, Pair, Pairing, Score, Table, max_score, too_far }
 import ./sketch { Sketch }
-import ./slant { is_across }
+import ./slant { Slant, is_across, lies_across }
 import ./trace { Feature, Trace, max_feature, measure, samples, x_row, y_row }
 
 // A scale is a fixed-point number, with this many bits after the point.
@@ -15,13 +15,9 @@ const max_rescale = 4
 
 // Returns the best pairing of the drawn strokes with the model's.
 pub fn compare(drawn: Sketch, model: Sketch) -> Pairing {
-  claim every pair in result.pairs {
-    pair.drawn < drawn.slants.size
-      and pair.model < model.slants.size
-      and not is_across(drawn.slants[pair.drawn], model.slants[pair.model])
-  }
+  claim every pair in result.pairs { can_pair(drawn, model, pair) }
 
-  line_up(drawn.traces, model.traces).table.best_pairing()
+  pair_up(line_up(drawn.traces, model.traces).table, drawn, model)
 }
 
 // Returns the score that `compare` gives, or none if that's below `min_score`. Most of a large set
@@ -30,8 +26,43 @@ pub fn score_if_at_least(drawn: Sketch, model: Sketch, min_score: Int) -> Score?
   if max_score(drawn.traces.size, model.traces.size) < min_score { return none }
   fit = line_up(drawn.traces, model.traces)
   if fit.estimate.max_score < min_score { return none }
-  score = fit.table.best_pairing().score
+  score = pair_up(fit.table, drawn, model).score
   if score >= min_score { score } else { none }
+}
+
+// Returns the best pairing in which no stroke lies across its partner. That can only lower a score,
+// so an estimate is still a limit on it, and the models that one rules out never need this.
+fn pair_up(take table: Table, drawn: Sketch, model: Sketch) -> Pairing {
+  require table.drawn_count == drawn.slants.size and table.model_count == model.slants.size
+  claim every pair in result.pairs { can_pair(drawn, model, pair) }
+
+  for i, slant in drawn.slants {
+    invariant table.drawn_count == drawn.slants.size and table.model_count == model.slants.size
+    invariant every done in 0..i { is_ruled_out(table, done, drawn.slants[done], model.slants) }
+
+    for j, proper in model.slants {
+      invariant table.drawn_count == drawn.slants.size and table.model_count == model.slants.size
+      invariant every done in 0..i { is_ruled_out(table, done, drawn.slants[done], model.slants) }
+      invariant is_ruled_out(table, i, slant, model.slants[..j])
+
+      if lies_across(slant, proper) { table.distances[i * table.model_count + j] = too_far }
+    }
+  }
+
+  table.best_pairing()
+}
+
+// The pair names a stroke of each character, and those don't lie across each other.
+pub spec fn can_pair(drawn: Sketch, model: Sketch, pair: Pair) -> Bool {
+  pair.drawn < drawn.slants.size
+    and pair.model < model.slants.size
+    and not is_across(drawn.slants[pair.drawn], model.slants[pair.model])
+}
+
+spec fn is_ruled_out(table: Table, i: Size, slant: Slant?, model: [Slant?]) -> Bool {
+  every j, proper in model {
+    if is_across(slant, proper) { table.distances.get(i * table.model_count + j) == too_far }
+  }
 }
 
 type Fit { table: Table, estimate: Estimate }

@@ -6,12 +6,12 @@
 pub module
 
 import ./feedback { Link, feedback_for, is_in_order_without }
-import ./ink { Origin, arrange, origins }
+import ./ink { Origin, arrange, is_each_once, origins }
 import ./ranking { likely_margin, min_readable_score, rank }
 import ./review { judge }
-import ./shape
+import ./shape { can_pair }
 import ./sketch { Sketch, sketch }
-import ./slant { is_across }
+import ./slant { is_across, lies_across }
 import ./trace { Trace, distance, measure, turned }
 import ./pairing { Pair, Pairing }
 
@@ -55,6 +55,7 @@ Problem is Shown {
 
 // A character's strokes in their arranged order, and how the pen really went.
 type Character { sketch: Sketch, origins: List<Origin> }
+  claim @origins.size == @sketch.traces.size and is_each_once(@origins)
 
 pub type Coach { models: Map<Text, Character> }
 
@@ -155,12 +156,20 @@ fn sketch_of(strokes: [Stroke]) -> Sketch fails Problem {
 
 // Brings order and direction back. Returns a link for each model stroke, in the teacher's order.
 fn link(drawn: Character, model: Character, pairs: [Pair]) -> List<Link?> {
+  proved require every pair in pairs { can_pair(drawn.sketch, model.sketch, pair) }
+  claim result.size == model.origins.size
+  claim links_none_across(drawn, model, result)
+
   var links = List<Link?>.filled(model.origins.size, none)
   var unpaired = List
     .filled_by(drawn.sketch.traces.size, at => at)
     .filter(at => not pairs.any(pair => pair.drawn == at))
   for pair in pairs {
-    first = drawn.first_tracing(pair.drawn, unpaired)
+    invariant links.size == model.origins.size and links_none_across(drawn, model, links)
+
+    slant = model.sketch.slants[pair.model]
+    others = unpaired.filter(at => not lies_across(drawn.sketch.slants[at], slant))
+    first = drawn.first_tracing(pair.drawn, others)
     unpaired.retain(at => at != first)
 
     (stroke, proper) = (drawn.as_drawn(first), model.as_drawn(pair.model))
@@ -174,9 +183,21 @@ fn link(drawn: Character, model: Character, pairs: [Pair]) -> List<Link?> {
   links
 }
 
+spec fn links_none_across(drawn: Character, model: Character, links: [Link?]) -> Bool {
+  links.size == model.origins.size and every i, stroke in drawn.origins {
+    every j, proper in model.origins {
+      if links[proper.index]?.drawn == stroke.index {
+        not is_across(drawn.sketch.slants[i], model.sketch.slants[j])
+      }
+    }
+  }
+}
+
 // Returns the earliest of a stroke and the unpaired ones that lie on it. If a learner goes over a
 // stroke again, the second tracing is the extra one, even if it fits the model better.
 fn Character.first_tracing(self, paired: Size, unpaired: [Int]) -> Size {
+  claim result == paired or unpaired.has(result)
+
   var first = paired
   for other in unpaired {
     (a, b) = (@sketch.traces[other], @sketch.traces[paired])

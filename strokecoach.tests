@@ -111,6 +111,12 @@ test "going over a stroke again makes the second tracing extra, even if it's the
   expect ward_coach().review("十", attempt).feedback.advice() == ["Your stroke 3 is extra."]
 }
 
+test "a first tracing that lies across its model is the extra one" {
+  attempt = with_stroke("病", 4, "14,37 11,39") + strokes("12,38")
+  found = ward_coach().review("病", attempt).feedback
+  expect found.extra == [3] and found.partners[10] == 3
+}
+
 // Reviews a sample's strokes, drawn in the given order.
 fn advice_for(target: Str, drawn: Str, order: [Size]) -> List<Text> {
   model = model_of(drawn)
