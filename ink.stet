@@ -52,6 +52,33 @@ pub proof fn order_is_forgotten(a: [Stroke], b: [Stroke]) {
   has_one_sorted_order(arrange(a), arrange(b))
 }
 
+// Each stroke of `b` is that of `a`, drawn from either end.
+pub spec fn is_same_but_for_direction(a: [Stroke], b: [Stroke]) -> Bool {
+  a.size == b.size and every at in 0..a.size { b[at] == a[at] or b[at] == a[at].reversed() }
+}
+
+pub proof fn direction_is_forgotten(a: [Stroke], b: [Stroke]) {
+  require is_same_but_for_direction(a, b)
+  claim arrange(a) == arrange(b)
+
+  prove every at in 0..a.size { undirected(a[at]) == undirected(b[at]) } by {
+    either_end_will_do(a[at], b[at])
+  }
+
+  prove a.map(stroke => undirected(stroke)) == b.map(stroke => undirected(stroke))
+
+  has_one_sorted_order(arrange(a), arrange(b))
+}
+
+proof fn either_end_will_do(a: Stroke, b: Stroke) {
+  require b == a or b == a.reversed()
+  claim undirected(a) == undirected(b)
+
+  prove a.reversed().reversed() == a
+
+  never_tie(a, b)
+}
+
 proof fn has_one_sorted_order(a: [Stroke], b: [Stroke]) {
   require is_permutation(a, b), a.sorted((x, y) => x < y), b.sorted((x, y) => x < y)
   claim a == b

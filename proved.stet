@@ -1,6 +1,6 @@
 // Laws that compare two calls. This file is only here for its proofs.
 
-import ./ink { Stroke, order_is_forgotten }
+import ./ink { Stroke, direction_is_forgotten, is_same_but_for_direction, order_is_forgotten }
 import ./strokecoach { Coach }
 
 pub proof fn reordering_keeps_the_recognition(coach: Coach, a: [Stroke], b: [Stroke]) {
@@ -19,4 +19,22 @@ pub proof fn reordering_keeps_the_score(coach: Coach, target: Str, a: [Stroke], 
   }
 
   order_is_forgotten(a, b)
+}
+
+pub proof fn reversing_keeps_the_recognition(coach: Coach, a: [Stroke], b: [Stroke]) {
+  require is_same_but_for_direction(a, b)
+  claim if coach.recognize(a) returns first and coach.recognize(b) returns second {
+    first == second
+  }
+
+  direction_is_forgotten(a, b)
+}
+
+pub proof fn reversing_keeps_the_score(coach: Coach, target: Str, a: [Stroke], b: [Stroke]) {
+  require is_same_but_for_direction(a, b)
+  claim if coach.review(target, a) returns first and coach.review(target, b) returns second {
+    first.score == second.score and first.recognition == second.recognition
+  }
+
+  direction_is_forgotten(a, b)
 }
