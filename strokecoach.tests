@@ -39,6 +39,15 @@ test "a shaky copy of each sample is read as that character" {
   }
 }
 
+test "ordinary shaky writing is passed, dots and all" {
+  coach = ward_coach()
+  var rng = random.new(4)
+  name = each("心", "病", "薬")
+  for _ in 0..50 {
+    expect coach.review(name, handwrite(model_of(name), 2.0, edit rng)).verdict == :correct
+  }
+}
+
 test "a look-alike is listed as likely" {
   candidates = ward_coach().recognize(model_of("未")).candidates
   expect candidates.map(each => each.name) == ["未", "末"] and candidates[0].score == 1000
