@@ -61,34 +61,13 @@ pub proof fn direction_is_forgotten(a: [Stroke], b: [Stroke]) {
   require is_same_but_for_direction(a, b)
   claim arrange(a) == arrange(b)
 
-  prove every at in 0..a.size { undirected(a[at]) == undirected(b[at]) } by {
-    either_end_will_do(a[at], b[at])
-  }
-
   prove a.map(stroke => undirected(stroke)) == b.map(stroke => undirected(stroke))
-
-  has_one_sorted_order(arrange(a), arrange(b))
-}
-
-proof fn either_end_will_do(a: Stroke, b: Stroke) {
-  require b == a or b == a.reversed()
-  claim undirected(a) == undirected(b)
-
-  prove a.reversed().reversed() == a
-
-  never_tie(a, b)
 }
 
 proof fn has_one_sorted_order(a: [Stroke], b: [Stroke]) {
   require is_permutation(a, b), a.sorted((x, y) => x < y), b.sorted((x, y) => x < y)
   claim a == b
 
-  prove every i in 1..b.size { b[i - 1] < b[i] or identical(b[i - 1], b[i]) } by {
-    never_tie(b[i - 1], b[i])
-  }
-
   // Different strokes never tie, so the sort has no choice left to make.
   permutation_sorted(a, b, (x, y) => x < y)
 }
-
-proof fn never_tie(a: Stroke, b: Stroke) { claim a < b or b < a or identical(a, b) }

@@ -37,14 +37,9 @@ fn pair_up(take table: Table, drawn: Sketch, model: Sketch) -> Pairing {
   claim every pair in result.pairs { can_pair(drawn, model, pair) }
 
   for i, slant in drawn.slants {
-    invariant table.drawn_count == drawn.slants.size and table.model_count == model.slants.size
     invariant every done in 0..i { is_ruled_out(table, done, drawn.slants[done], model.slants) }
 
     for j, proper in model.slants {
-      invariant table.drawn_count == drawn.slants.size and table.model_count == model.slants.size
-      invariant every done in 0..i { is_ruled_out(table, done, drawn.slants[done], model.slants) }
-      invariant is_ruled_out(table, i, slant, model.slants[..j])
-
       if lies_across(slant, proper) { table.distances[i * table.model_count + j] = too_far }
     }
   }

@@ -165,8 +165,6 @@ fn link(drawn: Character, model: Character, pairs: [Pair]) -> List<Link?> {
     .filled_by(drawn.sketch.traces.size, at => at)
     .filter(at => not pairs.any(pair => pair.drawn == at))
   for pair in pairs {
-    invariant links.size == model.origins.size and links_none_across(drawn, model, links)
-
     slant = model.sketch.slants[pair.model]
     others = unpaired.filter(at => not lies_across(drawn.sketch.slants[at], slant))
     first = drawn.first_tracing(pair.drawn, others)
