@@ -60,16 +60,26 @@ the first of these that applies:
 | `:near_tie` | Nothing to correct, but it could be read as another character, as 力 and カ can. |
 | `:correct` | Nothing to correct. |
 
+A stroke **lies across** a model stroke if their slants are **more than 60 degrees apart**. The two
+are never paired, so a dot that slants the wrong way counts as one extra stroke and one missing, in
+the score too. A slant is that of the straight line that fits the stroke best, to the nearest
+degree. These have no slant, in an attempt or in a model, and so never lie across anything:
+- A tap, or a **tiny dot**, which is shorter than a sixteenth of its character's radius (the root
+  mean square distance of the ink from its center). That's about 2 on the samples' grid of 100.
+- A stroke that's less than one and a half times as long as it's wide, such as a ring.
+
 demo/ is a short lesson with 32 sample characters. Build and run it with
 `stet build demo/main.stet -o tmp/demo && tmp/demo`.
 
 ## How it works
 1. Strokes are sorted into an order and direction of their own, so the pen's route can't affect a
    score (ink.stet).
-2. Each is resampled to 16 positions and headings, as 64 small integers (sketch.stet).
+2. Each is resampled to 16 positions and headings, as 64 small integers, and given a slant
+   (sketch.stet).
 3. SIMD code measures every drawn stroke against every model stroke, both ways (trace.stet).
 4. The drawing is laid over the model by its clearest matches and measured again (shape.stet), and
-   the strokes are paired for the highest score (pairing.stet).
+   the strokes are paired for the highest score (pairing.stet), leaving out the pairs that lie
+   across each other (slant.stet).
 5. The real order and direction are brought back for the feedback (feedback.stet).
 
 With 2,136 models of 11 strokes on average, a review took 1.3 ms on one x86-64 core with AVX2.
@@ -80,8 +90,10 @@ These hold for every call that returns.
 - In a review, each drawn stroke is either paired with a model stroke that no other has, or marked
   as extra. The missing strokes are exactly the model's unpaired ones. Choosing good pairs is only
   tested, against a search of every pairing.
-- Reordering an attempt's strokes changes neither its score, nor the candidates and their scores,
-  nor the reading. That reversing strokes doesn't either is only tested.
+- A review never pairs two strokes whose slants are more than 60 degrees apart. Finding a stroke's
+  slant, or that it has none, is only tested, as is that strokes up to 30 degrees off stay paired.
+- Reordering an attempt's strokes, or drawing any from their other ends, changes neither its score,
+  nor the candidates and their scores, nor the reading.
 - The SIMD distances equal a plain sum of squares, taken in the nearer of the two directions. They're
   also tested against a plain loop.
 - Among the scored models, if any reaches 600, the reading names exactly those within 20 of the
