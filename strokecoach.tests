@@ -2,14 +2,35 @@ import random
 import ./demo/characters { strokes }
 import ./demo/learner { handwrite }
 
+// Two characters that have a dot close to a bar, and level bars close together.
+const crowded_paths: List<(Text, Text)> = [
+  (
+    "診",
+    "16,8 24,16 / 4,26 38,24 / 10,39 32,38 / 10,51 32,50 / 9,65 11,90 / 10,66 33,64 31,87"
+      + " / 12,85 31,84 / 66,6 56,26 42,42 / 66,10 80,28 96,39 / 70,36 50,54 / 78,52 50,73"
+      + " / 88,66 70,84 46,95",
+  ),
+  (
+    "護",
+    "16,8 24,16 / 4,26 36,24 / 10,39 30,38 / 10,51 30,50 / 9,65 11,90 / 10,66 31,64 29,87"
+      + " / 12,85 29,84 / 42,14 94,12 / 56,4 57,22 / 78,4 76,22 / 52,24 40,44 / 48,35 48,63"
+      + " / 72,22 67,31 / 49,32 90,31 / 68,32 68,60 / 49,41 86,40 / 49,50 86,49 / 49,60 92,59"
+      + " / 46,69 83,68 66,86 40,96 / 52,73 70,87 95,95",
+  ),
+]
+
+fn all_models() -> List<(Text, List<Stroke>)> {
+  characters.all() + crowded_paths.map(((name, path)) => (name, strokes(path)))
+}
+
 fn ward_coach() -> Coach {
   var coach = Coach.new()
-  for (name, model) in characters.all() { coach.teach(name, model) }
+  for (name, model) in all_models() { coach.teach(name, model) }
   coach
 }
 
 fn model_of(name: Str) -> List<Stroke> {
-  characters.all().first_where(((each, _)) => each == name)?.1 else panic("no such sample")
+  all_models().first_where(((each, _)) => each == name)?.1 else panic("no such sample")
 }
 
 // A shaky sample that may have lost some strokes, and gained some from another character.
@@ -332,4 +353,59 @@ test "no straight stroke of a sample is paired with its model after a quarter tu
   }
 
   expect count == 174
+}
+
+test "a wrong dot is one missing stroke and one extra, and its neighbor isn't blamed" {
+  (name, number, path) =
+    each(("診", 1, "24,8 16,16"), ("護", 11, "38,26 54,42"), ("護", 13, "65,24 74,29"))
+
+  found = ward_coach().review(name, with_stroke(name, number, path))
+  expect found.verdict == :wrong_strokes
+  expect found.feedback.advice()
+    == ["Stroke {number} of the model is missing.", "Your stroke {number} is extra."]
+}
+
+test "a wrong dot isn't passed for being drawn after its neighbor, from its other end" {
+  coach = ward_coach()
+  var attempt = with_stroke("診", 1, "16,16 24,8")
+  attempt.swap(0, 1)
+  found = coach.review("診", attempt)
+  expect found.verdict == :wrong_strokes
+  expect found.feedback.advice() == ["Stroke 1 of the model is missing.", "Your stroke 2 is extra."]
+
+  in_order = coach.review("診", with_stroke("診", 1, "24,8 16,16"))
+  expect found.score == in_order.score and found.recognition == in_order.recognition
+}
+
+test "a wrong dot's neighbor isn't blamed for being a little off" {
+  var attempt = with_stroke("診", 1, "24,8 16,16")
+  attempt[1] = strokes("5,25 37,24")[0]
+  found = ward_coach().review("診", attempt)
+  expect found.verdict == :wrong_strokes
+  expect found.feedback.advice() == ["Stroke 1 of the model is missing.", "Your stroke 1 is extra."]
+}
+
+test "strokes that really are swapped are named, with or without a wrong dot" {
+  coach = ward_coach()
+  var attempt = with_stroke("診", 1, "24,8 16,16")
+  attempt.swap(10, 11)
+  found = coach.review("診", attempt)
+  expect found.verdict == :wrong_strokes
+  expect found.feedback.advice() == [
+    "Stroke 1 of the model is missing.",
+    "Your stroke 1 is extra.",
+    "Your stroke 12 is out of order. It is stroke 11 of the model.",
+  ]
+
+  attempt = model_of("診")
+  attempt.swap(0, 1)
+  swapped = coach.review("診", attempt)
+  expect swapped.score == 1000 and swapped.verdict == :wrong_order
+  expect swapped.feedback.advice()
+    == ["Your stroke 2 is out of order. It is stroke 1 of the model."]
+}
+
+test "a slanted dot that's drawn level or upright is passed" {
+  attempt = with_stroke("診", 1, each("14,12 26,12", "20,6 20,18"))
+  expect ward_coach().review("診", attempt).verdict == :correct
 }
