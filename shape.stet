@@ -16,6 +16,7 @@ const max_rescale = 4
 // Returns the best pairing of the drawn strokes with the model's.
 pub fn compare(drawn: Sketch, model: Sketch) -> Pairing {
   claim every pair in result.pairs { can_pair(drawn, model, pair) }
+  claim every pair in result.pairs { not is_misread(drawn, model, pair) }
 
   pair_up(line_up(drawn.traces, model.traces).table, drawn, model)
 }
@@ -45,6 +46,21 @@ fn pair_up(take table: Table, drawn: Sketch, model: Sketch) -> Pairing {
   }
 
   table.best_pairing()
+}
+
+// The drawn stroke lies on some model stroke, and fits the one that it's paired with far worse.
+pub spec fn is_misread(drawn: Sketch, model: Sketch, pair: Pair) -> Bool {
+  table = line_up(drawn.traces, model.traces).table
+  paired = table.distances[pair.drawn * model.slants.size + pair.model]
+  any j, proper in model.slants {
+    not is_across(drawn.slants[pair.drawn], proper)
+      and is_far_worse(paired, table.distances[pair.drawn * model.slants.size + j])
+  }
+}
+
+// Distances are squares, so this is eight times as far, or a twelfth of the character farther.
+spec fn is_far_worse(distance: Int, near: Int) -> Bool {
+  near <= 15_000 and (distance > 64 * near or distance > 2 * near + 30_000)
 }
 
 // The pair names a stroke of each character, and those don't lie across each other.

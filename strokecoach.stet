@@ -9,7 +9,7 @@ import ./feedback { Link, feedback_for, is_in_order_without }
 import ./ink { Origin, arrange, is_each_once, origins }
 import ./ranking { likely_margin, min_readable_score, rank }
 import ./review { judge }
-import ./shape { can_pair }
+import ./shape { can_pair, is_misread }
 import ./sketch { Sketch, sketch }
 import ./slant { is_across, lies_across }
 import ./trace { Trace, distance, measure, turned }
@@ -96,12 +96,14 @@ pub fn Coach.review(self, target: Str, attempt: [Stroke]) -> Review fails Proble
     is_in_order_without(result.feedback.partners, result.feedback.out_of_order)
   }
 
-  // No stroke is paired with one that it lies across.
+  // No stroke is paired with one that it lies across, nor with one that it fits far worse than a
+  // model stroke that it lies on.
   claim if succeeds and @models.get(target) is some(model) and Character.of(attempt) returns drawn {
     every i, stroke in drawn.origins {
       every j, proper in model.origins {
         if result.feedback.partners[stroke.index] == proper.index {
           not is_across(drawn.sketch.slants[i], model.sketch.slants[j])
+            and not is_misread(drawn.sketch, model.sketch, Pair { drawn: i, model: j })
         }
       }
     }

@@ -63,7 +63,7 @@ test "a shaky copy of each sample is read as that character" {
 test "ordinary shaky writing is passed, dots and all" {
   coach = ward_coach()
   var rng = random.new(4)
-  name = each("心", "病", "薬")
+  name = each("心", "病", "薬", "診", "護")
   for _ in 0..50 {
     expect coach.review(name, handwrite(model_of(name), 2.0, edit rng)).verdict == :correct
   }
@@ -408,4 +408,90 @@ test "strokes that really are swapped are named, with or without a wrong dot" {
 test "a slanted dot that's drawn level or upright is passed" {
   attempt = with_stroke("診", 1, each("14,12 26,12", "20,6 20,18"))
   expect ward_coach().review("診", attempt).verdict == :correct
+}
+
+// Returns a stroke that's turned about the middle of the box around it.
+fn turned_in_place(stroke: Stroke, degrees: Int) -> Stroke {
+  (xs, ys) = (stroke.map(p => p.x).sorted(), stroke.map(p => p.y).sorted())
+  (x, y) = ((xs[0] + xs[xs.size - 1]) / 2, (ys[0] + ys[ys.size - 1]) / 2)
+  angle = F64(degrees).to_radians()
+  stroke.map(p => {
+    (dx, dy) = (F64(p.x - x), F64(p.y - y))
+    right = (dx * angle.cos() - dy * angle.sin()).to_int() else panic("a stroke is finite")
+    down = (dx * angle.sin() + dy * angle.cos()).to_int() else panic("a stroke is finite")
+    Point { x: i32(x + right), y: i32(y + down) }
+  })
+}
+
+// Turns one stroke of an exact copy, and returns the others that are blamed. That leaves out one
+// that's only called extra because the turned stroke was drawn first, and lies on it.
+fn blamed_for_turning(model: [Stroke], wrong: Size, degrees: Int) -> List<Int> {
+  var attempt = copy model
+  attempt[wrong] = turned_in_place(model[wrong], degrees)
+  found = review_of(model, attempt).feedback
+  traces = sketch(attempt).traces
+  List.filled_by(model.size, at => at).filter(at => {
+    is_own = found.partners[at] == at and not found.reversed.has(at)
+    is_retracing = found.extra.has(at)
+      and wrong < at
+      and found.partners[wrong] == at
+      and measure([traces[wrong]], [traces[at]])[0] <= 15_000
+    at != wrong and not is_own and not is_retracing
+  })
+}
+
+test "no slant of one stroke gets an exact copy blamed, in any character" (seed: u32) {
+  var rng = random.new(seed)
+  model = any_character(edit rng)
+  expect blamed_for_turning(model, rng.below(model.size), rng.below(360)) == []
+}
+
+test "no slant of any stroke of 診 or 護 gets an exact copy blamed" {
+  model =
+    model_of(each("診", "護")).map(stroke => stroke.map(p => Point { x: 90 * p.x, y: 90 * p.y }))
+  for wrong in 0..model.size {
+    for degrees in 5..180 by 5 { expect blamed_for_turning(model, wrong, degrees) == [] }
+  }
+}
+
+test "a wrong dot gets no other stroke of shaky writing blamed" {
+  (name, number, path) =
+    each(("診", 1, "24,8 16,16"), ("護", 11, "38,26 54,42"), ("護", 13, "65,24 74,29"))
+
+  (model, attempt) = (model_of(name), with_stroke(name, number, path))
+  var rng = random.new(5)
+  for _ in 0..100 {
+    found = review_of(model, handwrite(attempt, 1.5, edit rng)).feedback
+    for at, partner in found.partners { expect partner == at or at == number - 1 }
+  }
+}
+
+test "a stroke that's drawn twice doesn't stand in for one that was left out" {
+  model = model_of("護")
+  for twice in 0..model.size {
+    for skipped in 0..model.size {
+      if skipped == twice { continue }
+      var attempt = copy model
+      attempt[skipped] = model[twice]
+      found = review_of(model, attempt).feedback
+      expect found.missing == [skipped] and found.extra == [max(twice, skipped)]
+    }
+  }
+}
+
+test "a second tracing of one bar isn't taken for a first tracing of the next" {
+  // Stroke 16 is drawn twice, and stroke 17 is close to it.
+  var attempt = with_stroke("護", 17, "49,47 86,46")
+  attempt.insert(16, strokes("49,41 87,40")[0])
+  expect ward_coach().review("護", attempt).feedback.advice() == ["Your stroke 17 is extra."]
+}
+
+test "level bars that have drifted nearer to each other's models are still passed" {
+  var attempt = model_of("護")
+  drift: i32 = each(-6, -5, 5, 6)
+  for at in [13, 15, 16, 17] {
+    for edit point in attempt[at] { point.y += drift }
+  }
+
+  expect ward_coach().review("護", attempt).verdict == :correct
 }
