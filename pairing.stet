@@ -49,13 +49,7 @@ pub data Estimate {
 }
 
 pub fn Table.estimate(self) -> Estimate {
-  var nearest_drawn = List.filled(@model_count, too_far)
-  for drawn in 0..@drawn_count {
-    for model, distance in @row(drawn) {
-      nearest_drawn[model] = min(nearest_drawn[model], distance)
-    }
-  }
-
+  nearest_drawn = @nearest_drawn()
   var anchors = List<Pair>(), drawn_closeness = 0
   anchors.reserve(@drawn_count)
   for drawn in 0..@drawn_count {
@@ -76,12 +70,36 @@ pub fn Table.estimate(self) -> Estimate {
   Estimate { anchors, max_score: score_for(closeness, @drawn_count, @model_count) }
 }
 
+// Returns the distance from each model stroke to the nearest drawn one, or at most `too_far`.
+pub fn Table.nearest_drawn(self) -> List<u32> {
+  var nearest = List.filled(@model_count, too_far)
+  for drawn in 0..@drawn_count {
+    for model, distance in @row(drawn) { nearest[model] = min(nearest[model], distance) }
+  }
+
+  nearest
+}
+
 // Returns the most that characters with these numbers of strokes could score.
 pub fn max_score(drawn_count: Size, model_count: Size) -> Score {
   score_for(min(drawn_count, model_count) * Int(too_far), drawn_count, model_count)
 }
 
-fn Table.row(self, drawn: Size) -> [u32] {
+// Rules out each pair of a drawn stroke and a model stroke that `is_barred`, given their distance.
+pub fn Table.rule_out(edit self, is_barred: pure fn(Size, Size, u32) -> Bool) {
+  for drawn in 0..@drawn_count {
+    for model in 0..@model_count {
+      at = drawn * @model_count + model
+      if is_barred(drawn, model, @distances[at]) { @distances[at] = too_far }
+    }
+  }
+}
+
+pub fn Table.allows(self, drawn: Size, model: Size) -> Bool {
+  @distances[drawn * @model_count + model] < too_far
+}
+
+pub fn Table.row(self, drawn: Size) -> [u32] {
   @distances[drawn * @model_count..(drawn + 1) * @model_count]
 }
 

@@ -1,8 +1,9 @@
 // Compares the shapes of two whole characters.
 
+import ./copies { Limits }
 import ./pairing { Estimate, Pair, Pairing, Score, Table, max_score, too_far }
 import ./sketch { Sketch }
-import ./slant { Slant, is_across, lies_across }
+import ./slant { is_across, lies_across }
 import ./trace { Feature, Trace, max_feature, measure, samples, x_row, y_row }
 
 // A scale is a fixed-point number, with this many bits after the point.
@@ -13,8 +14,15 @@ const unit_scale = 1 << scale_bits
 // strokes that only matched by accident.
 const max_rescale = 4
 
+pub data Comparison {
+  pairs: List<Pair>,
+  score: Score,
+  // Says which model strokes each drawn stroke may be read as.
+  readings: Table,
+}
+
 // Returns the best pairing of the drawn strokes with the model's.
-pub fn compare(drawn: Sketch, model: Sketch) -> Pairing {
+pub fn compare(drawn: Sketch, model: Sketch) -> Comparison {
   claim every pair in result.pairs { can_pair(drawn, model, pair) }
   claim every pair in result.pairs { not is_misread(drawn, model, pair) }
 
@@ -31,21 +39,23 @@ pub fn score_if_at_least(drawn: Sketch, model: Sketch, min_score: Int) -> Score?
   if score >= min_score { score } else { none }
 }
 
-// Returns the best pairing in which no stroke lies across its partner. That can only lower a score,
-// so an estimate is still a limit on it, and the models that one rules out never need this.
-fn pair_up(take table: Table, drawn: Sketch, model: Sketch) -> Pairing {
+// Returns the best pairing in which no stroke lies across its partner, and no copy gives way to a
+// far worse fit. That can only lower a score, so an estimate is still a limit on it, and the models
+// that one rules out never need this.
+fn pair_up(take table: Table, drawn: Sketch, model: Sketch) -> Comparison {
   require table.drawn_count == drawn.slants.size and table.model_count == model.slants.size
   claim every pair in result.pairs { can_pair(drawn, model, pair) }
 
-  for i, slant in drawn.slants {
-    invariant every done in 0..i { is_ruled_out(table, done, drawn.slants[done], model.slants) }
+  table.rule_out((i, j, _) => lies_across(drawn.slants[i], model.slants[j]))
+  limits = Limits.of(table)
+  table.rule_out((i, _, distance) => distance > limits.drawn[i])
 
-    for j, proper in model.slants {
-      if lies_across(slant, proper) { table.distances[i * table.model_count + j] = too_far }
-    }
-  }
-
-  table.best_pairing()
+  // The first of two tracings may fit far worse than the second, and still be read as that stroke.
+  // So the model strokes' limits only apply to choosing the pairs.
+  readings = table
+  table.rule_out((_, j, distance) => distance > limits.model[j])
+  Pairing { pairs, score } = table.best_pairing()
+  Comparison { pairs, score, readings }
 }
 
 // The drawn stroke lies on some model stroke, and fits the one that it's paired with far worse.
@@ -58,9 +68,9 @@ pub spec fn is_misread(drawn: Sketch, model: Sketch, pair: Pair) -> Bool {
   }
 }
 
-// Distances are squares, so this is eight times as far, or a twelfth of the character farther.
+// Distances are squares, so this is five times as far, or a twelfth of the character farther.
 spec fn is_far_worse(distance: Int, near: Int) -> Bool {
-  near <= 15_000 and (distance > 64 * near or distance > 2 * near + 30_000)
+  near <= 15_000 and (distance > 25 * near or distance > 2 * near + 30_000)
 }
 
 // The pair names a stroke of each character, and those don't lie across each other.
@@ -68,12 +78,6 @@ pub spec fn can_pair(drawn: Sketch, model: Sketch, pair: Pair) -> Bool {
   pair.drawn < drawn.slants.size
     and pair.model < model.slants.size
     and not is_across(drawn.slants[pair.drawn], model.slants[pair.model])
-}
-
-spec fn is_ruled_out(table: Table, i: Size, slant: Slant?, model: [Slant?]) -> Bool {
-  every j, proper in model {
-    if is_across(slant, proper) { table.distances.get(i * table.model_count + j) == too_far }
-  }
 }
 
 type Fit { table: Table, estimate: Estimate }

@@ -4,7 +4,7 @@ import ./demo/learner { handwrite }
 import ./helpers { pen }
 import ./sketch { sketch }
 
-fn partners(pairing: Pairing) -> List<Int> { pairing.pairs.map(pair => pair.model) }
+fn partners(pairing: Comparison) -> List<Int> { pairing.pairs.map(pair => pair.model) }
 
 test "every stroke of a shaky copy finds its own model" {
   var rng = random.new(1)

@@ -5,15 +5,16 @@
 
 pub module
 
+import ./copies { max_overlap_distance }
 import ./feedback { Link, feedback_for, is_in_order_without }
 import ./ink { Origin, arrange, is_each_once, origins }
 import ./ranking { likely_margin, min_readable_score, rank }
 import ./review { judge }
-import ./shape { can_pair, is_misread }
+import ./shape { Comparison, can_pair, is_misread }
 import ./sketch { Sketch, sketch }
-import ./slant { is_across, lies_across }
+import ./slant { is_across }
 import ./trace { Trace, distance, measure, turned }
-import ./pairing { Pair, Pairing }
+import ./pairing { Pair }
 
 pub type Score = pairing.Score
 
@@ -29,9 +30,6 @@ pub type Review = review.Review
 // A stroke is only called reversed if it's this much closer to its model when it's turned, so a tap
 // or a tiny dot, which has no real direction, never is.
 const min_reversal_gain = 80_000
-
-// Two drawn strokes this close, about a twelfth of the character apart, are one stroke drawn twice.
-const max_retrace_distance = 15_000
 
 // Strokes are numbered from 0 here, and from 1 in the messages.
 pub type Problem =
@@ -121,9 +119,10 @@ pub fn Coach.review(self, target: Str, attempt: [Stroke]) -> Review fails Proble
 
   model = @models.get(target) else fail :not_taught(target)
   drawn = Character.of(attempt)
-  Pairing { pairs, score } = shape.compare(drawn.sketch, model.sketch)
+  comparison = shape.compare(drawn.sketch, model.sketch)
+  score = comparison.score
   recognition = rank(@contenders(drawn.sketch))
-  faults = feedback_for(link(drawn, model, pairs), attempt.size)
+  faults = feedback_for(link(drawn, model, comparison), attempt.size)
   verdict = judge(target, recognition.reading, score, faults)
   Review { target, verdict, score, feedback: faults, recognition }
 }
@@ -157,18 +156,18 @@ fn sketch_of(strokes: [Stroke]) -> Sketch fails Problem {
 }
 
 // Brings order and direction back. Returns a link for each model stroke, in the teacher's order.
-fn link(drawn: Character, model: Character, pairs: [Pair]) -> List<Link?> {
-  proved require every pair in pairs { can_pair(drawn.sketch, model.sketch, pair) }
+fn link(drawn: Character, model: Character, comparison: Comparison) -> List<Link?> {
+  proved require every pair in comparison.pairs { can_pair(drawn.sketch, model.sketch, pair) }
   claim result.size == model.origins.size
   claim links_none_across(drawn, model, result)
 
+  Comparison { pairs, readings, .. } = comparison
   var links = List<Link?>.filled(model.origins.size, none)
   var unpaired = List
     .filled_by(drawn.sketch.traces.size, at => at)
     .filter(at => not pairs.any(pair => pair.drawn == at))
   for pair in pairs {
-    slant = model.sketch.slants[pair.model]
-    others = unpaired.filter(at => not lies_across(drawn.sketch.slants[at], slant))
+    others = unpaired.filter(at => readings.allows(at, pair.model))
     first = drawn.first_tracing(pair.drawn, others)
     unpaired.retain(at => at != first)
 
@@ -201,7 +200,7 @@ fn Character.first_tracing(self, paired: Size, unpaired: [Int]) -> Size {
   var first = paired
   for other in unpaired {
     (a, b) = (@sketch.traces[other], @sketch.traces[paired])
-    is_on_it = min(distance(a, b), distance(turned(a), b)) <= max_retrace_distance
+    is_on_it = min(distance(a, b), distance(turned(a), b)) <= max_overlap_distance
     if is_on_it and @origins[other].index < @origins[first].index { first = other }
   }
 

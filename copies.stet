@@ -1,0 +1,38 @@
+// Keeps a stroke that copies a model stroke from being parted from it.
+//
+// Any pair adds more to a score than none. So without these limits, a stroke that can't have its
+// own model would take its neighbor's, and push the neighbor onto one that it hardly fits.
+
+import ./pairing { Table, too_far }
+
+// Strokes this close, about a twelfth of the character apart, lie on each other.
+pub const max_overlap_distance = 15_000
+
+// How far each stroke of the two characters may be from its partner.
+pub data Limits { drawn: List<Int>, model: List<Int> }
+
+// A drawn stroke copies its nearest model stroke if it lies on it, or if no other is nearer to it.
+// Neither may then have a partner that fits far worse.
+pub fn Limits.of(table: Table) -> Limits {
+  nearest_drawn = table.nearest_drawn()
+  var limits = Limits {
+    drawn: List.filled(table.drawn_count, Int(too_far)),
+    model: List.filled(table.model_count, Int(too_far)),
+  }
+
+  for drawn in 0..table.drawn_count {
+    model = table.row(drawn).find_min_by(distance => distance) else continue
+    distance = table.row(drawn)[model]
+    if distance <= max_overlap_distance or distance == nearest_drawn[model] {
+      limits.drawn[drawn] = limit_for(distance)
+      limits.model[model] = min(limits.model[model], limit_for(distance))
+    }
+  }
+
+  limits
+}
+
+// Distances are squares, so this is five times as far, or about a twelfth of the character
+// farther. The first holds an exact copy however crowded the character is. The second is loose
+// enough that level bars keep their order when a shaky hand leaves one nearer to the next's model.
+fn limit_for(distance: Int) -> Int { min(25 * distance, 2 * (distance + max_overlap_distance)) }
