@@ -14,6 +14,9 @@ pub data Limits { drawn: List<Int>, model: List<Int> }
 // A drawn stroke copies its nearest model stroke if it lies on it, or if no other is nearer to it.
 // Neither may then have a partner that fits far worse.
 pub fn Limits.of(table: Table) -> Limits {
+  claim result.drawn.size == table.drawn_count and result.model.size == table.model_count
+  claim every i, limit in result.drawn { is_tight(limit, table, i) }
+
   nearest_drawn = table.nearest_drawn()
   var limits = Limits {
     drawn: List.filled(table.drawn_count, Int(too_far)),
@@ -21,6 +24,8 @@ pub fn Limits.of(table: Table) -> Limits {
   }
 
   for drawn in 0..table.drawn_count {
+    invariant every done in 0..drawn { is_tight(limits.drawn[done], table, done) }
+
     model = table.row(drawn).find_min_by(distance => distance) else continue
     distance = table.row(drawn)[model]
     if distance <= max_overlap_distance or distance == nearest_drawn[model] {
@@ -36,3 +41,12 @@ pub fn Limits.of(table: Table) -> Limits {
 // farther. The first holds an exact copy however crowded the character is. The second is loose
 // enough that level bars keep their order when a shaky hand leaves one nearer to the next's model.
 fn limit_for(distance: Int) -> Int { min(25 * distance, 2 * (distance + max_overlap_distance)) }
+
+// Nothing within the limit is far worse than a model stroke that drawn stroke `i` lies on.
+spec fn is_tight(limit: Int, table: Table, i: Size) -> Bool {
+  every j in 0..table.model_count { not is_far_worse(limit, table.at(i, j)) }
+}
+
+pub spec fn is_far_worse(distance: Int, near: Int) -> Bool {
+  near <= 15_000 and (distance > 25 * near or distance > 2 * near + 30_000)
+}

@@ -20,9 +20,7 @@ pub data Pairing { pairs: List<Pair>, score: Score }
 // stroke could take its neighbor's model and leave the neighbor with nothing.
 pub fn Table.best_pairing(self) -> Pairing {
   claim every pair in result.pairs {
-    pair.drawn < @drawn_count
-      and pair.model < @model_count
-      and @distances[pair.drawn * @model_count + pair.model] < too_far
+    pair.drawn < @drawn_count and pair.model < @model_count and @allows(pair.drawn, pair.model)
   }
 
   // A pair that's too far apart costs the same as leaving both of its strokes unpaired.
@@ -87,7 +85,26 @@ pub fn max_score(drawn_count: Size, model_count: Size) -> Score {
 
 // Rules out each pair of a drawn stroke and a model stroke that `is_barred`, given their distance.
 pub fn Table.rule_out(edit self, is_barred: pure fn(Size, Size, u32) -> Bool) {
+  claim @drawn_count == old @drawn_count and @model_count == old @model_count
+  claim every i in 0..@drawn_count {
+    every j in 0..@model_count {
+      @at(i, j) == if is_barred(i, j, (old self).at(i, j)) { too_far } else { (old self).at(i, j) }
+    }
+  }
+
   for drawn in 0..@drawn_count {
+    invariant @distances.size == old @distances.size
+    invariant every k in drawn * @model_count..@distances.size {
+      @distances[k] == (old @distances)[k]
+    }
+
+    invariant every i in 0..drawn {
+      every j in 0..@model_count {
+        @at(i, j)
+          == if is_barred(i, j, (old self).at(i, j)) { too_far } else { (old self).at(i, j) }
+      }
+    }
+
     for model in 0..@model_count {
       at = drawn * @model_count + model
       if is_barred(drawn, model, @distances[at]) { @distances[at] = too_far }
@@ -95,9 +112,9 @@ pub fn Table.rule_out(edit self, is_barred: pure fn(Size, Size, u32) -> Bool) {
   }
 }
 
-pub fn Table.allows(self, drawn: Size, model: Size) -> Bool {
-  @distances[drawn * @model_count + model] < too_far
-}
+pub fn Table.allows(self, drawn: Size, model: Size) -> Bool { @at(drawn, model) < too_far }
+
+pub fn Table.at(self, drawn: Size, model: Size) -> u32 { @distances[drawn * @model_count + model] }
 
 pub fn Table.row(self, drawn: Size) -> [u32] {
   @distances[drawn * @model_count..(drawn + 1) * @model_count]

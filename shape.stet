@@ -1,6 +1,6 @@
 // Compares the shapes of two whole characters.
 
-import ./copies { Limits }
+import ./copies { Limits, is_far_worse }
 import ./pairing { Estimate, Pair, Pairing, Score, Table, max_score, too_far }
 import ./sketch { Sketch }
 import ./slant { is_across, lies_across }
@@ -23,10 +23,15 @@ pub data Comparison {
 
 // Returns the best pairing of the drawn strokes with the model's.
 pub fn compare(drawn: Sketch, model: Sketch) -> Comparison {
-  claim every pair in result.pairs { can_pair(drawn, model, pair) }
-  claim every pair in result.pairs { not is_misread(drawn, model, pair) }
+  claim every pair in result.pairs { result.readings.allows(pair.drawn, pair.model) }
+  claim is_fair(result.readings, distances(drawn, model), drawn, model)
 
-  pair_up(line_up(drawn.traces, model.traces).table, drawn, model)
+  pair_up(distances(drawn, model), drawn, model)
+}
+
+// Returns the distances between the strokes of two characters, once they're lined up.
+pub fn distances(drawn: Sketch, model: Sketch) -> Table {
+  line_up(drawn.traces, model.traces).table
 }
 
 // Returns the score that `compare` gives, or none if that's below `min_score`. Most of a large set
@@ -44,7 +49,8 @@ pub fn score_if_at_least(drawn: Sketch, model: Sketch, min_score: Int) -> Score?
 // that one rules out never need this.
 fn pair_up(take table: Table, drawn: Sketch, model: Sketch) -> Comparison {
   require table.drawn_count == drawn.slants.size and table.model_count == model.slants.size
-  claim every pair in result.pairs { can_pair(drawn, model, pair) }
+  claim every pair in result.pairs { result.readings.allows(pair.drawn, pair.model) }
+  claim is_fair(result.readings, old table, drawn, model)
 
   table.rule_out((i, j, _) => lies_across(drawn.slants[i], model.slants[j]))
   limits = Limits.of(table)
@@ -55,29 +61,29 @@ fn pair_up(take table: Table, drawn: Sketch, model: Sketch) -> Comparison {
   readings = table
   table.rule_out((_, j, distance) => distance > limits.model[j])
   Pairing { pairs, score } = table.best_pairing()
+  prove every pair in pairs {
+    table.at(pair.drawn, pair.model) == readings.at(pair.drawn, pair.model)
+  }
+
   Comparison { pairs, score, readings }
 }
 
-// The drawn stroke lies on some model stroke, and fits the one that it's paired with far worse.
-pub spec fn is_misread(drawn: Sketch, model: Sketch, pair: Pair) -> Bool {
-  table = line_up(drawn.traces, model.traces).table
-  paired = table.distances[pair.drawn * model.slants.size + pair.model]
-  any j, proper in model.slants {
-    not is_across(drawn.slants[pair.drawn], proper)
-      and is_far_worse(paired, table.distances[pair.drawn * model.slants.size + j])
+// No stroke may be read as one that it lies across, or be misread.
+pub spec fn is_fair(readings: Table, table: Table, drawn: Sketch, model: Sketch) -> Bool {
+  every i, slant in drawn.slants {
+    every j, proper in model.slants {
+      if readings.allows(i, j) {
+        not is_across(slant, proper) and not is_misread(table, drawn, model, i, j)
+      }
+    }
   }
 }
 
-// Distances are squares, so this is five times as far, or a twelfth of the character farther.
-spec fn is_far_worse(distance: Int, near: Int) -> Bool {
-  near <= 15_000 and (distance > 25 * near or distance > 2 * near + 30_000)
-}
-
-// The pair names a stroke of each character, and those don't lie across each other.
-pub spec fn can_pair(drawn: Sketch, model: Sketch, pair: Pair) -> Bool {
-  pair.drawn < drawn.slants.size
-    and pair.model < model.slants.size
-    and not is_across(drawn.slants[pair.drawn], model.slants[pair.model])
+// Drawn stroke `i` lies on some model stroke, and fits model stroke `j` far worse.
+pub spec fn is_misread(table: Table, drawn: Sketch, model: Sketch, i: Size, j: Size) -> Bool {
+  any other, proper in model.slants {
+    not is_across(drawn.slants[i], proper) and is_far_worse(table.at(i, j), table.at(i, other))
+  }
 }
 
 type Fit { table: Table, estimate: Estimate }

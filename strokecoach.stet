@@ -10,11 +10,11 @@ import ./feedback { Link, feedback_for, is_in_order_without }
 import ./ink { Origin, arrange, is_each_once, origins }
 import ./ranking { likely_margin, min_readable_score, rank }
 import ./review { judge }
-import ./shape { Comparison, can_pair, is_misread }
+import ./shape { Comparison, is_misread }
 import ./sketch { Sketch, sketch }
 import ./slant { is_across }
 import ./trace { Trace, distance, measure, turned }
-import ./pairing { Pair }
+import ./pairing { Table }
 
 pub type Score = pairing.Score
 
@@ -97,11 +97,12 @@ pub fn Coach.review(self, target: Str, attempt: [Stroke]) -> Review fails Proble
   // No stroke is paired with one that it lies across, nor with one that it fits far worse than a
   // model stroke that it lies on.
   claim if succeeds and @models.get(target) is some(model) and Character.of(attempt) returns drawn {
+    table = shape.distances(drawn.sketch, model.sketch)
     every i, stroke in drawn.origins {
       every j, proper in model.origins {
         if result.feedback.partners[stroke.index] == proper.index {
           not is_across(drawn.sketch.slants[i], model.sketch.slants[j])
-            and not is_misread(drawn.sketch, model.sketch, Pair { drawn: i, model: j })
+            and not is_misread(table, drawn.sketch, model.sketch, i, j)
         }
       }
     }
@@ -157,9 +158,12 @@ fn sketch_of(strokes: [Stroke]) -> Sketch fails Problem {
 
 // Brings order and direction back. Returns a link for each model stroke, in the teacher's order.
 fn link(drawn: Character, model: Character, comparison: Comparison) -> List<Link?> {
-  proved require every pair in comparison.pairs { can_pair(drawn.sketch, model.sketch, pair) }
+  proved require every pair in comparison.pairs {
+    comparison.readings.allows(pair.drawn, pair.model)
+  }
+
   claim result.size == model.origins.size
-  claim links_none_across(drawn, model, result)
+  claim links_only(comparison.readings, drawn, model, result)
 
   Comparison { pairs, readings, .. } = comparison
   var links = List<Link?>.filled(model.origins.size, none)
@@ -182,12 +186,10 @@ fn link(drawn: Character, model: Character, comparison: Comparison) -> List<Link
   links
 }
 
-spec fn links_none_across(drawn: Character, model: Character, links: [Link?]) -> Bool {
+spec fn links_only(readings: Table, drawn: Character, model: Character, links: [Link?]) -> Bool {
   links.size == model.origins.size and every i, stroke in drawn.origins {
     every j, proper in model.origins {
-      if links[proper.index]?.drawn == stroke.index {
-        not is_across(drawn.sketch.slants[i], model.sketch.slants[j])
-      }
+      if links[proper.index]?.drawn == stroke.index { readings.allows(i, j) }
     }
   }
 }
