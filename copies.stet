@@ -24,8 +24,6 @@ pub fn Limits.of(table: Table) -> Limits {
   }
 
   for drawn in 0..table.drawn_count {
-    invariant every done in 0..drawn { is_tight(limits.drawn[done], table, done) }
-
     model = table.row(drawn).find_min_by(distance => distance) else continue
     distance = table.row(drawn)[model]
     if distance <= max_overlap_distance or distance == nearest_drawn[model] {

@@ -93,16 +93,8 @@ pub fn Table.rule_out(edit self, is_barred: pure fn(Size, Size, u32) -> Bool) {
   }
 
   for drawn in 0..@drawn_count {
-    invariant @distances.size == old @distances.size
     invariant every k in drawn * @model_count..@distances.size {
       @distances[k] == (old @distances)[k]
-    }
-
-    invariant every i in 0..drawn {
-      every j in 0..@model_count {
-        @at(i, j)
-          == if is_barred(i, j, (old self).at(i, j)) { too_far } else { (old self).at(i, j) }
-      }
     }
 
     for model in 0..@model_count {

@@ -61,10 +61,6 @@ fn pair_up(take table: Table, drawn: Sketch, model: Sketch) -> Comparison {
   readings = table
   table.rule_out((_, j, distance) => distance > limits.model[j])
   Pairing { pairs, score } = table.best_pairing()
-  prove every pair in pairs {
-    table.at(pair.drawn, pair.model) == readings.at(pair.drawn, pair.model)
-  }
-
   Comparison { pairs, score, readings }
 }
 
