@@ -1,9 +1,7 @@
 # Notes
 
 ## Open questions about the spec
-- **Should a very short stroke be called reversed?** One that's longer than a tiny dot can lie
-  across its model. But if both are under about 5 on the samples' grid of 100, it isn't reported for
-  being drawn from its other end. No sample has a stroke that short.
+None.
 
 ## Rules that must always hold
 1. Every stroke that I drew is paired with one model stroke or marked as extra. No model stroke is
@@ -16,14 +14,14 @@
    is missing, extra, reversed or out of order.
 6. I'm never told that a character is correct when one of my strokes lies across the model stroke
    that it stands for.
+7. If I copy every stroke but one exactly, and draw that one where it belongs but at the wrong
+   slant, none of my exact copies is called reversed or read as another stroke of the model, unless
+   the wrong one lies on top of it.
 
 ## Other rules
 - A stroke that's about a third of the character out of place counts as one extra stroke and one
   missing.
 - Strokes are never joined or split, so running two together leaves at least one missing.
-- If a learner goes over a stroke again, the later tracing is the extra one, unless the first lies
-  across the model stroke.
-- A tap or a tiny dot has no direction, so it's never reversed.
 - If there's a choice of strokes to call out of order, those that have their proper number are
   spared. Of two neighbors that are swapped, the one drawn second is blamed.
 - A name has one model, so a second accepted form, as そ and き have, needs a name of its own.

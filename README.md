@@ -68,6 +68,25 @@ degree. These have no slant, in an attempt or in a model, and so never lie acros
   mean square distance of the ink from its center). That's about 2 on the samples' grid of 100.
 - A stroke that's less than one and a half times as long as it's wide, such as a ring.
 
+Two strokes **lie on** each other if they're within about a twelfth of the character, or 8 on that
+grid, with a difference in slant counting as distance. Take the nearest model stroke that a drawn
+stroke doesn't lie across. The drawn stroke **copies** that one if it lies on it, or if no other
+drawn stroke is nearer to it. A copy is never read as a model stroke that it fits **far worse**,
+which is over five times as far away, or about a twelfth of the character farther. Nor is it pushed
+onto another by a stroke that fits its model far worse. So one badly drawn stroke doesn't get its
+neighbor blamed. Within those limits, the pairs with the highest score win. The ink can't always
+settle which stroke is which:
+- If a stroke that would be extra lies on a paired one, **the first drawn is read as the model's,
+  and the later is extra**, unless the first lies across that model stroke or fits it far worse than
+  one that it copies. So if stroke 1 of 士 is drawn upright, on top of stroke 2, it's read as stroke
+  2, and the real stroke 2 is called extra.
+- Size and place come from the ink. In a character of a few strokes, a long one that's far out of
+  place can shift the others so much that they're misread.
+
+A **very short stroke** is never called reversed. That's one under 0.15 of its character's radius,
+or about 5 on the grid, if its model stroke is as short. The limit falls as the model stroke gets
+longer, to about 2.5 for one of 10 or more.
+
 demo/ is a short lesson with 32 sample characters. Build and run it with
 `stet build demo/main.stet -o tmp/demo && tmp/demo`.
 
@@ -79,7 +98,7 @@ demo/ is a short lesson with 32 sample characters. Build and run it with
 3. SIMD code measures every drawn stroke against every model stroke, both ways (trace.stet).
 4. The drawing is laid over the model by its clearest matches and measured again (shape.stet), and
    the strokes are paired for the highest score (pairing.stet), leaving out the pairs that lie
-   across each other (slant.stet).
+   across each other (slant.stet) or would part a copy from its model (copies.stet).
 5. The real order and direction are brought back for the feedback (feedback.stet).
 
 With 2,136 models of 11 strokes on average, a review took 1.3 ms on one x86-64 core with AVX2.
@@ -88,10 +107,13 @@ test/full-size.stet measures that. Time and memory grow with drawn strokes times
 ## What's proved
 These hold for every call that returns.
 - In a review, each drawn stroke is either paired with a model stroke that no other has, or marked
-  as extra. The missing strokes are exactly the model's unpaired ones. Choosing good pairs is only
-  tested, against a search of every pairing.
+  as extra. The missing strokes are exactly the model's unpaired ones. Choosing the best of the
+  allowed pairs is only tested, against a search of every pairing.
 - A review never pairs two strokes whose slants are more than 60 degrees apart. Finding a stroke's
   slant, or that it has none, is only tested, as is that strokes up to 30 degrees off stay paired.
+- A review never reads a stroke that lies on a model stroke, and not across it, as another that it
+  fits far worse. That goes by the distances after lining up. Lining up is only tested, as is that
+  the copy then keeps its own model, so that one stroke at the wrong slant gets no other blamed.
 - Reordering an attempt's strokes, or drawing any from their other ends, changes neither its score,
   nor the candidates and their scores, nor the reading.
 - The SIMD distances equal a plain sum of squares, taken in the nearer of the two directions. They're

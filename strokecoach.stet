@@ -28,7 +28,7 @@ pub type Verdict = review.Verdict
 pub type Review = review.Review
 
 // A stroke is only called reversed if it's this much closer to its model when it's turned, so a tap
-// or a tiny dot, which has no real direction, never is.
+// or a very short stroke, which has no real direction, never is.
 const min_reversal_gain = 80_000
 
 // Strokes are numbered from 0 here, and from 1 in the messages.

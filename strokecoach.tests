@@ -495,3 +495,19 @@ test "level bars that have drifted nearer to each other's models are still passe
 
   expect ward_coach().review("護", attempt).verdict == :correct
 }
+
+// Reviews a stroke that's drawn upward, where the model's goes down. They're in a square whose
+// radius is about 1170.
+fn is_called_reversed(length: Size, model_length: Size) -> Bool {
+  square = strokes("0,0 2000,0 / 2000,0 2000,2000 / 0,2000 2000,2000 / 0,0 0,2000")
+  proper = strokes("1000,{1000 - model_length / 2} 1000,{1000 + model_length / 2}")
+  drawn = strokes("1000,{1000 + length / 2} 1000,{1000 - length / 2}")
+  review_of(proper + square, drawn + square).feedback.reversed == [0]
+}
+
+test is_called_reversed {
+  170, 170 => false
+  180, 180 => true
+  80, 370  => false
+  90, 370  => true
+}
