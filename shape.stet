@@ -1,7 +1,7 @@
 // Compares the shapes of two whole characters.
 
 import ./copies { Limits, is_far_worse }
-import ./pairing { Estimate, Pair, Pairing, Score, Table, max_score, too_far }
+import ./pairing { Estimate, Pair, Pairing, Score, Table, max_score }
 import ./sketch { Sketch }
 import ./slant { is_across, lies_across }
 import ./trace { Feature, Trace, max_feature, measure, samples, x_row, y_row }

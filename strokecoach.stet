@@ -8,13 +8,13 @@ pub module
 import ./copies { max_overlap_distance }
 import ./feedback { Link, feedback_for, is_in_order_without }
 import ./ink { Origin, arrange, is_each_once, origins }
+import ./pairing { Table }
 import ./ranking { likely_margin, min_readable_score, rank }
 import ./review { judge }
 import ./shape { Comparison, is_misread }
 import ./sketch { Sketch, sketch }
 import ./slant { is_across }
 import ./trace { Trace, distance, measure, turned }
-import ./pairing { Table }
 
 pub type Score = pairing.Score
 
@@ -122,8 +122,8 @@ pub fn Coach.review(self, target: Str, attempt: [Stroke]) -> Review fails Proble
   drawn = Character.of(attempt)
   comparison = shape.compare(drawn.sketch, model.sketch)
   score = comparison.score
-  recognition = rank(@contenders(drawn.sketch))
   faults = feedback_for(link(drawn, model, comparison), attempt.size)
+  recognition = rank(@contenders(drawn.sketch))
   verdict = judge(target, recognition.reading, score, faults)
   Review { target, verdict, score, feedback: faults, recognition }
 }
