@@ -1,6 +1,9 @@
 import random
+import ./bench/class
 import ./demo/characters { strokes }
 import ./demo/learner { handwrite }
+import ./generated { altered, any_family }
+import ./plain
 
 // Two characters that have a dot close to a bar, and level bars close together.
 const crowded_paths: List<(Text, Text)> = [
@@ -510,4 +513,39 @@ test is_called_reversed {
   180, 180 => true
   80, 370  => false
   90, 370  => true
+}
+
+// Teaches the tuned coach and the plain one, leaving out models that have a stroke twice.
+fn both_coaches(models: [List<Stroke>]) -> (Coach, Map<Text, List<plain.Mark>>) {
+  var coach = Coach.new(), marks = Map<Text, List<plain.Mark>>()
+  for at, model in models {
+    coach.teach("{at}", model) catch :repeated_stroke(_, _) { continue }
+    marks["{at}"] = plain.marks(model)
+  }
+
+  (coach, marks)
+}
+
+test "a class's practice gets the plain version's answers" {
+  var rng = random.new(each(1..4))
+  models = class.syllabus(250, edit rng)
+  (coach, marks) = both_coaches(models)
+  for _ in 0..15 {
+    target = rng.below(models.size)
+    attempt = class.attempt(models, target, edit rng)
+    expected = plain.review_of(marks, "{target}", attempt)
+    expect coach.review("{target}", attempt) == expected
+    expect coach.recognize(attempt) == expected.recognition
+  }
+}
+
+test "odd characters and their look-alikes get the plain version's answers" (seed: u32) {
+  var rng = random.new(seed)
+  models = any_family(8, edit rng)
+  (coach, marks) = both_coaches(models)
+  target = rng.choice(marks.keys()) else return
+  attempt = altered(models[rng.below(models.size)], edit rng)
+  expected = plain.review_of(marks, target, attempt)
+  expect coach.review(target, attempt) == expected
+  expect coach.recognize(attempt) == expected.recognition
 }

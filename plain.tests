@@ -1,0 +1,326 @@
+// The plain version of the coach, whose answers the tuned one has to match exactly. It scores every
+// model in full, and shares no code or constant with the parts that it checks.
+
+import graph
+import ./feedback { Link, feedback_for }
+import ./ink { Point, Stroke }
+import ./ranking { Candidate, Recognition, rank }
+import ./review { Review, judge }
+
+const samples = 16
+const too_far = 200_000
+
+// Every x, every y, and then the two parts of every heading.
+pub type Trace = [Int; 64]
+
+// An arranged stroke, with its number and direction as it was drawn.
+pub data Mark { trace: Trace, slant: Int?, index: Size, is_turned: Bool }
+
+// A row of distances for each drawn stroke.
+type Table = List<List<Int>>
+
+pub fn recognize(models: Map<Text, List<Mark>>, attempt: [Stroke]) -> Recognition {
+  drawn = marks(attempt)
+  rank(models.map((name, model) => Candidate { name, score: compare(drawn, model).score }))
+}
+
+pub fn review_of(models: Map<Text, List<Mark>>, target: Str, attempt: [Stroke]) -> Review {
+  (drawn, model) = (marks(attempt), models[target])
+  comparison = compare(drawn, model)
+  faults = feedback_for(link(drawn, model, comparison), attempt.size)
+  recognition = recognize(models, attempt)
+  verdict = judge(target, recognition.reading, comparison.score, faults)
+  Review { target, verdict, score: comparison.score, feedback: faults, recognition }
+}
+
+fn link(drawn: [Mark], model: [Mark], comparison: Comparison) -> List<Link?> {
+  Comparison { pairs, readings, .. } = comparison
+  var links = List<Link?>.filled(model.size, none)
+  var unpaired = List.filled_by(drawn.size, at => at).filter(at => pairs.all(pair => pair.0 != at))
+  for (i, j) in pairs {
+    var first = i
+    for other in unpaired {
+      is_on_it =
+        readings[other][j] < too_far and either_way(drawn[other].trace, drawn[i].trace) <= 15_000
+      if is_on_it and drawn[other].index < drawn[first].index { first = other }
+    }
+
+    unpaired.retain(at => at != first)
+    (stroke, proper) = (drawn[first].as_drawn(), model[j].as_drawn())
+    gain = distance(stroke, proper) - distance(turned(stroke), proper)
+    links[model[j].index] = Link { drawn: drawn[first].index, is_reversed: gain >= 80_000 }
+  }
+
+  links
+}
+
+fn Mark.as_drawn(self) -> Trace {
+  if @is_turned { turned(@trace) } else { @trace }
+}
+
+pub data Comparison { pairs: List<(Int, Int)>, score: Int, readings: List<List<Int>> }
+
+pub fn compare(drawn: [Mark], model: [Mark]) -> Comparison {
+  var table = line_up(drawn.map(mark => mark.trace), model.map(mark => mark.trace))
+  rule_out(edit table, (i, j, _) => {
+    drawn[i].slant is some(a) and model[j].slant is some(b) and 60 < (a - b).abs() < 120
+  })
+
+  var drawn_limits = List.filled(drawn.size, too_far)
+  var model_limits = List.filled(model.size, too_far)
+  for i, row in table {
+    j = row.find_min_by(each => each) else continue
+    if row[j] <= 15_000 or row[j] == nearest_to(table, j) {
+      drawn_limits[i] = min(25 * row[j], 2 * row[j] + 30_000)
+      model_limits[j] = min(model_limits[j], drawn_limits[i])
+    }
+  }
+
+  rule_out(edit table, (i, _, each) => each > drawn_limits[i])
+  readings = table
+  rule_out(edit table, (_, j, each) => each > model_limits[j])
+
+  costs = table.flatten().map(each => u32(min(each, too_far)))
+  var pairs = List<(Int, Int)>()
+  for i, choice in graph.min_cost_assignment(drawn.size, model.size, costs) {
+    if choice is some(j) and table[i][j] < too_far { pairs.push((i, Int(j))) }
+  }
+
+  closeness = pairs.sum(((i, j)) => too_far - table[i][j])
+  Comparison { pairs, score: score_for(closeness, drawn.size + model.size), readings }
+}
+
+fn rule_out(edit table: Table, is_barred: fn(Int, Int, Int) -> Bool) {
+  for i, edit row in table {
+    for j, edit each in row {
+      if is_barred(i, j, each) { each = too_far }
+    }
+  }
+}
+
+fn nearest_to(table: Table, j: Int) -> Int {
+  var nearest = too_far
+  for row in table { nearest = min(nearest, row[j]) }
+  nearest
+}
+
+fn score_for(closeness: Int, stroke_count: Int) -> Int { closeness / (100 * max(stroke_count, 1)) }
+
+fn line_up(drawn: [Trace], model: [Trace]) -> Table {
+  centered = measure(drawn, model)
+  var from = List<Trace>(), to = List<Trace>()
+  for i, row in centered {
+    j = row.find_min_by(each => each) else continue
+    if row[j] < too_far and row[j] == nearest_to(centered, j) {
+      from.push(drawn[i])
+      to.push(model[j])
+    }
+  }
+
+  if from.is_empty() { return centered }
+  anchored = measure(lay_over(drawn, from, to), model)
+  if estimate(anchored, model.size) > estimate(centered, model.size) { anchored } else { centered }
+}
+
+fn estimate(table: Table, model_count: Size) -> Int {
+  by_drawn = table.sum(row => too_far - min(row.min() else too_far, too_far))
+  by_model = List.filled_by(model_count, j => too_far - nearest_to(table, j)).sum()
+  score_for(min(by_drawn, by_model), table.size + model_count)
+}
+
+fn lay_over(take drawn: List<Trace>, from: [Trace], to: [Trace]) -> List<Trace> {
+  ratio = if variance(from) > 0.0 { (variance(to) / variance(from)).sqrt() } else { 1.0 }
+  scale = (ratio * 4096.0).to_int_clamped(1024, 16_384)
+  for row in [0, 16] {
+    (start, end) = (total(from, row) / (samples * from.size), total(to, row) / (samples * to.size))
+    for edit trace in drawn {
+      for k in row..row + samples {
+        trace[k] = ((((trace[k] - start) * scale) >> 12) + end).clamp(-1023, 1023)
+      }
+    }
+  }
+
+  drawn
+}
+
+fn total(traces: [Trace], row: Int) -> Int { traces.sum(trace => trace[row..row + samples].sum()) }
+
+fn variance(traces: [Trace]) -> F64 {
+  count = F64(samples * traces.size)
+  squares = F64(traces.sum(trace => trace[..32].sum(each => each * each)))
+  squares / count
+    - (F64(total(traces, 0)) / count).powi(2)
+    - (F64(total(traces, 16)) / count).powi(2)
+}
+
+fn measure(drawn: [Trace], model: [Trace]) -> Table {
+  drawn.map(a => {
+    backward = turned(a)
+    model.map(b => min(distance(a, b), distance(backward, b)))
+  })
+}
+
+fn either_way(a: Trace, b: Trace) -> Int { measure([a], [b])[0][0] }
+
+fn distance(a: Trace, b: Trace) -> Int {
+  var sum = 0
+  for k in 0..64 { sum += (a[k] - b[k]) * (a[k] - b[k]) }
+  sum
+}
+
+fn turned(trace: Trace) -> Trace {
+  var out = [0; 64]
+  for k in 0..64 {
+    out[k] = trace[k / 16 * 16 + 15 - k % 16] * if k < 32 { 1 } else { -1 }
+  }
+
+  out
+}
+
+pub fn marks(strokes: [Stroke]) -> List<Mark> {
+  keys = strokes.map(stroke => if stroke.reversed() < stroke { stroke.reversed() } else { stroke })
+  order = List.filled_by(strokes.size, index => index).sorted_by(index => keys[index][..])
+  widest = strokes.map(stroke => span(stroke)).max() else return []
+  outlines = order.map(index => resample(without_rests(keys[index], widest / 32.0)))
+  frame = frame_of(outlines)
+  List.filled_by(order.size, at => Mark {
+    trace: trace_of(outlines[at], frame),
+    slant: slant_of(outlines[at], frame),
+    index: order[at],
+    is_turned: keys[order[at]] != strokes[order[at]],
+  })
+}
+
+data Spot { x: F64, y: F64 }
+
+type Outline { spots: [Spot; samples], length: F64 }
+type Frame { center: Spot, scale: F64 }
+
+fn to_feature(value: F64) -> Int { value.round().to_int_clamped(-1023, 1023) }
+
+fn Spot.of(point: Point) -> Spot { Spot { x: F64(point.x), y: F64(point.y) } }
+
+fn Spot.distance(self, other: Spot) -> F64 {
+  (dx, dy) = (other.x - @x, other.y - @y)
+  (dx * dx + dy * dy).sqrt()
+}
+
+fn Spot.toward(self, other: Spot, share: F64) -> Spot {
+  Spot { x: @x + (other.x - @x) * share, y: @y + (other.y - @y) * share }
+}
+
+fn span(stroke: Stroke) -> F64 {
+  var low = stroke[0], high = stroke[0]
+  for point in stroke {
+    (low.x, low.y) = (min(low.x, point.x), min(low.y, point.y))
+    (high.x, high.y) = (max(high.x, point.x), max(high.y, point.y))
+  }
+
+  F64(max(Int(high.x) - low.x, Int(high.y) - low.y))
+}
+
+fn without_rests(stroke: Stroke, min_step: F64) -> List<Spot> {
+  var path: List<Spot> = [Spot.of(stroke[0])]
+  for point in stroke {
+    spot = Spot.of(point)
+    if path[path.size - 1].distance(spot) > min_step { path.push(spot) }
+  }
+
+  path.push(Spot.of(stroke[stroke.size - 1]))
+  path
+}
+
+fn resample(path: [Spot]) -> Outline {
+  var length = 0.0
+  for at in 1..path.size { length += path[at - 1].distance(path[at]) }
+
+  var spots = [path[path.size - 1]; samples], next = 0, walked = 0.0
+  for at in 1..path.size {
+    step = path[at - 1].distance(path[at])
+    while next < samples - 1 {
+      remaining = length * F64(next) / F64(samples - 1) - walked
+      if remaining >= step { break }
+      spots[next] = path[at - 1].toward(path[at], remaining / step)
+      next += 1
+    }
+
+    walked += step
+  }
+
+  Outline { spots, length }
+}
+
+fn frame_of(outlines: [Outline]) -> Frame {
+  is_all_taps = outlines.all(outline => outline.length == 0.0)
+  weights = outlines.map(outline => if is_all_taps { 1.0 } else { outline.length })
+  center = Spot {
+    x: mean(outlines, weights, spot => spot.x),
+    y: mean(outlines, weights, spot => spot.y),
+  }
+
+  spread = mean(outlines, weights, spot => spot.distance(center).powi(2)).sqrt()
+  Frame { center, scale: if spread > 0.0 { 128.0 / spread } else { 1.0 } }
+}
+
+fn mean(outlines: [Outline], weights: [F64], value: fn(Spot) -> F64) -> F64 {
+  var total = 0.0, total_weight = 0.0
+  for at, outline in outlines {
+    for spot in outline.spots { total += weights[at] * value(spot) }
+    total_weight += weights[at] * F64(samples)
+  }
+
+  total / total_weight
+}
+
+fn trace_of(outline: Outline, frame: Frame) -> Trace {
+  strength = 72.0 * min(outline.length * frame.scale / 40.0, 1.0)
+  var trace: Trace = [0; 4 * samples]
+  for k, spot in outline.spots {
+    trace[k] = to_feature((spot.x - frame.center.x) * frame.scale)
+    trace[16 + k] = to_feature((spot.y - frame.center.y) * frame.scale)
+
+    behind = outline.spots[max(k - 2, 0)]
+    ahead = outline.spots[min(k + 2, samples - 1)]
+    chord = behind.distance(ahead)
+    if chord > 0.0 {
+      trace[32 + k] = to_feature((ahead.x - behind.x) / chord * strength)
+      trace[48 + k] = to_feature((ahead.y - behind.y) / chord * strength)
+    }
+  }
+
+  trace
+}
+
+fn slant_of(outline: Outline, frame: Frame) -> Int? {
+  var center = Spot { x: 0.0, y: 0.0 }
+  for spot in outline.spots {
+    center.x += spot.x / F64(samples)
+    center.y += spot.y / F64(samples)
+  }
+
+  var xx = 0.0, xy = 0.0, yy = 0.0
+  for spot in outline.spots {
+    (x, y) = (spot.x - center.x, spot.y - center.y)
+    xx += x * x
+    xy += x * y
+    yy += y * y
+  }
+
+  angle = (2.0 * xy).atan2(xx - yy) / 2.0
+  (cos, sin) = (angle.cos(), angle.sin())
+  (length, width) = (outline.extent(cos, sin), outline.extent(-sin, cos))
+  if length * frame.scale < 8.0 or length < 1.5 * width { return none }
+
+  degrees = angle.to_degrees().round().to_int() else panic("an angle is finite")
+  degrees.floor_mod(180)
+}
+
+fn Outline.extent(self, x: F64, y: F64) -> F64 {
+  var low = F64.infinity(), high = -F64.infinity()
+  for spot in @spots {
+    along = spot.x * x + spot.y * y
+    (low, high) = (min(low, along), max(high, along))
+  }
+
+  high - low
+}
