@@ -28,10 +28,26 @@ pub fn origins(strokes: [Stroke]) -> List<Origin> {
   claim result.size == strokes.size
   claim is_each_once(result)
 
-  keys = strokes.map(stroke => undirected(stroke))
-  indexes = List.filled_by(strokes.size, index => index).sorted_by(index => keys[index][..])
-  indexes.map(index => Origin { index, is_turned: keys[index] != strokes[index] })
+  var indexes = List.filled_by(strokes.size, index => index)
+  starts = strokes.map(stroke => start_of(stroke))
+  indexes.sort_with((a, b) => {
+    if starts[a] == starts[b] {
+      undirected(strokes[a]) < undirected(strokes[b])
+    } else {
+      starts[a] < starts[b]
+    }
+  })
+
+  indexes.map(index => Origin { index, is_turned: is_backward(strokes[index]) })
 }
+
+// Returns a number that sorts as a stroke's lesser end does, which nearly always settles its place.
+fn start_of(stroke: Stroke) -> Int {
+  first = stroke.first() else return Int.min_value()
+  min(first.rank(), stroke[stroke.size - 1].rank())
+}
+
+fn Point.rank(self) -> Int { Int(@x) * (1 << 32) + (Int(@y) + (1 << 31)) }
 
 // Each of the original strokes is the origin of one arranged stroke.
 pub spec fn is_each_once(all: [Origin]) -> Bool {
@@ -41,8 +57,15 @@ pub spec fn is_each_once(all: [Origin]) -> Bool {
 }
 
 fn undirected(stroke: Stroke) -> Stroke {
-  turned = stroke.reversed()
-  if turned < stroke { turned } else { stroke }
+  if is_backward(stroke) { stroke.reversed() } else { stroke }
+}
+
+fn is_backward(stroke: Stroke) -> Bool {
+  tested claim result == (stroke.reversed() < stroke)
+
+  first = stroke.first() else return false
+  last = stroke[stroke.size - 1]
+  if first == last { stroke.reversed() < stroke } else { last < first }
 }
 
 pub proof fn order_is_forgotten(a: [Stroke], b: [Stroke]) {

@@ -1,13 +1,19 @@
+import random
+import ./generated { altered, any_character }
 import ./helpers { pen }
-import ./ink { Point }
+import ./ink { Point, arrange }
+import ./plain
 import ./trace { distance }
 
 test "samples are evenly spaced along the stroke, around a corner too" {
-  outline = resample(without_rests(pen([0, 0, 100, 0, 100, 50]), 1.0))
+  var path = [Point { x: 0, y: 0 }; 4], steps = [0.0; 3]
+  expect without_rests(pen([0, 0, 100, 0, 100, 50]), 32, edit path) == 4
+  outline = resample(path, edit steps)
   expect outline.length == 150.0
-  for k, spot in outline.spots {
+  for k in 0..samples {
     along = 10.0 * F64(k)
-    expect spot.distance(Spot { x: min(along, 100.0), y: max(along - 100.0, 0.0) }) < 1e-9
+    expect length_of(outline.x[k] - min(along, 100.0), outline.y[k] - max(along - 100.0, 0.0))
+      < 1e-9
   }
 }
 
@@ -76,4 +82,14 @@ test "a tiny dot is one that's under a sixteenth of the character's radius" {
 
   expect sketch([pen([1000, 1000, 1000, 1072])] + square).slants[0] is none
   expect sketch([pen([1000, 1000, 1000, 1075])] + square).slants[0] == 90
+}
+
+test "traces and slants match the plain version" (seed: u32) {
+  var rng = random.new(seed)
+  strokes = altered(any_character(edit rng), edit rng)
+  found = sketch(arrange(strokes))
+  for at, mark in plain.marks(strokes) {
+    expect found.traces[at].map(feature => Int(feature)) == mark.trace.list()
+    expect found.slants[at] == mark.slant
+  }
 }
