@@ -3,32 +3,36 @@
 // Any pair adds more to a score than none. So without these limits, a stroke that can't have its
 // own model would take its neighbor's, and push the neighbor onto one that it hardly fits.
 
-import ./pairing { Table, too_far }
+import ./band { lanes }
+import ./pairing { Choices, Table, too_far }
 
 // Strokes this close, about a twelfth of the character apart, lie on each other.
 pub const max_overlap_distance = 15_000
 
 // How far each stroke of the two characters may be from its partner.
-pub data Limits { drawn: List<Int>, model: List<Int> }
+pub data Limits { drawn: List<i32>, model: List<i32> }
 
 // A drawn stroke copies its nearest model stroke if it lies on it, or if no other is nearer to it.
 // Neither may then have a partner that fits far worse.
-pub fn Limits.of(table: Table) -> Limits {
+pub simd fn Limits.of(table: Table) -> Limits {
   claim result.drawn.size == table.drawn_count and result.model.size == table.model_count
-  claim every i, limit in result.drawn { is_tight(limit, table, i) }
+  tested claim every i, limit in result.drawn { is_tight(limit, table, i) }
 
   nearest_drawn = table.nearest_drawn()
   var limits = Limits {
-    drawn: List.filled(table.drawn_count, Int(too_far)),
-    model: List.filled(table.model_count, Int(too_far)),
+    drawn: List.filled(table.drawn_count, too_far),
+    model: List.filled(table.model_count, too_far),
   }
 
-  for drawn in 0..table.drawn_count {
-    model = table.row(drawn).find_min_by(distance => distance) else continue
-    distance = table.row(drawn)[model]
-    if distance <= max_overlap_distance or distance == nearest_drawn[model] {
-      limits.drawn[drawn] = limit_for(distance)
-      limits.model[model] = min(limits.model[model], limit_for(distance))
+  for band in 0..table.band_count() {
+    Choices { distances, models } = Choices.of(table.band(band))
+    for lane in 0..min(lanes, table.drawn_count - band * lanes) {
+      (distance, model) = (distances[lane], models[lane])
+      if distance == too_far { continue }
+      if distance <= max_overlap_distance or distance == nearest_drawn[model] {
+        limits.drawn[band * lanes + lane] = limit_for(distance)
+        limits.model[model] = min(limits.model[model], limit_for(distance))
+      }
     }
   }
 
@@ -38,7 +42,7 @@ pub fn Limits.of(table: Table) -> Limits {
 // Distances are squares, so this is five times as far, or about a twelfth of the character
 // farther. The first holds an exact copy however crowded the character is. The second is loose
 // enough that level bars keep their order when a shaky hand leaves one nearer to the next's model.
-fn limit_for(distance: Int) -> Int { min(25 * distance, 2 * (distance + max_overlap_distance)) }
+fn limit_for(distance: i32) -> i32 { min(25 * distance, 2 * (distance + max_overlap_distance)) }
 
 // Nothing within the limit is far worse than a model stroke that drawn stroke `i` lies on.
 spec fn is_tight(limit: Int, table: Table, i: Size) -> Bool {

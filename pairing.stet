@@ -1,17 +1,18 @@
 // Pairs drawn strokes with model strokes, given the distances between them, and scores the result.
 
 import graph
+import ./band { Lanes, lanes }
 
 // Strokes this far apart are never paired. It's about what a stroke gets for being a third of the
 // character out of place.
-pub const too_far: u32 = 200_000
+pub const too_far: i32 = 200_000
 
 pub const perfect_score = 1000
 
 pub type Score = Int where 0 <= it <= perfect_score
 
-// The distances from `trace.measure`, with a row for each drawn stroke.
-pub data Table { drawn_count: Size, model_count: Size, distances: List<u32> }
+// The distances from `band.measure`. Spare lanes are never nearer than `too_far`.
+pub data Table { drawn_count: Size, model_count: Size, cells: List<Lanes> }
 
 pub data Pair { drawn: Size, model: Size }
 pub data Pairing { pairs: List<Pair>, score: Score }
@@ -23,12 +24,11 @@ pub fn Table.best_pairing(self) -> Pairing {
     pair.drawn < @drawn_count and pair.model < @model_count and @allows(pair.drawn, pair.model)
   }
 
-  // A pair that's too far apart costs the same as leaving both of its strokes unpaired.
-  costs = @distances.map(distance => min(distance, too_far))
   var pairs = List<Pair>(), closeness = 0
-  for drawn, choice in graph.min_cost_assignment(@drawn_count, @model_count, costs) {
+  pairs.reserve(min(@drawn_count, @model_count))
+  for drawn, choice in @undisputed_choices() else @best_choices() {
     model = choice else continue
-    distance = @row(drawn)[model]
+    distance = @at(drawn, model)
     if distance < too_far {
       pairs.push(Pair { drawn, model })
       closeness += too_far - distance
@@ -36,6 +36,56 @@ pub fn Table.best_pairing(self) -> Pairing {
   }
 
   Pairing { pairs, score: score_for(closeness, @drawn_count, @model_count) }
+}
+
+// Returns each drawn stroke's nearest model stroke, unless there's a tie or two want the same one.
+// No other pairing is then as good.
+simd fn Table.undisputed_choices(self) -> List<u32?>? {
+  var choices = List<u32?>.filled(@drawn_count, none), is_taken = List.filled(@model_count, false)
+  for band in 0..@band_count() {
+    Choices { distances, models } = Choices.of(@band(band))
+    var ties = [i32(0); lanes]
+    for cell in @band(band) {
+      for lane in 0..lanes { ties[lane] += i32(cell[lane] == distances[lane]) }
+    }
+
+    for lane in 0..min(lanes, @drawn_count - band * lanes) {
+      if distances[lane] == too_far { continue }
+      if ties[lane] > 1 or is_taken[models[lane]] { return none }
+      is_taken[models[lane]] = true
+      choices[band * lanes + lane] = models[lane]
+    }
+  }
+
+  choices
+}
+
+fn Table.best_choices(self) -> List<u32?> {
+  // A pair that's too far apart costs the same as leaving both of its strokes unpaired.
+  var costs = List<u32>()
+  costs.reserve(@drawn_count * @model_count)
+  for drawn in 0..@drawn_count {
+    for cell in @band(drawn / lanes) { costs.push(u32(min(cell[drawn % lanes], too_far))) }
+  }
+
+  graph.min_cost_assignment(@drawn_count, @model_count, costs)
+}
+
+// The first of the nearest model strokes to each stroke of a band, at a distance of at most
+// `too_far`.
+pub data Choices { distances: Lanes, models: [u32; lanes] }
+
+pub inline fn Choices.of(cells: [Lanes]) -> Choices {
+  var distances = [too_far; lanes], models = [u32(0); lanes]
+  for at, cell in cells {
+    model = u32(at)
+    for lane in 0..lanes {
+      models[lane] = if cell[lane] < distances[lane] { model } else { models[lane] }
+      distances[lane] = min(distances[lane], cell[lane])
+    }
+  }
+
+  Choices { distances, models }
 }
 
 // Each stroke's nearest partner, which takes far less work to find than the best pairing.
@@ -46,20 +96,18 @@ pub data Estimate {
   max_score: Score,
 }
 
-pub fn Table.estimate(self) -> Estimate {
+pub simd fn Table.estimate(self) -> Estimate {
   nearest_drawn = @nearest_drawn()
   var anchors = List<Pair>(), drawn_closeness = 0
   anchors.reserve(@drawn_count)
-  for drawn in 0..@drawn_count {
-    var nearest = too_far, nearest_model: Size = 0
-    for model, distance in @row(drawn) {
-      nearest_model = if distance < nearest { model } else { nearest_model }
-      nearest = min(nearest, distance)
-    }
-
-    drawn_closeness += too_far - nearest
-    if nearest < too_far and nearest == nearest_drawn[nearest_model] {
-      anchors.push(Pair { drawn, model: nearest_model })
+  for band in 0..@band_count() {
+    Choices { distances, models } = Choices.of(@band(band))
+    for lane in 0..min(lanes, @drawn_count - band * lanes) {
+      (nearest, model) = (distances[lane], models[lane])
+      drawn_closeness += too_far - nearest
+      if nearest < too_far and nearest == nearest_drawn[model] {
+        anchors.push(Pair { drawn: band * lanes + lane, model })
+      }
     }
   }
 
@@ -69,10 +117,14 @@ pub fn Table.estimate(self) -> Estimate {
 }
 
 // Returns the distance from each model stroke to the nearest drawn one, or at most `too_far`.
-pub fn Table.nearest_drawn(self) -> List<u32> {
+pub simd fn Table.nearest_drawn(self) -> List<i32> {
   var nearest = List.filled(@model_count, too_far)
-  for drawn in 0..@drawn_count {
-    for model, distance in @row(drawn) { nearest[model] = min(nearest[model], distance) }
+  for band in 0..@band_count() {
+    for model, cell in @band(band) {
+      var least = nearest[model]
+      for lane in 0..lanes { least = min(least, cell[lane]) }
+      nearest[model] = least
+    }
   }
 
   nearest
@@ -83,33 +135,40 @@ pub fn max_score(drawn_count: Size, model_count: Size) -> Score {
   score_for(min(drawn_count, model_count) * Int(too_far), drawn_count, model_count)
 }
 
-// Rules out each pair of a drawn stroke and a model stroke that `is_barred`, given their distance.
-pub fn Table.rule_out(edit self, is_barred: pure fn(Size, Size, u32) -> Bool) {
-  claim @drawn_count == old @drawn_count and @model_count == old @model_count
-  claim every i in 0..@drawn_count {
-    every j in 0..@model_count {
-      @at(i, j) == if is_barred(i, j, (old self).at(i, j)) { too_far } else { (old self).at(i, j) }
-    }
-  }
-
-  for drawn in 0..@drawn_count {
-    invariant every k in drawn * @model_count..@distances.size {
-      @distances[k] == (old @distances)[k]
+// Rules out each pair that `is_barred`, given the drawn stroke's key, the model stroke's, and
+// their distance.
+pub inline fn Table.rule_out<Key: Plain>(
+  edit self,
+  drawn_key: pure fn(Size) -> Key,
+  model_key: pure fn(Size) -> Key,
+  is_barred: pure fn(Key, Key, i32) -> Bool,
+) {
+  for band in 0..@band_count() {
+    var keys = [drawn_key(band * lanes); lanes]
+    for lane in 1..min(lanes, @drawn_count - band * lanes) {
+      keys[lane] = drawn_key(band * lanes + lane)
     }
 
     for model in 0..@model_count {
-      at = drawn * @model_count + model
-      if is_barred(drawn, model, @distances[at]) { @distances[at] = too_far }
+      key = model_key(model)
+      edit cell = @cells[band * @model_count + model]
+      for lane in 0..lanes {
+        cell[lane] = if is_barred(keys[lane], key, cell[lane]) { too_far } else { cell[lane] }
+      }
     }
   }
 }
 
 pub fn Table.allows(self, drawn: Size, model: Size) -> Bool { @at(drawn, model) < too_far }
 
-pub fn Table.at(self, drawn: Size, model: Size) -> u32 { @distances[drawn * @model_count + model] }
+pub fn Table.at(self, drawn: Size, model: Size) -> i32 {
+  @band(drawn / lanes)[model][drawn % lanes]
+}
 
-pub fn Table.row(self, drawn: Size) -> [u32] {
-  @distances[drawn * @model_count..(drawn + 1) * @model_count]
+pub fn Table.band_count(self) -> Size { @drawn_count.ceil_div(lanes) }
+
+pub fn Table.band(self, band: Size) -> [Lanes] {
+  @cells[band * @model_count..(band + 1) * @model_count]
 }
 
 // The score is the mean over the strokes of both characters. A stroke earns everything if it lies

@@ -1,16 +1,24 @@
 import random
 
-fn table_of(rows: [List<u32>]) -> Table {
-  Table { drawn_count: rows.size, model_count: rows[0].size, distances: rows.flat_map(row => row) }
+fn table_of(rows: [List<i32>]) -> Table { in_bands(rows.size, rows[0].size, rows.flatten()) }
+
+fn in_bands(drawn_count: Size, model_count: Size, distances: [i32]) -> Table {
+  var cells = List.filled(drawn_count.ceil_div(lanes) * model_count, [too_far; lanes])
+  for at, distance in distances {
+    (drawn, model) = (at / model_count, at % model_count)
+    cells[drawn / lanes * model_count + model][drawn % lanes] = distance
+  }
+
+  Table { drawn_count, model_count, cells }
 }
 
 // Few values, so that there are many ties, and some on each side of the limit.
 fn any_table(seed: u32) -> Table {
   var rng = random.new(seed)
-  values: List<u32> = [0, 1, 50_000, 120_000, 199_999, 200_000, 200_001, 9_000_000]
+  values: List<i32> = [0, 1, 50_000, 120_000, 199_999, 200_000, 200_001, 9_000_000]
   (drawn_count, model_count) = (rng.below(6), rng.below(6))
   distances = List.filled_by(drawn_count * model_count, _ => values[rng.below(values.size)])
-  Table { drawn_count, model_count, distances }
+  in_bands(drawn_count, model_count, distances)
 }
 
 // Tries every way to pair the drawn strokes from this one on.
@@ -19,7 +27,7 @@ fn plain_closeness(table: Table, drawn: Size, taken: List<Int>) -> Int {
   var best = plain_closeness(table, drawn + 1, taken)
   for model in 0..table.model_count {
     if taken.has(model) { continue }
-    earned = 200_000 - Int(table.distances[drawn * table.model_count + model])
+    earned = 200_000 - Int(table.at(drawn, model))
     best = max(best, earned + plain_closeness(table, drawn + 1, taken + [model]))
   }
 
@@ -49,7 +57,7 @@ test "no stroke is used twice, and no other pairing is closer" (seed: u32) {
   expect Set.of(pairs.map(pair => pair.model)).size == pairs.size
 
   best = plain_closeness(table, 0, [])
-  expect pairs.sum(pair => 200_000 - Int(table.row(pair.drawn)[pair.model])) == best
+  expect pairs.sum(pair => 200_000 - Int(table.at(pair.drawn, pair.model))) == best
   expect score == best / (100 * max(table.drawn_count + table.model_count, 1))
 }
 

@@ -4,12 +4,16 @@ import ./demo/learner { handwrite }
 import ./helpers { pen }
 import ./sketch { sketch }
 
+fn compared(drawn: Sketch, model: Sketch) -> Comparison {
+  compare(Drawing.of(drawn), Model.of(model))
+}
+
 fn partners(pairing: Comparison) -> List<Int> { pairing.pairs.map(pair => pair.model) }
 
 test "every stroke of a shaky copy finds its own model" {
   var rng = random.new(1)
   for (_, model) in characters.all() {
-    pairing = compare(sketch(handwrite(model, 1.5, edit rng)), sketch(model))
+    pairing = compared(sketch(handwrite(model, 1.5, edit rng)), sketch(model))
     expect partners(pairing) == List.filled_by(model.size, at => at)
     expect pairing.score >= 940
   }
@@ -20,7 +24,7 @@ test "leaving out any one of four or more strokes doesn't upset the others" {
   for (_, model) in characters.all().filter(((_, strokes)) => strokes.size >= 4) {
     for skipped in 0..model.size {
       kept = List.filled_by(model.size, at => at).filter(at => at != skipped)
-      pairing = compare(sketch(kept.map(at => model[at])), sketch(model))
+      pairing = compared(sketch(kept.map(at => model[at])), sketch(model))
       expect partners(pairing) == kept
       expect pairing.score >= max_score(kept.size, model.size) - 10
     }
@@ -31,12 +35,13 @@ test "a stray line beside the character doesn't upset its strokes" {
   for (_, model) in characters.all() {
     var drawn = copy model
     drawn.push(pen([100, 90, 125, 115]))
-    pairing = compare(sketch(drawn), sketch(model))
+    pairing = compared(sketch(drawn), sketch(model))
     expect pairing.pairs == List.filled_by(model.size, at => Pair { drawn: at, model: at })
   }
 }
 
-test "ruling a model out never changes an answer" (drawn: Sketch, model: Sketch) {
+test "ruling a model out never changes an answer" (first: Sketch, second: Sketch) {
+  (drawn, model) = (Drawing.of(first), Model.of(second))
   score = compare(drawn, model).score
   expect score_if_at_least(drawn, model, score) == score
   expect score_if_at_least(drawn, model, score + 1) is none

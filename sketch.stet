@@ -3,7 +3,7 @@
 
 import ./ink { Point, Stroke }
 import ./slant { Slant }
-import ./trace { Feature, Trace, heading_x_row, heading_y_row, max_feature, samples, x_row, y_row }
+import ./trace { Feature, Heading, Trace, max_feature, max_heading, samples, x_row, y_row }
 
 // The ink is centered on 0, and scaled so that its root mean square distance from there is this.
 // That radius is about a third of a character's width.
@@ -77,6 +77,10 @@ pub simd fn sketch(strokes: [Stroke]) -> Sketch {
 // is moved to that edge.
 inline fn to_feature(value: F64) -> Feature {
   i16(value.round().to_int_clamped(-max_feature, max_feature))
+}
+
+inline fn to_heading(value: F64) -> Heading {
+  i8(value.round().to_int_clamped(-max_heading, max_heading))
 }
 
 inline fn length_of(x: F64, y: F64) -> F64 { (x * x + y * y).sqrt() }
@@ -204,17 +208,18 @@ simd fn trace_of(outline: Outline, frame: Frame) -> Trace {
   }
 
   strength = heading_length * min(length * frame.scale / shortest_full_stroke, 1.0)
-  var trace: Trace = [0; 4 * samples]
+  var positions: [Feature; 2 * samples] = [0; 2 * samples]
+  var headings: [Heading; 2 * samples] = [0; 2 * samples]
   for k in 0..samples {
-    trace[x_row + k] = to_feature((x[k] - frame.x) * frame.scale)
-    trace[y_row + k] = to_feature((y[k] - frame.y) * frame.scale)
+    positions[x_row + k] = to_feature((x[k] - frame.x) * frame.scale)
+    positions[y_row + k] = to_feature((y[k] - frame.y) * frame.scale)
 
     chord = length_of(dx[k], dy[k])
-    trace[heading_x_row + k] = to_feature(if chord > 0.0 { dx[k] / chord * strength } else { 0.0 })
-    trace[heading_y_row + k] = to_feature(if chord > 0.0 { dy[k] / chord * strength } else { 0.0 })
+    headings[x_row + k] = to_heading(if chord > 0.0 { dx[k] / chord * strength } else { 0.0 })
+    headings[y_row + k] = to_heading(if chord > 0.0 { dy[k] / chord * strength } else { 0.0 })
   }
 
-  trace
+  Trace { positions, headings }
 }
 
 // Returns the slant of the straight line that fits a stroke best. The line between its ends
@@ -244,7 +249,7 @@ simd fn slant_of(outline: Outline, frame: Frame) -> Slant? {
   }
 
   degrees = angle.to_degrees().round().to_int() else panic("an angle is finite")
-  degrees.floor_mod(180)
+  u8(degrees.floor_mod(180))
 }
 
 // Most strokes needn't be measured. If 16 numbers have squared deviations that add up to s, then

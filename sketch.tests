@@ -1,6 +1,6 @@
 import random
 import ./generated { altered, any_character }
-import ./helpers { pen }
+import ./helpers { features, pen }
 import ./ink { Point, arrange }
 import ./plain
 import ./trace { distance }
@@ -19,10 +19,10 @@ test "samples are evenly spaced along the stroke, around a corner too" {
 
 test "a level line is centered, and heads to the right" {
   trace = sketch([pen([10, 70, 90, 70])]).traces[0]
-  expect trace[x_row] == -208 and trace[x_row + 15] == 208
+  expect trace.positions[x_row] == -208 and trace.positions[x_row + 15] == 208
   for k in 0..samples {
-    expect trace[y_row + k] == 0
-    expect trace[heading_x_row + k] == 72 and trace[heading_y_row + k] == 0
+    expect trace.positions[y_row + k] == 0
+    expect trace.headings[x_row + k] == 72 and trace.headings[y_row + k] == 0
   }
 }
 
@@ -42,13 +42,14 @@ test "a far tap doesn't move the other strokes" {
   cross = [pen([0, 50, 100, 50]), pen([50, 0, 50, 100])]
   traces = sketch([cross[0], cross[1], pen([90_000, 0])]).traces
   expect traces[..2] == sketch(cross).traces
-  expect traces[2][x_row] == max_feature and traces[2][heading_x_row] == 0
+  expect traces[2].positions[x_row] == max_feature and traces[2].headings[x_row] == 0
 }
 
 test "no strokes, taps alone and the largest coordinates all have a sketch" {
   expect sketch([]).traces.is_empty()
-  expect sketch([pen([7, 7, 7, 7])]).traces[0].all(feature => feature == 0)
-  expect sketch([pen([0, 0]), pen([8, 0])]).traces.map(trace => trace[x_row]) == [-128, 128]
+  expect features(sketch([pen([7, 7, 7, 7])]).traces[0]).all(feature => feature == 0)
+  expect sketch([pen([0, 0]), pen([8, 0])]).traces.map(trace => trace.positions[x_row])
+    == [-128, 128]
   expect sketch([pen([-2_147_483_648, 0, 2_147_483_647, 0])]) == sketch([pen([0, 0, 1, 0])])
 }
 
@@ -89,7 +90,7 @@ test "traces and slants match the plain version" (seed: u32) {
   strokes = altered(any_character(edit rng), edit rng)
   found = sketch(arrange(strokes))
   for at, mark in plain.marks(strokes) {
-    expect found.traces[at].map(feature => Int(feature)) == mark.trace.list()
-    expect found.slants[at] == mark.slant
+    expect features(found.traces[at]) == mark.trace.list()
+    expect found.slants[at].map(degrees => Int(degrees)) == mark.slant
   }
 }

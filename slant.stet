@@ -4,20 +4,25 @@
 
 // The angle in degrees from the x axis to the line that a stroke lies along. It's the same from
 // either end, so 179 is next to 0.
-pub type Slant = Int where 0 <= it < 180
+pub type Slant = u8 where it < 180
 
 // This is halfway between a stroke that's only a little off, at 30, and a right angle.
 const max_degrees_off = 60
 
-// A stroke that has no slant, such as a tap, never lies across anything.
-pub fn lies_across(a: Slant?, b: Slant?) -> Bool {
-  claim result == is_across(a, b)
+// A slant as one number, for vector code. Having none is far beyond any angle.
+pub type SlantCode = i32 where 0 <= it <= 1000
 
-  first = a else return false
-  second = b else return false
-  apart = (first - second).abs()
-  min(apart, 180 - apart) > max_degrees_off
+pub inline fn slant_code(slant: Slant?) -> SlantCode {
+  if slant is some(degrees) { degrees } else { 1000 }
 }
+
+// A stroke that has no slant, such as a tap, never lies across anything.
+pub inline fn lies_across(a: SlantCode, b: SlantCode) -> Bool {
+  apart = (a - b).abs()
+  (max_degrees_off < apart) & (apart < 180 - max_degrees_off)
+}
+
+claim every a: Slant?, b: Slant? { lies_across(slant_code(a), slant_code(b)) == is_across(a, b) }
 
 // Both strokes have a slant, and they're less than 30 degrees from a right angle.
 pub spec fn is_across(a: Slant?, b: Slant?) -> Bool {

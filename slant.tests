@@ -1,4 +1,6 @@
-test lies_across {
+fn crosses(a: Slant?, b: Slant?) -> Bool { lies_across(slant_code(a), slant_code(b)) }
+
+test crosses {
   0, 90    => true
   10, 70   => false
   10, 71   => true

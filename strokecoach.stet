@@ -11,10 +11,10 @@ import ./ink { Origin, arrange, is_each_once, origins }
 import ./pairing { Table }
 import ./ranking { likely_margin, min_readable_score, rank }
 import ./review { judge }
-import ./shape { Comparison, is_misread }
+import ./shape { Comparison, Drawing, Model, is_misread }
 import ./sketch { Sketch, sketch }
 import ./slant { is_across }
-import ./trace { Trace, distance, measure, turned }
+import ./trace { Trace, distance, turned }
 
 pub type Score = pairing.Score
 
@@ -52,8 +52,12 @@ Problem is Shown {
 }
 
 // A character's strokes in their arranged order, and how the pen really went.
-type Character { sketch: Sketch, origins: List<Origin> }
-  claim @origins.size == @sketch.traces.size and is_each_once(@origins)
+type Character { shape: Model, origins: List<Origin> }
+  claim @origins.size == @shape.strokes.size and is_each_once(@origins)
+
+// The same, for what a learner drew.
+type Attempt { shape: Drawing, origins: List<Origin> }
+  claim @origins.size == @shape.traces.size and is_each_once(@origins)
 
 pub type Coach { models: Map<Text, Character> }
 
@@ -65,12 +69,16 @@ pub fn Coach.teach(edit self, name: Str, strokes: [Stroke]) fails Problem {
 
   if @models.has(name) { fail :already_taught(name) }
   if strokes.is_empty() { fail :empty_model }
-  model = Character.of(strokes)
+  (sketched, sources) = (sketch_of(strokes), origins(strokes))
 
   // Nothing could show which of two equal strokes came first, so even an exact copy might be told
   // that they were out of order.
-  if model.find_repeat() is some((a, b)) { fail :repeated_stroke(min(a, b), max(a, b)) }
-  @models[name] = model
+  if find_repeat(sketched.traces) is some((earlier, later)) {
+    (a, b) = (sources[earlier].index, sources[later].index)
+    fail :repeated_stroke(min(a, b), max(a, b))
+  }
+
+  @models[name] = Character { shape: Model.of(sketched), origins: sources }
 }
 
 // Returns how many strokes a model has, or none if it hasn't been taught.
@@ -80,7 +88,7 @@ pub fn Coach.stroke_count(self, name: Str) -> Size? { @models.get(name)?.origins
 pub fn Coach.recognize(self, attempt: [Stroke]) -> Recognition fails Problem {
   claim fails == attempt.any(stroke => stroke.is_empty())
 
-  rank(@contenders(sketch_of(attempt)))
+  rank(@contenders(Drawing.of(sketch_of(attempt))))
 }
 
 // Judges an attempt at the character `target`, and says which strokes to correct.
@@ -96,13 +104,13 @@ pub fn Coach.review(self, target: Str, attempt: [Stroke]) -> Review fails Proble
 
   // No stroke is paired with one that it lies across, nor with one that it fits far worse than a
   // model stroke that it lies on.
-  claim if succeeds and @models.get(target) is some(model) and Character.of(attempt) returns drawn {
-    table = shape.distances(drawn.sketch, model.sketch)
+  claim if succeeds and @models.get(target) is some(model) and Attempt.of(attempt) returns drawn {
+    table = shape.distances(drawn.shape, model.shape)
     every i, stroke in drawn.origins {
       every j, proper in model.origins {
         if result.feedback.partners[stroke.index] == proper.index {
-          not is_across(drawn.sketch.slants[i], model.sketch.slants[j])
-            and not is_misread(table, drawn.sketch, model.sketch, i, j)
+          not is_across(drawn.shape.slants[i], model.shape.slants[j])
+            and not is_misread(table, drawn.shape, model.shape, i, j)
         }
       }
     }
@@ -119,24 +127,24 @@ pub fn Coach.review(self, target: Str, attempt: [Stroke]) -> Review fails Proble
   }
 
   model = @models.get(target) else fail :not_taught(target)
-  drawn = Character.of(attempt)
-  comparison = shape.compare(drawn.sketch, model.sketch)
+  drawn = Attempt.of(attempt)
+  comparison = shape.compare(drawn.shape, model.shape)
   score = comparison.score
   faults = feedback_for(link(drawn, model, comparison), attempt.size)
-  recognition = rank(@contenders(drawn.sketch))
+  recognition = rank(@contenders(drawn.shape))
   verdict = judge(target, recognition.reading, score, faults)
   Review { target, verdict, score, feedback: faults, recognition }
 }
 
 // Returns every model that could be a likely character, with its score, and perhaps some others.
-fn Coach.contenders(self, drawn: Sketch) -> List<Candidate> {
+fn Coach.contenders(self, drawn: Drawing) -> List<Candidate> {
   var scored = List<Candidate>(), best = min_readable_score
 
   // The winner usually has as many strokes as were drawn, and finding it early rules out the most.
   for has_same_count in [true, false] {
     for name, model in @models {
-      if (model.sketch.traces.size == drawn.traces.size) != has_same_count { continue }
-      score = shape.score_if_at_least(drawn, model.sketch, best - likely_margin) else continue
+      if (model.shape.strokes.size == drawn.traces.size) != has_same_count { continue }
+      score = shape.score_if_at_least(drawn, model.shape, best - likely_margin) else continue
       scored.push(Candidate { name, score })
       best = max(best, score)
     }
@@ -145,8 +153,8 @@ fn Coach.contenders(self, drawn: Sketch) -> List<Candidate> {
   scored
 }
 
-fn Character.of(strokes: [Stroke]) -> Character fails Problem {
-  Character { sketch: sketch_of(strokes), origins: origins(strokes) }
+fn Attempt.of(strokes: [Stroke]) -> Attempt fails Problem {
+  Attempt { shape: Drawing.of(sketch_of(strokes)), origins: origins(strokes) }
 }
 
 fn sketch_of(strokes: [Stroke]) -> Sketch fails Problem {
@@ -157,7 +165,7 @@ fn sketch_of(strokes: [Stroke]) -> Sketch fails Problem {
 }
 
 // Brings order and direction back. Returns a link for each model stroke, in the teacher's order.
-fn link(drawn: Character, model: Character, comparison: Comparison) -> List<Link?> {
+simd fn link(drawn: Attempt, model: Character, comparison: Comparison) -> List<Link?> {
   proved require every pair in comparison.pairs {
     comparison.readings.allows(pair.drawn, pair.model)
   }
@@ -168,25 +176,27 @@ fn link(drawn: Character, model: Character, comparison: Comparison) -> List<Link
   Comparison { pairs, readings, .. } = comparison
   var links = List<Link?>.filled(model.origins.size, none)
   var unpaired = List
-    .filled_by(drawn.sketch.traces.size, at => at)
+    .filled_by(drawn.shape.traces.size, at => at)
     .filter(at => not pairs.any(pair => pair.drawn == at))
   for pair in pairs {
     others = unpaired.filter(at => readings.allows(at, pair.model))
     first = drawn.first_tracing(pair.drawn, others)
     unpaired.retain(at => at != first)
 
-    (stroke, proper) = (drawn.as_drawn(first), model.as_drawn(pair.model))
-    gain = Int(distance(stroke, proper)) - distance(turned(stroke), proper)
+    // The gain is of turning the arranged stroke, and the pen may have gone the other way.
+    (stroke, proper) = (drawn.shape.traces[first], model.shape.strokes[pair.model].trace())
+    gain = distance(stroke, proper) - distance(turned(stroke), proper)
+    is_same_way = drawn.origins[first].is_turned == model.origins[pair.model].is_turned
     links[model.origins[pair.model].index] = Link {
       drawn: drawn.origins[first].index,
-      is_reversed: gain >= min_reversal_gain,
+      is_reversed: (if is_same_way { gain } else { -gain }) >= min_reversal_gain,
     }
   }
 
   links
 }
 
-spec fn links_only(readings: Table, drawn: Character, model: Character, links: [Link?]) -> Bool {
+spec fn links_only(readings: Table, drawn: Attempt, model: Character, links: [Link?]) -> Bool {
   links.size == model.origins.size and every i, stroke in drawn.origins {
     every j, proper in model.origins {
       if links[proper.index]?.drawn == stroke.index { readings.allows(i, j) }
@@ -196,12 +206,12 @@ spec fn links_only(readings: Table, drawn: Character, model: Character, links: [
 
 // Returns the earliest of a stroke and the unpaired ones that lie on it. If a learner goes over a
 // stroke again, the second tracing is the extra one, even if it fits the model better.
-fn Character.first_tracing(self, paired: Size, unpaired: [Int]) -> Size {
+fn Attempt.first_tracing(self, paired: Size, unpaired: [Int]) -> Size {
   claim result == paired or unpaired.has(result)
 
   var first = paired
   for other in unpaired {
-    (a, b) = (@sketch.traces[other], @sketch.traces[paired])
+    (a, b) = (@shape.traces[other], @shape.traces[paired])
     is_on_it = min(distance(a, b), distance(turned(a), b)) <= max_overlap_distance
     if is_on_it and @origins[other].index < @origins[first].index { first = other }
   }
@@ -209,16 +219,12 @@ fn Character.first_tracing(self, paired: Size, unpaired: [Int]) -> Size {
   first
 }
 
-// Returns an arranged stroke in the direction that the pen went.
-fn Character.as_drawn(self, at: Size) -> Trace {
-  if @origins[at].is_turned { turned(@sketch.traces[at]) } else { @sketch.traces[at] }
-}
-
-// Returns the numbers of two strokes that are at no distance from each other.
-fn Character.find_repeat(self) -> (Size, Size)? {
-  for at in 1..@sketch.traces.size {
-    earlier = measure(@sketch.traces[at..at + 1], @sketch.traces[..at]).find(0) else continue
-    return (@origins[earlier].index, @origins[at].index)
+// Returns the places of two strokes that are at no distance from each other.
+simd fn find_repeat(traces: [Trace]) -> (Size, Size)? {
+  for at, trace in traces {
+    backward = turned(trace)
+    earlier = traces[..at].find_where(other => other == trace or other == backward) else continue
+    return (earlier, at)
   }
 
   none

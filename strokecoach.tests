@@ -86,9 +86,9 @@ test "ruling models out early gives the same answer as scoring them all" (seed: 
   coach = ward_coach()
   var rng = random.new(seed)
   attempt = any_attempt(edit rng)
-  drawn = sketch_of(attempt)
+  drawn = Drawing.of(sketch_of(attempt))
   scored = coach.models.map((name, model) => {
-    Candidate { name, score: shape.compare(drawn, model.sketch).score }
+    Candidate { name, score: shape.compare(drawn, model.shape).score }
   })
 
   expect coach.recognize(attempt) == rank(scored)
@@ -438,7 +438,8 @@ fn blamed_for_turning(model: [Stroke], wrong: Size, degrees: Int) -> List<Int> {
     is_retracing = found.extra.has(at)
       and wrong < at
       and found.partners[wrong] == at
-      and measure([traces[wrong]], [traces[at]])[0] <= 15_000
+      and min(distance(traces[wrong], traces[at]), distance(turned(traces[wrong]), traces[at]))
+        <= 15_000
     at != wrong and not is_own and not is_retracing
   })
 }

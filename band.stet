@@ -1,0 +1,217 @@
+// The vector code that measures 16 drawn strokes against a model stroke, in both directions.
+//
+// A squared distance is a·a + b·b - 2 a·b, so only the product depends on the pair. Positions are
+// kept *folded*, as the sum and the difference of each sample and its opposite. Turning a stroke
+// only changes the sign of the differences, so one product serves for both directions.
+
+import ./trace { Feature, Heading, Trace, max_feature, max_heading, samples, turned, x_row, y_row }
+
+pub const lanes = 16
+
+// One number for each stroke of a band.
+pub type Lanes = [i32; lanes]
+
+const half = samples / 2
+
+// A drawn stroke's headings are raised by this, since a product of bytes needs one side unsigned.
+const heading_offset = 128
+
+const max_squares = 2 * samples * max_feature * max_feature
+
+type Fold = i16 where -2 * max_feature <= it <= 2 * max_feature
+pub type Squares = i32 where -max_squares <= it <= max_squares
+
+// The sums of a stroke's x and y, and of their squares.
+pub data Sums { x: i16, y: i16, squares: Squares }
+
+// A model stroke. Each inner array is one operand of a product. Flat arrays would be read as
+// vectors and taken apart again, which is nearly twice as slow.
+pub type Folded {
+  // An x and a y for each of the sums, and then for each of the differences.
+  positions: [[Fold; 2]; samples],
+  headings: [[Heading; 4]; half],
+  // The headings' squares, and what makes up for `heading_offset`.
+  heading_term: Squares,
+  pub readonly sums: Sums,
+}
+
+pub inline fn Folded.of(trace: Trace) -> Folded {
+  var positions: [Fold; 2 * samples] = [0; 2 * samples]
+  for k in 0..2 * samples {
+    own = trace.positions[k % 2 * samples + k / 2]
+    other = trace.positions[k % 2 * samples + samples - 1 - k / 2]
+    positions[k] = if k < samples { own + other } else { own - other }
+  }
+
+  var x: i16 = 0, y: i16 = 0, squares: i32 = 0, heading_term: i32 = 0
+  for k in 0..samples {
+    x += trace.positions[x_row + k]
+    y += trace.positions[y_row + k]
+  }
+
+  for k in 0..2 * samples {
+    (position, heading) = (trace.positions[k], i16(trace.headings[k]))
+    squares += i32(position) * i32(position)
+    heading_term += i32(heading) * i32(heading + 2 * heading_offset)
+  }
+
+  var pairs: [[Fold; 2]; samples] = [[0; 2]; samples]
+  var headings: [[Heading; 4]; half] = [[0; 4]; half]
+  for k in 0..2 * samples { pairs[k / 2][k % 2] = positions[k] }
+  for k in 0..2 * samples { headings[k / 4][k % 4] = trace.headings[k] }
+  Folded { positions: pairs, headings, heading_term, sums: Sums { x, y, squares } }
+}
+
+// Returns the trace that this was made of.
+pub inline fn Folded.trace(self) -> Trace {
+  var positions: [Feature; 2 * samples] = [0; 2 * samples]
+  for k in 0..2 * samples {
+    own = @positions[k % samples][k / samples]
+    other = @positions[samples - 1 - k % samples][k / samples]
+    positions[k] = (if k % samples < half { own - other } else { own + other }) >> 1
+  }
+
+  var headings: [Heading; 2 * samples] = [0; 2 * samples]
+  for k in 0..2 * samples { headings[k] = @headings[k / 4][k % 4] }
+  Trace { positions, headings }
+}
+
+// Up to 16 drawn strokes, folded, with one in each lane. A spare lane is far from every stroke.
+pub type Band {
+  // In each row, a lane has two positions or four headings, which one instruction multiplies.
+  positions: [[Fold; 2 * lanes]; samples] = [[0; 2 * lanes]; samples],
+  forward_headings: [[u8; 4 * lanes]; half] = [[heading_offset; 4 * lanes]; half],
+  backward_headings: [[u8; 4 * lanes]; half] = [[heading_offset; 4 * lanes]; half],
+  heading_squares: [Squares; lanes] = [max_squares; lanes],
+  pub readonly x: [i16; lanes] = [0; lanes],
+  pub readonly y: [i16; lanes] = [0; lanes],
+  pub readonly squares: [Squares; lanes] = [0; lanes],
+}
+
+// Puts strokes in bands, after `moved` has been applied to each.
+pub inline fn bands_of(traces: [Trace], moved: fn(Trace) -> Trace) -> List<Band> {
+  var bands = List.filled(traces.size.ceil_div(lanes), Band {})
+  for at, trace in traces { bands[at / lanes].put(at % lanes, moved(trace)) }
+  bands
+}
+
+inline fn Band.put(edit self, lane: Int, trace: Trace) {
+  require 0 <= lane < lanes
+
+  folded = Folded.of(trace)
+  for k in 0..samples {
+    @positions[k][2 * lane..2 * lane + 2].copy_from(folded.positions[k])
+  }
+
+  (@x[lane], @y[lane], @squares[lane]) = (folded.sums.x, folded.sums.y, folded.sums.squares)
+
+  opposed = turned(trace).headings
+  var forward = [u8(0); 2 * samples], backward = [u8(0); 2 * samples], squares: i32 = 0
+  for k in 0..2 * samples {
+    forward[k] = u8(i16(trace.headings[k]) + heading_offset)
+    backward[k] = u8(i16(opposed[k]) + heading_offset)
+    squares += i32(trace.headings[k]) * i32(trace.headings[k])
+  }
+
+  for k in 0..half {
+    @forward_headings[k][4 * lane..4 * lane + 4].copy_from(forward[4 * k..4 * k + 4])
+    @backward_headings[k][4 * lane..4 * lane + 4].copy_from(backward[4 * k..4 * k + 4])
+  }
+
+  @heading_squares[lane] = squares
+}
+
+pub inline fn Band.sums(self, lane: Int) -> Sums {
+  Sums { x: @x[lane], y: @y[lane], squares: @squares[lane] }
+}
+
+pub type Term = i32 where -4 * max_squares <= it <= 4 * max_squares
+
+// What the distances from a band to a model stroke are made of.
+pub data Terms {
+  // The headings' share in each direction, which moving the drawing doesn't change.
+  forward: [Term; lanes] = [0; lanes],
+  backward: [Term; lanes] = [0; lanes],
+  // Twice the product of the positions is `even + odd` going forward, and `even - odd` backward.
+  even: [Term; lanes] = [0; lanes],
+  odd: [Term; lanes] = [0; lanes],
+}
+
+// Works out the terms for each model stroke. There are two passes, because the registers only have
+// room for half of a band.
+pub simd fn Band.multiply(self, model: [Folded], edit out: [Terms]) {
+  require out.size == model.size
+
+  positions = @positions
+  for j, stroke in model {
+    var even = [i32(0); lanes], odd = [i32(0); lanes]
+    for k in 0..half {
+      for lane in 0..lanes {
+        even[lane] += two_products(positions[k], lane, stroke, k)
+        odd[lane] += two_products(positions[half + k], lane, stroke, half + k)
+      }
+    }
+
+    for lane in 0..lanes {
+      out[j].even[lane] = even[lane]
+      out[j].odd[lane] = odd[lane]
+    }
+  }
+
+  for j, stroke in model {
+    var forward = [i32(0); lanes], backward = [i32(0); lanes]
+    for k in 0..half {
+      for lane in 0..lanes {
+        forward[lane] += four_products(@forward_headings[k], lane, stroke, k)
+        backward[lane] += four_products(@backward_headings[k], lane, stroke, k)
+      }
+    }
+
+    for lane in 0..lanes {
+      squares = @heading_squares[lane] + stroke.heading_term
+      out[j].forward[lane] = squares - 2 * forward[lane]
+      out[j].backward[lane] = squares - 2 * backward[lane]
+    }
+  }
+}
+
+inline fn two_products(row: [Fold; 2 * lanes], lane: Int, stroke: Folded, k: Int) -> i32 {
+  i32(row[2 * lane]) * i32(stroke.positions[k][0])
+    + i32(row[2 * lane + 1]) * i32(stroke.positions[k][1])
+}
+
+inline fn four_products(row: [u8; 4 * lanes], lane: Int, stroke: Folded, k: Int) -> i32 {
+  i32(row[4 * lane]) * i32(stroke.headings[k][0])
+    + i32(row[4 * lane + 1]) * i32(stroke.headings[k][1])
+    + i32(row[4 * lane + 2]) * i32(stroke.headings[k][2])
+    + i32(row[4 * lane + 3]) * i32(stroke.headings[k][3])
+}
+
+// Returns the distance from each stroke of the band to a model stroke, in the nearer direction.
+pub inline fn Band.distances(self, stroke: Folded, terms: Terms) -> Lanes {
+  var out = [i32(0); lanes]
+  for lane in 0..lanes {
+    odd = terms.odd[lane]
+    out[lane] = @squares[lane]
+      + stroke.sums.squares
+      - terms.even[lane]
+      + min(terms.forward[lane] - odd, terms.backward[lane] + odd)
+  }
+
+  out
+}
+
+// Measures every drawn stroke against every model stroke in both directions, and keeps the smaller
+// distance. Each band in turn has an item for each model stroke.
+pub simd fn measure(bands: [Band], model: [Folded]) -> List<Lanes> {
+  claim result.size == bands.size * model.size
+
+  var cells = List<Lanes>(), terms = List.filled(model.size, Terms {})
+  cells.reserve(bands.size * model.size)
+  for band in bands {
+    band.multiply(model, edit terms)
+    for j, stroke in model { cells.push(band.distances(stroke, terms[j])) }
+  }
+
+  cells
+}

@@ -1,0 +1,62 @@
+import random
+import ./helpers { features }
+import ./trace { distance }
+
+// The plain version works in Ints, and reads the drawn stroke backward without turning it.
+fn plain_distance(drawn: [Int], model: [Int], is_backward: Bool) -> Int {
+  var total = 0
+  for row in 0..4 {
+    sign = if is_backward and row >= 2 { -1 } else { 1 }
+    for k in 0..16 {
+      sample = if is_backward { 15 - k } else { k }
+      total += (sign * drawn[16 * row + sample] - model[16 * row + k]).pow(2)
+    }
+  }
+
+  total
+}
+
+fn plain_measure(drawn: [Trace], model: [Trace]) -> List<Int> {
+  (rows, columns) = (drawn.map(each => features(each)), model.map(each => features(each)))
+  rows.flat_map(a => columns.map(b => min(plain_distance(a, b, false), plain_distance(a, b, true))))
+}
+
+fn measured(drawn: [Trace], model: [Trace]) -> List<Int> {
+  cells = measure(bands_of(drawn, each => each), model.map(each => Folded.of(each)))
+  List.filled_by(drawn.size * model.size, at => {
+    (i, j) = (at / model.size, at % model.size)
+    Int(cells[i / lanes * model.size + j][i % lanes])
+  })
+}
+
+fn any_trace(edit rng: random.Rng) -> Trace {
+  var trace = Trace { positions: [0; 32], headings: [0; 32] }
+  for k in 0..32 { trace.positions[k] = i16(rng.between(-1023, 1023)) }
+  for k in 0..32 { trace.headings[k] = i8(rng.between(-127, 127)) }
+  trace
+}
+
+test "distances match the plain version" (drawn: List<Trace>, model: List<Trace>) {
+  expect measured(drawn, model) == plain_measure(drawn, model)
+}
+
+test "distances match the plain version in tables of every shape" {
+  var rng = random.new(1)
+  drawn = List.filled_by(each(0, 1, 7, 17), _ => any_trace(edit rng))
+  model = List.filled_by(each(0, 1, 8, 33), _ => any_trace(edit rng))
+  expect measured(drawn, model) == plain_measure(drawn, model)
+}
+
+test "the largest distance doesn't overflow" {
+  low = Trace { positions: [-1023; 32], headings: [-127; 32] }
+  high = Trace { positions: [1023; 32], headings: [127; 32] }
+  expect distance(low, high) == 32 * 2046 * 2046 + 32 * 254 * 254
+  expect measured([low, high], [low, high]) == plain_measure([low, high], [low, high])
+}
+
+test "a stroke is at no distance from itself, in either direction" (trace: Trace) {
+  expect measured([trace, turned(trace)], [trace]) == [0, 0]
+  expect turned(turned(trace)) == trace
+}
+
+test "folding loses nothing" (trace: Trace) { expect Folded.of(trace).trace() == trace }

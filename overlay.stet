@@ -1,0 +1,61 @@
+// Moves and scales a drawing, so that some of its strokes have the same center and size as their
+// models.
+
+import ./band { Sums }
+import ./trace { Feature, Trace, max_feature, samples, x_row, y_row }
+
+// A scale is a fixed-point number, with this many bits after the point.
+const scale_bits = 12
+const unit_scale = 1 << scale_bits
+
+// Lining up may shrink or enlarge the drawing by at most this. A larger change would come from
+// strokes that only matched by accident.
+const max_rescale = 4
+
+pub type Scale = i32 where unit_scale / max_rescale <= it <= unit_scale * max_rescale
+
+pub data Overlay { from_x: Feature, from_y: Feature, scale: Scale, to_x: Feature, to_y: Feature }
+
+pub inline fn Overlay.of(from: Moments, to: Moments) -> Overlay {
+  ratio = if from.variance() > 0.0 { (to.variance() / from.variance()).sqrt() } else { 1.0 }
+  (min_scale, max_scale) = (unit_scale / max_rescale, unit_scale * max_rescale)
+  Overlay {
+    from_x: from.center(from.x),
+    from_y: from.center(from.y),
+    scale: i32((ratio * F64(unit_scale)).to_int_clamped(min_scale, max_scale)),
+    to_x: to.center(to.x),
+    to_y: to.center(to.y),
+  }
+}
+
+pub inline fn Overlay.moved(self, trace: Trace) -> Trace {
+  var positions: [Feature; 2 * samples] = [0; 2 * samples]
+  for k in 0..samples {
+    positions[x_row + k] = move(trace.positions[x_row + k], @from_x, @scale, @to_x)
+    positions[y_row + k] = move(trace.positions[y_row + k], @from_y, @scale, @to_y)
+  }
+
+  Trace { positions, headings: trace.headings }
+}
+
+// As in a sketch, ink that leaves the frame stops at its edge.
+inline fn move(position: Feature, from: Feature, scale: Scale, to: Feature) -> Feature {
+  i16((((i32(position - from) * scale) >> scale_bits) + i32(to)).clamp(-max_feature, max_feature))
+}
+
+// Sums over the positions of some samples.
+pub data Moments { count: Int = 0, x: Int = 0, y: Int = 0, squares: Int = 0 }
+
+pub inline fn Moments.add(edit self, sums: Sums) {
+  @count += samples
+  @x += sums.x
+  @y += sums.y
+  @squares += sums.squares
+}
+
+fn Moments.center(self, sum: Int) -> Feature { i16(sum / @count) }
+
+fn Moments.variance(self) -> F64 {
+  count = F64(@count)
+  F64(@squares) / count - (F64(@x) / count).powi(2) - (F64(@y) / count).powi(2)
+}
