@@ -38,6 +38,13 @@ pub inline fn Overlay.moved(self, trace: Trace) -> Trace {
   Trace { positions, headings: trace.headings }
 }
 
+// Returns a scale and the two parts of a shift, which put each position within a half of where
+// `moved` does, unless that's at the edge of the frame.
+pub inline fn Overlay.unrounded(self) -> (F32, F32, F32) {
+  scale = F32(@scale) / F32(unit_scale)
+  (scale, F32(@to_x) - 0.5 - scale * F32(@from_x), F32(@to_y) - 0.5 - scale * F32(@from_y))
+}
+
 // As in a sketch, ink that leaves the frame stops at its edge.
 inline fn move(position: Feature, from: Feature, scale: Scale, to: Feature) -> Feature {
   i16((((i32(position - from) * scale) >> scale_bits) + i32(to)).clamp(-max_feature, max_feature))

@@ -135,6 +135,11 @@ pub fn max_score(drawn_count: Size, model_count: Size) -> Score {
   score_for(min(drawn_count, model_count) * Int(too_far), drawn_count, model_count)
 }
 
+// Returns the least that the pairs' distances must fall short of `too_far` by, in all, for a score.
+pub fn min_closeness(score: Int, drawn_count: Size, model_count: Size) -> Int {
+  score * (drawn_count + model_count) * (Int(too_far) / (2 * perfect_score))
+}
+
 // Rules out each pair that `is_barred`, given the drawn stroke's key, the model stroke's, and
 // their distance.
 pub inline fn Table.rule_out<Key: Plain>(

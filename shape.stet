@@ -3,10 +3,10 @@
 import ./band { Band, Folded, bands_of, lanes, measure }
 import ./copies { Limits, is_far_worse }
 import ./overlay { Moments, Overlay }
-import ./pairing { Estimate, Pair, Pairing, Score, Table, max_score }
+import ./pairing { Estimate, Pair, Pairing, Score, Table, max_score, too_far }
 import ./sketch { Sketch }
 import ./slant { Slant, is_across, lies_across, slant_code }
-import ./trace { Trace }
+import ./trace { Trace, max_feature }
 
 // An attempt's sketch, with its strokes in bands too.
 pub data Drawing { traces: List<Trace>, slants: List<Slant?>, bands: List<Band> }
@@ -18,10 +18,26 @@ pub simd fn Drawing.of(take sketch: Sketch) -> Drawing {
 }
 
 // A model's sketch, with its strokes folded.
-pub data Model { strokes: List<Folded>, slants: List<Slant?> } where slants.size == strokes.size
+pub data Model {
+  strokes: List<Folded>,
+  slants: List<Slant?>,
+  // A stroke that lining up has pushed against the edge of the frame might be paired with one of
+  // these. The quick limits on a score don't allow for that, so they pass such a model.
+  is_near_edge: Bool,
+} where slants.size == strokes.size
 
 pub simd fn Model.of(sketch: Sketch) -> Model {
-  Model { strokes: sketch.traces.map(trace => Folded.of(trace)), slants: sketch.slants }
+  Model {
+    strokes: sketch.traces.map(trace => Folded.of(trace)),
+    slants: sketch.slants,
+    is_near_edge: sketch.traces.any(trace => is_near_edge(trace)),
+  }
+}
+
+inline fn is_near_edge(trace: Trace) -> Bool {
+  var farthest: u16 = 0
+  for position in trace.positions { farthest = max(farthest, position.abs()) }
+  (max_feature - Int(farthest)).pow(2) < too_far
 }
 
 pub data Comparison {

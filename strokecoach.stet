@@ -11,6 +11,7 @@ import ./ink { Origin, arrange, is_each_once, origins }
 import ./pairing { Table }
 import ./ranking { likely_margin, min_readable_score, rank }
 import ./review { judge }
+import ./screen { Screen }
 import ./shape { Comparison, Drawing, Model, is_misread }
 import ./sketch { Sketch, sketch }
 import ./slant { is_across }
@@ -138,12 +139,17 @@ pub fn Coach.review(self, target: Str, attempt: [Stroke]) -> Review fails Proble
 
 // Returns every model that could be a likely character, with its score, and perhaps some others.
 fn Coach.contenders(self, drawn: Drawing) -> List<Candidate> {
-  var scored = List<Candidate>(), best = min_readable_score
+  var scored = List<Candidate>(), best = min_readable_score, screen = Screen.new()
 
   // The winner usually has as many strokes as were drawn, and finding it early rules out the most.
   for has_same_count in [true, false] {
     for name, model in @models {
       if (model.shape.strokes.size == drawn.traces.size) != has_same_count { continue }
+      if pairing.max_score(drawn.traces.size, model.origins.size) < best - likely_margin {
+        continue
+      }
+
+      if not screen.passes(drawn, model.shape, best - likely_margin) { continue }
       score = shape.score_if_at_least(drawn, model.shape, best - likely_margin) else continue
       scored.push(Candidate { name, score })
       best = max(best, score)
