@@ -25,6 +25,8 @@ pub fn Screen.new() -> Screen { Screen {} }
 // Returns false only if the model's score is below `min_score`.
 pub simd fn Screen.passes(edit self, drawn: Drawing, model: Model, min_score: Int) -> Bool {
   (bands, strokes, count) = (drawn.bands, model.strokes, model.strokes.size)
+  needed = min_closeness(min_score, drawn.traces.size, count)
+  if min(drawn.traces.size, count) * Int(too_far) < needed { return false }
   if model.is_near_edge or not (0 < bands.size * count <= max_cells) { return true }
 
   @terms.grow_to(bands.size * count, Terms {})
@@ -66,7 +68,6 @@ pub simd fn Screen.passes(edit self, drawn: Drawing, model: Model, min_score: In
     }
   }
 
-  needed = min_closeness(min_score, drawn.traces.size, count)
   if centered >= needed { return true }
   if from.count == 0 { return false }
 

@@ -1,6 +1,6 @@
 // Compares the shapes of two whole characters.
 
-import ./band { Band, Folded, bands_of, lanes, measure }
+import ./band { Band, Folded, Sums, bands_of, lanes, measure }
 import ./copies { Limits, is_far_worse }
 import ./overlay { Moments, Overlay }
 import ./pairing { Estimate, Pair, Pairing, Score, Table, max_score, too_far }
@@ -16,6 +16,8 @@ pub simd fn Drawing.of(take sketch: Sketch) -> Drawing {
   Sketch { traces, slants } = take sketch
   Drawing { bands: bands_of(traces, trace => trace), traces, slants }
 }
+
+pub fn Drawing.sums(self, at: Size) -> Sums { @bands[at / lanes].sums(at % lanes) }
 
 // A model's sketch, with its strokes folded.
 pub data Model {
@@ -126,7 +128,7 @@ simd fn line_up(drawn: Drawing, model: [Folded]) -> Fit {
 
   var from = Moments {}, to = Moments {}
   for anchor in anchors {
-    from.add(drawn.bands[anchor.drawn / lanes].sums(anchor.drawn % lanes))
+    from.add(drawn.sums(anchor.drawn))
     to.add(model[anchor.model].sums)
   }
 

@@ -13,6 +13,7 @@ import ./ranking { likely_margin, min_readable_score, rank }
 import ./review { judge }
 import ./screen { Screen }
 import ./shape { Comparison, Drawing, Model, is_misread }
+import ./sieve { Sieve }
 import ./sketch { Sketch, sketch }
 import ./slant { is_across }
 import ./trace { Trace, distance, turned }
@@ -60,9 +61,9 @@ type Character { shape: Model, origins: List<Origin> }
 type Attempt { shape: Drawing, origins: List<Origin> }
   claim @origins.size == @shape.traces.size and is_each_once(@origins)
 
-pub type Coach { models: Map<Text, Character> }
+pub type Coach { models: Map<Text, Character>, sieve: Sieve }
 
-pub fn Coach.new() -> Coach { Coach { models: Map() } }
+pub fn Coach.new() -> Coach { Coach { models: Map(), sieve: Sieve.new() } }
 
 // Adds a model, whose strokes are in their proper order and direction.
 pub fn Coach.teach(edit self, name: Str, strokes: [Stroke]) fails Problem {
@@ -79,7 +80,9 @@ pub fn Coach.teach(edit self, name: Str, strokes: [Stroke]) fails Problem {
     fail :repeated_stroke(min(a, b), max(a, b))
   }
 
-  @models[name] = Character { shape: Model.of(sketched), origins: sources }
+  model = Model.of(sketched)
+  @sieve.add(model, sketched.traces)
+  @models[name] = Character { shape: model, origins: sources }
 }
 
 // Returns how many strokes a model has, or none if it hasn't been taught.
@@ -89,7 +92,7 @@ pub fn Coach.stroke_count(self, name: Str) -> Size? { @models.get(name)?.origins
 pub fn Coach.recognize(self, attempt: [Stroke]) -> Recognition fails Problem {
   claim fails == attempt.any(stroke => stroke.is_empty())
 
-  rank(@contenders(Drawing.of(sketch_of(attempt))))
+  rank(@contenders(Drawing.of(sketch_of(attempt)), none))
 }
 
 // Judges an attempt at the character `target`, and says which strokes to correct.
@@ -127,36 +130,63 @@ pub fn Coach.review(self, target: Str, attempt: [Stroke]) -> Review fails Proble
     (result.verdict is :wrong_character | :unreadable) != result.recognition.reading.names(target)
   }
 
-  model = @models.get(target) else fail :not_taught(target)
+  number = @models.position(target) else fail :not_taught(target)
+  model = @models.value_at(number)
   drawn = Attempt.of(attempt)
   comparison = shape.compare(drawn.shape, model.shape)
   score = comparison.score
   faults = feedback_for(link(drawn, model, comparison), attempt.size)
-  recognition = rank(@contenders(drawn.shape))
+  recognition = rank(@contenders(drawn.shape, (number, score)))
   verdict = judge(target, recognition.reading, score, faults)
   Review { target, verdict, score, feedback: faults, recognition }
 }
 
 // Returns every model that could be a likely character, with its score, and perhaps some others.
-fn Coach.contenders(self, drawn: Drawing) -> List<Candidate> {
-  var scored = List<Candidate>(), best = min_readable_score, screen = Screen.new()
+// `known` is the number and score of one that has been compared already.
+fn Coach.contenders(self, drawn: Drawing, known: (Int, Score)?) -> List<Candidate> {
+  var search = Search { screen: Screen.new() }
+  if known is some((number, score)) { search.record(number, score) }
 
-  // The winner usually has as many strokes as were drawn, and finding it early rules out the most.
-  for has_same_count in [true, false] {
-    for name, model in @models {
-      if (model.shape.strokes.size == drawn.traces.size) != has_same_count { continue }
-      if pairing.max_score(drawn.traces.size, model.origins.size) < best - likely_margin {
-        continue
-      }
+  // Until something is readable, only a readable score matters. If the best is barely that, some
+  // that were passed over may be likely after all.
+  was_readable = search.best >= min_readable_score
+  @sweep(drawn, edit search)
+  if not was_readable and search.min_score() < min_readable_score { @sweep(drawn, edit search) }
+  search.scored.map(((number, score)) => Candidate { name: @models.key_at(number), score })
+}
 
-      if not screen.passes(drawn, model.shape, best - likely_margin) { continue }
-      score = shape.score_if_at_least(drawn, model.shape, best - likely_margin) else continue
-      scored.push(Candidate { name, score })
-      best = max(best, score)
+fn Coach.sweep(self, drawn: Drawing, edit search: Search) {
+  hopes = @sieve.sift(drawn, search.min_score(), (number, guess) => {
+    if guess > max(search.best, min_readable_score) {
+      search.consider(drawn, number, @models.value_at(number).shape)
+    }
+
+    search.min_score()
+  })
+
+  for hope in hopes {
+    if hope.max_score >= F32(search.min_score()) {
+      search.consider(drawn, hope.number, @models.value_at(hope.number).shape)
     }
   }
+}
 
-  scored
+// The numbers and scores of the models that have been found so far.
+type Search { scored: List<(Int, Score)> = [], best: Score = 0, screen: Screen }
+
+fn Search.min_score(self) -> Int {
+  if @best >= min_readable_score { @best - likely_margin } else { min_readable_score }
+}
+
+fn Search.consider(edit self, drawn: Drawing, number: Int, model: Model) {
+  min_score = @min_score()
+  if not @screen.passes(drawn, model, min_score) or @scored.any(each => each.0 == number) { return }
+  if shape.score_if_at_least(drawn, model, min_score) is some(score) { @record(number, score) }
+}
+
+fn Search.record(edit self, number: Int, score: Score) {
+  @scored.push((number, score))
+  @best = max(@best, score)
 }
 
 fn Attempt.of(strokes: [Stroke]) -> Attempt fails Problem {
