@@ -76,6 +76,11 @@ pub inline fn Folded.trace(self) -> Trace {
   Trace { positions, headings }
 }
 
+pub inline fn Folded.prefetch(self) {
+  @positions.prefetch(0)
+  @headings.prefetch(0)
+}
+
 // Up to 16 drawn strokes, folded, with one in each lane. A spare lane is far from every stroke.
 pub type Band {
   // In each row, a lane has two positions or four headings, which one instruction multiplies.
@@ -125,54 +130,42 @@ pub inline fn Band.sums(self, lane: Int) -> Sums {
   Sums { x: @x[lane], y: @y[lane], squares: @squares[lane] }
 }
 
-pub type Term = i32 where -4 * max_squares <= it <= 4 * max_squares
-
-// What the distances from a band to a model stroke are made of.
+// The distances from a band to a model stroke, and two terms that set a limit on what they'd be
+// after moving the band. Each is for the direction that suits it better.
 pub data Terms {
-  // The headings' share in each direction, which moving the drawing doesn't change.
-  forward: [Term; lanes] = [0; lanes],
-  backward: [Term; lanes] = [0; lanes],
-  // Twice the product of the positions is `even + odd` going forward, and `even - odd` backward.
-  even: [Term; lanes] = [0; lanes],
-  odd: [Term; lanes] = [0; lanes],
+  distances: Lanes = [0; lanes],
+  // The headings' share, which moving doesn't change.
+  headings: Lanes = [0; lanes],
+  // Twice the product of the positions.
+  products: Lanes = [0; lanes],
 }
 
-// Works out the terms for each model stroke. There are two passes, because the registers only have
-// room for half of a band.
-pub simd fn Band.multiply(self, model: [Folded], edit out: [Terms]) {
-  require out.size == model.size
-
-  positions = @positions
-  for j, stroke in model {
-    var even = [i32(0); lanes], odd = [i32(0); lanes]
-    for k in 0..half {
-      for lane in 0..lanes {
-        even[lane] += two_products(positions[k], lane, stroke, k)
-        odd[lane] += two_products(positions[half + k], lane, stroke, half + k)
-      }
-    }
-
+pub inline fn Band.terms(self, stroke: Folded) -> Terms {
+  var even = [i32(0); lanes], odd = [i32(0); lanes]
+  var forward = [i32(0); lanes], backward = [i32(0); lanes]
+  for k in 0..half {
     for lane in 0..lanes {
-      out[j].even[lane] = even[lane]
-      out[j].odd[lane] = odd[lane]
+      even[lane] += two_products(@positions[k], lane, stroke, k)
+      odd[lane] += two_products(@positions[half + k], lane, stroke, half + k)
+      forward[lane] += four_products(@forward_headings[k], lane, stroke, k)
+      backward[lane] += four_products(@backward_headings[k], lane, stroke, k)
     }
   }
 
-  for j, stroke in model {
-    var forward = [i32(0); lanes], backward = [i32(0); lanes]
-    for k in 0..half {
-      for lane in 0..lanes {
-        forward[lane] += four_products(@forward_headings[k], lane, stroke, k)
-        backward[lane] += four_products(@backward_headings[k], lane, stroke, k)
-      }
-    }
-
-    for lane in 0..lanes {
-      squares = @heading_squares[lane] + stroke.heading_term
-      out[j].forward[lane] = squares - 2 * forward[lane]
-      out[j].backward[lane] = squares - 2 * backward[lane]
-    }
+  var distances = [i32(0); lanes], headings = [i32(0); lanes], products = [i32(0); lanes]
+  for lane in 0..lanes {
+    (ahead, back) = (even[lane] + odd[lane], even[lane] - odd[lane])
+    (heading_ahead, heading_back) = (2 * forward[lane], 2 * backward[lane])
+    squares = @heading_squares[lane] + stroke.heading_term
+    headings[lane] = squares - max(heading_ahead, heading_back)
+    products[lane] = max(ahead, back)
+    distances[lane] = squares
+      + @squares[lane]
+      + stroke.sums.squares
+      - max(ahead + heading_ahead, back + heading_back)
   }
+
+  Terms { distances, headings, products }
 }
 
 inline fn two_products(row: [Fold; 2 * lanes], lane: Int, stroke: Folded, k: Int) -> i32 {
@@ -187,30 +180,16 @@ inline fn four_products(row: [u8; 4 * lanes], lane: Int, stroke: Folded, k: Int)
     + i32(row[4 * lane + 3]) * i32(stroke.headings[k][3])
 }
 
-// Returns the distance from each stroke of the band to a model stroke, in the nearer direction.
-pub inline fn Band.distances(self, stroke: Folded, terms: Terms) -> Lanes {
-  var out = [i32(0); lanes]
-  for lane in 0..lanes {
-    odd = terms.odd[lane]
-    out[lane] = @squares[lane]
-      + stroke.sums.squares
-      - terms.even[lane]
-      + min(terms.forward[lane] - odd, terms.backward[lane] + odd)
-  }
-
-  out
-}
-
 // Measures every drawn stroke against every model stroke in both directions, and keeps the smaller
 // distance. Each band in turn has an item for each model stroke.
 pub simd fn measure(bands: [Band], model: [Folded]) -> List<Lanes> {
   claim result.size == bands.size * model.size
 
-  var cells = List<Lanes>(), terms = List.filled(model.size, Terms {})
-  cells.reserve(bands.size * model.size)
-  for band in bands {
-    band.multiply(model, edit terms)
-    for j, stroke in model { cells.push(band.distances(stroke, terms[j])) }
+  var cells = List.filled(bands.size * model.size, [i32(0); lanes])
+  for at, band in bands {
+    for j, edit cell in cells[at * model.size..][..model.size] {
+      cell = band.terms(model[j]).distances
+    }
   }
 
   cells

@@ -6,6 +6,7 @@
 // differences of all sixteen is at most the headings' distance.
 
 import math { pi }
+import ./slant { Slant, lies_across, slant_code }
 import ./trace { Trace, samples }
 
 pub const class_count = 64
@@ -35,13 +36,18 @@ pub inline fn Way.of(trace: Trace) -> Way {
 
 // The boxes around the courses and bends that have been put in each class. Any stroke could go in
 // any class, and the limits would hold. They're tighter if a class's strokes are alike.
-pub type Classes { courses: Boxes = Boxes {}, bends: Boxes = Boxes {} }
+pub type Classes {
+  courses: Boxes = Boxes {},
+  bends: Boxes = Boxes {},
+  // For each slant, a bit for each class of course that has a stroke which it doesn't lie across.
+  uncrossed: [u64; 180] = [0; 180],
+}
 
 pub fn Classes.new() -> Classes { Classes {} }
 
 // Returns the classes of a stroke's course and bend. Those are sectors of rings, and are smallest
 // for straight strokes, which are the most common.
-pub fn Classes.add(edit self, way: Way) -> (Class, Class) {
+pub simd fn Classes.add(edit self, way: Way, slant: Slant?) -> (Class, Class) {
   (x, y) = total(way.course)
   course = if x + y < 0.0 { negated(way.course) } else { way.course }
   (length, angle) = polar(course)
@@ -65,14 +71,27 @@ pub fn Classes.add(edit self, way: Way) -> (Class, Class) {
 
   @courses.add(course_class, course)
   @bends.add(bend_class, way.bend)
+  for degrees, edit classes in @uncrossed {
+    classes |= if lies_across(i32(degrees), slant_code(slant)) { 0 } else { u64(1) << course_class }
+  }
+
   (course_class, bend_class)
 }
 
-// Returns four times a lower limit on the course's share of the distance to each class.
-pub inline fn Classes.course_gaps(self, way: Way) -> [i32; class_count] {
+// Returns four times a lower limit on the course's share of the distance to each class. A stroke
+// is as far as can be from those that it lies across, since they're never paired.
+pub inline fn Classes.course_gaps(self, way: Way, slant: Slant?) -> [i32; class_count] {
   (forward, backward) = (@courses.gaps(way.course), @courses.gaps(negated(way.course)))
   var gaps = [i32(0); class_count]
-  for class in 0..class_count { gaps[class] = min(forward[class], backward[class]) }
+  allowed = if slant is some(degrees) { @uncrossed[degrees] } else { u64.max_value() }
+  for class in 0..class_count {
+    gaps[class] = if ((allowed >> class) & 1) == 1 {
+      min(forward[class], backward[class])
+    } else {
+      i32.max_value()
+    }
+  }
+
   gaps
 }
 

@@ -6,7 +6,7 @@ import ./trace { Feature, Trace, max_feature, samples, x_row, y_row }
 
 // A scale is a fixed-point number, with this many bits after the point.
 const scale_bits = 12
-const unit_scale = 1 << scale_bits
+pub const unit_scale = 1 << scale_bits
 
 // Lining up may shrink or enlarge the drawing by at most this. A larger change would come from
 // strokes that only matched by accident.
@@ -38,11 +38,14 @@ pub inline fn Overlay.moved(self, trace: Trace) -> Trace {
   Trace { positions, headings: trace.headings }
 }
 
-// Returns a scale and the two parts of a shift, which put each position within a half of where
+pub type Shift = Int where -(1 << 25) <= it <= 1 << 25
+
+// Returns what to add after scaling, in fixed point. That puts each position within a half of where
 // `moved` does, unless that's at the edge of the frame.
-pub inline fn Overlay.unrounded(self) -> (F32, F32, F32) {
-  scale = F32(@scale) / F32(unit_scale)
-  (scale, F32(@to_x) - 0.5 - scale * F32(@from_x), F32(@to_y) - 0.5 - scale * F32(@from_y))
+pub inline fn Overlay.shift(self) -> (Shift, Shift) {
+  x = Int(@to_x) * unit_scale - unit_scale / 2 - Int(@from_x) * @scale
+  y = Int(@to_y) * unit_scale - unit_scale / 2 - Int(@from_y) * @scale
+  (x, y)
 }
 
 // As in a sketch, ink that leaves the frame stops at its edge.
@@ -54,13 +57,22 @@ inline fn move(position: Feature, from: Feature, scale: Scale, to: Feature) -> F
 pub data Moments { count: Int = 0, x: Int = 0, y: Int = 0, squares: Int = 0 }
 
 pub inline fn Moments.add(edit self, sums: Sums) {
-  @count += samples
-  @x += sums.x
-  @y += sums.y
-  @squares += sums.squares
+  @add_all(Moments { count: samples, x: sums.x, y: sums.y, squares: sums.squares })
 }
 
-fn Moments.center(self, sum: Int) -> Feature { i16(sum / @count) }
+pub inline fn Moments.add_all(edit self, more: Moments) {
+  @count += more.count
+  @x += more.x
+  @y += more.y
+  @squares += more.squares
+}
+
+// This equals a division of whole numbers, and the variance needs the same quotient.
+fn Moments.center(self, sum: Int) -> Feature {
+  i16(
+    (F64(sum) / F64(@count)).to_int(-max_feature, max_feature) else panic("a mean is in the frame")
+  )
+}
 
 fn Moments.variance(self) -> F64 {
   count = F64(@count)

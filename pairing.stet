@@ -75,10 +75,12 @@ fn Table.best_choices(self) -> List<u32?> {
 // `too_far`.
 pub data Choices { distances: Lanes, models: [u32; lanes] }
 
-pub inline fn Choices.of(cells: [Lanes]) -> Choices {
+pub inline fn Choices.of(cells: [Lanes]) -> Choices { Choices.by(cells, cell => cell) }
+
+pub inline fn Choices.by<T>(items: [T], cell_of: fn(T) -> Lanes) -> Choices {
   var distances = [too_far; lanes], models = [u32(0); lanes]
-  for at, cell in cells {
-    model = u32(at)
+  for at, item in items {
+    (cell, model) = (cell_of(item), u32(at))
     for lane in 0..lanes {
       models[lane] = if cell[lane] < distances[lane] { model } else { models[lane] }
       distances[lane] = min(distances[lane], cell[lane])

@@ -4,8 +4,9 @@
 // Moving and scaling a drawing changes its products with a model in a simple way, so the second
 // table follows from the first one's terms, apart from rounding.
 
-import ./band { Band, Folded, Lanes, Terms, lanes }
-import ./overlay { Moments, Overlay }
+import masks
+import ./band { Band, Folded, Lanes, Sums, Terms, lanes }
+import ./overlay { Moments, Overlay, unit_scale }
 import ./pairing { Choices, min_closeness, too_far }
 import ./shape { Drawing, Model }
 import ./trace { samples }
@@ -14,58 +15,56 @@ import ./trace { samples }
 // `too_far` by under 2,560. The rest is for the floats, whose terms are all below 2^31.
 const rounding_allowance = 4000
 
-// A larger table isn't screened, since its terms would take four times its memory.
+// A larger table isn't screened, since its terms would take three times its memory.
 const max_cells = 1024
 
 // Scratch space, which is reused from one model to the next.
-pub type Screen { terms: List<Terms> = [], cells: List<Lanes> = [] }
+pub type Screen { terms: List<Terms> = [] }
 
 pub fn Screen.new() -> Screen { Screen {} }
 
-// Returns false only if the model's score is below `min_score`.
-pub simd fn Screen.passes(edit self, drawn: Drawing, model: Model, min_score: Int) -> Bool {
+// Returns false only if the model's score is below `min_score`. Meanwhile it fetches the `next`
+// model's strokes, since a whole syllabus doesn't fit in the cache.
+pub simd fn Screen.passes(
+  edit self,
+  drawn: Drawing,
+  model: Model,
+  min_score: Int,
+  next: [Folded] = [],
+) -> Bool {
   (bands, strokes, count) = (drawn.bands, model.strokes, model.strokes.size)
   needed = min_closeness(min_score, drawn.traces.size, count)
   if min(drawn.traces.size, count) * Int(too_far) < needed { return false }
   if model.is_near_edge or not (0 < bands.size * count <= max_cells) { return true }
 
   @terms.grow_to(bands.size * count, Terms {})
-  @cells.grow_to(bands.size * count, [0; lanes])
   for at, band in bands {
-    edit terms = @terms[at * count..][..count]
-    edit cells = @cells[at * count..][..count]
-    band.multiply(strokes, edit terms)
-    for j, stroke in strokes { cells[j] = band.distances(stroke, terms[j]) }
+    for j, edit terms in @terms[at * count..][..count] {
+      if j < next.size { next[j].prefetch() }
+      terms = band.terms(strokes[j])
+    }
   }
 
   var from = Moments {}, to = Moments {}, centered = 0
   for at, band in bands {
-    Choices { distances, models } = Choices.of(@cells[at * count..][..count])
-    var near: u32 = 0, anchors: u32 = 0
-    for lane in 0..lanes {
-      near |= if distances[lane] < too_far { u32(1) << lane } else { 0 }
-    }
-
-    for lane in 0..min(lanes, drawn.traces.size - at * lanes) {
-      var nearer: u32 = 0
-      for other in 0..bands.size {
-        cell = @cells[other * count + models[lane]]
-        for k in 0..lanes {
-          nearer |= if cell[k] < distances[lane] { u32(1) << k } else { 0 }
-        }
-      }
-
-      anchors |= u32(nearer == 0) << lane
-    }
-
+    Choices { distances, models } =
+      Choices.by(@terms[at * count..][..count], terms => terms.distances)
     centered += closeness_of(distances)
-    anchors &= near
-    while anchors != 0 {
-      lane = anchors.trailing_zeros()
-      from.add(band.sums(lane))
-      to.add(strokes[models[lane]].sums)
-      anchors &= anchors - 1
+
+    // A stroke isn't an anchor if another is nearer to its model stroke.
+    used = min(lanes, drawn.traces.size - at * lanes)
+    var weights: [Weight; lanes] = [0; lanes]
+    for lane in 0..lanes { weights[lane] = i32(distances[lane] < too_far) }
+    for other in 0..bands.size {
+      terms = @terms[other * count..][..count]
+      for lane in 0..used {
+        cell = terms[models[lane]].distances
+        weights[lane] &= i32(masks.bitmask_x16(k => cell[k] < distances[lane]) == 0)
+      }
     }
+
+    from.add_all(moments_of(weights, lanes, lane => band.sums(lane)))
+    to.add_all(moments_of(weights, used, lane => strokes[models[lane]].sums))
   }
 
   if centered >= needed { return true }
@@ -80,6 +79,24 @@ pub simd fn Screen.passes(edit self, drawn: Drawing, model: Model, min_score: In
   anchored >= needed
 }
 
+// Multiplying by this takes the place of a branch that couldn't be predicted.
+type Weight = i32 where 0 <= it <= 1
+
+inline fn moments_of(weights: [Weight; lanes], used: Int, sums_of: fn(Int) -> Sums) -> Moments {
+  require used <= lanes
+
+  var count: i32 = 0, x: i32 = 0, y: i32 = 0, squares: i32 = 0
+  for lane in 0..used {
+    (weight, sums) = (weights[lane], sums_of(lane))
+    count += weight
+    x += weight * i32(sums.x)
+    y += weight * i32(sums.y)
+    squares += weight * sums.squares
+  }
+
+  Moments { count: samples * count, x, y, squares }
+}
+
 inline fn closeness_of(distances: Lanes) -> Int {
   var total = 0
   for lane in 0..lanes { total += distances[lane] }
@@ -90,16 +107,14 @@ inline fn closeness_of(distances: Lanes) -> Int {
 inline fn nearest_after(overlay: Overlay, band: Band, model: [Folded], terms: [Terms]) -> Lanes {
   require terms.size == model.size
 
-  (scale, x, y) = overlay.unrounded()
+  (fixed_x, fixed_y) = overlay.shift()
+  (scale, x, y) = (in_ones(overlay.scale), in_ones(fixed_x), in_ones(fixed_y))
   var least = [F32.infinity(); lanes]
   for j, stroke in model {
-    own = F32(stroke.sums.squares) - 2.0 * (x * F32(stroke.sums.x) + y * F32(stroke.sums.y))
+    shift = (fixed_x * stroke.sums.x + fixed_y * stroke.sums.y).floor_div(unit_scale / 2)
+    own = F32(stroke.sums.squares - shift)
     for lane in 0..lanes {
-      odd = F32(terms[j].odd[lane])
-      forward = odd.mul_add(-scale, F32(terms[j].forward[lane]))
-      backward = odd.mul_add(scale, F32(terms[j].backward[lane]))
-      total = F32(terms[j].even[lane]).mul_add(-scale, own)
-        + if forward < backward { forward } else { backward }
+      total = F32(terms[j].products[lane]).mul_add(-scale, own) + F32(terms[j].headings[lane])
       least[lane] = if total < least[lane] { total } else { least[lane] }
     }
   }
@@ -114,3 +129,5 @@ inline fn nearest_after(overlay: Overlay, band: Band, model: [Folded], terms: [T
 
   nearest
 }
+
+inline fn in_ones(fixed: Int) -> F32 { F32(fixed) / F32(unit_scale) }

@@ -113,7 +113,7 @@ pub fn Sieve.add(edit self, model: Model, traces: [Trace]) {
   var rounded = Layout.of(model.strokes.map(stroke => stroke.sums)), error = F32(0)
   for at, edit place in rounded.places {
     edit codes = block.codes[at]
-    (codes.course[lane], codes.bend[lane]) = @classes.add(Way.of(traces[at]))
+    (codes.course[lane], codes.bend[lane]) = @classes.add(Way.of(traces[at]), model.slants[at])
     codes.x[lane] = snap(edit place.x, first_center, center_step, edit error)
     codes.y[lane] = snap(edit place.y, first_center, center_step, edit error)
     codes.reach[lane] = snap(edit place.reach, 0.0, reach_step, edit error)
@@ -205,7 +205,7 @@ simd fn Query.of(drawn: Drawing, classes: Classes) -> Query {
       tables.reach[code] = in_units(gap * gap, 255)
     }
 
-    courses = classes.course_gaps(way)
+    courses = classes.course_gaps(way, drawn.slants[at])
     for code in 0..class_count {
       tables.course[code] = in_units(F32(courses[code]) * (heading_weight / 4.0), 255)
     }

@@ -17,6 +17,7 @@ import ./sieve { Sieve }
 import ./sketch { Sketch, sketch }
 import ./slant { is_across }
 import ./trace { Trace, distance, turned }
+import ./band { Folded }
 
 pub type Score = pairing.Score
 
@@ -156,7 +157,7 @@ fn Coach.contenders(self, drawn: Drawing, known: (Int, Score)?) -> List<Candidat
 }
 
 fn Coach.sweep(self, drawn: Drawing, edit search: Search) {
-  hopes = @sieve.sift(drawn, search.min_score(), (number, guess) => {
+  var hopes = @sieve.sift(drawn, search.min_score(), (number, guess) => {
     if guess > max(search.best, min_readable_score) {
       search.consider(drawn, number, @models.value_at(number).shape)
     }
@@ -164,9 +165,12 @@ fn Coach.sweep(self, drawn: Drawing, edit search: Search) {
     search.min_score()
   })
 
-  for hope in hopes {
+  hopes.retain(hope => hope.max_score >= F32(search.min_score()))
+  models = hopes.map(hope => @models.value_at(hope.number).shape.strokes[..])
+  for at, hope in hopes {
+    next = models[min(at + 1, hopes.size - 1)]
     if hope.max_score >= F32(search.min_score()) {
-      search.consider(drawn, hope.number, @models.value_at(hope.number).shape)
+      search.consider(drawn, hope.number, @models.value_at(hope.number).shape, next)
     }
   }
 }
@@ -178,9 +182,12 @@ fn Search.min_score(self) -> Int {
   if @best >= min_readable_score { @best - likely_margin } else { min_readable_score }
 }
 
-fn Search.consider(edit self, drawn: Drawing, number: Int, model: Model) {
+fn Search.consider(edit self, drawn: Drawing, number: Int, model: Model, next: [Folded] = []) {
   min_score = @min_score()
-  if not @screen.passes(drawn, model, min_score) or @scored.any(each => each.0 == number) { return }
+  if not @screen.passes(drawn, model, min_score, next) or @scored.any(each => each.0 == number) {
+    return
+  }
+
   if shape.score_if_at_least(drawn, model, min_score) is some(score) { @record(number, score) }
 }
 
