@@ -18,7 +18,7 @@ const heading_offset = 128
 
 const max_squares = 2 * samples * max_feature * max_feature
 
-type Fold = i16 where -2 * max_feature <= it <= 2 * max_feature
+pub type Fold = i16 where -2 * max_feature <= it <= 2 * max_feature
 pub type Squares = i32 where -max_squares <= it <= max_squares
 
 // The sums of a stroke's x and y, and of their squares.
@@ -93,10 +93,9 @@ pub type Band {
   pub readonly squares: [Squares; lanes] = [0; lanes],
 }
 
-// Puts strokes in bands, after `moved` has been applied to each.
-pub inline fn bands_of(traces: [Trace], moved: fn(Trace) -> Trace) -> List<Band> {
+pub inline fn bands_of(traces: [Trace]) -> List<Band> {
   var bands = List.filled(traces.size.ceil_div(lanes), Band {})
-  for at, trace in traces { bands[at / lanes].put(at % lanes, moved(trace)) }
+  for at, trace in traces { bands[at / lanes].put(at % lanes, trace) }
   bands
 }
 
@@ -124,6 +123,37 @@ inline fn Band.put(edit self, lane: Int, trace: Trace) {
   }
 
   @heading_squares[lane] = squares
+}
+
+// Replaces each position by what `moved` gives for it, and for whether it's a y.
+pub inline fn Band.move(edit self, moved: fn(Fold, Bool) -> Feature) {
+  var totals = [i16(0); 2 * lanes], squares = [i32(0); lanes]
+  for k in 0..half {
+    var early: [Feature; 2 * lanes] = [0; 2 * lanes], late: [Feature; 2 * lanes] = [0; 2 * lanes]
+    for at in 0..2 * lanes {
+      (sum, difference) = (@positions[k][at], @positions[samples - 1 - k][at])
+      early[at] = moved((sum - difference) >> 1, at % 2 == 1)
+      late[at] = moved((sum + difference) >> 1, at % 2 == 1)
+      @positions[k][at] = late[at] + early[at]
+      @positions[samples - 1 - k][at] = late[at] - early[at]
+    }
+
+    for lane in 0..lanes {
+      squares[lane] += two_squares(early, lane) + two_squares(late, lane)
+    }
+  }
+
+  for k in 0..half {
+    for at in 0..2 * lanes { totals[at] += @positions[k][at] }
+  }
+
+  for lane in 0..lanes {
+    (@x[lane], @y[lane], @squares[lane]) = (totals[2 * lane], totals[2 * lane + 1], squares[lane])
+  }
+}
+
+inline fn two_squares(row: [Feature; 2 * lanes], lane: Int) -> i32 {
+  i32(row[2 * lane]) * i32(row[2 * lane]) + i32(row[2 * lane + 1]) * i32(row[2 * lane + 1])
 }
 
 pub inline fn Band.sums(self, lane: Int) -> Sums {

@@ -22,7 +22,7 @@ fn plain_measure(drawn: [Trace], model: [Trace]) -> List<Int> {
 }
 
 fn measured(drawn: [Trace], model: [Trace]) -> List<Int> {
-  cells = measure(bands_of(drawn, each => each), model.map(each => Folded.of(each)))
+  cells = measure(bands_of(drawn), model.map(each => Folded.of(each)))
   List.filled_by(drawn.size * model.size, at => {
     (i, j) = (at / model.size, at % model.size)
     Int(cells[i / lanes * model.size + j][i % lanes])

@@ -1,7 +1,7 @@
 // Moves and scales a drawing, so that some of its strokes have the same center and size as their
 // models.
 
-import ./band { Sums }
+import ./band { Band, Sums }
 import ./trace { Feature, Trace, max_feature, samples, x_row, y_row }
 
 // A scale is a fixed-point number, with this many bits after the point.
@@ -12,7 +12,7 @@ pub const unit_scale = 1 << scale_bits
 // strokes that only matched by accident.
 const max_rescale = 4
 
-pub type Scale = i32 where unit_scale / max_rescale <= it <= unit_scale * max_rescale
+pub type Scale = i16 where unit_scale / max_rescale <= it <= unit_scale * max_rescale
 
 pub data Overlay { from_x: Feature, from_y: Feature, scale: Scale, to_x: Feature, to_y: Feature }
 
@@ -22,20 +22,25 @@ pub inline fn Overlay.of(from: Moments, to: Moments) -> Overlay {
   Overlay {
     from_x: from.center(from.x),
     from_y: from.center(from.y),
-    scale: i32((ratio * F64(unit_scale)).to_int_clamped(min_scale, max_scale)),
+    scale: i16((ratio * F64(unit_scale)).to_int_clamped(min_scale, max_scale)),
     to_x: to.center(to.x),
     to_y: to.center(to.y),
   }
 }
 
-pub inline fn Overlay.moved(self, trace: Trace) -> Trace {
-  var positions: [Feature; 2 * samples] = [0; 2 * samples]
-  for k in 0..samples {
-    positions[x_row + k] = move(trace.positions[x_row + k], @from_x, @scale, @to_x)
-    positions[y_row + k] = move(trace.positions[y_row + k], @from_y, @scale, @to_y)
+// As in a sketch, ink that leaves the frame stops at its edge.
+pub simd fn Overlay.moved(self, take bands: List<Band>) -> List<Band> {
+  for edit band in bands {
+    band.move((position, is_y) => {
+      (from, to) = (if is_y { @from_y } else { @from_x }, if is_y { @to_y } else { @to_x })
+      (i16((i32(position - from) * i32(@scale)) >> scale_bits) + to).clamp(
+        -max_feature,
+        max_feature,
+      )
+    })
   }
 
-  Trace { positions, headings: trace.headings }
+  bands
 }
 
 pub type Shift = Int where -(1 << 25) <= it <= 1 << 25
@@ -46,11 +51,6 @@ pub inline fn Overlay.shift(self) -> (Shift, Shift) {
   x = Int(@to_x) * unit_scale - unit_scale / 2 - Int(@from_x) * @scale
   y = Int(@to_y) * unit_scale - unit_scale / 2 - Int(@from_y) * @scale
   (x, y)
-}
-
-// As in a sketch, ink that leaves the frame stops at its edge.
-inline fn move(position: Feature, from: Feature, scale: Scale, to: Feature) -> Feature {
-  i16((((i32(position - from) * scale) >> scale_bits) + i32(to)).clamp(-max_feature, max_feature))
 }
 
 // Sums over the positions of some samples.

@@ -100,19 +100,19 @@ pub data Estimate {
 
 pub simd fn Table.estimate(self) -> Estimate {
   nearest_drawn = @nearest_drawn()
-  var anchors = List<Pair>(), drawn_closeness = 0
-  anchors.reserve(@drawn_count)
+  var anchors = List.filled(@drawn_count, Pair { drawn: 0, model: 0 }), count: Size = 0
+  var drawn_closeness = 0
   for band in 0..@band_count() {
     Choices { distances, models } = Choices.of(@band(band))
     for lane in 0..min(lanes, @drawn_count - band * lanes) {
       (nearest, model) = (distances[lane], models[lane])
       drawn_closeness += too_far - nearest
-      if nearest < too_far and nearest == nearest_drawn[model] {
-        anchors.push(Pair { drawn: band * lanes + lane, model })
-      }
+      anchors[count] = Pair { drawn: band * lanes + lane, model }
+      if nearest < too_far { count += Int(nearest == nearest_drawn[model]) }
     }
   }
 
+  anchors.truncate(count)
   model_closeness = nearest_drawn.sum(distance => Int(too_far - distance))
   closeness = min(drawn_closeness, model_closeness)
   Estimate { anchors, max_score: score_for(closeness, @drawn_count, @model_count) }

@@ -14,7 +14,7 @@ pub data Drawing { traces: List<Trace>, slants: List<Slant?>, bands: List<Band> 
 
 pub simd fn Drawing.of(take sketch: Sketch) -> Drawing {
   Sketch { traces, slants } = take sketch
-  Drawing { bands: bands_of(traces, trace => trace), traces, slants }
+  Drawing { bands: bands_of(traces), traces, slants }
 }
 
 pub fn Drawing.sums(self, at: Size) -> Sums { @bands[at / lanes].sums(at % lanes) }
@@ -133,6 +133,6 @@ simd fn line_up(drawn: Drawing, model: [Folded]) -> Fit {
   }
 
   overlay = Overlay.of(from, to)
-  anchored = Fit.of(bands_of(drawn.traces, trace => overlay.moved(trace)), drawn.traces.size, model)
+  anchored = Fit.of(overlay.moved(drawn.bands), drawn.traces.size, model)
   if anchored.estimate.max_score > centered.estimate.max_score { anchored } else { centered }
 }
