@@ -4,7 +4,7 @@
 // drawing shifts its centers, and scaling it multiplies the whole point.
 
 import arrays
-import math { tau }
+import math { pi }
 import ./band { Sums }
 import ./trace { samples }
 
@@ -54,38 +54,45 @@ pub data Spread {
   // Their root mean square distance from that center is between these.
   low: F32,
   high: F32,
+  // It's at most this if the center is over `lopsided_share` of `shift` from 0, since that takes
+  // leaving out far places.
+  lopsided_high: F32,
 }
 
-const directions = 16
+pub const lopsided_share = F32(0.8)
 
-const cosines: [F32; directions] =
-  arrays.filled_by(k => F32((tau * F64(k) / F64(directions)).cos()))
+// A row has a place's parts along some evenly spaced axes, its square, and its reach's square.
+const axes = 14
+const square_column = axes
+const reach_column = axes + 1
+const columns = axes + 2
 
-const sines: [F32; directions] = arrays.filled_by(k => F32((tau * F64(k) / F64(directions)).sin()))
+const cosines: [F32; columns] = arrays.filled_by(k => F32((pi * F64(k) / F64(axes)).cos()))
+const sines: [F32; columns] = arrays.filled_by(k => F32((pi * F64(k) / F64(axes)).sin()))
 
-// A vector is at most this many times as long as its part along the nearest of those directions.
-const overshoot = F32(1.02)
+// A vector is at most this many times as long as its part along the nearest axis.
+const overshoot = F32(1.0065)
+
+// This is more than floats can round a mean square by, with as many places as the sieve takes.
+const square_slack = F32(8)
 
 // Returns the spread of all the places, then of all but one, and so on down to `fewest` of them.
 pub simd fn spreads(places: [Place], fewest: Size) -> List<Spread> {
   require 1 <= fewest <= places.size
 
-  // The first half of a row has a place's parts along half of the directions. The rest has its
-  // square. Each column is sorted, so the choices that go farthest are at its ends.
-  var rows = List.filled(places.size, [F32(0); directions]), total = [F32(0); directions]
+  // Each column is sorted, so the choices that go farthest are at its ends.
+  var rows = List.filled(places.size, [F32(0); columns]), total = [F32(0); columns]
   for at, place in places {
-    var row = [F32(0); directions]
-    for k in 0..directions {
-      along = place.x * cosines[k] + place.y * sines[k]
-      row[k] = if k < directions / 2 { along } else { place.square() }
+    var row = [F32(0); columns]
+    for k in 0..columns {
+      square = if k == square_column { place.square() } else { place.reach * place.reach }
+      row[k] = if k < axes { place.x * cosines[k] + place.y * sines[k] } else { square }
       total[k] += row[k]
     }
 
     for edit earlier in rows[..at] {
-      for k in 0..directions {
-        (a, b) = (earlier[k], row[k])
-        earlier[k] = if a < b { a } else { b }
-        row[k] = if a > b { a } else { b }
+      for k in 0..columns {
+        (earlier[k], row[k]) = (smaller(earlier[k], row[k]), larger(earlier[k], row[k]))
       }
     }
 
@@ -95,24 +102,54 @@ pub simd fn spreads(places: [Place], fewest: Size) -> List<Spread> {
   var found = List<Spread>(), least = copy total, most = copy total
   found.reserve(places.size - fewest + 1)
   for count in reverse fewest..places.size + 1 {
-    var ends = [F32(0); directions], farthest = F32(0)
-    for k in 0..directions {
-      ends[k] = if most[k] > -least[k] { most[k] } else { -least[k] }
-    }
+    (share, pull) = (1.0 / F32(count), longest(least, most))
+    (shift, top) = (pull * share, most[square_column] * share)
 
-    for k in 0..directions / 2 {
-      farthest = if ends[k] > farthest { ends[k] } else { farthest }
-    }
+    // The places that are left out pull the other way, and so can't all be near 0.
+    counterpull = larger(lopsided_share * pull - longest(total, total), 0.0)
+    left_out = counterpull * counterpull / F32(max(places.size - count, 1))
+      + (total[reach_column] - most[reach_column])
+    lopsided_top =
+      smaller(top, (total[square_column] - left_out) * share) - (lopsided_share * shift).powi(2)
+    found.push(Spread {
+      shift,
+      low: larger(least[square_column] * share - shift * shift - square_slack, 0.0).sqrt(),
+      high: (top + square_slack).sqrt(),
+      lopsided_high: larger(lopsided_top + square_slack, 0.0).sqrt(),
+    })
 
-    share = 1.0 / F32(count)
-    shift = overshoot * farthest * share
-    low = max(least[directions - 1] * share - shift * shift, 0.0).sqrt()
-    found.push(Spread { shift, low, high: max(most[directions - 1] * share, 1.0).sqrt() })
-    for k in 0..directions {
+    for k in 0..columns {
       least[k] -= rows[count - 1][k]
       most[k] -= rows[places.size - count][k]
     }
   }
 
   found
+}
+
+// Returns the most that a vector's length can be, if its part along each axis is between these.
+inline fn longest(least: [F32; columns], most: [F32; columns]) -> F32 {
+  var ends = [F32(0); columns], length = F32(0)
+  for k in 0..columns { ends[k] = larger(most[k], -least[k]) }
+  for k in 0..axes { length = larger(ends[k], length) }
+  overshoot * length
+}
+
+// Returns the most that the mean squared distance between two choices of places can owe to their
+// different centers and sizes.
+pub inline fn max_misfit(a: Spread, b: Spread) -> F32 { larger(if_larger(a, b), if_larger(b, a)) }
+
+inline fn if_larger(a: Spread, b: Spread) -> F32 {
+  lopsided = (a.shift + b.shift).powi(2) + larger(a.lopsided_high - b.low, 0.0).powi(2)
+  balanced = (lopsided_share * a.shift + b.shift).powi(2) + larger(a.high - b.low, 0.0).powi(2)
+  larger(lopsided, balanced)
+}
+
+// Unlike `max` and `min`, these don't look for a NaN, so each is one instruction.
+pub inline fn larger(a: F32, b: F32) -> F32 {
+  if a > b { a } else { b }
+}
+
+pub inline fn smaller(a: F32, b: F32) -> F32 {
+  if a < b { a } else { b }
 }

@@ -23,5 +23,8 @@ test "every choice of places is within its spread" (seed: u32) {
     (limit, variance) = (limits[places.size - chosen.size], square - x * x - y * y)
     expect x * x + y * y <= F64(limit.shift).powi(2) + 2.0
     expect F64(limit.low).powi(2) - 2.0 <= variance <= F64(limit.high).powi(2) + 2.0
+    if x * x + y * y > F64(lopsided_share * limit.shift).powi(2) {
+      expect variance <= F64(limit.lopsided_high).powi(2) + 2.0
+    }
   }
 }

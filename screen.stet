@@ -4,16 +4,21 @@
 // Moving and scaling a drawing changes its products with a model in a simple way, so the second
 // table follows from the first one's terms, apart from rounding.
 
+import arrays
 import masks
 import ./band { Band, Folded, Lanes, Sums, Terms, lanes }
+import ./layout { smaller }
 import ./overlay { Moments, Overlay, unit_scale }
 import ./pairing { Choices, min_closeness, too_far }
 import ./shape { Drawing, Model }
 import ./trace { samples }
 
-// Rounding moves each of a stroke's 32 positions by up to a half, which changes a distance of
-// `too_far` by under 2,560. The rest is for the floats, whose terms are all below 2^31.
-const rounding_allowance = 4000
+// Rounding moves each of a stroke's 32 positions by up to a half, which takes less than d / 64 +
+// 512 off a distance d. The rest of the allowance is for the floats, whose terms are below 2^32.
+const sure_share = F32(63.0 / 64.0)
+const rounding_allowance = F32(1700)
+
+type Floats = [F32; lanes]
 
 // A larger table isn't screened, since its terms would take three times its memory.
 const max_cells = 1024
@@ -67,16 +72,21 @@ pub simd fn Screen.passes(
     to.add_all(moments_of(weights, used, lane => strokes[models[lane]].sums))
   }
 
-  if centered >= needed { return true }
-  if from.count == 0 { return false }
-
-  overlay = Overlay.of(from, to)
-  var anchored = 0
-  for at, band in bands {
-    anchored += closeness_of(nearest_after(overlay, band, strokes, @terms[at * count..][..count]))
+  if centered >= needed
+      and could_be_close(
+        bands.size,
+        count,
+        needed,
+        (at, j) => arrays.map(@terms[at * count + j].distances, each => F32(each)),
+      ) {
+    return true
   }
 
-  anchored >= needed
+  if from.count == 0 { return false }
+  overlay = Overlay.of(from, to)
+  could_be_close(bands.size, count, needed, (at, j) => {
+    distances_after(overlay, bands[at], strokes[j].sums, @terms[at * count + j])
+  })
 }
 
 // Multiplying by this takes the place of a branch that couldn't be predicted.
@@ -103,31 +113,59 @@ inline fn closeness_of(distances: Lanes) -> Int {
   lanes * Int(too_far) - total
 }
 
-// Returns no more than the distance from each moved stroke to its nearest model stroke.
-inline fn nearest_after(overlay: Overlay, band: Band, model: [Folded], terms: [Terms]) -> Lanes {
-  require terms.size == model.size
+// Returns whether strokes could be as close as is `needed`, if each were paired with its nearest.
+// `distances` is given a band's number and a model stroke's.
+inline fn could_be_close(
+  band_count: Size,
+  model_count: Size,
+  needed: Int,
+  distances: fn(Size, Size) -> Floats,
+) -> Bool {
+  var by_drawn = 0
+  for at in 0..band_count {
+    var least = [F32(too_far); lanes], nearest = [i32(0); lanes]
+    for j in 0..model_count {
+      cell = distances(at, j)
+      for lane in 0..lanes { least[lane] = smaller(cell[lane], least[lane]) }
+    }
 
+    for lane in 0..lanes { nearest[lane] = i32(least[lane].to_int_clamped(0, too_far)) }
+    by_drawn += closeness_of(nearest)
+  }
+
+  // The model's side takes longer, and is seldom needed.
+  if by_drawn < needed { return false }
+  var by_model = 0
+  for j in 0..model_count {
+    var nearest = too_far
+    for at in 0..band_count {
+      cell = distances(at, j)
+      for lane in 0..lanes {
+        nearest = min(nearest, i32(cell[lane].to_int_clamped(0, too_far)))
+      }
+    }
+
+    by_model += too_far - nearest
+  }
+
+  by_model >= needed
+}
+
+// Returns no more than the distances from a band to a model stroke, once the band has been moved.
+inline fn distances_after(overlay: Overlay, band: Band, stroke: Sums, terms: Terms) -> Floats {
   (fixed_x, fixed_y) = overlay.shift()
   (scale, x, y) = (in_ones(overlay.scale), in_ones(fixed_x), in_ones(fixed_y))
-  var least = [F32.infinity(); lanes]
-  for j, stroke in model {
-    shift = (fixed_x * stroke.sums.x + fixed_y * stroke.sums.y).floor_div(unit_scale / 2)
-    own = F32(stroke.sums.squares - shift)
-    for lane in 0..lanes {
-      total = F32(terms[j].products[lane]).mul_add(-scale, own) + F32(terms[j].headings[lane])
-      least[lane] = if total < least[lane] { total } else { least[lane] }
-    }
-  }
-
-  shared = F32(samples) * (x * x + y * y) - F32(rounding_allowance)
-  var nearest = [i32(0); lanes]
+  model_part =
+    F32(stroke.squares - (fixed_x * stroke.x + fixed_y * stroke.y).floor_div(unit_scale / 2))
+  var distances = [F32(0); lanes]
   for lane in 0..lanes {
     shift = 2.0 * (x * F32(band.x[lane]) + y * F32(band.y[lane]))
-    own = scale * (scale * F32(band.squares[lane]) + shift)
-    nearest[lane] = i32((least[lane] + own + shared).to_int_clamped(0, too_far))
+    drawn_part = scale * (scale * F32(band.squares[lane]) + shift) + F32(samples) * (x * x + y * y)
+    rest = F32(terms.products[lane]).mul_add(-scale, model_part) + F32(terms.headings[lane])
+    distances[lane] = rest.mul_add(sure_share, drawn_part * sure_share - rounding_allowance)
   }
 
-  nearest
+  distances
 }
 
 inline fn in_ones(fixed: Int) -> F32 { F32(fixed) / F32(unit_scale) }

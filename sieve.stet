@@ -15,7 +15,7 @@
 
 import masks
 import ./course { Class, Classes, Way, class_count }
-import ./layout { Layout, Place, Spread, spreads }
+import ./layout { Layout, Place, Spread, larger, max_misfit, smaller, spreads }
 import ./pairing { min_closeness, too_far }
 import ./shape { Drawing, Model }
 import ./trace { Trace }
@@ -33,17 +33,16 @@ pub const min_sifted_score = 500
 const unit = F32(1250)
 const heading_weight = F32(1.5)
 
-// A model's places are rounded to a grid of 64 steps each way, and its spreads outward to bytes.
+// A model's places are rounded to a grid of 64 steps each way.
 const center_step = F32(25)
 const reach_step = F32(12.5)
-const spread_step = F32(4)
 const first_center = -31.5 * center_step
-
-// If rounding moves places by e, a distance d was at least d / (1 + s) - e² / s, for any share s.
-const rounding_share = F32(0.07)
 
 // Lining up moves each of a stroke's 32 positions by up to a half. The rest is for the floats.
 const overlay_rounding = F32(3)
+
+// This is more than floats can round a model's closeness by.
+const closeness_slack = F32(100)
 
 type Bytes = [u8; width]
 
@@ -67,7 +66,12 @@ type Tables {
   bend: [u8; class_count] = [0; class_count],
 }
 
-type Spreads { shift: Bytes = [0; width], low: Bytes = [0; width], high: Bytes = [0; width] }
+type Spreads {
+  shift: [u16; width] = [0; width],
+  low: [u16; width] = [0; width],
+  high: [u16; width] = [0; width],
+  lopsided_high: [u16; width] = [0; width],
+}
 
 // Models that have the same number of strokes.
 type Block {
@@ -75,9 +79,10 @@ type Block {
   codes: List<Codes>,
   // For leaving out no strokes, then one, and so on.
   spreads: List<Spreads>,
-  // A distance between places is multiplied by the first, and the second is taken off.
+  // Turns a squared distance between places into one between traces.
   factors: [F32; width] = [0.0; width],
-  allowances: [F32; width] = [0.0; width],
+  // The most that rounding can have added to the square root of all of a model's distances.
+  roundings: [F32; width] = [0.0; width],
 }
 
 pub type Sieve {
@@ -120,14 +125,14 @@ pub fn Sieve.add(edit self, model: Model, traces: [Trace]) {
   }
 
   for at, spread in spreads(rounded.places, fewest) {
-    block.spreads[at].shift[lane] = to_byte((spread.shift / spread_step).ceil())
-    block.spreads[at].low[lane] = to_byte((spread.low / spread_step).floor())
-    block.spreads[at].high[lane] = to_byte((spread.high / spread_step).ceil())
+    block.spreads[at].shift[lane] = whole(spread.shift.ceil())
+    block.spreads[at].low[lane] = whole(spread.low.floor())
+    block.spreads[at].high[lane] = whole(spread.high.ceil())
+    block.spreads[at].lopsided_high[lane] = whole(spread.lopsided_high.ceil())
   }
 
-  moved = rounded.size * error.sqrt() + overlay_rounding * F32(count).sqrt()
-  block.factors[lane] = rounded.size * rounded.size / (1.0 + rounding_share)
-  block.allowances[lane] = moved * moved / rounding_share
+  block.factors[lane] = rounded.size * rounded.size
+  block.roundings[lane] = rounded.size * error.sqrt() + overlay_rounding * F32(count).sqrt()
 }
 
 // Rounds a value to a grid, adds the square of the change to `error`, and returns its step.
@@ -139,9 +144,7 @@ fn snap(edit value: F32, first: F32, step: F32, edit error: F32) -> Class {
   u8(code)
 }
 
-fn to_byte(whole: F32) -> u8 {
-  u8(whole.to_int(0, 255) else panic("a spread fits in a byte"))
-}
+fn whole(value: F32) -> u16 { u16(value.to_int() else panic("a spread is finite")) }
 
 // A model that the sieve has passed, and the most that it could score.
 pub data Hope { number: u32, max_score: F32 }
@@ -253,9 +256,10 @@ simd fn Query.sift(edit self, block: Block, min_score: Int, edit hopes: List<Hop
     (drawn, model) = (@spreads[drawn_count - pairs], block.spreads[model_count - pairs])
     for lane in 0..width {
       spread = Spread {
-        shift: spread_step * F32(model.shift[lane]),
-        low: spread_step * F32(model.low[lane]),
-        high: spread_step * F32(model.high[lane]),
+        shift: F32(model.shift[lane]),
+        low: F32(model.low[lane]),
+        high: F32(model.high[lane]),
+        lopsided_high: F32(model.lopsided_high[lane]),
       }
 
       (heading, k) = (unit / heading_weight * F32(headings[lane]), F32(pairs))
@@ -265,18 +269,18 @@ simd fn Query.sift(edit self, block: Block, min_score: Int, edit hopes: List<Hop
         spread,
         block.factors[lane],
       )
-      left = k * F32(too_far) - heading - larger(apart - block.allowances[lane], 0.0)
+      left = k * F32(too_far) - heading - larger(apart.sqrt() - block.roundings[lane], 0.0).powi(2)
       closeness[lane] = larger(closeness[lane], left)
     }
   }
 
   per_point = min_closeness(1, drawn_count, model_count)
-  var passed = masks.bitmask_x64(lane => closeness[lane] >= F32(needed) - 50.0)
+  var passed = masks.bitmask_x64(lane => closeness[lane] >= F32(needed) - closeness_slack)
   while passed != 0 and masks.first_set_bit(passed) < block.numbers.size {
     lane = masks.first_set_bit(passed)
     hopes.push(Hope {
       number: block.numbers[lane],
-      max_score: (closeness[lane] + 50.0) / F32(per_point),
+      max_score: (closeness[lane] + closeness_slack) / F32(per_point),
     })
 
     passed = masks.clear_first_set_bit(passed)
@@ -290,19 +294,9 @@ simd fn Query.sift(edit self, block: Block, min_score: Int, edit hopes: List<Hop
 
 // Returns a lower limit on the mean distance that's left after lining up.
 inline fn least_apart(as_they_lie: F32, drawn: Spread, model: Spread, factor: F32) -> F32 {
-  shift = drawn.shift + model.shift
-  stretch = larger(drawn.high - model.low, model.high - drawn.low)
-  excess = larger(as_they_lie - shift * shift - stretch * stretch, 0.0)
+  excess = larger(as_they_lie - max_misfit(drawn, model), 0.0)
   slip = smaller(excess * (0.5 / drawn.high), model.low)
   smaller(slip * (2.0 * model.low - slip) * factor, excess * (1.0 / heading_weight))
-}
-
-inline fn larger(a: F32, b: F32) -> F32 {
-  if a > b { a } else { b }
-}
-
-inline fn smaller(a: F32, b: F32) -> F32 {
-  if a < b { a } else { b }
 }
 
 inline fn find_nearest(
