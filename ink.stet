@@ -12,7 +12,7 @@ pub Point is Ordered
 pub type Stroke = List<Point>
 
 // Says which of the original strokes an arranged one is, and whether it was turned end for end.
-pub data Origin { index: Size, is_turned: Bool }
+pub data Origin { index: u32, is_turned: Bool }
 
 // Returns the same list for any order of the strokes, and for either direction of each.
 pub fn arrange(strokes: [Stroke]) -> List<Stroke> {
@@ -38,7 +38,7 @@ pub fn origins(strokes: [Stroke]) -> List<Origin> {
     }
   })
 
-  indexes.map(index => Origin { index, is_turned: is_backward(strokes[index]) })
+  indexes.map(index => Origin { index: u32(index), is_turned: is_backward(strokes[index]) })
 }
 
 // Returns a number that sorts as a stroke's lesser end does, which nearly always settles its place.

@@ -16,7 +16,7 @@
 import masks
 import ./course { Class, Classes, Way, class_count }
 import ./layout { Layout, Place, Spread, larger, max_misfit, smaller, spreads }
-import ./pairing { min_closeness, too_far }
+import ./pairing { min_closeness, perfect_score, too_far }
 import ./shape { Drawing, Model }
 import ./trace { Trace }
 
@@ -27,10 +27,13 @@ const width = 64
 const max_sifted_strokes = 32
 
 // Spreads are only kept for a third of a model's strokes or more, and this score needs that many.
-pub const min_sifted_score = 500
+const min_sifted_score = 500
 
 // A looked-up distance is a byte, in this unit and rounded down.
-const unit = F32(1250)
+const whole_unit = 1250
+const unit = F32(whole_unit)
+
+// Any weight would give true limits. Lining up can undo none of the headings, so they count more.
 const heading_weight = F32(1.5)
 
 // A model's places are rounded to a grid of 64 steps each way.
@@ -71,6 +74,15 @@ type Spreads {
   low: [u16; width] = [0; width],
   high: [u16; width] = [0; width],
   lopsided_high: [u16; width] = [0; width],
+}
+
+inline fn Spreads.of(self, lane: Int) -> Spread {
+  Spread {
+    shift: F32(@shift[lane]),
+    low: F32(@low[lane]),
+    high: F32(@high[lane]),
+    lopsided_high: F32(@lopsided_high[lane]),
+  }
 }
 
 // Models that have the same number of strokes.
@@ -147,7 +159,11 @@ fn snap(edit value: F32, first: F32, step: F32, edit error: F32) -> Class {
 fn whole(value: F32) -> u16 { u16(value.to_int() else panic("a spread is finite")) }
 
 // A model that the sieve has passed, and the most that it could score.
-pub data Hope { number: u32, max_score: F32 }
+pub data Hope { number: u32, max_score: F32 = F32(perfect_score) }
+
+pub fn Sieve.everything(self) -> List<Hope> {
+  List.filled_by(@count, number => Hope { number: u32(number) })
+}
 
 // Returns every model that could score `min_score`, and some others. `offer` is given the likeliest
 // model of each block and a guess at its score, and returns the `min_score` for the rest.
@@ -157,14 +173,10 @@ pub inline fn Sieve.sift(
   min_score: Int,
   offer: fn(u32, Int) -> Int,
 ) -> List<Hope> {
-  require min_score >= min_sifted_score
-
   drawn_count = drawn.traces.size
-  if not (0 < drawn_count <= max_sifted_strokes) {
-    return List.filled_by(@count, number => Hope { number: u32(number), max_score: 1000.0 })
-  }
+  if not (0 < drawn_count <= max_sifted_strokes) { return @everything() }
 
-  var hopes = @unsifted.map(number => Hope { number, max_score: 1000.0 }), wanted = min_score
+  var hopes = @unsifted.map(number => Hope { number }), wanted = min_score
   hopes.reserve(4 * width)
   var query = Query.of(drawn, @classes)
 
@@ -178,7 +190,7 @@ pub inline fn Sieve.sift(
       }
 
       (number, guess) = query.sift(block, wanted, edit hopes)
-      wanted = max(offer(number, guess), min_sifted_score)
+      wanted = offer(number, guess)
     }
   }
 
@@ -230,6 +242,8 @@ inline fn in_units(distance: F32, most: u8) -> u8 {
 // Adds the models of a block that pass to `hopes`, and returns its likeliest and a guess at its
 // score.
 simd fn Query.sift(edit self, block: Block, min_score: Int, edit hopes: List<Hope>) -> (u32, Int) {
+  require min_score >= min_sifted_score
+
   (drawn_count, model_count) = (@tables.size, block.codes.size)
   edit by_heading = @drawn_headings[..drawn_count]
   edit by_drawn = @drawn_joint[..drawn_count]
@@ -239,6 +253,8 @@ simd fn Query.sift(edit self, block: Block, min_score: Int, edit hopes: List<Hop
   var headings = total(by_heading), drawn_joint = total(by_drawn), model_joint = total(by_model)
   needed = min_closeness(min_score, drawn_count, model_count)
   (fewest, most) = (needed.ceil_div(too_far), min(drawn_count, model_count))
+
+  // Try each number of pairs that could be enough, leaving out the farthest strokes one by one.
   var closeness = [F32(0); width], likeliest = u32.max_value()
   for pairs in reverse fewest..max(drawn_count, model_count) + 1 {
     if pairs < drawn_count {
@@ -255,21 +271,11 @@ simd fn Query.sift(edit self, block: Block, min_score: Int, edit hopes: List<Hop
 
     (drawn, model) = (@spreads[drawn_count - pairs], block.spreads[model_count - pairs])
     for lane in 0..width {
-      spread = Spread {
-        shift: F32(model.shift[lane]),
-        low: F32(model.low[lane]),
-        high: F32(model.high[lane]),
-        lopsided_high: F32(model.lopsided_high[lane]),
-      }
-
-      (heading, k) = (unit / heading_weight * F32(headings[lane]), F32(pairs))
-      apart = k * least_apart(
-        (unit * F32(joint[lane]) - heading_weight * heading) * (1.0 / k),
-        drawn,
-        spread,
-        block.factors[lane],
-      )
-      left = k * F32(too_far) - heading - larger(apart.sqrt() - block.roundings[lane], 0.0).powi(2)
+      heading = unit / heading_weight * F32(headings[lane])
+      places = (unit * F32(joint[lane]) - heading_weight * heading) * (1.0 / F32(pairs))
+      apart = F32(pairs) * least_apart(places, drawn, model.of(lane), block.factors[lane])
+      position = larger(apart.sqrt() - block.roundings[lane], 0.0).powi(2)
+      left = F32(pairs * too_far) - heading - position
       closeness[lane] = larger(closeness[lane], left)
     }
   }
@@ -286,13 +292,12 @@ simd fn Query.sift(edit self, block: Block, min_score: Int, edit hopes: List<Hop
     passed = masks.clear_first_set_bit(passed)
   }
 
-  (
-    block.numbers[likeliest % width],
-    (most * Int(too_far) - Int(likeliest / width) * 1250) / per_point,
-  )
+  guess = (most * too_far - Int(likeliest / width) * whole_unit) / per_point
+  (block.numbers[likeliest % width], guess)
 }
 
-// Returns a lower limit on the mean distance that's left after lining up.
+// Returns a lower limit on the mean distance that's left after lining up. `slip` is b(1 - r). The
+// excess might be the headings' instead, as H is only a lower limit.
 inline fn least_apart(as_they_lie: F32, drawn: Spread, model: Spread, factor: F32) -> F32 {
   excess = larger(as_they_lie - max_misfit(drawn, model), 0.0)
   slip = smaller(excess * (0.5 / drawn.high), model.low)

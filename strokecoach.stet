@@ -34,6 +34,9 @@ pub type Review = review.Review
 // or a very short stroke, which has no real direction, never is.
 const min_reversal_gain = 80_000
 
+// With fewer models than this, it's quicker to screen them all than to set the sieve up.
+const min_sifted_models = 8
+
 // Strokes are numbered from 0 here, and from 1 in the messages.
 pub type Problem =
   | empty_stroke(Size)
@@ -156,16 +159,23 @@ fn Coach.contenders(self, drawn: Drawing, known: (Int, Score)?) -> List<Candidat
   search.scored.map(((number, score)) => Candidate { name: @models.key_at(number), score })
 }
 
+// Scores the models that could still be likely, and haven't been scored yet.
 fn Coach.sweep(self, drawn: Drawing, edit search: Search) {
-  var hopes = @sieve.sift(drawn, search.min_score(), (number, guess) => {
-    if guess > max(search.best, min_readable_score) {
-      search.consider(drawn, number, @models.value_at(number).shape)
-    }
+  var hopes = if @models.size < min_sifted_models {
+    @sieve.everything()
+  } else {
+    @sieve.sift(drawn, search.min_score(), (number, guess) => {
+      if guess > max(search.best, min_readable_score) and not search.has(number) {
+        search.consider(drawn, number, @models.value_at(number).shape)
+      }
 
-    search.min_score()
-  })
+      search.min_score()
+    })
+  }
 
-  hopes.retain(hope => hope.max_score >= F32(search.min_score()))
+  hopes.retain(hope => hope.max_score >= F32(search.min_score()) and not search.has(hope.number))
+
+  // Looking these up together lets their cache misses overlap.
   models = hopes.map(hope => @models.value_at(hope.number).shape.strokes[..])
   for at, hope in hopes {
     next = models[min(at + 1, hopes.size - 1)]
@@ -182,12 +192,11 @@ fn Search.min_score(self) -> Int {
   if @best >= min_readable_score { @best - likely_margin } else { min_readable_score }
 }
 
+fn Search.has(self, number: Int) -> Bool { @scored.any(each => each.0 == number) }
+
 fn Search.consider(edit self, drawn: Drawing, number: Int, model: Model, next: [Folded] = []) {
   min_score = @min_score()
-  if not @screen.passes(drawn, model, min_score, next) or @scored.any(each => each.0 == number) {
-    return
-  }
-
+  if not @screen.passes(drawn, model, min_score, next) { return }
   if shape.score_if_at_least(drawn, model, min_score) is some(score) { @record(number, score) }
 }
 

@@ -542,11 +542,20 @@ test "a class's practice gets the plain version's answers" {
 
 test "odd characters and their look-alikes get the plain version's answers" (seed: u32) {
   var rng = random.new(seed)
-  models = any_family(8, edit rng)
+  models = any_family(rng.between(4, 16), edit rng)
   (coach, marks) = both_coaches(models)
   target = rng.choice(marks.keys()) else return
   attempt = altered(models[rng.below(models.size)], edit rng)
   expected = plain.review_of(marks, target, attempt)
   expect coach.review(target, attempt) == expected
   expect coach.recognize(attempt) == expected.recognition
+}
+
+test "a model below 600 can be likely, even if it's met before the first readable one" {
+  whole = model_of("護")
+  evens = List.filled_by(10, at => whole[2 * at])
+  (coach, marks) = both_coaches([evens[..3] + evens[4..6] + evens[7..], evens])
+  found = coach.recognize(whole)
+  expect found == plain.recognize(marks, whole)
+  expect found.candidates.map(each => each.score >= 600) == [true, false]
 }
