@@ -4,7 +4,10 @@
 // kept *folded*, as the sum and the difference of each sample and its opposite. Turning a stroke
 // only changes the sign of the differences, so one product serves for both directions.
 
-import ./trace { Feature, Heading, Trace, max_feature, max_heading, samples, turned, x_row, y_row }
+import ./trace {
+  Feature, Heading, Trace, max_feature, max_heading, plain_either_way, samples, turned, x_row,
+  y_row,
+}
 
 pub const lanes = 16
 
@@ -223,4 +226,14 @@ pub simd fn measure(bands: [Band], model: [Folded]) -> List<Lanes> {
   }
 
   cells
+}
+
+// The vector code's distances are those of the plain definition.
+tested claim every drawn: List<Trace>, model: List<Trace> {
+  cells = measure(bands_of(drawn), model.map(each => Folded.of(each)))
+  every i, stroke in drawn {
+    every j, proper in model {
+      cells[i / lanes * model.size + j][i % lanes] == plain_either_way(stroke, proper)
+    }
+  }
 }

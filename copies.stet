@@ -16,7 +16,7 @@ pub data Limits { drawn: List<i32>, model: List<i32> }
 // Neither may then have a partner that fits far worse.
 pub simd fn Limits.of(table: Table) -> Limits {
   claim result.drawn.size == table.drawn_count and result.model.size == table.model_count
-  tested claim every i, limit in result.drawn { is_tight(limit, table, i) }
+  claim every i, limit in result.drawn { is_tight(limit, table, i) }
 
   nearest_drawn = table.nearest_drawn()
   var limits = Limits {
@@ -25,8 +25,21 @@ pub simd fn Limits.of(table: Table) -> Limits {
   }
 
   for band in 0..table.band_count() {
+    invariant every i, limit in limits.drawn {
+      if i < band * lanes { is_tight(limit, table, i) }
+    }
+
     Choices { distances, models } = Choices.of(table.band(band))
     for lane in 0..min(lanes, table.drawn_count - band * lanes) {
+      invariant every i, limit in limits.drawn {
+        if i < band * lanes + lane { is_tight(limit, table, i) }
+      }
+
+      prove every j in 0..table.model_count {
+        table.at(band * lanes + lane, j) == table.band(band)[j][lane]
+      }
+
+      prove every j in 0..table.model_count { distances[lane] <= table.at(band * lanes + lane, j) }
       (distance, model) = (distances[lane], models[lane])
       if distance == too_far { continue }
       if distance <= max_overlap_distance or distance == nearest_drawn[model] {

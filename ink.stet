@@ -61,7 +61,7 @@ fn undirected(stroke: Stroke) -> Stroke {
 }
 
 fn is_backward(stroke: Stroke) -> Bool {
-  tested claim result == (stroke.reversed() < stroke)
+  claim result == (stroke.reversed() < stroke)
 
   first = stroke.first() else return false
   last = stroke[stroke.size - 1]

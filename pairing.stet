@@ -28,7 +28,7 @@ pub fn Table.best_pairing(self) -> Pairing {
   pairs.reserve(min(@drawn_count, @model_count))
   for drawn, choice in @undisputed_choices() else @best_choices() {
     model = choice else continue
-    distance = @at(drawn, model)
+    distance = @band(drawn / lanes)[model][drawn % lanes]
     if distance < too_far {
       pairs.push(Pair { drawn, model })
       closeness += too_far - distance
@@ -41,6 +41,8 @@ pub fn Table.best_pairing(self) -> Pairing {
 // Returns each drawn stroke's nearest model stroke, unless there's a tie or two want the same one.
 // No other pairing is then as good.
 simd fn Table.undisputed_choices(self) -> List<u32?>? {
+  claim if result is some(found) { found.size == @drawn_count }
+
   var choices = List<u32?>.filled(@drawn_count, none), is_taken = List.filled(@model_count, false)
   for band in 0..@band_count() {
     Choices { distances, models } = Choices.of(@band(band))
@@ -61,6 +63,8 @@ simd fn Table.undisputed_choices(self) -> List<u32?>? {
 }
 
 fn Table.best_choices(self) -> List<u32?> {
+  claim result.size == @drawn_count
+
   // A pair that's too far apart costs the same as leaving both of its strokes unpaired.
   var costs = List<u32>()
   costs.reserve(@drawn_count * @model_count)
@@ -75,11 +79,21 @@ fn Table.best_choices(self) -> List<u32?> {
 // `too_far`.
 pub data Choices { distances: Lanes, models: [u32; lanes] }
 
-pub inline fn Choices.of(cells: [Lanes]) -> Choices { Choices.by(cells, cell => cell) }
+pub inline fn Choices.of(cells: [Lanes]) -> Choices {
+  claim every lane in 0..lanes {
+    every cell in cells { result.distances[lane] <= cell[lane] }
+  }
+
+  Choices.by(cells, cell => cell)
+}
 
 pub inline fn Choices.by<T>(items: [T], cell_of: fn(T) -> Lanes) -> Choices {
   var distances = [too_far; lanes], models = [u32(0); lanes]
   for at, item in items {
+    invariant every lane in 0..lanes {
+      every done in 0..at { distances[lane] <= cell_of(items[done])[lane] }
+    }
+
     (cell, model) = (cell_of(item), u32(at))
     for lane in 0..lanes {
       models[lane] = if cell[lane] < distances[lane] { model } else { models[lane] }
@@ -150,26 +164,80 @@ pub inline fn Table.rule_out<Key: Plain>(
   model_key: pure fn(Size) -> Key,
   is_barred: pure fn(Key, Key, i32) -> Bool,
 ) {
+  claim @drawn_count == old @drawn_count and @model_count == old @model_count
+  claim every i in 0..@drawn_count {
+    every j in 0..@model_count {
+      was = (old self).at(i, j)
+      @at(i, j) == if is_barred(drawn_key(i), model_key(j), was) { too_far } else { was }
+    }
+  }
+
   for band in 0..@band_count() {
+    invariant every k in band * @model_count..@cells.size { @cells[k] == (old @cells)[k] }
+    invariant every i in 0..min(band * lanes, @drawn_count) {
+      every j in 0..@model_count {
+        was = (old self).at(i, j)
+        @at(i, j) == if is_barred(drawn_key(i), model_key(j), was) { too_far } else { was }
+      }
+    }
+
     var keys = [drawn_key(band * lanes); lanes]
     for lane in 1..min(lanes, @drawn_count - band * lanes) {
+      invariant every done in 0..lane { identical(keys[done], drawn_key(band * lanes + done)) }
+
       keys[lane] = drawn_key(band * lanes + lane)
     }
 
-    for model in 0..@model_count {
-      key = model_key(model)
-      edit cell = @cells[band * @model_count + model]
-      for lane in 0..lanes {
-        cell[lane] = if is_barred(keys[lane], key, cell[lane]) { too_far } else { cell[lane] }
-      }
+    rule_out_band(
+      edit @cells[band * @model_count..(band + 1) * @model_count],
+      keys,
+      model_key,
+      is_barred,
+    )
+  }
+}
+
+inline fn rule_out_band<Key: Plain>(
+  edit cells: [Lanes],
+  keys: [Key; lanes],
+  model_key: pure fn(Size) -> Key,
+  is_barred: pure fn(Key, Key, i32) -> Bool,
+) {
+  claim every j, was in old cells {
+    every lane in 0..lanes {
+      cells[j][lane]
+        == if is_barred(keys[lane], model_key(j), was[lane]) { too_far } else { was[lane] }
     }
   }
+
+  for model, edit cell in cells {
+    key = model_key(model)
+    cell = ruled_out(cell, keys, key, is_barred)
+  }
+}
+
+inline fn ruled_out<Key: Plain>(
+  cell: Lanes,
+  keys: [Key; lanes],
+  key: Key,
+  is_barred: pure fn(Key, Key, i32) -> Bool,
+) -> Lanes {
+  claim every lane in 0..lanes {
+    result[lane] == if is_barred(keys[lane], key, cell[lane]) { too_far } else { cell[lane] }
+  }
+
+  var out = [i32(0); lanes]
+  for lane in 0..lanes {
+    out[lane] = if is_barred(keys[lane], key, cell[lane]) { too_far } else { cell[lane] }
+  }
+
+  out
 }
 
 pub fn Table.allows(self, drawn: Size, model: Size) -> Bool { @at(drawn, model) < too_far }
 
 pub fn Table.at(self, drawn: Size, model: Size) -> i32 {
-  @band(drawn / lanes)[model][drawn % lanes]
+  @cells[drawn / lanes * @model_count + model][drawn % lanes]
 }
 
 pub fn Table.band_count(self) -> Size { @drawn_count.ceil_div(lanes) }

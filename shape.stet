@@ -52,7 +52,7 @@ pub data Comparison {
 // Returns the best pairing of the drawn strokes with the model's.
 pub fn compare(drawn: Drawing, model: Model) -> Comparison {
   claim every pair in result.pairs { result.readings.allows(pair.drawn, pair.model) }
-  tested claim is_fair(result.readings, distances(drawn, model), drawn, model)
+  claim is_fair(result.readings, distances(drawn, model), drawn, model)
 
   pair_up(distances(drawn, model), drawn, model)
 }
@@ -76,7 +76,7 @@ pub fn score_if_at_least(drawn: Drawing, model: Model, min_score: Int) -> Score?
 simd fn pair_up(take table: Table, drawn: Drawing, model: Model) -> Comparison {
   require table.drawn_count == drawn.slants.size and table.model_count == model.slants.size
   claim every pair in result.pairs { result.readings.allows(pair.drawn, pair.model) }
-  tested claim is_fair(result.readings, old table, drawn, model)
+  claim is_fair(result.readings, old table, drawn, model)
 
   table.rule_out(
     i => slant_code(drawn.slants[i]),
@@ -107,6 +107,8 @@ pub spec fn is_fair(readings: Table, table: Table, drawn: Drawing, model: Model)
 
 // Drawn stroke `i` lies on some model stroke, and fits model stroke `j` far worse.
 pub spec fn is_misread(table: Table, drawn: Drawing, model: Model, i: Size, j: Size) -> Bool {
+  opaque
+
   any other, proper in model.slants {
     not is_across(drawn.slants[i], proper) and is_far_worse(table.at(i, j), table.at(i, other))
   }

@@ -134,12 +134,18 @@ pub fn Coach.review(self, target: Str, attempt: [Stroke]) -> Review fails Proble
     (result.verdict is :wrong_character | :unreadable) != result.recognition.reading.names(target)
   }
 
-  number = @models.position(target) else fail :not_taught(target)
-  model = @models.value_at(number)
+  model = @models.get(target) else fail :not_taught(target)
+  number = @models.position(target) else panic("the target was just found")
   drawn = Attempt.of(attempt)
   comparison = shape.compare(drawn.shape, model.shape)
   score = comparison.score
   faults = feedback_for(link(drawn, model, comparison), attempt.size)
+  prove every i, stroke in drawn.origins {
+    every j, proper in model.origins {
+      if faults.partners[stroke.index] == proper.index { comparison.readings.allows(i, j) }
+    }
+  }
+
   recognition = rank(@contenders(drawn.shape, (number, score)))
   verdict = judge(target, recognition.reading, score, faults)
   Review { target, verdict, score, feedback: faults, recognition }

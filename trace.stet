@@ -17,7 +17,7 @@ pub const x_row = 0
 pub const y_row = samples
 
 // Returns the place in the same row that's as far from its other end.
-pub inline fn opposite(k: Int) -> Int {
+inline fn opposite(k: Int) -> Int {
   require 0 <= k < 2 * samples
 
   k / samples * samples + samples - 1 - k % samples
@@ -25,6 +25,11 @@ pub inline fn opposite(k: Int) -> Int {
 
 // Returns the same stroke, drawn from its other end.
 pub inline fn turned(trace: Trace) -> Trace {
+  claim every k in 0..32 {
+    other = k / 16 * 16 + 15 - k % 16
+    result.positions[k] == trace.positions[other] and result.headings[k] == -trace.headings[other]
+  }
+
   var positions: [Feature; 2 * samples] = [0; 2 * samples]
   var headings: [Heading; 2 * samples] = [0; 2 * samples]
   for k in 0..2 * samples { positions[k] = trace.positions[opposite(k)] }
@@ -35,7 +40,7 @@ pub inline fn turned(trace: Trace) -> Trace {
 // Returns the sum of the squared differences. With squares, two dots that have both drifted the
 // same way are closer to their own models than to each other's, where absolute differences tie.
 pub inline fn distance(a: Trace, b: Trace) -> i32 {
-  tested claim result == plain_forward(a, b, 32)
+  claim result == plain_forward(a, b, 32)
 
   var total: i32 = 0
   for k in 0..2 * samples {
