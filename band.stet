@@ -5,8 +5,7 @@
 // only changes the sign of the differences, so one product serves for both directions.
 
 import ./trace {
-  Feature, Heading, Trace, max_feature, max_heading, plain_either_way, samples, turned, x_row,
-  y_row,
+  Feature, Heading, Trace, max_feature, plain_either_way, samples, turned, x_row, y_row,
 }
 
 pub const lanes = 16
@@ -97,6 +96,16 @@ pub type Band {
 }
 
 pub inline fn bands_of(traces: [Trace]) -> List<Band> {
+  // Between any two strokes, the vector code measures the distance of the plain definition.
+  tested claim {
+    cells = measure(result, traces.map(trace => Folded.of(trace)))
+    every i, drawn in traces {
+      every j, model in traces {
+        cells[i / lanes * traces.size + j][i % lanes] == plain_either_way(drawn, model)
+      }
+    }
+  }
+
   var bands = List.filled(traces.size.ceil_div(lanes), Band {})
   for at, trace in traces { bands[at / lanes].put(at % lanes, trace) }
   bands
@@ -226,14 +235,4 @@ pub simd fn measure(bands: [Band], model: [Folded]) -> List<Lanes> {
   }
 
   cells
-}
-
-// The vector code's distances are those of the plain definition.
-tested claim every drawn: List<Trace>, model: List<Trace> {
-  cells = measure(bands_of(drawn), model.map(each => Folded.of(each)))
-  every i, stroke in drawn {
-    every j, proper in model {
-      cells[i / lanes * model.size + j][i % lanes] == plain_either_way(stroke, proper)
-    }
-  }
 }

@@ -3,7 +3,6 @@
 // Two strokes are at least as far apart as their points, whichever way they're drawn. Moving a
 // drawing shifts its centers, and scaling it multiplies the whole point.
 
-import arrays
 import math { pi }
 import ./band { Sums }
 import ./trace { samples }
@@ -67,8 +66,14 @@ const square_column = axes
 const reach_column = axes + 1
 const columns = axes + 2
 
-const cosines: [F32; columns] = arrays.filled_by(k => F32((pi * F64(k) / F64(axes)).cos()))
-const sines: [F32; columns] = arrays.filled_by(k => F32((pi * F64(k) / F64(axes)).sin()))
+const cosines = for_each_axis(angle => angle.cos())
+const sines = for_each_axis(angle => angle.sin())
+
+fn for_each_axis(part: fn(F64) -> F64) -> [F32; columns] {
+  var parts = [F32(0); columns]
+  for k in 0..axes { parts[k] = F32(part(pi * F64(k) / F64(axes))) }
+  parts
+}
 
 // A vector is at most this many times as long as its part along the nearest axis.
 const overshoot = F32(1.0065)

@@ -2,7 +2,7 @@
 // models.
 
 import ./band { Band, Sums }
-import ./trace { Feature, Trace, max_feature, samples, x_row, y_row }
+import ./trace { Feature, max_feature, samples }
 
 // A scale is a fixed-point number, with this many bits after the point.
 const scale_bits = 12
@@ -33,10 +33,8 @@ pub simd fn Overlay.moved(self, take bands: List<Band>) -> List<Band> {
   for edit band in bands {
     band.move((position, is_y) => {
       (from, to) = (if is_y { @from_y } else { @from_x }, if is_y { @to_y } else { @to_x })
-      (i16((i32(position - from) * i32(@scale)) >> scale_bits) + to).clamp(
-        -max_feature,
-        max_feature,
-      )
+      scaled = i16((i32(position - from) * i32(@scale)) >> scale_bits)
+      (scaled + to).clamp(-max_feature, max_feature)
     })
   }
 

@@ -1,10 +1,9 @@
-// Rules a model out in about a third of the time that lining up takes.
+// Rules a model out in a fraction of the time that lining up takes.
 //
 // Lining up keeps the better of two tables. This works out the first, and so the overlay, exactly.
 // Moving and scaling a drawing changes its products with a model in a simple way, so the second
 // table follows from the first one's terms, apart from rounding.
 
-import arrays
 import masks
 import ./band { Band, Folded, Lanes, Sums, Terms, lanes }
 import ./layout { smaller }
@@ -72,15 +71,9 @@ pub simd fn Screen.passes(
     to.add_all(moments_of(weights, used, lane => strokes[models[lane]].sums))
   }
 
-  if centered >= needed
-      and could_be_close(
-        bands.size,
-        count,
-        needed,
-        (at, j) => arrays.map(@terms[at * count + j].distances, each => F32(each)),
-      ) {
-    return true
-  }
+  is_close = centered >= needed
+    and could_be_close(bands.size, count, needed, (at, j) => as_they_lie(@terms[at * count + j]))
+  if is_close { return true }
 
   if from.count == 0 { return false }
   overlay = Overlay.of(from, to)
@@ -149,6 +142,12 @@ inline fn could_be_close(
   }
 
   by_model >= needed
+}
+
+inline fn as_they_lie(terms: Terms) -> Floats {
+  var distances = [F32(0); lanes]
+  for lane in 0..lanes { distances[lane] = F32(terms.distances[lane]) }
+  distances
 }
 
 // Returns no more than the distances from a band to a model stroke, once the band has been moved.

@@ -15,7 +15,7 @@
 
 import masks
 import ./course { Class, Classes, Way, class_count }
-import ./layout { Layout, Place, Spread, larger, max_misfit, smaller, spreads }
+import ./layout { Layout, Spread, larger, max_misfit, smaller, spreads }
 import ./pairing { min_closeness, perfect_score, too_far }
 import ./shape { Drawing, Model }
 import ./trace { Trace }

@@ -116,6 +116,7 @@ inline fn keep_steps(stroke: Stroke, edit kept: [Point], is_step: fn(Int, Int) -
   kept[0] = stroke[0]
   var x = Int(stroke[0].x), y = Int(stroke[0].y), count = 1
   for at in 1..stroke.size {
+    // This is why there's always room for the next point.
     invariant 1 <= count <= at
 
     point = stroke[at]
