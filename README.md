@@ -95,14 +95,25 @@ demo/ is a short lesson with 32 sample characters. Build and run it with
    score (ink.stet).
 2. Each is resampled to 16 positions and headings, as 64 small integers, and given a slant
    (sketch.stet).
-3. SIMD code measures every drawn stroke against every model stroke, both ways (trace.stet).
+3. SIMD code measures every drawn stroke against every model stroke, both ways (band.stet).
 4. The drawing is laid over the model by its clearest matches and measured again (shape.stet), and
    the strokes are paired for the highest score (pairing.stet), leaving out the pairs that lie
    across each other (slant.stet) or would part a copy from its model (copies.stet).
 5. The real order and direction are brought back for the feedback (feedback.stet).
 
-With 2,136 models of 11 strokes on average, a review took 1.3 ms on one x86-64 core with AVX2.
-test/full-size.stet measures that. Time and memory grow with drawn strokes times model strokes.
+Few models get as far as step 4, because two upper limits on the score rule out those that can't be
+likely. The first takes 64 models at a time, and holds however the drawing is lined up (sieve.stet).
+The second follows from step 3 (screen.stet). Neither changes an answer.
+
+## Speed
+bench/ teaches 2,136 characters of 11 strokes on average, and then judges 10,000 attempts. Run it
+with `stet build bench/main.stet -o tmp/bench && tmp/bench`. On one x86-64 core, teaching took 13 ms
+and an attempt took 0.04 ms on average with AVX-512, or 0.09 ms without it. The whole program peaked
+at 5.6 MB. A scrawl takes about five times the average, since fewer models can be ruled out.
+
+A character of more than 32 strokes skips the sieve. The time and memory of one comparison grow with
+drawn strokes times model strokes, which test/full-size.stet measures. The package starts no
+threads, and judging doesn't change a coach, so a caller's threads can share one.
 
 ## What's proved
 These hold for every call that returns.
@@ -116,8 +127,6 @@ These hold for every call that returns.
   the copy then keeps its own model, so that one stroke at the wrong slant gets no other blamed.
 - Reordering an attempt's strokes, or drawing any from their other ends, changes neither its score,
   nor the candidates and their scores, nor the reading.
-- The SIMD distances equal a plain sum of squares, taken in the nearer of the two directions. They're
-  also tested against a plain loop.
 - Among the scored models, if any reaches 600, the reading names exactly those within 20 of the
   best. That the models skipped for speed couldn't have been among them is only tested.
 - The paired strokes that aren't listed as out of order are in the model's order. That no fewer
@@ -125,6 +134,10 @@ These hold for every call that returns.
 - A review is only `:correct` or `:near_tie` if the attempt was read as that character and the
   feedback lists no faults. It's `:wrong_character` or `:unreadable` exactly when the attempt wasn't
   read as that character.
+
+That the SIMD distances equal a plain sum of squares, taken in the nearer of the two directions, is
+**only tested**. So is that every answer equals that of the plain version in plain.tests, which
+scores each model in full. A change to the rules has to be made there too.
 
 Also only tested are resampling, finding reversed strokes, the wording of advice, and that an exact
 copy scores 1000 with nothing to correct. Indexes and arithmetic that aren't proved safe are checked
