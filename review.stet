@@ -28,6 +28,8 @@ pub data Review {
 }
 
 pub fn judge(target: Str, reading: Reading, score: Score, feedback: Feedback) -> Verdict {
+  claim result.is_first_to_apply(target, reading, score, feedback)
+
   if reading is :unreadable { return :unreadable }
   if not reading.names(target) { return :wrong_character }
   if feedback.missing.size > 0 or feedback.extra.size > 0 { return :wrong_strokes }
@@ -35,6 +37,30 @@ pub fn judge(target: Str, reading: Reading, score: Score, feedback: Feedback) ->
   if feedback.out_of_order.size > 0 { return :wrong_order }
   if feedback.reversed.size > 0 { return :wrong_direction }
   if reading is :near_tie(_) { :near_tie } else { :correct }
+}
+
+// The table of verdicts in README.md, row for row.
+pub spec fn Verdict.is_first_to_apply(
+  self,
+  target: Str,
+  reading: Reading,
+  score: Int,
+  faults: Feedback,
+) -> Bool {
+  rows: List<(Verdict, Bool)> = [
+    (:unreadable, reading is :unreadable),
+    (:wrong_character, not reading.names(target)),
+    (:wrong_strokes, faults.missing.size + faults.extra.size > 0),
+    (:misshapen, score < 850),
+    (:wrong_order, faults.out_of_order.size > 0),
+    (:wrong_direction, faults.reversed.size > 0),
+    (:near_tie, reading is :near_tie(_)),
+    (:correct, true),
+  ]
+
+  any at, row in rows {
+    row == (self, true) and every earlier in 0..at { not rows[earlier].1 }
+  }
 }
 
 // Returns sentences to show the learner, in English, with the verdict first.

@@ -124,6 +124,12 @@ pub fn Coach.review(self, target: Str, attempt: [Stroke]) -> Review fails Proble
     }
   }
 
+  claim if succeeds {
+    result.verdict.is_first_to_apply(
+      target, result.recognition.reading, result.score, result.feedback,
+    )
+  }
+
   // Nobody is passed for another character, or with a fault in their strokes.
   claim if succeeds and result.verdict is :correct | :near_tie {
     result.recognition.reading.names(target) and result.feedback.is_faultless()

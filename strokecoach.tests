@@ -206,6 +206,11 @@ test "a crooked character isn't passed just because nothing else is closer" {
     == ["This is close to 十, but follow the model's shape more closely."]
 }
 
+test "a crooked character in the wrong order is called misshapen, and told of its order too" {
+  found = ward_coach().review("十", strokes("60,10 30,92 / 10,70 90,25"))
+  expect found.verdict == :misshapen and found.feedback.out_of_order == [1]
+}
+
 test "bad models and attempts are refused" {
   var coach = Coach.new()
   coach.teach("一", model_of("一"))
