@@ -1,5 +1,6 @@
 import random
 import ./helpers { features }
+import ./overlay { Overlay }
 import ./trace { distance }
 
 // The plain version works in Ints, and reads the drawn stroke backward without turning it.
@@ -22,8 +23,12 @@ fn plain_measure(drawn: [Trace], model: [Trace]) -> List<Int> {
 }
 
 fn measured(drawn: [Trace], model: [Trace]) -> List<Int> {
-  cells = measure(bands_of(drawn), model.map(each => Folded.of(each)))
-  List.filled_by(drawn.size * model.size, at => {
+  measured_bands(bands_of(drawn), drawn.size, model)
+}
+
+fn measured_bands(bands: [Band], drawn_count: Size, model: [Trace]) -> List<Int> {
+  cells = measure(bands, model.map(each => Folded.of(each)))
+  List.filled_by(drawn_count * model.size, at => {
     (i, j) = (at / model.size, at % model.size)
     Int(cells[i / lanes * model.size + j][i % lanes])
   })
@@ -45,6 +50,37 @@ test "distances match the plain version in tables of every shape" {
   drawn = List.filled_by(each(0, 1, 7, 17), _ => any_trace(edit rng))
   model = List.filled_by(each(0, 1, 8, 33), _ => any_trace(edit rng))
   expect measured(drawn, model) == plain_measure(drawn, model)
+}
+
+fn plain_move(take trace: Trace, overlay: Overlay) -> Trace {
+  for k, edit position in trace.positions {
+    (from, to) = if k < 16 {
+      (overlay.from_x, overlay.to_x)
+    } else {
+      (overlay.from_y, overlay.to_y)
+    }
+
+    position =
+      i16((((Int(position) - from) * overlay.scale).floor_div(4096) + to).clamp(-1023, 1023))
+  }
+
+  trace
+}
+
+test "moved bands have the distances and the sums of the moved strokes" (
+  overlay: Overlay,
+  seed: u32,
+) {
+  var rng = random.new(seed)
+  drawn = List.filled_by(rng.between(1, 35), _ => any_trace(edit rng))
+  model = List.filled_by(3, _ => any_trace(edit rng))
+  (bands, moved) = (overlay.moved(bands_of(drawn)), drawn.map(each => plain_move(each, overlay)))
+  expect measured_bands(bands, drawn.size, model) == plain_measure(moved, model)
+  for at, each in moved {
+    (sums, positions) = (bands[at / lanes].sums(at % lanes), features(each))
+    expect sums.x == positions[..16].sum() and sums.y == positions[16..32].sum()
+    expect sums.squares == positions[..32].sum(position => position * position)
+  }
 }
 
 test "the largest distance doesn't overflow" {

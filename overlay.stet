@@ -2,7 +2,7 @@
 // models.
 
 import ./band { Band, Sums }
-import ./trace { Feature, max_feature, samples }
+import ./trace { Feature, Trace, max_feature, samples }
 
 // A scale is a fixed-point number, with this many bits after the point.
 const scale_bits = 12
@@ -30,8 +30,14 @@ pub inline fn Overlay.of(from: Moments, to: Moments) -> Overlay {
 
 // As in a sketch, ink that leaves the frame stops at its edge.
 pub simd fn Overlay.moved(self, take bands: List<Band>) -> List<Band> {
+  claim result.size == (old bands).size
+  claim every at, band in old bands {
+    result[at].used == band.used
+      and result[at].sources == band.sources.map(trace => @plain_moved(trace))
+  }
+
   for edit band in bands {
-    band.move((position, is_y) => {
+    band.move(proof_only(band.sources.map(trace => @plain_moved(trace))), (position, is_y) => {
       (from, to) = (if is_y { @from_y } else { @from_x }, if is_y { @to_y } else { @to_x })
       scaled = i16((i32(position - from) * i32(@scale)) >> scale_bits)
       (scaled + to).clamp(-max_feature, max_feature)
@@ -39,6 +45,28 @@ pub simd fn Overlay.moved(self, take bands: List<Band>) -> List<Band> {
   }
 
   bands
+}
+
+// The plain definition of moving a stroke, in exact arithmetic.
+pub spec fn Overlay.plain_moved(self, trace: Trace) -> Trace {
+  opaque
+
+  claim result.headings == trace.headings
+  claim every k in 0..32 {
+    result.positions[k] == @plain_position(trace.positions[k], k >= 16)
+  }
+
+  var positions = trace.positions
+  for k in 0..32 {
+    positions[k] = i16(@plain_position(trace.positions[k], k >= 16))
+  }
+
+  Trace { positions, headings: trace.headings }
+}
+
+spec fn Overlay.plain_position(self, position: Int, is_y: Bool) -> Int {
+  (from, to) = if is_y { (@from_y, @to_y) } else { (@from_x, @to_x) }
+  max(-1023, min(((position - from) * @scale).floor_div(4096) + to, 1023))
 }
 
 pub type Shift = Int where -(1 << 25) <= it <= 1 << 25

@@ -1,18 +1,24 @@
 // Compares the shapes of two whole characters.
 
-import ./band { Band, Folded, Sums, bands_of, lanes, measure }
+import ./band { Band, Folded, Sums, bands_of, holds, is_cell, lanes, measure }
 import ./copies { Limits, is_far_worse }
 import ./overlay { Moments, Overlay }
 import ./pairing { Estimate, Pair, Pairing, Score, Table, max_score, too_far }
 import ./sketch { Sketch }
 import ./slant { Slant, is_across, lies_across, slant_code }
-import ./trace { Trace, max_feature }
+import ./trace { Trace, max_feature, plain_either_way }
 
 // An attempt's sketch, with its strokes in bands too.
-pub data Drawing { traces: List<Trace>, slants: List<Slant?>, bands: List<Band> }
-  where slants.size == traces.size
+pub type Drawing {
+  pub readonly traces: List<Trace>,
+  pub readonly slants: List<Slant?>,
+  pub readonly bands: List<Band>,
+} where slants.size == traces.size
+  claim holds(@bands, @traces)
 
 pub simd fn Drawing.of(take sketch: Sketch) -> Drawing {
+  claim result.traces == (old sketch).traces and result.slants == (old sketch).slants
+
   Sketch { traces, slants } = take sketch
   Drawing { bands: bands_of(traces), traces, slants }
 }
@@ -29,6 +35,9 @@ pub data Model {
 } where slants.size == strokes.size
 
 pub simd fn Model.of(sketch: Sketch) -> Model {
+  claim result.strokes.map(stroke => stroke.source) == sketch.traces
+    and result.slants == sketch.slants
+
   Model {
     strokes: sketch.traces.map(trace => Folded.of(trace)),
     slants: sketch.slants,
@@ -58,7 +67,39 @@ pub fn compare(drawn: Drawing, model: Model) -> Comparison {
 }
 
 // Returns the distances between the strokes of two characters, once they're lined up.
-pub fn distances(drawn: Drawing, model: Model) -> Table { line_up(drawn, model.strokes).table }
+pub fn distances(drawn: Drawing, model: Model) -> Table {
+  claim is_plain_once_lined_up(result, drawn.traces, model.strokes)
+
+  line_up(drawn, model.strokes).table
+}
+
+// The table has the plain distance from each drawn stroke to each model stroke. Nothing in a spare
+// lane could be taken for a stroke that's near.
+pub spec fn is_plain(table: Table, drawn: [Trace], model: [Folded]) -> Bool {
+  opaque
+
+  table.drawn_count == drawn.size
+    and table.model_count == model.size
+    and table.cells.size == (drawn.size + 15) / 16 * model.size
+    and every i in 0..(drawn.size + 15) / 16 * 16 {
+      every j, stroke in model {
+        if i < drawn.size {
+          table.at(i, j) == plain_either_way(drawn[i], stroke.source)
+        } else {
+          table.at(i, j) >= too_far
+        }
+      }
+    }
+}
+
+// The same, for the drawn strokes as they lie or once they've all been moved in one way.
+pub spec fn is_plain_once_lined_up(table: Table, drawn: [Trace], model: [Folded]) -> Bool {
+  opaque
+
+  is_plain(table, drawn, model) or any overlay: Overlay {
+    is_plain(table, drawn.map(trace => overlay.plain_moved(trace)), model)
+  }
+}
 
 // Returns the score that `compare` gives, or none if that's below `min_score`. Most of a large set
 // of models can be ruled out without pairing their strokes.
@@ -116,15 +157,26 @@ pub spec fn is_misread(table: Table, drawn: Drawing, model: Model, i: Size, j: S
 
 type Fit { table: Table, estimate: Estimate }
 
-fn Fit.of(bands: [Band], drawn_count: Size, model: [Folded]) -> Fit {
+fn Fit.of(bands: [Band], drawn_count: Size, drawn: ProofOnly<List<Trace>>, model: [Folded]) -> Fit {
+  proved require holds(bands, drawn) and drawn.size == drawn_count
+  claim is_plain(result.table, drawn, model)
+
   table = Table { drawn_count, model_count: model.size, cells: measure(bands, model) }
+  prove every i in 0..bands.size * 16 {
+    every j, stroke in model {
+      is_cell(table.cells[i / 16 * model.size + j], bands[i / 16], stroke)
+    }
+  }
+
   Fit { estimate: table.estimate(), table }
 }
 
 // A missing or extra stroke changes the center and size of the ink, which puts every other stroke
 // out of place. So this also tries the drawing with its clearest matches laid over their models.
 simd fn line_up(drawn: Drawing, model: [Folded]) -> Fit {
-  centered = Fit.of(drawn.bands, drawn.traces.size, model)
+  claim is_plain_once_lined_up(result.table, drawn.traces, model)
+
+  centered = Fit.of(drawn.bands, drawn.traces.size, proof_only(drawn.traces), model)
   anchors = centered.estimate.anchors
   if anchors.is_empty() { return centered }
 
@@ -135,6 +187,7 @@ simd fn line_up(drawn: Drawing, model: [Folded]) -> Fit {
   }
 
   overlay = Overlay.of(from, to)
-  anchored = Fit.of(overlay.moved(drawn.bands), drawn.traces.size, model)
+  spec moved = drawn.traces.map(trace => overlay.plain_moved(trace))
+  anchored = Fit.of(overlay.moved(drawn.bands), drawn.traces.size, proof_only(moved), model)
   if anchored.estimate.max_score > centered.estimate.max_score { anchored } else { centered }
 }

@@ -58,7 +58,9 @@ pub spec fn plain_either_way(drawn: Trace, model: Trace) -> Int {
 }
 
 // These two add up the first `count` positions and headings.
-spec fn plain_forward(drawn: Trace, model: Trace, count: Int) -> Int {
+pub spec fn plain_forward(drawn: Trace, model: Trace, count: Int) -> Int {
+  claim result >= 0
+
   if not (1 <= count <= 32) { return 0 }
   k = count - 1
   plain_forward(drawn, model, k)
@@ -67,7 +69,9 @@ spec fn plain_forward(drawn: Trace, model: Trace, count: Int) -> Int {
 }
 
 // Going backward, each row's samples come in reverse, and the headings point the other way.
-spec fn plain_backward(drawn: Trace, model: Trace, count: Int) -> Int {
+pub spec fn plain_backward(drawn: Trace, model: Trace, count: Int) -> Int {
+  claim result >= 0
+
   if not (1 <= count <= 32) { return 0 }
   k = count - 1
   other = k / 16 * 16 + 15 - k % 16
