@@ -29,14 +29,10 @@ pub simd fn Limits.of(table: Table) -> Limits {
       if i < band * lanes { is_tight(limit, table, i) }
     }
 
-    Choices { distances, models } = Choices.of(table.band(band))
+    Choices { distances, models } = table.choices(band)
     for lane in 0..min(lanes, table.drawn_count - band * lanes) {
       invariant every i, limit in limits.drawn {
         if i < band * lanes + lane { is_tight(limit, table, i) }
-      }
-
-      prove every j in 0..table.model_count {
-        table.at(band * lanes + lane, j) == table.band(band)[j][lane]
       }
 
       prove every j in 0..table.model_count { distances[lane] <= table.at(band * lanes + lane, j) }

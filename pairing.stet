@@ -1,5 +1,7 @@
 // Pairs drawn strokes with model strokes, given the distances between them, and scores the result.
 
+part proofs/pairing
+
 import graph
 import ./band { Lanes, lanes }
 
@@ -24,34 +26,81 @@ pub fn Table.best_pairing(self) -> Pairing {
     pair.drawn < @drawn_count and pair.model < @model_count and @allows(pair.drawn, pair.model)
   }
 
+  claim @is_full_pairing(result.pairs)
+  claim result.score == @score_of(result.pairs)
+
+  choices = @undisputed_choices() else @best_choices()
   var pairs = List<Pair>(), closeness = 0
   pairs.reserve(min(@drawn_count, @model_count))
-  for drawn, choice in @undisputed_choices() else @best_choices() {
-    model = choice else continue
-    distance = @band(drawn / lanes)[model][drawn % lanes]
-    if distance < too_far {
-      pairs.push(Pair { drawn, model })
-      closeness += too_far - distance
+  for drawn, choice in choices {
+    invariant closeness == @closeness_of(pairs)
+    invariant every pair in pairs {
+      pair.drawn < drawn and choices[pair.drawn] is some(j) and j == pair.model
     }
+
+    invariant every i in 0..drawn {
+      if choices[i] is some(j) { pairs.has(Pair { drawn: i, model: j }) }
+    }
+
+    invariant is_one_to_one(pairs)
+
+    model = choice else continue
+    pairs.push(Pair { drawn, model })
+    closeness += too_far - @at(drawn, model)
   }
 
   Pairing { pairs, score: score_for(closeness, @drawn_count, @model_count) }
 }
 
+// No stroke is in two pairs, and no two strokes that could be paired are both left out.
+pub spec fn Table.is_full_pairing(self, pairs: [Pair]) -> Bool {
+  is_one_to_one(pairs) and every i in 0..@drawn_count {
+    every j in 0..@model_count {
+      if @allows(i, j) {
+        any pair in pairs { pair.drawn == i or pair.model == j }
+      }
+    }
+  }
+}
+
+pub spec fn is_one_to_one(pairs: [Pair]) -> Bool {
+  every at, pair in pairs {
+    every earlier in 0..at {
+      pairs[earlier].drawn != pair.drawn and pairs[earlier].model != pair.model
+    }
+  }
+}
+
+// Both strokes of a pair earn 1000, less a point for each 200 of their distance. The score is the
+// mean over all the strokes.
+pub spec fn Table.score_of(self, pairs: [Pair]) -> Int {
+  @closeness_of(pairs) / (100 * max(@drawn_count + @model_count, 1))
+}
+
+pub spec fn Table.closeness_of(self, pairs: [Pair]) -> Int {
+  pairs.sum(pair => 200_000 - @at(pair.drawn, pair.model))
+}
+
 // Returns each drawn stroke's nearest model stroke, unless there's a tie or two want the same one.
 // No other pairing is then as good.
 simd fn Table.undisputed_choices(self) -> List<u32?>? {
-  claim if result is some(found) { found.size == @drawn_count }
+  claim if result is some(found) {
+    found.size == @drawn_count and @is_settled(found, found.size)
+  }
 
   var choices = List<u32?>.filled(@drawn_count, none), is_taken = List.filled(@model_count, false)
   for band in 0..@band_count() {
-    Choices { distances, models } = Choices.of(@band(band))
+    invariant @is_settled(choices, band * lanes) and marks_taken(is_taken, choices)
+
+    Choices { distances, models } = @choices(band)
     var ties = [i32(0); lanes]
     for cell in @band(band) {
       for lane in 0..lanes { ties[lane] += i32(cell[lane] == distances[lane]) }
     }
 
     for lane in 0..min(lanes, @drawn_count - band * lanes) {
+      invariant @is_settled(choices, band * lanes + lane) and marks_taken(is_taken, choices)
+
       if distances[lane] == too_far { continue }
       if ties[lane] > 1 or is_taken[models[lane]] { return none }
       is_taken[models[lane]] = true
@@ -63,7 +112,7 @@ simd fn Table.undisputed_choices(self) -> List<u32?>? {
 }
 
 fn Table.best_choices(self) -> List<u32?> {
-  claim result.size == @drawn_count
+  claim result.size == @drawn_count and @is_settled(result, result.size)
 
   // A pair that's too far apart costs the same as leaving both of its strokes unpaired.
   var costs = List<u32>()
@@ -72,16 +121,73 @@ fn Table.best_choices(self) -> List<u32?> {
     for cell in @band(drawn / lanes) { costs.push(u32(min(cell[drawn % lanes], too_far))) }
   }
 
-  graph.min_cost_assignment(@drawn_count, @model_count, costs)
+  var choices = graph.min_cost_assignment(@drawn_count, @model_count, costs)
+  for drawn, edit choice in choices {
+    if choice is some(model) and not @allows(drawn, model) { choice = none }
+  }
+
+  // The solver claims nothing about its answer, so what the proofs need of it is checked.
+  if not @check_settled(choices) { panic("a cheapest assignment leaves no pair to add") }
+  choices
+}
+
+fn Table.check_settled(self, choices: [u32?]) -> Bool {
+  claim if result { @is_settled(choices, choices.size) }
+
+  var is_taken = List.filled(@model_count, false)
+  for drawn, choice in choices {
+    invariant @are_allowed(choices[..drawn]) and marks_taken(is_taken, choices[..drawn])
+
+    model = choice else continue
+    if is_taken[model] or not @allows(drawn, model) { return false }
+    is_taken[model] = true
+  }
+
+  for drawn, choice in choices {
+    invariant @leaves_no_pair(choices, drawn)
+
+    if choice is not none { continue }
+    for model in 0..@model_count {
+      if @allows(drawn, model) and not is_taken[model] { return false }
+    }
+  }
+
+  true
 }
 
 // The first of the nearest model strokes to each stroke of a band, at a distance of at most
 // `too_far`.
 pub data Choices { distances: Lanes, models: [u32; lanes] }
 
-pub inline fn Choices.of(cells: [Lanes]) -> Choices {
+pub inline fn Table.choices(self, band: Size) -> Choices {
+  require band < @band_count()
+  claim every lane in 0..lanes {
+    @is_nearest(band * lanes + lane, result.models[lane], result.distances[lane])
+  }
+
+  cells = @band(band)
+  prove every lane in 0..lanes {
+    every j in 0..@model_count { @at(band * lanes + lane, j) == cells[j][lane] }
+  }
+
+  Choices.of(cells)
+}
+
+pub spec fn Table.is_nearest(self, drawn: Size, model: Size, distance: Int) -> Bool {
+  (every j in 0..@model_count { distance <= @at(drawn, j) })
+    and distance <= too_far
+    and (distance == too_far or (model < @model_count and @at(drawn, model) == distance))
+}
+
+inline fn Choices.of(cells: [Lanes]) -> Choices {
   claim every lane in 0..lanes {
     every cell in cells { result.distances[lane] <= cell[lane] }
+  }
+
+  claim every lane, distance in result.distances {
+    model = result.models[lane]
+    distance == too_far
+      or (distance < too_far and model < cells.size and cells[model][lane] == distance)
   }
 
   Choices.by(cells, cell => cell)
@@ -92,6 +198,13 @@ pub inline fn Choices.by<T>(items: [T], cell_of: fn(T) -> Lanes) -> Choices {
   for at, item in items {
     invariant every lane in 0..lanes {
       every done in 0..at { distances[lane] <= cell_of(items[done])[lane] }
+    }
+
+    invariant every lane, distance in distances {
+      distance == too_far
+        or (distance < too_far
+          and models[lane] < at
+          and cell_of(items[models[lane]])[lane] == distance)
     }
 
     (cell, model) = (cell_of(item), u32(at))
@@ -117,7 +230,7 @@ pub simd fn Table.estimate(self) -> Estimate {
   var anchors = List.filled(@drawn_count, Pair { drawn: 0, model: 0 }), count: Size = 0
   var drawn_closeness = 0
   for band in 0..@band_count() {
-    Choices { distances, models } = Choices.of(@band(band))
+    Choices { distances, models } = @choices(band)
     for lane in 0..min(lanes, @drawn_count - band * lanes) {
       (nearest, model) = (distances[lane], models[lane])
       drawn_closeness += too_far - nearest

@@ -61,6 +61,18 @@ test "no stroke is used twice, and no other pairing is closer" (seed: u32) {
   expect score == best / (100 * max(table.drawn_count + table.model_count, 1))
 }
 
+fn is_accepted(choices: [u32?]) -> Bool {
+  table_of([[10, 20], [30, 200_000]]).check_settled(choices)
+}
+
+test is_accepted {
+  [1, 0]    => true
+  [0, none] => true
+  [0, 0]    => false
+  [0, 1]    => false
+  [1, none] => false
+}
+
 test "no pairing beats the quick limits on its score" (seed: u32) {
   table = any_table(seed)
   limit = table.estimate().max_score
