@@ -17,6 +17,7 @@ pub data Limits { drawn: List<i32>, model: List<i32> }
 pub simd fn Limits.of(table: Table) -> Limits {
   claim result.drawn.size == table.drawn_count and result.model.size == table.model_count
   claim every i, limit in result.drawn { is_tight(limit, table, i) }
+  claim result.single_out_copies(table, table.drawn_count)
 
   nearest_drawn = table.nearest_drawn()
   var limits = Limits {
@@ -29,11 +30,15 @@ pub simd fn Limits.of(table: Table) -> Limits {
       if i < band * lanes { is_tight(limit, table, i) }
     }
 
+    invariant limits.single_out_copies(table, band * lanes)
+
     Choices { distances, models } = table.choices(band)
     for lane in 0..min(lanes, table.drawn_count - band * lanes) {
       invariant every i, limit in limits.drawn {
         if i < band * lanes + lane { is_tight(limit, table, i) }
       }
+
+      invariant limits.single_out_copies(table, band * lanes + lane)
 
       prove every j in 0..table.model_count { distances[lane] <= table.at(band * lanes + lane, j) }
       (distance, model) = (distances[lane], models[lane])
@@ -56,6 +61,34 @@ fn limit_for(distance: i32) -> i32 { min(25 * distance, 2 * (distance + max_over
 // Nothing within the limit is far worse than a model stroke that drawn stroke `i` lies on.
 spec fn is_tight(limit: Int, table: Table, i: Size) -> Bool {
   every j in 0..table.model_count { not is_far_worse(limit, table.at(i, j)) }
+}
+
+// Each clear copy among the first `count` drawn strokes sets its own limit and its model's.
+pub spec fn Limits.single_out_copies(self, table: Table, count: Int) -> Bool {
+  every i, drawn_limit in @drawn {
+    every j, model_limit in @model {
+      if is_clear_copy(table, i, j) {
+        distance = table.at(i, j)
+        if i < count {
+          drawn_limit == model_limit and model_limit == min(25 * distance, 2 * distance + 30_000)
+        } else {
+          model_limit >= min(25 * distance, 2 * distance + 30_000)
+        }
+      }
+    }
+  }
+}
+
+// Drawn stroke `i` lies on model stroke `j`, and any other partner for either fits far worse.
+pub spec fn is_clear_copy(table: Table, i: Size, j: Size) -> Bool {
+  opaque
+
+  near = table.at(i, j)
+  0 <= near <= 15_000
+    and (every other in 0..table.model_count {
+      other == j or is_far_worse(table.at(i, other), near)
+    })
+    and every other in 0..table.drawn_count { other == i or is_far_worse(table.at(other, j), near) }
 }
 
 pub spec fn is_far_worse(distance: Int, near: Int) -> Bool {

@@ -27,6 +27,12 @@ pub fn Table.best_pairing(self) -> Pairing {
   }
 
   claim @is_full_pairing(result.pairs)
+  claim every i in 0..@drawn_count {
+    every j in 0..@model_count {
+      if @allows_only(i, j) { result.pairs.has(Pair { drawn: i, model: j }) }
+    }
+  }
+
   claim result.score == @score_of(result.pairs)
 
   choices = @undisputed_choices() else @best_choices()
@@ -61,6 +67,14 @@ pub spec fn Table.is_full_pairing(self, pairs: [Pair]) -> Bool {
       }
     }
   }
+}
+
+// These two strokes may be paired with each other, and with nothing else.
+pub spec fn Table.allows_only(self, drawn: Size, model: Size) -> Bool {
+  opaque
+
+  (every j in 0..@model_count { @allows(drawn, j) == (j == model) })
+    and every i in 0..@drawn_count { @allows(i, model) == (i == drawn) }
 }
 
 pub spec fn is_one_to_one(pairs: [Pair]) -> Bool {

@@ -1,9 +1,9 @@
 // Compares the shapes of two whole characters.
 
 import ./band { Band, Folded, Sums, bands_of, holds, is_cell, lanes, measure }
-import ./copies { Limits, is_far_worse }
+import ./copies { Limits, is_clear_copy, is_far_worse }
 import ./overlay { Moments, Overlay }
-import ./pairing { Estimate, Pair, Pairing, Score, Table, max_score, too_far }
+import ./pairing { Estimate, Pair, Pairing, Score, Table, is_one_to_one, max_score, too_far }
 import ./sketch { Sketch }
 import ./slant { Slant, is_across, lies_across, slant_code }
 import ./trace { Trace, max_feature, plain_either_way }
@@ -62,6 +62,8 @@ pub data Comparison {
 pub fn compare(drawn: Drawing, model: Model) -> Comparison {
   claim every pair in result.pairs { result.readings.allows(pair.drawn, pair.model) }
   claim is_fair(result.readings, distances(drawn, model), drawn, model)
+  claim result.is_scored_by(distances(drawn, model))
+  claim pairs_the_copies(result.pairs, distances(drawn, model), drawn, model)
 
   pair_up(distances(drawn, model), drawn, model)
 }
@@ -118,12 +120,21 @@ simd fn pair_up(take table: Table, drawn: Drawing, model: Model) -> Comparison {
   require table.drawn_count == drawn.slants.size and table.model_count == model.slants.size
   claim every pair in result.pairs { result.readings.allows(pair.drawn, pair.model) }
   claim is_fair(result.readings, old table, drawn, model)
+  claim result.is_scored_by(old table)
+  claim pairs_the_copies(result.pairs, old table, drawn, model)
 
   table.rule_out(
     i => slant_code(drawn.slants[i]),
     j => slant_code(model.slants[j]),
     (a, b, _) => lies_across(a, b),
   )
+  spec uncrossed = table
+  prove every i, _ in drawn.slants {
+    every j, _ in model.slants {
+      if is_sole_copy(old table, drawn, model, i, j) { is_clear_copy(uncrossed, i, j) }
+    }
+  }
+
   limits = Limits.of(table)
   table.rule_out(i => limits.drawn[i], _ => 0, (limit, _, distance) => distance > limit)
 
@@ -131,8 +142,56 @@ simd fn pair_up(take table: Table, drawn: Drawing, model: Model) -> Comparison {
   // So the model strokes' limits only apply to choosing the pairs.
   readings = table
   table.rule_out(_ => i32(0), j => limits.model[j], (_, limit, distance) => distance > limit)
+  prove every i, _ in drawn.slants {
+    every j, _ in model.slants {
+      if is_clear_copy(uncrossed, i, j) { table.allows_only(i, j) }
+    }
+  }
+
   Pairing { pairs, score } = table.best_pairing()
+  prove every pair in pairs {
+    table.at(pair.drawn, pair.model) == (old table).at(pair.drawn, pair.model)
+  }
+
+  prove table.closeness_of(pairs) == (old table).closeness_of(pairs)
   Comparison { pairs, score, readings }
+}
+
+// The score is that of the pairs, and no stroke counts toward it twice.
+pub spec fn Comparison.is_scored_by(self, table: Table) -> Bool {
+  opaque
+
+  (every pair in @pairs {
+    pair.drawn < table.drawn_count and pair.model < table.model_count
+  })
+    and is_one_to_one(@pairs)
+    and @score == table.score_of(@pairs)
+}
+
+pub spec fn pairs_the_copies(pairs: [Pair], table: Table, drawn: Drawing, model: Model) -> Bool {
+  opaque
+
+  every i, _ in drawn.slants {
+    every j, _ in model.slants {
+      if is_sole_copy(table, drawn, model, i, j) { pairs.has(Pair { drawn: i, model: j }) }
+    }
+  }
+}
+
+// Drawn stroke `i` lies on model stroke `j`, and not across it. Any other partner for either of
+// them lies across it, or fits far worse.
+pub spec fn is_sole_copy(table: Table, drawn: Drawing, model: Model, i: Size, j: Size) -> Bool {
+  opaque
+
+  near = table.at(i, j)
+  0 <= near <= 15_000
+    and not is_across(drawn.slants[i], model.slants[j])
+    and (every other, proper in model.slants {
+      other == j or is_across(drawn.slants[i], proper) or is_far_worse(table.at(i, other), near)
+    })
+    and every other, slant in drawn.slants {
+      other == i or is_across(slant, model.slants[j]) or is_far_worse(table.at(other, j), near)
+    }
 }
 
 // No stroke may be read as one that it lies across, or be misread.
