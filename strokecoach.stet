@@ -5,6 +5,8 @@
 
 pub module
 
+part links, search
+
 import ./copies { max_overlap_distance }
 import ./feedback { Link, feedback_for, is_in_order_without }
 import ./ink { Origin, arrange, is_each_once, origins }
@@ -29,13 +31,6 @@ pub type Recognition = ranking.Recognition
 pub type Feedback = feedback.Feedback
 pub type Verdict = review.Verdict
 pub type Review = review.Review
-
-// A stroke is only called reversed if it's this much closer to its model when it's turned, so a tap
-// or a very short stroke, which has no real direction, never is.
-const min_reversal_gain = 80_000
-
-// With fewer models than this, it's quicker to screen them all than to set the sieve up.
-const min_sifted_models = 8
 
 // Strokes are numbered from 0 here, and from 1 in the messages.
 pub type Problem =
@@ -157,66 +152,6 @@ pub fn Coach.review(self, target: Str, attempt: [Stroke]) -> Review fails Proble
   Review { target, verdict, score, feedback: faults, recognition }
 }
 
-// Returns every model that could be a likely character, with its score, and perhaps some others.
-// `known` is the number and score of one that has been compared already.
-fn Coach.contenders(self, drawn: Drawing, known: (Int, Score)?) -> List<Candidate> {
-  var search = Search { screen: Screen.new() }
-  if known is some((number, score)) { search.record(number, score) }
-
-  // Until something is readable, only a readable score matters. If the best is barely that, some
-  // that were passed over may be likely after all.
-  was_readable = search.best >= min_readable_score
-  @sweep(drawn, edit search)
-  if not was_readable and search.min_score() < min_readable_score { @sweep(drawn, edit search) }
-  search.scored.map(((number, score)) => Candidate { name: @models.key_at(number), score })
-}
-
-// Scores the models that could still be likely, and haven't been scored yet.
-fn Coach.sweep(self, drawn: Drawing, edit search: Search) {
-  var hopes = if @models.size < min_sifted_models {
-    @sieve.everything()
-  } else {
-    @sieve.sift(drawn, search.min_score(), (number, guess) => {
-      if guess > max(search.best, min_readable_score) and not search.has(number) {
-        search.consider(drawn, number, @models.value_at(number).shape)
-      }
-
-      search.min_score()
-    })
-  }
-
-  hopes.retain(hope => hope.max_score >= F32(search.min_score()) and not search.has(hope.number))
-
-  // Looking these up together lets their cache misses overlap.
-  models = hopes.map(hope => @models.value_at(hope.number).shape.strokes[..])
-  for at, hope in hopes {
-    next = models[min(at + 1, hopes.size - 1)]
-    if hope.max_score >= F32(search.min_score()) {
-      search.consider(drawn, hope.number, @models.value_at(hope.number).shape, next)
-    }
-  }
-}
-
-// The numbers and scores of the models that have been found so far.
-type Search { scored: List<(Int, Score)> = [], best: Score = 0, screen: Screen }
-
-fn Search.min_score(self) -> Int {
-  if @best >= min_readable_score { @best - likely_margin } else { min_readable_score }
-}
-
-fn Search.has(self, number: Int) -> Bool { @scored.any(each => each.0 == number) }
-
-fn Search.consider(edit self, drawn: Drawing, number: Int, model: Model, next: [Folded] = []) {
-  min_score = @min_score()
-  if not @screen.passes(drawn, model, min_score, next) { return }
-  if shape.score_if_at_least(drawn, model, min_score) is some(score) { @record(number, score) }
-}
-
-fn Search.record(edit self, number: Int, score: Score) {
-  @scored.push((number, score))
-  @best = max(@best, score)
-}
-
 fn Attempt.of(strokes: [Stroke]) -> Attempt fails Problem {
   Attempt { shape: Drawing.of(sketch_of(strokes)), origins: origins(strokes) }
 }
@@ -226,61 +161,6 @@ fn sketch_of(strokes: [Stroke]) -> Sketch fails Problem {
 
   if strokes.find_where(stroke => stroke.is_empty()) is some(at) { fail :empty_stroke(at) }
   sketch(arrange(strokes))
-}
-
-// Brings order and direction back. Returns a link for each model stroke, in the teacher's order.
-simd fn link(drawn: Attempt, model: Character, comparison: Comparison) -> List<Link?> {
-  proved require every pair in comparison.pairs {
-    comparison.readings.allows(pair.drawn, pair.model)
-  }
-
-  claim result.size == model.origins.size
-  claim links_only(comparison.readings, drawn, model, result)
-
-  Comparison { pairs, readings, .. } = comparison
-  var links = List<Link?>.filled(model.origins.size, none)
-  var unpaired = List
-    .filled_by(drawn.shape.traces.size, at => at)
-    .filter(at => not pairs.any(pair => pair.drawn == at))
-  for pair in pairs {
-    others = unpaired.filter(at => readings.allows(at, pair.model))
-    first = drawn.first_tracing(pair.drawn, others)
-    unpaired.retain(at => at != first)
-
-    // The gain is of turning the arranged stroke, and the pen may have gone the other way.
-    (stroke, proper) = (drawn.shape.traces[first], model.shape.strokes[pair.model].trace())
-    gain = distance(stroke, proper) - distance(turned(stroke), proper)
-    is_same_way = drawn.origins[first].is_turned == model.origins[pair.model].is_turned
-    links[model.origins[pair.model].index] = Link {
-      drawn: drawn.origins[first].index,
-      is_reversed: (if is_same_way { gain } else { -gain }) >= min_reversal_gain,
-    }
-  }
-
-  links
-}
-
-spec fn links_only(readings: Table, drawn: Attempt, model: Character, links: [Link?]) -> Bool {
-  links.size == model.origins.size and every i, stroke in drawn.origins {
-    every j, proper in model.origins {
-      if links[proper.index]?.drawn == stroke.index { readings.allows(i, j) }
-    }
-  }
-}
-
-// Returns the earliest of a stroke and the unpaired ones that lie on it. If a learner goes over a
-// stroke again, the second tracing is the extra one, even if it fits the model better.
-fn Attempt.first_tracing(self, paired: Size, unpaired: [Int]) -> Size {
-  claim result == paired or unpaired.has(result)
-
-  var first = paired
-  for other in unpaired {
-    (a, b) = (@shape.traces[other], @shape.traces[paired])
-    is_on_it = min(distance(a, b), distance(turned(a), b)) <= max_overlap_distance
-    if is_on_it and @origins[other].index < @origins[first].index { first = other }
-  }
-
-  first
 }
 
 // Returns the places of two strokes that are at no distance from each other.
