@@ -1,5 +1,7 @@
 // Says which strokes are missing, extra, reversed or out of order.
 
+part proofs/feedback
+
 // Strokes are numbered from 0, in the order that the learner or the teacher drew them.
 pub data Feedback {
   // For each drawn stroke, the model stroke that it's paired with, or none if it's extra.
@@ -23,6 +25,16 @@ pub fn feedback_for(links: [Link?], drawn_count: Size) -> Feedback {
   claim every drawn, partner in result.partners {
     if partner is some(model) { links[model]?.drawn == drawn }
   }
+
+  claim every drawn, partner in result.partners {
+    match partner {
+      none => not result.reversed.has(drawn) and every link in links { link?.drawn != drawn }
+      some(model) => links[model]?.is_reversed == result.reversed.has(drawn)
+    }
+  }
+
+  claim every drawn in result.reversed { drawn < drawn_count }
+  claim if is_in_order_without(result.partners, []) { result.out_of_order.size == 0 }
 
   var partners = List<Size?>(), extra = List<Size>(), reversed = List<Size>()
   for drawn in 0..drawn_count {
@@ -66,12 +78,33 @@ pub fn Feedback.advice(self) -> List<Text> {
 fn out_of_order(partners: [Size?]) -> List<Size> {
   claim is_in_order_without(partners, result)
 
+  // Nothing is blamed if the strokes are in order.
+  spec is_in_order = is_in_order_without(partners, [])
+  claim if is_in_order { result.size == 0 }
+
   // The worth of the best chain that starts at each stroke.
   var chains = List.filled(partners.size, 0)
   for drawn, partner in reverse partners {
+    invariant if is_in_order {
+      every at in drawn..partners.size {
+        partners[at] is none or chains[at] == worth_from(partners, at)
+      }
+    }
+
+    invariant every at, chain in chains {
+      if at < drawn or partners[at] is none { chain == 0 }
+    }
+
     model = partner else continue
     var rest = 0
     for later in drawn + 1..partners.size {
+      invariant if is_in_order {
+        rest == worth_from(partners, drawn + 1)
+          or (rest == 0 and worth_from(partners, later) == worth_from(partners, drawn + 1))
+      }
+
+      invariant worth_from(partners, later) <= worth_from(partners, drawn + 1)
+
       if partners[later] is some(next) and next > model { rest = max(rest, chains[later]) }
     }
 
@@ -79,7 +112,16 @@ fn out_of_order(partners: [Size?]) -> List<Size> {
   }
 
   var misplaced = List<Size>(), remaining = chains.max() else 0, last_kept = -1
+  proof if is_in_order { longest_chain_has_all(partners, chains, remaining, 0) }
   for drawn, partner in partners {
+    invariant if is_in_order {
+      misplaced.size == 0
+        and remaining == worth_from(partners, drawn)
+        and every at in drawn..partners.size {
+          if partners[at] is some(its) { its > last_kept }
+        }
+    }
+
     invariant is_in_order_without(partners[..drawn], misplaced)
     invariant every earlier in 0..drawn {
       if partners[earlier] is some(its) { its <= last_kept or misplaced.has(earlier) }

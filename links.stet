@@ -6,21 +6,110 @@ part of strokecoach
 // or a very short stroke, which has no real direction, never is.
 const min_reversal_gain = 80_000
 
-// Brings order and direction back. Returns a link for each model stroke, in the teacher's order.
-simd fn link(drawn: Attempt, model: Character, comparison: Comparison) -> List<Link?> {
-  proved require every pair in comparison.pairs {
-    comparison.readings.allows(pair.drawn, pair.model)
+fn Attempt.feedback(self, model: Character, comparison: Comparison) -> Feedback {
+  proved require can_link(self, model, comparison)
+  claim result.accounts_for(@origins.size, model.origins.size)
+  claim is_in_order_without(result.partners, result.out_of_order)
+  claim if is_in_order_without(result.partners, []) { result.out_of_order.size == 0 }
+  claim reports(result, comparison.pairs, self, model)
+  claim every i, stroke in @origins {
+    every j, proper in model.origins {
+      if result.partners[stroke.index] == proper.index { comparison.readings.allows(i, j) }
+    }
   }
 
+  links = link(self, model, comparison)
+  faults = feedback_for(links, @origins.size)
+  prove every at, each in links {
+    if each is some(made) { faults.partners[made.drawn] == at }
+  }
+
+  prove every at, each in links { faults.missing.has(at) == (each is none) }
+  faults
+}
+
+// The feedback is about these pairs. A model stroke is missing exactly if it's in none of them.
+// Otherwise its partner stands for the stroke that it's paired with, and is listed as reversed
+// exactly if it goes backward.
+spec fn reports(faults: Feedback, pairs: [Pair], drawn: Attempt, model: Character) -> Bool {
+  opaque
+
+  faults.partners.size == drawn.origins.size
+    and (every j, proper in model.origins {
+      faults.missing.has(proper.index) == every pair in pairs { pair.model != j }
+    })
+    and (every i, stroke in drawn.origins {
+      every j, proper in model.origins {
+        if faults.partners[stroke.index] == proper.index {
+          drawn.stands_for(i, j, pairs)
+            and faults.reversed.has(stroke.index) == drawn.goes_backward(i, model, j)
+        }
+      }
+    })
+    and every stroke in faults.reversed {
+      stroke < faults.partners.size and faults.partners[stroke] is not none
+    }
+}
+
+// Stroke `i` is paired with model stroke `j`, or is an earlier, unpaired tracing of the one that
+// is.
+spec fn Attempt.stands_for(self, i: Int, j: Int, pairs: [Pair]) -> Bool {
+  opaque
+
+  any pair in pairs {
+    pair.model == j
+      and (pair.drawn == i
+        or (@is_earlier_tracing(i, pair.drawn) and every other in pairs { other.drawn != i }))
+  }
+}
+
+spec fn Attempt.is_earlier_tracing(self, first: Int, second: Int) -> Bool {
+  0 <= first < @origins.size
+    and 0 <= second < @origins.size
+    and @origins[first].index < @origins[second].index
+    and plain_either_way(@shape.traces[first], @shape.traces[second]) <= 15_000
+}
+
+// As the two pens really went, stroke `i` would be clearly nearer to model stroke `j` if it were
+// turned.
+spec fn Attempt.goes_backward(self, i: Int, model: Character, j: Int) -> Bool {
+  opaque
+
+  if not (0 <= i < @origins.size and 0 <= j < model.origins.size) { return false }
+  (stroke, proper) = (@shape.traces[i], model.shape.strokes[j].source)
+  (forward, backward) = (plain_forward(stroke, proper, 32), plain_backward(stroke, proper, 32))
+  if @origins[i].is_turned == model.origins[j].is_turned {
+    backward + 80_000 <= forward
+  } else {
+    forward + 80_000 <= backward
+  }
+}
+
+// Brings order and direction back. Returns a link for each model stroke, in the teacher's order.
+simd fn link(drawn: Attempt, model: Character, comparison: Comparison) -> List<Link?> {
+  proved require can_link(drawn, model, comparison)
   claim result.size == model.origins.size
   claim links_only(comparison.readings, drawn, model, result)
+  claim links_each(comparison.pairs, model, result)
+  claim links_rightly(comparison.pairs, drawn, model, result)
+  claim links_once(drawn, result)
 
   Comparison { pairs, readings, .. } = comparison
   var links = List<Link?>.filled(model.origins.size, none)
   var unpaired = List
     .filled_by(drawn.shape.traces.size, at => at)
     .filter(at => not pairs.any(pair => pair.drawn == at))
-  for pair in pairs {
+  for done, pair in pairs {
+    invariant links_only(readings, drawn, model, links)
+    invariant links_each(pairs[..done], model, links)
+    invariant links_rightly(pairs, drawn, model, links)
+    invariant links_once(drawn, links)
+    invariant every at in unpaired {
+      is_unlinked(drawn, at, links) and every other in pairs { other.drawn != at }
+    }
+
+    invariant every later in done..pairs.size { is_unlinked(drawn, pairs[later].drawn, links) }
+
     others = unpaired.filter(at => readings.allows(at, pair.model))
     first = drawn.first_tracing(pair.drawn, others)
     unpaired.retain(at => at != first)
@@ -29,6 +118,11 @@ simd fn link(drawn: Attempt, model: Character, comparison: Comparison) -> List<L
     (stroke, proper) = (drawn.shape.traces[first], model.shape.strokes[pair.model].trace())
     gain = distance(stroke, proper) - distance(turned(stroke), proper)
     is_same_way = drawn.origins[first].is_turned == model.origins[pair.model].is_turned
+    proof turning_reads_backward(stroke, proper)
+    prove drawn.goes_backward(first, model, pair.model)
+      == ((if is_same_way { gain } else { -gain }) >= min_reversal_gain)
+    prove drawn.stands_for(first, pair.model, pairs)
+    prove is_unlinked(drawn, first, links)
     links[model.origins[pair.model].index] = Link {
       drawn: drawn.origins[first].index,
       is_reversed: (if is_same_way { gain } else { -gain }) >= min_reversal_gain,
@@ -38,22 +132,15 @@ simd fn link(drawn: Attempt, model: Character, comparison: Comparison) -> List<L
   links
 }
 
-spec fn links_only(readings: Table, drawn: Attempt, model: Character, links: [Link?]) -> Bool {
-  links.size == model.origins.size and every i, stroke in drawn.origins {
-    every j, proper in model.origins {
-      if links[proper.index]?.drawn == stroke.index { readings.allows(i, j) }
-    }
-  }
-}
-
 // Returns the earliest of a stroke and the unpaired ones that lie on it. If a learner goes over a
 // stroke again, the second tracing is the extra one, even if it fits the model better.
 fn Attempt.first_tracing(self, paired: Size, unpaired: [Int]) -> Size {
-  claim result == paired or unpaired.has(result)
+  claim result == paired or (unpaired.has(result) and @is_earlier_tracing(result, paired))
 
   var first = paired
   for other in unpaired {
     (a, b) = (@shape.traces[other], @shape.traces[paired])
+    proof turning_reads_backward(a, b)
     is_on_it = min(distance(a, b), distance(turned(a), b)) <= max_overlap_distance
     if is_on_it and @origins[other].index < @origins[first].index { first = other }
   }

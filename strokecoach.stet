@@ -5,20 +5,22 @@
 
 pub module
 
-part links, search
+part links, search, proofs/links
 
 import ./copies { max_overlap_distance }
 import ./feedback { Link, feedback_for, is_in_order_without }
 import ./ink { Origin, arrange, is_each_once, origins }
-import ./pairing { Table }
+import ./pairing { Pair, Table, is_one_to_one }
 import ./ranking { likely_margin, min_readable_score, rank }
 import ./review { judge }
 import ./screen { Screen }
-import ./shape { Comparison, Drawing, Model, is_misread }
+import ./shape { Comparison, Drawing, Model, is_misread, pairs_the_copies }
 import ./sieve { Sieve }
 import ./sketch { Sketch, sketch }
 import ./slant { is_across }
-import ./trace { Trace, distance, turned }
+import ./trace {
+  Trace, distance, plain_backward, plain_either_way, plain_forward, turned, turning_reads_backward,
+}
 import ./band { Folded }
 
 pub type Score = pairing.Score
@@ -105,6 +107,21 @@ pub fn Coach.review(self, target: Str, attempt: [Stroke]) -> Review fails Proble
     is_in_order_without(result.feedback.partners, result.feedback.out_of_order)
   }
 
+  claim if succeeds and is_in_order_without(result.feedback.partners, []) {
+    result.feedback.out_of_order.size == 0
+  }
+
+  // The score and the feedback come from the same pairs, which include every copy that has no
+  // rival.
+  claim if succeeds and @models.get(target) is some(model) and Attempt.of(attempt) returns drawn {
+    table = shape.distances(drawn.shape, model.shape)
+    comparison = shape.compare(drawn.shape, model.shape)
+    result.score == comparison.score
+      and comparison.is_scored_by(table)
+      and pairs_the_copies(comparison.pairs, table, drawn.shape, model.shape)
+      and reports(result.feedback, comparison.pairs, drawn, model)
+  }
+
   // No stroke is paired with one that it lies across, nor with one that it fits far worse than a
   // model stroke that it lies on.
   claim if succeeds and @models.get(target) is some(model) and Attempt.of(attempt) returns drawn {
@@ -140,13 +157,7 @@ pub fn Coach.review(self, target: Str, attempt: [Stroke]) -> Review fails Proble
   drawn = Attempt.of(attempt)
   comparison = shape.compare(drawn.shape, model.shape)
   score = comparison.score
-  faults = feedback_for(link(drawn, model, comparison), attempt.size)
-  prove every i, stroke in drawn.origins {
-    every j, proper in model.origins {
-      if faults.partners[stroke.index] == proper.index { comparison.readings.allows(i, j) }
-    }
-  }
-
+  faults = drawn.feedback(model, comparison)
   recognition = rank(@contenders(drawn.shape, (number, score)))
   verdict = judge(target, recognition.reading, score, faults)
   Review { target, verdict, score, feedback: faults, recognition }

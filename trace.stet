@@ -80,4 +80,8 @@ pub spec fn plain_backward(drawn: Trace, model: Trace, count: Int) -> Int {
     + square(-drawn.headings[other] - model.headings[k])
 }
 
+pub proof fn turning_reads_backward(drawn: Trace, model: Trace) {
+  claim plain_forward(turned(drawn), model, 32) == plain_backward(drawn, model, 32)
+}
+
 spec fn square(n: Int) -> Int { n * n }
