@@ -77,6 +77,19 @@ pub spec fn Table.allows_only(self, drawn: Size, model: Size) -> Bool {
     and every i in 0..@drawn_count { @allows(i, model) == (i == drawn) }
 }
 
+pub spec fn Table.is_pairing(self, pairs: [Pair]) -> Bool {
+  is_one_to_one(pairs)
+    and every pair in pairs { pair.drawn < @drawn_count and pair.model < @model_count }
+}
+
+pub spec fn Table.scores_at_most(self, limit: Int) -> Bool {
+  opaque
+
+  every pairs: List<Pair> {
+    if @is_pairing(pairs) { @score_of(pairs) <= limit }
+  }
+}
+
 pub spec fn is_one_to_one(pairs: [Pair]) -> Bool {
   every at, pair in pairs {
     every earlier in 0..at {
@@ -92,7 +105,15 @@ pub spec fn Table.score_of(self, pairs: [Pair]) -> Int {
 }
 
 pub spec fn Table.closeness_of(self, pairs: [Pair]) -> Int {
-  pairs.sum(pair => 200_000 - @at(pair.drawn, pair.model))
+  pairs.sum(pair => 200_000 - @distance(pair.drawn, pair.model))
+}
+
+// This is `at`, with a value for strokes outside the table too, as a sum in a claim needs.
+pub spec fn Table.distance(self, drawn: Int, model: Int) -> Int {
+  opaque
+
+  cell = @cells.get(drawn / 16 * @model_count + model) else return 200_000
+  cell.get(drawn % 16) else 200_000
 }
 
 // Returns each drawn stroke's nearest model stroke, unless there's a tie or two want the same one.
@@ -240,13 +261,23 @@ pub data Estimate {
 }
 
 pub simd fn Table.estimate(self) -> Estimate {
+  claim @scores_at_most(result.max_score)
+
   nearest_drawn = @nearest_drawn()
   var anchors = List.filled(@drawn_count, Pair { drawn: 0, model: 0 }), count: Size = 0
   var drawn_closeness = 0
+  spec var nearest_model = List<Int>()
   for band in 0..@band_count() {
+    invariant nearest_model.size == min(band * lanes, @drawn_count)
+    invariant @are_below_rows(nearest_model) and drawn_closeness == shortfall(nearest_model)
+
     Choices { distances, models } = @choices(band)
     for lane in 0..min(lanes, @drawn_count - band * lanes) {
+      invariant nearest_model.size == band * lanes + lane
+      invariant @are_below_rows(nearest_model) and drawn_closeness == shortfall(nearest_model)
+
       (nearest, model) = (distances[lane], models[lane])
+      spec nearest_model.push(nearest)
       drawn_closeness += too_far - nearest
       anchors[count] = Pair { drawn: band * lanes + lane, model }
       if nearest < too_far { count += Int(nearest == nearest_drawn[model]) }
@@ -256,14 +287,27 @@ pub simd fn Table.estimate(self) -> Estimate {
   anchors.truncate(count)
   model_closeness = nearest_drawn.sum(distance => Int(too_far - distance))
   closeness = min(drawn_closeness, model_closeness)
+  spec columns = nearest_drawn.map(distance => Int(distance))
+  prove model_closeness == shortfall(columns)
+  proof no_pairing_beats_the_nearest(self, nearest_model, columns)
   Estimate { anchors, max_score: score_for(closeness, @drawn_count, @model_count) }
 }
 
 // Returns the distance from each model stroke to the nearest drawn one, or at most `too_far`.
 pub simd fn Table.nearest_drawn(self) -> List<i32> {
+  claim result.size == @model_count
+  claim every j, least in result { @is_below_column(least, j, @drawn_count) }
+
   var nearest = List.filled(@model_count, too_far)
   for band in 0..@band_count() {
+    invariant every j, least in nearest { @is_below_column(least, j, band * lanes) }
+
     for model, cell in @band(band) {
+      invariant every j, least in nearest {
+        @is_below_column(least, j, if j < model { (band + 1) * lanes } else { band * lanes })
+      }
+
+      prove every i in band * lanes..(band + 1) * lanes { @at(i, model) == cell[i % lanes] }
       var least = nearest[model]
       for lane in 0..lanes { least = min(least, cell[lane]) }
       nearest[model] = least
@@ -364,6 +408,8 @@ inline fn ruled_out<Key: Plain>(
 pub fn Table.allows(self, drawn: Size, model: Size) -> Bool { @at(drawn, model) < too_far }
 
 pub fn Table.at(self, drawn: Size, model: Size) -> i32 {
+  claim result == @distance(drawn, model)
+
   @cells[drawn / lanes * @model_count + model][drawn % lanes]
 }
 
@@ -376,6 +422,8 @@ pub fn Table.band(self, band: Size) -> [Lanes] {
 // The score is the mean over the strokes of both characters. A stroke earns everything if it lies
 // on its partner, and nothing if it has none.
 fn score_for(closeness: Int, drawn_count: Size, model_count: Size) -> Score {
+  claim result == closeness / (100 * max(drawn_count + model_count, 1))
+
   if closeness == 0 { return 0 }
   2 * closeness * perfect_score / (Int(too_far) * (drawn_count + model_count))
 }

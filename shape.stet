@@ -3,7 +3,9 @@
 import ./band { Band, Folded, Sums, bands_of, holds, is_cell, lanes, measure }
 import ./copies { Limits, is_clear_copy, is_far_worse }
 import ./overlay { Moments, Overlay }
-import ./pairing { Estimate, Pair, Pairing, Score, Table, is_one_to_one, max_score, too_far }
+import ./pairing {
+  Estimate, Pair, Pairing, Score, Table, max_score, no_pairing_beats_the_counts, too_far,
+}
 import ./sketch { Sketch }
 import ./slant { Slant, is_across, lies_across, slant_code }
 import ./trace { Trace, max_feature, plain_either_way }
@@ -103,9 +105,17 @@ pub spec fn is_plain_once_lined_up(table: Table, drawn: [Trace], model: [Folded]
   }
 }
 
+// A model's score, with no shortcuts. It's optional so that a proof can read it as none for a call
+// that wouldn't return.
+pub fn full_score(drawn: Drawing, model: Model) -> Score? { compare(drawn, model).score }
+
 // Returns the score that `compare` gives, or none if that's below `min_score`. Most of a large set
 // of models can be ruled out without pairing their strokes.
 pub fn score_if_at_least(drawn: Drawing, model: Model, min_score: Int) -> Score? {
+  claim if result is some(score) { full_score(drawn, model) == score and score >= min_score }
+  claim if result is none and full_score(drawn, model) is some(score) { score < min_score }
+
+  proof if distances(drawn, model) returns table { no_pairing_beats_the_counts(table) }
   if max_score(drawn.traces.size, model.strokes.size) < min_score { return none }
   fit = line_up(drawn, model.strokes)
   if fit.estimate.max_score < min_score { return none }
@@ -150,7 +160,7 @@ simd fn pair_up(take table: Table, drawn: Drawing, model: Model) -> Comparison {
 
   Pairing { pairs, score } = table.best_pairing()
   prove every pair in pairs {
-    table.at(pair.drawn, pair.model) == (old table).at(pair.drawn, pair.model)
+    table.distance(pair.drawn, pair.model) == (old table).distance(pair.drawn, pair.model)
   }
 
   prove table.closeness_of(pairs) == (old table).closeness_of(pairs)
@@ -161,11 +171,7 @@ simd fn pair_up(take table: Table, drawn: Drawing, model: Model) -> Comparison {
 pub spec fn Comparison.is_scored_by(self, table: Table) -> Bool {
   opaque
 
-  (every pair in @pairs {
-    pair.drawn < table.drawn_count and pair.model < table.model_count
-  })
-    and is_one_to_one(@pairs)
-    and @score == table.score_of(@pairs)
+  table.is_pairing(@pairs) and @score == table.score_of(@pairs)
 }
 
 pub spec fn pairs_the_copies(pairs: [Pair], table: Table, drawn: Drawing, model: Model) -> Bool {
@@ -219,6 +225,7 @@ type Fit { table: Table, estimate: Estimate }
 fn Fit.of(bands: [Band], drawn_count: Size, drawn: ProofOnly<List<Trace>>, model: [Folded]) -> Fit {
   proved require holds(bands, drawn) and drawn.size == drawn_count
   claim is_plain(result.table, drawn, model)
+  claim result.table.scores_at_most(result.estimate.max_score)
 
   table = Table { drawn_count, model_count: model.size, cells: measure(bands, model) }
   prove every i in 0..bands.size * 16 {
@@ -234,6 +241,7 @@ fn Fit.of(bands: [Band], drawn_count: Size, drawn: ProofOnly<List<Trace>>, model
 // out of place. So this also tries the drawing with its clearest matches laid over their models.
 simd fn line_up(drawn: Drawing, model: [Folded]) -> Fit {
   claim is_plain_once_lined_up(result.table, drawn.traces, model)
+  claim result.table.scores_at_most(result.estimate.max_score)
 
   centered = Fit.of(drawn.bands, drawn.traces.size, proof_only(drawn.traces), model)
   anchors = centered.estimate.anchors
