@@ -49,6 +49,14 @@ pub fn rank(scored: [Candidate]) -> Recognition {
     }
   }
 
+  claim if result.reading is :near_tie(names) { names.size >= 2 }
+  claim every each in result.candidates { scored.has(each) }
+  claim every each in scored {
+    result.candidates.has(each)
+      == (result.reading is not :unreadable
+        and every other in scored { other.score <= each.score + 100 })
+  }
+
   best = scored.max_by(each => each.score)?.score else 0
   if best < min_readable_score { return Recognition { reading: :unreadable, candidates: [] } }
 

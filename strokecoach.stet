@@ -5,7 +5,7 @@
 
 pub module
 
-part links, search, proofs/links
+part links, search, proofs/links, proofs/search
 
 import ./copies { max_overlap_distance }
 import ./feedback { Link, feedback_for, is_in_order_without }
@@ -14,8 +14,8 @@ import ./pairing { Pair, Table, is_one_to_one }
 import ./ranking { likely_margin, min_readable_score, rank }
 import ./review { judge }
 import ./screen { Screen }
-import ./shape { Comparison, Drawing, Model, is_misread, pairs_the_copies }
-import ./sieve { Sieve }
+import ./shape { Comparison, Drawing, Model, full_score, is_misread, pairs_the_copies }
+import ./sieve { Hope, Sieve }
 import ./sketch { Sketch, sketch }
 import ./slant { is_across }
 import ./trace {
@@ -93,7 +93,13 @@ pub fn Coach.stroke_count(self, name: Str) -> Size? { @models.get(name)?.origins
 pub fn Coach.recognize(self, attempt: [Stroke]) -> Recognition fails Problem {
   claim fails == attempt.any(stroke => stroke.is_empty())
 
-  rank(@contenders(Drawing.of(sketch_of(attempt)), none))
+  // Near ties name every character in them, unless the sieve or the screen has lost one.
+  claim if succeeds and Drawing.of(sketch_of(attempt)) returns drawn {
+    @has_true_scores(result, drawn)
+      and if @is_lossless(@search(drawn, none), drawn) { @names_the_best(result, drawn) }
+  }
+
+  @recognition(Drawing.of(sketch_of(attempt)), none)
 }
 
 // Judges an attempt at the character `target`, and says which strokes to correct.
@@ -142,6 +148,22 @@ pub fn Coach.review(self, target: Str, attempt: [Stroke]) -> Review fails Proble
     )
   }
 
+  // Near ties name every character in them, unless the sieve or the screen has lost one.
+  claim if succeeds
+      and @models.position(target) is some(number)
+      and Attempt.of(attempt) returns drawn {
+    @has_true_scores(result.recognition, drawn.shape)
+      and if @is_lossless(@search(drawn.shape, (number, result.score)), drawn.shape) {
+        @names_the_best(result.recognition, drawn.shape)
+      }
+  }
+
+  // Whatever they do, the target is only passed over for a model that really scores clearly more.
+  claim if succeeds and result.score >= 600 {
+    result.recognition.reading.names(target)
+      or any other in result.recognition.candidates { other.score > result.score + 20 }
+  }
+
   // Nobody is passed for another character, or with a fault in their strokes.
   claim if succeeds and result.verdict is :correct | :near_tie {
     result.recognition.reading.names(target) and result.feedback.is_faultless()
@@ -158,7 +180,7 @@ pub fn Coach.review(self, target: Str, attempt: [Stroke]) -> Review fails Proble
   comparison = shape.compare(drawn.shape, model.shape)
   score = comparison.score
   faults = drawn.feedback(model, comparison)
-  recognition = rank(@contenders(drawn.shape, (number, score)))
+  recognition = @recognition(drawn.shape, (number, score))
   verdict = judge(target, recognition.reading, score, faults)
   Review { target, verdict, score, feedback: faults, recognition }
 }
