@@ -1,5 +1,7 @@
 // Compares the shapes of two whole characters.
 
+part proofs/shape
+
 import ./band { Band, Folded, Sums, bands_of, holds, is_cell, lanes, measure }
 import ./copies { Limits, is_clear_copy, is_far_worse }
 import ./overlay { Moments, Overlay }
@@ -8,7 +10,9 @@ import ./pairing {
 }
 import ./sketch { Sketch }
 import ./slant { Slant, is_across, lies_across, slant_code }
-import ./trace { Trace, max_feature, plain_either_way }
+import ./trace {
+  Trace, are_distinct, max_feature, only_a_repeat_is_at_no_distance, plain_either_way,
+}
 
 // An attempt's sketch, with its strokes in bands too.
 pub type Drawing {
@@ -73,6 +77,7 @@ pub fn compare(drawn: Drawing, model: Model) -> Comparison {
 // Returns the distances between the strokes of two characters, once they're lined up.
 pub fn distances(drawn: Drawing, model: Model) -> Table {
   claim is_plain_once_lined_up(result, drawn.traces, model.strokes)
+  claim if is_exact_copy(drawn, model) { is_plain(result, drawn.traces, model.strokes) }
 
   line_up(drawn, model.strokes).table
 }
@@ -200,6 +205,18 @@ pub spec fn is_sole_copy(table: Table, drawn: Drawing, model: Model, i: Size, j:
     }
 }
 
+pub spec fn is_exact_copy(drawn: Drawing, model: Model) -> Bool {
+  has_same_strokes(drawn.traces, model.strokes)
+    and drawn.slants == model.slants
+    and are_distinct(drawn.traces)
+}
+
+spec fn has_same_strokes(drawn: [Trace], model: [Folded]) -> Bool {
+  0 < drawn.size
+    and drawn.size == model.size
+    and every at, stroke in model { stroke.source == drawn[at] }
+}
+
 // No stroke may be read as one that it lies across, or be misread.
 pub spec fn is_fair(readings: Table, table: Table, drawn: Drawing, model: Model) -> Bool {
   every i, slant in drawn.slants {
@@ -243,7 +260,14 @@ simd fn line_up(drawn: Drawing, model: [Folded]) -> Fit {
   claim is_plain_once_lined_up(result.table, drawn.traces, model)
   claim result.table.scores_at_most(result.estimate.max_score)
 
+  // An exact copy isn't moved.
+  claim if has_same_strokes(drawn.traces, model) { is_plain(result.table, drawn.traces, model) }
+
   centered = Fit.of(drawn.bands, drawn.traces.size, proof_only(drawn.traces), model)
+  proof if has_same_strokes(drawn.traces, model) {
+    a_copy_could_score_1000(centered.table, drawn.traces, model, centered.estimate.max_score)
+  }
+
   anchors = centered.estimate.anchors
   if anchors.is_empty() { return centered }
 

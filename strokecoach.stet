@@ -14,12 +14,16 @@ import ./pairing { Pair, Table, is_one_to_one }
 import ./ranking { likely_margin, min_readable_score, rank }
 import ./review { judge }
 import ./screen { Screen }
-import ./shape { Comparison, Drawing, Model, full_score, is_misread, pairs_the_copies }
+import ./shape {
+  Comparison, Drawing, Model, an_exact_copy_is_perfect, full_score, is_exact_copy, is_misread,
+  is_sole_copy, pairs_the_copies,
+}
 import ./sieve { Hope, Sieve }
 import ./sketch { Sketch, sketch }
 import ./slant { is_across }
 import ./trace {
-  Trace, distance, plain_backward, plain_either_way, plain_forward, turned, turning_reads_backward,
+  Trace, are_distinct, distance, only_a_repeat_is_at_no_distance, plain_backward, plain_either_way,
+  plain_forward, turned, turning_reads_backward,
 }
 import ./band { Folded }
 
@@ -69,6 +73,10 @@ pub fn Coach.new() -> Coach { Coach { models: Map(), sieve: Sieve.new() } }
 // Adds a model, whose strokes are in their proper order and direction.
 pub fn Coach.teach(edit self, name: Str, strokes: [Stroke]) fails Problem {
   claim if succeeds { @stroke_count(name) == strokes.size } else { identical(self, old self) }
+  claim if succeeds { @has_model(name, strokes) }
+  claim every other: Text, its: List<Stroke> {
+    if (old self).has_model(other, its) { @has_model(other, its) }
+  }
 
   if @models.has(name) { fail :already_taught(name) }
   if strokes.is_empty() { fail :empty_model }
@@ -84,6 +92,19 @@ pub fn Coach.teach(edit self, name: Str, strokes: [Stroke]) fails Problem {
   model = Model.of(sketched)
   @sieve.add(model, sketched.traces)
   @models[name] = Character { shape: model, origins: sources }
+}
+
+// The model for `name` is what `teach` makes of these strokes.
+pub spec fn Coach.has_model(self, name: Str, strokes: [Stroke]) -> Bool {
+  @models.get(name) is some(model) and model.is_made_of(strokes)
+}
+
+spec fn Character.is_made_of(self, strokes: [Stroke]) -> Bool {
+  opaque
+
+  if Attempt.of(strokes) returns drawn {
+    drawn.origins == @origins and is_exact_copy(drawn.shape, @shape)
+  }
 }
 
 // Returns how many strokes a model has, or none if it hasn't been taught.
@@ -164,6 +185,13 @@ pub fn Coach.review(self, target: Str, attempt: [Stroke]) -> Review fails Proble
       or any other in result.recognition.candidates { other.score > result.score + 20 }
   }
 
+  // Nobody is corrected for copying the model exactly.
+  claim if succeeds and @has_model(target, attempt) {
+    result.score == 1000
+      and result.feedback.is_faultless()
+      and result.verdict is :correct | :near_tie
+  }
+
   // Nobody is passed for another character, or with a fault in their strokes.
   claim if succeeds and result.verdict is :correct | :near_tie {
     result.recognition.reading.names(target) and result.feedback.is_faultless()
@@ -180,6 +208,11 @@ pub fn Coach.review(self, target: Str, attempt: [Stroke]) -> Review fails Proble
   comparison = shape.compare(drawn.shape, model.shape)
   score = comparison.score
   faults = drawn.feedback(model, comparison)
+  prove if @has_model(target, attempt) { score == 1000 and faults.is_faultless() } by {
+    an_exact_copy_is_perfect(drawn.shape, model.shape)
+    own_pairs_have_no_faults(faults, comparison.pairs, drawn, model)
+  }
+
   recognition = @recognition(drawn.shape, (number, score))
   verdict = judge(target, recognition.reading, score, faults)
   Review { target, verdict, score, feedback: faults, recognition }
@@ -198,10 +231,23 @@ fn sketch_of(strokes: [Stroke]) -> Sketch fails Problem {
 
 // Returns the places of two strokes that are at no distance from each other.
 simd fn find_repeat(traces: [Trace]) -> (Size, Size)? {
+  claim if result is none { are_distinct(traces) }
+
   for at, trace in traces {
+    invariant every i in 0..at {
+      every j in 0..i { traces[j] != traces[i] and traces[j] != turned(traces[i]) }
+    }
+
     backward = turned(trace)
     earlier = traces[..at].find_where(other => other == trace or other == backward) else continue
     return (earlier, at)
+  }
+
+  prove every i, a in traces {
+    every j, b in traces { (plain_either_way(a, b) == 0) == (i == j) }
+  } by {
+    only_a_repeat_is_at_no_distance(a, b)
+    only_a_repeat_is_at_no_distance(b, a)
   }
 
   none

@@ -84,4 +84,35 @@ pub proof fn turning_reads_backward(drawn: Trace, model: Trace) {
   claim plain_forward(turned(drawn), model, 32) == plain_backward(drawn, model, 32)
 }
 
+pub proof fn only_a_repeat_is_at_no_distance(a: Trace, b: Trace) {
+  claim (plain_either_way(a, b) == 0) == (b == a or b == turned(a))
+  claim (plain_either_way(b, a) == 0) == (b == a or b == turned(a))
+
+  only_equals_add_nothing(a, b, 32)
+  only_equals_add_nothing(b, a, 32)
+  turning_reads_backward(a, b)
+  turning_reads_backward(b, a)
+  only_equals_add_nothing(turned(a), b, 32)
+  only_equals_add_nothing(turned(b), a, 32)
+  prove (b == turned(a)) == (a == turned(b))
+}
+
+proof fn only_equals_add_nothing(a: Trace, b: Trace, count: Int) {
+  require 0 <= count <= 32
+  claim (plain_forward(a, b, count) == 0) == every k in 0..count {
+    a.positions[k] == b.positions[k] and a.headings[k] == b.headings[k]
+  }
+
+  if count > 0 { only_equals_add_nothing(a, b, count - 1) }
+}
+
+// Each of these strokes is at no distance from itself alone.
+pub spec fn are_distinct(traces: [Trace]) -> Bool {
+  opaque
+
+  every i, a in traces {
+    every j, b in traces { (plain_either_way(a, b) == 0) == (i == j) }
+  }
+}
+
 spec fn square(n: Int) -> Int { n * n }

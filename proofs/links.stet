@@ -46,3 +46,55 @@ spec fn links_once(drawn: Attempt, links: [Link?]) -> Bool {
 spec fn is_unlinked(drawn: Attempt, at: Int, links: [Link?]) -> Bool {
   0 <= at < drawn.origins.size and every each in links { each?.drawn != drawn.origins[at].index }
 }
+
+proof fn own_pairs_have_no_faults(
+  faults: Feedback,
+  pairs: [Pair],
+  drawn: Attempt,
+  model: Character,
+) {
+  require drawn.origins == model.origins, is_exact_copy(drawn.shape, model.shape)
+  require every pair in pairs { pair.drawn == pair.model }
+  require every i, _ in drawn.origins { pairs.has(Pair { drawn: i, model: i }) }
+  require faults.accounts_for(drawn.origins.size, drawn.origins.size),
+    reports(faults, pairs, drawn, model)
+  claim is_in_order_without(faults.partners, [])
+  claim faults.missing.size == 0 and faults.extra.size == 0 and faults.reversed.size == 0
+
+  every_stroke_has_a_place(drawn.origins)
+  prove every proper in model.origins { not faults.missing.has(proper.index) }
+  prove every i, stroke in drawn.origins {
+    every j, proper in model.origins {
+      if faults.partners[stroke.index] == proper.index { i == j }
+    }
+  }
+
+  prove every stroke in drawn.origins { faults.partners.has(stroke.index) }
+  prove every stroke in drawn.origins { faults.partners[stroke.index] == stroke.index }
+  prove every at, partner in faults.partners { partner == at }
+  prove every i, trace in drawn.shape.traces { not drawn.goes_backward(i, model, i) } by {
+    prove plain_forward(trace, trace, 32) == 0
+  }
+
+  prove every stroke in drawn.origins { not faults.reversed.has(stroke.index) }
+  prove every at, _ in faults.partners {
+    not faults.reversed.has(at) and not faults.missing.has(at) and not faults.extra.has(at)
+  }
+
+  has_its_first(faults.missing)
+  has_its_first(faults.extra)
+  has_its_first(faults.reversed)
+}
+
+proof fn has_its_first(strokes: [Size]) {
+  claim if strokes.size > 0 { strokes.has(strokes[0]) }
+}
+
+proof fn every_stroke_has_a_place(all: [Origin]) {
+  require is_each_once(all)
+  claim every index in 0..all.size {
+    any origin in all { origin.index == index }
+  }
+
+  pigeonhole_in_range(all, origin => Int(origin.index), 0, all.size)
+}

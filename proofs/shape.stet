@@ -1,0 +1,57 @@
+// Why an exact copy is paired stroke for stroke with its model, and scores 1000.
+
+part of shape
+
+pub proof fn an_exact_copy_is_perfect(drawn: Drawing, model: Model) {
+  require is_exact_copy(drawn, model)
+  claim if compare(drawn, model) returns found {
+    found.score == 1000
+      and (every pair in found.pairs { pair.drawn == pair.model })
+      and every i, _ in drawn.traces { found.pairs.has(Pair { drawn: i, model: i }) }
+  }
+
+  if compare(drawn, model) returns found {
+    table = distances(drawn, model)
+    prove is_plain(table, drawn.traces, model.strokes)
+    prove every i, _ in drawn.traces {
+      every j, _ in drawn.traces { table.at(i, j) >= 0 and (table.at(i, j) == 0) == (i == j) }
+    }
+
+    prove every i, _ in drawn.traces { is_sole_copy(table, drawn, model, i, i) }
+    prove every i, _ in drawn.traces { found.pairs.has(Pair { drawn: i, model: i }) }
+    prove every pair in found.pairs { pair.drawn == pair.model }
+    pigeonhole(range_list(0, drawn.traces.size), i => i, found.pairs.map(pair => Int(pair.drawn)))
+    exact_pairs_score_1000(table, found.pairs)
+  }
+}
+
+proof fn a_copy_could_score_1000(table: Table, drawn: [Trace], model: [Folded], limit: Int) {
+  require has_same_strokes(drawn, model), is_plain(table, drawn, model), table.scores_at_most(limit)
+  claim limit >= 1000
+
+  pairs = diagonal(table.drawn_count)
+  prove every i, trace in drawn { table.at(i, i) == 0 } by {
+    only_a_repeat_is_at_no_distance(trace, trace)
+  }
+
+  prove table.is_pairing(pairs)
+  exact_pairs_score_1000(table, pairs)
+}
+
+spec fn diagonal(count: Size) -> List<Pair> {
+  claim result.size == count and every at, pair in result { pair.drawn == at and pair.model == at }
+
+  if count == 0 {
+    []
+  } else {
+    diagonal(count - 1) + [Pair { drawn: count - 1, model: count - 1 }]
+  }
+}
+
+proof fn exact_pairs_score_1000(table: Table, pairs: [Pair]) {
+  require 0 < table.drawn_count <= pairs.size, table.model_count == table.drawn_count
+  require every pair in pairs { table.distance(pair.drawn, pair.model) == 0 }
+  claim table.score_of(pairs) >= 1000
+
+  prove table.closeness_of(pairs) == 200_000 * pairs.size
+}
