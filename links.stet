@@ -63,6 +63,27 @@ spec fn Attempt.stands_for(self, i: Int, j: Int, pairs: [Pair]) -> Bool {
   }
 }
 
+// Stroke `i` is read as model stroke `j`, or is extra because an earlier tracing of it is.
+spec fn Attempt.keeps_its_model(
+  self,
+  i: Size,
+  model: Character,
+  j: Size,
+  faults: Feedback,
+) -> Bool {
+  opaque
+
+  if i >= @origins.size or j >= model.origins.size or faults.partners.size != @origins.size {
+    return false
+  }
+
+  (partner, proper) = (faults.partners[@origins[i].index], model.origins[j].index)
+  partner == proper
+    or (partner is none and any first, stroke in @origins {
+      @is_earlier_tracing(first, i) and faults.partners[stroke.index] == proper
+    })
+}
+
 spec fn Attempt.is_earlier_tracing(self, first: Int, second: Int) -> Bool {
   0 <= first < @origins.size
     and 0 <= second < @origins.size

@@ -138,15 +138,25 @@ pub fn Coach.review(self, target: Str, attempt: [Stroke]) -> Review fails Proble
     result.feedback.out_of_order.size == 0
   }
 
-  // The score and the feedback come from the same pairs, which include every copy that has no
-  // rival.
+  // The score and the feedback come from the same pairs.
   claim if succeeds and @models.get(target) is some(model) and Attempt.of(attempt) returns drawn {
     table = shape.distances(drawn.shape, model.shape)
     comparison = shape.compare(drawn.shape, model.shape)
     result.score == comparison.score
       and comparison.is_scored_by(table)
-      and pairs_the_copies(comparison.pairs, table, drawn.shape, model.shape)
       and reports(result.feedback, comparison.pairs, drawn, model)
+  }
+
+  // A copy that has no rival is read as its own model stroke, unless an earlier tracing is.
+  claim if succeeds and @models.get(target) is some(model) and Attempt.of(attempt) returns drawn {
+    table = shape.distances(drawn.shape, model.shape)
+    every i, _ in drawn.origins {
+      every j, _ in model.origins {
+        if is_sole_copy(table, drawn.shape, model.shape, i, j) {
+          drawn.keeps_its_model(i, model, j, result.feedback)
+        }
+      }
+    }
   }
 
   // No stroke is paired with one that it lies across, nor with one that it fits far worse than a
@@ -208,6 +218,12 @@ pub fn Coach.review(self, target: Str, attempt: [Stroke]) -> Review fails Proble
   comparison = shape.compare(drawn.shape, model.shape)
   score = comparison.score
   faults = drawn.feedback(model, comparison)
+  prove every pair in comparison.pairs {
+    drawn.keeps_its_model(pair.drawn, model, pair.model, faults)
+  } by {
+    a_pair_is_reported(faults, comparison.pairs, drawn, model, pair)
+  }
+
   prove if @has_model(target, attempt) { score == 1000 and faults.is_faultless() } by {
     an_exact_copy_is_perfect(drawn.shape, model.shape)
     own_pairs_have_no_faults(faults, comparison.pairs, drawn, model)

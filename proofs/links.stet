@@ -47,6 +47,40 @@ spec fn is_unlinked(drawn: Attempt, at: Int, links: [Link?]) -> Bool {
   0 <= at < drawn.origins.size and every each in links { each?.drawn != drawn.origins[at].index }
 }
 
+proof fn a_pair_is_reported(
+  faults: Feedback,
+  pairs: [Pair],
+  drawn: Attempt,
+  model: Character,
+  pair: Pair,
+) {
+  require is_one_to_one(pairs),
+    pairs.has(pair),
+    pair.drawn < drawn.origins.size,
+    pair.model < model.origins.size
+  require faults.accounts_for(drawn.origins.size, model.origins.size),
+    reports(faults, pairs, drawn, model)
+  claim drawn.keeps_its_model(pair.drawn, model, pair.model, faults)
+
+  every_stroke_has_a_place(drawn.origins)
+  every_stroke_has_a_place(model.origins)
+  (own, proper) = (drawn.origins[pair.drawn].index, model.origins[pair.model].index)
+  prove every other in pairs { (other.drawn == pair.drawn) == (other.model == pair.model) }
+  prove faults.partners.has(proper)
+  prove any stroke in drawn.origins { faults.partners[stroke.index] == proper }
+  prove every i, stroke in drawn.origins {
+    if faults.partners[stroke.index] == proper {
+      i == pair.drawn or drawn.is_earlier_tracing(i, pair.drawn)
+    }
+  }
+
+  prove every j, other in model.origins {
+    if faults.partners[own] == other.index { j == pair.model }
+  }
+
+  prove faults.partners[own] is none or faults.partners[own] == proper
+}
+
 proof fn own_pairs_have_no_faults(
   faults: Feedback,
   pairs: [Pair],
