@@ -18,7 +18,7 @@ pub data Origin { index: u32, is_turned: Bool }
 pub fn arrange(strokes: [Stroke]) -> List<Stroke> {
   claim result.size == strokes.size
   claim result.sorted((x, y) => x < y)
-  claim is_permutation(result, strokes.map(stroke => undirected(stroke)))
+  claim is_permutation(result, strokes.map(stroke => lesser_way(stroke)))
 
   strokes.map(stroke => undirected(stroke)).sorted()
 }
@@ -28,8 +28,26 @@ pub fn origins(strokes: [Stroke]) -> List<Origin> {
   claim result.size == strokes.size
   claim is_each_once(result)
 
+  // This sorts in a quicker way than `arrange`, and feedback would name the wrong strokes if they
+  // differed.
+  claim if arrange(strokes) returns arranged {
+    every at, origin in result {
+      stroke = strokes[origin.index]
+      arranged[at] == if origin.is_turned { stroke.reversed() } else { stroke }
+    }
+  }
+
   var indexes = List.filled_by(strokes.size, index => index)
   starts = strokes.map(stroke => start_of(stroke))
+  spec keys = strokes.map(stroke => lesser_way(stroke))
+  prove every a, _ in strokes {
+    every b, _ in strokes {
+      if starts[a] < starts[b] { keys[a] < keys[b] }
+    }
+  } by {
+    starts_sort_as_strokes_do(keys[a], keys[b])
+  }
+
   indexes.sort_with((a, b) => {
     if starts[a] == starts[b] {
       undirected(strokes[a]) < undirected(strokes[b])
@@ -38,11 +56,20 @@ pub fn origins(strokes: [Stroke]) -> List<Origin> {
     }
   })
 
+  spec in_order = indexes.map(index => keys.get(index) else [])
+  prove in_order.sorted((x, y) => x < y)
+  prove is_permutation(indexes, range_list(0, strokes.size))
+  proof permutation_map(indexes, range_list(0, strokes.size), index => keys.get(index) else [])
+  prove range_list(0, strokes.size).map(index => keys.get(index) else []) == keys
+  prove is_permutation(in_order, keys)
+  proof if arrange(strokes) returns arranged { has_one_sorted_order(arranged, in_order) }
   indexes.map(index => Origin { index: u32(index), is_turned: is_backward(strokes[index]) })
 }
 
 // Returns a number that sorts as a stroke's lesser end does, which nearly always settles its place.
 fn start_of(stroke: Stroke) -> Int {
+  claim result == first_rank(lesser_way(stroke))
+
   first = stroke.first() else return Int.min_value()
   min(first.rank(), stroke[stroke.size - 1].rank())
 }
@@ -57,7 +84,13 @@ pub spec fn is_each_once(all: [Origin]) -> Bool {
 }
 
 fn undirected(stroke: Stroke) -> Stroke {
+  claim result == lesser_way(stroke)
+
   if is_backward(stroke) { stroke.reversed() } else { stroke }
+}
+
+spec fn lesser_way(stroke: Stroke) -> Stroke {
+  if stroke.reversed() < stroke { stroke.reversed() } else { stroke }
 }
 
 fn is_backward(stroke: Stroke) -> Bool {
@@ -84,7 +117,7 @@ pub proof fn direction_is_forgotten(a: [Stroke], b: [Stroke]) {
   require is_same_but_for_direction(a, b)
   claim arrange(a) == arrange(b)
 
-  prove a.map(stroke => undirected(stroke)) == b.map(stroke => undirected(stroke))
+  prove a.map(stroke => lesser_way(stroke)) == b.map(stroke => lesser_way(stroke))
 }
 
 proof fn has_one_sorted_order(a: [Stroke], b: [Stroke]) {
@@ -93,4 +126,13 @@ proof fn has_one_sorted_order(a: [Stroke], b: [Stroke]) {
 
   // Different strokes never tie, so the sort has no choice left to make.
   permutation_sorted(a, b, (x, y) => x < y)
+}
+
+spec fn first_rank(stroke: Stroke) -> Int {
+  first = stroke.first() else return -(1 << 63)
+  first.x * (1 << 32) + first.y + (1 << 31)
+}
+
+proof fn starts_sort_as_strokes_do(a: Stroke, b: Stroke) {
+  claim if first_rank(a) < first_rank(b) { a < b }
 }
