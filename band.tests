@@ -1,5 +1,5 @@
 import random
-import ./helpers { features }
+import ./helpers { any_trace, features }
 import ./overlay { Overlay }
 import ./trace { distance }
 
@@ -32,13 +32,6 @@ fn measured_bands(bands: [Band], drawn_count: Size, model: [Trace]) -> List<Int>
     (i, j) = (at / model.size, at % model.size)
     Int(cells[i / lanes * model.size + j][i % lanes])
   })
-}
-
-fn any_trace(edit rng: random.Rng) -> Trace {
-  var trace = Trace { positions: [0; 32], headings: [0; 32] }
-  for k in 0..32 { trace.positions[k] = i16(rng.between(-1023, 1023)) }
-  for k in 0..32 { trace.headings[k] = i8(rng.between(-127, 127)) }
-  trace
 }
 
 test "distances match the plain version" (drawn: List<Trace>, model: List<Trace>) {

@@ -1,3 +1,4 @@
+import random
 import ./ink { Point, Stroke }
 import ./trace { Trace }
 
@@ -9,4 +10,16 @@ pub fn pen(numbers: [i32]) -> Stroke {
 // Returns a trace's positions, and then its headings.
 pub fn features(trace: Trace) -> List<Int> {
   trace.positions.map(each => Int(each)) + trace.headings.map(each => Int(each))
+}
+
+// Returns a trace whose positions are within `reach` of 0.
+pub fn any_trace(edit rng: random.Rng, reach: Int = 1023) -> Trace {
+  var trace = Trace { positions: [0; 32], headings: [0; 32] }
+  for k in 0..32 { trace.positions[k] = i16(rng.between(-reach, reach)) }
+  for k in 0..32 { trace.headings[k] = i8(rng.between(-127, 127)) }
+  trace
+}
+
+pub fn squares_apart(a: [Int], b: [Int]) -> Int {
+  List.filled_by(a.size, k => (a[k] - b[k]).pow(2)).sum()
 }
