@@ -1,5 +1,5 @@
 import random
-import ./helpers { any_trace, features }
+import ./helpers { any_trace, features, plain_move }
 import ./overlay { Overlay }
 import ./trace { distance }
 
@@ -43,21 +43,6 @@ test "distances match the plain version in tables of every shape" {
   drawn = List.filled_by(each(0, 1, 7, 17), _ => any_trace(edit rng))
   model = List.filled_by(each(0, 1, 8, 33), _ => any_trace(edit rng))
   expect measured(drawn, model) == plain_measure(drawn, model)
-}
-
-fn plain_move(take trace: Trace, overlay: Overlay) -> Trace {
-  for k, edit position in trace.positions {
-    (from, to) = if k < 16 {
-      (overlay.from_x, overlay.to_x)
-    } else {
-      (overlay.from_y, overlay.to_y)
-    }
-
-    position =
-      i16((((Int(position) - from) * overlay.scale).floor_div(4096) + to).clamp(-1023, 1023))
-  }
-
-  trace
 }
 
 test "moved bands have the distances and the sums of the moved strokes" (

@@ -1,5 +1,6 @@
 import random
 import ./ink { Point, Stroke }
+import ./overlay { Overlay }
 import ./trace { Trace }
 
 // Makes a stroke from a list such as [x, y, x, y].
@@ -22,4 +23,19 @@ pub fn any_trace(edit rng: random.Rng, reach: Int = 1023) -> Trace {
 
 pub fn squares_apart(a: [Int], b: [Int]) -> Int {
   List.filled_by(a.size, k => (a[k] - b[k]).pow(2)).sum()
+}
+
+pub fn plain_move(take trace: Trace, overlay: Overlay) -> Trace {
+  for k, edit position in trace.positions {
+    (from, to) = if k < 16 {
+      (overlay.from_x, overlay.to_x)
+    } else {
+      (overlay.from_y, overlay.to_y)
+    }
+
+    position =
+      i16((((Int(position) - from) * overlay.scale).floor_div(4096) + to).clamp(-1023, 1023))
+  }
+
+  trace
 }

@@ -1,6 +1,8 @@
 import random
+import ./band { bands_of }
 import ./demo/characters
 import ./generated { altered, any_character }
+import ./helpers { any_trace, plain_move }
 import ./shape { distances }
 import ./sketch { Sketch, sketch }
 
@@ -29,5 +31,31 @@ test "a sample is ruled out for another, and not for itself" {
   var screen = Screen.new()
   for at, sample in sketches {
     expect screen.passes(Drawing.of(sketches[25]), Model.of(sample), 850) == (at == 25)
+  }
+}
+
+// Rounding takes most off a distance when every position is rounded toward the model's. So the
+// model stroke here is the moved one, shifted by each number of units that leaves it near enough to
+// pair.
+test "the limit on a moved distance holds at the worst rounding" (seed: u32) {
+  var rng = random.new(seed)
+  trace = any_trace(edit rng, 100)
+  overlay = Overlay {
+    from_x: i16(rng.between(-50, 50)),
+    from_y: i16(rng.between(-50, 50)),
+    scale: i16(if rng.chance(0.5) { 4096 * rng.between(1, 4) } else { rng.between(1024, 16_384) }),
+    to_x: i16(rng.between(-340, 340)),
+    to_y: i16(rng.between(-340, 340)),
+  }
+
+  bands = bands_of([trace])
+  moved = overlay.moved(bands)[0]
+  for gap in -79..=79 {
+    var proper = plain_move(trace, overlay)
+    for edit position in proper.positions { position += i16(gap) }
+    stroke = Folded.of(proper)
+    distance = moved.terms(stroke).distances[0]
+    limit = distances_after(overlay, bands[0], stroke.sums, bands[0].terms(stroke))[0]
+    expect distance == 32 * gap * gap and F32(distance - 8000) <= limit <= F32(distance)
   }
 }

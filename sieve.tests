@@ -223,3 +223,11 @@ test "no model is lost for its number of strokes, up to the most that are sifted
     List.filled_by(34, at => Sketch { traces: traces[..at + 1], slants: List.filled(at + 1, none) })
   expect lost(models[each(1, 2, 11, 16, 17, 31, 32, 33) - 1], models) == []
 }
+
+test "a model with ink near the edge of the frame is passed for any drawing" {
+  models = [
+    sketch(characters.strokes("0,50 100,50 / 50,0 50,100")),
+    sketch(characters.strokes("0,50 100,50 / 50,0 50,100 / 220,50")),
+  ]
+  expect sieve_of(models).passed(Drawing.of(sketch(characters.all()[20].1)), 1000) == [1]
+}

@@ -1,3 +1,4 @@
+import cores
 import random
 import ./bench/class
 import ./demo/characters { strokes }
@@ -563,4 +564,25 @@ test "a model below 600 can be likely, even if it's met before the first readabl
   found = coach.recognize(whole)
   expect found == plain.recognize(marks, whole)
   expect found.candidates.map(each => each.score >= 600) == [true, false]
+}
+
+test "a crowd of near twins is named just as the plain version names it" {
+  var rng = random.new(6)
+  sample = model_of(each("一", "十", "心"))
+  (coach, marks) = both_coaches(List.filled_by(150, _ => handwrite(sample, 3.0, edit rng)))
+  for _ in 0..5 {
+    attempt = handwrite(sample, 3.0, edit rng)
+    expected = plain.recognize(marks, attempt)
+    expect expected.reading is :near_tie(_)
+    expect coach.recognize(attempt) == expected
+    expect coach.review("149", attempt).recognition == expected
+  }
+}
+
+test "callers that share a coach get the answers that they would alone" {
+  coach = ward_coach()
+  var rng = random.new(7)
+  attempts = List.filled_by(4, _ => any_attempt(edit rng))
+  expect cores.map(attempts, attempt => coach.review("病", attempt))
+    == attempts.map(attempt => coach.review("病", attempt))
 }
