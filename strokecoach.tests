@@ -456,9 +456,9 @@ test "no slant of one stroke gets an exact copy blamed, in any character" (seed:
   expect blamed_for_turning(model, rng.below(model.size), rng.below(360)) == []
 }
 
-test "no slant of any stroke of 診 or 護 gets an exact copy blamed" {
-  model =
-    model_of(each("診", "護")).map(stroke => stroke.map(p => Point { x: 90 * p.x, y: 90 * p.y }))
+test "no slant of any stroke of a sample gets an exact copy blamed" {
+  (_, sample) = all_models()[each(0..all_models().size)]
+  model = sample.map(stroke => stroke.map(p => Point { x: 90 * p.x, y: 90 * p.y }))
   for wrong in 0..model.size {
     for degrees in 5..180 by 5 { expect blamed_for_turning(model, wrong, degrees) == [] }
   }

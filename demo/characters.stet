@@ -61,6 +61,8 @@ pub fn all() -> List<(Text, List<Stroke>)> { paths.map(((name, path)) => (name, 
 
 // Reads a path such as "10,46 90,44 / 50,10 50,92", which has to be well formed.
 pub fn strokes(path: Str) -> List<Stroke> {
+  require path.split('/').all(stroke => stroke.words().all(word => point(word) is not none))
+
   path.split('/').map(stroke => stroke.words().map(word => point(word) else panic("bad point")))
 }
 
