@@ -309,7 +309,13 @@ pub simd fn Table.nearest_drawn(self) -> List<i32> {
 
       prove every i in band * lanes..(band + 1) * lanes { @at(i, model) == cell[i % lanes] }
       var least = nearest[model]
-      for lane in 0..lanes { least = min(least, cell[lane]) }
+      for lane in 0..lanes {
+        invariant least <= nearest[model] and every done in 0..lane { least <= cell[done] }
+
+        least = min(least, cell[lane])
+      }
+
+      prove @is_below_column(least, model, (band + 1) * lanes)
       nearest[model] = least
     }
   }

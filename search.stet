@@ -17,26 +17,10 @@ fn Coach.recognition(self, drawn: Drawing, known: (Int, Score)?) -> Recognition 
 
   search = @search(drawn, known)
   scored = search.scored.map(((number, score)) => Candidate { name: @models.key_at(number), score })
+  prove @are_named(search.scored, scored)
   found = rank(scored)
-  spec best = @best_score(drawn, @models.size)
   proof if @is_lossless(search, drawn) {
-    prove search.best == best or (search.best < 600 and best < 600)
-    prove (found.reading is :unreadable) == (best < 600)
-    prove every number in 0..@models.size {
-      every each in scored {
-        if each.name == @models.key_at(number) { each.score == @score(number, drawn) }
-      }
-    }
-
-    prove every each in scored { each.score <= best }
-    if best >= 600 {
-      prove any each in scored { each.score == best }
-      prove every number in 0..@models.size {
-        if @score(number, drawn) >= best - 100 {
-          any each in scored { each.name == @models.key_at(number) }
-        }
-      }
-    }
+    ranking_these_ranks_all(self, drawn, search, scored, found)
   }
 
   found

@@ -22,3 +22,68 @@ spec fn Coach.has_all_from(self, min_score: Int, scored: [(Int, Score)], drawn: 
 spec fn is_scored(number: Int, scored: [(Int, Score)]) -> Bool {
   any each in scored { each.0 == number }
 }
+
+spec fn Coach.are_named(self, scored: [(Int, Score)], named: [Candidate]) -> Bool {
+  named.size == scored.size and every at, (number, score) in scored {
+    0 <= number < @models.size
+      and named[at].name == @models.key_at(number)
+      and named[at].score == score
+  }
+}
+
+// The models that a search leaves out are too far below the best to change the ranking.
+proof fn ranking_these_ranks_all(
+  coach: Coach,
+  drawn: Drawing,
+  search: Search,
+  named: [Candidate],
+  found: Recognition,
+) {
+  require coach.are_named(search.scored, named),
+    every each in search.scored { coach.is_true(each, drawn) }
+  require coach.has_all_from(search.min_score(), search.scored, drawn)
+  require rank(named) returns _, identical(rank(named), found)
+  claim coach.names_the_best(found, drawn)
+
+  best = coach.best_score(drawn, coach.models.size)
+  prove search.best == best or (search.best < 600 and best < 600)
+  prove every each in named { each.score <= search.best }
+  prove search.best == 0 or any each in named { each.score == search.best }
+  prove (found.reading is :unreadable) == (best < 600)
+  prove every number in 0..coach.models.size {
+    (name, score) = (coach.models.key_at(number), coach.score(number, drawn))
+    found.reading.names(name) == (best >= 600 and score >= best - 20)
+      and (any each in found.candidates { each.name == name })
+        == (best >= 600 and score >= best - 100)
+  } by {
+    a_name_has_one_number(coach, number)
+    prove every at, each in named {
+      (each.name == coach.models.key_at(number)) == (search.scored[at].0 == number)
+    }
+
+    one_name_is_ranked(named, search.best, coach.models.key_at(number), coach.score(number, drawn))
+  }
+}
+
+proof fn a_name_has_one_number(coach: Coach, number: Int) {
+  require 0 <= number < coach.models.size
+  claim every other in 0..coach.models.size {
+    other == number or coach.models.key_at(other) != coach.models.key_at(number)
+  }
+}
+
+proof fn one_name_is_ranked(named: [Candidate], best: Int, name: Text, score: Int) {
+  require every each in named {
+    each.score <= best and (each.name != name or each.score == score)
+  }
+
+  require best == 0 or any each in named { each.score == best }
+  require best < 600 or score < best - 100 or any each in named { each.name == name }
+  claim if rank(named) returns found {
+    found.reading.names(name) == (best >= 600 and score >= best - 20)
+  }
+
+  claim if rank(named) returns found {
+    (any each in found.candidates { each.name == name }) == (best >= 600 and score >= best - 100)
+  }
+}
