@@ -138,7 +138,6 @@ pub inline fn bands_of(traces: [Trace]) -> List<Band> {
   var bands = List.filled(traces.size.ceil_div(lanes), Band {})
   for at, trace in traces {
     invariant every b, band in bands { band.used == max(0, min(16, at - 16 * b)) }
-    invariant every i in 0..at { bands[i / 16].sources[i % 16] == traces[i] }
 
     bands[at / lanes].put(at % lanes, trace)
   }
@@ -307,10 +306,6 @@ pub inline fn Band.terms(self, stroke: Folded) -> Terms {
 
   var distances = [i32(0); lanes], headings = [i32(0); lanes], products = [i32(0); lanes]
   for lane in 0..lanes {
-    invariant every done in 0..lane {
-      distances[done] == plain_either_way(@sources[done], stroke.source) + padding(done, @used)
-    }
-
     proof distance_by_products(
       self,
       stroke,
@@ -356,10 +351,6 @@ pub simd fn measure(bands: [Band], model: [Folded]) -> List<Lanes> {
 
   var cells = List.filled(bands.size * model.size, [i32(0); lanes])
   for at, band in bands {
-    invariant every done in 0..at {
-      every j, stroke in model { is_cell(cells[done * model.size + j], bands[done], stroke) }
-    }
-
     for j, edit cell in cells[at * model.size..][..model.size] {
       cell = band.terms(model[j]).distances
     }

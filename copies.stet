@@ -26,21 +26,12 @@ pub simd fn Limits.of(table: Table) -> Limits {
   }
 
   for band in 0..table.band_count() {
-    invariant every i, limit in limits.drawn {
-      if i < band * lanes { is_tight(limit, table, i) }
-    }
-
     invariant limits.single_out_copies(table, band * lanes)
 
     Choices { distances, models } = table.choices(band)
     for lane in 0..min(lanes, table.drawn_count - band * lanes) {
-      invariant every i, limit in limits.drawn {
-        if i < band * lanes + lane { is_tight(limit, table, i) }
-      }
-
       invariant limits.single_out_copies(table, band * lanes + lane)
 
-      prove every j in 0..table.model_count { distances[lane] <= table.at(band * lanes + lane, j) }
       (distance, model) = (distances[lane], models[lane])
       if distance == too_far { continue }
       if distance <= max_overlap_distance or distance == nearest_drawn[model] {

@@ -91,10 +91,6 @@ fn out_of_order(partners: [Size?]) -> List<Size> {
       }
     }
 
-    invariant every at, chain in chains {
-      if at < drawn or partners[at] is none { chain == 0 }
-    }
-
     model = partner else continue
     var rest = 0
     for later in drawn + 1..partners.size {
@@ -102,8 +98,6 @@ fn out_of_order(partners: [Size?]) -> List<Size> {
         rest == worth_from(partners, drawn + 1)
           or (rest == 0 and worth_from(partners, later) == worth_from(partners, drawn + 1))
       }
-
-      invariant worth_from(partners, later) <= worth_from(partners, drawn + 1)
 
       if partners[later] is some(next) and next > model { rest = max(rest, chains[later]) }
     }

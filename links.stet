@@ -24,7 +24,6 @@ fn Attempt.feedback(self, model: Character, comparison: Comparison) -> Feedback 
     if each is some(made) { faults.partners[made.drawn] == at }
   }
 
-  prove every at, each in links { faults.missing.has(at) == (each is none) }
   faults
 }
 

@@ -200,12 +200,7 @@ pub inline fn Table.choices(self, band: Size) -> Choices {
     @is_nearest(band * lanes + lane, result.models[lane], result.distances[lane])
   }
 
-  cells = @band(band)
-  prove every lane in 0..lanes {
-    every j in 0..@model_count { @at(band * lanes + lane, j) == cells[j][lane] }
-  }
-
-  Choices.of(cells)
+  Choices.of(@band(band))
 }
 
 pub spec fn Table.is_nearest(self, drawn: Size, model: Size, distance: Int) -> Bool {
@@ -231,17 +226,6 @@ inline fn Choices.of(cells: [Lanes]) -> Choices {
 pub inline fn Choices.by<T>(items: [T], cell_of: fn(T) -> Lanes) -> Choices {
   var distances = [too_far; lanes], models = [u32(0); lanes]
   for at, item in items {
-    invariant every lane in 0..lanes {
-      every done in 0..at { distances[lane] <= cell_of(items[done])[lane] }
-    }
-
-    invariant every lane, distance in distances {
-      distance == too_far
-        or (distance < too_far
-          and models[lane] < at
-          and cell_of(items[models[lane]])[lane] == distance)
-    }
-
     (cell, model) = (cell_of(item), u32(at))
     for lane in 0..lanes {
       models[lane] = if cell[lane] < distances[lane] { model } else { models[lane] }
@@ -300,13 +284,12 @@ pub simd fn Table.nearest_drawn(self) -> List<i32> {
 
   var nearest = List.filled(@model_count, too_far)
   for band in 0..@band_count() {
-    invariant every j, least in nearest { @is_below_column(least, j, band * lanes) }
-
     for model, cell in @band(band) {
       invariant every j, least in nearest {
         @is_below_column(least, j, if j < model { (band + 1) * lanes } else { band * lanes })
       }
 
+      // A cell is this band's part of the model stroke's column.
       prove every i in band * lanes..(band + 1) * lanes { @at(i, model) == cell[i % lanes] }
       var least = nearest[model]
       for lane in 0..lanes {
@@ -315,7 +298,6 @@ pub simd fn Table.nearest_drawn(self) -> List<i32> {
         least = min(least, cell[lane])
       }
 
-      prove @is_below_column(least, model, (band + 1) * lanes)
       nearest[model] = least
     }
   }

@@ -262,7 +262,6 @@ simd fn find_repeat(traces: [Trace]) -> (Size, Size)? {
   prove every i, a in traces {
     every j, b in traces { (plain_either_way(a, b) == 0) == (i == j) }
   } by {
-    only_a_repeat_is_at_no_distance(a, b)
     only_a_repeat_is_at_no_distance(b, a)
   }
 

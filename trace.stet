@@ -89,12 +89,7 @@ pub proof fn only_a_repeat_is_at_no_distance(a: Trace, b: Trace) {
   claim (plain_either_way(b, a) == 0) == (b == a or b == turned(a))
 
   only_equals_add_nothing(a, b, 32)
-  only_equals_add_nothing(b, a, 32)
   turning_reads_backward(a, b)
-  turning_reads_backward(b, a)
-  only_equals_add_nothing(turned(a), b, 32)
-  only_equals_add_nothing(turned(b), a, 32)
-  prove (b == turned(a)) == (a == turned(b))
 }
 
 proof fn only_equals_add_nothing(a: Trace, b: Trace, count: Int) {

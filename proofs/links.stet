@@ -68,17 +68,10 @@ proof fn a_pair_is_reported(
   prove every other in pairs { (other.drawn == pair.drawn) == (other.model == pair.model) }
   prove faults.partners.has(proper)
   prove any stroke in drawn.origins { faults.partners[stroke.index] == proper }
-  prove every i, stroke in drawn.origins {
-    if faults.partners[stroke.index] == proper {
-      i == pair.drawn or drawn.is_earlier_tracing(i, pair.drawn)
-    }
-  }
 
   prove every j, other in model.origins {
     if faults.partners[own] == other.index { j == pair.model }
   }
-
-  prove faults.partners[own] is none or faults.partners[own] == proper
 }
 
 proof fn own_pairs_have_no_faults(

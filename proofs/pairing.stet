@@ -79,10 +79,6 @@ proof fn closeness_is_limited(table: Table, pairs: [Pair], rows: [Int], columns:
   claim table.closeness_of(pairs) <= min(shortfall(rows), shortfall(columns))
 
   if pairs.last() is some(last) {
-    prove shortfall(rows.with_item_at(last.drawn, 200_000))
-      == shortfall(rows) - 200_000 + rows[last.drawn]
-    prove shortfall(columns.with_item_at(last.model, 200_000))
-      == shortfall(columns) - 200_000 + columns[last.model]
     closeness_is_limited(
       table,
       pairs[..pairs.size - 1],
@@ -104,6 +100,5 @@ pub proof fn no_pairing_beats_the_counts(table: Table) {
 
   rows = range_list(0, table.drawn_count).map(_ => 0)
   columns = range_list(0, table.model_count).map(_ => 0)
-  prove shortfall(rows) == 200_000 * rows.size and shortfall(columns) == 200_000 * columns.size
   no_pairing_beats_the_nearest(table, rows, columns)
 }

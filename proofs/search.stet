@@ -46,10 +46,9 @@ proof fn ranking_these_ranks_all(
   claim coach.names_the_best(found, drawn)
 
   best = coach.best_score(drawn, coach.models.size)
+
+  // If any model is readable, the search has found the best one.
   prove search.best == best or (search.best < 600 and best < 600)
-  prove every each in named { each.score <= search.best }
-  prove search.best == 0 or any each in named { each.score == search.best }
-  prove (found.reading is :unreadable) == (best < 600)
   prove every number in 0..coach.models.size {
     (name, score) = (coach.models.key_at(number), coach.score(number, drawn))
     found.reading.names(name) == (best >= 600 and score >= best - 20)
@@ -57,10 +56,6 @@ proof fn ranking_these_ranks_all(
         == (best >= 600 and score >= best - 100)
   } by {
     a_name_has_one_number(coach, number)
-    prove every at, each in named {
-      (each.name == coach.models.key_at(number)) == (search.scored[at].0 == number)
-    }
-
     one_name_is_ranked(named, search.best, coach.models.key_at(number), coach.score(number, drawn))
   }
 }

@@ -34,7 +34,6 @@ proof fn a_copy_could_score_1000(table: Table, drawn: [Trace], model: [Folded], 
     only_a_repeat_is_at_no_distance(trace, trace)
   }
 
-  prove table.is_pairing(pairs)
   exact_pairs_score_1000(table, pairs)
 }
 
@@ -52,6 +51,4 @@ proof fn exact_pairs_score_1000(table: Table, pairs: [Pair]) {
   require 0 < table.drawn_count <= pairs.size, table.model_count == table.drawn_count
   require every pair in pairs { table.distance(pair.drawn, pair.model) == 0 }
   claim table.score_of(pairs) >= 1000
-
-  prove table.closeness_of(pairs) == 200_000 * pairs.size
 }
