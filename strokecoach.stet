@@ -73,6 +73,13 @@ pub fn Coach.new() -> Coach { Coach { models: Map(), sieve: Sieve.new() } }
 // Adds a model, whose strokes are in their proper order and direction.
 pub fn Coach.teach(edit self, name: Str, strokes: [Stroke]) fails Problem {
   claim if succeeds { @stroke_count(name) == strokes.size } else { identical(self, old self) }
+  claim if sketch_of(strokes) returns sketched {
+    succeeds
+      == ((old self).stroke_count(name) is none
+        and strokes.size > 0
+        and are_distinct(sketched.traces))
+  }
+
   claim if succeeds { @has_model(name, strokes) }
   claim every other: Text, its: List<Stroke> {
     if (old self).has_model(other, its) { @has_model(other, its) }
@@ -247,7 +254,7 @@ fn sketch_of(strokes: [Stroke]) -> Sketch fails Problem {
 
 // Returns the places of two strokes that are at no distance from each other.
 simd fn find_repeat(traces: [Trace]) -> (Size, Size)? {
-  claim if result is none { are_distinct(traces) }
+  claim (result is none) == are_distinct(traces)
 
   for at, trace in traces {
     invariant every i in 0..at {
@@ -256,6 +263,7 @@ simd fn find_repeat(traces: [Trace]) -> (Size, Size)? {
 
     backward = turned(trace)
     earlier = traces[..at].find_where(other => other == trace or other == backward) else continue
+    proof only_a_repeat_is_at_no_distance(trace, traces[earlier])
     return (earlier, at)
   }
 
