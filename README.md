@@ -99,7 +99,7 @@ demo/ is a short lesson with 32 sample characters. Build and run it with
 4. The drawing is laid over the model by its clearest matches and measured again (shape.stet), and
    the strokes are paired for the highest score (pairing.stet), leaving out the pairs that lie
    across each other (slant.stet) or would part a copy from its model (copies.stet).
-5. The real order and direction are brought back for the feedback (feedback.stet).
+5. The real order and direction are brought back for the feedback (links.stet, feedback.stet).
 
 Few models get as far as step 4, because two upper limits on the score rule out those that can't be
 likely. The first takes 64 models at a time, and holds however the drawing is lined up (sieve.stet).
@@ -116,30 +116,60 @@ drawn strokes times model strokes, which test/full-size.stet measures. The packa
 threads, and judging doesn't change a coach, so a caller's threads can share one.
 
 ## What's proved
-These hold for every call that returns.
-- In a review, each drawn stroke is either paired with a model stroke that no other has, or marked
-  as extra. The missing strokes are exactly the model's unpaired ones. Choosing the best of the
-  allowed pairs is only tested, against a search of every pairing.
-- A review never pairs two strokes whose slants are more than 60 degrees apart. Finding a stroke's
-  slant, or that it has none, is only tested, as is that strokes up to 30 degrees off stay paired.
-- A review never reads a stroke that lies on a model stroke, and not across it, as another that it
-  fits far worse. That goes by the distances after lining up. Lining up is only tested, as is that
-  the copy then keeps its own model, so that one stroke at the wrong slant gets no other blamed.
+These hold for every call that returns. The claims are on the calls in strokecoach.stet and on
+`distances` in shape.stet, the laws are in proved.stet, and proofs/ has most of the lemmas. Every
+distance and slant here is that of the resampled strokes.
+
+**Distances**
+- The SIMD distance from each drawn stroke to each model stroke equals a plain sum of squares, taken
+  in the nearer of the two directions. That holds for the drawing as it lies, and after lining up
+  has moved and scaled it. Choosing a good move is only tested.
 - Reordering an attempt's strokes, or drawing any from their other ends, changes neither its score,
   nor the candidates and their scores, nor the reading.
-- Among the scored models, if any reaches 600, the reading names exactly those within 20 of the
-  best. That the models skipped for speed couldn't have been among them is only tested.
-- The paired strokes that aren't listed as out of order are in the model's order. That no fewer
-  could be listed is only tested.
-- A review is only `:correct` or `:near_tie` if the attempt was read as that character and the
-  feedback lists no faults. It's `:wrong_character` or `:unreadable` exactly when the attempt wasn't
-  read as that character.
 
-That the SIMD distances equal a plain sum of squares, taken in the nearer of the two directions, is
-**only tested**. So is that every answer equals that of the plain version in plain.tests, which
-scores each model in full. A change to the rules has to be made there too.
+**Pairs and feedback**
+- Each drawn stroke is either paired with a model stroke that no other has, or marked as extra. The
+  missing strokes are exactly the model's unpaired ones.
+- A review's score is worked out from the distances of its pairs, and its feedback is about those
+  same pairs, except that an earlier tracing may stand in for the stroke that was scored. That the
+  earliest does, and that the pairs are the best of those allowed, are only tested.
+- No two strokes are paired if their slants are more than 60 degrees apart. That strokes up to 30
+  degrees off stay paired is only tested.
+- Take a stroke that lies on a model stroke after lining up, and not across it. It's never read as
+  another that it fits far worse. If every other partner for either of the two fits far worse or
+  lies across, it's read as that model stroke, unless it's extra because an earlier tracing is. That
+  one stroke at the wrong slant leaves the others so placed, and gets none of them blamed, is only
+  tested.
+- A stroke is listed as reversed exactly when it's paired, and turning it would take 80,000 or more
+  off its distance. The lengths given above for a very short stroke are only tested.
+- The paired strokes that aren't listed as out of order are in the model's order, and none is listed
+  if they're all in order. That no fewer could be listed is only tested.
 
-Also only tested are resampling, finding reversed strokes, the wording of advice, and that an exact
-copy scores 1000 with nothing to correct. Indexes and arithmetic that aren't proved safe are checked
-at run time. The thresholds were chosen with the demo's simulated learner, and **haven't been tried
-on real handwriting**.
+When strokes tie or compete for a model stroke, a library's solver chooses the pairs. Its answer is
+**checked on every such call**: no stroke is used twice, and no allowed pair could be added. The
+call panics otherwise, and the proofs about pairs, scores and copies rely on that check.
+
+**Readings and verdicts**
+- Each candidate is a model that was taught, with the score that a full comparison gives it. A
+  target that scores 600 is named, unless a candidate scores over 20 more.
+- **If the sieve's and the screen's limits hold,** `recognize` and `review` name exactly the taught
+  models within 20 of the best, list exactly those within 100, and say `:unreadable` exactly when
+  none scores 600. The rest of the search, with its whole-number shortcuts, is proved to lose none.
+- The verdict is the first in the table above that applies to the review's reading, score and
+  feedback. So it's only `:correct` or `:near_tie` if the attempt was read as that character and the
+  feedback lists no faults.
+- An exact copy of the strokes that were taught scores 1000, has no faults, and is `:correct` or
+  `:near_tie`, whatever else has been taught. This doesn't depend on the sieve or the screen.
+- `teach` accepts any strokes that all have points, unless the name is taken, there are none, or two
+  are the same once resampled. A refusal changes nothing.
+
+## What's only tested
+- **That the sieve's and the screen's limits hold.** They're worked out in floats. Tests compare
+  them with full scores, and check their steps one by one, including the allowances for rounding.
+- That every answer equals that of the plain version in plain.tests, which scores each model in
+  full. A change to the rules has to be made there too.
+- Resampling, finding a stroke's slant or that it has none, that candidates come in order and once
+  each, and the wording of advice.
+
+Indexes and arithmetic that aren't proved safe are checked at run time. The thresholds were chosen
+with the demo's simulated learner, and **haven't been tried on real handwriting**.

@@ -196,7 +196,7 @@ pub fn Coach.review(self, target: Str, attempt: [Stroke]) -> Review fails Proble
       }
   }
 
-  // Whatever they do, the target is only passed over for a model that really scores clearly more.
+  // Even then, the target is only passed over for a model that really scores clearly more.
   claim if succeeds and result.score >= 600 {
     result.recognition.reading.names(target)
       or any other in result.recognition.candidates { other.score > result.score + 20 }
