@@ -278,6 +278,29 @@ test "a dot that's drawn from its other end is only reversed" {
   expect found.feedback.advice() == ["Your stroke 4 is reversed. Start from its other end."]
 }
 
+test "a stray tap doesn't turn one character into another" {
+  expect ward_coach().review("体", model_of("休") + strokes("62,74")).advice() == [
+    "This looks like 休, not 体.",
+    "Stroke 7 of the model is missing.",
+    "Your stroke 7 is extra.",
+  ]
+}
+
+test "a tap or a flick in place of a bar is one missing stroke and one extra" {
+  (name, number, path) = each(
+    ("目", 3, "50,38"),
+    ("目", 3, "48,38 52,38"),
+    ("目", 3, "51,38 49,38"),
+    ("目", 3, "30,38 35,38"),
+    ("休", 2, "22,64"),
+    ("薬", 7, "50,45"),
+    ("護", 8, "68,13"),
+  )
+
+  expect ward_coach().review(name, with_stroke(name, number, path)).feedback.advice()
+    == ["Stroke {number} of the model is missing.", "Your stroke {number} is extra."]
+}
+
 // A character of one to nine samples, which has up to about 80 strokes, on a grid of 9000.
 fn any_character(edit rng: random.Rng) -> List<Stroke> {
   side = i32(rng.between(1, 3))
