@@ -10,6 +10,7 @@ import ./pairing {
 }
 import ./sketch { Sketch }
 import ./slant { Slant, is_across, lies_across, slant_code }
+import ./stub { Length, length_of }
 import ./trace {
   Trace, are_distinct, max_feature, only_a_repeat_is_at_no_distance, plain_either_way,
 }
@@ -18,15 +19,22 @@ import ./trace {
 pub type Drawing {
   pub readonly traces: List<Trace>,
   pub readonly slants: List<Slant?>,
+  pub readonly lengths: List<Length>,
   pub readonly bands: List<Band>,
-} where slants.size == traces.size
+} where slants.size == traces.size and lengths.size == traces.size
   claim holds(@bands, @traces)
 
 pub simd fn Drawing.of(take sketch: Sketch) -> Drawing {
   claim result.traces == (old sketch).traces and result.slants == (old sketch).slants
+  claim result.lengths == result.traces.map(trace => length_of(trace))
 
   Sketch { traces, slants } = take sketch
-  Drawing { bands: bands_of(traces), traces, slants }
+  Drawing {
+    bands: bands_of(traces),
+    lengths: traces.map(trace => length_of(trace)),
+    traces,
+    slants,
+  }
 }
 
 pub fn Drawing.sums(self, at: Size) -> Sums { @bands[at / lanes].sums(at % lanes) }
@@ -35,18 +43,21 @@ pub fn Drawing.sums(self, at: Size) -> Sums { @bands[at / lanes].sums(at % lanes
 pub data Model {
   strokes: List<Folded>,
   slants: List<Slant?>,
+  lengths: List<Length>,
   // A stroke that lining up has pushed against the edge of the frame might be paired with one of
   // these. The quick limits on a score don't allow for that, so they pass such a model.
   is_near_edge: Bool,
-} where slants.size == strokes.size
+} where slants.size == strokes.size and lengths.size == strokes.size
 
 pub simd fn Model.of(sketch: Sketch) -> Model {
   claim result.strokes.map(stroke => stroke.source) == sketch.traces
     and result.slants == sketch.slants
+  claim result.lengths == sketch.traces.map(trace => length_of(trace))
 
   Model {
     strokes: sketch.traces.map(trace => Folded.of(trace)),
     slants: sketch.slants,
+    lengths: sketch.traces.map(trace => length_of(trace)),
     is_near_edge: sketch.traces.any(trace => is_near_edge(trace)),
   }
 }

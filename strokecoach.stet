@@ -21,6 +21,7 @@ import ./shape {
 import ./sieve { Hope, Sieve }
 import ./sketch { Sketch, sketch }
 import ./slant { is_across }
+import ./stub { is_stub }
 import ./trace {
   Trace, are_distinct, distance, only_a_repeat_is_at_no_distance, plain_backward, plain_either_way,
   plain_forward, turned, turning_reads_backward,
@@ -166,14 +167,15 @@ pub fn Coach.review(self, target: Str, attempt: [Stroke]) -> Review fails Proble
     }
   }
 
-  // No stroke is paired with one that it lies across, nor with one that it fits far worse than a
-  // model stroke that it lies on.
+  // No stroke is paired with one that it lies across or is a stub of, nor with one that it fits far
+  // worse than a model stroke that it lies on.
   claim if succeeds and @models.get(target) is some(model) and Attempt.of(attempt) returns drawn {
     table = shape.distances(drawn.shape, model.shape)
     every i, stroke in drawn.origins {
       every j, proper in model.origins {
         if result.feedback.partners[stroke.index] == proper.index {
           not is_across(drawn.shape.slants[i], model.shape.slants[j])
+            and not is_stub(drawn.shape.lengths[i], model.shape.lengths[j])
             and not is_misread(table, drawn.shape, model.shape, i, j)
         }
       }

@@ -363,6 +363,35 @@ test "a short stroke that's up to 30 degrees off is paired, in any character" (s
   expect found.feedback.missing.is_empty() and found.feedback.extra.is_empty()
 }
 
+// A character on this grid has a radius of about 3000.
+test "no tap, flick or scribble passes for a long stroke, wherever it is along it" (seed: u32) {
+  var rng = random.new(seed)
+  rest = any_character(edit rng)
+  bar = Bar { ..any_bar(400, edit rng), length: rng.between(3500, 6000) }.turned_by(0)
+  share = i32(rng.between(0, 100))
+  (x, y) =
+    (bar[0].x + (bar[1].x - bar[0].x) * share / 100, bar[0].y + (bar[1].y - bar[0].y) * share / 100)
+
+  reach = rng.between(0, 150)
+  stub = List.filled_by(rng.between(1, 30), _ => {
+    Point { x: x + i32(rng.between(-reach, reach)), y: y + i32(rng.between(-reach, reach)) }
+  })
+
+  found = review_of([bar] + rest, [stub] + rest)
+  expect found.feedback.partners[0] != 0 and found.verdict != :correct
+}
+
+test "a stroke of a sample that stops halfway is still paired, in a character of many strokes" {
+  for (_, model) in all_models().filter(((_, sample)) => sample.size >= 7) {
+    for at, stroke in model {
+      [from, to] = stroke else continue
+      var attempt = copy model
+      attempt[at] = [from, Point { x: (from.x + to.x) / 2, y: (from.y + to.y) / 2 }]
+      expect review_of(model, attempt).feedback.partners[at] == at
+    }
+  }
+}
+
 test "no straight stroke of a sample is paired with its model after a quarter turn" {
   coach = ward_coach()
   var count = 0
