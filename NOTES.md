@@ -17,6 +17,7 @@ None.
 7. If I copy every stroke but one exactly, and draw that one where it belongs but at the wrong
    slant, none of my exact copies is called reversed or read as another stroke of the model, unless
    the wrong one lies on top of it.
+8. A tap or a flick never stands for a model stroke that's longer than a dot.
 
 ## Other rules
 - A stroke that's about a third of the character out of place counts as one extra stroke and one

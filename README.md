@@ -68,18 +68,23 @@ degree. These have no slant, in an attempt or in a model, and so never lie acros
   mean square distance of the ink from its center). That's about 2 on the samples' grid of 100.
 - A stroke that's less than one and a half times as long as it's wide, such as a ring.
 
+A stroke is a **stub** of a model stroke if it's **under a quarter as long**, and the model stroke
+is longer than a dot: over 0.6 of its character's radius, or about 18 on the grid. Those two are
+never paired either. So a tap will do for a dot, but in place of a bar it's one extra stroke and one
+missing. A length is the diagonal of the box around a stroke.
+
 Two strokes **lie on** each other if they're within about a twelfth of the character, or 8 on that
 grid, with a difference in slant counting as distance. Take the nearest model stroke that a drawn
-stroke doesn't lie across. The drawn stroke **copies** that one if it lies on it, or if no other
+stroke may be paired with. The drawn stroke **copies** that one if it lies on it, or if no other
 drawn stroke is nearer to it. A copy is never read as a model stroke that it fits **far worse**,
 which is over five times as far away, or about a twelfth of the character farther. Nor is it pushed
 onto another by a stroke that fits its model far worse. So one badly drawn stroke doesn't get its
 neighbor blamed. Within those limits, the pairs with the highest score win. The ink can't always
 settle which stroke is which:
 - If a stroke that would be extra lies on a paired one, **the first drawn is read as the model's,
-  and the later is extra**, unless the first lies across that model stroke or fits it far worse than
-  one that it copies. So if stroke 1 of 士 is drawn upright, on top of stroke 2, it's read as stroke
-  2, and the real stroke 2 is called extra.
+  and the later is extra**, unless the first can't be paired with that model stroke, or fits it far
+  worse than one that it copies. So if stroke 1 of 士 is drawn upright, on top of stroke 2, it's read
+  as stroke 2, and the real stroke 2 is called extra.
 - Size and place come from the ink. In a character of a few strokes, a long one that's far out of
   place can shift the others so much that they're misread.
 
@@ -98,7 +103,8 @@ demo/ is a short lesson with 32 sample characters. Build and run it with
 3. SIMD code measures every drawn stroke against every model stroke, both ways (band.stet).
 4. The drawing is laid over the model by its clearest matches and measured again (shape.stet), and
    the strokes are paired for the highest score (pairing.stet), leaving out the pairs that lie
-   across each other (slant.stet) or would part a copy from its model (copies.stet).
+   across each other (slant.stet), have a stub (stub.stet) or would part a copy from its model
+   (copies.stet).
 5. The real order and direction are brought back for the feedback (links.stet, feedback.stet).
 
 Few models get as far as step 4, because two upper limits on the score rule out those that can't be
@@ -135,11 +141,12 @@ distance and slant here is that of the resampled strokes.
   earliest does, and that the pairs are the best of those allowed, are only tested.
 - No two strokes are paired if their slants are more than 60 degrees apart. That strokes up to 30
   degrees off stay paired is only tested.
-- Take a stroke that lies on a model stroke after lining up, and not across it. It's never read as
-  another that it fits far worse. If every other partner for either of the two fits far worse or
-  lies across, it's read as that model stroke, unless it's extra because an earlier tracing is. That
-  one stroke at the wrong slant leaves the others so placed, and gets none of them blamed, is only
-  tested.
+- No stroke is paired with a model stroke that it's a stub of.
+- Take a stroke that lies on a model stroke after lining up, and may be paired with it. It's never
+  read as another that it fits far worse. If every other partner for either of the two fits far
+  worse or isn't allowed, it's read as that model stroke, unless it's extra because an earlier
+  tracing is. That one stroke at the wrong slant leaves the others so placed, and gets none of them
+  blamed, is only tested.
 - A stroke is listed as reversed exactly when it's paired, and turning it would take 80,000 or more
   off its distance. The lengths given above for a very short stroke are only tested.
 - The paired strokes that aren't listed as out of order are in the model's order, and none is listed
@@ -168,8 +175,8 @@ call panics otherwise, and the proofs about pairs, scores and copies rely on tha
   them with full scores, and check their steps one by one, including the allowances for rounding.
 - That every answer equals that of the plain version in plain.tests, which scores each model in
   full. A change to the rules has to be made there too.
-- Resampling, finding a stroke's slant or that it has none, that candidates come in order and once
-  each, and the wording of advice.
+- Resampling, finding a stroke's length and its slant or that it has none, that candidates come in
+  order and once each, and the wording of advice.
 
 Indexes and arithmetic that aren't proved safe are checked at run time. The thresholds were chosen
 with the demo's simulated learner, and **haven't been tried on real handwriting**.

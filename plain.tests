@@ -58,6 +58,11 @@ fn Mark.as_drawn(self) -> Trace {
   if @is_turned { turned(@trace) } else { @trace }
 }
 
+fn Mark.length(self) -> Int {
+  (xs, ys) = (@trace[..16].sorted(), @trace[16..32].sorted())
+  ((xs[15] - xs[0]).pow(2) + (ys[15] - ys[0]).pow(2)).isqrt()
+}
+
 pub data Comparison { pairs: List<(Int, Int)>, score: Int, readings: List<List<Int>> }
 
 pub fn compare(drawn: [Mark], model: [Mark]) -> Comparison {
@@ -65,6 +70,9 @@ pub fn compare(drawn: [Mark], model: [Mark]) -> Comparison {
   rule_out(edit table, (i, j, _) => {
     drawn[i].slant is some(a) and model[j].slant is some(b) and 60 < (a - b).abs() < 120
   })
+
+  (lengths, model_lengths) = (drawn.map(mark => mark.length()), model.map(mark => mark.length()))
+  rule_out(edit table, (i, j, _) => model_lengths[j] > 76 and 4 * lengths[i] < model_lengths[j])
 
   var drawn_limits = List.filled(drawn.size, too_far)
   var model_limits = List.filled(model.size, too_far)

@@ -10,7 +10,7 @@ import ./pairing {
 }
 import ./sketch { Sketch }
 import ./slant { Slant, is_across, lies_across, slant_code }
-import ./stub { Length, length_of }
+import ./stub { Length, is_stub, length_of, min_length }
 import ./trace {
   Trace, are_distinct, max_feature, only_a_repeat_is_at_no_distance, plain_either_way,
 }
@@ -139,8 +139,8 @@ pub fn score_if_at_least(drawn: Drawing, model: Model, min_score: Int) -> Score?
   if score >= min_score { score } else { none }
 }
 
-// Returns the best pairing in which no stroke lies across its partner, and no copy gives way to a
-// far worse fit. That can only lower a score, so an estimate is still a limit on it, and the models
+// Returns the best pairing in which no stroke is unlike its partner, and no copy gives way to a far
+// worse fit. That can only lower a score, so an estimate is still a limit on it, and the models
 // that one rules out never need this.
 simd fn pair_up(take table: Table, drawn: Drawing, model: Model) -> Comparison {
   require table.drawn_count == drawn.slants.size and table.model_count == model.slants.size
@@ -154,10 +154,15 @@ simd fn pair_up(take table: Table, drawn: Drawing, model: Model) -> Comparison {
     j => slant_code(model.slants[j]),
     (a, b, _) => lies_across(a, b),
   )
-  spec uncrossed = table
+  table.rule_out(
+    i => drawn.lengths[i],
+    j => min_length(model.lengths[j]),
+    (length, least, _) => length < least,
+  )
+  spec alike = table
   prove every i, _ in drawn.slants {
     every j, _ in model.slants {
-      if is_sole_copy(old table, drawn, model, i, j) { is_clear_copy(uncrossed, i, j) }
+      if is_sole_copy(old table, drawn, model, i, j) { is_clear_copy(alike, i, j) }
     }
   }
 
@@ -170,7 +175,7 @@ simd fn pair_up(take table: Table, drawn: Drawing, model: Model) -> Comparison {
   table.rule_out(_ => i32(0), j => limits.model[j], (_, limit, distance) => distance > limit)
   prove every i, _ in drawn.slants {
     every j, _ in model.slants {
-      if is_clear_copy(uncrossed, i, j) { table.allows_only(i, j) }
+      if is_clear_copy(alike, i, j) { table.allows_only(i, j) }
     }
   }
 
@@ -200,25 +205,31 @@ pub spec fn pairs_the_copies(pairs: [Pair], table: Table, drawn: Drawing, model:
   }
 }
 
-// Drawn stroke `i` lies on model stroke `j`, and not across it. Any other partner for either of
-// them lies across it, or fits far worse.
+// Drawn stroke `i` lies across model stroke `j`, or is a stub of it.
+pub spec fn is_unlike(drawn: Drawing, model: Model, i: Size, j: Size) -> Bool {
+  is_across(drawn.slants[i], model.slants[j]) or is_stub(drawn.lengths[i], model.lengths[j])
+}
+
+// Drawn stroke `i` lies on model stroke `j`, and isn't unlike it. Any other partner for either of
+// them is unlike it, or fits far worse.
 pub spec fn is_sole_copy(table: Table, drawn: Drawing, model: Model, i: Size, j: Size) -> Bool {
   opaque
 
   near = table.at(i, j)
   0 <= near <= 15_000
-    and not is_across(drawn.slants[i], model.slants[j])
-    and (every other, proper in model.slants {
-      other == j or is_across(drawn.slants[i], proper) or is_far_worse(table.at(i, other), near)
+    and not is_unlike(drawn, model, i, j)
+    and (every other, _ in model.slants {
+      other == j or is_unlike(drawn, model, i, other) or is_far_worse(table.at(i, other), near)
     })
-    and every other, slant in drawn.slants {
-      other == i or is_across(slant, model.slants[j]) or is_far_worse(table.at(other, j), near)
+    and every other, _ in drawn.slants {
+      other == i or is_unlike(drawn, model, other, j) or is_far_worse(table.at(other, j), near)
     }
 }
 
 pub spec fn is_exact_copy(drawn: Drawing, model: Model) -> Bool {
   has_same_strokes(drawn.traces, model.strokes)
     and drawn.slants == model.slants
+    and drawn.lengths == model.lengths
     and are_distinct(drawn.traces)
 }
 
@@ -228,12 +239,12 @@ spec fn has_same_strokes(drawn: [Trace], model: [Folded]) -> Bool {
     and every at, stroke in model { stroke.source == drawn[at] }
 }
 
-// No stroke may be read as one that it lies across, or be misread.
+// No stroke may be read as one that it's unlike, or be misread.
 pub spec fn is_fair(readings: Table, table: Table, drawn: Drawing, model: Model) -> Bool {
-  every i, slant in drawn.slants {
-    every j, proper in model.slants {
+  every i, _ in drawn.slants {
+    every j, _ in model.slants {
       if readings.allows(i, j) {
-        not is_across(slant, proper) and not is_misread(table, drawn, model, i, j)
+        not is_unlike(drawn, model, i, j) and not is_misread(table, drawn, model, i, j)
       }
     }
   }
@@ -243,8 +254,8 @@ pub spec fn is_fair(readings: Table, table: Table, drawn: Drawing, model: Model)
 pub spec fn is_misread(table: Table, drawn: Drawing, model: Model, i: Size, j: Size) -> Bool {
   opaque
 
-  any other, proper in model.slants {
-    not is_across(drawn.slants[i], proper) and is_far_worse(table.at(i, j), table.at(i, other))
+  any other, _ in model.slants {
+    not is_unlike(drawn, model, i, other) and is_far_worse(table.at(i, j), table.at(i, other))
   }
 }
 

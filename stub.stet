@@ -22,6 +22,16 @@ inline fn span(trace: Trace, row: Int) -> Int {
   high - low
 }
 
+// A model stroke up to this long, about 18 on the samples' grid, is a dot. A tap will do for it.
+const max_dot_length = 76
+
+// Returns how long a stroke has to be, to stand for a model stroke.
+pub inline fn min_length(model: Length) -> Length {
+  claim every drawn: Length { (drawn < result) == is_stub(drawn, model) }
+
+  if model > max_dot_length { (model + 3) / 4 } else { 0 }
+}
+
 // The model stroke is longer than a dot, and the drawn one is under a quarter of its length.
 pub spec fn is_stub(drawn: Length, model: Length) -> Bool {
   10 * model > 6 * 128 and 4 * drawn < model
