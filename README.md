@@ -71,7 +71,7 @@ degree. These have no slant, in an attempt or in a model, and so never lie acros
 A stroke is a **stub** of a model stroke if it's **under a quarter as long**, and the model stroke
 is longer than a dot: over 0.6 of its character's radius, or about 18 on the grid. Those two are
 never paired either. So a tap will do for a dot, but in place of a bar it's one extra stroke and one
-missing. A length is the diagonal of the box around a stroke.
+missing. A length is the diagonal of the box around a stroke, once the drawing is lined up.
 
 Two strokes **lie on** each other if they're within about a twelfth of the character, or 8 on that
 grid, with a difference in slant counting as distance. Take the nearest model stroke that a drawn

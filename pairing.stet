@@ -4,6 +4,7 @@ part proofs/pairing
 
 import graph
 import ./band { Lanes, lanes }
+import ./overlay { Scale, unit_scale }
 
 // Strokes this far apart are never paired. It's about what a stroke gets for being a third of the
 // character out of place.
@@ -14,7 +15,13 @@ pub const perfect_score = 1000
 pub type Score = Int where 0 <= it <= perfect_score
 
 // The distances from `band.measure`. Spare lanes are never nearer than `too_far`.
-pub data Table { drawn_count: Size, model_count: Size, cells: List<Lanes> }
+pub data Table {
+  drawn_count: Size,
+  model_count: Size,
+  cells: List<Lanes>,
+  // What the drawing was scaled by, before it was measured.
+  scale: Scale = unit_scale,
+}
 
 pub data Pair { drawn: Size, model: Size }
 pub data Pairing { pairs: List<Pair>, score: Score }

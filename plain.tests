@@ -66,12 +66,14 @@ fn Mark.length(self) -> Int {
 pub data Comparison { pairs: List<(Int, Int)>, score: Int, readings: List<List<Int>> }
 
 pub fn compare(drawn: [Mark], model: [Mark]) -> Comparison {
-  var table = line_up(drawn.map(mark => mark.trace), model.map(mark => mark.trace))
+  fit = line_up(drawn.map(mark => mark.trace), model.map(mark => mark.trace))
+  var table = copy fit.table
   rule_out(edit table, (i, j, _) => {
     drawn[i].slant is some(a) and model[j].slant is some(b) and 60 < (a - b).abs() < 120
   })
 
-  (lengths, model_lengths) = (drawn.map(mark => mark.length()), model.map(mark => mark.length()))
+  lengths = drawn.map(mark => mark.length() * fit.scale / 4096)
+  model_lengths = model.map(mark => mark.length())
   rule_out(edit table, (i, j, _) => model_lengths[j] > 76 and 4 * lengths[i] < model_lengths[j])
 
   var drawn_limits = List.filled(drawn.size, too_far)
@@ -114,20 +116,27 @@ fn nearest_to(table: Table, j: Int) -> Int {
 
 fn score_for(closeness: Int, stroke_count: Int) -> Int { closeness / (100 * max(stroke_count, 1)) }
 
-fn line_up(drawn: [Trace], model: [Trace]) -> Table {
-  centered = measure(drawn, model)
+// The distances, and what the drawing was scaled by, in 4096ths.
+type Fit { table: Table, scale: Int }
+
+fn line_up(drawn: [Trace], model: [Trace]) -> Fit {
+  centered = Fit { table: measure(drawn, model), scale: 4096 }
   var from = List<Trace>(), to = List<Trace>()
-  for i, row in centered {
+  for i, row in centered.table {
     j = row.find_min_by(each => each) else continue
-    if row[j] < too_far and row[j] == nearest_to(centered, j) {
+    if row[j] < too_far and row[j] == nearest_to(centered.table, j) {
       from.push(drawn[i])
       to.push(model[j])
     }
   }
 
   if from.is_empty() { return centered }
-  anchored = measure(lay_over(drawn, from, to), model)
-  if estimate(anchored, model.size) > estimate(centered, model.size) { anchored } else { centered }
+  anchored = lay_over(drawn, model, from, to)
+  if estimate(anchored.table, model.size) > estimate(centered.table, model.size) {
+    anchored
+  } else {
+    centered
+  }
 }
 
 fn estimate(table: Table, model_count: Size) -> Int {
@@ -136,7 +145,7 @@ fn estimate(table: Table, model_count: Size) -> Int {
   score_for(min(by_drawn, by_model), table.size + model_count)
 }
 
-fn lay_over(take drawn: List<Trace>, from: [Trace], to: [Trace]) -> List<Trace> {
+fn lay_over(take drawn: List<Trace>, model: [Trace], from: [Trace], to: [Trace]) -> Fit {
   ratio = if variance(from) > 0.0 { (variance(to) / variance(from)).sqrt() } else { 1.0 }
   scale = (ratio * 4096.0).to_int_clamped(1024, 16_384)
   for row in [0, 16] {
@@ -148,7 +157,7 @@ fn lay_over(take drawn: List<Trace>, from: [Trace], to: [Trace]) -> List<Trace> 
     }
   }
 
-  drawn
+  Fit { table: measure(drawn, model), scale }
 }
 
 fn total(traces: [Trace], row: Int) -> Int { traces.sum(trace => trace[row..row + samples].sum()) }

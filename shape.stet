@@ -4,7 +4,7 @@ part proofs/shape
 
 import ./band { Band, Folded, Sums, bands_of, holds, is_cell, lanes, measure }
 import ./copies { Limits, is_clear_copy, is_far_worse }
-import ./overlay { Moments, Overlay }
+import ./overlay { Moments, Overlay, Scale, unit_scale }
 import ./pairing {
   Estimate, Pair, Pairing, Score, Table, max_score, no_pairing_beats_the_counts, too_far,
 }
@@ -38,6 +38,12 @@ pub simd fn Drawing.of(take sketch: Sketch) -> Drawing {
 }
 
 pub fn Drawing.sums(self, at: Size) -> Sums { @bands[at / lanes].sums(at % lanes) }
+
+// Returns a stroke's length once it's lined up. In the drawing's own frame, a far slip of the pen
+// makes every other stroke short.
+pub inline fn Drawing.length(self, at: Size, scale: Scale) -> i32 {
+  i32(@lengths[at]) * scale / unit_scale
+}
 
 // A model's sketch, with its strokes folded.
 pub data Model {
@@ -88,7 +94,7 @@ pub fn compare(drawn: Drawing, model: Model) -> Comparison {
 // Returns the distances between the strokes of two characters, once they're lined up.
 pub fn distances(drawn: Drawing, model: Model) -> Table {
   claim is_plain_once_lined_up(result, drawn.traces, model.strokes)
-  claim if is_exact_copy(drawn, model) { is_plain(result, drawn.traces, model.strokes) }
+  claim if is_exact_copy(drawn, model) { is_plain_as_they_lie(result, drawn.traces, model.strokes) }
 
   line_up(drawn, model.strokes).table
 }
@@ -112,12 +118,17 @@ pub spec fn is_plain(table: Table, drawn: [Trace], model: [Folded]) -> Bool {
     }
 }
 
+pub spec fn is_plain_as_they_lie(table: Table, drawn: [Trace], model: [Folded]) -> Bool {
+  is_plain(table, drawn, model) and table.scale == 4096
+}
+
 // The same, for the drawn strokes as they lie or once they've all been moved in one way.
 pub spec fn is_plain_once_lined_up(table: Table, drawn: [Trace], model: [Folded]) -> Bool {
   opaque
 
-  is_plain(table, drawn, model) or any overlay: Overlay {
+  is_plain_as_they_lie(table, drawn, model) or any overlay: Overlay {
     is_plain(table, drawn.map(trace => overlay.plain_moved(trace)), model)
+      and table.scale == overlay.scale
   }
 }
 
@@ -149,14 +160,15 @@ simd fn pair_up(take table: Table, drawn: Drawing, model: Model) -> Comparison {
   claim result.is_scored_by(old table)
   claim pairs_the_copies(result.pairs, old table, drawn, model)
 
+  scale = table.scale
   table.rule_out(
     i => slant_code(drawn.slants[i]),
     j => slant_code(model.slants[j]),
     (a, b, _) => lies_across(a, b),
   )
   table.rule_out(
-    i => drawn.lengths[i],
-    j => min_length(model.lengths[j]),
+    i => drawn.length(i, scale),
+    j => i32(min_length(model.lengths[j])),
     (length, least, _) => length < least,
   )
   spec alike = table
@@ -206,8 +218,9 @@ pub spec fn pairs_the_copies(pairs: [Pair], table: Table, drawn: Drawing, model:
 }
 
 // Drawn stroke `i` lies across model stroke `j`, or is a stub of it.
-pub spec fn is_unlike(drawn: Drawing, model: Model, i: Size, j: Size) -> Bool {
-  is_across(drawn.slants[i], model.slants[j]) or is_stub(drawn.lengths[i], model.lengths[j])
+pub spec fn is_unlike(table: Table, drawn: Drawing, model: Model, i: Size, j: Size) -> Bool {
+  is_across(drawn.slants[i], model.slants[j])
+    or is_stub(drawn.length(i, table.scale), model.lengths[j])
 }
 
 // Drawn stroke `i` lies on model stroke `j`, and isn't unlike it. Any other partner for either of
@@ -217,12 +230,16 @@ pub spec fn is_sole_copy(table: Table, drawn: Drawing, model: Model, i: Size, j:
 
   near = table.at(i, j)
   0 <= near <= 15_000
-    and not is_unlike(drawn, model, i, j)
+    and not is_unlike(table, drawn, model, i, j)
     and (every other, _ in model.slants {
-      other == j or is_unlike(drawn, model, i, other) or is_far_worse(table.at(i, other), near)
+      other == j
+        or is_unlike(table, drawn, model, i, other)
+        or is_far_worse(table.at(i, other), near)
     })
     and every other, _ in drawn.slants {
-      other == i or is_unlike(drawn, model, other, j) or is_far_worse(table.at(other, j), near)
+      other == i
+        or is_unlike(table, drawn, model, other, j)
+        or is_far_worse(table.at(other, j), near)
     }
 }
 
@@ -244,7 +261,7 @@ pub spec fn is_fair(readings: Table, table: Table, drawn: Drawing, model: Model)
   every i, _ in drawn.slants {
     every j, _ in model.slants {
       if readings.allows(i, j) {
-        not is_unlike(drawn, model, i, j) and not is_misread(table, drawn, model, i, j)
+        not is_unlike(table, drawn, model, i, j) and not is_misread(table, drawn, model, i, j)
       }
     }
   }
@@ -255,18 +272,25 @@ pub spec fn is_misread(table: Table, drawn: Drawing, model: Model, i: Size, j: S
   opaque
 
   any other, _ in model.slants {
-    not is_unlike(drawn, model, i, other) and is_far_worse(table.at(i, j), table.at(i, other))
+    not is_unlike(table, drawn, model, i, other)
+      and is_far_worse(table.at(i, j), table.at(i, other))
   }
 }
 
 type Fit { table: Table, estimate: Estimate }
 
-fn Fit.of(bands: [Band], drawn_count: Size, drawn: ProofOnly<List<Trace>>, model: [Folded]) -> Fit {
+fn Fit.of(
+  bands: [Band],
+  drawn_count: Size,
+  drawn: ProofOnly<List<Trace>>,
+  scale: Scale,
+  model: [Folded],
+) -> Fit {
   proved require holds(bands, drawn) and drawn.size == drawn_count
-  claim is_plain(result.table, drawn, model)
+  claim is_plain(result.table, drawn, model) and result.table.scale == scale
   claim result.table.scores_at_most(result.estimate.max_score)
 
-  table = Table { drawn_count, model_count: model.size, cells: measure(bands, model) }
+  table = Table { drawn_count, model_count: model.size, cells: measure(bands, model), scale }
   prove every i in 0..bands.size * 16 {
     every j, stroke in model {
       is_cell(table.cells[i / 16 * model.size + j], bands[i / 16], stroke)
@@ -283,9 +307,11 @@ simd fn line_up(drawn: Drawing, model: [Folded]) -> Fit {
   claim result.table.scores_at_most(result.estimate.max_score)
 
   // An exact copy isn't moved.
-  claim if has_same_strokes(drawn.traces, model) { is_plain(result.table, drawn.traces, model) }
+  claim if has_same_strokes(drawn.traces, model) {
+    is_plain_as_they_lie(result.table, drawn.traces, model)
+  }
 
-  centered = Fit.of(drawn.bands, drawn.traces.size, proof_only(drawn.traces), model)
+  centered = Fit.of(drawn.bands, drawn.traces.size, proof_only(drawn.traces), unit_scale, model)
   proof if has_same_strokes(drawn.traces, model) {
     a_copy_could_score_1000(centered.table, drawn.traces, model, centered.estimate.max_score)
   }
@@ -301,6 +327,7 @@ simd fn line_up(drawn: Drawing, model: [Folded]) -> Fit {
 
   overlay = Overlay.of(from, to)
   spec moved = drawn.traces.map(trace => overlay.plain_moved(trace))
-  anchored = Fit.of(overlay.moved(drawn.bands), drawn.traces.size, proof_only(moved), model)
+  anchored =
+    Fit.of(overlay.moved(drawn.bands), drawn.traces.size, proof_only(moved), overlay.scale, model)
   if anchored.estimate.max_score > centered.estimate.max_score { anchored } else { centered }
 }

@@ -175,7 +175,7 @@ pub fn Coach.review(self, target: Str, attempt: [Stroke]) -> Review fails Proble
       every j, proper in model.origins {
         if result.feedback.partners[stroke.index] == proper.index {
           not is_across(drawn.shape.slants[i], model.shape.slants[j])
-            and not is_stub(drawn.shape.lengths[i], model.shape.lengths[j])
+            and not is_stub(drawn.shape.length(i, table.scale), model.shape.lengths[j])
             and not is_misread(table, drawn.shape, model.shape, i, j)
         }
       }

@@ -301,6 +301,13 @@ test "a tap or a flick in place of a bar is one missing stroke and one extra" {
     == ["Stroke {number} of the model is missing.", "Your stroke {number} is extra."]
 }
 
+test "a far slip of the pen shrinks the other strokes, but doesn't make stubs of them" {
+  (name, path) = each(("目", "398,-369 408,-387"), ("病", "448,497 433,514"))
+  model = model_of(name)
+  expect ward_coach().review(name, model + strokes(path)).feedback.advice()
+    == ["Your stroke {model.size + 1} is extra."]
+}
+
 // A character of one to nine samples, which has up to about 80 strokes, on a grid of 9000.
 fn any_character(edit rng: random.Rng) -> List<Stroke> {
   side = i32(rng.between(1, 3))

@@ -27,12 +27,10 @@ const max_dot_length = 76
 
 // Returns how long a stroke has to be, to stand for a model stroke.
 pub inline fn min_length(model: Length) -> Length {
-  claim every drawn: Length { (drawn < result) == is_stub(drawn, model) }
+  claim every drawn: Size { (drawn < result) == is_stub(drawn, model) }
 
   if model > max_dot_length { (model + 3) / 4 } else { 0 }
 }
 
 // The model stroke is longer than a dot, and the drawn one is under a quarter of its length.
-pub spec fn is_stub(drawn: Length, model: Length) -> Bool {
-  10 * model > 6 * 128 and 4 * drawn < model
-}
+pub spec fn is_stub(drawn: Int, model: Int) -> Bool { 10 * model > 6 * 128 and 4 * drawn < model }
