@@ -177,6 +177,19 @@ test "missing and extra strokes are named" {
     == ["This looks like 休, not 体.", "Stroke 7 of the model is missing."]
 }
 
+test "a character that's left unfinished is only told what's still to come" {
+  (name, count) = each(("手", 2), ("三", 2), ("薬", 11), ("薬", 12), ("護", 14), ("護", 16))
+  model = model_of(name)
+  expect ward_coach().review(name, model[..count]).feedback.advice()
+    == List.filled_by(model.size - count, at => "Stroke {count + at + 1} of the model is missing.")
+}
+
+test "a stray stroke beside a character of two strokes is its only fault" {
+  model = strokes("28,16 28,60 / 72,12 70,58 42,92")
+  expect review_of(model, model + strokes("11,61 10,25")).feedback.advice()
+    == ["Your stroke 3 is extra."]
+}
+
 test "a near tie names both characters, whatever the verdict" {
   expect advice_for("カ", "カ", [0, 1])
     == ["The strokes are right for カ.", "It could be read as カ or 力."]
