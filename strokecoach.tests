@@ -536,6 +536,37 @@ test "no slant of any stroke of a sample gets an exact copy blamed" {
   }
 }
 
+// A single stroke could be any that's like it, so at least two are drawn.
+test "if half or more of any character is copied exactly, the rest is all that's blamed" (
+  seed: u32,
+) {
+  var rng = random.new(seed)
+  model = any_character(edit rng)
+  var order: List<Size> = List.filled_by(model.size, at => at)
+  if rng.chance(0.5) { rng.shuffle(edit order) }
+  count = rng.between(min(max(model.size.ceil_div(2), 2), model.size), model.size)
+  kept = order[..count].sorted()
+  found = review_of(model, kept.map(at => model[at])).feedback
+  expect found.partners == kept.map(at => some(at))
+  expect found.reversed.is_empty() and found.out_of_order.is_empty()
+}
+
+// A stray moves the frame most in a character of a few strokes, so every sample is tried too.
+test "a stray stroke in or near an exact copy of any character is all that's blamed" (seed: u32) {
+  var rng = random.new(seed)
+  var models = characters.all().map(((_, sample)) => {
+    sample.map(stroke => stroke.map(p => Point { x: 90 * p.x, y: 90 * p.y }))
+  })
+
+  models.push(any_character(edit rng))
+  for model in models.filter(character => character.size >= 2) {
+    (x, y) = (rng.between(-3000, 12_000), rng.between(-3000, 12_000))
+    stray = Bar { ..any_bar(6000, edit rng), x, y }.turned_by(0)
+    expect review_of(model, model + [stray]).feedback.advice()
+      == ["Your stroke {model.size + 1} is extra."]
+  }
+}
+
 test "a wrong dot gets no other stroke of shaky writing blamed" {
   (name, number, path) =
     each(("診", 1, "24,8 16,16"), ("護", 11, "38,26 54,42"), ("護", 13, "65,24 74,29"))
