@@ -18,6 +18,8 @@ None.
    slant, none of my exact copies is called reversed or read as another stroke of the model, unless
    the wrong one lies on top of it.
 8. A tap or a flick never stands for a model stroke that's longer than a dot.
+9. If I copy half or more of a character exactly, or all of it with a stray stroke nearby, none of
+   my copies is blamed or read as another stroke, unless the ink fits the model as well that way.
 
 ## Other rules
 - A stroke that's about a third of the character out of place counts as one extra stroke and one

@@ -85,8 +85,10 @@ settle which stroke is which:
   and the later is extra**, unless the first can't be paired with that model stroke, or fits it far
   worse than one that it copies. So if stroke 1 of 士 is drawn upright, on top of stroke 2, it's read
   as stroke 2, and the real stroke 2 is called extra.
-- Size and place come from the ink. In a character of a few strokes, a long one that's far out of
-  place can shift the others so much that they're misread.
+- Size and place come from the ink. If as many strokes are drawn as the model has, a long one that's
+  far out of place can shift the others so much that they're misread. So can a far slip of the pen
+  that makes the ink over four times as large.
+- Strokes that fit the model as well in two places, as one bar of 二 does, may be read as either.
 
 A **very short stroke** is never called reversed. That's one under 0.15 of its character's radius,
 or about 5 on the grid, if its model stroke is as short. The limit falls as the model stroke gets
@@ -101,11 +103,13 @@ demo/ is a short lesson with 32 sample characters. Build and run it with
 2. Each is resampled to 16 positions and headings, as 64 small integers, and given a slant
    (sketch.stet).
 3. SIMD code measures every drawn stroke against every model stroke, both ways (band.stet).
-4. The drawing is laid over the model by its clearest matches and measured again (shape.stet), and
-   the strokes are paired for the highest score (pairing.stet), leaving out the pairs that lie
+4. The drawing is laid over the model by its clearest matches and measured again (shape.stet). If
+   the numbers of strokes differ, it's also laid over by each guess at the longest stroke's partner.
+   The fit that could score highest is kept.
+5. The strokes are paired for the highest score (pairing.stet), leaving out the pairs that lie
    across each other (slant.stet), have a stub (stub.stet) or would part a copy from its model
    (copies.stet).
-5. The real order and direction are brought back for the feedback (links.stet, feedback.stet).
+6. The real order and direction are brought back for the feedback (links.stet, feedback.stet).
 
 Few models get as far as step 4, because two upper limits on the score rule out those that can't be
 likely. The first takes 64 models at a time, and holds however the drawing is lined up (sieve.stet).
@@ -113,13 +117,14 @@ The second follows from step 3 (screen.stet). Neither changes an answer.
 
 ## Speed
 bench/ teaches 2,136 characters of 11 strokes on average, and then judges 10,000 attempts. Run it
-with `stet build bench/main.stet -o tmp/bench && tmp/bench`. On one x86-64 core, teaching took 13 ms
-and an attempt took 0.04 ms on average with AVX-512, or 0.09 ms without it. The whole program peaked
-at 5.6 MB. A scrawl takes about five times the average, since fewer models can be ruled out.
+with `stet build bench/main.stet -o tmp/bench && tmp/bench`. On one x86-64 core, teaching took 11 ms
+and an attempt took 0.05 ms on average with AVX-512, or 0.08 ms without it. The whole program peaked
+at 5.8 MB. A scrawl takes about six times the average, since fewer models can be ruled out.
 
-A character of more than 32 strokes skips the sieve. The time and memory of one comparison grow with
-drawn strokes times model strokes, which test/full-size.stet measures. The package starts no
-threads, and judging doesn't change a coach, so a caller's threads can share one.
+A character of more than 32 strokes skips the sieve, and one of more than 100 skips the guesses. The
+time and memory of one fit grow with drawn strokes times model strokes, which test/full-size.stet
+measures. The package starts no threads, and judging doesn't change a coach, so a caller's threads
+can share one.
 
 ## What's proved
 These hold for every call that returns. The claims are on the calls in strokecoach.stet and on
@@ -129,7 +134,8 @@ distance and slant here is that of the resampled strokes.
 **Distances**
 - The SIMD distance from each drawn stroke to each model stroke equals a plain sum of squares, taken
   in the nearer of the two directions. That holds for the drawing as it lies, and after lining up
-  has moved and scaled it. Choosing a good move is only tested.
+  has moved and scaled it. Choosing a good move is only tested, and so is that an unfinished
+  character or a stray stroke gets no exact copy blamed.
 - Reordering an attempt's strokes, or drawing any from their other ends, changes neither its score,
   nor the candidates and their scores, nor the reading.
 

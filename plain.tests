@@ -66,7 +66,7 @@ fn Mark.length(self) -> Int {
 pub data Comparison { pairs: List<(Int, Int)>, score: Int, readings: List<List<Int>> }
 
 pub fn compare(drawn: [Mark], model: [Mark]) -> Comparison {
-  fit = line_up(drawn.map(mark => mark.trace), model.map(mark => mark.trace))
+  fit = line_up(drawn, model)
   var table = copy fit.table
   rule_out(edit table, (i, j, _) => {
     drawn[i].slant is some(a) and model[j].slant is some(b) and 60 < (a - b).abs() < 120
@@ -119,24 +119,33 @@ fn score_for(closeness: Int, stroke_count: Int) -> Int { closeness / (100 * max(
 // The distances, and what the drawing was scaled by, in 4096ths.
 type Fit { table: Table, scale: Int }
 
-fn line_up(drawn: [Trace], model: [Trace]) -> Fit {
-  centered = Fit { table: measure(drawn, model), scale: 4096 }
-  var from = List<Trace>(), to = List<Trace>()
-  for i, row in centered.table {
+fn line_up(drawn_marks: [Mark], model_marks: [Mark]) -> Fit {
+  (drawn, model) = (drawn_marks.map(mark => mark.trace), model_marks.map(mark => mark.trace))
+  var best = Fit { table: measure(drawn, model), scale: 4096 }
+  var anchors = List<(Int, Int)>()
+  for i, row in best.table {
     j = row.find_min_by(each => each) else continue
-    if row[j] < too_far and row[j] == nearest_to(centered.table, j) {
-      from.push(drawn[i])
-      to.push(model[j])
-    }
+    if row[j] < too_far and row[j] == nearest_to(best.table, j) { anchors.push((i, j)) }
   }
 
-  if from.is_empty() { return centered }
-  anchored = lay_over(drawn, model, from, to)
-  if estimate(anchored.table, model.size) > estimate(centered.table, model.size) {
-    anchored
-  } else {
-    centered
+  var tries: List<List<(Int, Int)>> = [anchors]
+  for guess in guesses(drawn_marks, model_marks) { tries.push([guess]) }
+  for pairs in tries {
+    if pairs.is_empty() { continue }
+    fit = lay_over(drawn, model, pairs.map(pair => drawn[pair.0]), pairs.map(pair => model[pair.1]))
+    if estimate(fit.table, model.size) > estimate(best.table, model.size) { best = take fit }
   }
+
+  best
+}
+
+fn guesses(drawn: [Mark], model: [Mark]) -> List<(Int, Int)> {
+  if drawn.size == model.size or drawn.size > 100 or model.size > 100 { return [] }
+  if drawn.size > model.size { return guesses(model, drawn).map(((j, i)) => (i, j)) }
+  i = drawn.find_max_by(mark => mark.length()) else return []
+  List.filled_by(model.size, j => (i, j)).filter(((_, j)) => {
+    not (drawn[i].slant is some(a) and model[j].slant is some(b) and 30 < (a - b).abs() < 150)
+  })
 }
 
 fn estimate(table: Table, model_count: Size) -> Int {

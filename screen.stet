@@ -1,15 +1,15 @@
 // Rules a model out in a fraction of the time that lining up takes.
 //
-// Lining up keeps the better of two tables. This works out the first, and so the overlay, exactly.
-// Moving and scaling a drawing changes its products with a model in a simple way, so the second
-// table follows from the first one's terms, apart from rounding.
+// Lining up keeps the best of several tables. This works out the first, and the overlays, exactly.
+// Moving and scaling a drawing changes its products with a model in a simple way, so the other
+// tables follow from the first one's terms, apart from rounding.
 
 import masks
 import ./band { Band, Folded, Lanes, Sums, Terms, lanes }
 import ./layout { smaller }
 import ./overlay { Moments, Overlay, unit_scale }
 import ./pairing { Choices, min_closeness, too_far }
-import ./shape { Drawing, Model }
+import ./shape { Drawing, Model, guesses, overlay_by }
 import ./trace { samples }
 
 // Rounding moves each of a stroke's 32 positions by up to a half, which takes less than d / 64 +
@@ -75,10 +75,28 @@ pub simd fn Screen.passes(
     and could_be_close(bands.size, count, needed, (at, j) => as_they_lie(@terms[at * count + j]))
   if is_close { return true }
 
-  if from.count == 0 { return false }
-  overlay = Overlay.of(from, to)
-  could_be_close(bands.size, count, needed, (at, j) => {
-    distances_after(overlay, bands[at], strokes[j].sums, @terms[at * count + j])
+  if from.count > 0 and @could_be_close_after(Overlay.of(from, to), bands, strokes, needed) {
+    return true
+  }
+
+  for guess in guesses(drawn, model) {
+    if @could_be_close_after(overlay_by([guess], drawn, model), bands, strokes, needed) {
+      return true
+    }
+  }
+
+  false
+}
+
+inline fn Screen.could_be_close_after(
+  self,
+  overlay: Overlay,
+  bands: [Band],
+  model: [Folded],
+  needed: Int,
+) -> Bool {
+  could_be_close(bands.size, model.size, needed, (at, j) => {
+    distances_after(overlay, bands[at], model[j].sums, @terms[at * model.size + j])
   })
 }
 

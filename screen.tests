@@ -36,13 +36,19 @@ test "a sample is ruled out for another, and not for itself" {
 
 // Rounding takes most off a distance when every position is rounded toward the model's. So the
 // model stroke here is the moved one, shifted by each number of units that leaves it near enough to
-// pair.
+// pair. A guess may start from anywhere in the frame, where the floats are largest.
 test "the limit on a moved distance holds at the worst rounding" (seed: u32) {
   var rng = random.new(seed)
-  trace = any_trace(edit rng, 100)
+  reach = if rng.chance(0.5) { 0 } else { 920 }
+  (x, y) = (rng.between(-reach, reach), rng.between(-reach, reach))
+  var trace = any_trace(edit rng, 100)
+  for k, edit position in trace.positions {
+    position += i16(if k < 16 { x } else { y })
+  }
+
   overlay = Overlay {
-    from_x: i16(rng.between(-50, 50)),
-    from_y: i16(rng.between(-50, 50)),
+    from_x: i16(x + rng.between(-50, 50)),
+    from_y: i16(y + rng.between(-50, 50)),
     scale: i16(if rng.chance(0.5) { 4096 * rng.between(1, 4) } else { rng.between(1024, 16_384) }),
     to_x: i16(rng.between(-340, 340)),
     to_y: i16(rng.between(-340, 340)),

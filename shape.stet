@@ -9,7 +9,7 @@ import ./pairing {
   Estimate, Pair, Pairing, Score, Table, max_score, no_pairing_beats_the_counts, too_far,
 }
 import ./sketch { Sketch }
-import ./slant { Slant, is_across, lies_across, slant_code }
+import ./slant { Slant, could_run_along, is_across, lies_across, slant_code }
 import ./stub { Length, is_stub, length_of, min_length }
 import ./trace {
   Trace, are_distinct, max_feature, only_a_repeat_is_at_no_distance, plain_either_way,
@@ -96,7 +96,7 @@ pub fn distances(drawn: Drawing, model: Model) -> Table {
   claim is_plain_once_lined_up(result, drawn.traces, model.strokes)
   claim if is_exact_copy(drawn, model) { is_plain_as_they_lie(result, drawn.traces, model.strokes) }
 
-  line_up(drawn, model.strokes).table
+  line_up(drawn, model).table
 }
 
 // The table has the plain distance from each drawn stroke to each model stroke. Nothing in a spare
@@ -144,7 +144,7 @@ pub fn score_if_at_least(drawn: Drawing, model: Model, min_score: Int) -> Score?
 
   proof if distances(drawn, model) returns table { no_pairing_beats_the_counts(table) }
   if max_score(drawn.traces.size, model.strokes.size) < min_score { return none }
-  fit = line_up(drawn, model.strokes)
+  fit = line_up(drawn, model)
   if fit.estimate.max_score < min_score { return none }
   score = pair_up(fit.table, drawn, model).score
   if score >= min_score { score } else { none }
@@ -301,33 +301,75 @@ fn Fit.of(
 }
 
 // A missing or extra stroke changes the center and size of the ink, which puts every other stroke
-// out of place. So this also tries the drawing with its clearest matches laid over their models.
-simd fn line_up(drawn: Drawing, model: [Folded]) -> Fit {
-  claim is_plain_once_lined_up(result.table, drawn.traces, model)
+// out of place. So this also tries the drawing with its clearest matches laid over their models,
+// and then by each of its `guesses`.
+simd fn line_up(drawn: Drawing, model: Model) -> Fit {
+  claim is_plain_once_lined_up(result.table, drawn.traces, model.strokes)
   claim result.table.scores_at_most(result.estimate.max_score)
 
   // An exact copy isn't moved.
-  claim if has_same_strokes(drawn.traces, model) {
-    is_plain_as_they_lie(result.table, drawn.traces, model)
+  claim if has_same_strokes(drawn.traces, model.strokes) {
+    is_plain_as_they_lie(result.table, drawn.traces, model.strokes)
   }
 
-  centered = Fit.of(drawn.bands, drawn.traces.size, proof_only(drawn.traces), unit_scale, model)
-  proof if has_same_strokes(drawn.traces, model) {
-    a_copy_could_score_1000(centered.table, drawn.traces, model, centered.estimate.max_score)
+  var best =
+    Fit.of(drawn.bands, drawn.traces.size, proof_only(drawn.traces), unit_scale, model.strokes)
+  proof if has_same_strokes(drawn.traces, model.strokes) {
+    a_copy_could_score_1000(best.table, drawn.traces, model.strokes, best.estimate.max_score)
   }
 
-  anchors = centered.estimate.anchors
-  if anchors.is_empty() { return centered }
-
-  var from = Moments {}, to = Moments {}
-  for anchor in anchors {
-    from.add(drawn.sums(anchor.drawn))
-    to.add(model[anchor.model].sums)
+  if not best.estimate.anchors.is_empty() {
+    fit = Fit.moved(drawn, overlay_by(best.estimate.anchors, drawn, model), model.strokes)
+    if fit.estimate.max_score > best.estimate.max_score { best = take fit }
   }
 
-  overlay = Overlay.of(from, to)
+  for guess in guesses(drawn, model) {
+    fit = Fit.moved(drawn, overlay_by([guess], drawn, model), model.strokes)
+    if fit.estimate.max_score > best.estimate.max_score { best = take fit }
+  }
+
+  best
+}
+
+inline fn Fit.moved(drawn: Drawing, overlay: Overlay, model: [Folded]) -> Fit {
+  claim is_plain_once_lined_up(result.table, drawn.traces, model)
+  claim result.table.scores_at_most(result.estimate.max_score)
+
   spec moved = drawn.traces.map(trace => overlay.plain_moved(trace))
-  anchored =
-    Fit.of(overlay.moved(drawn.bands), drawn.traces.size, proof_only(moved), overlay.scale, model)
-  if anchored.estimate.max_score > centered.estimate.max_score { anchored } else { centered }
+  Fit.of(overlay.moved(drawn.bands), drawn.traces.size, proof_only(moved), overlay.scale, model)
+}
+
+pub inline fn overlay_by(pairs: [Pair], drawn: Drawing, model: Model) -> Overlay {
+  var from = Moments {}, to = Moments {}
+  for pair in pairs {
+    from.add(drawn.sums(pair.drawn))
+    to.add(model.strokes[pair.model].sums)
+  }
+
+  Overlay.of(from, to)
+}
+
+// No character has this many strokes, and the time for guesses grows with the cube of the number.
+const max_guessed_strokes = 100
+
+// Returns pairs to line up by, one at a time, when the numbers of strokes differ. The frame may
+// then be so far off that the clearest matches are wrong. Each has the longest stroke of the
+// character that has fewer, and a stroke of the other that runs the same way.
+pub inline fn guesses(drawn: Drawing, model: Model) -> List<Pair> {
+  (drawn_count, model_count) = (drawn.traces.size, model.strokes.size)
+  var pairs = List<Pair>()
+  if max(drawn_count, model_count) > max_guessed_strokes { return pairs }
+  if drawn_count < model_count and drawn.lengths.find_max_by(length => length) is some(i) {
+    for j, slant in model.slants {
+      if could_run_along(drawn.slants[i], slant) { pairs.push(Pair { drawn: i, model: j }) }
+    }
+  }
+
+  if model_count < drawn_count and model.lengths.find_max_by(length => length) is some(j) {
+    for i, slant in drawn.slants {
+      if could_run_along(slant, model.slants[j]) { pairs.push(Pair { drawn: i, model: j }) }
+    }
+  }
+
+  pairs
 }

@@ -19,9 +19,9 @@ test "every stroke of a shaky copy finds its own model" {
   }
 }
 
-// With fewer strokes, what's left can fit in several ways, as two strokes of 三 do.
-test "leaving out any one of four or more strokes doesn't upset the others" {
-  for (_, model) in characters.all().filter(((_, strokes)) => strokes.size >= 4) {
+// With fewer strokes, what's left can fit in several ways, as one stroke of 二 does.
+test "leaving out any one of three or more strokes doesn't upset the others" {
+  for (_, model) in characters.all().filter(((_, strokes)) => strokes.size >= 3) {
     for skipped in 0..model.size {
       kept = List.filled_by(model.size, at => at).filter(at => at != skipped)
       pairing = compared(sketch(kept.map(at => model[at])), sketch(model))
@@ -38,6 +38,22 @@ test "a stray line beside the character doesn't upset its strokes" {
     pairing = compared(sketch(drawn), sketch(model))
     expect pairing.pairs == List.filled_by(model.size, at => Pair { drawn: at, model: at })
   }
+}
+
+// The strokes are level bars, so the longest could be any of the other character's.
+fn guess_count(drawn: Size, model: Size) -> Size {
+  bars = List.filled_by(max(drawn, model), at => pen([0, i32(at), 100, i32(at)]))
+  guesses(Drawing.of(sketch(bars[..drawn])), Model.of(sketch(bars[..model]))).size
+}
+
+test guess_count {
+  0, 3     => 0
+  2, 3     => 3
+  3, 2     => 3
+  3, 3     => 0
+  99, 100  => 100
+  100, 101 => 0
+  101, 100 => 0
 }
 
 test "ruling a model out never changes an answer" (first: Sketch, second: Sketch) {

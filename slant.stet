@@ -30,3 +30,9 @@ pub spec fn is_across(a: Slant?, b: Slant?) -> Bool {
     and b is some(second)
     and (60 < first - second < 120 or 60 < second - first < 120)
 }
+
+// The slants are within 30 degrees of each other, or one of the strokes has none.
+pub inline fn could_run_along(a: Slant?, b: Slant?) -> Bool {
+  apart = (Int(a else return true) - (b else return true)).abs()
+  min(apart, 180 - apart) <= 30
+}

@@ -10,3 +10,12 @@ test crosses {
   none, 90 => false
   90, none => false
 }
+
+test could_run_along {
+  10, 40   => true
+  10, 41   => false
+  10, 159  => false
+  10, 160  => true
+  none, 90 => true
+  90, none => true
+}
