@@ -1,7 +1,22 @@
 # Notes
 
 ## Open questions about the spec
-None.
+1. **Should one badly shaped stroke fail a character?** Today only the mean score is judged, so in a
+   character of many strokes it passes. 薬 with a straight diagonal for the corner of stroke 6 scores
+   978, and is "written correctly". So is 病 with a dot over three times too long. The alternative is
+   a limit on each pair, and a new kind of feedback, which would fail more shaky writing.
+2. **May a ring start anywhere?** Today it has to start about where the model's does. If the ring of
+   パ is begun at the top, the attempt "looks like ハ". The alternative is to try every start for a
+   closed stroke.
+3. **How short may a stroke be?** Today it has to be a quarter of its model, and a tap will do for
+   any stroke up to about 18 on the grid. That takes in the short uprights of 薬. The alternative is
+   to let the teacher mark which strokes are dots.
+4. **How much may a resting pen tremble?** Today tremor is ignored up to a thirty-second of the
+   widest stroke, and more counts as ink. In a character 100 across, a pause with a tremor of 1 each
+   way can fail good writing. The alternative is for the app to pass in its screen's precision.
+5. **Is it worth more time to line up every attempt by guesses?** Today that's only done if the
+   numbers of strokes differ. With the right number, one long stroke that's far out of place can
+   still get its neighbors misread. Guessing then too would add work to nearly every review.
 
 ## Rules that must always hold
 1. Every stroke that I drew is paired with one model stroke or marked as extra. No model stroke is
@@ -26,7 +41,8 @@ None.
   missing.
 - Strokes are never joined or split, so running two together leaves at least one missing.
 - If there's a choice of strokes to call out of order, those that have their proper number are
-  spared. Of two neighbors that are swapped, the one drawn second is blamed.
+  spared. Otherwise, of two neighbors that are swapped, the one drawn second is blamed. A stroke
+  that has its proper number can still be out of order, as the third is if 右 is drawn 4, 5, 3, 1, 2.
 - A name has one model, so a second accepted form, as そ and き have, needs a name of its own.
 - Characters with equal scores are listed in order of their names.
 - An attempt with no strokes is unreadable, and isn't an error.

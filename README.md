@@ -30,7 +30,8 @@ Your stroke 2 is out of order. It is stroke 1 of the model.
 ```
 
 A stroke is the list of points from pen down to pen up. Size, place and the pen's speed don't
-matter, but points are whole numbers, so use a unit that makes a character 100 or more across.
+matter, but points are whole numbers, so use a unit that makes a character 200 or more across. A
+resting pen's tremor is ignored up to a thirty-second of the widest stroke, and more counts as ink.
 **Teach the look-alikes too.** A coach that knows 土 but not 士 will accept 士 as a slightly
 uneven 土.
 
@@ -59,6 +60,8 @@ the first of these that applies:
 | `:wrong_direction` | The right character, with strokes reversed. |
 | `:near_tie` | Nothing to correct, but it could be read as another character, as 力 and カ can. |
 | `:correct` | Nothing to correct. |
+
+The score is a mean over the strokes, so **one badly shaped stroke among many can pass**.
 
 A stroke **lies across** a model stroke if their slants are **more than 60 degrees apart**. The two
 are never paired, so a dot that slants the wrong way counts as one extra stroke and one missing, in
@@ -147,7 +150,8 @@ distance and slant here is that of the resampled strokes.
   earliest does, and that the pairs are the best of those allowed, are only tested.
 - No two strokes are paired if their slants are more than 60 degrees apart. That strokes up to 30
   degrees off stay paired is only tested.
-- No stroke is paired with a model stroke that it's a stub of.
+- No stroke is paired with a model stroke that it's a stub of. That a stroke which stops halfway
+  stays paired is only tested.
 - Take a stroke that lies on a model stroke after lining up, and may be paired with it. It's never
   read as another that it fits far worse. If every other partner for either of the two fits far
   worse or isn't allowed, it's read as that model stroke, unless it's extra because an earlier
