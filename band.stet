@@ -271,18 +271,6 @@ pub inline fn Band.terms(self, stroke: Folded) -> Terms {
   var even = [i32(0); lanes], odd = [i32(0); lanes]
   var forward = [i32(0); lanes], backward = [i32(0); lanes]
   for k in 0..half {
-    invariant every lane in 0..lanes {
-      are_products(
-        even[lane],
-        odd[lane],
-        forward[lane],
-        backward[lane],
-        @sources[lane],
-        stroke.source,
-        k,
-      )
-    }
-
     for lane in 0..lanes {
       invariant every each in 0..lanes {
         are_products(

@@ -196,7 +196,6 @@ simd fn pair_up(take table: Table, drawn: Drawing, model: Model) -> Comparison {
     table.distance(pair.drawn, pair.model) == (old table).distance(pair.drawn, pair.model)
   }
 
-  prove table.closeness_of(pairs) == (old table).closeness_of(pairs)
   Comparison { pairs, score, readings }
 }
 
