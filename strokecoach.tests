@@ -625,6 +625,51 @@ test is_called_reversed {
   90, 370  => true
 }
 
+test "one badly shaped stroke makes a character misshapen, and leaves its score alone" {
+  (name, number, path, score, fault) = each(
+    ("右", 4, "36,58 76,90", 892, "should bend"),
+    ("薬", 6, "39,33 61,57", 978, "should bend"),
+    ("病", 4, "0,16 25,60", 984, "is too long"),
+    ("薬", 13, "9,76 50,40 91,74", 975, "should be straighter"),
+  )
+
+  found = ward_coach().review(name, with_stroke(name, number, path))
+  expect found.score == score and found.verdict == :misshapen
+  expect found.advice() == [
+    "This is close to {name}, but follow the model's shape more closely.",
+    "Your stroke {number} {fault}.",
+  ]
+}
+
+test "a misshapen stroke is named along with the other faults" {
+  coach = ward_coach()
+  var attempt = with_stroke("薬", 6, "39,33 61,57")
+  unfinished = coach.review("薬", attempt[..15])
+  expect unfinished.verdict == :wrong_strokes
+  expect unfinished.advice()[1..]
+    == ["Stroke 16 of the model is missing.", "Your stroke 6 should bend."]
+
+  attempt.swap(4, 5)
+  swapped = coach.review("薬", attempt)
+  expect swapped.verdict == :misshapen
+  expect swapped.advice()[1..]
+    == ["Your stroke 5 should bend.", "Your stroke 6 is out of order. It is stroke 5 of the model."]
+}
+
+test "a rounded corner, a straight sweep, a lost hook and a rough dot are all passed" {
+  (name, number, path) = each(
+    ("右", 4, "36,58 68,56 76,59 79,67 76,90"),
+    ("木", 3, "48,35 9,80"),
+    ("病", 8, "41,53 84,51 84,93"),
+    ("病", 4, "12,38"),
+    ("病", 4, "9,32 16,44 10,33"),
+    ("病", 4, "6,26 20,50"),
+  )
+
+  expect ward_coach().review(name, with_stroke(name, number, path)).advice()
+    == ["This is {name}, written correctly."]
+}
+
 // Teaches the tuned coach and the plain one, leaving out models that have a stroke twice.
 fn both_coaches(models: [List<Stroke>]) -> (Coach, Map<Text, List<plain.Mark>>) {
   var coach = Coach.new(), marks = Map<Text, List<plain.Mark>>()
