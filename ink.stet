@@ -11,6 +11,26 @@ pub Point is Ordered
 // The positions that the pen passed through between touching down and lifting.
 pub type Stroke = List<Point>
 
+// The box around a stroke.
+pub data Bounds { left: i32, right: i32, top: i32, bottom: i32 }
+
+pub simd fn Bounds.of(stroke: Stroke) -> Bounds {
+  var left = stroke[0].x, right = left, top = stroke[0].y, bottom = top
+  for point in stroke {
+    (left, right) = (min(left, point.x), max(right, point.x))
+    (top, bottom) = (min(top, point.y), max(bottom, point.y))
+  }
+
+  Bounds { left, right, top, bottom }
+}
+
+pub fn Bounds.longer_side(self) -> Int { max(Int(@right) - @left, Int(@bottom) - @top) }
+
+// A stroke's length is the diagonal of its box.
+pub fn Bounds.squared_length(self) -> F64 {
+  (F64(@right) - F64(@left)).powi(2) + (F64(@bottom) - F64(@top)).powi(2)
+}
+
 // Says which of the original strokes an arranged one is, and whether it was turned end for end.
 pub data Origin { index: u32, is_turned: Bool }
 

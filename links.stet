@@ -105,6 +105,12 @@ spec fn Attempt.goes_backward(self, i: Int, model: Character, j: Int) -> Bool {
   }
 }
 
+// What's wrong with stroke `i` as model stroke `j`, once the drawing is lined up at this scale.
+spec fn Attempt.flaw_against(self, i: Size, model: Character, j: Size, scale: Scale) -> Flaw? {
+  if i >= @forms.size or j >= model.forms.size { return none }
+  plain_flaw(@shape.length(i, scale), @forms[i].bend, model.shape.lengths[j], model.forms[j].bend)
+}
+
 // Brings order and direction back. Returns a link for each model stroke, in the teacher's order.
 simd fn link(drawn: Attempt, model: Character, comparison: Comparison) -> List<Link?> {
   proved require can_link(drawn, model, comparison)

@@ -1,7 +1,7 @@
 // Resamples a character's strokes into traces, in a frame that ignores where the character was
 // written, how large it is and how fast the pen moved.
 
-import ./ink { Point, Stroke }
+import ./ink { Bounds, Point, Stroke }
 import ./slant { Slant }
 import ./trace { Feature, Heading, Trace, max_feature, max_heading, samples, x_row, y_row }
 
@@ -52,7 +52,7 @@ pub simd fn sketch(strokes: [Stroke]) -> Sketch {
 
   var widest = 0, most_points: Size = 0
   for stroke in strokes {
-    widest = max(widest, span(stroke))
+    widest = max(widest, Bounds.of(stroke).longer_side())
     most_points = max(most_points, stroke.size)
   }
 
@@ -84,17 +84,6 @@ inline fn to_heading(value: F64) -> Heading {
 }
 
 inline fn length_of(x: F64, y: F64) -> F64 { (x * x + y * y).sqrt() }
-
-// Returns the longer side of the box around a stroke.
-simd fn span(stroke: Stroke) -> Int {
-  var left = stroke[0].x, right = left, top = stroke[0].y, bottom = top
-  for point in stroke {
-    (left, right) = (min(left, point.x), max(right, point.x))
-    (top, bottom) = (min(top, point.y), max(bottom, point.y))
-  }
-
-  max(Int(right) - left, Int(bottom) - top)
-}
 
 // A resting pen reports a cloud of points, whose zigzag would add to the stroke's length and draw
 // the samples toward it. This keeps both ends, and the points that are a real step apart, and

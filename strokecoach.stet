@@ -9,7 +9,9 @@ part links, search, proofs/links, proofs/search
 
 import ./copies { max_overlap_distance }
 import ./feedback { Link, feedback_for, is_in_order_without }
+import ./form { Flaw, Form, plain_flaw }
 import ./ink { Origin, arrange, is_each_once, origins }
+import ./overlay { Scale }
 import ./pairing { Pair, Table, is_one_to_one }
 import ./ranking { likely_margin, min_readable_score, rank }
 import ./review { judge }
@@ -60,12 +62,14 @@ Problem is Shown {
 }
 
 // A character's strokes in their arranged order, and how the pen really went.
-type Character { shape: Model, origins: List<Origin> }
+type Character { shape: Model, origins: List<Origin>, forms: List<Form> }
   claim @origins.size == @shape.strokes.size and is_each_once(@origins)
+  claim @forms.size == @origins.size
 
 // The same, for what a learner drew.
-type Attempt { shape: Drawing, origins: List<Origin> }
+type Attempt { shape: Drawing, origins: List<Origin>, forms: List<Form> }
   claim @origins.size == @shape.traces.size and is_each_once(@origins)
+  claim @forms.size == @origins.size
 
 pub type Coach { models: Map<Text, Character>, sieve: Sieve }
 
@@ -99,7 +103,7 @@ pub fn Coach.teach(edit self, name: Str, strokes: [Stroke]) fails Problem {
 
   model = Model.of(sketched)
   @sieve.add(model, sketched.traces)
-  @models[name] = Character { shape: model, origins: sources }
+  @models[name] = Character { shape: model, forms: forms_of(strokes, sources), origins: sources }
 }
 
 // The model for `name` is what `teach` makes of these strokes.
@@ -111,7 +115,7 @@ spec fn Character.is_made_of(self, strokes: [Stroke]) -> Bool {
   opaque
 
   if Attempt.of(strokes) returns drawn {
-    drawn.origins == @origins and is_exact_copy(drawn.shape, @shape)
+    drawn.origins == @origins and drawn.forms == @forms and is_exact_copy(drawn.shape, @shape)
   }
 }
 
@@ -216,6 +220,21 @@ pub fn Coach.review(self, target: Str, attempt: [Stroke]) -> Review fails Proble
     result.recognition.reading.names(target) and result.feedback.is_faultless()
   }
 
+  // Nor with a misshapen stroke, whatever the feedback lists.
+  claim if succeeds
+      and result.verdict is :correct | :near_tie
+      and @models.get(target) is some(model)
+      and Attempt.of(attempt) returns drawn {
+    scale = shape.distances(drawn.shape, model.shape).scale
+    every i, stroke in drawn.origins {
+      every j, proper in model.origins {
+        if result.feedback.partners[stroke.index] == proper.index {
+          drawn.flaw_against(i, model, j, scale) is none
+        }
+      }
+    }
+  }
+
   // An attempt is the wrong character only if its shape is read as another.
   claim if succeeds {
     (result.verdict is :wrong_character | :unreadable) != result.recognition.reading.names(target)
@@ -244,7 +263,12 @@ pub fn Coach.review(self, target: Str, attempt: [Stroke]) -> Review fails Proble
 }
 
 fn Attempt.of(strokes: [Stroke]) -> Attempt fails Problem {
-  Attempt { shape: Drawing.of(sketch_of(strokes)), origins: origins(strokes) }
+  (sketched, sources) = (sketch_of(strokes), origins(strokes))
+  Attempt { shape: Drawing.of(sketched), forms: forms_of(strokes, sources), origins: sources }
+}
+
+fn forms_of(strokes: [Stroke], sources: [Origin]) -> List<Form> {
+  sources.map(source => Form.of(strokes[source.index]))
 }
 
 fn sketch_of(strokes: [Stroke]) -> Sketch fails Problem {

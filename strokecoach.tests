@@ -670,6 +670,36 @@ test "a rounded corner, a straight sweep, a lost hook and a rough dot are all pa
     == ["This is {name}, written correctly."]
 }
 
+// Returns a bar that's bent at its middle, by about a right angle.
+fn Bar.bent(self, edit rng: random.Rng) -> Stroke {
+  ends = @turned_by(0)
+  corner = Bar { ..self, length: @length * rng.between(80, 100) / 100 }.turned_by(90)[0]
+  [ends[0], corner, ends[1]]
+}
+
+// Returns a model stroke, a badly shaped copy of it, and what a teacher would say of that.
+fn any_bad_shape(edit rng: random.Rng) -> (Stroke, Stroke, Text) {
+  bar = Bar { ..any_bar(400, edit rng), length: rng.between(3500, 5000) }
+  dot = Bar { ..bar, length: bar.length / rng.between(5, 9) }
+  match rng.below(3) {
+    0 => (dot.turned_by(0), bar.turned_by(0), "is too long")
+    1 => (bar.bent(edit rng), bar.turned_by(0), "should bend")
+    else => (bar.turned_by(0), bar.bent(edit rng), "should be straighter")
+  }
+}
+
+// It may be too far from its model to be paired with it, and then that's the fault.
+test "no badly shaped stroke passes, in any character, whenever it's drawn" (seed: u32) {
+  var rng = random.new(seed)
+  (rest, (proper, drawn, fault)) = (any_character(edit rng), any_bad_shape(edit rng))
+  at = rng.between(0, rest.size)
+  found = review_of(rest[..at] + [proper] + rest[at..], rest[..at] + [drawn] + rest[at..])
+  expect found.verdict is :misshapen | :wrong_strokes | :unreadable
+  if found.feedback.partners[at] == at {
+    expect found.feedback.advice().has("Your stroke {at + 1} {fault}.")
+  }
+}
+
 // Teaches the tuned coach and the plain one, leaving out models that have a stroke twice.
 fn both_coaches(models: [List<Stroke>]) -> (Coach, Map<Text, List<plain.Mark>>) {
   var coach = Coach.new(), marks = Map<Text, List<plain.Mark>>()
