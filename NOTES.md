@@ -1,22 +1,9 @@
 # Notes
 
 ## Open questions about the spec
-1. **Should one badly shaped stroke fail a character?** Today only the mean score is judged, so in a
-   character of many strokes it passes. 薬 with a straight diagonal for the corner of stroke 6 scores
-   978, and is "written correctly". So is 病 with a dot over three times too long. The alternative is
-   a limit on each pair, and a new kind of feedback, which would fail more shaky writing.
-2. **May a ring start anywhere?** Today it has to start about where the model's does. If the ring of
+1. **May a ring start anywhere?** Today it has to start about where the model's does. If the ring of
    パ is begun at the top, the attempt "looks like ハ". The alternative is to try every start for a
    closed stroke.
-3. **How short may a stroke be?** Today it has to be a quarter of its model, and a tap will do for
-   any stroke up to about 18 on the grid. That takes in the short uprights of 薬. The alternative is
-   to let the teacher mark which strokes are dots.
-4. **How much may a resting pen tremble?** Today tremor is ignored up to a thirty-second of the
-   widest stroke, and more counts as ink. In a character 100 across, a pause with a tremor of 1 each
-   way can fail good writing. The alternative is for the app to pass in its screen's precision.
-5. **Is it worth more time to line up every attempt by guesses?** Today that's only done if the
-   numbers of strokes differ. With the right number, one long stroke that's far out of place can
-   still get its neighbors misread. Guessing then too would add work to nearly every review.
 
 ## Rules that must always hold
 1. Every stroke that I drew is paired with one model stroke or marked as extra. No model stroke is
@@ -35,6 +22,8 @@
 8. A tap or a flick never stands for a model stroke that's longer than a dot.
 9. If I copy half or more of a character exactly, or all of it with a stray stroke nearby, none of
    my copies is blamed or read as another stroke, unless the ink fits the model as well that way.
+10. I'm never told that a character is correct, or that its strokes are right, when one of my
+    strokes is misshapen.
 
 ## Other rules
 - A stroke that's about a third of the character out of place counts as one extra stroke and one

@@ -2,7 +2,7 @@
 
 A Stet package that compares handwritten Japanese characters with a teacher's models, stroke by
 stroke. It tells a wrong character from the right one drawn in the wrong order, and says which
-strokes are missing, extra, reversed or out of order.
+strokes are missing, extra, misshapen, reversed or out of order.
 
 ## Using it
 Add it to your program with `stet add PATH/TO/THIS/FOLDER local/strokecoach`.
@@ -47,21 +47,19 @@ The first three fail with a `Problem`, and all refuse a stroke that has no point
 
 A shape score runs from 0 to 1000. A character is likely if it's within 100 of the best score, and
 in a near tie if it's within 20. `feedback` has each drawn stroke's model stroke in `partners`, and
-lists of the `missing`, `extra`, `reversed` and `out_of_order` ones, numbered from 0. The verdict is
-the first of these that applies:
+lists of the `missing`, `extra`, `misshapen`, `reversed` and `out_of_order` ones, numbered from 0.
+The verdict is the first of these that applies:
 
 | Verdict | Meaning |
 |-|-|
 | `:unreadable` | No model scores 600. |
 | `:wrong_character` | Another model fits clearly better. |
 | `:wrong_strokes` | Strokes are missing or extra. |
-| `:misshapen` | All the strokes are there, but the score is below 850. |
+| `:misshapen` | All the strokes are there, but one is misshapen, or the score is below 850. |
 | `:wrong_order` | The right character, with strokes out of order. |
 | `:wrong_direction` | The right character, with strokes reversed. |
 | `:near_tie` | Nothing to correct, but it could be read as another character, as 力 and カ can. |
 | `:correct` | Nothing to correct. |
-
-The score is a mean over the strokes, so **one badly shaped stroke among many can pass**.
 
 A stroke **lies across** a model stroke if their slants are **more than 60 degrees apart**. The two
 are never paired, so a dot that slants the wrong way counts as one extra stroke and one missing, in
@@ -75,6 +73,20 @@ A stroke is a **stub** of a model stroke if it's **under a quarter as long**, an
 is longer than a dot: over 0.6 of its character's radius, or about 18 on the grid. Those two are
 never paired either. So a tap will do for a dot, but in place of a bar it's one extra stroke and one
 missing. A length is the diagonal of the box around a stroke, once the drawing is lined up.
+
+A paired stroke that's drawn longer than a dot is **misshapen** if it has one of these flaws. It
+stays paired, and no score or reading changes. `feedback.flaws` has the first that applies to each
+drawn stroke, or none.
+
+| Flaw | Meaning |
+|-|-|
+| `:too_long` | It's **over three times as long** as its model stroke. |
+| `:too_straight` | It's straight, and its model stroke is bent. |
+| `:too_bent` | It's bent, and its model stroke is straight. |
+
+Take the farthest that the pen strays from the line between a stroke's ends, to the side or past an
+end. The stroke is **straight** if that's under a tenth of its length, and **bent** if it's over a
+third.
 
 Two strokes **lie on** each other if they're within about a twelfth of the character, or 8 on that
 grid, with a difference in slant counting as distance. Take the nearest model stroke that a drawn
@@ -157,6 +169,8 @@ distance and slant here is that of the resampled strokes.
   worse or isn't allowed, it's read as that model stroke, unless it's extra because an earlier
   tracing is. That one stroke at the wrong slant leaves the others so placed, and gets none of them
   blamed, is only tested.
+- A stroke is listed as misshapen exactly when it's paired and has a flaw, and it's given the first
+  that applies. That the list is in the order drawn is only tested.
 - A stroke is listed as reversed exactly when it's paired, and turning it would take 80,000 or more
   off its distance. The lengths given above for a very short stroke are only tested.
 - The paired strokes that aren't listed as out of order are in the model's order, and none is listed
@@ -173,8 +187,8 @@ call panics otherwise, and the proofs about pairs, scores and copies rely on tha
   models within 20 of the best, list exactly those within 100, and say `:unreadable` exactly when
   none scores 600. The rest of the search, with its whole-number shortcuts, is proved to lose none.
 - The verdict is the first in the table above that applies to the review's reading, score and
-  feedback. So it's only `:correct` or `:near_tie` if the attempt was read as that character and the
-  feedback lists no faults.
+  feedback. So it's only `:correct` or `:near_tie` if the attempt was read as that character, the
+  feedback lists no faults, and no stroke is misshapen.
 - An exact copy of the strokes that were taught scores 1000, has no faults, and is `:correct` or
   `:near_tie`, whatever else has been taught. This doesn't depend on the sieve or the screen.
 - `teach` accepts any strokes that all have points, unless the name is taken, there are none, or two
@@ -185,8 +199,8 @@ call panics otherwise, and the proofs about pairs, scores and copies rely on tha
   them with full scores, and check their steps one by one, including the allowances for rounding.
 - That every answer equals that of the plain version in plain.tests, which scores each model in
   full. A change to the rules has to be made there too.
-- Resampling, finding a stroke's length and its slant or that it has none, that candidates come in
-  order and once each, and the wording of advice.
+- Resampling, finding a stroke's length, its bend, and its slant or that it has none.
+- That candidates come in order and once each, and the wording of advice.
 
 Indexes and arithmetic that aren't proved safe are checked at run time. The thresholds were chosen
 with the demo's simulated learner, and **haven't been tried on real handwriting**.

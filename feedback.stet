@@ -1,22 +1,27 @@
-// Says which strokes are missing, extra, reversed or out of order.
+// Says which strokes are missing, extra, misshapen, reversed or out of order.
 
 part proofs/feedback
+
+import ./form { Flaw }
 
 // Strokes are numbered from 0, in the order that the learner or the teacher drew them.
 pub data Feedback {
   // For each drawn stroke, the model stroke that it's paired with, or none if it's extra.
   partners: List<Size?>,
+  // For each drawn stroke, what's wrong with its shape, or none if it isn't misshapen.
+  flaws: List<Flaw?>,
   // Model strokes that nothing was paired with.
   missing: List<Size>,
   // The rest are drawn strokes.
   extra: List<Size>,
+  misshapen: List<Size>,
   reversed: List<Size>,
   // As few strokes as possible that, if they were moved, would leave the rest in order.
   out_of_order: List<Size>,
 }
 
 // The drawn stroke that was paired with some model stroke.
-pub data Link { drawn: Size, is_reversed: Bool }
+pub data Link { drawn: Size, is_reversed: Bool, flaw: Flaw? }
 
 // `links` has an item for each model stroke.
 pub fn feedback_for(links: [Link?], drawn_count: Size) -> Feedback {
@@ -31,6 +36,11 @@ pub fn feedback_for(links: [Link?], drawn_count: Size) -> Feedback {
       none => not result.reversed.has(drawn) and every link in links { link?.drawn != drawn }
       some(model) => links[model]?.is_reversed == result.reversed.has(drawn)
     }
+  }
+
+  claim result.lists_its_flaws()
+  claim every drawn, partner in result.partners {
+    if partner is some(model) and links[model] is some(link) { result.flaws[drawn] == link.flaw }
   }
 
   claim every drawn in result.reversed { drawn < drawn_count }
@@ -51,7 +61,21 @@ pub fn feedback_for(links: [Link?], drawn_count: Size) -> Feedback {
     if not partners.has(model) { missing.push(model) }
   }
 
-  Feedback { out_of_order: out_of_order(partners), partners, missing, extra, reversed }
+  flaws: List<Flaw?> = partners.map(partner => (try links[try partner]).flaw)
+  var misshapen = List<Size>()
+  for drawn, flaw in flaws {
+    if flaw is not none { misshapen.push(drawn) }
+  }
+
+  Feedback {
+    out_of_order: out_of_order(partners),
+    partners,
+    flaws,
+    missing,
+    extra,
+    misshapen,
+    reversed,
+  }
 }
 
 // Returns a sentence for each fault, with strokes counted from 1 as a learner would.
@@ -64,6 +88,7 @@ pub fn Feedback.advice(self) -> List<Text> {
       continue
     }
 
+    if @flaws[drawn] is some(flaw) { lines.push("{yours} {complaint(flaw)}.") }
     if @reversed.has(drawn) { lines.push("{yours} is reversed. Start from its other end.") }
     if @out_of_order.has(drawn) {
       lines.push("{yours} is out of order. It is stroke {model + 1} of the model.")
@@ -71,6 +96,12 @@ pub fn Feedback.advice(self) -> List<Text> {
   }
 
   lines
+}
+
+table complaint(flaw: Flaw) -> Str {
+  :too_long     => "is too long"
+  :too_straight => "should bend"
+  :too_bent     => "should be straighter"
 }
 
 // Keeps the longest chain of strokes whose partners rise, and returns the other paired strokes. So
@@ -153,8 +184,20 @@ pub spec fn Feedback.accounts_for(self, drawn_count: Int, model_count: Int) -> B
     and every model in @missing { model < model_count }
 }
 
+// Only a paired stroke can have a flaw, and those that do are the misshapen ones.
+pub spec fn Feedback.lists_its_flaws(self) -> Bool {
+  @flaws.size == @partners.size
+    and (every drawn, flaw in @flaws { flaw is none or @partners[drawn] is not none })
+    and (every drawn, flaw in @flaws { @misshapen.has(drawn) == (flaw is not none) })
+    and every drawn in @misshapen { drawn < @flaws.size }
+}
+
 pub spec fn Feedback.is_faultless(self) -> Bool {
-  @missing.size == 0 and @extra.size == 0 and @reversed.size == 0 and @out_of_order.size == 0
+  @missing.size == 0
+    and @extra.size == 0
+    and @misshapen.size == 0
+    and @reversed.size == 0
+    and @out_of_order.size == 0
 }
 
 // The paired strokes that aren't listed were drawn in the model's order.

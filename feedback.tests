@@ -1,6 +1,8 @@
 import random
 
-fn link(drawn: Size, is_reversed: Bool = false) -> Link? { Link { drawn, is_reversed } }
+fn link(drawn: Size, is_reversed: Bool = false, flaw: Flaw? = none) -> Link? {
+  Link { drawn, is_reversed, flaw }
+}
 
 fn misplaced(order: [Size]) -> List<Size> { out_of_order(order.map(model => some(model))) }
 
@@ -29,6 +31,21 @@ test "each kind of fault is found and worded" {
     "Your stroke 2 is extra.",
     "Your stroke 3 is reversed. Start from its other end.",
     "Your stroke 4 is out of order. It is stroke 1 of the model.",
+  ]
+}
+
+test "misshapen strokes are listed as they were drawn, and each one's shape is named first" {
+  feedback = feedback_for(
+    [link(2, true, :too_long), link(0, flaw: :too_bent), link(1, flaw: :too_straight)],
+    3,
+  )
+  expect feedback.misshapen == [0, 1, 2]
+  expect feedback.advice() == [
+    "Your stroke 1 should be straighter.",
+    "Your stroke 2 should bend.",
+    "Your stroke 3 is too long.",
+    "Your stroke 3 is reversed. Start from its other end.",
+    "Your stroke 3 is out of order. It is stroke 1 of the model.",
   ]
 }
 

@@ -3,6 +3,7 @@
 // A score can't tell that, since it's a mean, which one stroke among many hardly moves.
 
 import ./ink { Bounds, Stroke }
+import ./stub { Length, max_dot_length }
 
 // How far a stroke strays from the line between its ends: under a tenth of its length, over a
 // third, or in between.
@@ -42,6 +43,19 @@ fn squared_stray(stroke: Stroke) -> F64 {
 
 // What's wrong with a misshapen stroke.
 pub type Flaw = too_long | too_straight | too_bent
+
+// `length` is the drawn stroke's, once the drawing is lined up.
+pub fn flaw_of(length: i32, bend: Bend, model_length: Length, model_bend: Bend) -> Flaw? {
+  claim result == plain_flaw(length, bend, model_length, model_bend)
+
+  if length <= max_dot_length { return none }
+  if length > 3 * model_length { return :too_long }
+  match (bend, model_bend) {
+    (:straight, :bent) => :too_straight
+    (:bent, :straight) => :too_bent
+    else => none
+  }
+}
 
 // A stroke that's longer than a dot has the first of these flaws that applies.
 pub spec fn plain_flaw(length: Int, bend: Bend, model_length: Int, model_bend: Bend) -> Flaw? {

@@ -12,6 +12,7 @@ fn Attempt.feedback(self, model: Character, comparison: Comparison) -> Feedback 
   claim is_in_order_without(result.partners, result.out_of_order)
   claim if is_in_order_without(result.partners, []) { result.out_of_order.size == 0 }
   claim reports(result, comparison.pairs, self, model)
+  claim names_the_flaws(result, comparison.readings.scale, self, model)
   claim every i, stroke in @origins {
     every j, proper in model.origins {
       if result.partners[stroke.index] == proper.index { comparison.readings.allows(i, j) }
@@ -105,6 +106,20 @@ spec fn Attempt.goes_backward(self, i: Int, model: Character, j: Int) -> Bool {
   }
 }
 
+spec fn names_the_flaws(faults: Feedback, scale: Scale, drawn: Attempt, model: Character) -> Bool {
+  opaque
+
+  faults.lists_its_flaws()
+    and faults.partners.size == drawn.origins.size
+    and every i, stroke in drawn.origins {
+      every j, proper in model.origins {
+        if faults.partners[stroke.index] == proper.index {
+          faults.flaws[stroke.index] == drawn.flaw_against(i, model, j, scale)
+        }
+      }
+    }
+}
+
 // What's wrong with stroke `i` as model stroke `j`, once the drawing is lined up at this scale.
 spec fn Attempt.flaw_against(self, i: Size, model: Character, j: Size, scale: Scale) -> Flaw? {
   if i >= @forms.size or j >= model.forms.size { return none }
@@ -118,6 +133,7 @@ simd fn link(drawn: Attempt, model: Character, comparison: Comparison) -> List<L
   claim links_only(comparison.readings, drawn, model, result)
   claim links_each(comparison.pairs, model, result)
   claim links_rightly(comparison.pairs, drawn, model, result)
+  claim links_flaws(comparison, drawn, model, result)
   claim links_once(drawn, result)
 
   Comparison { pairs, readings, .. } = comparison
@@ -129,6 +145,7 @@ simd fn link(drawn: Attempt, model: Character, comparison: Comparison) -> List<L
     invariant links_only(readings, drawn, model, links)
     invariant links_each(pairs[..done], model, links)
     invariant links_rightly(pairs, drawn, model, links)
+    invariant links_flaws(comparison, drawn, model, links)
     invariant links_once(drawn, links)
     invariant every at in unpaired {
       is_unlinked(drawn, at, links) and every other in pairs { other.drawn != at }
@@ -152,10 +169,18 @@ simd fn link(drawn: Attempt, model: Character, comparison: Comparison) -> List<L
     links[model.origins[pair.model].index] = Link {
       drawn: drawn.origins[first].index,
       is_reversed: (if is_same_way { gain } else { -gain }) >= min_reversal_gain,
+      flaw: drawn.flaw(first, model, pair.model, comparison),
     }
   }
 
   links
+}
+
+fn Attempt.flaw(self, i: Size, model: Character, j: Size, comparison: Comparison) -> Flaw? {
+  claim result == @flaw_against(i, model, j, comparison.readings.scale)
+
+  length = @shape.length(i, comparison.readings.scale)
+  flaw_of(length, @forms[i].bend, model.shape.lengths[j], model.forms[j].bend)
 }
 
 // Returns the earliest of a stroke and the unpaired ones that lie on it. If a learner goes over a

@@ -3,6 +3,7 @@
 
 import graph
 import ./feedback { Link, feedback_for }
+import ./form { Bend, Flaw }
 import ./ink { Point, Stroke }
 import ./ranking { Candidate, Recognition, rank }
 import ./review { Review, judge }
@@ -14,7 +15,7 @@ const too_far = 200_000
 pub type Trace = [Int; 64]
 
 // An arranged stroke, with its number and direction as it was drawn.
-pub data Mark { trace: Trace, slant: Int?, index: Size, is_turned: Bool }
+pub data Mark { trace: Trace, slant: Int?, bend: Bend, index: Size, is_turned: Bool }
 
 // A row of distances for each drawn stroke.
 type Table = List<List<Int>>
@@ -34,7 +35,7 @@ pub fn review_of(models: Map<Text, List<Mark>>, target: Str, attempt: [Stroke]) 
 }
 
 fn link(drawn: [Mark], model: [Mark], comparison: Comparison) -> List<Link?> {
-  Comparison { pairs, readings, .. } = comparison
+  Comparison { pairs, readings, scale, .. } = comparison
   var links = List<Link?>.filled(model.size, none)
   var unpaired = List.filled_by(drawn.size, at => at).filter(at => pairs.all(pair => pair.0 != at))
   for (i, j) in pairs {
@@ -48,10 +49,22 @@ fn link(drawn: [Mark], model: [Mark], comparison: Comparison) -> List<Link?> {
     unpaired.retain(at => at != first)
     (stroke, proper) = (drawn[first].as_drawn(), model[j].as_drawn())
     gain = distance(stroke, proper) - distance(turned(stroke), proper)
-    links[model[j].index] = Link { drawn: drawn[first].index, is_reversed: gain >= 80_000 }
+    links[model[j].index] = Link {
+      drawn: drawn[first].index,
+      is_reversed: gain >= 80_000,
+      flaw: flaw_of(drawn[first], model[j], scale),
+    }
   }
 
   links
+}
+
+fn flaw_of(drawn: Mark, model: Mark, scale: Int) -> Flaw? {
+  length = drawn.length() * scale / 4096
+  if length <= 76 { return none }
+  if length > 3 * model.length() { return :too_long }
+  if drawn.bend == :straight and model.bend == :bent { return :too_straight }
+  if drawn.bend == :bent and model.bend == :straight { :too_bent } else { none }
 }
 
 fn Mark.as_drawn(self) -> Trace {
@@ -63,7 +76,7 @@ fn Mark.length(self) -> Int {
   ((xs[15] - xs[0]).pow(2) + (ys[15] - ys[0]).pow(2)).isqrt()
 }
 
-pub data Comparison { pairs: List<(Int, Int)>, score: Int, readings: List<List<Int>> }
+pub data Comparison { pairs: List<(Int, Int)>, score: Int, readings: List<List<Int>>, scale: Int }
 
 pub fn compare(drawn: [Mark], model: [Mark]) -> Comparison {
   fit = line_up(drawn, model)
@@ -97,7 +110,12 @@ pub fn compare(drawn: [Mark], model: [Mark]) -> Comparison {
   }
 
   closeness = pairs.sum(((i, j)) => too_far - table[i][j])
-  Comparison { pairs, score: score_for(closeness, drawn.size + model.size), readings }
+  Comparison {
+    pairs,
+    score: score_for(closeness, drawn.size + model.size),
+    readings,
+    scale: fit.scale,
+  }
 }
 
 fn rule_out(edit table: Table, is_barred: fn(Int, Int, Int) -> Bool) {
@@ -212,6 +230,7 @@ pub fn marks(strokes: [Stroke]) -> List<Mark> {
   List.filled_by(order.size, at => Mark {
     trace: trace_of(outlines[at], frame),
     slant: slant_of(outlines[at], frame),
+    bend: bend_of(strokes[order[at]]),
     index: order[at],
     is_turned: keys[order[at]] != strokes[order[at]],
   })
@@ -235,14 +254,40 @@ fn Spot.toward(self, other: Spot, share: F64) -> Spot {
   Spot { x: @x + (other.x - @x) * share, y: @y + (other.y - @y) * share }
 }
 
-fn span(stroke: Stroke) -> F64 {
+fn Spot.minus(self, other: Spot) -> Spot { Spot { x: @x - other.x, y: @y - other.y } }
+fn Spot.dot(self, other: Spot) -> F64 { @x * other.x + @y * other.y }
+fn Spot.cross(self, other: Spot) -> F64 { @x * other.y - @y * other.x }
+fn Spot.square(self) -> F64 { @dot(self) }
+
+fn corners(stroke: Stroke) -> (Spot, Spot) {
   var low = stroke[0], high = stroke[0]
   for point in stroke {
     (low.x, low.y) = (min(low.x, point.x), min(low.y, point.y))
     (high.x, high.y) = (max(high.x, point.x), max(high.y, point.y))
   }
 
-  F64(max(Int(high.x) - low.x, Int(high.y) - low.y))
+  (Spot.of(low), Spot.of(high))
+}
+
+fn span(stroke: Stroke) -> F64 {
+  (low, high) = corners(stroke)
+  max(high.x - low.x, high.y - low.y)
+}
+
+// This compares squares, which are exact on the small grids that give ties.
+fn bend_of(stroke: Stroke) -> Bend {
+  (start, end) = (Spot.of(stroke[0]), Spot.of(stroke[stroke.size - 1]))
+  line = end.minus(start)
+  strays = stroke.map(point => {
+    (from_start, from_end) = (Spot.of(point).minus(start), Spot.of(point).minus(end))
+    if from_start.dot(line) <= 0.0 { return from_start.square() }
+    if from_end.dot(line) >= 0.0 { return from_end.square() }
+    from_start.cross(line).powi(2) / line.square()
+  })
+
+  (low, high) = corners(stroke)
+  if strays.all(stray => 100.0 * stray < high.minus(low).square()) { return :straight }
+  if strays.any(stray => 9.0 * stray > high.minus(low).square()) { :bent } else { :curved }
 }
 
 fn without_rests(stroke: Stroke, min_step: F64) -> List<Spot> {

@@ -12,7 +12,7 @@ pub type Verdict =
   | unreadable       // It isn't read as any of the models.
   | wrong_character  // Another model fits clearly better.
   | wrong_strokes    // Strokes are missing or extra.
-  | misshapen        // Every stroke is there, but they're far from the model's.
+  | misshapen        // Every stroke is there, but one or all are far from the model's.
   | wrong_order      // It's the right character, with strokes out of order.
   | wrong_direction  // It's the right character, with strokes reversed.
   | near_tie         // There's nothing to correct, but it could be read as another character too.
@@ -33,7 +33,7 @@ pub fn judge(target: Str, reading: Reading, score: Score, feedback: Feedback) ->
   if reading is :unreadable { return :unreadable }
   if not reading.names(target) { return :wrong_character }
   if feedback.missing.size > 0 or feedback.extra.size > 0 { return :wrong_strokes }
-  if score < min_clear_score { return :misshapen }
+  if score < min_clear_score or feedback.misshapen.size > 0 { return :misshapen }
   if feedback.out_of_order.size > 0 { return :wrong_order }
   if feedback.reversed.size > 0 { return :wrong_direction }
   if reading is :near_tie(_) { :near_tie } else { :correct }
@@ -51,7 +51,7 @@ pub spec fn Verdict.is_first_to_apply(
     (:unreadable, reading is :unreadable),
     (:wrong_character, not reading.names(target)),
     (:wrong_strokes, faults.missing.size + faults.extra.size > 0),
-    (:misshapen, score < 850),
+    (:misshapen, score < 850 or faults.misshapen.size > 0),
     (:wrong_order, faults.out_of_order.size > 0),
     (:wrong_direction, faults.reversed.size > 0),
     (:near_tie, reading is :near_tie(_)),

@@ -86,6 +86,7 @@ pub fn compare(drawn: Drawing, model: Model) -> Comparison {
   claim every pair in result.pairs { result.readings.allows(pair.drawn, pair.model) }
   claim is_fair(result.readings, distances(drawn, model), drawn, model)
   claim result.is_scored_by(distances(drawn, model))
+  claim result.readings.scale == distances(drawn, model).scale
   claim pairs_the_copies(result.pairs, distances(drawn, model), drawn, model)
 
   pair_up(distances(drawn, model), drawn, model)
@@ -158,6 +159,7 @@ simd fn pair_up(take table: Table, drawn: Drawing, model: Model) -> Comparison {
   claim every pair in result.pairs { result.readings.allows(pair.drawn, pair.model) }
   claim is_fair(result.readings, old table, drawn, model)
   claim result.is_scored_by(old table)
+  claim result.readings.scale == old table.scale
   claim pairs_the_copies(result.pairs, old table, drawn, model)
 
   scale = table.scale

@@ -9,7 +9,7 @@ part links, search, proofs/links, proofs/search
 
 import ./copies { max_overlap_distance }
 import ./feedback { Link, feedback_for, is_in_order_without }
-import ./form { Flaw, Form, plain_flaw }
+import ./form { Form, flaw_of, plain_flaw }
 import ./ink { Origin, arrange, is_each_once, origins }
 import ./overlay { Scale }
 import ./pairing { Pair, Table, is_one_to_one }
@@ -37,6 +37,7 @@ pub type Stroke = ink.Stroke
 pub type Candidate = ranking.Candidate
 pub type Reading = ranking.Reading
 pub type Recognition = ranking.Recognition
+pub type Flaw = form.Flaw
 pub type Feedback = feedback.Feedback
 pub type Verdict = review.Verdict
 pub type Review = review.Review
@@ -186,6 +187,11 @@ pub fn Coach.review(self, target: Str, attempt: [Stroke]) -> Review fails Proble
     }
   }
 
+  // A paired stroke is listed as misshapen exactly if it has a flaw.
+  claim if succeeds and @models.get(target) is some(model) and Attempt.of(attempt) returns drawn {
+    names_the_flaws(result.feedback, shape.distances(drawn.shape, model.shape).scale, drawn, model)
+  }
+
   claim if succeeds {
     result.verdict.is_first_to_apply(
       target, result.recognition.reading, result.score, result.feedback,
@@ -255,6 +261,7 @@ pub fn Coach.review(self, target: Str, attempt: [Stroke]) -> Review fails Proble
   prove if @has_model(target, attempt) { score == 1000 and faults.is_faultless() } by {
     an_exact_copy_is_perfect(drawn.shape, model.shape)
     own_pairs_have_no_faults(faults, comparison.pairs, drawn, model)
+    own_pairs_have_no_flaws(faults, drawn, model)
   }
 
   recognition = @recognition(drawn.shape, (number, score))

@@ -635,6 +635,7 @@ test "one badly shaped stroke makes a character misshapen, and leaves its score 
 
   found = ward_coach().review(name, with_stroke(name, number, path))
   expect found.score == score and found.verdict == :misshapen
+  expect found.feedback.misshapen == [number - 1]
   expect found.advice() == [
     "This is close to {name}, but follow the model's shape more closely.",
     "Your stroke {number} {fault}.",
@@ -688,16 +689,22 @@ fn any_bad_shape(edit rng: random.Rng) -> (Stroke, Stroke, Text) {
   }
 }
 
-// It may be too far from its model to be paired with it, and then that's the fault.
+// It may be too far from its model to be paired, or fall on another stroke and be read as that.
 test "no badly shaped stroke passes, in any character, whenever it's drawn" (seed: u32) {
   var rng = random.new(seed)
   (rest, (proper, drawn, fault)) = (any_character(edit rng), any_bad_shape(edit rng))
   at = rng.between(0, rest.size)
   found = review_of(rest[..at] + [proper] + rest[at..], rest[..at] + [drawn] + rest[at..])
-  expect found.verdict is :misshapen | :wrong_strokes | :unreadable
+  expect found.verdict != :correct
   if found.feedback.partners[at] == at {
+    expect found.verdict is :misshapen | :wrong_strokes | :unreadable
     expect found.feedback.advice().has("Your stroke {at + 1} {fault}.")
   }
+}
+
+test "a badly shaped stroke that's extra is only called extra" {
+  attempt = model_of("薬") + strokes("39,33 61,57")
+  expect ward_coach().review("薬", attempt).feedback.advice() == ["Your stroke 17 is extra."]
 }
 
 // Teaches the tuned coach and the plain one, leaving out models that have a stroke twice.

@@ -23,7 +23,7 @@ inline fn span(trace: Trace, row: Int) -> Int {
 }
 
 // A model stroke up to this long, about 18 on the samples' grid, is a dot. A tap will do for it.
-const max_dot_length = 76
+pub const max_dot_length = 76
 
 // Returns how long a stroke has to be, to stand for a model stroke.
 pub inline fn min_length(model: Length) -> Length {

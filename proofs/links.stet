@@ -34,6 +34,21 @@ spec fn links_rightly(pairs: [Pair], drawn: Attempt, model: Character, links: [L
   }
 }
 
+spec fn links_flaws(
+  comparison: Comparison,
+  drawn: Attempt,
+  model: Character,
+  links: [Link?],
+) -> Bool {
+  links.size == model.origins.size and every i, stroke in drawn.origins {
+    every j, proper in model.origins {
+      if links[proper.index] is some(made) and made.drawn == stroke.index {
+        made.flaw == drawn.flaw_against(i, model, j, comparison.readings.scale)
+      }
+    }
+  }
+}
+
 spec fn links_once(drawn: Attempt, links: [Link?]) -> Bool {
   every at, each in links {
     if each is some(made) {
@@ -86,6 +101,7 @@ proof fn own_pairs_have_no_faults(
   require faults.accounts_for(drawn.origins.size, drawn.origins.size),
     reports(faults, pairs, drawn, model)
   claim is_in_order_without(faults.partners, [])
+  claim every at, partner in faults.partners { partner == at }
   claim faults.missing.size == 0 and faults.extra.size == 0 and faults.reversed.size == 0
 
   every_stroke_has_a_place(drawn.origins)
@@ -111,6 +127,19 @@ proof fn own_pairs_have_no_faults(
   has_its_first(faults.missing)
   has_its_first(faults.extra)
   has_its_first(faults.reversed)
+}
+
+proof fn own_pairs_have_no_flaws(faults: Feedback, drawn: Attempt, model: Character) {
+  require drawn.origins == model.origins, drawn.forms == model.forms
+  require drawn.shape.lengths == model.shape.lengths
+  require every at, partner in faults.partners { partner == at }
+  require names_the_flaws(faults, 4096, drawn, model)
+  claim faults.misshapen.size == 0
+
+  every_stroke_has_a_place(drawn.origins)
+  prove every stroke in drawn.origins { faults.flaws[stroke.index] is none }
+  prove every at, _ in faults.partners { not faults.misshapen.has(at) }
+  has_its_first(faults.misshapen)
 }
 
 proof fn has_its_first(strokes: [Size]) {
