@@ -4,6 +4,9 @@
 1. **May a ring start anywhere?** Today it has to start about where the model's does. If the ring of
    パ is begun at the top, the attempt "looks like ハ". The alternative is to try every start for a
    closed stroke.
+2. **Which of rules 10 and 11 wins if a stray takes the place of the only stroke that's left out?**
+   The dot of ン with a short stray below it is the same ink as ン with its dot far too long. Today
+   rule 10 wins whenever nothing is missing or extra, so that dot is called too long.
 
 ## Rules that must always hold
 1. Every stroke that I drew is paired with one model stroke or marked as extra. No model stroke is
@@ -24,6 +27,8 @@
    my copies is blamed or read as another stroke, unless the ink fits the model as well that way.
 10. I'm never told that a character is correct, or that its strokes are right, when one of my
     strokes is misshapen.
+11. A stroke that I copy exactly isn't called misshapen because others are still to come, or because
+    of a stray.
 
 ## Other rules
 - A stroke that's about a third of the character out of place counts as one extra stroke and one

@@ -88,6 +88,10 @@ Take the farthest that the pen strays from the line between a stroke's ends, to 
 end. The stroke is **straight** if that's under a tenth of its length, and **bent** if it's over a
 third.
 
+When strokes are missing or extra, lining up can go wrong, so a stroke that could be an exact copy
+is then **excused**. That's one with the bend and the proportions of some model stroke, if laying it
+over that one puts half or more of the drawn strokes on the model's.
+
 Two strokes **lie on** each other if they're within about a twelfth of the character, or 8 on that
 grid, with a difference in slant counting as distance. Take the nearest model stroke that a drawn
 stroke may be paired with. The drawn stroke **copies** that one if it lies on it, or if no other
@@ -136,10 +140,10 @@ with `stet build bench/main.stet -o tmp/bench && tmp/bench`. On one x86-64 core,
 and an attempt took 0.05 ms on average with AVX-512, or 0.08 ms without it. The whole program peaked
 at 5.8 MB. A scrawl takes about six times the average, since fewer models can be ruled out.
 
-A character of more than 32 strokes skips the sieve, and one of more than 100 skips the guesses. The
-time and memory of one fit grow with drawn strokes times model strokes, which test/full-size.stet
-measures. The package starts no threads, and judging doesn't change a coach, so a caller's threads
-can share one.
+A character of more than 32 strokes skips the sieve, and one of more than 100 skips the guesses and
+has no stroke excused. The time and memory of one fit grow with drawn strokes times model strokes,
+which test/full-size.stet measures. The package starts no threads, and judging doesn't change a
+coach, so a caller's threads can share one.
 
 ## What's proved
 These hold for every call that returns. The claims are on the calls in strokecoach.stet and on
@@ -169,8 +173,9 @@ distance and slant here is that of the resampled strokes.
   worse or isn't allowed, it's read as that model stroke, unless it's extra because an earlier
   tracing is. That one stroke at the wrong slant leaves the others so placed, and gets none of them
   blamed, is only tested.
-- A stroke is listed as misshapen exactly when it's paired and has a flaw, and it's given the first
-  that applies. That the list is in the order drawn is only tested.
+- A stroke is listed as misshapen exactly when it's paired, has a flaw and isn't excused, and it's
+  given the first flaw that applies. None is excused unless strokes are missing or extra. Which are
+  excused then is only tested, and so is that the list is in the order drawn.
 - A stroke is listed as reversed exactly when it's paired, and turning it would take 80,000 or more
   off its distance. The lengths given above for a very short stroke are only tested.
 - The paired strokes that aren't listed as out of order are in the model's order, and none is listed

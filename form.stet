@@ -11,10 +11,11 @@ pub type Bend = straight | bent | curved
 
 // This is taken from the pen's own points. Resampling cuts corners, and more so beside a long
 // stray, so an exact copy might not keep its model's bend.
-pub data Form { bend: Bend }
+pub data Form { bounds: Bounds, bend: Bend }
 
 pub fn Form.of(stroke: Stroke) -> Form {
-  Form { bend: bend_for(squared_stray(stroke), Bounds.of(stroke).squared_length()) }
+  bounds = Bounds.of(stroke)
+  Form { bounds, bend: bend_for(squared_stray(stroke), bounds.squared_length()) }
 }
 
 fn bend_for(stray_square: F64, length_square: F64) -> Bend {
@@ -64,4 +65,45 @@ pub spec fn plain_flaw(length: Int, bend: Bend, model_length: Int, model_bend: B
   if bend == :straight and model_bend == :bent { return :too_straight }
   if bend == :bent and model_bend == :straight { return :too_bent }
   none
+}
+
+// A copy's box may be off by this share of its length, since its points are whole numbers.
+const max_copy_error = 1.0 / 32.0
+
+// Lining up by that box magnifies its error, so the other strokes' may be off by this share.
+const max_neighbor_error = 1.0 / 4.0
+
+// Returns whether `stroke` has the form of some model stroke, and laying it over that one puts half
+// or more of the drawn strokes on the model's. Unlike lining up, this works at any scale.
+pub fn could_be_exact(stroke: Form, drawn: [Form], model: [Form]) -> Bool {
+  model.any(proper => {
+    placing = Placing.of(stroke.bounds, proper.bounds)
+    if not placing.lays(stroke, proper, max_copy_error) { return false }
+    laid = drawn.count(other => model.any(its => placing.lays(other, its, max_neighbor_error)))
+    2 * laid >= drawn.size
+  })
+}
+
+// Scales a drawing, and then moves it by `x` and `y`.
+type Placing { scale: F64, x: F64, y: F64 }
+
+fn Placing.of(from: Bounds, to: Bounds) -> Placing {
+  require from.longer_side() > 0
+
+  scale = (to.squared_length() / from.squared_length()).sqrt()
+  ((from_x, from_y), (to_x, to_y)) = (from.middle(), to.middle())
+  Placing { scale, x: to_x - scale * from_x, y: to_y - scale * from_y }
+}
+
+fn Placing.lays(self, drawn: Form, model: Form, max_error: F64) -> Bool {
+  (from, to) = (drawn.bounds, model.bounds)
+  errors = [
+    @scale * F64(from.left) + @x - F64(to.left),
+    @scale * F64(from.right) + @x - F64(to.right),
+    @scale * F64(from.top) + @y - F64(to.top),
+    @scale * F64(from.bottom) + @y - F64(to.bottom),
+  ]
+
+  limit = max_error * to.squared_length().sqrt()
+  drawn.bend == model.bend and errors.all(error => error.abs() < limit)
 }

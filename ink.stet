@@ -26,6 +26,10 @@ pub simd fn Bounds.of(stroke: Stroke) -> Bounds {
 
 pub fn Bounds.longer_side(self) -> Int { max(Int(@right) - @left, Int(@bottom) - @top) }
 
+pub fn Bounds.middle(self) -> (F64, F64) {
+  ((F64(@left) + F64(@right)) / 2.0, (F64(@top) + F64(@bottom)) / 2.0)
+}
+
 // A stroke's length is the diagonal of its box.
 pub fn Bounds.squared_length(self) -> F64 {
   (F64(@right) - F64(@left)).powi(2) + (F64(@bottom) - F64(@top)).powi(2)

@@ -25,6 +25,11 @@ fn Attempt.feedback(self, model: Character, comparison: Comparison) -> Feedback 
     if each is some(made) { faults.partners[made.drawn] == at }
   }
 
+  prove (faults.missing.size + faults.extra.size > 0)
+      == (comparison.pairs.size < max(@origins.size, model.origins.size)) by {
+    unpaired_strokes_are_reported(faults, comparison, self, model)
+  }
+
   faults
 }
 
@@ -106,6 +111,7 @@ spec fn Attempt.goes_backward(self, i: Int, model: Character, j: Int) -> Bool {
   }
 }
 
+// Each paired stroke is given its flaw, unless strokes are missing or extra and it's excused.
 spec fn names_the_flaws(faults: Feedback, scale: Scale, drawn: Attempt, model: Character) -> Bool {
   opaque
 
@@ -114,7 +120,11 @@ spec fn names_the_flaws(faults: Feedback, scale: Scale, drawn: Attempt, model: C
     and every i, stroke in drawn.origins {
       every j, proper in model.origins {
         if faults.partners[stroke.index] == proper.index {
-          faults.flaws[stroke.index] == drawn.flaw_against(i, model, j, scale)
+          flaw = drawn.flaw_against(i, model, j, scale)
+          is_excused = flaw is not none
+            and faults.missing.size + faults.extra.size > 0
+            and drawn.is_excused(i, model)
+          faults.flaws[stroke.index] == if is_excused { none } else { flaw }
         }
       }
     }
@@ -176,11 +186,19 @@ simd fn link(drawn: Attempt, model: Character, comparison: Comparison) -> List<L
   links
 }
 
+// With strokes missing or extra, lining up can go so wrong that an exact copy seems to have a flaw.
 fn Attempt.flaw(self, i: Size, model: Character, j: Size, comparison: Comparison) -> Flaw? {
-  claim result == @flaw_against(i, model, j, comparison.readings.scale)
+  claim @is_listed_flaw(result, i, model, j, comparison)
 
   length = @shape.length(i, comparison.readings.scale)
-  flaw_of(length, @forms[i].bend, model.shape.lengths[j], model.forms[j].bend)
+  flaw = try flaw_of(length, @forms[i].bend, model.shape.lengths[j], model.forms[j].bend)
+  has_unpaired = comparison.pairs.size < max(@forms.size, model.forms.size)
+  if has_unpaired and @is_excused(i, model) { none } else { flaw }
+}
+
+fn Attempt.is_excused(self, i: Size, model: Character) -> Bool {
+  max(@forms.size, model.forms.size) <= max_guessed_strokes
+    and could_be_exact(@forms[i], @forms, model.forms)
 }
 
 // Returns the earliest of a stroke and the unpaired ones that lie on it. If a learner goes over a

@@ -15,7 +15,14 @@ const too_far = 200_000
 pub type Trace = [Int; 64]
 
 // An arranged stroke, with its number and direction as it was drawn.
-pub data Mark { trace: Trace, slant: Int?, bend: Bend, index: Size, is_turned: Bool }
+pub data Mark {
+  trace: Trace,
+  slant: Int?,
+  bend: Bend,
+  corners: (Spot, Spot),
+  index: Size,
+  is_turned: Bool,
+}
 
 // A row of distances for each drawn stroke.
 type Table = List<List<Int>>
@@ -38,6 +45,7 @@ fn link(drawn: [Mark], model: [Mark], comparison: Comparison) -> List<Link?> {
   Comparison { pairs, readings, scale, .. } = comparison
   var links = List<Link?>.filled(model.size, none)
   var unpaired = List.filled_by(drawn.size, at => at).filter(at => pairs.all(pair => pair.0 != at))
+  may_excuse = pairs.size < max(drawn.size, model.size) <= 100
   for (i, j) in pairs {
     var first = i
     for other in unpaired {
@@ -49,10 +57,15 @@ fn link(drawn: [Mark], model: [Mark], comparison: Comparison) -> List<Link?> {
     unpaired.retain(at => at != first)
     (stroke, proper) = (drawn[first].as_drawn(), model[j].as_drawn())
     gain = distance(stroke, proper) - distance(turned(stroke), proper)
+    flaw = flaw_of(drawn[first], model[j], scale)
     links[model[j].index] = Link {
       drawn: drawn[first].index,
       is_reversed: gain >= 80_000,
-      flaw: flaw_of(drawn[first], model[j], scale),
+      flaw: if flaw is not none and may_excuse and could_be_exact(drawn[first], drawn, model) {
+        none
+      } else {
+        flaw
+      },
     }
   }
 
@@ -66,6 +79,27 @@ fn flaw_of(drawn: Mark, model: Mark, scale: Int) -> Flaw? {
   if drawn.bend == :straight and model.bend == :bent { return :too_straight }
   if drawn.bend == :bent and model.bend == :straight { :too_bent } else { none }
 }
+
+fn could_be_exact(stroke: Mark, drawn: [Mark], model: [Mark]) -> Bool {
+  model.filter(proper => lands(stroke, proper, stroke, proper, 32.0)).any(proper => {
+    2 * drawn.count(other => model.any(its => lands(other, its, stroke, proper, 4.0))) >= drawn.size
+  })
+}
+
+// Laying `from` over `to` puts `drawn` on `model`, to within one of this many `parts` of its
+// length.
+fn lands(drawn: Mark, model: Mark, from: Mark, to: Mark, parts: F64) -> Bool {
+  scale = (to.diagonal().square() / from.diagonal().square()).sqrt()
+  shift = to.middle().minus(from.middle().times(scale))
+  ends = [(drawn.corners.0, model.corners.0), (drawn.corners.1, model.corners.1)]
+  drawn.bend == model.bend and ends.all(((corner, proper)) => {
+    off = corner.times(scale).plus(shift).minus(proper)
+    max(off.x.abs(), off.y.abs()) * parts < model.diagonal().square().sqrt()
+  })
+}
+
+fn Mark.diagonal(self) -> Spot { @corners.1.minus(@corners.0) }
+fn Mark.middle(self) -> Spot { @corners.0.toward(@corners.1, 0.5) }
 
 fn Mark.as_drawn(self) -> Trace {
   if @is_turned { turned(@trace) } else { @trace }
@@ -231,12 +265,13 @@ pub fn marks(strokes: [Stroke]) -> List<Mark> {
     trace: trace_of(outlines[at], frame),
     slant: slant_of(outlines[at], frame),
     bend: bend_of(strokes[order[at]]),
+    corners: corners(strokes[order[at]]),
     index: order[at],
     is_turned: keys[order[at]] != strokes[order[at]],
   })
 }
 
-data Spot { x: F64, y: F64 }
+pub data Spot { x: F64, y: F64 }
 
 type Outline { spots: [Spot; samples], length: F64 }
 type Frame { center: Spot, scale: F64 }
@@ -254,6 +289,8 @@ fn Spot.toward(self, other: Spot, share: F64) -> Spot {
   Spot { x: @x + (other.x - @x) * share, y: @y + (other.y - @y) * share }
 }
 
+fn Spot.times(self, scale: F64) -> Spot { Spot { x: @x * scale, y: @y * scale } }
+fn Spot.plus(self, other: Spot) -> Spot { Spot { x: @x + other.x, y: @y + other.y } }
 fn Spot.minus(self, other: Spot) -> Spot { Spot { x: @x - other.x, y: @y - other.y } }
 fn Spot.dot(self, other: Spot) -> F64 { @x * other.x + @y * other.y }
 fn Spot.cross(self, other: Spot) -> F64 { @x * other.y - @y * other.x }

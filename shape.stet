@@ -351,7 +351,7 @@ pub inline fn overlay_by(pairs: [Pair], drawn: Drawing, model: Model) -> Overlay
 }
 
 // No character has this many strokes, and the time for guesses grows with the cube of the number.
-const max_guessed_strokes = 100
+pub const max_guessed_strokes = 100
 
 // Returns pairs to line up by, one at a time, when the numbers of strokes differ. The frame may
 // then be so far off that the clearest matches are wrong. Each has the longest stroke of the

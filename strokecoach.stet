@@ -9,7 +9,7 @@ part links, search, proofs/links, proofs/search
 
 import ./copies { max_overlap_distance }
 import ./feedback { Link, feedback_for, is_in_order_without }
-import ./form { Form, flaw_of, plain_flaw }
+import ./form { Form, could_be_exact, flaw_of, plain_flaw }
 import ./ink { Origin, arrange, is_each_once, origins }
 import ./overlay { Scale }
 import ./pairing { Pair, Table, is_one_to_one }
@@ -18,7 +18,7 @@ import ./review { judge }
 import ./screen { Screen }
 import ./shape {
   Comparison, Drawing, Model, an_exact_copy_is_perfect, full_score, is_exact_copy, is_misread,
-  is_sole_copy, pairs_the_copies,
+  is_sole_copy, max_guessed_strokes, pairs_the_copies,
 }
 import ./sieve { Hope, Sieve }
 import ./sketch { Sketch, sketch }
@@ -187,7 +187,7 @@ pub fn Coach.review(self, target: Str, attempt: [Stroke]) -> Review fails Proble
     }
   }
 
-  // A paired stroke is listed as misshapen exactly if it has a flaw.
+  // A paired stroke is listed as misshapen exactly if it has a flaw, and isn't excused.
   claim if succeeds and @models.get(target) is some(model) and Attempt.of(attempt) returns drawn {
     names_the_flaws(result.feedback, shape.distances(drawn.shape, model.shape).scale, drawn, model)
   }

@@ -707,6 +707,47 @@ test "a badly shaped stroke that's extra is only called extra" {
   expect ward_coach().review("薬", attempt).feedback.advice() == ["Your stroke 17 is extra."]
 }
 
+test "an exact copy isn't misshapen when lining up has gone wrong" {
+  (sun, middle) = (model_of("日"), model_of("中"))
+  dotted = strokes("48,0 52,4") + sun
+  (model, attempt) = each(
+    (dotted, copy dotted[..1]),
+    (sun, sun[..1] + strokes("-9,89 19,91")),
+    (middle, middle + strokes("-395,-461 -728,-700")),
+  )
+
+  expect review_of(model, attempt).feedback.misshapen == []
+}
+
+test "a misshapen stroke is still listed in an unfinished character, or beside a stray" {
+  (name, number, path) =
+    each(("口", 2, "21,28 75,78"), ("右", 4, "36,58 76,90"), ("病", 4, "-1,14 27,62"))
+
+  whole = with_stroke(name, number, path)
+  expect ward_coach().review(name, whole[1..]).feedback.misshapen == [number - 2]
+  expect ward_coach().review(name, whole + strokes("90,96 99,99")).feedback.misshapen
+    == [number - 1]
+}
+
+// A stray may take the place of the only stroke that's left out, and then it's judged as that one.
+test "no exact copy is misshapen, however little is drawn and wherever a stray is" (seed: u32) {
+  var rng = random.new(seed)
+  for model in rng.sample(class.syllabus(80, edit rng), 20) {
+    count = rng.between(1, if rng.chance(0.5) { min(3, model.size) } else { model.size })
+    kept = rng.sample(List.filled_by(model.size, at => at), count).sorted()
+    reach = [0, 500, 4000][rng.below(3)]
+    (x, y) = (rng.between(-reach, 1000 + reach), rng.between(-reach, 1000 + reach))
+    stray = Bar { x, y, length: rng.between(0, reach), degrees: rng.below(360) }.turned_by(0)
+    drawn = kept.map(at => model[at]) + [stray].filter(_ => rng.chance(0.7))
+
+    size = i32(rng.between(1, 3))
+    attempt = drawn.map(stroke => stroke.map(p => Point { x: size * p.x + 70, y: size * p.y - 40 }))
+    found = review_of(model, attempt).feedback
+    if count < model.size and found.missing.is_empty() { continue }
+    expect found.misshapen.filter(at => at < count) == []
+  }
+}
+
 // Teaches the tuned coach and the plain one, leaving out models that have a stroke twice.
 fn both_coaches(models: [List<Stroke>]) -> (Coach, Map<Text, List<plain.Mark>>) {
   var coach = Coach.new(), marks = Map<Text, List<plain.Mark>>()

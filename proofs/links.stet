@@ -43,10 +43,23 @@ spec fn links_flaws(
   links.size == model.origins.size and every i, stroke in drawn.origins {
     every j, proper in model.origins {
       if links[proper.index] is some(made) and made.drawn == stroke.index {
-        made.flaw == drawn.flaw_against(i, model, j, comparison.readings.scale)
+        drawn.is_listed_flaw(made.flaw, i, model, j, comparison)
       }
     }
   }
+}
+
+spec fn Attempt.is_listed_flaw(
+  self,
+  listed: Flaw?,
+  i: Size,
+  model: Character,
+  j: Size,
+  comparison: Comparison,
+) -> Bool {
+  flaw = @flaw_against(i, model, j, comparison.readings.scale)
+  has_unpaired = comparison.pairs.size < max(@forms.size, model.forms.size)
+  listed == if flaw is not none and has_unpaired and @is_excused(i, model) { none } else { flaw }
 }
 
 spec fn links_once(drawn: Attempt, links: [Link?]) -> Bool {
@@ -86,6 +99,49 @@ proof fn a_pair_is_reported(
 
   prove every j, other in model.origins {
     if faults.partners[own] == other.index { j == pair.model }
+  }
+}
+
+proof fn unpaired_strokes_are_reported(
+  faults: Feedback,
+  comparison: Comparison,
+  drawn: Attempt,
+  model: Character,
+) {
+  spec pairs = comparison.pairs
+
+  require can_link(drawn, model, comparison), reports(faults, comparison.pairs, drawn, model)
+  require faults.accounts_for(drawn.origins.size, model.origins.size)
+
+  claim (faults.missing.size + faults.extra.size > 0)
+    == (pairs.size < max(drawn.origins.size, model.origins.size))
+
+  every_stroke_has_a_place(drawn.origins)
+  every_stroke_has_a_place(model.origins)
+  has_its_first(faults.missing)
+  has_its_first(faults.extra)
+  pigeonhole_in_range(pairs, pair => Int(pair.model), 0, model.origins.size)
+  pigeonhole_in_range(pairs, pair => Int(pair.drawn), 0, drawn.origins.size)
+  if faults.missing.size > 0 {
+    prove any proper in model.origins { proper.index == faults.missing[0] }
+    prove any j in 0..model.origins.size {
+      every pair in pairs { pair.model != j }
+    }
+
+    prove pairs.size < model.origins.size
+  } else {
+    prove every j, _ in model.origins {
+      any pair in pairs { pair.model == j }
+    }
+
+    pigeonhole(range_list(0, model.origins.size), j => j, pairs.map(pair => Int(pair.model)))
+    numbers = faults.partners.map(partner => Int(partner else model.origins.size))
+    if faults.extra.size == 0 {
+      pigeonhole_in_range(numbers, number => number, 0, model.origins.size)
+    } else {
+      prove numbers[faults.extra[0]] == model.origins.size
+      pigeonhole(range_list(0, model.origins.size + 1), j => j, numbers)
+    }
   }
 }
 
