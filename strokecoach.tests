@@ -23,8 +23,18 @@ const crowded_paths: List<(Text, Text)> = [
   ),
 ]
 
+// Three that differ only in two dots or a ring.
+const kana_paths: List<(Text, Text)> = [
+  ("ハ", "36,30 28,60 10,82 / 58,28 74,54 88,82"),
+  ("バ", "36,30 28,60 10,82 / 58,28 74,54 88,82 / 72,16 78,28 / 84,12 90,24"),
+  (
+    "パ",
+    "36,30 28,60 10,82 / 58,28 74,54 88,82 / 84,28 78,26 76,20 78,14 84,12 90,14 92,20 90,26 84,28",
+  ),
+]
+
 fn all_models() -> List<(Text, List<Stroke>)> {
-  characters.all() + crowded_paths.map(((name, path)) => (name, strokes(path)))
+  characters.all() + (crowded_paths + kana_paths).map(((name, path)) => (name, strokes(path)))
 }
 
 fn ward_coach() -> Coach {
@@ -746,6 +756,39 @@ test "no exact copy is misshapen, however little is drawn and wherever a stray i
     if count < model.size and found.missing.is_empty() { continue }
     expect found.misshapen.filter(at => at < count) == []
   }
+}
+
+const ring_from_the_top = "84,12 90,14 92,20 90,26 84,28 78,26 76,20 78,14 84,12"
+
+test "a ring that's begun at the top is correct, if it's closed, left open or overshot" {
+  path = each(
+    ring_from_the_top,
+    "84,12 90,14 92,20 90,26 84,28 78,26 76,20 78,14 81,13",
+    "84,12 90,14 92,20 90,26 84,28 78,26 76,20 78,14 84,12 87,13",
+  )
+
+  found = ward_coach().review("パ", with_stroke("パ", 3, path))
+  expect found.recognition.reading == :clear("パ") and found.verdict == :correct
+}
+
+test "a ring that goes round the other way is only reversed" {
+  coach = ward_coach()
+  var attempt = with_stroke("パ", 3, ring_from_the_top)
+  forward = coach.review("パ", attempt)
+  attempt[2].reverse()
+  backward = coach.review("パ", attempt)
+  expect backward.score == forward.score and backward.recognition == forward.recognition
+  expect backward.verdict == :wrong_direction
+  expect backward.advice()[1..] == ["Your stroke 3 is reversed. Go round the other way."]
+}
+
+test "a teacher's ring may begin at the top too" {
+  var coach = Coach.new()
+  for (name, model) in all_models() {
+    coach.teach(name, if name == "パ" { with_stroke("パ", 3, ring_from_the_top) } else { model })
+  }
+
+  expect coach.review("パ", model_of("パ")).advice() == ["This is パ, written correctly."]
 }
 
 // Teaches the tuned coach and the plain one, leaving out models that have a stroke twice.
