@@ -1,6 +1,7 @@
 // Characters and attempts for comparing the tuned code with the plain version. They favor what real
 // handwriting lacks: ties, taps, far strays, huge coordinates and many strokes.
 
+import math { tau }
 import random
 import ./demo/characters
 import ./demo/learner { handwrite }
@@ -73,4 +74,33 @@ pub fn any_family(count: Size, edit rng: random.Rng) -> List<List<Stroke>> {
   }
 
   family
+}
+
+// A circle or an oval on a grid of 9000. Its tilt is in turns.
+pub data Oval { x: F64, y: F64, long_radius: F64, short_radius: F64, tilt: F64 }
+
+pub fn any_oval(edit rng: random.Rng) -> Oval {
+  radius = F64(rng.between(250, if rng.chance(0.5) { 800 } else { 4000 }))
+  Oval {
+    x: 9000.0 * rng.float(),
+    y: 9000.0 * rng.float(),
+    long_radius: radius,
+    short_radius: if rng.chance(0.5) { radius } else { radius / (1.0 + rng.float()) },
+    tilt: rng.float(),
+  }
+}
+
+// Starts anywhere, and goes round by this many turns, or the other way if that's negative.
+pub fn Oval.drawn(self, turns: F64, edit rng: random.Rng) -> Stroke {
+  (start, steps) = (rng.float(), rng.between(12, 100))
+  (cos, sin) = ((tau * @tilt).cos(), (tau * @tilt).sin())
+  List.filled_by(steps + 1, step => {
+    angle = tau * (start + turns * F64(step) / F64(steps))
+    (x, y) = (@long_radius * angle.cos(), @short_radius * angle.sin())
+    Point { x: nearest(@x + x * cos - y * sin), y: nearest(@y + x * sin + y * cos) }
+  })
+}
+
+fn nearest(position: F64) -> i32 {
+  i32(position.round().to_int() else panic("an oval is finite"))
 }

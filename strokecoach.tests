@@ -3,7 +3,7 @@ import random
 import ./bench/class
 import ./demo/characters { strokes }
 import ./demo/learner { handwrite }
-import ./generated { altered, any_family }
+import ./generated { altered, any_family, any_oval }
 import ./plain
 
 // Two characters that have a dot close to a bar, and level bars close together.
@@ -789,6 +789,36 @@ test "a teacher's ring may begin at the top too" {
   }
 
   expect coach.review("パ", model_of("パ")).advice() == ["This is パ, written correctly."]
+}
+
+// A whole turn, or up to a tenth more or less.
+fn about_a_turn(edit rng: random.Rng) -> F64 {
+  [0.9, 1.0, 1.1, 0.9 + 0.2 * rng.float()][rng.below(4)]
+}
+
+test "wherever two rings begin, going round the other way is the only fault" (seed: u32) {
+  var rng = random.new(seed)
+  rest = if rng.chance(0.2) { List<Stroke>() } else { any_character(edit rng) }
+  (oval, way) = (any_oval(edit rng), if rng.chance(0.5) { 1.0 } else { -1.0 })
+  model = [oval.drawn(way * about_a_turn(edit rng), edit rng)] + rest
+  ring = oval.drawn(way * about_a_turn(edit rng), edit rng)
+  expect review_of(model, [ring] + rest).verdict == :correct
+  expect review_of(model, [ring.reversed()] + rest).advice() == [
+    "This is a, but check which way the strokes go.",
+    "Your stroke 1 is reversed. Go round the other way.",
+  ]
+}
+
+test "where a ring begins changes no verdict or fault, whatever else is wrong" (seed: u32) {
+  var rng = random.new(seed)
+  (rest, oval) = (any_character(edit rng), any_oval(edit rng))
+  model = rest + [oval.drawn(1.0, edit rng)].filter(_ => rng.chance(0.8))
+  others = altered(rest, edit rng)
+  ring = oval.drawn(if rng.chance(0.5) { 1.0 } else { -1.0 }, edit rng)
+  start = rng.between(1, ring.size - 2)
+  first = review_of(model, others + [ring])
+  second = review_of(model, others + [ring[start..] + ring[1..start + 1]])
+  expect first.verdict == second.verdict and first.feedback == second.feedback
 }
 
 // Teaches the tuned coach and the plain one, leaving out models that have a stroke twice.
