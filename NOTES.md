@@ -1,9 +1,10 @@
 # Notes
 
 ## Open questions about the spec
-1. **May a ring start anywhere?** Today it has to start about where the model's does. If the ring of
-   パ is begun at the top, the attempt "looks like ハ". The alternative is to try every start for a
-   closed stroke.
+1. **Should a ring fit a stroke that's just too open to be one?** Today a ring is read from its
+   bottom (the greatest y), and any other stroke from its ends. So a circle with a quarter left open
+   fits a ring only if it was begun near the bottom, in an attempt or a model. The alternative is to
+   try every start whenever either stroke is a ring, which the sieve's limits don't allow for.
 2. **Which of rules 10 and 11 wins if a stray takes the place of the only stroke that's left out?**
    The dot of ン with a short stray below it is the same ink as ン with its dot far too long. Today
    rule 10 wins whenever nothing is missing or extra, so that dot is called too long.
@@ -29,6 +30,7 @@
     strokes is misshapen.
 11. A stroke that I copy exactly isn't called misshapen because others are still to come, or because
     of a stray.
+12. Where I begin a well drawn ring never changes the verdict or the faults.
 
 ## Other rules
 - A stroke that's about a third of the character out of place counts as one extra stroke and one
@@ -42,3 +44,5 @@
 - An attempt with no strokes is unreadable, and isn't an error.
 - `advice()` leaves out the strokes' faults if the attempt scores below 600 and wasn't read as the
   target. They're still in `feedback`.
+- A stroke that goes round twice isn't a ring, and a circle that's no wider than a resting pen's
+  tremor is read as a tap.

@@ -92,6 +92,13 @@ When strokes are missing or extra, lining up can go wrong, so a stroke that coul
 is then **excused**. That's one with the bend and the proportions of some model stroke, if laying it
 over that one puts half or more of the drawn strokes on the model's.
 
+A **ring** is a stroke that goes once round the middle of its box, and **ends within about a fifth of
+a turn of its start**. Exactly: with the box stretched to a square, the ends are within 0.6 of a
+side. It also has to enclose over a fifth of its length squared, as an oval does up to about three
+and a half times as long as it's wide. So の isn't one, nor is a dot drawn there and back. A ring may
+begin anywhere, in an attempt or a model, and is reversed if it goes round the other way.
+`feedback.rings` lists the paired strokes that are rings.
+
 Two strokes **lie on** each other if they're within about a twelfth of the character, or 8 on that
 grid, with a difference in slant counting as distance. Take the nearest model stroke that a drawn
 stroke may be paired with. The drawn stroke **copies** that one if it lies on it, or if no other
@@ -111,7 +118,7 @@ settle which stroke is which:
 
 A **very short stroke** is never called reversed. That's one under 0.15 of its character's radius,
 or about 5 on the grid, if its model stroke is as short. The limit falls as the model stroke gets
-longer, to about 2.5 for one of 10 or more.
+longer, to about 2.5 for one of 10 or more. For a ring, it's the way round it that counts.
 
 demo/ is a short lesson with 32 sample characters. Build and run it with
 `stet build demo/main.stet -o tmp/demo && tmp/demo`.
@@ -120,7 +127,7 @@ demo/ is a short lesson with 32 sample characters. Build and run it with
 1. Strokes are sorted into an order and direction of their own, so the pen's route can't affect a
    score (ink.stet).
 2. Each is resampled to 16 positions and headings, as 64 small integers, and given a slant
-   (sketch.stet).
+   (sketch.stet). A ring is sampled from its bottom, wherever it was begun (ring.stet).
 3. SIMD code measures every drawn stroke against every model stroke, both ways (band.stet).
 4. The drawing is laid over the model by its clearest matches and measured again (shape.stet). If
    the numbers of strokes differ, it's also laid over by each guess at the longest stroke's partner.
@@ -128,7 +135,8 @@ demo/ is a short lesson with 32 sample characters. Build and run it with
 5. The strokes are paired for the highest score (pairing.stet), leaving out the pairs that lie
    across each other (slant.stet), have a stub (stub.stet) or would part a copy from its model
    (copies.stet).
-6. The real order and direction are brought back for the feedback (links.stet, feedback.stet).
+6. The real order and direction are brought back for the feedback (links.stet, feedback.stet), and
+   each pair's shape is judged (form.stet).
 
 Few models get as far as step 4, because two upper limits on the score rule out those that can't be
 likely. The first takes 64 models at a time, and holds however the drawing is lined up (sieve.stet).
@@ -136,9 +144,9 @@ The second follows from step 3 (screen.stet). Neither changes an answer.
 
 ## Speed
 bench/ teaches 2,136 characters of 11 strokes on average, and then judges 10,000 attempts. Run it
-with `stet build bench/main.stet -o tmp/bench && tmp/bench`. On one x86-64 core, teaching took 11 ms
-and an attempt took 0.05 ms on average with AVX-512, or 0.08 ms without it. The whole program peaked
-at 5.8 MB. A scrawl takes about six times the average, since fewer models can be ruled out.
+with `stet build bench/main.stet -o tmp/bench && tmp/bench`. On one x86-64 core, teaching took 13 ms
+and an attempt took 0.055 ms on average with AVX-512, or about 0.08 without it. The program peaked
+at 6.4 MB. A scrawl takes about six times the average, since fewer models can be ruled out.
 
 A character of more than 32 strokes skips the sieve, and one of more than 100 skips the guesses and
 has no stroke excused. The time and memory of one fit grow with drawn strokes times model strokes,
@@ -205,6 +213,7 @@ call panics otherwise, and the proofs about pairs, scores and copies rely on tha
 - That every answer equals that of the plain version in plain.tests, which scores each model in
   full. A change to the rules has to be made there too.
 - Resampling, finding a stroke's length, its bend, and its slant or that it has none.
+- Which strokes are rings, and that where a ring begins changes no verdict or fault.
 - That candidates come in order and once each, and the wording of advice.
 
 Indexes and arithmetic that aren't proved safe are checked at run time. The thresholds were chosen

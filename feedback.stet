@@ -16,12 +16,14 @@ pub data Feedback {
   extra: List<Size>,
   misshapen: List<Size>,
   reversed: List<Size>,
+  // The paired strokes that are rings, and so have no end to start from.
+  rings: List<Size>,
   // As few strokes as possible that, if they were moved, would leave the rest in order.
   out_of_order: List<Size>,
 }
 
 // The drawn stroke that was paired with some model stroke.
-pub data Link { drawn: Size, is_reversed: Bool, flaw: Flaw? }
+pub data Link { drawn: Size, is_reversed: Bool, is_ring: Bool, flaw: Flaw? }
 
 // `links` has an item for each model stroke.
 pub fn feedback_for(links: [Link?], drawn_count: Size) -> Feedback {
@@ -75,7 +77,17 @@ pub fn feedback_for(links: [Link?], drawn_count: Size) -> Feedback {
     extra,
     misshapen,
     reversed,
+    rings: rings_among(links),
   }
+}
+
+fn rings_among(links: [Link?]) -> List<Size> {
+  var rings = List<Size>()
+  for each in links {
+    if each is some(link) and link.is_ring { rings.push(link.drawn) }
+  }
+
+  rings.sorted()
 }
 
 // Returns a sentence for each fault, with strokes counted from 1 as a learner would.
@@ -89,7 +101,16 @@ pub fn Feedback.advice(self) -> List<Text> {
     }
 
     if @flaws[drawn] is some(flaw) { lines.push("{yours} {complaint(flaw)}.") }
-    if @reversed.has(drawn) { lines.push("{yours} is reversed. Start from its other end.") }
+    if @reversed.has(drawn) {
+      remedy = if @rings.has(drawn) {
+        "Go round the other way."
+      } else {
+        "Start from its other end."
+      }
+
+      lines.push("{yours} is reversed. {remedy}")
+    }
+
     if @out_of_order.has(drawn) {
       lines.push("{yours} is out of order. It is stroke {model + 1} of the model.")
     }

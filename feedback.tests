@@ -1,7 +1,7 @@
 import random
 
 fn link(drawn: Size, is_reversed: Bool = false, flaw: Flaw? = none) -> Link? {
-  Link { drawn, is_reversed, flaw }
+  Link { drawn, is_reversed, is_ring: false, flaw }
 }
 
 fn misplaced(order: [Size]) -> List<Size> { out_of_order(order.map(model => some(model))) }

@@ -3,6 +3,7 @@
 // A score can't tell that, since it's a mean, which one stroke among many hardly moves.
 
 import ./ink { Bounds, Stroke }
+import ./ring { Ring }
 import ./stub { Length, max_dot_length }
 
 // How far a stroke strays from the line between its ends: under a tenth of its length, over a
@@ -11,11 +12,15 @@ pub type Bend = straight | bent | curved
 
 // This is taken from the pen's own points. Resampling cuts corners, and more so beside a long
 // stray, so an exact copy might not keep its model's bend.
-pub data Form { bounds: Bounds, bend: Bend }
+pub data Form { bounds: Bounds, bend: Bend, is_ring: Bool }
 
 pub fn Form.of(stroke: Stroke) -> Form {
   bounds = Bounds.of(stroke)
-  Form { bounds, bend: bend_for(squared_stray(stroke), bounds.squared_length()) }
+  Form {
+    bounds,
+    bend: bend_for(squared_stray(stroke), bounds.squared_length()),
+    is_ring: Ring.of(stroke, bounds) is not none,
+  }
 }
 
 fn bend_for(stray_square: F64, length_square: F64) -> Bend {

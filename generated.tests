@@ -17,6 +17,11 @@ pub fn any_character(edit rng: random.Rng) -> List<Stroke> {
         strokes.append(shifted(part, rng.below(120), rng.below(120)))
       }
 
+      if rng.chance(0.3) {
+        ring = any_oval(edit rng).drawn(0.8 + 0.4 * rng.float(), edit rng)
+        strokes.push(ring.map(p => Point { x: p.x / 90, y: p.y / 90 }))
+      }
+
       handwrite(strokes, 3.0 * rng.float(), edit rng)
     }
   }

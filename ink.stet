@@ -24,16 +24,16 @@ pub simd fn Bounds.of(stroke: Stroke) -> Bounds {
   Bounds { left, right, top, bottom }
 }
 
-pub fn Bounds.longer_side(self) -> Int { max(Int(@right) - @left, Int(@bottom) - @top) }
+pub fn Bounds.width(self) -> Int { Int(@right) - @left }
+pub fn Bounds.height(self) -> Int { Int(@bottom) - @top }
+pub fn Bounds.longer_side(self) -> Int { max(@width(), @height()) }
 
 pub fn Bounds.middle(self) -> (F64, F64) {
   ((F64(@left) + F64(@right)) / 2.0, (F64(@top) + F64(@bottom)) / 2.0)
 }
 
 // A stroke's length is the diagonal of its box.
-pub fn Bounds.squared_length(self) -> F64 {
-  (F64(@right) - F64(@left)).powi(2) + (F64(@bottom) - F64(@top)).powi(2)
-}
+pub fn Bounds.squared_length(self) -> F64 { F64(@width()).powi(2) + F64(@height()).powi(2) }
 
 // Says which of the original strokes an arranged one is, and whether it was turned end for end.
 pub data Origin { index: u32, is_turned: Bool }

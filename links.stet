@@ -179,6 +179,7 @@ simd fn link(drawn: Attempt, model: Character, comparison: Comparison) -> List<L
     links[model.origins[pair.model].index] = Link {
       drawn: drawn.origins[first].index,
       is_reversed: (if is_same_way { gain } else { -gain }) >= min_reversal_gain,
+      is_ring: drawn.forms[first].is_ring,
       flaw: drawn.flaw(first, model, pair.model, comparison),
     }
   }

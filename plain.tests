@@ -2,6 +2,7 @@
 // model in full, and shares no code or constant with the parts that it checks.
 
 import graph
+import math { tau }
 import ./feedback { Link, feedback_for }
 import ./form { Bend, Flaw }
 import ./ink { Point, Stroke }
@@ -19,6 +20,7 @@ pub data Mark {
   trace: Trace,
   slant: Int?,
   bend: Bend,
+  is_ring: Bool,
   corners: (Spot, Spot),
   index: Size,
   is_turned: Bool,
@@ -61,6 +63,7 @@ fn link(drawn: [Mark], model: [Mark], comparison: Comparison) -> List<Link?> {
     links[model[j].index] = Link {
       drawn: drawn[first].index,
       is_reversed: gain >= 80_000,
+      is_ring: drawn[first].is_ring,
       flaw: if flaw is not none and may_excuse and could_be_exact(drawn[first], drawn, model) {
         none
       } else {
@@ -259,12 +262,18 @@ pub fn marks(strokes: [Stroke]) -> List<Mark> {
   keys = strokes.map(stroke => if stroke.reversed() < stroke { stroke.reversed() } else { stroke })
   order = List.filled_by(strokes.size, index => index).sorted_by(index => keys[index][..])
   widest = strokes.map(stroke => span(stroke)).max() else return []
-  outlines = order.map(index => resample(without_rests(keys[index], widest / 32.0)))
+  outlines = order.map(index => {
+    path = without_rests(keys[index], widest / 32.0)
+    if path.size > 2 and ring_turn(keys[index]) is some(turn) { return around(keys[index], turn) }
+    resample(path)
+  })
+
   frame = frame_of(outlines)
   List.filled_by(order.size, at => Mark {
     trace: trace_of(outlines[at], frame),
     slant: slant_of(outlines[at], frame),
     bend: bend_of(strokes[order[at]]),
+    is_ring: ring_turn(strokes[order[at]]) is not none,
     corners: corners(strokes[order[at]]),
     index: order[at],
     is_turned: keys[order[at]] != strokes[order[at]],
@@ -353,6 +362,50 @@ fn resample(path: [Spot]) -> Outline {
     }
 
     walked += step
+  }
+
+  Outline { spots, length }
+}
+
+fn middle_of(stroke: Stroke) -> Spot {
+  (low, high) = corners(stroke)
+  low.toward(high, 0.5)
+}
+
+// Each step of a stroke and the one that closes it, as seen from its middle.
+fn edges(stroke: Stroke) -> List<(Spot, Spot)> {
+  middle = middle_of(stroke)
+  spots = (stroke.last_items(1) + stroke).map(point => Spot.of(point).minus(middle))
+  List.filled_by(stroke.size, at => (spots[at], spots[at + 1]))
+}
+
+// This is 1 for a clockwise ring, -1 for the other way, and none for any other stroke.
+fn ring_turn(stroke: Stroke) -> Int? {
+  ((low, high), all) = (corners(stroke), edges(stroke))
+  var area = 0.0
+  for (a, b) in all { area += a.cross(b) / 2.0 }
+  turn = all.count(((a, b)) => a.x > 0.0 and b.x <= 0.0 and a.cross(b) > 0.0)
+    - all.count(((a, b)) => a.x <= 0.0 and b.x > 0.0 and a.cross(b) < 0.0)
+  (box, gap) = (high.minus(low), all[0].0.minus(all[0].1))
+  is_closed = Spot { x: gap.x / box.x, y: gap.y / box.y }.square() <= 0.6 * 0.6
+  if is_closed and box.square() < 5.0 * area.abs() and turn.abs() == 1 { turn } else { none }
+}
+
+fn around(stroke: Stroke, turn: Int) -> Outline {
+  (middle, all) = (middle_of(stroke), edges(stroke))
+  var spots = [middle; samples], length = 0.0
+  for k in 0..samples {
+    angle = tau * F64((turn * k).floor_mod(15)) / 15.0
+    spoke = Spot { x: -angle.sin(), y: angle.cos() }
+    var reach = 0.0
+    for (a, b) in all {
+      (before, after) = (a.cross(spoke), b.cross(spoke))
+      if (before > 0.0) == (after > 0.0) { continue }
+      reach = max(reach, (a.dot(spoke) * after - b.dot(spoke) * before) / (after - before))
+    }
+
+    spots[k] = middle.plus(spoke.times(reach))
+    if k > 0 { length += spots[k - 1].distance(spots[k]) }
   }
 
   Outline { spots, length }

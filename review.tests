@@ -9,6 +9,7 @@ fn verdict_for(reading: Reading, score: Score, faults: [Fault]) -> Verdict {
     extra: if faults.has(:extra) { [0] } else { [] },
     misshapen: if faults.has(:misshapen) { [0] } else { [] },
     reversed: if faults.has(:reversed) { [0] } else { [] },
+    rings: [],
     out_of_order: if faults.has(:out_of_order) { [0] } else { [] },
   })
 }

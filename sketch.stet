@@ -2,6 +2,7 @@
 // written, how large it is and how fast the pen moved.
 
 import ./ink { Bounds, Point, Stroke }
+import ./ring { Ring }
 import ./slant { Slant }
 import ./trace { Feature, Heading, Trace, max_feature, max_heading, samples, x_row, y_row }
 
@@ -63,6 +64,12 @@ pub simd fn sketch(strokes: [Stroke]) -> Sketch {
 
   outlines = strokes.map(stroke => {
     count = without_rests(stroke, widest, edit path.points)
+
+    // A resting pen may tremble in a circle, but then only its two ends are kept.
+    if count > 2 and Ring.of(stroke, Bounds.of(stroke)) is some(ring) {
+      return around(ring, stroke)
+    }
+
     resample(path.points[..count], edit path.steps[..count - 1])
   })
 
@@ -155,6 +162,13 @@ simd fn resample(path: [Point], edit steps: [F64]) -> Outline {
     y[k] = F64(from.y) + (F64(to.y) - F64(from.y)) * share
   }
 
+  Outline { x, y, length }
+}
+
+fn around(ring: Ring, stroke: Stroke) -> Outline {
+  (x, y) = ring.spots(stroke)
+  var length = 0.0
+  for k in 1..samples { length += length_of(x[k] - x[k - 1], y[k] - y[k - 1]) }
   Outline { x, y, length }
 }
 

@@ -83,6 +83,16 @@ test "ordinary shaky writing is passed, dots and all" {
   }
 }
 
+test "a shaky ring is passed, whichever corner it's begun at" {
+  coach = ward_coach()
+  var rng = random.new(8), attempt = model_of("パ")
+  start = each(0..8)
+  attempt[2] = attempt[2][start..] + attempt[2][1..start + 1]
+  for _ in 0..10 {
+    expect coach.review("パ", handwrite(attempt, 1.0, edit rng)).verdict == :correct
+  }
+}
+
 test "a look-alike is listed as likely" {
   candidates = ward_coach().recognize(model_of("未")).candidates
   expect candidates.map(each => each.name) == ["未", "末"] and candidates[0].score == 1000
