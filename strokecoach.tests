@@ -831,6 +831,24 @@ test "where a ring begins changes no verdict or fault, whatever else is wrong" (
   expect first.verdict == second.verdict and first.feedback == second.feedback
 }
 
+test "a stroke that's out of order but has its proper number is told where to go" {
+  expect advice_for("右", "右", [3, 4, 2, 0, 1]) == [
+    "This is 右, drawn in the wrong order.",
+    "Your stroke 3 is out of order. It should come before your stroke 1.",
+    "Your stroke 4 is out of order. It is stroke 1 of the model.",
+    "Your stroke 5 is out of order. It is stroke 2 of the model.",
+  ]
+
+  model = model_of("病")
+  attempt = strokes("90,8 / 95,30") + [model[2], model[0], model[1]] + model[3..]
+  expect ward_coach().review("病", attempt).advice() == [
+    "This is close to 病, but check which strokes it has.",
+    "Your stroke 1 is extra.",
+    "Your stroke 2 is extra.",
+    "Your stroke 3 is out of order. It should come after your stroke 5.",
+  ]
+}
+
 // Teaches the tuned coach and the plain one, leaving out models that have a stroke twice.
 fn both_coaches(models: [List<Stroke>]) -> (Coach, Map<Text, List<plain.Mark>>) {
   var coach = Coach.new(), marks = Map<Text, List<plain.Mark>>()
