@@ -69,3 +69,34 @@ test "no fewer strokes could be blamed" (seed: u32) {
   rng.shuffle(edit order)
   expect misplaced(order).size == order.size - plain_most_in_order(order)
 }
+
+// Returns up to eight drawn strokes in any order, of which some may be extra and others missing.
+fn any_feedback(edit rng: random.Rng) -> Feedback {
+  var order: List<Size> = List.filled_by(rng.between(3, 8), at => at)
+  rng.shuffle(edit order)
+  kept = order.filter(_ => rng.chance(0.9))
+  feedback_for(kept.map(drawn => if rng.chance(0.9) { link(drawn) } else { none }), order.size)
+}
+
+// It's given a number that it doesn't have, or else the farthest stroke that it has to pass.
+test "every stroke that's out of order is told of a place to move to" (seed: u32) {
+  var rng = random.new(seed)
+  for found in List.filled_by(20, _ => any_feedback(edit rng)) {
+    for drawn in found.out_of_order {
+      model = found.partners[drawn] else panic("a stroke that's out of order is paired")
+      crossed = List.filled_by(found.partners.size, at => at).filter(at => {
+        found.partners[at] is some(its) and (at - drawn) * (its - model) < 0
+      })
+
+      place: Text = if model != drawn {
+        "is stroke {model + 1} of the model"
+      } else if crossed[0] < drawn {
+        "should come before your stroke {crossed[0] + 1}"
+      } else {
+        "should come after your stroke {crossed[crossed.size - 1] + 1}"
+      }
+
+      expect found.advice().has("Your stroke {drawn + 1} is out of order. It {place}.")
+    }
+  }
+}
