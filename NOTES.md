@@ -39,6 +39,9 @@
 - If there's a choice of strokes to call out of order, those that have their proper number are
   spared. Otherwise, of two neighbors that are swapped, the one drawn second is blamed. A stroke
   that has its proper number can still be out of order, as the third is if 右 is drawn 4, 5, 3, 1, 2.
+  It's then told to come before the first earlier stroke that belongs later, or if there's none,
+  after the last later one that belongs earlier.
+- The advice names a stroke's flaw first, then its direction, and then its order.
 - A name has one model, so a second accepted form, as そ and き have, needs a name of its own.
 - Characters with equal scores are listed in order of their names.
 - An attempt with no strokes is unreadable, and isn't an error.

@@ -112,11 +112,23 @@ pub fn Feedback.advice(self) -> List<Text> {
     }
 
     if @out_of_order.has(drawn) {
-      lines.push("{yours} is out of order. It is stroke {model + 1} of the model.")
+      lines.push("{yours} is out of order. {@proper_place(drawn, model)}")
     }
   }
 
   lines
+}
+
+// A stroke's proper number is no help if it has that already, so it's told which stroke to pass.
+fn Feedback.proper_place(self, drawn: Size, model: Size) -> Text {
+  if drawn != model { return "It is stroke {model + 1} of the model." }
+  if @partners[..drawn].find_where(other => other is some(its) and its > model) is some(first) {
+    return "It should come before your stroke {first + 1}."
+  }
+
+  last = @partners[drawn..].find_last_where(other => other is some(its) and its < model)
+    else panic("a stroke is only out of order with another")
+  "It should come after your stroke {drawn + last + 1}."
 }
 
 table complaint(flaw: Flaw) -> Str {
