@@ -15,6 +15,8 @@ pub type Stroke = List<Point>
 pub data Bounds { left: i32, right: i32, top: i32, bottom: i32 }
 
 pub simd fn Bounds.of(stroke: Stroke) -> Bounds {
+  require not stroke.is_empty()
+
   var left = stroke[0].x, right = left, top = stroke[0].y, bottom = top
   for point in stroke {
     (left, right) = (min(left, point.x), max(right, point.x))

@@ -4,7 +4,12 @@ import ./generated { any_oval }
 import ./sketch { sketch }
 
 fn ring_of(stroke: Stroke) -> Ring? { Ring.of(stroke, Bounds.of(stroke)) }
-fn is_ring(path: Str) -> Bool { ring_of(strokes(path)[0]) is not none }
+
+fn is_ring(path: Str) -> Bool {
+  require not strokes(path)[0].is_empty()
+
+  ring_of(strokes(path)[0]) is not none
+}
 
 // The first two are on either side of the limit on the gap, and the next two of that on the area.
 test is_ring {
