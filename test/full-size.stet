@@ -24,6 +24,14 @@ fn scribble(stroke_count: Size, point_count: Size, edit rng: random.Rng) -> List
   })
 }
 
+// Returns ten rows of ten level strokes.
+fn dashes(length: i32) -> List<Stroke> {
+  List.filled_by(100, at => {
+    (x, y) = (i32(at % 10 * 100), i32(at / 10 * 100))
+    [Point { x: x - length / 2, y }, Point { x: x + length / 2, y }]
+  })
+}
+
 fn main() {
   var rng = random.new(1)
   parts = characters.all().map(((_, strokes)) => strokes).filter(part => part.size <= 10)
@@ -61,6 +69,25 @@ fn main() {
     if review.verdict != :unreadable { panic("a scribble was read") }
     Console.print("{strokes} strokes of {points} points: {Clock.monotonic() - start}")
   }
+
+  // A square ring of a million points, which the learner begins at the opposite corner.
+  side: i32 = 250_000
+  steps = List.filled_by(side, step => i32(step))
+  out = steps.map(x => Point { x, y: 0 }) + steps.map(y => Point { x: side, y })
+  back = out.map(p => Point { x: side - p.x, y: side - p.y })
+  start = Clock.monotonic()
+  coach.teach("ring", [out + back])
+  if coach.review("ring", [back + out]).verdict != :correct { panic("a ring was corrected") }
+  Console.print("a ring of {2 * out.size} points, and its copy: {Clock.monotonic() - start}")
+
+  // As many strokes as can be excused, all of them too long, with the last one left out.
+  start = Clock.monotonic()
+  coach.teach("dots", dashes(4))
+  if coach.review("dots", dashes(300)[..99]).feedback.misshapen.size != 99 {
+    panic("a dash passed for a dot")
+  }
+
+  Console.print("99 misshapen strokes: {Clock.monotonic() - start}")
 
   huge = scribble(2000, 4, edit rng)
   start = Clock.monotonic()
