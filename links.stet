@@ -152,6 +152,7 @@ simd fn link(drawn: Attempt, model: Character, comparison: Comparison) -> List<L
     .filled_by(drawn.shape.traces.size, at => at)
     .filter(at => not pairs.any(pair => pair.drawn == at))
   for done, pair in pairs {
+    // Each of the claims holds of the links so far.
     invariant links_only(readings, drawn, model, links)
     invariant links_each(pairs[..done], model, links)
     invariant links_rightly(pairs, drawn, model, links)
@@ -172,8 +173,6 @@ simd fn link(drawn: Attempt, model: Character, comparison: Comparison) -> List<L
     gain = distance(stroke, proper) - distance(turned(stroke), proper)
     is_same_way = drawn.origins[first].is_turned == model.origins[pair.model].is_turned
     proof turning_reads_backward(stroke, proper)
-    prove drawn.goes_backward(first, model, pair.model)
-      == ((if is_same_way { gain } else { -gain }) >= min_reversal_gain)
     prove drawn.stands_for(first, pair.model, pairs)
     prove is_unlinked(drawn, first, links)
     links[model.origins[pair.model].index] = Link {

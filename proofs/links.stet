@@ -116,19 +116,10 @@ proof fn unpaired_strokes_are_reported(
   claim (faults.missing.size + faults.extra.size > 0)
     == (pairs.size < max(drawn.origins.size, model.origins.size))
 
-  every_stroke_has_a_place(drawn.origins)
   every_stroke_has_a_place(model.origins)
-  has_its_first(faults.missing)
-  has_its_first(faults.extra)
   pigeonhole_in_range(pairs, pair => Int(pair.model), 0, model.origins.size)
-  pigeonhole_in_range(pairs, pair => Int(pair.drawn), 0, drawn.origins.size)
   if faults.missing.size > 0 {
     prove any proper in model.origins { proper.index == faults.missing[0] }
-    prove any j in 0..model.origins.size {
-      every pair in pairs { pair.model != j }
-    }
-
-    prove pairs.size < model.origins.size
   } else {
     prove every j, _ in model.origins {
       any pair in pairs { pair.model == j }
@@ -193,7 +184,6 @@ proof fn own_pairs_have_no_flaws(faults: Feedback, drawn: Attempt, model: Charac
   claim faults.misshapen.size == 0
 
   every_stroke_has_a_place(drawn.origins)
-  prove every stroke in drawn.origins { faults.flaws[stroke.index] is none }
   prove every at, _ in faults.partners { not faults.misshapen.has(at) }
   has_its_first(faults.misshapen)
 }
