@@ -92,12 +92,13 @@ When strokes are missing or extra, lining up can go wrong, so a stroke that coul
 is then **excused**. That's one with the bend and the proportions of some model stroke, if laying it
 over that one puts half or more of the drawn strokes on the model's.
 
-A **ring** is a stroke that goes once round the middle of its box, and **ends within about a fifth of
-a turn of its start**. Exactly: with the box stretched to a square, the ends are within 0.6 of a
+A **ring** is a stroke that goes once round the middle of its box, and **ends within about a fifth
+of a turn of its start**. Exactly: with the box stretched to a square, the ends are within 0.6 of a
 side. It also has to enclose over a fifth of its length squared, as an oval does up to about three
 and a half times as long as it's wide. So の isn't one, nor is a dot drawn there and back. A ring may
 begin anywhere, in an attempt or a model, and is reversed if it goes round the other way.
-`feedback.rings` lists the paired strokes that are rings.
+`feedback.rings` lists the paired strokes that are rings. **Close the rings that you teach**, since
+one that's too open to count has to be begun where the model's was, and left as open.
 
 Two strokes **lie on** each other if they're within about a twelfth of the character, or 8 on that
 grid, with a difference in slant counting as distance. Take the nearest model stroke that a drawn
@@ -118,7 +119,7 @@ settle which stroke is which:
 
 A **very short stroke** is never called reversed. That's one under 0.15 of its character's radius,
 or about 5 on the grid, if its model stroke is as short. The limit falls as the model stroke gets
-longer, to about 2.5 for one of 10 or more. For a ring, it's the way round it that counts.
+longer, to about 2.5 for one of 10 or more. A ring is measured by its circumference here.
 
 demo/ is a short lesson with 32 sample characters. Build and run it with
 `stet build demo/main.stet -o tmp/demo && tmp/demo`.
@@ -182,8 +183,8 @@ distance and slant here is that of the resampled strokes.
   tracing is. That one stroke at the wrong slant leaves the others so placed, and gets none of them
   blamed, is only tested.
 - A stroke is listed as misshapen exactly when it's paired, has a flaw and isn't excused, and it's
-  given the first flaw that applies. None is excused unless strokes are missing or extra. Which are
-  excused then is only tested, and so is that the list is in the order drawn.
+  given the first flaw that applies. None is excused unless strokes are missing or extra. That exact
+  copies are excused then, and others aren't, is only tested, and so is the order of the list.
 - A stroke is listed as reversed exactly when it's paired, and turning it would take 80,000 or more
   off its distance. The lengths given above for a very short stroke are only tested.
 - The paired strokes that aren't listed as out of order are in the model's order, and none is listed
@@ -201,7 +202,7 @@ call panics otherwise, and the proofs about pairs, scores and copies rely on tha
   none scores 600. The rest of the search, with its whole-number shortcuts, is proved to lose none.
 - The verdict is the first in the table above that applies to the review's reading, score and
   feedback. So it's only `:correct` or `:near_tie` if the attempt was read as that character, the
-  feedback lists no faults, and no stroke is misshapen.
+  feedback lists no faults, and no stroke has a flaw, by the lengths and bends that were found.
 - An exact copy of the strokes that were taught scores 1000, has no faults, and is `:correct` or
   `:near_tie`, whatever else has been taught. This doesn't depend on the sieve or the screen.
 - `teach` accepts any strokes that all have points, unless the name is taken, there are none, or two
