@@ -1,13 +1,7 @@
 # Notes
 
 ## Open questions about the spec
-1. **Should a ring fit a stroke that's just too open to be one?** Today a ring is read from its
-   bottom (the greatest y), and any other stroke from its ends. So a circle with a quarter left open
-   fits a ring only if it was begun near the bottom, in an attempt or a model. The alternative is to
-   try every start whenever either stroke is a ring, which the sieve's limits don't allow for.
-2. **Which of rules 10 and 11 wins if a stray takes the place of the only stroke that's left out?**
-   The dot of ン with a short stray below it is the same ink as ン with its dot far too long. Today
-   rule 10 wins whenever nothing is missing or extra, so that dot is called too long.
+None.
 
 ## Rules that must always hold
 1. Every stroke that I drew is paired with one model stroke or marked as extra. No model stroke is
@@ -29,13 +23,22 @@
 10. I'm never told that a character is correct, or that its strokes are right, when one of my
     strokes is misshapen.
 11. A stroke that I copy exactly isn't called misshapen because others are still to come, or because
-    of a stray.
+    of a stray. But rule 10 wins if a stray takes the place of the only stroke that's left out, so
+    that nothing is missing or extra.
 12. Where I begin a well drawn ring never changes the verdict or the faults.
+13. A recut is my own ink, with no stretch used twice. If I hand it in as an attempt, it gets the
+    score and reading that I was given.
+14. Reordering my strokes, or reversing any, never changes whether there's a recut, or its score.
+15. An exact copy of any taught character is never recut, whichever was asked for.
 
 ## Other rules
 - A stroke that's about a third of the character out of place counts as one extra stroke and one
   missing.
-- Strokes are never joined or split, so running two together leaves at least one missing.
+- Only a recut joins or cuts strokes. The review's own score, recognition and feedback are about my
+  strokes as drawn, and the verdict is wrong lifts exactly when there's a recut.
+- A stroke that's only left out, gone over or stray is no reason for a recut.
+- A ring is read from its bottom (the greatest y), and any other stroke from its ends. So a circle
+  with a quarter left open fits a ring only if it was begun near the bottom.
 - If there's a choice of strokes to call out of order, those that have their proper number are
   spared. Otherwise, of two neighbors that are swapped, the one drawn second is blamed. A stroke
   that has its proper number can still be out of order, as the third is if 右 is drawn 4, 5, 3, 1, 2.
