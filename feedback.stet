@@ -92,28 +92,27 @@ fn rings_among(links: [Link?]) -> List<Size> {
 
 // Returns a sentence for each fault, with strokes counted from 1 as a learner would.
 pub fn Feedback.advice(self) -> List<Text> {
-  var lines = @missing.map(model => "Stroke {model + 1} of the model is missing.")
-  for drawn, partner in @partners {
-    yours = "Your stroke {drawn + 1}"
-    model = partner else {
-      lines.push("{yours} is extra.")
-      continue
-    }
+  var lines = @advice_on_missing()
+  for drawn in 0..@partners.size { lines.append(@advice_on(drawn)) }
+  lines
+}
 
-    if @flaws[drawn] is some(flaw) { lines.push("{yours} {complaint(flaw)}.") }
-    if @reversed.has(drawn) {
-      remedy = if @rings.has(drawn) {
-        "Go round the other way."
-      } else {
-        "Start from its other end."
-      }
+internal fn Feedback.advice_on_missing(self) -> List<Text> {
+  @missing.map(model => "Stroke {model + 1} of the model is missing.")
+}
 
-      lines.push("{yours} is reversed. {remedy}")
-    }
+internal fn Feedback.advice_on(self, drawn: Size) -> List<Text> {
+  yours = "Your stroke {drawn + 1}"
+  model = @partners[drawn] else return ["{yours} is extra."]
+  var lines = List<Text>()
+  if @flaws[drawn] is some(flaw) { lines.push("{yours} {complaint(flaw)}.") }
+  if @reversed.has(drawn) {
+    remedy = if @rings.has(drawn) { "Go round the other way." } else { "Start from its other end." }
+    lines.push("{yours} is reversed. {remedy}")
+  }
 
-    if @out_of_order.has(drawn) {
-      lines.push("{yours} is out of order. {@proper_place(drawn, model)}")
-    }
+  if @out_of_order.has(drawn) {
+    lines.push("{yours} is out of order. {@proper_place(drawn, model)}")
   }
 
   lines

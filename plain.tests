@@ -39,8 +39,8 @@ pub fn review_of(models: Map<Text, List<Mark>>, target: Str, attempt: [Stroke]) 
   comparison = compare(drawn, model)
   faults = feedback_for(link(drawn, model, comparison), attempt.size)
   recognition = recognize(models, attempt)
-  verdict = judge(target, recognition.reading, comparison.score, faults)
-  Review { target, verdict, score: comparison.score, feedback: faults, recognition }
+  verdict = judge(target, recognition.reading, comparison.score, faults, false)
+  Review { target, verdict, score: comparison.score, feedback: faults, recognition, recut: none }
 }
 
 fn link(drawn: [Mark], model: [Mark], comparison: Comparison) -> List<Link?> {

@@ -3,12 +3,14 @@
 import ./feedback { Feedback }
 import ./pairing { Score }
 import ./ranking { Reading, Recognition, min_readable_score }
+import ./recut { Recut }
 
 // Below this, a character that has all of its strokes still isn't written clearly enough.
 const min_clear_score = 850
 
 // The first of these that applies is the verdict.
 pub type Verdict =
+  | wrong_lifts      // It's the right ink, but strokes are run together or broken up.
   | unreadable       // It isn't read as any of the models.
   | wrong_character  // Another model fits clearly better.
   | wrong_strokes    // Strokes are missing or extra.
@@ -25,11 +27,20 @@ pub data Review {
   score: Score,
   feedback: Feedback,
   recognition: Recognition,
+  // The same ink, divided as the model is. The three fields above are about the strokes as drawn.
+  recut: Recut?,
 }
 
-pub fn judge(target: Str, reading: Reading, score: Score, feedback: Feedback) -> Verdict {
-  claim result.is_first_to_apply(target, reading, score, feedback)
+pub fn judge(
+  target: Str,
+  reading: Reading,
+  score: Score,
+  feedback: Feedback,
+  has_recut: Bool,
+) -> Verdict {
+  claim result.is_first_to_apply(target, reading, score, feedback, has_recut)
 
+  if has_recut { return :wrong_lifts }
   if reading is :unreadable { return :unreadable }
   if not reading.names(target) { return :wrong_character }
   if feedback.missing.size > 0 or feedback.extra.size > 0 { return :wrong_strokes }
@@ -46,8 +57,10 @@ pub spec fn Verdict.is_first_to_apply(
   reading: Reading,
   score: Int,
   faults: Feedback,
+  has_recut: Bool,
 ) -> Bool {
   rows: List<(Verdict, Bool)> = [
+    (:wrong_lifts, has_recut),
     (:unreadable, reading is :unreadable),
     (:wrong_character, not reading.names(target)),
     (:wrong_strokes, faults.missing.size + faults.extra.size > 0),
@@ -65,13 +78,15 @@ pub spec fn Verdict.is_first_to_apply(
 
 // Returns sentences to show the learner, in English, with the verdict first.
 pub fn Review.advice(self) -> List<Text> {
-  read_as = match @recognition.reading {
+  reading = @recut?.reading else @recognition.reading
+  read_as = match reading {
     :unreadable => ""
     :clear(name) => name
     :near_tie(names) => names.join(" or ")
   }
 
   headline: Text = match @verdict {
+    :wrong_lifts => "This is close to {@target}, but check where you lift the pen."
     :unreadable => "This can't be read as {@target}."
     :wrong_character => "This looks like {read_as}, not {@target}."
     :wrong_strokes => "This is close to {@target}, but check which strokes it has."
@@ -83,9 +98,11 @@ pub fn Review.advice(self) -> List<Text> {
   }
 
   var lines: List<Text> = [headline]
-  if @recognition.reading is :near_tie(_) and @verdict != :wrong_character {
+  if reading is :near_tie(_) and @verdict != :wrong_character {
     lines.push("It could be read as {read_as}.")
   }
+
+  if @recut is some(recut) { return lines + recut.advice() }
 
   // Strokes of something quite different only pair up by accident, so their faults wouldn't help.
   if @score >= min_readable_score or @recognition.reading.names(@target) {

@@ -14,6 +14,7 @@ import ./ink { Origin, arrange, is_each_once, origins }
 import ./overlay { Scale }
 import ./pairing { Pair, Table, is_one_to_one }
 import ./ranking { likely_margin, min_readable_score, rank }
+import ./recut
 import ./review { judge }
 import ./screen { Screen }
 import ./shape {
@@ -39,6 +40,9 @@ pub type Reading = ranking.Reading
 pub type Recognition = ranking.Recognition
 pub type Flaw = form.Flaw
 pub type Feedback = feedback.Feedback
+pub type Cut = recut.Cut
+pub type Join = recut.Join
+pub type Recut = recut.Recut
 pub type Verdict = review.Verdict
 pub type Review = review.Review
 
@@ -194,7 +198,11 @@ pub fn Coach.review(self, target: Str, attempt: [Stroke]) -> Review fails Proble
 
   claim if succeeds {
     result.verdict.is_first_to_apply(
-      target, result.recognition.reading, result.score, result.feedback,
+      target,
+      result.recognition.reading,
+      result.score,
+      result.feedback,
+      result.recut is not none,
     )
   }
 
@@ -265,8 +273,8 @@ pub fn Coach.review(self, target: Str, attempt: [Stroke]) -> Review fails Proble
   }
 
   recognition = @recognition(drawn.shape, (number, score))
-  verdict = judge(target, recognition.reading, score, faults)
-  Review { target, verdict, score, feedback: faults, recognition }
+  verdict = judge(target, recognition.reading, score, faults, false)
+  Review { target, verdict, score, feedback: faults, recognition, recut: none }
 }
 
 fn Attempt.of(strokes: [Stroke]) -> Attempt fails Problem {
