@@ -1,6 +1,9 @@
 import random
+import ./form { Form }
 import ./ink { Point, Stroke }
 import ./overlay { Overlay }
+import ./sketch { Frame, frame_of, outlines_of, sketch }
+import ./stencil { Slot }
 import ./trace { Trace }
 
 // Makes a stroke from a list such as [x, y, x, y].
@@ -39,3 +42,11 @@ pub fn plain_move(take trace: Trace, overlay: Overlay) -> Trace {
 
   trace
 }
+
+pub fn slots_for(model: [Stroke]) -> List<Slot> {
+  traces = sketch(model).traces
+  List.filled_by(model.size, at => Slot.of(traces[at], Form.of(model[at]).is_ring))
+}
+
+// Returns the frame that lays a model over ink on its own grid.
+pub fn frame_for(model: [Stroke]) -> Frame { frame_of(outlines_of(model)) }

@@ -8,7 +8,7 @@ import ./trace { Feature, Heading, Trace, max_feature, max_heading, samples, x_r
 
 // The ink is centered on 0, and scaled so that its root mean square distance from there is this.
 // That radius is about a third of a character's width.
-const radius = 128.0
+pub const radius = 128.0
 
 // The length of a heading, which sets how much a stroke's slant counts against its position.
 const heading_length = 72.0
@@ -39,8 +39,10 @@ pub data Sketch { traces: List<Trace>, slants: List<Slant?> } where slants.size 
 // order, as in plain.tests, since a change in the last bit could round to another feature.
 type Row = [F64; samples]
 
-type Outline { x: Row, y: Row, length: F64 }
-type Frame { x: F64, y: F64, scale: F64 }
+pub type Outline { x: Row, y: Row, length: F64 }
+
+// The place in the ink that's at 0 in a trace, and what lengths are multiplied by.
+pub data Frame { x: F64, y: F64, scale: F64 }
 
 // The points of a stroke that are a real step apart, and the length of each step. It's made once,
 // with room for the longest stroke.
@@ -51,6 +53,15 @@ pub simd fn sketch(strokes: [Stroke]) -> Sketch {
   require strokes.all(stroke => not stroke.is_empty())
   claim result.traces.size == strokes.size
 
+  outlines = outlines_of(strokes)
+  frame = frame_of(outlines)
+  Sketch {
+    traces: outlines.map(outline => trace_of(outline, frame)),
+    slants: outlines.map(outline => slant_of(outline, frame)),
+  }
+}
+
+pub inline fn outlines_of(strokes: [Stroke]) -> List<Outline> {
   var widest = 0, most_points: Size = 0
   for stroke in strokes {
     widest = max(widest, Bounds.of(stroke).longer_side())
@@ -62,7 +73,7 @@ pub simd fn sketch(strokes: [Stroke]) -> Sketch {
     steps: List.filled(most_points, 0.0),
   }
 
-  outlines = strokes.map(stroke => {
+  strokes.map(stroke => {
     count = without_rests(stroke, widest, edit path.points)
 
     // A resting pen may tremble in a circle, but then only its two ends are kept.
@@ -72,12 +83,6 @@ pub simd fn sketch(strokes: [Stroke]) -> Sketch {
 
     resample(path.points[..count], edit path.steps[..count - 1])
   })
-
-  frame = frame_of(outlines)
-  Sketch {
-    traces: outlines.map(outline => trace_of(outline, frame)),
-    slants: outlines.map(outline => slant_of(outline, frame)),
-  }
 }
 
 // Rounds a number to a feature. Ink that's beyond the edge of the frame, which is eight radii out,
@@ -173,7 +178,7 @@ fn around(ring: Ring, stroke: Stroke) -> Outline {
 }
 
 // Strokes count by their length, so a stray dot hardly moves the frame, as it would a bounding box.
-simd fn frame_of(outlines: [Outline]) -> Frame {
+pub simd fn frame_of(outlines: [Outline]) -> Frame {
   is_all_taps = outlines.all(outline => outline.length == 0.0)
   var x = 0.0, y = 0.0, total_weight = 0.0
   for outline in outlines {
@@ -202,7 +207,7 @@ simd fn frame_of(outlines: [Outline]) -> Frame {
   Frame { x, y, scale: if spread > 0.0 { radius / spread } else { 1.0 } }
 }
 
-simd fn trace_of(outline: Outline, frame: Frame) -> Trace {
+pub simd fn trace_of(outline: Outline, frame: Frame) -> Trace {
   Outline { x, y, length } = outline
   var dx = [0.0; samples], dy = [0.0; samples]
   for k in 0..samples {

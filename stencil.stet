@@ -1,0 +1,147 @@
+// A model that's laid over a learner's ink, to see which stretches of it fit which model strokes.
+
+import graph
+import ./ink { Bounds, Point, Stroke }
+import ./route { Route }
+import ./sketch { Frame, Outline, frame_of, outlines_of, radius, trace_of }
+import ./trace { Trace, distance, samples, turned, x_row, y_row }
+
+// A stroke fits closely up to this distance, which is about a ninth of the character out of place.
+pub const max_close_distance = 30_000
+
+// Here, a stroke that's this far from a model stroke is no better than none.
+pub const vacant = 60_000
+
+// A stroke's ends are looked for within this of its model's.
+const reach = 0.6 * radius
+
+// An attempt's arranged strokes, and what's known of them wherever the model is laid.
+pub data Page {
+  outlines: List<Outline>,
+  frame: Frame,
+  // Each stroke's route from either end. A scribble has none.
+  routes: List<Route?>,
+  turned_routes: List<Route?>,
+}
+
+pub simd fn Page.of(strokes: [Stroke], model_count: Size) -> Page {
+  outlines = outlines_of(strokes)
+  frame = frame_of(outlines)
+
+  // The radius comes from samples, which can miss nearly all of a zigzag.
+  widest = strokes.map(stroke => Bounds.of(stroke).longer_side()).max() else 0
+  step = max(radius / 16.0 / frame.scale, F64(widest) / 64.0)
+
+  // That's a corner at every sample of every model stroke, and as many on the ways between them.
+  max_corners = 2 * samples * model_count
+  Page {
+    outlines,
+    frame,
+    routes: strokes.map(stroke => Route.of(stroke, step, max_corners)),
+    turned_routes: strokes.map(stroke => Route.of(stroke.reversed(), step, max_corners)),
+  }
+}
+
+// A model stroke. Its length is that of the pen's path.
+pub data Slot { trace: Trace, is_ring: Bool, length: F64 }
+
+pub fn Slot.of(trace: Trace, is_ring: Bool) -> Slot {
+  var length = 0.0
+  for k in 1..samples {
+    (x, y) = (trace.positions[x_row + k], trace.positions[y_row + k])
+    length += squared_gap(F64(x), F64(y), trace, k - 1).sqrt()
+  }
+
+  Slot { trace, is_ring, length }
+}
+
+pub type Stencil {
+  pub readonly frame: Frame,
+  pub readonly slots: [Slot],
+  // The whole drawn strokes, and the one that each slot would have if none were cut or joined.
+  pub readonly traces: List<Trace>,
+  pub readonly holders: List<Size?>,
+  // A row for each slot.
+  distances: List<Int>,
+}
+
+pub simd fn Stencil.of(page: Page, slots: [Slot], frame: Frame) -> Stencil {
+  traces = page.outlines.map(outline => trace_of(outline, frame))
+  distances = slots.flat_map(slot => traces.map(trace => either_way(trace, slot.trace)))
+  costs = distances.map(each => u32(min(each, vacant)))
+  choices = graph.min_cost_assignment(slots.size, traces.size, costs)
+  holders: List<Size?> = List.filled_by(slots.size, model => {
+    drawn: Size = try choices[model]
+    if costs[model * traces.size + drawn] < vacant { drawn } else { none }
+  })
+
+  Stencil { frame, slots, traces, holders, distances }
+}
+
+pub fn Stencil.whole_distance(self, drawn: Size, model: Size) -> Int {
+  @distances[model * @traces.size + drawn]
+}
+
+// Returns the distance that a new stroke has to beat, to be worth having in a slot.
+pub fn Stencil.held_distance(self, model: Size) -> Int {
+  if @holders[model] is some(drawn) { @whole_distance(drawn, model) } else { vacant }
+}
+
+pub simd fn Stencil.trace(self, stroke: Stroke) -> Trace {
+  trace_of(outlines_of([stroke])[0], @frame)
+}
+
+pub simd fn Stencil.distance(self, stroke: Stroke, model: Size) -> Int {
+  either_way(@trace(stroke), @slots[model].trace)
+}
+
+pub type End = first | last
+
+// Returns the square of how far a point is from one end of a slot, or none if that's out of reach.
+// A ring's ends may be anywhere on it.
+pub inline fn Stencil.offset(self, point: Point, model: Size, end: End) -> F64? {
+  (x, y) = ((F64(point.x) - @frame.x) * @frame.scale, (F64(point.y) - @frame.y) * @frame.scale)
+  slot = @slots[model]
+  square = if slot.is_ring {
+    squared_gap_to_nearest(x, y, slot.trace)
+  } else {
+    squared_gap(x, y, slot.trace, if end == :first { 0 } else { samples - 1 })
+  }
+
+  if square <= reach * reach { square } else { none }
+}
+
+// Returns whether all of a drawn stroke is within reach of a slot.
+pub fn Stencil.is_beside(self, drawn: Size, model: Size) -> Bool {
+  for k in 0..samples by 3 {
+    (x, y) = (@traces[drawn].positions[x_row + k], @traces[drawn].positions[y_row + k])
+    if squared_gap_to_nearest(F64(x), F64(y), @slots[model].trace) > reach * reach { return false }
+  }
+
+  true
+}
+
+// A drawn stroke that goes into a change, and whether it's read from its other end.
+pub data Source { drawn: Size, is_turned: Bool }
+
+// A new stroke, and the model stroke that it's meant for.
+pub data Piece { model: Size, ink: Stroke }
+
+// A cut, which makes several pieces of one source, or a join, which makes one of several.
+pub data Change { sources: List<Source>, pieces: List<Piece>, total_distance: Int }
+
+inline fn either_way(a: Trace, b: Trace) -> Int { min(distance(a, b), distance(a, turned(b))) }
+
+inline fn squared_gap(x: F64, y: F64, trace: Trace, k: Int) -> F64 {
+  (F64(trace.positions[x_row + k]) - x).powi(2) + (F64(trace.positions[y_row + k]) - y).powi(2)
+}
+
+inline fn squared_gap_to_nearest(x: F64, y: F64, trace: Trace) -> F64 {
+  var least = F64.infinity()
+  for k in 0..samples {
+    square = squared_gap(x, y, trace, k)
+    if square < least { least = square }
+  }
+
+  least
+}

@@ -1,0 +1,15 @@
+import ./demo/characters { strokes }
+import ./helpers { frame_for, slots_for }
+
+test "a stencil shows which slots whole strokes hold, and what fits the others" {
+  model = strokes("10,46 90,44 / 50,10 50,92")
+  (page, slots) = (Page.of(strokes("0,0 9,9 / 90,44 10,46"), 2), slots_for(model))
+  stencil = Stencil.of(page, slots, frame_for(model))
+  expect stencil.holders == [some(1), none]
+  expect stencil.held_distance(0) == 0 and stencil.held_distance(1) == vacant
+  expect stencil.distance(model[1].reversed(), 1) == 0
+  expect stencil.is_beside(1, 0) and not stencil.is_beside(1, 1)
+
+  top = Point { x: 55, y: 5 }
+  expect stencil.offset(top, 1, :first) is not none and stencil.offset(top, 1, :last) is none
+}
