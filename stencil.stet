@@ -130,6 +130,11 @@ pub data Piece { model: Size, ink: Stroke }
 // A cut, which makes several pieces of one source, or a join, which makes one of several.
 pub data Change { sources: List<Source>, pieces: List<Piece>, total_distance: Int }
 
+// A stroke that already fits isn't changed for a small gain, which a shaky hand gives by chance.
+pub fn is_clearly_better(changed_distance: Int, whole_distance: Int) -> Bool {
+  2 * changed_distance < whole_distance
+}
+
 inline fn either_way(a: Trace, b: Trace) -> Int { min(distance(a, b), distance(a, turned(b))) }
 
 inline fn squared_gap(x: F64, y: F64, trace: Trace, k: Int) -> F64 {
