@@ -21,7 +21,8 @@ type Part { source: Source, from: Size }
 // Strokes that follow on from each other. The lengths are in the stencil's frame.
 type Chain { parts: List<Part>, length: F64, gaps: F64 }
 
-// Returns the joins that fit a slot closely, and clearly better than any of their strokes alone.
+// Returns the joins that fit a slot closely, and clearly better than its holder or any of their
+// own strokes.
 pub fn joins_for(page: Page, stencil: Stencil, model: Size) -> List<Change> {
   var sources = List<Source>(), joins = List<Change>()
   for drawn, trace in stencil.traces {
@@ -77,10 +78,12 @@ fn Chain.as_join(self, page: Page, stencil: Stencil, model: Size) -> Change? {
   }
 
   distance = stencil.distance(corners, model)
-  is_better = @parts.all(
-    part => is_clearly_better(distance, stencil.whole_distance(part.source.drawn, model))
-  )
-  if distance > max_close_distance or not is_better { return none }
+  rivals = @parts.map(part => stencil.whole_distance(part.source.drawn, model))
+    + [stencil.held_distance(model)]
+  if distance > max_close_distance or rivals.any(rival => not is_clearly_better(distance, rival)) {
+    return none
+  }
+
   Change {
     sources: @parts.map(part => part.source),
     pieces: [Piece { model, ink }],

@@ -121,6 +121,15 @@ pub fn Stencil.is_beside(self, drawn: Size, model: Size) -> Bool {
   true
 }
 
+// A bit for each stroke, of the hundred at most that a recut is looked for among.
+pub type StrokeSet = i128
+
+pub fn set_of(strokes: [Size]) -> StrokeSet {
+  var set: StrokeSet = 0
+  for stroke in strokes { set |= i128(1) << stroke }
+  set
+}
+
 // A drawn stroke that goes into a change, and whether it's read from its other end.
 pub data Source { drawn: Size, is_turned: Bool }
 

@@ -1,0 +1,178 @@
+// Chooses which strokes to cut and join. This only proposes them, and lifts.stet decides.
+
+import ./band { Folded }
+import ./ink { Bounds, Point, Stroke }
+import ./joins { joins_for }
+import ./overlay { Moments, Overlay, unit_scale }
+import ./pairing { Pair }
+import ./sketch { Frame, radius, trace_of }
+import ./stencil { Change, Page, Slot, Stencil, StrokeSet, max_close_distance, set_of, vacant }
+import ./trace { Trace, samples, x_row, y_row }
+
+// What it's worth, as a distance, that a join leaves one stroke fewer to be extra.
+const join_bonus = 8_000
+
+// How many times a frame is corrected by the strokes that fitted in it.
+const refits = 2
+
+// Frames that put the ink this near to the same place aren't both tried.
+const min_frame_shift = radius / 16.0
+
+// How many sets of changes are followed at once.
+const beam_width = 16
+
+// Returns changes that share no stroke. `pairs` are those that the strokes have as drawn.
+pub fn propose(strokes: [Stroke], slots: [Slot], pairs: [Pair]) -> List<Change> {
+  require not strokes.is_empty() and not slots.is_empty()
+
+  page = Page.of(strokes, slots.size)
+  var plans = List<Plan>()
+  for start in first_frames(strokes, page, slots, pairs) {
+    var frame = start
+    for _ in 0..=refits {
+      if plans.any(plan => is_near(plan.frame, frame)) { break }
+      plans.push(Plan.of(page, slots, frame))
+      frame = plans[plans.size - 1].refitted
+    }
+  }
+
+  // A frame that's a little off can make a good stroke seem to need a change.
+  best = plans.min_by(plan => plan.misfit) else panic("there's always a frame")
+  if best.changes.is_empty() { [] } else { Plan.of(page, slots, best.refitted).changes }
+}
+
+// The best changes in one frame, and the distance of all the slots once they're made.
+type Plan { frame: Frame, changes: List<Change>, misfit: Int, refitted: Frame }
+
+fn Plan.of(page: Page, slots: [Slot], frame: Frame) -> Plan {
+  stencil = Stencil.of(page, slots, frame)
+  var offers = List<Change>(), misfit = 0
+  for model in 0..slots.size {
+    offers.append(joins_for(page, stencil, model))
+    misfit += stencil.held_distance(model)
+  }
+
+  choice = best_choice(offers, stencil)
+  changes = choice.offers.map(at => offers[at])
+  var fits =
+    changes.flat_map(change => change.pieces.map(piece => (stencil.trace(piece.ink), piece.model)))
+  for model, holder in stencil.holders {
+    drawn = holder else continue
+    is_kept = (choice.drawn & set_of([drawn])) == 0 and (choice.models & set_of([model])) == 0
+    if is_kept and stencil.held_distance(model) <= max_close_distance {
+      fits.push((stencil.traces[drawn], model))
+    }
+  }
+
+  Plan { frame, changes, misfit: misfit - choice.gain, refitted: refitted(frame, fits, slots) }
+}
+
+// Some of the changes on offer, the strokes that they use, and the distance that they save.
+type Choice { offers: List<Size> = [], drawn: StrokeSet = 0, models: StrokeSet = 0, gain: Int = 0 }
+
+fn best_choice(offers: [Change], stencil: Stencil) -> Choice {
+  singles = List.filled_by(offers.size, at => Choice {
+    offers: [at],
+    drawn: set_of(offers[at].sources.map(source => source.drawn)),
+    models: set_of(offers[at].pieces.map(piece => piece.model)),
+    gain: gain_of(offers[at], stencil),
+  })
+
+  var choices: List<Choice> = [Choice {}]
+  for single in singles.filter(each => each.gain > 0).sorted_by(each => -each.gain) {
+    choices.append(choices.filter_map(choice => choice.along_with(single)))
+    choices.sort_by(choice => -choice.gain)
+    choices.truncate(beam_width)
+  }
+
+  choices[0]
+}
+
+fn Choice.along_with(self, other: Choice) -> Choice? {
+  if (@drawn & other.drawn) != 0 or (@models & other.models) != 0 { return none }
+  Choice {
+    offers: @offers + other.offers,
+    drawn: @drawn | other.drawn,
+    models: @models | other.models,
+    gain: @gain + other.gain,
+  }
+}
+
+// A change gives up the slots that its strokes held, and takes its pieces' from any other stroke.
+fn gain_of(change: Change, stencil: Stencil) -> Int {
+  var gain = join_bonus * (change.sources.size - 1) - change.total_distance
+  for model, holder in stencil.holders {
+    if change.pieces.any(piece => piece.model == model) {
+      gain += stencil.held_distance(model)
+    } else if change.sources.any(source => holder == source.drawn) {
+      gain -= vacant - stencil.held_distance(model)
+    }
+  }
+
+  gain
+}
+
+// The pen's ways between strokes upset the ink's own frame and its pairs, but not the box around
+// it. A stray or a missing stroke does upset the box, so that's also tried without each stroke.
+fn first_frames(strokes: [Stroke], page: Page, slots: [Slot], pairs: [Pair]) -> List<Frame> {
+  fits = pairs.map(pair => (trace_of(page.outlines[pair.drawn], page.frame), pair.model))
+  drawn_boxes = boxes_around(strokes)
+  model_boxes = boxes_around(slots.map(slot => points_of(slot.trace)))
+  var frames: List<Frame> = [refitted(page.frame, fits, slots), page.frame]
+  frames.append(drawn_boxes.filter_map(box => box_to_box(box, model_boxes[0])))
+  frames.append(model_boxes.filter_map(box => box_to_box(drawn_boxes[0], box)))
+  frames
+}
+
+// Returns the box around all the strokes, and then around all but each one.
+fn boxes_around(strokes: [Stroke]) -> List<Bounds> {
+  corners = strokes.flat_map(stroke => {
+    box = Bounds.of(stroke)
+    [Point { x: box.left, y: box.top }, Point { x: box.right, y: box.bottom }]
+  })
+
+  var boxes: List<Bounds> = [Bounds.of(corners)]
+  if strokes.size == 1 { return boxes }
+  for at in 0..strokes.size {
+    boxes.push(Bounds.of(corners[..2 * at] + corners[2 * at + 2..]))
+  }
+
+  boxes
+}
+
+fn points_of(trace: Trace) -> Stroke {
+  List.filled_by(samples, k => Point {
+    x: trace.positions[x_row + k],
+    y: trace.positions[y_row + k],
+  })
+}
+
+fn box_to_box(from: Bounds, to: Bounds) -> Frame? {
+  if from.longer_side() == 0 or to.longer_side() == 0 { return none }
+  scale = (to.squared_length() / from.squared_length()).sqrt()
+  ((from_x, from_y), (to_x, to_y)) = (from.middle(), to.middle())
+  Frame { x: from_x - to_x / scale, y: from_y - to_y / scale, scale }
+}
+
+// Returns the frame in which these traces have the same center and size as their slots.
+fn refitted(frame: Frame, fits: [(Trace, Size)], slots: [Slot]) -> Frame {
+  if fits.is_empty() { return frame }
+  var from = Moments {}, to = Moments {}
+  for (trace, model) in fits {
+    from.add(Folded.of(trace).sums)
+    to.add(Folded.of(slots[model].trace).sums)
+  }
+
+  overlay = Overlay.of(from, to)
+  scale = frame.scale * F64(overlay.scale) / F64(unit_scale)
+  Frame {
+    x: frame.x + F64(overlay.from_x) / frame.scale - F64(overlay.to_x) / scale,
+    y: frame.y + F64(overlay.from_y) / frame.scale - F64(overlay.to_y) / scale,
+    scale,
+  }
+}
+
+fn is_near(a: Frame, b: Frame) -> Bool {
+  shift = ((a.x - b.x).powi(2) + (a.y - b.y).powi(2)).sqrt() * a.scale
+  shift + (b.scale / a.scale - 1.0).abs() * radius < min_frame_shift
+}
