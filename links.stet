@@ -208,11 +208,16 @@ fn Attempt.first_tracing(self, paired: Size, unpaired: [Int]) -> Size {
 
   var first = paired
   for other in unpaired {
-    (a, b) = (@shape.traces[other], @shape.traces[paired])
-    proof turning_reads_backward(a, b)
-    is_on_it = min(distance(a, b), distance(turned(a), b)) <= max_overlap_distance
-    if is_on_it and @origins[other].index < @origins[first].index { first = other }
+    if @lies_on(other, paired) and @origins[other].index < @origins[first].index { first = other }
   }
 
   first
+}
+
+inline fn Attempt.lies_on(self, i: Size, other: Size) -> Bool {
+  claim result == (plain_either_way(@shape.traces[i], @shape.traces[other]) <= 15_000)
+
+  (a, b) = (@shape.traces[i], @shape.traces[other])
+  proof turning_reads_backward(a, b)
+  min(distance(a, b), distance(turned(a), b)) <= max_overlap_distance
 }

@@ -121,7 +121,10 @@ pub fn Stencil.is_beside(self, drawn: Size, model: Size) -> Bool {
   true
 }
 
-// A bit for each stroke, of the hundred at most that a recut is looked for among.
+// No character has this many strokes, and a StrokeSet has room for them.
+pub const max_recut_strokes = 100
+
+// A bit for each stroke.
 pub type StrokeSet = i128
 
 pub fn set_of(strokes: [Size]) -> StrokeSet {

@@ -5,7 +5,7 @@
 
 pub module
 
-part links, search, proofs/links, proofs/search
+part lifts, links, search, proofs/links, proofs/search
 
 import ./copies { max_overlap_distance }
 import ./feedback { Link, feedback_for, is_in_order_without }
@@ -13,7 +13,8 @@ import ./form { Form, could_be_exact, flaw_of, plain_flaw }
 import ./ink { Origin, arrange, is_each_once, origins }
 import ./overlay { Scale }
 import ./pairing { Pair, Table, is_one_to_one }
-import ./ranking { likely_margin, min_readable_score, rank }
+import ./plan { propose }
+import ./ranking { likely_margin, min_readable_score, rank, tie_margin }
 import ./recut
 import ./review { judge }
 import ./screen { Screen }
@@ -24,6 +25,7 @@ import ./shape {
 import ./sieve { Hope, Sieve }
 import ./sketch { Sketch, sketch }
 import ./slant { is_across }
+import ./stencil { Change, Slot, Source, max_close_distance, max_recut_strokes }
 import ./stub { is_stub }
 import ./trace {
   Trace, are_distinct, distance, only_a_repeat_is_at_no_distance, plain_backward, plain_either_way,
@@ -273,8 +275,20 @@ pub fn Coach.review(self, target: Str, attempt: [Stroke]) -> Review fails Proble
   }
 
   recognition = @recognition(drawn.shape, (number, score))
-  verdict = judge(target, recognition.reading, score, faults, false)
-  Review { target, verdict, score, feedback: faults, recognition, recut: none }
+  division = if comparison.pairs.size < max(attempt.size, model.origins.size) {
+    @division(number, arrange(attempt), drawn.shape, comparison, recognition)
+  } else {
+    none
+  }
+
+  Review {
+    target,
+    verdict: judge(target, recognition.reading, score, faults, division is not none),
+    score,
+    feedback: faults,
+    recognition,
+    recut: division.map(found => found.recut(drawn.origins, model)),
+  }
 }
 
 fn Attempt.of(strokes: [Stroke]) -> Attempt fails Problem {

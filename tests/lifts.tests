@@ -1,0 +1,81 @@
+// Recuts, as a caller sees them.
+
+import strokecoach { Coach, Review, Stroke }
+import ../demo/characters { strokes }
+
+fn sample_coach() -> Coach {
+  var coach = Coach.new()
+  for (name, model) in characters.all() { coach.teach(name, model) }
+  coach
+}
+
+fn sample(name: Str) -> List<Stroke> {
+  characters.all().first_where(((each, _)) => each == name)?.1 else panic("no such sample")
+}
+
+// Returns a sample with a path in place of its strokes `first` to `last`, which count from 1.
+fn redrawn(name: Str, first: Size, last: Size, path: Str) -> List<Stroke> {
+  model = sample(name)
+  model[..first - 1] + strokes(path) + model[last..]
+}
+
+// Returns the advice after its first sentence.
+fn lift_advice(found: Review) -> List<Text> {
+  expect found.verdict == :wrong_lifts
+  expect found.advice()[0] == "This is close to {found.target}, but check where you lift the pen."
+  found.advice()[1..]
+}
+
+fn keep(drawn: Str, model: Int) -> Text {
+  "Your strokes {drawn} make stroke {model} of the model. Keep the pen down."
+}
+
+test "a corner in two strokes is joined, and the review's own answers are about them as drawn" {
+  found = sample_coach().review("日", redrawn("日", 2, 2, "29,16 72,14 / 72,14 72,88"))
+  expect lift_advice(found) == [keep("2 and 3", 2)]
+  expect found.recut is some(recut)
+    and recut.strokes.size == 4
+    and recut.score == 1000
+    and recut.reading == :clear("日")
+  expect found.score == 685 and found.recognition.reading == :near_tie(["三", "左", "日"])
+  expect found.feedback.advice() == ["Your stroke 2 is extra.", "Your stroke 3 should bend."]
+}
+
+test "strokes are joined in any order and direction, over gaps, and at a hook" {
+  (name, first, last, path, drawn, model) = each(
+    ("口", 1, 3, "20,26 25,80 / 75,78 80,26 / 26,74 76,72 / 21,28 80,26", "2 and 4", 2),
+    ("十", 2, 2, "50,10 50,34 / 50,37 50,62 / 50,65 50,92", "2, 3 and 4", 2),
+    ("水", 1, 1, "50,8 50,90 / 50,90 39,83", "1 and 2", 1),
+    ("一", 1, 1, "10,52 54,50 / 48,50 90,49", "1 and 2", 1),
+  )
+
+  found = sample_coach().review(name, redrawn(name, first, last, path))
+  expect lift_advice(found) == [keep(drawn, model)]
+}
+
+test "a recut's near tie is named" {
+  attempt = redrawn("力", 1, 1, "18,35 80,32 / 80,32 76,66 66,90 54,82")
+  expect lift_advice(sample_coach().review("力", attempt))
+    == ["It could be read as 力 or カ.", keep("1 and 2", 1)]
+}
+
+test "a stroke that's left out, a tap and a stroke that's gone over aren't recut" {
+  (name, attempt, fault) = each(
+    ("日", copy sample("日")[..3], "Stroke 4 of the model is missing."),
+    ("日", sample("日") + strokes("72,88"), "Your stroke 5 is extra."),
+    ("木", sample("木") + [sample("木")[1]], "Your stroke 5 is extra."),
+  )
+
+  found = sample_coach().review(name, attempt)
+  expect found.recut is none and found.verdict == :wrong_strokes and found.advice().last() == fault
+}
+
+test "an exact copy of a sample is never recut, whichever was asked for" {
+  coach = sample_coach()
+  for (_, model) in characters.all() {
+    for (target, _) in characters.all() { expect coach.review(target, model).recut is none }
+  }
+
+  expect coach.review("目", sample("日")).verdict == :wrong_character
+  expect coach.review("日", sample("目")).verdict == :wrong_character
+}
