@@ -46,7 +46,7 @@ pub fn joins_for(page: Page, stencil: Stencil, model: Size) -> List<Change> {
       .flat_map(
         chain => sources.filter_map(next => chain.followed_by(next, page, stencil.frame.scale))
       )
-      .filter(chain => chain.length <= 2.0 * stencil.slots[model].length)
+      .filter(chain => chain.length <= stencil.slots[model].max_length())
     chains.sort_by(chain => chain.gaps)
     chains.truncate(beam_width)
     joins.append(chains.filter_map(chain => chain.as_join(page, stencil, model)))

@@ -1,6 +1,7 @@
 // Chooses which strokes to cut and join. This only proposes them, and lifts.stet decides.
 
 import ./band { Folded }
+import ./cuts { cuts_for }
 import ./ink { Bounds, Point, Stroke }
 import ./joins { joins_for }
 import ./overlay { Moments, Overlay, unit_scale }
@@ -47,6 +48,7 @@ type Plan { frame: Frame, changes: List<Change>, misfit: Int, refitted: Frame }
 fn Plan.of(page: Page, slots: [Slot], frame: Frame) -> Plan {
   stencil = Stencil.of(page, slots, frame)
   var offers = List<Change>(), misfit = 0
+  for drawn in 0..page.routes.size { offers.append(cuts_for(page, stencil, drawn)) }
   for model in 0..slots.size {
     offers.append(joins_for(page, stencil, model))
     misfit += stencil.held_distance(model)

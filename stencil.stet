@@ -4,6 +4,7 @@ import graph
 import ./ink { Bounds, Point, Stroke }
 import ./route { Route }
 import ./sketch { Frame, Outline, frame_of, outlines_of, radius, trace_of }
+import ./stub { max_dot_length }
 import ./trace { Trace, distance, samples, turned, x_row, y_row }
 
 // A stroke fits closely up to this distance, which is about a ninth of the character out of place.
@@ -54,6 +55,11 @@ pub fn Slot.of(trace: Trace, is_ring: Bool) -> Slot {
 
   Slot { trace, is_ring, length }
 }
+
+// A new stroke is from half to twice as long as its slot, though one for a dot may be any dot's
+// length.
+pub fn Slot.min_length(self) -> F64 { @length / 2.0 }
+pub fn Slot.max_length(self) -> F64 { max(2.0 * @length, F64(max_dot_length)) }
 
 pub type Stencil {
   pub readonly frame: Frame,

@@ -26,6 +26,10 @@ fn lift_advice(found: Review) -> List<Text> {
   found.advice()[1..]
 }
 
+fn lift(drawn: Int, models: Str) -> Text {
+  "Your stroke {drawn} runs strokes {models} of the model together. Lift the pen between them."
+}
+
 fn keep(drawn: Str, model: Int) -> Text {
   "Your strokes {drawn} make stroke {model} of the model. Keep the pen down."
 }
@@ -78,4 +82,69 @@ test "an exact copy of a sample is never recut, whichever was asked for" {
 
   expect coach.review("目", sample("日")).verdict == :wrong_character
   expect coach.review("日", sample("目")).verdict == :wrong_character
+}
+
+const two_in_one = "25,30 75,28 10,74 90,72"
+
+test "bars in one stroke are cut from either end, though their own score is 0" {
+  (name, path, models) = each(
+    ("二", two_in_one[..], "1 and 2"),
+    ("三", "22,22 78,20 28,50 72,48 10,82 90,80", "1, 2 and 3"),
+  )
+  stroke = strokes(path)[0]
+  found = sample_coach().review(name, [each(stroke, stroke.reversed())])
+  expect lift_advice(found) == [lift(1, models)]
+  expect found.score == 0 and found.recognition.reading == :unreadable
+}
+
+test "a recut's strokes leave out the pen's way between them" {
+  expect sample_coach().review("二", strokes(two_in_one)).recut?.strokes == sample("二")
+}
+
+test "a stroke is cut among others, with or without a way between its pieces" {
+  (name, first, last, path, models) = each(
+    ("体", 6, 7, "64,35 76,59 94,76 48,74 77,73", "6 and 7"),
+    ("口", 1, 3, "20,26 25,76 76,72 / 21,28 80,26 75,78", "1 and 3"),
+  )
+
+  found = sample_coach().review(name, redrawn(name, first, last, path))
+  expect lift_advice(found) == [lift(first, models)]
+}
+
+test "a cut and a join are named among the other faults, by the strokes as drawn" {
+  model = sample("病")
+  attempt = model[1..3]
+    + strokes("9,32 16,44 6,65 25,54")
+    + [model[5].reversed(), model[6]]
+    + strokes("41,53 84,51 / 84,51 84,93 75,87")
+    + [model[9], model[8]]
+  expect lift_advice(sample_coach().review("病", attempt)) == [
+    "Stroke 1 of the model is missing.",
+    lift(3, "4 and 5"),
+    "Your stroke 4 is reversed. Start from its other end.",
+    keep("6 and 7", 8),
+    "Your stroke 8 is out of order. It is stroke 10 of the model.",
+  ]
+}
+
+test "a scribble isn't cut into a character" {
+  found =
+    sample_coach().review("二", strokes("25,30 75,28 5,36 95,40 5,46 95,52 5,58 95,64 10,74 90,72"))
+  expect found.recut is none and found.advice() == ["This can't be read as 二."]
+}
+
+test "ink that's another taught character isn't recut" {
+  var coach = sample_coach()
+  coach.teach("Z", strokes(two_in_one))
+  found = coach.review("二", strokes(two_in_one))
+  expect found.recut is none and found.advice() == ["This looks like Z, not 二."]
+}
+
+test "each sample in a single stroke is cut back into its model" {
+  coach = sample_coach()
+  for (name, model) in characters.all() {
+    if model.size > 1 {
+      expect coach.review(name, [model.flatten()]).recut?.strokes == model
+    }
+  }
 }

@@ -1,0 +1,104 @@
+// Finds the ways to cut a drawn stroke that runs model strokes together.
+
+import ./route { Route }
+import ./stencil {
+  Change, End, Page, Piece, Source, Stencil, StrokeSet, is_clearly_better, max_close_distance,
+  set_of, vacant,
+}
+
+// How many ways of cutting a stroke up to one knot are followed at once.
+const beam_width = 8
+
+// A part of a route that fits a slot, and how much better that is than what the slot has now.
+type Stretch { from: Size, to: Size, model: Size, distance: Int, gain: Int }
+
+// Stretches that follow each other from the start of a route.
+type Chain { stretches: List<Stretch> = [], models: StrokeSet = 0, gain: Int = 0 }
+
+// Returns the cuts whose pieces fit closely, and clearly better than the whole stroke fits any
+// slot.
+pub fn cuts_for(page: Page, stencil: Stencil, drawn: Size) -> List<Change> {
+  route = page.routes[drawn] else return []
+  var whole = Int.max_value()
+  for model in 0..stencil.slots.size { whole = min(whole, stencil.whole_distance(drawn, model)) }
+
+  chains_along(route, stretches_of(route, stencil, drawn)).filter_map(chain => {
+    (count, total_distance) = (chain.stretches.size, chain.stretches.sum(each => each.distance))
+    if count < 2 or not is_clearly_better(total_distance / count, whole) { return none }
+    Change {
+      sources: [Source { drawn, is_turned: false }],
+      pieces: chain.stretches.map(each => Piece {
+        model: each.model,
+        ink: route.ink(each.from, each.to),
+      }),
+      total_distance,
+    }
+  })
+}
+
+// Returns the stretches that fit a slot closely, and better than any other stroke that holds it.
+fn stretches_of(route: Route, stencil: Stencil, drawn: Size) -> List<Stretch> {
+  var stretches = List<Stretch>()
+  for model, slot in stencil.slots {
+    rival = if stencil.holders[model] == drawn { vacant } else { stencil.held_distance(model) }
+    firsts = stops_near(route, stencil, model, :first)
+    if firsts.is_empty() { continue }
+    for last in stops_near(route, stencil, model, :last) {
+      for first in firsts {
+        (from, to) = (min(first, last), max(first, last))
+        length = route.length(from, to) * stencil.frame.scale
+        if from == to or not (slot.min_length() <= length <= slot.max_length()) { continue }
+        distance = stencil.distance(route.corners(from, to), model)
+        if distance <= max_close_distance and distance < rival {
+          stretches.push(Stretch { from, to, model, distance, gain: rival - distance })
+        }
+      }
+    }
+  }
+
+  stretches
+}
+
+// Returns the knots where a slot's end could be: corners near it, and where the pen passes nearest.
+fn stops_near(route: Route, stencil: Stencil, model: Size, end: End) -> List<Size> {
+  var stops = List<Size>()
+  for at, knot in route.knots {
+    offset = stencil.offset(knot.point, model, end) else continue
+    is_stop = knot.is_corner or [at - 1, at + 1].all(beside => {
+      not (stencil.offset(route.knots[beside].point, model, end) is some(its) and its < offset)
+    })
+
+    if is_stop { stops.push(at) }
+  }
+
+  stops
+}
+
+// Returns the best chains that reach the end of a route, leaving out only direct ways between their
+// stretches.
+fn chains_along(route: Route, stretches: [Stretch]) -> List<Chain> {
+  var ending_at = Map<Size, List<Chain>>()
+  for stretch in stretches.sorted_by(each => each.from) {
+    var best = ending_at.swap_remove(stretch.to) else []
+    if stretch.from == 0 { offer(Chain {}, stretch, edit best) }
+    for end, chains in ending_at {
+      if end > stretch.from or not route.is_direct(end, stretch.from) { continue }
+      for chain in chains { offer(chain, stretch, edit best) }
+    }
+
+    if not best.is_empty() { ending_at[stretch.to] = best }
+  }
+
+  ending_at.swap_remove(route.last()) else []
+}
+
+// Adds a stretch to a chain, and keeps that if it's among the best, and the best for its slots.
+fn offer(chain: Chain, stretch: Stretch, edit best: List<Chain>) {
+  (models, gain) = (chain.models | set_of([stretch.model]), chain.gain + stretch.gain)
+  if models == chain.models { return }
+  place = best.partition_point(other => other.gain >= gain)
+  if place == beam_width or best[..place].any(other => other.models == models) { return }
+  best.retain(other => other.models != models)
+  best.insert(place, Chain { stretches: chain.stretches + [stretch], models, gain })
+  best.truncate(beam_width)
+}
