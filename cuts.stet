@@ -19,6 +19,11 @@ type Chain { stretches: List<Stretch> = [], models: StrokeSet = 0, gain: Int = 0
 // slot.
 pub fn cuts_for(page: Page, stencil: Stencil, drawn: Size) -> List<Change> {
   route = page.routes[drawn] else return []
+  cuts_along(route, stencil, drawn)
+    + page.reopened_routes[drawn].flat_map(other => cuts_along(other, stencil, drawn))
+}
+
+fn cuts_along(route: Route, stencil: Stencil, drawn: Size) -> List<Change> {
   var whole = Int.max_value()
   for model in 0..stencil.slots.size { whole = min(whole, stencil.whole_distance(drawn, model)) }
 
@@ -68,7 +73,7 @@ fn stops_near(route: Route, stencil: Stencil, model: Size, end: End) -> List<Siz
       not (stencil.offset(route.knots[beside].point, model, end) is some(its) and its < offset)
     })
 
-    if is_stop { stops.push(at) }
+    if is_stop and route.can_end_at(at) { stops.push(at) }
   }
 
   stops

@@ -1,6 +1,7 @@
 // The places where a stroke could be divided, and the ink between them.
 
-import ./ink { Point, Stroke }
+import ./ink { Bounds, Point, Stroke }
+import ./ring { Ring }
 
 // The pen's way is direct if it's at most this many times as long as a straight line, plus a step.
 const max_detour = 1.3
@@ -16,7 +17,13 @@ pub data Knot {
 }
 
 // A stroke, with a knot at each end and corner, and others about a step apart between those.
-pub type Route { stroke: Stroke, pub readonly step: F64, pub readonly knots: List<Knot> }
+pub type Route {
+  stroke: Stroke,
+  step: F64,
+  pub readonly knots: List<Knot>,
+  // For a ring that was reopened, the line that closes it where the pen really ended and began.
+  seam: (Point, Point)? = none,
+}
 
 // Returns none for a stroke that has more corners than this, counting its ends.
 pub fn Route.of(take stroke: Stroke, step: F64, max_corners: Size) -> Route? {
@@ -73,9 +80,40 @@ pub fn Route.is_direct(self, from: Size, to: Size) -> Bool {
 
 // Returns the knot at which this stroke stops going over one that ended at `end`.
 pub fn Route.resumes_after(self, end: Point) -> Size {
-  var at: Size = 0
-  while at < @last() and gap(@knots[at + 1].point, end) < gap(@knots[at].point, end) { at += 1 }
-  at
+  // An overlap may turn a corner, but a stroke that comes back from farther off is only crossing.
+  longest = 2.0 * gap(@knots[0].point, end)
+  early = @knots[..@knots.partition_point(knot => knot.along <= longest)]
+  early.find_min_by(knot => gap(knot.point, end)) else panic("the first knot is at 0")
+}
+
+// If this is a ring, returns it as it would be if it were begun at each of its other corners.
+pub fn Route.reopened(self, max_corners: Size) -> List<Route> {
+  if not @is_closed() { return [] }
+  end = @knots[@last()].point
+  start = @resumes_after(end)
+  var routes = List<Route>()
+  for at in start + 1..@last() {
+    if not @knots[at].is_corner { continue }
+    route = Route.of(@ink(at, @last()) + @ink(start, at), @step, max_corners) else continue
+    routes.push(Route { ..route, seam: (end, @knots[start].point) })
+  }
+
+  routes
+}
+
+// A flat box is too thin to be a Ring, but it may begin anywhere too. A scribble that happens to
+// end near its start goes much farther than once round its box.
+fn Route.is_closed(self) -> Bool {
+  bounds = Bounds.of(@stroke)
+  if @length(0, @last()) > max_detour * F64(2 * (bounds.width() + bounds.height())) { return false }
+  opening = gap(@knots[0].point, @knots[@last()].point)
+  4.0 * opening <= F64(bounds.longer_side()) or Ring.of(@stroke, bounds) is not none
+}
+
+// A seam isn't ink, so a piece may cross it, but not end on it unless it's next to nothing.
+pub fn Route.can_end_at(self, knot: Size) -> Bool {
+  (from, to) = @seam else return true
+  gap(from, to) <= 2.0 * @step or squared_stray(@knots[knot].point, from, to) > @step * @step
 }
 
 pub inline fn gap(a: Point, b: Point) -> F64 {

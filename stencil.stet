@@ -7,11 +7,12 @@ import ./sketch { Frame, Outline, frame_of, outlines_of, radius, trace_of }
 import ./stub { max_dot_length }
 import ./trace { Trace, distance, samples, turned, x_row, y_row }
 
-// A stroke fits closely up to this distance, which is about a ninth of the character out of place.
-pub const max_close_distance = 30_000
+// A stroke fits closely up to this distance, which is about an eighth of the character out of
+// place.
+pub const max_close_distance = 40_000
 
 // Here, a stroke that's this far from a model stroke is no better than none.
-pub const vacant = 60_000
+pub const vacant = 80_000
 
 // A stroke's ends are looked for within this of its model's.
 const reach = 0.6 * radius
@@ -23,6 +24,8 @@ pub data Page {
   // Each stroke's route from either end. A scribble has none.
   routes: List<Route?>,
   turned_routes: List<Route?>,
+  // A ring also has a route from each of its corners.
+  reopened_routes: List<List<Route>>,
 }
 
 pub simd fn Page.of(strokes: [Stroke], model_count: Size) -> Page {
@@ -35,11 +38,13 @@ pub simd fn Page.of(strokes: [Stroke], model_count: Size) -> Page {
 
   // That's a corner at every sample of every model stroke, and as many on the ways between them.
   max_corners = 2 * samples * model_count
+  routes = strokes.map(stroke => Route.of(stroke, step, max_corners))
   Page {
     outlines,
     frame,
-    routes: strokes.map(stroke => Route.of(stroke, step, max_corners)),
     turned_routes: strokes.map(stroke => Route.of(stroke.reversed(), step, max_corners)),
+    reopened_routes: routes.map(route => route?.reopened(max_corners) else []),
+    routes,
   }
 }
 

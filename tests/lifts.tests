@@ -1,6 +1,6 @@
 // Recuts, as a caller sees them.
 
-import strokecoach { Coach, Review, Stroke }
+import strokecoach { Coach, Point, Review, Stroke }
 import ../demo/characters { strokes }
 
 fn sample_coach() -> Coach {
@@ -146,5 +146,43 @@ test "each sample in a single stroke is cut back into its model" {
     if model.size > 1 {
       expect coach.review(name, [model.flatten()]).recut?.strokes == model
     }
+  }
+}
+
+test "a box in one stroke is cut, wherever it's begun" {
+  (name, first, path, models) = each(
+    ("口", 1, "20,26 25,76 76,74 80,26 20,26", "1, 2 and 3"),
+    ("口", 1, "50,26 80,26 76,74 25,76 20,26 50,26", "1, 2 and 3"),
+    ("右", 3, "35,57 38,89 76,88 79,56 36,58", "3, 4 and 5"),
+  )
+
+  found = sample_coach().review(name, redrawn(name, first, first + 2, path))
+  expect lift_advice(found) == [lift(first, models)] and found.recognition.reading == :unreadable
+}
+
+// Goes `count` steps round a box that has ten to a side, on a grid of 1000.
+fn round_a_box(corners: Stroke, start: Size, count: Size) -> Stroke {
+  List.filled_by(count + 1, step => {
+    (side, share) = ((start + step) / 10, i32((start + step) % 10))
+    (from, to) = (corners[side % 4], corners[(side + 1) % 4])
+    Point { x: 10 * from.x + (to.x - from.x) * share, y: 10 * from.y + (to.y - from.y) * share }
+  })
+}
+
+// With much more than a fifth of a side left out at a corner, that piece wouldn't fit closely.
+test "where a box begins doesn't change the advice, if it's closed, left open or overshot" {
+  coach = sample_coach()
+  (name, path, models) = each(
+    ("口", "20,26 25,76 76,74 80,26", "1, 2 and 3"),
+    ("日", "28,15 28,86 72,85 72,14 / 29,50 71,48", "1, 2 and 4"),
+    ("中", "17,32 22,61 78,59 83,31 / 50,8 50,94", "1, 2 and 3"),
+    ("右", "35,57 38,89 76,88 79,56 / 48,8 35,44 9,74 / 12,31 89,28", "3, 4 and 5"),
+  )
+
+  (drawn, count) = (strokes(path), each(38, 40, 44))
+  rest = drawn[1..].map(stroke => stroke.map(p => Point { x: 10 * p.x, y: 10 * p.y }))
+  for start in 0..40 {
+    found = coach.review(name, [round_a_box(drawn[0], start, count)] + rest)
+    expect lift_advice(found) == [lift(1, models)]
   }
 }
