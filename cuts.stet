@@ -2,7 +2,7 @@
 
 import ./route { Route }
 import ./stencil {
-  Change, End, Page, Piece, Source, Stencil, StrokeSet, is_clearly_better, max_close_distance,
+  Change, End, Page, Piece, Source, Stencil, StrokeSet, Zone, is_clearly_better, max_close_distance,
   set_of, vacant,
 }
 
@@ -46,9 +46,10 @@ fn stretches_of(route: Route, stencil: Stencil, drawn: Size) -> List<Stretch> {
   var stretches = List<Stretch>()
   for model, slot in stencil.slots {
     rival = if stencil.holders[model] == drawn { vacant } else { stencil.held_distance(model) }
-    firsts = stops_near(route, stencil, model, :first)
+    zone = stencil.zone(model, rival)
+    firsts = stops_near(route, zone, :first)
     if firsts.is_empty() { continue }
-    for last in stops_near(route, stencil, model, :last) {
+    for last in stops_near(route, zone, :last) {
       for first in firsts {
         (from, to) = (min(first, last), max(first, last))
         length = route.length(from, to) * stencil.frame.scale
@@ -65,12 +66,12 @@ fn stretches_of(route: Route, stencil: Stencil, drawn: Size) -> List<Stretch> {
 }
 
 // Returns the knots where a slot's end could be: corners near it, and where the pen passes nearest.
-fn stops_near(route: Route, stencil: Stencil, model: Size, end: End) -> List<Size> {
+fn stops_near(route: Route, zone: Zone, end: End) -> List<Size> {
   var stops = List<Size>()
   for at, knot in route.knots {
-    offset = stencil.offset(knot.point, model, end) else continue
+    offset = zone.offset(knot.point, end) else continue
     is_stop = knot.is_corner or [at - 1, at + 1].all(beside => {
-      not (stencil.offset(route.knots[beside].point, model, end) is some(its) and its < offset)
+      not (zone.offset(route.knots[beside].point, end) is some(its) and its < offset)
     })
 
     if is_stop and route.can_end_at(at) { stops.push(at) }

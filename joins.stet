@@ -24,9 +24,10 @@ type Chain { parts: List<Part>, length: F64, gaps: F64 }
 // Returns the joins that fit a slot closely, and clearly better than its holder or any of their
 // own strokes.
 pub fn joins_for(page: Page, stencil: Stencil, model: Size) -> List<Change> {
+  zone = stencil.zone(model, stencil.held_distance(model))
   var sources = List<Source>(), joins = List<Change>()
   for drawn, trace in stencil.traces {
-    if stencil.is_beside(drawn, model)
+    if zone.holds(trace)
         and F64(length_of(trace)) >= min_part_length
         and page.routes[drawn] is not none
         and page.turned_routes[drawn] is not none {
@@ -36,7 +37,7 @@ pub fn joins_for(page: Page, stencil: Stencil, model: Size) -> List<Change> {
 
   var chains = sources.filter_map(source => {
     route = route_of(page, source)
-    _ = try stencil.offset(route.knots[0].point, model, :first)
+    _ = try zone.offset(route.knots[0].point, :first)
     length = route.length(0, route.last()) * stencil.frame.scale
     Chain { parts: [Part { source, from: 0 }], length, gaps: 0.0 }
   })
@@ -49,7 +50,10 @@ pub fn joins_for(page: Page, stencil: Stencil, model: Size) -> List<Change> {
       .filter(chain => chain.length <= stencil.slots[model].max_length())
     chains.sort_by(chain => chain.gaps)
     chains.truncate(beam_width)
-    joins.append(chains.filter_map(chain => chain.as_join(page, stencil, model)))
+    joins.append(chains.filter_map(chain => {
+      _ = try zone.offset(chain.last_route(page).end(), :last)
+      chain.as_join(page, stencil, model)
+    }))
   }
 
   joins
@@ -57,8 +61,9 @@ pub fn joins_for(page: Page, stencil: Stencil, model: Size) -> List<Change> {
 
 fn Chain.followed_by(self, source: Source, page: Page, scale: F64) -> Chain? {
   if @parts.any(part => part.source.drawn == source.drawn) { return none }
-  (before, next) = (route_of(page, @parts[@parts.size - 1].source), route_of(page, source))
-  end = before.knots[before.last()].point
+  (before, next) = (@last_route(page), route_of(page, source))
+  end = before.end()
+  if gap(end, next.knots[0].point) * scale > 2.0 * max_gap { return none }
   from = next.resumes_after(end)
   (overlap, rest) = (next.length(0, from) * scale, next.length(from, next.last()) * scale)
   space = gap(end, next.knots[from].point) * scale
@@ -89,6 +94,10 @@ fn Chain.as_join(self, page: Page, stencil: Stencil, model: Size) -> Change? {
     pieces: [Piece { model, ink }],
     total_distance: distance,
   }
+}
+
+fn Chain.last_route(self, page: Page) -> read Route {
+  route_of(page, @parts[@parts.size - 1].source)
 }
 
 fn route_of(page: Page, source: Source) -> read Route {

@@ -44,11 +44,11 @@ fn Coach.has_rival(
   }
 
   // An unreadable drawing has no candidates, but may come near to a recut that's barely readable.
+  var screen = Screen.new()
   for other in 0..@models.size {
     model = @models.value_at(other).shape
-    if other != number and shape.score_if_at_least(drawn, model, min_score) is not none {
-      return true
-    }
+    if other == number or not screen.passes(drawn, model, min_score, []) { continue }
+    if shape.score_if_at_least(drawn, model, min_score) is not none { return true }
   }
 
   false

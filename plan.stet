@@ -13,8 +13,8 @@ import ./trace { Trace, samples, x_row, y_row }
 // What it's worth, as a distance, that a join leaves one stroke fewer to be extra.
 const join_bonus = 8_000
 
-// How many times a frame is corrected by the strokes that fitted in it.
-const refits = 2
+// How many of the first frames are corrected by the strokes that fitted in them, and tried again.
+const refit_count = 2
 
 // Frames that put the ink this near to the same place aren't both tried.
 const min_frame_shift = radius / 16.0
@@ -28,18 +28,21 @@ pub fn propose(strokes: [Stroke], slots: [Slot], pairs: [Pair]) -> List<Change> 
 
   page = Page.of(strokes, slots.size)
   var plans = List<Plan>()
-  for start in first_frames(strokes, page, slots, pairs) {
-    var frame = start
-    for _ in 0..=refits {
-      if plans.any(plan => is_near(plan.frame, frame)) { break }
-      plans.push(Plan.of(page, slots, frame))
-      frame = plans[plans.size - 1].refitted
-    }
-  }
+  add_plans(page, slots, first_frames(strokes, page, slots, pairs), edit plans)
+  add_plans(page, slots, plans.first_items(refit_count).map(plan => plan.refitted), edit plans)
 
   // A frame that's a little off can make a good stroke seem to need a change.
-  best = plans.min_by(plan => plan.misfit) else panic("there's always a frame")
+  best = plans[0]
   if best.changes.is_empty() { [] } else { Plan.of(page, slots, best.refitted).changes }
+}
+
+// Tries each frame that's new, and puts the best plan first.
+fn add_plans(page: Page, slots: [Slot], frames: [Frame], edit plans: List<Plan>) {
+  for frame in frames {
+    if not plans.any(plan => is_near(plan.frame, frame)) { plans.push(Plan.of(page, slots, frame)) }
+  }
+
+  plans.sort_by(plan => plan.misfit)
 }
 
 // The best changes in one frame, and the distance of all the slots once they're made.

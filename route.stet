@@ -53,6 +53,8 @@ pub fn Route.of(take stroke: Stroke, step: F64, max_corners: Size) -> Route? {
 
 pub fn Route.last(self) -> Size { @knots.size - 1 }
 
+pub fn Route.end(self) -> Point { @knots[@last()].point }
+
 pub fn Route.length(self, from: Size, to: Size) -> F64 { @knots[to].along - @knots[from].along }
 
 // Returns the stretch of the stroke from one knot to a later one.
@@ -89,7 +91,7 @@ pub fn Route.resumes_after(self, end: Point) -> Size {
 // If this is a ring, returns it as it would be if it were begun at each of its other corners.
 pub fn Route.reopened(self, max_corners: Size) -> List<Route> {
   if not @is_closed() { return [] }
-  end = @knots[@last()].point
+  end = @end()
   start = @resumes_after(end)
   var routes = List<Route>()
   for at in start + 1..@last() {
@@ -106,7 +108,7 @@ pub fn Route.reopened(self, max_corners: Size) -> List<Route> {
 fn Route.is_closed(self) -> Bool {
   bounds = Bounds.of(@stroke)
   if @length(0, @last()) > max_detour * F64(2 * (bounds.width() + bounds.height())) { return false }
-  opening = gap(@knots[0].point, @knots[@last()].point)
+  opening = gap(@knots[0].point, @end())
   4.0 * opening <= F64(bounds.longer_side()) or Ring.of(@stroke, bounds) is not none
 }
 

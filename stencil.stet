@@ -14,8 +14,8 @@ pub const max_close_distance = 40_000
 // Here, a stroke that's this far from a model stroke is no better than none.
 pub const vacant = 80_000
 
-// A stroke's ends are looked for within this of its model's.
-const reach = 0.6 * radius
+// A stroke's ends are never looked for farther than this from its model's.
+const max_reach = 0.7 * radius
 
 // An attempt's arranged strokes, and what's known of them wherever the model is laid.
 pub data Page {
@@ -108,25 +108,34 @@ pub simd fn Stencil.distance(self, stroke: Stroke, model: Size) -> Int {
 
 pub type End = first | last
 
-// Returns the square of how far a point is from one end of a slot, or none if that's out of reach.
-// A ring's ends may be anywhere on it.
-pub inline fn Stencil.offset(self, point: Point, model: Size, end: End) -> F64? {
-  (x, y) = ((F64(point.x) - @frame.x) * @frame.scale, (F64(point.y) - @frame.y) * @frame.scale)
-  slot = @slots[model]
-  square = if slot.is_ring {
-    squared_gap_to_nearest(x, y, slot.trace)
-  } else {
-    squared_gap(x, y, slot.trace, if end == :first { 0 } else { samples - 1 })
-  }
+// Where a stroke has to be, to fit a slot. Most ink is ruled out by this, without being resampled.
+pub type Zone { frame: Frame, slot: read Slot, squared_reach: F64 }
 
-  if square <= reach * reach { square } else { none }
+// A straight stroke whose end is off by some length is at least four times its square away. The
+// slot's samples may be half of their spacing farther.
+pub fn Stencil.zone(self, model: Size, max_distance: Int) -> Zone {
+  reach = F64(max_distance).sqrt() / 2.0 + @slots[model].length / F64(2 * (samples - 1))
+  Zone { frame: @frame, slot: @slots[model], squared_reach: min(reach, max_reach).powi(2) }
 }
 
-// Returns whether all of a drawn stroke is within reach of a slot.
-pub fn Stencil.is_beside(self, drawn: Size, model: Size) -> Bool {
+// Returns the square of how far a point is from one end of the slot, or none if that's out of
+// reach. A ring's ends may be anywhere on it.
+pub inline fn Zone.offset(self, point: Point, end: End) -> F64? {
+  (x, y) = ((F64(point.x) - @frame.x) * @frame.scale, (F64(point.y) - @frame.y) * @frame.scale)
+  square = if @slot.is_ring {
+    squared_gap_to_nearest(x, y, @slot.trace)
+  } else {
+    squared_gap(x, y, @slot.trace, if end == :first { 0 } else { samples - 1 })
+  }
+
+  if square <= @squared_reach { square } else { none }
+}
+
+// Returns whether all of a drawn stroke is within reach of the slot.
+pub fn Zone.holds(self, trace: Trace) -> Bool {
   for k in 0..samples by 3 {
-    (x, y) = (@traces[drawn].positions[x_row + k], @traces[drawn].positions[y_row + k])
-    if squared_gap_to_nearest(F64(x), F64(y), @slots[model].trace) > reach * reach { return false }
+    (x, y) = (F64(trace.positions[x_row + k]), F64(trace.positions[y_row + k]))
+    if squared_gap_to_nearest(x, y, @slot.trace) > @squared_reach { return false }
   }
 
   true

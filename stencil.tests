@@ -8,8 +8,11 @@ test "a stencil shows which slots whole strokes hold, and what fits the others" 
   expect stencil.holders == [some(1), none]
   expect stencil.held_distance(0) == 0 and stencil.held_distance(1) == vacant
   expect stencil.distance(model[1].reversed(), 1) == 0
-  expect stencil.is_beside(1, 0) and not stencil.is_beside(1, 1)
+
+  (level, upright) = (stencil.zone(0, vacant), stencil.zone(1, vacant))
+  expect level.holds(stencil.traces[1]) and not upright.holds(stencil.traces[1])
 
   top = Point { x: 55, y: 5 }
-  expect stencil.offset(top, 1, :first) is not none and stencil.offset(top, 1, :last) is none
+  expect upright.offset(top, :first) is not none and upright.offset(top, :last) is none
+  expect stencil.zone(1, 1000).offset(top, :first) is none
 }
