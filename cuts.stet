@@ -24,10 +24,13 @@ pub fn cuts_for(page: Page, stencil: Stencil, drawn: Size) -> List<Change> {
 }
 
 fn cuts_along(route: Route, stencil: Stencil, drawn: Size) -> List<Change> {
-  var whole = Int.max_value()
-  for model in 0..stencil.slots.size { whole = min(whole, stencil.whole_distance(drawn, model)) }
+  var stretches = List<Stretch>(), whole = Int.max_value()
+  for model in 0..stencil.slots.size {
+    stretches.append(stretches_for(route, stencil, drawn, model))
+    whole = min(whole, stencil.whole_distance(drawn, model))
+  }
 
-  chains_along(route, stretches_of(route, stencil, drawn)).filter_map(chain => {
+  chains_along(route, stretches).filter_map(chain => {
     (count, total_distance) = (chain.stretches.size, chain.stretches.sum(each => each.distance))
     if count < 2 or not is_clearly_better(total_distance / count, whole) { return none }
     Change {
@@ -42,27 +45,28 @@ fn cuts_along(route: Route, stencil: Stencil, drawn: Size) -> List<Change> {
 }
 
 // Returns the stretches that fit a slot closely, and better than any other stroke that holds it.
-fn stretches_of(route: Route, stencil: Stencil, drawn: Size) -> List<Stretch> {
+fn stretches_for(route: Route, stencil: Stencil, drawn: Size, model: Size) -> List<Stretch> {
+  rival = if stencil.holders[model] == drawn { vacant } else { stencil.held_distance(model) }
+  (slot, zone) = (stencil.slots[model], stencil.zone(model, rival))
+  firsts = stops_near(route, zone, :first)
+  if firsts.is_empty() { return [] }
+
   var stretches = List<Stretch>()
-  for model, slot in stencil.slots {
-    rival = if stencil.holders[model] == drawn { vacant } else { stencil.held_distance(model) }
-    zone = stencil.zone(model, rival)
-    firsts = stops_near(route, zone, :first)
-    if firsts.is_empty() { continue }
-    for last in stops_near(route, zone, :last) {
-      for first in firsts {
-        (from, to) = (min(first, last), max(first, last))
-        length = route.length(from, to) * stencil.frame.scale
-        if from == to or not (slot.min_length() <= length <= slot.max_length()) { continue }
-        distance = stencil.distance(route.corners(from, to), model)
-        if distance <= max_close_distance and distance < rival {
-          stretches.push(Stretch { from, to, model, distance, gain: rival - distance })
-        }
+  for last in stops_near(route, zone, :last) {
+    for first in firsts {
+      (from, to) = (min(first, last), max(first, last))
+      length = route.length(from, to) * stencil.frame.scale
+      if from == to or not (slot.min_length() <= length <= slot.max_length()) { continue }
+      distance = stencil.distance(route.corners(from, to), model)
+      if distance <= max_close_distance and distance < rival {
+        stretches.push(Stretch { from, to, model, distance, gain: rival - distance })
       }
     }
   }
 
-  stretches
+  // In a crowded character, the chains that take a slot too early would fill the beam.
+  best = stretches.map(each => each.distance).min() else return []
+  stretches.filter(each => each.distance <= 3 * best + max_close_distance / 2)
 }
 
 // Returns the knots where a slot's end could be: corners near it, and where the pen passes nearest.
@@ -71,7 +75,8 @@ fn stops_near(route: Route, zone: Zone, end: End) -> List<Size> {
   for at, knot in route.knots {
     offset = zone.offset(knot.point, end) else continue
     is_stop = knot.is_corner or [at - 1, at + 1].all(beside => {
-      not (zone.offset(route.knots[beside].point, end) is some(its) and its < offset)
+      next = route.knots[beside]
+      not (zone.offset(next.point, end) is some(its) and (its < offset or next.is_corner))
     })
 
     if is_stop and route.can_end_at(at) { stops.push(at) }

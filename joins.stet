@@ -12,6 +12,12 @@ const max_gap = 0.45 * radius
 // A stroke that's shorter than this is taken for a tap, which may tremble.
 const min_part_length = radius / 10.0
 
+// A stroke that's over this share of a slot's length may be all of it, with a stray at its end.
+const min_whole_share = 0.8
+
+// What it's worth, as a distance, that a join leaves one stroke fewer to be extra.
+const bonus_per_stroke = 8_000
+
 // How many unfinished joins are followed at once.
 const beam_width = 8
 
@@ -21,8 +27,8 @@ type Part { source: Source, from: Size }
 // Strokes that follow on from each other. The lengths are in the stencil's frame.
 type Chain { parts: List<Part>, length: F64, gaps: F64 }
 
-// Returns the joins that fit a slot closely, and clearly better than its holder or any of their
-// own strokes.
+// Returns the joins that fit a slot closely, and clearly better than a stroke that may be all of
+// it.
 pub fn joins_for(page: Page, stencil: Stencil, model: Size) -> List<Change> {
   zone = stencil.zone(model, stencil.held_distance(model))
   var sources = List<Source>(), joins = List<Change>()
@@ -83,16 +89,25 @@ fn Chain.as_join(self, page: Page, stencil: Stencil, model: Size) -> Change? {
   }
 
   distance = stencil.distance(corners, model)
-  rivals = @parts.map(part => stencil.whole_distance(part.source.drawn, model))
-    + [stencil.held_distance(model)]
-  if distance > max_close_distance or rivals.any(rival => not is_clearly_better(distance, rival)) {
-    return none
+  if distance > max_close_distance { return none }
+  for drawn, trace in stencil.traces {
+    is_rival = stencil.holders[model] == drawn or @parts.any(part => part.source.drawn == drawn)
+    is_whole = F64(length_of(trace)) > min_whole_share * F64(length_of(stencil.slots[model].trace))
+    if is_rival
+        and is_whole
+        and not is_clearly_better(distance, stencil.whole_distance(drawn, model)) {
+      return none
+    }
   }
 
+  // A flick earns nothing, so it's only joined if that makes the fit better.
+  lengths = @parts.map(part => length_of(stencil.traces[part.source.drawn]))
+  main_count = lengths.count(length => lengths.all(other => other <= 4 * length))
   Change {
     sources: @parts.map(part => part.source),
     pieces: [Piece { model, ink }],
     total_distance: distance,
+    bonus: bonus_per_stroke * (main_count - 1),
   }
 }
 

@@ -16,6 +16,7 @@ fn joined(path: Str) -> List<Size> {
 test joined {
   "500,100 500,500 / 500,500 500,900"                   => [0, 1]
   "500,900 500,650 / 500,100 500,340 / 500,620 500,370" => [1, 2, 0]
+  "520,100 540,500 / 460,500 480,900"                   => [0, 1]
   // Gaps, and then overlaps.
   "500,100 500,450 / 500,550 500,900"                   => [0, 1]
   "500,100 500,430 / 500,570 500,900"                   => []

@@ -10,9 +10,6 @@ import ./sketch { Frame, radius, trace_of }
 import ./stencil { Change, Page, Slot, Stencil, StrokeSet, max_close_distance, set_of, vacant }
 import ./trace { Trace, samples, x_row, y_row }
 
-// What it's worth, as a distance, that a join leaves one stroke fewer to be extra.
-const join_bonus = 8_000
-
 // How many of the first frames are corrected by the strokes that fitted in them, and tried again.
 const refit_count = 2
 
@@ -69,6 +66,9 @@ fn Plan.of(page: Page, slots: [Slot], frame: Frame) -> Plan {
     }
   }
 
+  // A bonus mustn't make up for a frame that fits worse. But any part of a lone stroke may fit it
+  // as well as the whole does, and then there's nothing else to go by.
+  if slots.size > 1 { misfit += changes.sum(change => change.bonus) }
   Plan { frame, changes, misfit: misfit - choice.gain, refitted: refitted(frame, fits, slots) }
 }
 
@@ -105,7 +105,7 @@ fn Choice.along_with(self, other: Choice) -> Choice? {
 
 // A change gives up the slots that its strokes held, and takes its pieces' from any other stroke.
 fn gain_of(change: Change, stencil: Stencil) -> Int {
-  var gain = join_bonus * (change.sources.size - 1) - change.total_distance
+  var gain = change.bonus - change.total_distance
   for model, holder in stencil.holders {
     if change.pieces.any(piece => piece.model == model) {
       gain += stencil.held_distance(model)

@@ -160,7 +160,7 @@ pub data Source { drawn: Size, is_turned: Bool }
 pub data Piece { model: Size, ink: Stroke }
 
 // A cut, which makes several pieces of one source, or a join, which makes one of several.
-pub data Change { sources: List<Source>, pieces: List<Piece>, total_distance: Int }
+pub data Change { sources: List<Source>, pieces: List<Piece>, total_distance: Int, bonus: Int = 0 }
 
 // A stroke that already fits isn't changed for a small gain, which a shaky hand gives by chance.
 pub fn is_clearly_better(changed_distance: Int, whole_distance: Int) -> Bool {

@@ -186,3 +186,24 @@ test "where a box begins doesn't change the advice, if it's closed, left open or
     expect lift_advice(found) == [lift(1, models)]
   }
 }
+
+test "a crowded character in a single stroke is cut back into its model" {
+  model = strokes(
+    "10,23 90,22 / 7,63 43,62 / 25,49 25,96 / 24,64 16,78 4,89 / 26,64 34,78 46,87 / 77,47 78,54"
+      + " / 63,56 94,54 / 64,56 63,79 56,95 / 54,62 58,69 / 53,80 62,74 / 69,64 93,63 / 70,73 70,96"
+      + " / 70,74 92,73 92,96 87,92 / 80,64 79,78 73,87 / 81,79 87,86"
+  )
+
+  var coach = Coach.new()
+  coach.teach("a", model)
+  recut = coach.review("a", [model.flatten()]).recut else panic("there's no recut")
+
+  // The pen hardly turns at 62,74, so the ink doesn't show just where that stroke ends.
+  expect recut.strokes[..9] == model[..9] and recut.strokes[10..] == model[10..]
+  expect recut.feedback.missing.is_empty()
+}
+
+test "a stray that carries on from an exact copy isn't joined to it" {
+  (name, path) = each(("人", "92,87 102,91"), ("入", "10,87 -4,99"), ("一", "90,49 98,53"))
+  expect sample_coach().review(name, sample(name) + strokes(path)).recut is none
+}
