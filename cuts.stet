@@ -24,10 +24,11 @@ pub fn cuts_for(page: Page, stencil: Stencil, drawn: Size) -> List<Change> {
 }
 
 fn cuts_along(route: Route, stencil: Stencil, drawn: Size) -> List<Change> {
-  var stretches = List<Stretch>(), whole = Int.max_value()
-  for model in 0..stencil.slots.size {
-    stretches.append(stretches_for(route, stencil, drawn, model))
-    whole = min(whole, stencil.whole_distance(drawn, model))
+  whole = stencil.nearest_distance(drawn)
+  var stretches = List<Stretch>()
+  for model, holder in stencil.holders {
+    rival = if holder == drawn { vacant } else { stencil.held_distance(model) }
+    stretches.append(stretches_for(route, stencil, model, rival, min(whole, max_close_distance)))
   }
 
   chains_along(route, stretches).filter_map(chain => {
@@ -44,10 +45,16 @@ fn cuts_along(route: Route, stencil: Stencil, drawn: Size) -> List<Change> {
   })
 }
 
-// Returns the stretches that fit a slot closely, and better than any other stroke that holds it.
-fn stretches_for(route: Route, stencil: Stencil, drawn: Size, model: Size) -> List<Stretch> {
-  rival = if stencil.holders[model] == drawn { vacant } else { stencil.held_distance(model) }
-  (slot, zone) = (stencil.slots[model], stencil.zone(model, rival))
+// Returns the stretches that are within `limit` of a slot, and nearer than its `rival` is.
+fn stretches_for(
+  route: Route,
+  stencil: Stencil,
+  model: Size,
+  rival: Int,
+  limit: Int,
+) -> List<Stretch> {
+  (slot, zone) = (stencil.slots[model], stencil.zone(model, min(rival, limit)))
+  if not (zone.reaches(route.bounds, :first) and zone.reaches(route.bounds, :last)) { return [] }
   firsts = stops_near(route, zone, :first)
   if firsts.is_empty() { return [] }
 
@@ -58,7 +65,7 @@ fn stretches_for(route: Route, stencil: Stencil, drawn: Size, model: Size) -> Li
       length = route.length(from, to) * stencil.frame.scale
       if from == to or not (slot.min_length() <= length <= slot.max_length()) { continue }
       distance = stencil.distance(route.corners(from, to), model)
-      if distance <= max_close_distance and distance < rival {
+      if distance <= limit and distance < rival {
         stretches.push(Stretch { from, to, model, distance, gain: rival - distance })
       }
     }

@@ -34,6 +34,7 @@ pub fn joins_for(page: Page, stencil: Stencil, model: Size) -> List<Change> {
   var sources = List<Source>(), joins = List<Change>()
   for drawn, trace in stencil.traces {
     if zone.holds(trace)
+        and not stencil.belongs_elsewhere(drawn, model)
         and F64(length_of(trace)) >= min_part_length
         and page.routes[drawn] is not none
         and page.turned_routes[drawn] is not none {

@@ -8,7 +8,7 @@ import ./overlay { Moments, Overlay, unit_scale }
 import ./pairing { Pair }
 import ./sketch { Frame, radius, trace_of }
 import ./stencil { Change, Page, Slot, Stencil, StrokeSet, max_close_distance, set_of, vacant }
-import ./trace { Trace, samples, x_row, y_row }
+import ./trace { Trace }
 
 // How many of the first frames are corrected by the strokes that fitted in them, and tried again.
 const refit_count = 2
@@ -121,8 +121,8 @@ fn gain_of(change: Change, stencil: Stencil) -> Int {
 // it. A stray or a missing stroke does upset the box, so that's also tried without each stroke.
 fn first_frames(strokes: [Stroke], page: Page, slots: [Slot], pairs: [Pair]) -> List<Frame> {
   fits = pairs.map(pair => (trace_of(page.outlines[pair.drawn], page.frame), pair.model))
-  drawn_boxes = boxes_around(strokes)
-  model_boxes = boxes_around(slots.map(slot => points_of(slot.trace)))
+  drawn_boxes = boxes_around(strokes.map(stroke => Bounds.of(stroke)))
+  model_boxes = boxes_around(slots.map(slot => slot.bounds))
   var frames: List<Frame> = [refitted(page.frame, fits, slots), page.frame]
   frames.append(drawn_boxes.filter_map(box => box_to_box(box, model_boxes[0])))
   frames.append(model_boxes.filter_map(box => box_to_box(drawn_boxes[0], box)))
@@ -130,9 +130,8 @@ fn first_frames(strokes: [Stroke], page: Page, slots: [Slot], pairs: [Pair]) -> 
 }
 
 // Returns the box around all the strokes, and then around all but each one.
-fn boxes_around(strokes: [Stroke]) -> List<Bounds> {
-  corners = strokes.flat_map(stroke => {
-    box = Bounds.of(stroke)
+fn boxes_around(strokes: [Bounds]) -> List<Bounds> {
+  corners = strokes.flat_map(box => {
     [Point { x: box.left, y: box.top }, Point { x: box.right, y: box.bottom }]
   })
 
@@ -143,13 +142,6 @@ fn boxes_around(strokes: [Stroke]) -> List<Bounds> {
   }
 
   boxes
-}
-
-fn points_of(trace: Trace) -> Stroke {
-  List.filled_by(samples, k => Point {
-    x: trace.positions[x_row + k],
-    y: trace.positions[y_row + k],
-  })
 }
 
 fn box_to_box(from: Bounds, to: Bounds) -> Frame? {

@@ -20,6 +20,7 @@ pub data Knot {
 pub type Route {
   stroke: Stroke,
   step: F64,
+  pub readonly bounds: Bounds,
   pub readonly knots: List<Knot>,
   // For a ring that was reopened, the line that closes it where the pen really ended and began.
   seam: (Point, Point)? = none,
@@ -48,7 +49,7 @@ pub fn Route.of(take stroke: Stroke, step: F64, max_corners: Size) -> Route? {
     knots.push(Knot { point: to, at: corner, along: from.along + length, is_corner: true })
   }
 
-  Route { stroke, step, knots }
+  Route { bounds: Bounds.of(stroke), stroke, step, knots }
 }
 
 pub fn Route.last(self) -> Size { @knots.size - 1 }
@@ -106,10 +107,12 @@ pub fn Route.reopened(self, max_corners: Size) -> List<Route> {
 // A flat box is too thin to be a Ring, but it may begin anywhere too. A scribble that happens to
 // end near its start goes much farther than once round its box.
 fn Route.is_closed(self) -> Bool {
-  bounds = Bounds.of(@stroke)
-  if @length(0, @last()) > max_detour * F64(2 * (bounds.width() + bounds.height())) { return false }
+  if @length(0, @last()) > max_detour * F64(2 * (@bounds.width() + @bounds.height())) {
+    return false
+  }
+
   opening = gap(@knots[0].point, @end())
-  4.0 * opening <= F64(bounds.longer_side()) or Ring.of(@stroke, bounds) is not none
+  4.0 * opening <= F64(@bounds.longer_side()) or Ring.of(@stroke, @bounds) is not none
 }
 
 // A seam isn't ink, so a piece may cross it, but not end on it unless it's next to nothing.

@@ -1,8 +1,9 @@
 // A model that's laid over a learner's ink, to see which stretches of it fit which model strokes.
 
 import graph
+import ./copies { max_overlap_distance }
 import ./ink { Bounds, Point, Stroke }
-import ./route { Route }
+import ./route { Route, gap }
 import ./sketch { Frame, Outline, frame_of, outlines_of, radius, trace_of }
 import ./stub { max_dot_length }
 import ./trace { Trace, distance, samples, turned, x_row, y_row }
@@ -49,16 +50,17 @@ pub simd fn Page.of(strokes: [Stroke], model_count: Size) -> Page {
 }
 
 // A model stroke. Its length is that of the pen's path.
-pub data Slot { trace: Trace, is_ring: Bool, length: F64 }
+pub data Slot { trace: Trace, is_ring: Bool, length: F64, bounds: Bounds }
 
 pub fn Slot.of(trace: Trace, is_ring: Bool) -> Slot {
-  var length = 0.0
-  for k in 1..samples {
-    (x, y) = (trace.positions[x_row + k], trace.positions[y_row + k])
-    length += squared_gap(F64(x), F64(y), trace, k - 1).sqrt()
-  }
+  points = List.filled_by(samples, k => Point {
+    x: trace.positions[x_row + k],
+    y: trace.positions[y_row + k],
+  })
 
-  Slot { trace, is_ring, length }
+  var length = 0.0
+  for k in 1..samples { length += gap(points[k - 1], points[k]) }
+  Slot { trace, is_ring, length, bounds: Bounds.of(points) }
 }
 
 // A new stroke is from half to twice as long as its slot, though one for a dot may be any dot's
@@ -98,6 +100,19 @@ pub fn Stencil.held_distance(self, model: Size) -> Int {
   if @holders[model] is some(drawn) { @whole_distance(drawn, model) } else { vacant }
 }
 
+// Returns the distance from a whole stroke to the nearest slot.
+pub fn Stencil.nearest_distance(self, drawn: Size) -> Int {
+  var least = Int.max_value()
+  for model in 0..@slots.size { least = min(least, @whole_distance(drawn, model)) }
+  least
+}
+
+// Returns whether a stroke holds some other slot, and lies on it.
+pub fn Stencil.belongs_elsewhere(self, drawn: Size, model: Size) -> Bool {
+  held = @holders.find(drawn) else return false
+  held != model and @whole_distance(drawn, held) <= max_overlap_distance
+}
+
 pub simd fn Stencil.trace(self, stroke: Stroke) -> Trace {
   trace_of(outlines_of([stroke])[0], @frame)
 }
@@ -106,7 +121,10 @@ pub simd fn Stencil.distance(self, stroke: Stroke, model: Size) -> Int {
   either_way(@trace(stroke), @slots[model].trace)
 }
 
-pub type End = first | last
+pub table End | sample: Size {
+  first       | 0
+  last        | samples - 1
+}
 
 // Where a stroke has to be, to fit a slot. Most ink is ruled out by this, without being resampled.
 pub type Zone { frame: Frame, slot: read Slot, squared_reach: F64 }
@@ -125,16 +143,25 @@ pub inline fn Zone.offset(self, point: Point, end: End) -> F64? {
   square = if @slot.is_ring {
     squared_gap_to_nearest(x, y, @slot.trace)
   } else {
-    squared_gap(x, y, @slot.trace, if end == :first { 0 } else { samples - 1 })
+    squared_gap(x, y, @slot.trace, end.sample)
   }
 
   if square <= @squared_reach { square } else { none }
+}
+
+// Returns whether one end of the slot could be within reach of ink that has these bounds.
+pub fn Zone.reaches(self, ink: Bounds, end: End) -> Bool {
+  if @slot.is_ring { return true }
+  x = F64(@slot.trace.positions[x_row + end.sample]) / @frame.scale + @frame.x
+  y = F64(@slot.trace.positions[y_row + end.sample]) / @frame.scale + @frame.y
+  squared_gap_to_box(x, y, ink) * @frame.scale.powi(2) <= @squared_reach
 }
 
 // Returns whether all of a drawn stroke is within reach of the slot.
 pub fn Zone.holds(self, trace: Trace) -> Bool {
   for k in 0..samples by 3 {
     (x, y) = (F64(trace.positions[x_row + k]), F64(trace.positions[y_row + k]))
+    if squared_gap_to_box(x, y, @slot.bounds) > @squared_reach { return false }
     if squared_gap_to_nearest(x, y, @slot.trace) > @squared_reach { return false }
   }
 
@@ -181,4 +208,9 @@ inline fn squared_gap_to_nearest(x: F64, y: F64, trace: Trace) -> F64 {
   }
 
   least
+}
+
+inline fn squared_gap_to_box(x: F64, y: F64, box: Bounds) -> F64 {
+  (x - x.clamp(F64(box.left), F64(box.right))).powi(2)
+    + (y - y.clamp(F64(box.top), F64(box.bottom))).powi(2)
 }
