@@ -9,8 +9,13 @@ import ./stencil {
 // How many ways of cutting a stroke up to one knot are followed at once.
 const beam_width = 8
 
+// Bits of a zigzag can each be just close enough to the strokes of a crowded character. So a cut's
+// pieces have to do better on average, and each end where the pen doesn't turn counts as distance.
+const max_mean_cost = 20_000
+const mid_line_cost = 8_000
+
 // A part of a route that fits a slot, and how much better that is than what the slot has now.
-type Stretch { from: Size, to: Size, model: Size, distance: Int, gain: Int }
+type Stretch { from: Size, to: Size, model: Size, distance: Int, cost: Int, gain: Int }
 
 // Stretches that follow each other from the start of a route.
 type Chain { stretches: List<Stretch> = [], models: StrokeSet = 0, gain: Int = 0 }
@@ -34,6 +39,7 @@ fn cuts_along(route: Route, stencil: Stencil, drawn: Size) -> List<Change> {
   chains_along(route, stretches).filter_map(chain => {
     (count, total_distance) = (chain.stretches.size, chain.stretches.sum(each => each.distance))
     if count < 2 or not is_clearly_better(total_distance / count, whole) { return none }
+    if chain.stretches.sum(each => each.cost) > max_mean_cost * count { return none }
     Change {
       sources: [Source { drawn, is_turned: false }],
       pieces: chain.stretches.map(each => Piece {
@@ -64,9 +70,11 @@ fn stretches_for(
       (from, to) = (min(first, last), max(first, last))
       length = route.length(from, to) * stencil.frame.scale
       if from == to or not (slot.min_length() <= length <= slot.max_length()) { continue }
+      if slot.is_ring and (first > last or not route.comes_back(from, to)) { continue }
       distance = stencil.distance(route.corners(from, to), model)
       if distance <= limit and distance < rival {
-        stretches.push(Stretch { from, to, model, distance, gain: rival - distance })
+        cost = distance + mid_line_cost * [from, to].count(at => not route.knots[at].is_corner)
+        stretches.push(Stretch { from, to, model, distance, cost, gain: rival - cost })
       }
     }
   }

@@ -6,8 +6,9 @@ import ./sketch { radius }
 import ./stencil { Change, Page, Piece, Source, Stencil, is_clearly_better, max_close_distance }
 import ./stub { length_of }
 
-// The longest gap or overlap that's small.
+// The longest gap and overlap that are small.
 const max_gap = 0.45 * radius
+const max_overlap = 0.6 * radius
 
 // A stroke that's shorter than this is taken for a tap, which may tremble.
 const min_part_length = radius / 10.0
@@ -24,38 +25,42 @@ const beam_width = 8
 // A stroke that's joined, from the knot where it stops going over the one before.
 type Part { source: Source, from: Size }
 
-// Strokes that follow on from each other. The lengths are in the stencil's frame.
-type Chain { parts: List<Part>, length: F64, gaps: F64 }
+// A stroke that could be joined, and how far it goes from the slot.
+type Fragment { source: Source, drift: F64 }
+
+// Strokes that follow on from each other, and the sum of their gaps and drifts. Lengths are in the
+// stencil's frame.
+type Chain { parts: List<Part>, length: F64, error: F64 }
 
 // Returns the joins that fit a slot closely, and clearly better than a stroke that may be all of
 // it.
 pub fn joins_for(page: Page, stencil: Stencil, model: Size) -> List<Change> {
-  zone = stencil.zone(model, stencil.held_distance(model))
-  var sources = List<Source>(), joins = List<Change>()
+  (zone, scale) = (stencil.zone(model, stencil.held_distance(model)), stencil.frame.scale)
+  var fragments = List<Fragment>(), joins = List<Change>()
   for drawn, trace in stencil.traces {
-    if zone.holds(trace)
-        and not stencil.belongs_elsewhere(drawn, model)
-        and F64(length_of(trace)) >= min_part_length
-        and page.routes[drawn] is not none
-        and page.turned_routes[drawn] is not none {
-      sources.extend([Source { drawn, is_turned: false }, Source { drawn, is_turned: true }])
+    drift = zone.drift(trace) else continue
+    if F64(length_of(trace)) < min_part_length or stencil.belongs_elsewhere(drawn, model) {
+      continue
+    }
+
+    if page.routes[drawn] is none or page.turned_routes[drawn] is none { continue }
+    for is_turned in [false, true] {
+      fragments.push(Fragment { source: Source { drawn, is_turned }, drift })
     }
   }
 
-  var chains = sources.filter_map(source => {
-    route = route_of(page, source)
+  var chains = fragments.filter_map(first => {
+    route = route_of(page, first.source)
     _ = try zone.offset(route.knots[0].point, :first)
-    length = route.length(0, route.last()) * stencil.frame.scale
-    Chain { parts: [Part { source, from: 0 }], length, gaps: 0.0 }
+    length = route.length(0, route.last()) * scale
+    Chain { parts: [Part { source: first.source, from: 0 }], length, error: first.drift }
   })
 
   while not chains.is_empty() {
-    chains = chains
-      .flat_map(
-        chain => sources.filter_map(next => chain.followed_by(next, page, stencil.frame.scale))
-      )
-      .filter(chain => chain.length <= stencil.slots[model].max_length())
-    chains.sort_by(chain => chain.gaps)
+    chains =
+      chains.flat_map(chain => fragments.filter_map(next => chain.followed_by(next, page, scale)))
+    chains.retain(chain => chain.length <= stencil.slots[model].max_length())
+    chains.sort_by(chain => chain.error)
     chains.truncate(beam_width)
     joins.append(chains.filter_map(chain => {
       _ = try zone.offset(chain.last_route(page).end(), :last)
@@ -66,19 +71,24 @@ pub fn joins_for(page: Page, stencil: Stencil, model: Size) -> List<Change> {
   joins
 }
 
-fn Chain.followed_by(self, source: Source, page: Page, scale: F64) -> Chain? {
-  if @parts.any(part => part.source.drawn == source.drawn) { return none }
+fn Chain.followed_by(self, fragment: Fragment, page: Page, scale: F64) -> Chain? {
+  Fragment { source, drift } = fragment
   (before, next) = (@last_route(page), route_of(page, source))
-  end = before.end()
-  if gap(end, next.knots[0].point) * scale > 2.0 * max_gap { return none }
-  from = next.resumes_after(end)
-  (overlap, rest) = (next.length(0, from) * scale, next.length(from, next.last()) * scale)
-  space = gap(end, next.knots[from].point) * scale
-  if space > max_gap or overlap > max_gap { return none }
+  if gap(before.end(), next.knots[0].point) * scale > max_gap + max_overlap { return none }
+  if @parts.any(part => part.source.drawn == source.drawn) { return none }
 
-  // A stroke that's mostly overlap only goes over the other.
-  if overlap > rest or 2.0 * overlap > before.length(0, before.last()) * scale { return none }
-  Chain { parts: @parts + [Part { source, from }], length: @length + rest, gaps: @gaps + space }
+  from = next.resumes_after(before.end())
+  (overlap, rest) = (next.length(0, from) * scale, next.length(from, next.last()) * scale)
+  space = gap(before.end(), next.knots[from].point) * scale
+  if space > max_gap or overlap > max_overlap { return none }
+
+  // A stroke that's over two thirds overlap only goes over the other.
+  if overlap > 2.0 * rest or 1.5 * overlap > before.length(0, before.last()) * scale { return none }
+  Chain {
+    parts: @parts + [Part { source, from }],
+    length: @length + rest,
+    error: @error + space + drift,
+  }
 }
 
 fn Chain.as_join(self, page: Page, stencil: Stencil, model: Size) -> Change? {

@@ -21,10 +21,10 @@ test joined {
   "500,100 500,450 / 500,550 500,900"                   => [0, 1]
   "500,100 500,430 / 500,570 500,900"                   => []
   "500,100 500,550 / 500,450 500,900"                   => [0, 1]
-  "500,100 500,570 / 500,430 500,900"                   => []
+  "500,100 500,590 / 500,410 500,900"                   => []
   // A tap, a stroke that's gone over, and a stray that follows on from a whole stroke.
   "500,100 500,800 / 500,890 500,900"                   => []
-  "500,100 500,850 / 500,780 500,900"                   => []
+  "500,100 500,850 / 500,730 500,900"                   => []
   "500,100 500,900 / 500,900 500,960"                   => []
 }
 

@@ -16,9 +16,6 @@ const refit_count = 2
 // Frames that put the ink this near to the same place aren't both tried.
 const min_frame_shift = radius / 16.0
 
-// How many sets of changes are followed at once.
-const beam_width = 16
-
 // Returns changes that share no stroke. `pairs` are those that the strokes have as drawn.
 pub fn propose(strokes: [Stroke], slots: [Slot], pairs: [Pair]) -> List<Change> {
   require not strokes.is_empty() and not slots.is_empty()
@@ -75,6 +72,7 @@ fn Plan.of(page: Page, slots: [Slot], frame: Frame) -> Plan {
 // Some of the changes on offer, the strokes that they use, and the distance that they save.
 type Choice { offers: List<Size> = [], drawn: StrokeSet = 0, models: StrokeSet = 0, gain: Int = 0 }
 
+// Tries each offer in place of those that it clashes with, for as long as that gains anything.
 fn best_choice(offers: [Change], stencil: Stencil) -> Choice {
   singles = List.filled_by(offers.size, at => Choice {
     offers: [at],
@@ -83,24 +81,27 @@ fn best_choice(offers: [Change], stencil: Stencil) -> Choice {
     gain: gain_of(offers[at], stencil),
   })
 
-  var choices: List<Choice> = [Choice {}]
-  for single in singles.filter(each => each.gain > 0).sorted_by(each => -each.gain) {
-    choices.append(choices.filter_map(choice => choice.along_with(single)))
-    choices.sort_by(choice => -choice.gain)
-    choices.truncate(beam_width)
-  }
+  ranked = singles.filter(each => each.gain > 0).sorted_by(each => -each.gain)
+  var best = Choice {}
+  loop {
+    gain_before = best.gain
+    for single in ranked {
+      var choice = copy single
+      for at in best.offers { choice.add_if_free(singles[at]) }
+      for other in ranked { choice.add_if_free(other) }
+      if choice.gain > best.gain { best = choice }
+    }
 
-  choices[0]
+    if best.gain == gain_before { return best }
+  }
 }
 
-fn Choice.along_with(self, other: Choice) -> Choice? {
-  if (@drawn & other.drawn) != 0 or (@models & other.models) != 0 { return none }
-  Choice {
-    offers: @offers + other.offers,
-    drawn: @drawn | other.drawn,
-    models: @models | other.models,
-    gain: @gain + other.gain,
-  }
+inline fn Choice.add_if_free(edit self, other: Choice) {
+  if ((@drawn & other.drawn) | (@models & other.models)) != 0 { return }
+  @offers.extend(other.offers)
+  @drawn |= other.drawn
+  @models |= other.models
+  @gain += other.gain
 }
 
 // A change gives up the slots that its strokes held, and takes its pieces' from any other stroke.

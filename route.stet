@@ -81,6 +81,10 @@ pub fn Route.is_direct(self, from: Size, to: Size) -> Bool {
   @length(from, to) <= max_detour * gap(@knots[from].point, @knots[to].point) + @step
 }
 
+pub fn Route.comes_back(self, from: Size, to: Size) -> Bool {
+  4.0 * gap(@knots[from].point, @knots[to].point) <= @length(from, to)
+}
+
 // Returns the knot at which this stroke stops going over one that ended at `end`.
 pub fn Route.resumes_after(self, end: Point) -> Size {
   // An overlap may turn a corner, but a stroke that comes back from farther off is only crossing.

@@ -157,15 +157,16 @@ pub fn Zone.reaches(self, ink: Bounds, end: End) -> Bool {
   squared_gap_to_box(x, y, ink) * @frame.scale.powi(2) <= @squared_reach
 }
 
-// Returns whether all of a drawn stroke is within reach of the slot.
-pub fn Zone.holds(self, trace: Trace) -> Bool {
+// Returns how far a drawn stroke goes from the slot, or none if any of it is out of reach.
+pub fn Zone.drift(self, trace: Trace) -> F64? {
+  var most = 0.0
   for k in 0..samples by 3 {
     (x, y) = (F64(trace.positions[x_row + k]), F64(trace.positions[y_row + k]))
-    if squared_gap_to_box(x, y, @slot.bounds) > @squared_reach { return false }
-    if squared_gap_to_nearest(x, y, @slot.trace) > @squared_reach { return false }
+    if squared_gap_to_box(x, y, @slot.bounds) > @squared_reach { return none }
+    most = max(most, squared_gap_to_nearest(x, y, @slot.trace))
   }
 
-  true
+  if most <= @squared_reach { most.sqrt() } else { none }
 }
 
 // No character has this many strokes, and a StrokeSet has room for them.

@@ -1,5 +1,6 @@
 // Recuts, as a caller sees them.
 
+import random
 import strokecoach { Coach, Point, Review, Stroke }
 import ../demo/characters { strokes }
 
@@ -206,4 +207,36 @@ test "a crowded character in a single stroke is cut back into its model" {
 test "a stray that carries on from an exact copy isn't joined to it" {
   (name, path) = each(("人", "92,87 102,91"), ("入", "10,87 -4,99"), ("一", "90,49 98,53"))
   expect sample_coach().review(name, sample(name) + strokes(path)).recut is none
+}
+
+test "no zigzag is cut into a crowded character" (seed: u32) {
+  var rng = random.new(seed)
+  count = rng.between(8, 24)
+  zigzag = List.filled_by(count, k => Point {
+    x: i32(10 + k % 2 * 70 + rng.below(15)),
+    y: i32(10 + 80 * k / count),
+  })
+
+  expect sample_coach().review(each("薬", "病"), [zigzag]).recut is none
+}
+
+test "many strokes are cut at once" {
+  model = sample("薬")
+  attempt = List.filled_by(8, at => model[2 * at] + model[2 * at + 1])
+  expect lift_advice(sample_coach().review("薬", attempt))
+    == List.filled_by(8, at => lift(at + 1, "{2 * at + 1} and {2 * at + 2}"))
+}
+
+test "a pen that skips in every stroke has them all joined" {
+  attempt = strokes(
+    "14,34 30,34 / 32,33 49,33 / 51,33 67,33 / 69,32 86,32 / 50,8 50,28 / 50,30 50,50 / 50,52 50,72"
+      + " / 50,74 50,94 / 48,35 41,47 / 40,49 33,60 / 31,62 9,80 / 52,35 60,47 / 61,49 68,60 / 70,61 92,78"
+  )
+
+  expect lift_advice(sample_coach().review("木", attempt)) == [
+    keep("1, 2, 3 and 4", 1),
+    keep("5, 6, 7 and 8", 2),
+    keep("9, 10 and 11", 3),
+    keep("12, 13 and 14", 4),
+  ]
 }
