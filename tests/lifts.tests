@@ -2,7 +2,9 @@
 
 import random
 import strokecoach { Coach, Point, Review, Stroke }
+import ../bench/slips { Kind, Slip, is_named }
 import ../demo/characters { strokes }
+import ../demo/learner { handwrite }
 
 fn sample_coach() -> Coach {
   var coach = Coach.new()
@@ -239,4 +241,44 @@ test "a pen that skips in every stroke has them all joined" {
     keep("9, 10 and 11", 3),
     keep("12, 13 and 14", 4),
   ]
+}
+
+test "one slip in shaky writing is named at least nine times in ten" {
+  (coach, kind) = (sample_coach(), each(Kind.all))
+  var rng = random.new(2), named = 0, tried = 0
+  for (name, model) in characters.all() {
+    if model.size < kind.min_strokes { continue }
+    for _ in 0..8 {
+      slip = Slip.of(kind, model, edit rng)
+      if is_named(coach, name, slip, 1.5, edit rng) { named += 1 }
+      tried += 1
+    }
+  }
+
+  expect 10 * named >= 9 * tried
+}
+
+test "a stroke that's left out, gone over or stray in shaky writing isn't recut" {
+  coach = sample_coach()
+  var rng = random.new(3)
+  for (name, model) in characters.all() {
+    for at in 0..model.size {
+      stray = List.filled_by(2, _ => Point { x: i32(rng.below(100)), y: i32(rng.below(100)) })
+      for meant in [model[..at] + model[at + 1..], model + [model[at]], model + [stray]] {
+        expect coach.review(name, handwrite(meant, 1.5, edit rng)).recut is none
+      }
+    }
+  }
+}
+
+test "a lone stroke is joined from any number of dashes" {
+  count = each(2..=8)
+  dashes: List<Stroke> = List.filled_by(count, at => {
+    (left, right) = (i32(at * 800 / count), i32((at + 1) * 800 / count - 20))
+    [Point { x: left, y: 520 - left / 25 }, Point { x: right, y: 520 - right / 25 }]
+  })
+
+  expect sample_coach().review("一", dashes).recut is some(recut)
+    and recut.strokes.size == 1
+    and recut.joins[0].drawn.size == count
 }
