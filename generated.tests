@@ -71,6 +71,32 @@ pub fn altered(character: [Stroke], edit rng: random.Rng) -> List<Stroke> {
   strokes
 }
 
+// Runs some strokes together and breaks others up, in any order and direction, among other faults.
+pub fn badly_lifted(character: [Stroke], edit rng: random.Rng) -> List<Stroke> {
+  var left = if rng.chance(0.2) { altered(character, edit rng) } else { copy character }
+  rng.shuffle(edit left)
+  var strokes = List<Stroke>()
+  while left.pop() is some(stroke) {
+    if rng.chance(0.15) {
+      strokes.push(stroke + left.split_off(max(left.size - rng.between(1, 3), 0)).flatten())
+    } else if rng.chance(0.15) {
+      end = rng.below(stroke.size)
+      start = (end + rng.between(-2, 2)).clamp(0, stroke.size - 1)
+      strokes.append([stroke[..end + 1], stroke[start..]])
+    } else {
+      strokes.push(stroke)
+    }
+  }
+
+  if rng.chance(0.2) { strokes.append(rng.sample(strokes, 1)) }
+  in_any_way(strokes, edit rng)
+}
+
+pub fn in_any_way(take strokes: List<Stroke>, edit rng: random.Rng) -> List<Stroke> {
+  rng.shuffle(edit strokes)
+  strokes.map(stroke => if rng.chance(0.3) { stroke.reversed() } else { stroke })
+}
+
 // Returns characters that are each a look-alike of an earlier one.
 pub fn any_family(count: Size, edit rng: random.Rng) -> List<List<Stroke>> {
   var family: List<List<Stroke>> = [any_character(edit rng)]

@@ -1,12 +1,14 @@
 // The plain version of the coach, whose answers the tuned one has to match exactly. It scores every
-// model in full, and shares no code or constant with the parts that it checks.
+// model in full, and shares no code or constant with the parts that it checks. It doesn't look for
+// a recut, but judges the one that the tuned coach found.
 
 import graph
 import math { tau }
-import ./feedback { Link, feedback_for }
+import ./feedback { Feedback, Link, feedback_for }
 import ./form { Bend, Flaw }
 import ./ink { Point, Stroke }
 import ./ranking { Candidate, Recognition, rank }
+import ./recut { Cut, Join, Recut }
 import ./review { Review, judge }
 
 const samples = 16
@@ -34,13 +36,79 @@ pub fn recognize(models: Map<Text, List<Mark>>, attempt: [Stroke]) -> Recognitio
   rank(models.map((name, model) => Candidate { name, score: compare(drawn, model).score }))
 }
 
-pub fn review_of(models: Map<Text, List<Mark>>, target: Str, attempt: [Stroke]) -> Review {
+pub fn review_of(
+  models: Map<Text, List<Mark>>,
+  target: Str,
+  attempt: [Stroke],
+  found: Recut?,
+) -> Review {
   (drawn, model) = (marks(attempt), models[target])
   comparison = compare(drawn, model)
   faults = feedback_for(link(drawn, model, comparison), attempt.size)
   recognition = recognize(models, attempt)
-  verdict = judge(target, recognition.reading, comparison.score, faults, false)
-  Review { target, verdict, score: comparison.score, feedback: faults, recognition, recut: none }
+  recut = if found is some(offer) and faults.missing.size + faults.extra.size > 0 {
+    judged(models, target, drawn, offer)
+  } else {
+    none
+  }
+
+  verdict = judge(target, recognition.reading, comparison.score, faults, recut is not none)
+  Review { target, verdict, score: comparison.score, feedback: faults, recognition, recut }
+}
+
+// Takes an offer's strokes and where they came from, and works out the rest if it counts.
+fn judged(models: Map<Text, List<Mark>>, target: Str, drawn: [Mark], offer: Recut) -> Recut? {
+  (divided, model) = (marks(offer.strokes), models[target])
+  comparison = compare(divided, model)
+  reading = recognize(models, offer.strokes).reading
+  beats_all = models.all((name, other) => {
+    comparison.score > compare(drawn, other).score + if name == target { 0 } else { 20 }
+  })
+
+  if not (beats_all and reading.names(target)) { return none }
+  (links, sources) = (link(divided, model, comparison), sources_of(offer, drawn.size))
+  faults = feedback_for(links, divided.size)
+  var made = Map<Size, List<Size>>(), kept = List<Link?>.filled(model.size, none)
+  for i, mark in divided {
+    (source, is_changed) = sources[mark.index]
+    if is_changed {
+      partner = try faults.partners[mark.index]
+      j = try model.find_where(proper => proper.index == partner)
+      if comparison.readings[i][j] > 40_000 or faults.flaws[mark.index] is not none { return none }
+      made.get_or_insert(source, []).push(partner)
+    } else if faults.partners[mark.index] is some(partner) {
+      kept[partner] = links[partner].map(each => Link { ..each, drawn: source })
+    }
+  }
+
+  Recut {
+    strokes: offer.strokes,
+    score: comparison.score,
+    reading,
+    cuts: offer.cuts.map(cut => Cut { ..cut, models: made[cut.drawn].sorted() }),
+    joins: offer.joins.map(join => Join { ..join, model: made[join.drawn[0]][0] }),
+    feedback: Feedback {
+      ..feedback_for(kept, drawn.size),
+      missing: faults.missing,
+      extra: faults.extra.map(at => sources[at].0),
+    },
+  }
+}
+
+// Returns the first drawn stroke that went into each of a recut's, and whether it was changed.
+pub fn sources_of(recut: Recut, drawn_count: Size) -> List<(Size, Bool)> {
+  var sources = List<(Size, Bool)>()
+  for drawn in 0..drawn_count {
+    if recut.cuts.first_where(each => each.drawn == drawn) is some(cut) {
+      sources.grow_by(cut.models.size, (drawn, true))
+    } else if recut.joins.first_where(each => each.drawn.has(drawn)) is some(join) {
+      if join.drawn.min() == drawn { sources.push((drawn, true)) }
+    } else {
+      sources.push((drawn, false))
+    }
+  }
+
+  sources
 }
 
 fn link(drawn: [Mark], model: [Mark], comparison: Comparison) -> List<Link?> {

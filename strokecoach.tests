@@ -3,7 +3,7 @@ import random
 import ./bench/class
 import ./demo/characters { strokes }
 import ./demo/learner { handwrite }
-import ./generated { altered, any_family, any_oval }
+import ./generated { altered, any_family, any_oval, badly_lifted }
 import ./plain
 
 // Two characters that have a dot close to a bar, and level bars close together.
@@ -867,8 +867,9 @@ test "a class's practice gets the plain version's answers" {
   for _ in 0..15 {
     target = rng.below(models.size)
     attempt = class.attempt(models, target, edit rng)
-    expected = plain.review_of(marks, "{target}", attempt)
-    expect coach.review("{target}", attempt) == expected
+    found = coach.review("{target}", attempt)
+    expected = plain.review_of(marks, "{target}", attempt, found.recut)
+    expect found == expected
     expect coach.recognize(attempt) == expected.recognition
   }
 }
@@ -879,9 +880,20 @@ test "odd characters and their look-alikes get the plain version's answers" (see
   (coach, marks) = both_coaches(models)
   target = rng.choice(marks.keys()) else return
   attempt = altered(models[rng.below(models.size)], edit rng)
-  expected = plain.review_of(marks, target, attempt)
-  expect coach.review(target, attempt) == expected
+  found = coach.review(target, attempt)
+  expected = plain.review_of(marks, target, attempt, found.recut)
+  expect found == expected
   expect coach.recognize(attempt) == expected.recognition
+}
+
+test "a recut among look-alikes counts, and says just what the plain version does" (seed: u32) {
+  var rng = random.new(seed)
+  models = any_family(rng.between(1, 5), edit rng).map(model => copy model.first_items(12))
+  (coach, marks) = both_coaches(models)
+  target = rng.choice(marks.keys()) else return
+  attempt = badly_lifted(models[rng.below(models.size)], edit rng)
+  found = coach.review(target, attempt)
+  expect found == plain.review_of(marks, target, attempt, found.recut)
 }
 
 test "a model below 600 can be likely, even if it's met before the first readable one" {
