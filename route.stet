@@ -35,7 +35,9 @@ pub fn Route.of(take stroke: Stroke, step: F64, max_corners: Size) -> Route? {
   for corner in corners[1..] {
     (from, to) = (knots[knots.size - 1], stroke[corner])
     length = gap(from.point, to)
-    count = (length / step).to_int() else panic("a stroke is finite")
+
+    // Points are whole numbers, so knots that were under a unit apart would only repeat each other.
+    count = (length / max(step, 1.0)).to_int() else panic("a stroke is finite")
     var at = from.at
     for k in 1..count {
       share = F64(k) / F64(count)
