@@ -28,8 +28,8 @@ fn Coach.division(
   Division { strands, score, reading }
 }
 
-// Returns whether a drawing scores `min_score` for any model but this one, which scores at most 20
-// more than that.
+// Returns whether a drawing scores `min_score` for any model but `number`. The candidates go low
+// enough to show that, since `min_score` is never over 20 below the drawing's score for `number`.
 fn Coach.has_rival(
   self,
   number: Size,

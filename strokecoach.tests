@@ -925,3 +925,14 @@ test "callers that share a coach get the answers that they would alone" {
   expect cores.map(attempts, attempt => coach.review("病", attempt))
     == attempts.map(attempt => coach.review("病", attempt))
 }
+
+test "a recut's rival is found at just its score, even if the attempt is unreadable" {
+  (whole, count) = (model_of("薬"), each(3..=8))
+  (coach, marks) = both_coaches([model_of("一"), whole])
+  drawn = Attempt.of(whole[..count]).shape
+  recognition = coach.recognize(whole[..count])
+  score = plain.compare(plain.marks(whole[..count]), marks["1"]).score
+  expect (recognition.reading == :unreadable) == (count < 7)
+  expect coach.has_rival(0, drawn, recognition, score)
+  expect not coach.has_rival(0, drawn, recognition, score + 1)
+}

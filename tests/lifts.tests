@@ -282,3 +282,42 @@ test "a lone stroke is joined from any number of dashes" {
     and recut.strokes.size == 1
     and recut.joins[0].drawn.size == count
 }
+
+test "a recut counts exactly if it scores over 20 more than the attempt does for another" {
+  attempt = strokes("250,300 750,280 100,740 900,720")
+  var leads = Set<Int>()
+  for shift in 0..150 {
+    var coach = Coach.new()
+    coach.teach("二", sample("二"))
+    coach.teach("Z", strokes("250,300 {750 + shift},280 100,740 900,720"))
+    lead = 1000 - coach.review("Z", attempt).score
+    expect (coach.review("二", attempt).recut is not none) == (lead > 20)
+    leads.add(lead)
+  }
+
+  expect leads.has(20) and leads.has(21)
+}
+
+test "a tap in the gap isn't joined" {
+  attempt = redrawn("十", 2, 2, "50,10 50,48 / 50,51 / 50,54 50,92")
+  expect lift_advice(sample_coach().review("十", attempt))
+    == [keep("2 and 4", 2), "Your stroke 3 is extra."]
+}
+
+test "halves aren't joined if the whole stroke is there too, whichever came first" {
+  (whole, halves) = ("50,10 50,92", "50,10 50,50 / 50,50 50,92")
+  attempt = redrawn("十", 2, 2, each("{whole} / {halves}", "{halves} / {whole}"))
+  expect sample_coach().review("十", attempt).recut is none
+}
+
+test "a model's ring is joined from arcs, and cut from the stroke before, wherever it's begun" {
+  legs = strokes("36,30 28,60 10,82 / 58,28 74,54 88,82")
+  ring = strokes("82,30 77,29 73,25 72,20 73,15 77,11 82,10 87,11 91,15 92,20 91,25 87,29")[0]
+  var coach = Coach.new()
+  coach.teach("パ", legs + [ring + [ring[0]]])
+
+  start = each(0..12)
+  round = ring[start..] + ring[..start + 1]
+  expect lift_advice(coach.review("パ", legs + [round[..7], round[6..]])) == [keep("3 and 4", 3)]
+  expect lift_advice(coach.review("パ", [legs[0], legs[1] + round])) == [lift(2, "2 and 3")]
+}
