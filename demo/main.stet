@@ -33,12 +33,28 @@ fn main() {
 
   show(coach, "未", "with the long stroke on top", handwrite(models["末"], 1.5, edit rng))
   show(coach, "力", "which looks like a katakana", handwrite(models["力"], 1.5, edit rng))
+
+  box = characters.strokes("20,26 25,76 76,74 80,26 20,26")
+  show(coach, "口", "as a box in one stroke", handwrite(box, 1.5, edit rng))
+
+  sun = models["日"]
+  halves: List<Stroke> = [sun[1][..2], sun[1][1..]]
+  show(
+    coach,
+    "日",
+    "lifting the pen at the corner",
+    handwrite(sun[..1] + halves + sun[2..], 1.5, edit rng),
+  )
 }
 
 fn show(coach: Coach, target: Str, how: Str, attempt: [Stroke]) {
   review = coach.review(target, attempt)
   Console.print("{target}, {how}: shape score {review.score}")
   for line in review.advice() { Console.print("  {line}") }
+  if review.recut is some(recut) {
+    Console.print("  Recut into {recut.strokes.size} strokes: shape score {recut.score}")
+  }
+
   likely = review.recognition.candidates.map(each => "{each.name} {each.score}")
-  Console.print("  Likely: {likely.join(", ")}\n")
+  Console.print("  Likely: {if likely.is_empty() { "none" } else { likely.join(", ") }}\n")
 }

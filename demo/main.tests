@@ -11,6 +11,8 @@ test "the lesson shows each kind of feedback" {
       "Your stroke 6 is reversed.",
       "Stroke 4 of the model is missing.",
       "Your stroke 5 is extra.",
+      "Your stroke 1 runs strokes 1, 2 and 3 of the model together.",
+      "Your strokes 2 and 3 make stroke 2 of the model.",
       "This looks like 末, not 未.",
       "It could be read as 力 or カ.",
     )

@@ -4,6 +4,7 @@
 
 import random
 import strokecoach { Coach, Point, Stroke }
+import ../bench/slips { Kind, Slip, is_named }
 import ../demo/characters
 import ../demo/learner { handwrite }
 
@@ -30,6 +31,58 @@ fn dashes(length: i32) -> List<Stroke> {
     (x, y) = (i32(at % 10 * 100), i32(at / 10 * 100))
     [Point { x: x - length / 2, y }, Point { x: x + length / 2, y }]
   })
+}
+
+// Returns the same part of each of some slanting strokes, which are 100 high and ten to a row.
+fn slashes(count: Size, from: i32, to: i32) -> List<Stroke> {
+  List.filled_by(count, at => {
+    [from, to].map(down => Point { x: i32(at % 10 * 100) + down / 2, y: i32(at / 10 * 150) + down })
+  })
+}
+
+// Returns the same line, with this many points for each step, on a grid that's as much finer.
+fn filled_in(stroke: Stroke, count: i32) -> Stroke {
+  List.filled_by((stroke.size - 1) * count + 1, step => {
+    (from, to) = (stroke[step / count], stroke[min(step / count + 1, stroke.size - 1)])
+    share = i32(step % count)
+    Point {
+      x: count * from.x + (to.x - from.x) * share,
+      y: count * from.y + (to.y - from.y) * share,
+    }
+  })
+}
+
+fn review_wrong_lifts(take coach: Coach, models: [List<Stroke>], edit rng: random.Rng) {
+  for kind in Kind.all {
+    var named = 0
+    start = Clock.monotonic()
+    for number in 0..20 {
+      slip = Slip.of(kind, models[number], edit rng)
+      if is_named(coach, "{number}", slip, 0.5, edit rng) { named += 1 }
+    }
+
+    if named < 18 { panic("too few slips were named") }
+    Console.print("{kind.about}: {(Clock.monotonic() - start) / 20}")
+  }
+
+  coach.teach("slashes", slashes(100, 0, 100))
+  coach.teach("half", slashes(50, 0, 100))
+  halves = slashes(50, 0, 50) + slashes(50, 50, 100)
+  outsize: List<(Text, Text, List<Stroke>, Size?)> = [
+    ("a cut of a million points", "0", [filled_in(models[0].flatten(), 30_000)], models[0].size),
+    ("a cut into 100 strokes", "slashes", [slashes(100, 0, 100).flatten()], 100),
+    ("100 strokes to join", "half", halves, 50),
+    ("one stroke too many to recut", "half", halves + characters.strokes("0,0"), none),
+  ]
+
+  for (about, target, attempt, stroke_count) in outsize {
+    start = Clock.monotonic()
+    if coach.review(target, attempt).recut?.strokes.size != stroke_count {
+      panic("{about} went wrong")
+    }
+
+    Console.print("{about}: {Clock.monotonic() - start}")
+  }
 }
 
 fn main() {
@@ -62,7 +115,9 @@ fn main() {
 
   Console.print("the mean of {review_count} reviews: {spent / review_count}")
 
-  for (strokes, points) in [(12, 100_000), (10_000, 2)] {
+  review_wrong_lifts(coach, models, edit rng)
+
+  for (strokes, points) in [(12, 100_000), (100, 300), (10_000, 2)] {
     attempt = scribble(strokes, points, edit rng)
     start = Clock.monotonic()
     review = coach.review("0", attempt)
