@@ -17,6 +17,12 @@ fn Coach.division(
   own: Comparison,
   recognition: Recognition,
 ) -> Division? {
+  claim if result is some(found) {
+    found.reading.names(@models.key_at(number))
+      and found.score > own.score
+      and leads_the_others(found.score, @models.key_at(number), recognition)
+  }
+
   model = @models.value_at(number)
   strands = try fitting_strands(arranged, model, own.pairs)
   divided = Drawing.of(sketch(arrange(inks_of(strands))))
@@ -28,6 +34,10 @@ fn Coach.division(
   Division { strands, score, reading }
 }
 
+spec fn leads_the_others(score: Int, target: Str, recognition: Recognition) -> Bool {
+  every other in recognition.candidates { other.name == target or score > other.score + 20 }
+}
+
 // Returns whether a drawing scores `min_score` for any model but `number`. The candidates go low
 // enough to show that, since `min_score` is never over 20 below the drawing's score for `number`.
 fn Coach.has_rival(
@@ -37,11 +47,12 @@ fn Coach.has_rival(
   recognition: Recognition,
   min_score: Int,
 ) -> Bool {
-  if recognition.reading is not :unreadable or min_score >= min_readable_score {
-    return recognition.candidates.any(
-      each => each.name != @models.key_at(number) and each.score >= min_score
-    )
+  name = @models.key_at(number)
+  if recognition.candidates.any(each => each.name != name and each.score >= min_score) {
+    return true
   }
+
+  if recognition.reading is not :unreadable or min_score >= min_readable_score { return false }
 
   // An unreadable drawing has no candidates, but may come near to a recut that's barely readable.
   var screen = Screen.new()

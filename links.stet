@@ -12,6 +12,8 @@ fn Attempt.feedback(self, model: Character, comparison: Comparison) -> Feedback 
   claim is_in_order_without(result.partners, result.out_of_order)
   claim if is_in_order_without(result.partners, []) { result.out_of_order.size == 0 }
   claim reports(result, comparison.pairs, self, model)
+  claim (result.missing.size + result.extra.size > 0)
+    == (comparison.pairs.size < max(@origins.size, model.origins.size))
   claim names_the_flaws(result, comparison.readings.scale, self, model)
   claim every i, stroke in @origins {
     every j, proper in model.origins {

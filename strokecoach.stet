@@ -251,9 +251,17 @@ pub fn Coach.review(self, target: Str, attempt: [Stroke]) -> Review fails Proble
     }
   }
 
-  // An attempt is the wrong character only if its shape is read as another.
+  // An attempt is the wrong character only if its shape is read as another, even once it's recut.
   claim if succeeds {
-    (result.verdict is :wrong_character | :unreadable) != result.recognition.reading.names(target)
+    reading = result.recut?.reading else result.recognition.reading
+    (result.verdict is :wrong_character | :unreadable) != reading.names(target)
+  }
+
+  claim if succeeds and result.recut is some(found) {
+    result.feedback.missing.size + result.feedback.extra.size > 0
+      and found.reading.names(target)
+      and found.score > result.score
+      and leads_the_others(found.score, target, result.recognition)
   }
 
   model = @models.get(target) else fail :not_taught(target)
