@@ -15,7 +15,9 @@ pub proof fn reordering_keeps_the_recognition(coach: Coach, a: [Stroke], b: [Str
 pub proof fn reordering_keeps_the_score(coach: Coach, target: Str, a: [Stroke], b: [Stroke]) {
   require is_permutation(a, b)
   claim if coach.review(target, a) returns first and coach.review(target, b) returns second {
-    first.score == second.score and first.recognition == second.recognition
+    first.score == second.score
+      and first.recognition == second.recognition
+      and first.recut?.score == second.recut?.score
   }
 
   order_is_forgotten(a, b)
@@ -33,7 +35,9 @@ pub proof fn reversing_keeps_the_recognition(coach: Coach, a: [Stroke], b: [Stro
 pub proof fn reversing_keeps_the_score(coach: Coach, target: Str, a: [Stroke], b: [Stroke]) {
   require is_same_but_for_direction(a, b)
   claim if coach.review(target, a) returns first and coach.review(target, b) returns second {
-    first.score == second.score and first.recognition == second.recognition
+    first.score == second.score
+      and first.recognition == second.recognition
+      and first.recut?.score == second.recut?.score
   }
 
   direction_is_forgotten(a, b)

@@ -126,6 +126,13 @@ spec fn Character.is_made_of(self, strokes: [Stroke]) -> Bool {
   }
 }
 
+// These strokes are those of a model that can be compared with their drawing.
+spec fn Coach.is_copied(self, number: Int, strokes: [Stroke], drawn: Drawing) -> Bool {
+  0 <= number < @models.size
+    and @models.value_at(number).is_made_of(strokes)
+    and shape.compare(drawn, @models.value_at(number).shape) returns _
+}
+
 // Returns how many strokes a model has, or none if it hasn't been taught.
 pub fn Coach.stroke_count(self, name: Str) -> Size? { @models.get(name)?.origins.size }
 
@@ -264,6 +271,17 @@ pub fn Coach.review(self, target: Str, attempt: [Stroke]) -> Review fails Proble
       and leads_the_others(found.score, target, result.recognition)
   }
 
+  // An exact copy of any model is never recut, unless the sieve or the screen has lost that model.
+  claim if succeeds
+      and @models.position(target) is some(number)
+      and Attempt.of(attempt) returns drawn {
+    if @is_lossless(@search(drawn.shape, (number, result.score)), drawn.shape) {
+      every other in 0..@models.size {
+        if @is_copied(other, attempt, drawn.shape) { result.recut is none }
+      }
+    }
+  }
+
   model = @models.get(target) else fail :not_taught(target)
   number = @models.position(target) else panic("the target was just found")
   drawn = Attempt.of(attempt)
@@ -283,6 +301,16 @@ pub fn Coach.review(self, target: Str, attempt: [Stroke]) -> Review fails Proble
   }
 
   recognition = @recognition(drawn.shape, (number, score))
+  prove every other in 0..@models.size {
+    if @is_copied(other, attempt, drawn.shape) and @names_the_best(recognition, drawn.shape) {
+      any each in recognition.candidates {
+        each.name == @models.key_at(other) and each.score == 1000
+      }
+    }
+  } by {
+    a_copy_scores_1000(self, other, attempt, drawn)
+  }
+
   division = if comparison.pairs.size < max(attempt.size, model.origins.size) {
     @division(number, arrange(attempt), drawn.shape, comparison, recognition)
   } else {

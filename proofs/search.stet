@@ -82,3 +82,14 @@ proof fn one_name_is_ranked(named: [Candidate], best: Int, name: Text, score: In
     (any each in found.candidates { each.name == name }) == (best >= 600 and score >= best - 100)
   }
 }
+
+proof fn a_copy_scores_1000(coach: Coach, number: Int, attempt: [Stroke], drawn: Attempt) {
+  require Attempt.of(attempt) returns made and identical(made, drawn)
+  claim if coach.is_copied(number, attempt, drawn.shape) {
+    coach.score(number, drawn.shape) == 1000
+  }
+
+  if coach.is_copied(number, attempt, drawn.shape) {
+    an_exact_copy_is_perfect(drawn.shape, coach.models.value_at(number).shape)
+  }
+}
