@@ -23,6 +23,10 @@ fn Coach.division(
       and leads_the_others(found.score, @models.key_at(number), recognition)
   }
 
+  claim if result is some(found) and Drawing.of(sketch_of(inks_of(found.strands))) returns divided {
+    @gives(number, divided, found.score, found.reading)
+  }
+
   model = @models.value_at(number)
   strands = try fitting_strands(arranged, model, own.pairs)
   divided = Drawing.of(sketch(arrange(inks_of(strands))))
@@ -32,6 +36,13 @@ fn Coach.division(
   if not reading.names(@models.key_at(number)) { return none }
   if @has_rival(number, drawn, recognition, score - tie_margin) { return none }
   Division { strands, score, reading }
+}
+
+// A drawing gets this score for model `number`, and this reading.
+spec fn Coach.gives(self, number: Int, drawn: Drawing, score: Score, reading: Reading) -> Bool {
+  opaque
+
+  @is_true((number, score), drawn) and @recognition(drawn, (number, score)).reading == reading
 }
 
 spec fn leads_the_others(score: Int, target: Str, recognition: Recognition) -> Bool {
@@ -125,6 +136,8 @@ type Penned { ink: Stroke, drawn: List<Size>, place: Int, is_changed: Bool }
 
 // A join goes the way of the first drawn of its strokes.
 fn Strand.as_penned(self, at: Size, origins: [Origin]) -> Penned {
+  claim result.ink == @ink or result.ink == @ink.reversed()
+
   first = @sources.min_by(source => origins[source.drawn].index) else panic("a strand has a source")
   is_turned = first.is_turned != origins[first.drawn].is_turned
   drawn: List<Size> = @sources.map(source => origins[source.drawn].index)
@@ -138,10 +151,16 @@ fn Strand.as_penned(self, at: Size, origins: [Origin]) -> Penned {
 
 // Brings order and direction back.
 fn Division.recut(self, origins: [Origin], model: Character) -> Recut {
-  penned = List
-    .filled_by(@strands.size, at => @strands[at].as_penned(at, origins))
-    .sorted_by(each => (each.drawn[0], each.place))
+  claim result.score == @score and result.reading == @reading
+  claim arrange(result.strokes) == arrange(inks_of(@strands))
+
+  var penned = List.filled_by(@strands.size, at => @strands[at].as_penned(at, origins))
+  spec unsorted = penned
+  penned.sort_by(each => (each.drawn[0], each.place))
   strokes = penned.map(each => each.ink)
+  proof permutation_map(penned, unsorted, each => each.ink)
+  proof ink.order_is_forgotten(strokes, unsorted.map(each => each.ink))
+  proof ink.direction_is_forgotten(inks_of(@strands), unsorted.map(each => each.ink))
   divided = attempt_of(strokes)
   faults = divided.feedback(model, shape.compare(divided.shape, model.shape))
   (cuts, joins) = cuts_and_joins(penned, faults.partners)

@@ -42,3 +42,11 @@ pub proof fn reversing_keeps_the_score(coach: Coach, target: Str, a: [Stroke], b
 
   direction_is_forgotten(a, b)
 }
+
+pub proof fn a_recut_can_be_handed_in(coach: Coach, target: Str, attempt: [Stroke]) {
+  claim if coach.review(target, attempt) returns first
+      and first.recut is some(recut)
+      and coach.review(target, recut.strokes) returns second {
+    second.score == recut.score and second.recognition.reading == recut.reading
+  }
+}

@@ -271,6 +271,20 @@ pub fn Coach.review(self, target: Str, attempt: [Stroke]) -> Review fails Proble
       and leads_the_others(found.score, target, result.recognition)
   }
 
+  // A recut is scored and read just as the attempt is.
+  claim if succeeds
+      and @models.position(target) is some(number)
+      and Attempt.of(attempt) returns drawn {
+    @gives(number, drawn.shape, result.score, result.recognition.reading)
+  }
+
+  claim if succeeds
+      and result.recut is some(found)
+      and @models.position(target) is some(number)
+      and Attempt.of(found.strokes) returns divided {
+    @gives(number, divided.shape, found.score, found.reading)
+  }
+
   // An exact copy of any model is never recut, unless the sieve or the screen has lost that model.
   claim if succeeds
       and @models.position(target) is some(number)
@@ -294,6 +308,7 @@ pub fn Coach.review(self, target: Str, attempt: [Stroke]) -> Review fails Proble
     a_pair_is_reported(faults, comparison.pairs, drawn, model, pair)
   }
 
+  proof no_fault_means_no_flaw(faults, comparison.readings.scale, drawn, model)
   prove if @has_model(target, attempt) { score == 1000 and faults.is_faultless() } by {
     an_exact_copy_is_perfect(drawn.shape, model.shape)
     own_pairs_have_no_faults(faults, comparison.pairs, drawn, model)

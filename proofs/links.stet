@@ -200,3 +200,15 @@ proof fn every_stroke_has_a_place(all: [Origin]) {
 
   pigeonhole_in_range(all, origin => Int(origin.index), 0, all.size)
 }
+
+proof fn no_fault_means_no_flaw(faults: Feedback, scale: Scale, drawn: Attempt, model: Character) {
+  claim if faults.is_faultless() and names_the_flaws(faults, scale, drawn, model) {
+    every i, stroke in drawn.origins {
+      every j, proper in model.origins {
+        if faults.partners[stroke.index] == proper.index {
+          drawn.flaw_against(i, model, j, scale) is none
+        }
+      }
+    }
+  }
+}
