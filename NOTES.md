@@ -37,6 +37,8 @@ None.
 - Only a recut joins or cuts strokes. The review's own score, recognition and feedback are about my
   strokes as drawn, and the verdict is wrong lifts exactly when there's a recut.
 - A stroke that's only left out, gone over or stray is no reason for a recut.
+- A cut or a join isn't made if an extra stroke would lie on one of its strokes. Which of the two
+  was paired would depend on which was drawn first, and rule 14 wins.
 - A ring is read from its bottom (the greatest y), and any other stroke from its ends. So a circle
   with a quarter left open fits a ring only if it was begun near the bottom.
 - If there's a choice of strokes to call out of order, those that have their proper number are

@@ -2,7 +2,7 @@
 
 A Stet package that compares handwritten Japanese characters with a teacher's models, stroke by
 stroke. It tells a wrong character from the right one drawn in the wrong order, and says which
-strokes are missing, extra, misshapen, reversed or out of order.
+strokes are missing, extra, misshapen, reversed or out of order, and where to lift the pen.
 
 ## Using it
 Add it to your program with `stet add PATH/TO/THIS/FOLDER local/strokecoach`.
@@ -39,7 +39,7 @@ uneven 土.
 |-|-|
 | `coach.teach(name, strokes)` | Adds a model. It fails for a name that's taken, no strokes, or the same stroke twice. |
 | `coach.recognize(attempt)` | Returns the likely `candidates` with their scores, and a `reading`: `:clear(name)`, `:near_tie(names)` or `:unreadable`. |
-| `coach.review(name, attempt)` | Returns that `recognition`, with a `verdict`, a `score` and `feedback` for the character that was asked for. It fails if that wasn't taught. |
+| `coach.review(name, attempt)` | Returns that `recognition`, with a `verdict`, a `score`, `feedback` and any `recut` for the character that was asked for. It fails if that wasn't taught. |
 | `review.advice()` | Words a review in English. For another language, use its fields. |
 | `coach.stroke_count(name)` | Returns a model's number of strokes, if it was taught. |
 
@@ -52,6 +52,7 @@ The verdict is the first of these that applies:
 
 | Verdict | Meaning |
 |-|-|
+| `:wrong_lifts` | There's a recut: strokes are run together, or broken up. |
 | `:unreadable` | No model scores 600. |
 | `:wrong_character` | Another model fits clearly better. |
 | `:wrong_strokes` | Strokes are missing or extra. |
@@ -124,6 +125,58 @@ longer, to about 2.5 for one of 10 or more. A ring is measured by its circumfere
 demo/ is a short lesson with 32 sample characters. Build and run it with
 `stet build demo/main.stet -o tmp/demo && tmp/demo`.
 
+## Where to lift the pen
+When strokes are missing or extra, a review looks for a **recut**: the learner's own ink, divided as
+the model is. It may **cut** strokes that run model strokes together, and **join** strokes that make
+one end to end, in any order and direction. It counts only if, judged as an attempt:
+- each stroke that it cut or joined is paired, fits closely and isn't misshapen,
+- its reading names the character that was asked for, and
+- it scores more than the attempt does for that one, and over 20 more than the attempt does for any
+  other.
+
+The advice is then about the recut. The review's own `score`, `recognition` and `feedback` are still
+about the strokes as drawn. `review.recut` has these fields, whose numbers are those of the strokes
+as drawn too:
+
+| Field | Meaning |
+|-|-|
+| `strokes` | The ink to draw, in the order drawn. A join has the place and direction of its first stroke. |
+| `score`, `reading` | What those strokes get as an attempt. |
+| `cuts` | Each stroke that was cut, as `drawn`, and the `models` that it runs together. |
+| `joins` | Each list of `drawn` strokes that were joined, and the `model` stroke that they make. |
+| `feedback` | The faults that remain. A cut or joined stroke has no partner here, and isn't extra. |
+
+These are the limits, with lengths on the samples' grid of 100:
+
+| Word | Limit |
+|-|-|
+| **Closely** | A distance of up to 40,000, which is an eighth of the character out of place, or about 12. |
+| **Direct** | The pen's way between two pieces is dropped if it's up to 1.3 times as long as a straight line, plus about 2. Nothing else is dropped from a cut stroke, except where a ring overshoots. |
+| **Small** gap | Up to 0.45 of the character's radius, or about 13. It's bridged by a straight line. |
+| **Small** overlap | Up to 0.6 of the radius, or about 18, and two thirds of either stroke. It's only kept once. |
+| **Tap** | A stroke under a tenth of the radius, or about 3, is never joined. |
+
+So that a shaky hand or a zigzag isn't recut by chance, a cut's pieces are each from about half to
+twice as long as their model strokes. Their mean distance is under half of the whole stroke's from
+any model stroke, and at most 20,000, with 8,000 added for each end where the pen doesn't turn. A
+stroke that has over four fifths of its model's length is only joined if that halves the distance.
+
+A box in one stroke may begin anywhere, and may be left open by a fifth of a side. No stroke is both
+cut and joined, and there's no recut if the attempt or the model has over 100 strokes. The ink can't
+always settle where the pen should have been lifted. The pen's way may be read as a missing stroke
+that it lies along, and a stray that carries on from a short stroke may be joined to it.
+
+This is **how often one slip is named exactly**, in 200 tries at each sample. The demo's learner is
+ordinarily shaky, which means that each stroke and each corner strays by about 1.5 on the grid.
+Small strokes in crowded characters do less well. To measure it, run
+`stet build bench/lifts.stet -o tmp/lifts && tmp/lifts`.
+
+| Slip | Careful (1) | Ordinary (1.5) | Very shaky (2) |
+|-|-|-|-|
+| Two or three strokes run together in order | 100% | 99.9% | 99.8% |
+| Any two run together, from either end | 99.7% | 99.5% | 99.0% |
+| A stroke broken at a corner or near its middle | 99.0% | 96.8% | 92.7% |
+
 ## How it works
 1. Strokes are sorted into an order and direction of their own, so the pen's route can't affect a
    score (ink.stet).
@@ -138,6 +191,9 @@ demo/ is a short lesson with 32 sample characters. Build and run it with
    (copies.stet).
 6. The real order and direction are brought back for the feedback (links.stet, feedback.stet), and
    each pair's shape is judged (form.stet).
+7. If strokes are missing or extra, the model is laid over the sorted ink in a few likely ways
+   (plan.stet, stencil.stet), to find the cuts and joins that fit best (route.stet, cuts.stet,
+   joins.stet). Those strokes then go through steps 1 to 6, to see if they count (lifts.stet).
 
 Few models get as far as step 4, because two upper limits on the score rule out those that can't be
 likely. The first takes 64 models at a time, and holds however the drawing is lined up (sieve.stet).
@@ -145,14 +201,16 @@ The second follows from step 3 (screen.stet). Neither changes an answer.
 
 ## Speed
 bench/ teaches 2,136 characters of 11 strokes on average, and then judges 10,000 attempts. Run it
-with `stet build bench/main.stet -o tmp/bench && tmp/bench`. On one x86-64 core, teaching took 13 ms
-and an attempt took 0.055 ms on average with AVX-512, or about 0.08 without it. The program peaked
-at 6.4 MB. A scrawl takes about six times the average, since fewer models can be ruled out.
+with `stet build bench/main.stet -o tmp/bench && tmp/bench`. On one x86-64 core with AVX-512,
+teaching took 16 ms and an attempt took 0.18 ms on average. The program peaked at 6.7 MB. A review
+with nothing missing or extra took 0.04 ms. The others, which look for a recut, took 0.6 ms, and one
+in a hundred took over 4 ms. Those were nearly all scrawls or other characters, at up to 9 ms.
 
 A character of more than 32 strokes skips the sieve, and one of more than 100 skips the guesses and
 has no stroke excused. The time and memory of one fit grow with drawn strokes times model strokes,
-which test/full-size.stet measures. The package starts no threads, and judging doesn't change a
-coach, so a caller's threads can share one.
+which test/full-size.stet measures. Looking for a recut in 100 long scribbles takes most of a
+second. The package starts no threads, and judging doesn't change a coach, so a caller's threads can
+share one.
 
 ## What's proved
 These hold for every call that returns. The claims are on the calls in strokecoach.stet and on
@@ -200,7 +258,7 @@ call panics otherwise, and the proofs about pairs, scores and copies rely on tha
 - **If the sieve's and the screen's limits hold,** `recognize` and `review` name exactly the taught
   models within 20 of the best, list exactly those within 100, and say `:unreadable` exactly when
   none scores 600. The rest of the search, with its whole-number shortcuts, is proved to lose none.
-- The verdict is the first in the table above that applies to the review's reading, score and
+- The verdict is the first in the table above that applies to the review's recut, reading, score and
   feedback. So it's only `:correct` or `:near_tie` if the attempt was read as that character, the
   feedback lists no faults, and no stroke has a flaw, by the lengths and bends that were found.
 - An exact copy of the strokes that were taught scores 1000, has no faults, and is `:correct` or
@@ -208,11 +266,24 @@ call panics otherwise, and the proofs about pairs, scores and copies rely on tha
 - `teach` accepts any strokes that all have points, unless the name is taken, there are none, or two
   are the same once resampled. A refusal changes nothing.
 
+**Recuts**
+- There's only a recut if strokes are missing or extra. Its reading names the character that was
+  asked for, and it scores more than the attempt does, and over 20 more than each of the attempt's
+  other candidates. That it's as far ahead of the models that aren't candidates is only tested.
+- If a recut's strokes are handed in, they get the score and reading that it gave.
+- Reordering or reversing strokes changes neither whether there's a recut, nor its score.
+- An exact copy of the character that was asked for is never recut. Nor is one of any other that was
+  taught, **if the sieve's and the screen's limits hold.**
+
 ## What's only tested
+- **That a recut is ever found,** and that none is for a stroke that's left out, gone over or stray.
+- That a recut is the learner's own ink with no stretch used twice, that its cut and joined strokes
+  are paired, fit closely and aren't misshapen, and its `cuts`, `joins` and `feedback`.
 - **That the sieve's and the screen's limits hold.** They're worked out in floats. Tests compare
   them with full scores, and check their steps one by one, including the allowances for rounding.
 - That every answer equals that of the plain version in plain.tests, which scores each model in
-  full. A change to the rules has to be made there too.
+  full. That doesn't look for a recut, but judges the one that was found. A change to the rules has
+  to be made there too.
 - Resampling, finding a stroke's length, its bend, and its slant or that it has none.
 - Which strokes are rings, and that where a ring begins changes no verdict or fault.
 - That candidates come in order and once each, and the wording of advice.

@@ -321,3 +321,10 @@ test "a model's ring is joined from arcs, and cut from the stroke before, wherev
   expect lift_advice(coach.review("パ", legs + [round[..7], round[6..]])) == [keep("3 and 4", 3)]
   expect lift_advice(coach.review("パ", [legs[0], legs[1] + round])) == [lift(2, "2 and 3")]
 }
+
+test "a long scribble in the gap is neither cut nor joined" {
+  scribble = List.filled_by(100, k => Point { x: i32(47 + k % 2 * 6), y: i32(48 + k / 20) })
+  attempt = redrawn("十", 2, 2, "50,10 50,48 / 50,54 50,92") + [scribble]
+  expect lift_advice(sample_coach().review("十", attempt))
+    == [keep("2 and 3", 2), "Your stroke 4 is extra."]
+}
