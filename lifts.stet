@@ -158,7 +158,6 @@ fn Division.recut(self, origins: [Origin], model: Character) -> Recut {
   spec unsorted = penned
   penned.sort_by(each => (each.drawn[0], each.place))
   strokes = penned.map(each => each.ink)
-  proof permutation_map(penned, unsorted, each => each.ink)
   proof ink.order_is_forgotten(strokes, unsorted.map(each => each.ink))
   proof ink.direction_is_forgotten(inks_of(@strands), unsorted.map(each => each.ink))
   divided = attempt_of(strokes)

@@ -276,6 +276,7 @@ pub fn Coach.review(self, target: Str, attempt: [Stroke]) -> Review fails Proble
       and @models.position(target) is some(number)
       and Attempt.of(attempt) returns drawn {
     @gives(number, drawn.shape, result.score, result.recognition.reading)
+      and result.recognition == @recognition(drawn.shape, (number, result.score))
   }
 
   claim if succeeds
