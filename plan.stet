@@ -19,6 +19,7 @@ const min_frame_shift = radius / 16.0
 // Returns changes that share no stroke. `pairs` are those that the strokes have as drawn.
 pub fn propose(strokes: [Stroke], slots: [Slot], pairs: [Pair]) -> List<Change> {
   require not strokes.is_empty() and not slots.is_empty()
+  require strokes.all(stroke => not stroke.is_empty())
 
   page = Page.of(strokes, slots.size)
   var plans = List<Plan>()

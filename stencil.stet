@@ -30,6 +30,8 @@ pub data Page {
 }
 
 pub simd fn Page.of(strokes: [Stroke], model_count: Size) -> Page {
+  require strokes.all(stroke => not stroke.is_empty())
+
   outlines = outlines_of(strokes)
   frame = frame_of(outlines)
 

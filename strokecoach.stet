@@ -286,6 +286,20 @@ pub fn Coach.review(self, target: Str, attempt: [Stroke]) -> Review fails Proble
     @gives(number, divided.shape, found.score, found.reading)
   }
 
+  // A recut's score comes from the arranged strokes alone, which the laws in proved.stet rely on.
+  claim if succeeds
+      and @models.position(target) is some(number)
+      and Attempt.of(attempt) returns drawn {
+    model = @models.value_at(number)
+    own = shape.compare(drawn.shape, model.shape)
+    if own.pairs.size < max(attempt.size, model.origins.size) {
+      result.recut?.score
+        == @division(number, arrange(attempt), drawn.shape, own, result.recognition)?.score
+    } else {
+      result.recut is none
+    }
+  }
+
   // An exact copy of any model is never recut, unless the sieve or the screen has lost that model.
   claim if succeeds
       and @models.position(target) is some(number)
