@@ -51,6 +51,6 @@ None.
 - Characters with equal scores are listed in order of their names.
 - An attempt with no strokes is unreadable, and isn't an error.
 - `advice()` leaves out the strokes' faults if the attempt scores below 600 and wasn't read as the
-  target. They're still in `feedback`.
+  target, unless there's a recut. They're still in `feedback`.
 - A stroke that goes round twice isn't a ring, and a circle that's no wider than a resting pen's
   tremor is read as a tap.
