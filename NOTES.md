@@ -6,8 +6,8 @@ None.
 ## Rules that must always hold
 1. Every stroke that I drew is paired with one model stroke or marked as extra. No model stroke is
    paired twice, and those that aren't paired are reported as missing.
-2. Drawing my strokes in another order, or from their other ends, changes the feedback, but never a
-   shape score or which characters are named.
+2. Drawing my strokes in another order, or from their other ends, changes the feedback, and may
+   change the order of a near tie's names, but never a shape score or which characters are named.
 3. The vector code measures exactly the same whole-number distances as a plain loop.
 4. If two characters fit my writing almost equally well, I'm told both.
 5. I'm never corrected for copying the model exactly, and never told that I'm correct when a stroke
@@ -30,6 +30,10 @@ None.
     score and reading that I was given.
 14. Reordering my strokes, or reversing any, never changes whether there's a recut, or its score.
 15. An exact copy of any taught character is never recut, whichever was asked for.
+16. In a near tie, no character is named before one for which I made fewer slips. A slip is a stroke
+    that the feedback for that character lists as reversed, or as out of order.
+17. Recognizing my strokes, and reviewing them for any character, name their near tie in the same
+    order.
 
 ## Other rules
 - A stroke that's about a third of the character out of place counts as one extra stroke and one
@@ -48,7 +52,9 @@ None.
   after the last later one that belongs earlier.
 - The advice names a stroke's flaw first, then its direction, and then its order.
 - A name has one model, so a second accepted form, as そ and き have, needs a name of its own.
-- Characters with equal scores are listed in order of their names.
+- Likely characters with equal scores are listed in order of their names.
+- A recut's near tie goes by the slips that its strokes get as an attempt, because of rule 13. So a
+  cut or joined stroke can be a slip there, though the recut's feedback never blames one.
 - An attempt with no strokes is unreadable, and isn't an error.
 - `advice()` leaves out the strokes' faults if the attempt scores below 600 and wasn't read as the
   target, unless there's a recut. They're still in `feedback`.
