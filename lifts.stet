@@ -150,7 +150,7 @@ fn Strand.as_penned(self, at: Size, origins: [Origin]) -> Penned {
 }
 
 // Brings order and direction back.
-fn Division.recut(self, origins: [Origin], model: Character) -> Recut {
+fn Division.recut(self, origins: [Origin], model: Character, coach: Coach) -> Recut {
   claim result.score == @score and result.reading == @reading
   claim arrange(result.strokes) == arrange(inks_of(@strands))
 
@@ -166,7 +166,7 @@ fn Division.recut(self, origins: [Origin], model: Character) -> Recut {
   Recut {
     strokes,
     score: @score,
-    reading: @reading,
+    reading: coach.fewest_slips_first(@reading, divided),
     cuts,
     joins,
     feedback: remaining(faults, penned, origins.size, model.origins.size),

@@ -33,7 +33,15 @@ type Table = List<List<Int>>
 
 pub fn recognize(models: Map<Text, List<Mark>>, attempt: [Stroke]) -> Recognition {
   drawn = marks(attempt)
-  rank(models.map((name, model) => Candidate { name, score: compare(drawn, model).score }))
+  found = rank(models.map((name, model) => Candidate { name, score: compare(drawn, model).score }))
+  :near_tie(names) = found.reading else return found
+  slips = Map.of(names, name => (name, slip_count(drawn, models[name])))
+  Recognition { ..found, reading: :near_tie(names.sorted_by(name => slips[name])) }
+}
+
+fn slip_count(drawn: [Mark], model: [Mark]) -> Int {
+  faults = feedback_for(link(drawn, model, compare(drawn, model)), drawn.size)
+  drawn.sum(mark => Int(faults.reversed.has(mark.index)) + Int(faults.out_of_order.has(mark.index)))
 }
 
 pub fn review_of(

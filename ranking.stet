@@ -16,7 +16,9 @@ pub data Candidate { name: Text, score: Score }
 pub type Reading =
   | unreadable
   | clear(Text)
-  | near_tie(List<Text>)  // Two or more names, with the best first.
+  // Two or more names. A coach lists them by slips, fewest first, and then as the candidates are.
+  // Each stroke that would be called reversed or out of order for a character is a slip, or two.
+  | near_tie(List<Text>)
 
 pub data Recognition {
   reading: Reading,
@@ -33,6 +35,7 @@ pub fn Reading.names(self, name: Str) -> Bool {
   }
 }
 
+// A near tie's names are in the candidates' order here, since slips are counted later.
 pub fn rank(scored: [Candidate]) -> Recognition {
   claim (result.reading is :unreadable) == scored.all(each => each.score < 600)
 

@@ -5,7 +5,7 @@
 
 pub module
 
-part lifts, links, search, proofs/links, proofs/search
+part lifts, links, search, ties, proofs/links, proofs/search
 
 import ./copies { max_overlap_distance }
 import ./feedback { Link, feedback_for, is_in_order_without }
@@ -136,7 +136,8 @@ spec fn Coach.is_copied(self, number: Int, strokes: [Stroke], drawn: Drawing) ->
 // Returns how many strokes a model has, or none if it hasn't been taught.
 pub fn Coach.stroke_count(self, name: Str) -> Size? { @models.get(name)?.origins.size }
 
-// Says which of the models an attempt looks like, whatever the order and direction of its strokes.
+// Says which of the models an attempt looks like. The order and direction of its strokes only
+// decide the order of a near tie's names.
 pub fn Coach.recognize(self, attempt: [Stroke]) -> Recognition fails Problem {
   claim fails == attempt.any(stroke => stroke.is_empty())
 
@@ -146,7 +147,11 @@ pub fn Coach.recognize(self, attempt: [Stroke]) -> Recognition fails Problem {
       and if @is_lossless(@search(drawn, none), drawn) { @names_the_best(result, drawn) }
   }
 
-  @recognition(Drawing.of(sketch_of(attempt)), none)
+  by_shape = @recognition(Drawing.of(sketch_of(attempt)), none)
+
+  // Only a near tie needs the pen's route, which takes time to work out.
+  if by_shape.reading is not :near_tie(_) { return by_shape }
+  Recognition { ..by_shape, reading: @fewest_slips_first(by_shape.reading, Attempt.of(attempt)) }
 }
 
 // Judges an attempt at the character `target`, and says which strokes to correct.
@@ -330,30 +335,29 @@ pub fn Coach.review(self, target: Str, attempt: [Stroke]) -> Review fails Proble
     own_pairs_have_no_flaws(faults, drawn, model)
   }
 
-  recognition = @recognition(drawn.shape, (number, score))
+  by_shape = @recognition(drawn.shape, (number, score))
   prove every other in 0..@models.size {
-    if @is_copied(other, attempt, drawn.shape) and @names_the_best(recognition, drawn.shape) {
-      any each in recognition.candidates {
-        each.name == @models.key_at(other) and each.score == 1000
-      }
+    if @is_copied(other, attempt, drawn.shape) and @names_the_best(by_shape, drawn.shape) {
+      any each in by_shape.candidates { each.name == @models.key_at(other) and each.score == 1000 }
     }
   } by {
     a_copy_scores_1000(self, other, attempt, drawn)
   }
 
   division = if comparison.pairs.size < max(attempt.size, model.origins.size) {
-    @division(number, arrange(attempt), drawn.shape, comparison, recognition)
+    @division(number, arrange(attempt), drawn.shape, comparison, by_shape)
   } else {
     none
   }
 
+  reading = @fewest_slips_first(take by_shape.reading, drawn)
   Review {
     target,
-    verdict: judge(target, recognition.reading, score, faults, division is not none),
+    verdict: judge(target, reading, score, faults, division is not none),
     score,
     feedback: faults,
-    recognition,
-    recut: division.map(found => found.recut(drawn.origins, model)),
+    recognition: Recognition { reading, candidates: take by_shape.candidates },
+    recut: division.map(found => found.recut(drawn.origins, model, self)),
   }
 }
 

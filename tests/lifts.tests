@@ -44,7 +44,7 @@ test "a corner in two strokes is joined, and the review's own answers are about 
     and recut.strokes.size == 4
     and recut.score == 1000
     and recut.reading == :clear("日")
-  expect found.score == 685 and found.recognition.reading == :near_tie(["三", "左", "日"])
+  expect found.score == 685 and found.recognition.reading == :near_tie(["三", "日", "左"])
   expect found.feedback.advice() == ["Your stroke 2 is extra.", "Your stroke 3 should bend."]
 }
 

@@ -1,0 +1,118 @@
+// The order of a near tie's names, as a caller sees it.
+
+import strokecoach { Coach, Recognition, Stroke }
+import ../demo/characters { strokes }
+
+// Knows the samples, and these too.
+fn coach_with(paths: [(Str, Str)]) -> Coach {
+  var coach = Coach.new()
+  for (name, model) in characters.all() { coach.teach(name, model) }
+  for (name, path) in paths { coach.teach(name, strokes(path)) }
+  coach
+}
+
+fn sample(name: Str) -> List<Stroke> {
+  characters.all().first_where(((each, _)) => each == name)?.1 else panic("no such sample")
+}
+
+fn likely(found: Recognition) -> Text {
+  found.candidates.map(each => "{each.name} {each.score}").join(", ")
+}
+
+// These slant halfway between ソ and ン.
+const swept_down = "20,23 38,42 / 83,26 62,62 26,86"
+const swept_up = "20,23 38,42 / 26,86 62,62 83,26"
+
+test "the way of the long stroke puts ソ or ン first, and leaves the likely characters alone" {
+  (path, first, second) = each((swept_down, "ソ", "ン"), (swept_up, "ン", "ソ"))
+  found = coach_with([]).recognize(strokes(path))
+  expect found.reading == :near_tie([first, second]) and likely(found) == "ン 950, ソ 948"
+}
+
+test "the advice has the same order, whichever character was asked for" {
+  (coach, attempt) = (coach_with([]), strokes(swept_down))
+  expect coach.review("ソ", attempt).advice()
+    == ["The strokes are right for ソ.", "It could be read as ソ or ン."]
+
+  expect coach.review("ン", attempt).verdict == :wrong_direction
+  expect coach.review("ン", attempt).advice() == [
+    "This is ン, but check which way the strokes go.",
+    "It could be read as ソ or ン.",
+    "Your stroke 2 is reversed. Start from its other end.",
+  ]
+
+  expect coach.review("十", attempt).advice() == ["This looks like ソ or ン, not 十."]
+}
+
+test "the way of the top stroke puts 千 or 干 first" {
+  coach = coach_with([
+    ("千", "72,10 50,19 24,24 / 10,50 90,47 / 50,20 50,94"),
+    ("干", "22,18 78,16 / 10,50 90,47 / 50,18 50,94"),
+  ])
+
+  (top, first, second) = each(("75,13 23,21", "千", "干"), ("23,21 75,13", "干", "千"))
+  found = coach.recognize(strokes("{top} / 10,50 90,47 / 50,19 50,94"))
+  expect found.reading == :near_tie([first, second]) and likely(found) == "干 994, 千 993"
+}
+
+test "equal slips leave the higher score first" {
+  coach = coach_with([])
+  expect coach.recognize(sample("力")).reading == :near_tie(["力", "カ"])
+  expect coach.recognize(sample("カ").reversed()).reading == :near_tie(["カ", "力"])
+}
+
+test "a slip doesn't turn a clear reading into a near tie" {
+  var attempt = sample("ソ")
+  attempt[1].reverse()
+  found = coach_with([]).review("ソ", attempt)
+  expect found.recognition.reading == :clear("ソ") and found.verdict == :wrong_direction
+}
+
+fn slips(coach: Coach, name: Str, attempt: [Stroke]) -> Int {
+  faults = coach.review(name, attempt).feedback
+  faults.reversed.size + faults.out_of_order.size
+}
+
+fn crosses_coach() -> Coach {
+  coach_with([("plus", "50,10 50,92 / 10,46 90,44"), ("cross", "50,92 50,10 / 90,44 10,46")])
+}
+
+test "a stroke that's reversed and out of order is two slips, and a dead heat goes by name" {
+  (path, expected) = each(
+    ("10,46 90,44 / 50,10 50,92", "十 0, plus 1, cross 3"),
+    ("50,10 50,92 / 10,46 90,44", "plus 0, 十 1, cross 2"),
+    ("10,46 90,44 / 50,92 50,10", "十 1, cross 2, plus 2"),
+  )
+
+  (coach, attempt) = (crosses_coach(), strokes(path))
+  found = coach.recognize(attempt)
+  expect likely(found) == "cross 1000, plus 1000, 十 1000"
+  expect found.reading is :near_tie(names)
+    and names.map(name => "{name} {slips(coach, name, attempt)}").join(", ") == expected
+}
+
+test "extra, missing and misshapen strokes aren't slips" {
+  (coach, sun) = (coach_with([]), sample("日"))
+  attempt = sun[..1] + strokes("29,16 72,14 / 72,14 72,88") + sun[2..]
+  expect coach.recognize(attempt).reading == :near_tie(["三", "日", "左"])
+  expect ["三", "日", "左"].map(name => slips(coach, name, attempt)) == [0, 0, 2]
+}
+
+test "a recut's near tie goes by the way of its cut or joined strokes, as if it were handed in" {
+  (target, path, first, second) = each(
+    ("ソ", "20,23 38,42 / 83,26 62,62 / 62,62 26,86", "ソ", "ン"),
+    ("ン", "20,23 38,42 / 83,26 62,62 / 62,62 26,86", "ソ", "ン"),
+    ("ソ", "20,23 38,42 / 26,86 62,62 / 62,62 83,26", "ン", "ソ"),
+    ("ソ", "20,23 38,42 83,26 62,62 26,86", "ソ", "ン"),
+    ("ソ", "20,23 38,42 26,86 62,62 83,26", "ン", "ソ"),
+    ("ン", "20,23 38,42 26,86 62,62 83,26", "ン", "ソ"),
+  )
+
+  coach = coach_with([])
+  found = coach.review(target, strokes(path))
+  recut = found.recut else panic("there's no recut")
+  expect recut.reading == :near_tie([first, second])
+  expect recut.reading == coach.recognize(recut.strokes).reading
+  expect found.advice()[1] == "It could be read as {first} or {second}."
+  expect recut.feedback.reversed.is_empty()
+}
