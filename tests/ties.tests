@@ -1,7 +1,10 @@
 // The order of a near tie's names, as a caller sees it.
 
-import strokecoach { Coach, Recognition, Stroke }
+import random
+import strokecoach { Coach, Reading, Recognition, Stroke }
 import ../demo/characters { strokes }
+import ../demo/learner { handwrite }
+import ../generated { altered, any_family, badly_lifted, in_any_way }
 
 // Knows the samples, and these too.
 fn coach_with(paths: [(Str, Str)]) -> Coach {
@@ -44,15 +47,37 @@ test "the advice has the same order, whichever character was asked for" {
   expect coach.review("十", attempt).advice() == ["This looks like ソ or ン, not 十."]
 }
 
-test "the way of the top stroke puts 千 or 干 first" {
-  coach = coach_with([
+fn thousand_coach() -> Coach {
+  coach_with([
     ("千", "72,10 50,19 24,24 / 10,50 90,47 / 50,20 50,94"),
     ("干", "22,18 78,16 / 10,50 90,47 / 50,18 50,94"),
   ])
+}
 
+test "the way of the top stroke puts 千 or 干 first" {
   (top, first, second) = each(("75,13 23,21", "千", "干"), ("23,21 75,13", "干", "千"))
-  found = coach.recognize(strokes("{top} / 10,50 90,47 / 50,19 50,94"))
+  found = thousand_coach().recognize(strokes("{top} / 10,50 90,47 / 50,19 50,94"))
   expect found.reading == :near_tie([first, second]) and likely(found) == "干 994, 千 993"
+}
+
+test "in shaky writing with a slant halfway between, the one that was meant is named first" {
+  (meant, path) = each(
+    ("ソ", swept_down[..]),
+    ("ン", swept_up[..]),
+    ("千", "75,13 23,21 / 10,50 90,47 / 50,19 50,94"),
+    ("干", "23,21 75,13 / 10,50 90,47 / 50,19 50,94"),
+  )
+
+  coach = thousand_coach()
+  var rng = random.new(1), tie_count = 0
+  for _ in 0..100 {
+    reading = coach.recognize(handwrite(strokes(path), 1.5, edit rng)).reading
+    :near_tie(names) = reading else continue
+    expect names[0] == meant
+    tie_count += 1
+  }
+
+  expect tie_count >= 20
 }
 
 test "equal slips leave the higher score first" {
@@ -115,4 +140,40 @@ test "a recut's near tie goes by the way of its cut or joined strokes, as if it 
   expect recut.reading == coach.recognize(recut.strokes).reading
   expect found.advice()[1] == "It could be read as {first} or {second}."
   expect recut.feedback.reversed.is_empty()
+}
+
+// The slips and scores here come from asking for each character in turn.
+fn expect_in_order(coach: Coach, reading: Reading, attempt: [Stroke]) {
+  :near_tie(names) = reading else return
+  expect names
+    .map(name => (slips(coach, name, attempt), -coach.review(name, attempt).score, name))
+    .is_sorted()
+}
+
+test "among odd twins, no name comes before one with fewer slips, whichever is asked for" (
+  seed: u32,
+) {
+  var rng = random.new(seed), coach = Coach.new(), taught = List<Text>()
+  family = any_family(2, edit rng).map(model => copy model.last_items(8))
+  for at in 0..5 {
+    coach.teach("{at}", in_any_way(family[at % 2], edit rng)) catch :repeated_stroke(_, _) {
+      continue
+    }
+
+    taught.push("{at}")
+  }
+
+  attempt = if rng.chance(0.5) {
+    altered(family[0], edit rng)
+  } else {
+    badly_lifted(family[0], edit rng)
+  }
+
+  reading = coach.recognize(attempt).reading
+  expect_in_order(coach, reading, attempt)
+  for target in taught {
+    found = coach.review(target, attempt)
+    expect found.recognition.reading == reading
+    if found.recut is some(recut) { expect_in_order(coach, recut.reading, recut.strokes) }
+  }
 }
