@@ -34,6 +34,12 @@ fn main() {
   show(coach, "未", "with the long stroke on top", handwrite(models["末"], 1.5, edit rng))
   show(coach, "力", "which looks like a katakana", handwrite(models["力"], 1.5, edit rng))
 
+  // The slant is halfway between ソ and ン, so only the way of the long stroke tells them apart.
+  var kana = characters.strokes("20,23 38,42 / 83,26 62,62 26,86")
+  show(coach, "ソ", "slanted like ン, but swept down", kana)
+  kana[1].reverse()
+  show(coach, "ン", "with the same ink, swept up", kana)
+
   box = characters.strokes("20,26 25,76 76,74 80,26 20,26")
   show(coach, "口", "as a box in one stroke", handwrite(box, 1.5, edit rng))
 

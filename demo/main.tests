@@ -15,6 +15,8 @@ test "the lesson shows each kind of feedback" {
       "Your strokes 2 and 3 make stroke 2 of the model.",
       "This looks like 末, not 未.",
       "It could be read as 力 or カ.",
+      "The strokes are right for ソ.\n  It could be read as ソ or ン.",
+      "The strokes are right for ン.\n  It could be read as ン or ソ.",
     )
   )
 }
