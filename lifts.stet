@@ -24,7 +24,8 @@ fn Coach.division(
   }
 
   claim if result is some(found) and Drawing.of(sketch_of(inks_of(found.strands))) returns divided {
-    @gives(number, divided, found.score, found.reading)
+    @is_true((number, found.score), divided)
+      and found.reading == @recognition(divided, (number, found.score)).reading
   }
 
   model = @models.value_at(number)
@@ -38,11 +39,12 @@ fn Coach.division(
   Division { strands, score, reading }
 }
 
-// A drawing gets this score for model `number`, and this reading.
-spec fn Coach.gives(self, number: Int, drawn: Drawing, score: Score, reading: Reading) -> Bool {
+// An attempt gets this score for model `number`, and this reading.
+spec fn Coach.gives(self, number: Int, drawn: Attempt, score: Score, reading: Reading) -> Bool {
   opaque
 
-  @is_true((number, score), drawn) and @recognition(drawn, (number, score)).reading == reading
+  @is_true((number, score), drawn.shape)
+    and @fewest_slips_first(@recognition(drawn.shape, (number, score)).reading, drawn) == reading
 }
 
 spec fn leads_the_others(score: Int, target: Str, recognition: Recognition) -> Bool {
@@ -151,7 +153,11 @@ fn Strand.as_penned(self, at: Size, origins: [Origin]) -> Penned {
 
 // Brings order and direction back.
 fn Division.recut(self, origins: [Origin], model: Character, coach: Coach) -> Recut {
-  claim result.score == @score and result.reading == @reading
+  claim result.score == @score
+  claim if Attempt.of(result.strokes) returns divided {
+    result.reading == coach.fewest_slips_first(@reading, divided)
+  }
+
   claim arrange(result.strokes) == arrange(inks_of(@strands))
 
   var penned = List.filled_by(@strands.size, at => @strands[at].as_penned(at, origins))

@@ -6,7 +6,7 @@ import ./strokecoach { Coach }
 pub proof fn reordering_keeps_the_recognition(coach: Coach, a: [Stroke], b: [Stroke]) {
   require is_permutation(a, b)
   claim if coach.recognize(a) returns first and coach.recognize(b) returns second {
-    first == second
+    first.is_same_but_for_order(second)
   }
 
   order_is_forgotten(a, b)
@@ -16,7 +16,7 @@ pub proof fn reordering_keeps_the_score(coach: Coach, target: Str, a: [Stroke], 
   require is_permutation(a, b)
   claim if coach.review(target, a) returns first and coach.review(target, b) returns second {
     first.score == second.score
-      and first.recognition == second.recognition
+      and first.recognition.is_same_but_for_order(second.recognition)
       and first.recut?.score == second.recut?.score
   }
 
@@ -26,7 +26,7 @@ pub proof fn reordering_keeps_the_score(coach: Coach, target: Str, a: [Stroke], 
 pub proof fn reversing_keeps_the_recognition(coach: Coach, a: [Stroke], b: [Stroke]) {
   require is_same_but_for_direction(a, b)
   claim if coach.recognize(a) returns first and coach.recognize(b) returns second {
-    first == second
+    first.is_same_but_for_order(second)
   }
 
   direction_is_forgotten(a, b)
@@ -36,7 +36,7 @@ pub proof fn reversing_keeps_the_score(coach: Coach, target: Str, a: [Stroke], b
   require is_same_but_for_direction(a, b)
   claim if coach.review(target, a) returns first and coach.review(target, b) returns second {
     first.score == second.score
-      and first.recognition == second.recognition
+      and first.recognition.is_same_but_for_order(second.recognition)
       and first.recut?.score == second.recut?.score
   }
 

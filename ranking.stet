@@ -35,6 +35,19 @@ pub fn Reading.names(self, name: Str) -> Bool {
   }
 }
 
+pub spec fn Reading.is_same_but_for_order(self, other: Reading) -> Bool {
+  if self is :near_tie(names) and other is :near_tie(others) {
+    is_permutation(names, others)
+  } else {
+    self == other
+  }
+}
+
+// Only the order of a near tie's names may differ.
+pub spec fn Recognition.is_same_but_for_order(self, other: Recognition) -> Bool {
+  @candidates == other.candidates and @reading.is_same_but_for_order(other.reading)
+}
+
 // A near tie's names are in the candidates' order here, since slips are counted later.
 pub fn rank(scored: [Candidate]) -> Recognition {
   claim (result.reading is :unreadable) == scored.all(each => each.score < 600)

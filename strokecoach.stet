@@ -280,15 +280,17 @@ pub fn Coach.review(self, target: Str, attempt: [Stroke]) -> Review fails Proble
   claim if succeeds
       and @models.position(target) is some(number)
       and Attempt.of(attempt) returns drawn {
-    @gives(number, drawn.shape, result.score, result.recognition.reading)
-      and result.recognition == @recognition(drawn.shape, (number, result.score))
+    @gives(number, drawn, result.score, result.recognition.reading)
+      and result.recognition.is_same_but_for_order(
+        @recognition(drawn.shape, (number, result.score))
+      )
   }
 
   claim if succeeds
       and result.recut is some(found)
       and @models.position(target) is some(number)
       and Attempt.of(found.strokes) returns divided {
-    @gives(number, divided.shape, found.score, found.reading)
+    @gives(number, divided, found.score, found.reading)
   }
 
   // A recut's score comes from the arranged strokes alone, which the laws in proved.stet rely on.
@@ -298,8 +300,8 @@ pub fn Coach.review(self, target: Str, attempt: [Stroke]) -> Review fails Proble
     model = @models.value_at(number)
     own = shape.compare(drawn.shape, model.shape)
     if own.pairs.size < max(attempt.size, model.origins.size) {
-      result.recut?.score
-        == @division(number, arrange(attempt), drawn.shape, own, result.recognition)?.score
+      by_shape = @recognition(drawn.shape, (number, own.score))
+      result.recut?.score == @division(number, arrange(attempt), drawn.shape, own, by_shape)?.score
     } else {
       result.recut is none
     }

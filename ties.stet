@@ -2,16 +2,33 @@
 
 part of strokecoach
 
-// Equally many slips go by score and then by name, as the candidates do.
+// A tied character, with what it's sorted by. Equally many slips go as the candidates do.
+type Place { slips: Int, points_lost: Int, name: Text }
+
+Place is Ordered
+
 fn Coach.fewest_slips_first(self, take reading: Reading, drawn: Attempt) -> Reading {
+  claim result.is_same_but_for_order(old reading)
+  claim every name: Text { result.names(name) == (old reading).names(name) }
+
   :near_tie(names) = reading else return reading
-  places = names.map(name => @place_in_tie(name, drawn))
-  :near_tie(places.sorted().map(((_, _, name)) => name))
+  var places = names.map(name => @place_in_tie(name, drawn))
+  spec unsorted = places
+  places.sort()
+  prove unsorted.map(place => place.name) == names
+  proof permutation_map(places, unsorted, place => place.name)
+  :near_tie(places.map(place => place.name))
 }
 
-fn Coach.place_in_tie(self, name: Str, drawn: Attempt) -> (Int, Int, Text) {
+fn Coach.place_in_tie(self, name: Str, drawn: Attempt) -> Place {
+  claim result.name == name
+
   model = @models.get(name) else panic("only a taught character is named")
   comparison = shape.compare(drawn.shape, model.shape)
   faults = drawn.feedback(model, comparison)
-  (faults.reversed.size + faults.out_of_order.size, -comparison.score, name)
+  Place {
+    slips: faults.reversed.size + faults.out_of_order.size,
+    points_lost: 1000 - comparison.score,
+    name,
+  }
 }
