@@ -41,8 +41,6 @@ fn Coach.division(
 
 // An attempt gets this score for model `number`, and this reading.
 spec fn Coach.gives(self, number: Int, drawn: Attempt, score: Score, reading: Reading) -> Bool {
-  opaque
-
   @is_true((number, score), drawn.shape)
     and @fewest_slips_first(@recognition(drawn.shape, (number, score)).reading, drawn) == reading
 }

@@ -35,6 +35,14 @@ pub fn Reading.names(self, name: Str) -> Bool {
   }
 }
 
+pub spec fn Reading.names_before(self, name: Text, other: Text) -> Bool {
+  opaque
+
+  self is :near_tie(names) and any later in 0..names.size {
+    names[later] == other and any earlier in 0..later { names[earlier] == name }
+  }
+}
+
 pub spec fn Reading.is_same_but_for_order(self, other: Reading) -> Bool {
   if self is :near_tie(names) and other is :near_tie(others) {
     is_permutation(names, others)

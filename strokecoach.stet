@@ -147,6 +147,8 @@ pub fn Coach.recognize(self, attempt: [Stroke]) -> Recognition fails Problem {
       and if @is_lossless(@search(drawn, none), drawn) { @names_the_best(result, drawn) }
   }
 
+  claim if succeeds and Attempt.of(attempt) returns drawn { @is_by_slips(result.reading, drawn) }
+
   by_shape = @recognition(Drawing.of(sketch_of(attempt)), none)
 
   // Only a near tie needs the pen's route, which takes time to work out.
@@ -234,6 +236,18 @@ pub fn Coach.review(self, target: Str, attempt: [Stroke]) -> Review fails Proble
   claim if succeeds and result.score >= 600 {
     result.recognition.reading.names(target)
       or any other in result.recognition.candidates { other.score > result.score + 20 }
+  }
+
+  // A near tie is in order of its characters' places, and the target's is what this review shows.
+  claim if succeeds and Attempt.of(attempt) returns drawn {
+    @is_by_slips(result.recognition.reading, drawn)
+  }
+
+  claim if succeeds
+      and Attempt.of(attempt) returns drawn
+      and @place_in_tie(target, drawn) returns place {
+    place.slips == result.feedback.reversed.size + result.feedback.out_of_order.size
+      and place.points_lost == 1000 - result.score
   }
 
   // Nobody is corrected for copying the model exactly.

@@ -10,6 +10,7 @@ Place is Ordered
 fn Coach.fewest_slips_first(self, take reading: Reading, drawn: Attempt) -> Reading {
   claim result.is_same_but_for_order(old reading)
   claim every name: Text { result.names(name) == (old reading).names(name) }
+  claim @is_by_slips(result, drawn)
 
   :near_tie(names) = reading else return reading
   var places = names.map(name => @place_in_tie(name, drawn))
@@ -30,5 +31,15 @@ fn Coach.place_in_tie(self, name: Str, drawn: Attempt) -> Place {
     slips: faults.reversed.size + faults.out_of_order.size,
     points_lost: 1000 - comparison.score,
     name,
+  }
+}
+
+spec fn Coach.is_by_slips(self, reading: Reading, drawn: Attempt) -> Bool {
+  every a: Text, b: Text {
+    if reading.names_before(a, b) {
+      @place_in_tie(a, drawn) returns _
+        and @place_in_tie(b, drawn) returns _
+        and @place_in_tie(a, drawn) <= @place_in_tie(b, drawn)
+    }
   }
 }
