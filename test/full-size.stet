@@ -85,6 +85,21 @@ fn review_wrong_lifts(take coach: Coach, models: [List<Stroke>], edit rng: rando
   }
 }
 
+// Every model is the same ink, and only the last goes the learner's way.
+fn name_a_tie(twin_count: Size, attempt: [Stroke]) {
+  var coach = Coach.new()
+  backward = attempt.reversed().map(stroke => stroke.reversed())
+  for number in 1..twin_count { coach.teach("{number}", backward) }
+  coach.teach("last", attempt)
+
+  start = Clock.monotonic()
+  reading = coach.recognize(attempt).reading
+  Console.print("a tie of {twin_count} with {attempt.size} strokes: {Clock.monotonic() - start}")
+  :near_tie(names) = reading else panic("twins didn't tie")
+  if names.size != twin_count or names[0] != "last" { panic("a tie was misnamed") }
+  if coach.review("1", attempt).recognition.reading != reading { panic("a review changed a tie") }
+}
+
 fn main() {
   var rng = random.new(1)
   parts = characters.all().map(((_, strokes)) => strokes).filter(part => part.size <= 10)
@@ -149,4 +164,7 @@ fn main() {
   coach.teach("huge", huge)
   if coach.review("huge", huge).verdict != :correct { panic("an exact copy was corrected") }
   Console.print("a model of {huge.size} strokes, and its copy: {Clock.monotonic() - start}")
+
+  name_a_tie(model_count, models[0])
+  name_a_tie(2, huge)
 }
