@@ -54,7 +54,9 @@ None.
 - A name has one model, so a second accepted form, as そ and き have, needs a name of its own.
 - Likely characters with equal scores are listed in order of their names.
 - A recut's near tie goes by the slips that its strokes get as an attempt, because of rule 13. So a
-  cut or joined stroke can be a slip there, though the recut's feedback never blames one.
+  cut or joined stroke can be a slip there, though the recut's feedback never blames one. The advice
+  names that tie, which can differ from the tie of the strokes as drawn, and with the character that
+  was asked for.
 - An attempt with no strokes is unreadable, and isn't an error.
 - `advice()` leaves out the strokes' faults if the attempt scores below 600 and wasn't read as the
   target, unless there's a recut. They're still in `feedback`.

@@ -62,6 +62,14 @@ The verdict is the first of these that applies:
 | `:near_tie` | Nothing to correct, but it could be read as another character, as 力 and カ can. |
 | `:correct` | Nothing to correct. |
 
+A near tie names **the likelier character first**, in a reading and in the advice, whichever was
+asked for. That's the one with the fewest **slips**. A slip is a stroke that the feedback would list
+as reversed or as out of order if that character were asked for, and one that's both counts twice.
+Missing, extra and misshapen strokes don't count. Equally many slips go by the higher score, and
+then by name. So ink that slants halfway between ソ and ン is "ソ or ン" if the long stroke is swept
+down, and "ン or ソ" if it's swept up. The `candidates` stay in order of score, so **take the name
+to offer from the reading**.
+
 A stroke **lies across** a model stroke if their slants are **more than 60 degrees apart**. The two
 are never paired, so a dot that slants the wrong way counts as one extra stroke and one missing, in
 the score too. A slant is that of the straight line that fits the stroke best, to the nearest
@@ -141,7 +149,7 @@ as drawn too:
 | Field | Meaning |
 |-|-|
 | `strokes` | The ink to draw, in the order drawn. A join has the place and direction of its first stroke. |
-| `score`, `reading` | What those strokes get as an attempt. |
+| `score`, `reading` | What those strokes get as an attempt, so a near tie goes by their slips. |
 | `cuts` | Each stroke that was cut, as `drawn`, and the `models` that it runs together. |
 | `joins` | Each list of `drawn` strokes that were joined, and the `model` stroke that they make. |
 | `feedback` | The faults that remain. A cut or joined stroke has no partner here, and isn't extra. |
@@ -190,7 +198,8 @@ Small strokes in crowded characters do less well. To measure it, run
    across each other (slant.stet), have a stub (stub.stet) or would part a copy from its model
    (copies.stet).
 6. The real order and direction are brought back for the feedback (links.stet, feedback.stet), and
-   each pair's shape is judged (form.stet).
+   each pair's shape is judged (form.stet). That's also done for each character in a near tie, to
+   count its slips (ties.stet).
 7. If strokes are missing or extra, the model is laid over the sorted ink in a few likely ways
    (plan.stet, stencil.stet), to find the cuts and joins that fit best (route.stet, cuts.stet,
    joins.stet). Those strokes then go through steps 1 to 6, to see if they count (lifts.stet).
@@ -205,6 +214,7 @@ with `stet build bench/main.stet -o tmp/bench && tmp/bench`. On one x86-64 core 
 teaching took 16 ms and an attempt took 0.18 ms on average. The program peaked at 6.7 MB. A review
 with nothing missing or extra took 0.04 ms. The others, which look for a recut, took 0.6 ms, and one
 in a hundred took over 4 ms. Those were nearly all scrawls or other characters, at up to 9 ms.
+Slips are only counted for a near tie, of the attempt or its recut, at under 0.01 ms for each name.
 
 A character of more than 32 strokes skips the sieve, and one of more than 100 skips the guesses and
 has no stroke excused. The time and memory of one fit grow with drawn strokes times model strokes,
@@ -223,7 +233,7 @@ distance and slant here is that of the resampled strokes.
   has moved and scaled it. Choosing a good move is only tested, and so is that an unfinished
   character or a stray stroke gets no exact copy blamed.
 - Reordering an attempt's strokes, or drawing any from their other ends, changes neither its score,
-  nor the candidates and their scores, nor the reading.
+  nor the candidates and their scores, nor the reading, but for the order of a near tie's names.
 
 **Pairs and feedback**
 - Each drawn stroke is either paired with a model stroke that no other has, or marked as extra. The
@@ -258,6 +268,9 @@ call panics otherwise, and the proofs about pairs, scores and copies rely on tha
 - **If the sieve's and the screen's limits hold,** `recognize` and `review` name exactly the taught
   models within 20 of the best, list exactly those within 100, and say `:unreadable` exactly when
   none scores 600. The rest of the search, with its whole-number shortcuts, is proved to lose none.
+- In a near tie from `recognize` or `review`, no character is named before one whose own review
+  lists fewer slips, and equally many go by score and then by name. So no two names come in one
+  order from `recognize` and in the other from a review, whichever character was asked for.
 - The verdict is the first in the table above that applies to the review's recut, reading, score and
   feedback. So it's only `:correct` or `:near_tie` if the attempt was read as that character, the
   feedback lists no faults, and no stroke has a flaw, by the lengths and bends that were found.
@@ -286,7 +299,7 @@ call panics otherwise, and the proofs about pairs, scores and copies rely on tha
   to be made there too.
 - Resampling, finding a stroke's length, its bend, and its slant or that it has none.
 - Which strokes are rings, and that where a ring begins changes no verdict or fault.
-- That candidates come in order and once each, and the wording of advice.
+- That candidates come in order, that no list has a name or a stroke twice, and the advice's words.
 
 Indexes and arithmetic that aren't proved safe are checked at run time. The thresholds were chosen
 with the demo's simulated learner, and **haven't been tried on real handwriting**.
