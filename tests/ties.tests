@@ -116,7 +116,7 @@ test "a stroke that's reversed and out of order is two slips, and a dead heat go
     and names.map(name => "{name} {slips(coach, name, attempt)}").join(", ") == expected
 }
 
-test "extra, missing and misshapen strokes aren't slips" {
+test "extra strokes aren't slips" {
   (coach, sun) = (coach_with([]), sample("日"))
   attempt = sun[..1] + strokes("29,16 72,14 / 72,14 72,88") + sun[2..]
   expect coach.recognize(attempt).reading == :near_tie(["三", "日", "左"])
