@@ -225,31 +225,36 @@ share one.
 ## What's proved
 These hold for every call that returns. The claims are on the calls in strokecoach.stet and on
 `distances` in shape.stet, the laws are in proved.stet, and proofs/ has most of the lemmas. Every
-distance and slant here is that of the resampled strokes.
+distance, length and slant here is that of the resampled strokes.
+
+The rules about pairs, faults and verdicts start from the drawing once it's **lined up**, which
+means moved and scaled to lie over the model. **That each stroke is then read as the one that the
+learner meant isn't proved.** So a stroke that was left out may not be listed as missing, and a well
+copied one may be blamed for another's fault. Tests try unfinished characters, strays, and strokes
+that are gone over or at the wrong slant. REVIEWS.md has cases that go wrong.
 
 **Distances**
 - The SIMD distance from each drawn stroke to each model stroke equals a plain sum of squares, taken
-  in the nearer of the two directions. That holds for the drawing as it lies, and after lining up
-  has moved and scaled it. Choosing a good move is only tested, and so is that an unfinished
-  character or a stray stroke gets no exact copy blamed.
-- Reordering an attempt's strokes, or drawing any from their other ends, changes neither its score,
-  nor the candidates and their scores, nor the reading, but for the order of a near tie's names.
+  in the nearer of the two directions. That holds both before and after lining up.
+- Reordering an attempt's strokes, or drawing any from their other ends, never changes its score,
+  its candidates or which characters its reading names. It may change their order in a near tie.
 
 **Pairs and feedback**
 - Each drawn stroke is either paired with a model stroke that no other has, or marked as extra. The
   missing strokes are exactly the model's unpaired ones.
 - A review's score is worked out from the distances of its pairs, and its feedback is about those
-  same pairs, except that an earlier tracing may stand in for the stroke that was scored. That the
-  earliest does, and that the pairs are the best of those allowed, are only tested.
+  same pairs. But if a stroke was gone over, the feedback may be about an earlier tracing than the
+  one that was scored. It's only tested that it's the earliest, and that the pairs are the best of
+  those allowed.
 - No two strokes are paired if their slants are more than 60 degrees apart. That strokes up to 30
   degrees off stay paired is only tested.
 - No stroke is paired with a model stroke that it's a stub of. That a stroke which stops halfway
   stays paired is only tested.
-- Take a stroke that lies on a model stroke after lining up, and may be paired with it. It's never
-  read as another that it fits far worse. If every other partner for either of the two fits far
-  worse or isn't allowed, it's read as that model stroke, unless it's extra because an earlier
-  tracing is. That one stroke at the wrong slant leaves the others so placed, and gets none of them
-  blamed, is only tested.
+- A stroke that lies on a model stroke is never read as another that it fits far worse, unless it
+  lies across the first or is a stub of it.
+- A stroke is always paired with the model stroke that it lies on, if their slants and lengths allow
+  it and any other partner for either is ruled out or fits far worse. But an earlier tracing of it
+  may take its place.
 - A stroke is listed as misshapen exactly when it's paired, has a flaw and isn't excused, and it's
   given the first flaw that applies. None is excused unless strokes are missing or extra. That exact
   copies are excused then, and others aren't, is only tested, and so is the order of the list.
@@ -263,11 +268,12 @@ When strokes tie or compete for a model stroke, a library's solver chooses the p
 call panics otherwise, and the proofs about pairs, scores and copies rely on that check.
 
 **Readings and verdicts**
-- Each candidate is a model that was taught, with the score that a full comparison gives it. A
-  target that scores 600 is named, unless a candidate scores over 20 more.
-- **If the sieve's and the screen's limits hold,** `recognize` and `review` name exactly the taught
-  models within 20 of the best, list exactly those within 100, and say `:unreadable` exactly when
-  none scores 600. The rest of the search, with its whole-number shortcuts, is proved to lose none.
+- Each candidate is a model that was taught, with the score that a full comparison gives it. The
+  character that was asked for is named if it scores 600 or more, unless a candidate beats it by
+  over 20.
+- `recognize` and `review` name exactly the taught models within 20 of the best, list exactly those
+  within 100, and say `:unreadable` exactly when none scores 600. That's proved only **if the
+  sieve's and the screen's limits hold**, so that neither shortcut skips a model that scores enough.
 - In a near tie from `recognize` or `review`, no character is named before one whose own review
   lists fewer slips, and equally many go by score and then by name. So no two names come in one
   order from `recognize` and in the other from a review, whichever character was asked for.
