@@ -70,3 +70,75 @@ These follow the rules as they're written, but could mislead a learner.
 4. **Does rule 8 hold for a character of one stroke?** Size comes from the ink, so the flick 50,50
    52,50 on an empty page gets "This is 一, written correctly." Only an app that knows the size of
    its writing area can refuse that, and README.md doesn't tell it to.
+
+## 2027-01-08, a second look, of commit 0d8f83e
+The code is the same, so the findings above are still open. I called the built package from a
+program that isn't committed, with the 32 samples and 44 more, including kana with loops and marks.
+These held:
+- Of 15,200 ordinarily shaky copies, one was corrected. With models that were themselves written by
+  a careful hand, only 力 and カ were confused. In 16,000 shaky attempts with a stroke reversed or two
+  swapped, the fault was always reported. No mirror image passed.
+- A tail of up to 3 at either end of any stroke did no harm, nor did a tilt of 15 degrees, or a
+  width of 0.7 to 1.4 times the model's.
+- The order of teaching changed no answer in 4,560 reviews. Moving the ink, enlarging it tenfold or
+  repeating its points changed no score or advice.
+- A stroke of 430,000 points, an attempt of 10,000 strokes and a tie of 20,000 names each took under
+  a tenth of a second. Nothing panicked.
+
+I also moved groups of strokes together, rounded boxes off, turned loops and corners the other way,
+and made a wrong lift in unfinished characters. Points and the coach are as in the review above.
+
+### Bugs
+**1. A voicing mark that's a little out of place gets the right order called wrong, and the wrong
+order passed.** Teach ガ as 19,35 79,32 76,66 67,88 55,82 / 49,10 45,46 35,70 16,88 / 76,12 82,23 /
+86,8 92,19. Review a copy whose dots are 88,6 94,17 / 98,2 104,13. Those are the model's, both moved
+12 to the right and 6 up. They touch nothing, and the left one is still drawn first.
+
+*The right answer* has no stroke out of order, and the partners 0, 1, 2, 3. With the right dot drawn
+first, it's the wrong order, and rule 5 in NOTES.md says that I'm then never told that I'm correct.
+README.md's rule for copies allows what the program does, but the ink plainly shows a left dot and a
+right one, and a learner who follows the advice is taught the wrong order.
+
+*The program* says "This is ガ, drawn in the wrong order." and "Your stroke 4 is out of order. It is
+stroke 3 of the model." With the right dot first, it says "This is ガ, written correctly." Both score
+871. More of the same:
+- Of 200 ordinarily shaky attempts at that ink, in the right order, 47 had a stroke out of order.
+- Moving the mark 11 to the left and 5 or 6 down does it too, in ガ, ゴ, が and だ.
+- 薬, a sample, with strokes 4 to 8 all moved down by 12, gets "Your stroke 8 is out of order."
+
+**2. Where an oval is begun changes the verdict and the faults, if it stands for a box.** Review this
+as 中: 50,30 38,31 27,35 20,40 18,46 20,52 27,57 38,61 50,62 62,61 73,57 80,52 82,46 80,40 73,35
+62,31 50,30 / 50,8 50,94. Then go the same way round the same points, from 18,46 back to 18,46.
+
+*The right answer* is the same for both, whichever it is. Rule 12 in NOTES.md says that where I begin
+a well drawn ring never changes the verdict or the faults, and README.md says that a box in one
+stroke may begin anywhere.
+
+*The program* says only "This can't be read as 中." for the first. The second is wrong lifts, with
+"Stroke 1 of the model is missing.", though the left side is drawn. Smooth ovals do it too. I began
+each of these at all 72 of its points, going counterclockwise, with the grid enlarged five times:
+- 中, with that oval of 64 by 32: 51 were cut into all three strokes, 6 were told of a missing
+  stroke, and 15 were unreadable.
+- 日, with one of 46 by 74: 32 were cut into all three, 20 were told of a missing stroke, and 20 got
+  "This looks like 一, not 日." Three starts next to each other got the three answers.
+
+Boxes whose corners were only rounded, to a radius of up to 15, got one answer from every start.
+
+### For the owner to decide
+These follow the rules as they're written, but could mislead a learner.
+1. **Should a loop that goes round the wrong way pass?** Teach は as 20,14 15,52 19,86 / 40,34 88,31
+   / 66,12 67,74 60,86 46,87 39,79 46,70 64,71 90,84. With stroke 3 as 66,12 67,71 46,70 39,79 46,87
+   60,86 67,74 90,84, it's "written correctly", at 913, and so were all of 200 shaky tries. ま passes
+   too. A ring that goes the wrong way is corrected.
+2. **Should a small circle pass for a bar or a dot?** It has no slant, and it's too short to be
+   misshapen. 薬 with its inner bar, stroke 7, as 50,50 46,48 45,45 46,41 50,40 54,41 55,45 54,48
+   50,50 is "written correctly", at 943. So is 病 with such a circle for its stroke 4.
+3. **Should the pen's way count as a stroke that was left out?** README.md says that it may. Teach 大
+   as 12,38 88,36 / 50,8 47,44 34,72 10,90 / 50,40 66,70 92,89, and 犬 as those and 66,12 78,24. Review
+   大 as 犬, with its first two strokes run together. The only fault is "Your stroke 1 runs strokes 1,
+   2 and 4 of the model together.", so I'm not told that I forgot the dot and wrote 大.
+4. **Should the advice name a missing stroke when the ink can't settle which?** An exact stroke 1 of
+   二, alone, gets "Stroke 1 of the model is missing." README.md says that it may be read as either.
+5. **Is README.md's warning to teach the look-alikes enough?** Without 末, an exact 末 is "未, written
+   correctly", at 941. The samples lack 刀, so 16,20 82,18 78,66 68,90 56,82 / 46,20 43,48 33,72
+   12,90 gets "The strokes are right for 力."
