@@ -5,47 +5,7 @@ import ./demo/characters { strokes }
 import ./demo/learner { handwrite }
 import ./generated { altered, any_family, any_oval, badly_lifted }
 import ./plain
-
-// Two characters that have a dot close to a bar, and level bars close together.
-const crowded_paths: List<(Text, Text)> = [
-  (
-    "診",
-    "16,8 24,16 / 4,26 38,24 / 10,39 32,38 / 10,51 32,50 / 9,65 11,90 / 10,66 33,64 31,87"
-      + " / 12,85 31,84 / 66,6 56,26 42,42 / 66,10 80,28 96,39 / 70,36 50,54 / 78,52 50,73"
-      + " / 88,66 70,84 46,95",
-  ),
-  (
-    "護",
-    "16,8 24,16 / 4,26 36,24 / 10,39 30,38 / 10,51 30,50 / 9,65 11,90 / 10,66 31,64 29,87"
-      + " / 12,85 29,84 / 42,14 94,12 / 56,4 57,22 / 78,4 76,22 / 52,24 40,44 / 48,35 48,63"
-      + " / 72,22 67,31 / 49,32 90,31 / 68,32 68,60 / 49,41 86,40 / 49,50 86,49 / 49,60 92,59"
-      + " / 46,69 83,68 66,86 40,96 / 52,73 70,87 95,95",
-  ),
-]
-
-// Three that differ only in two dots or a ring.
-const kana_paths: List<(Text, Text)> = [
-  ("ハ", "36,30 28,60 10,82 / 58,28 74,54 88,82"),
-  ("バ", "36,30 28,60 10,82 / 58,28 74,54 88,82 / 72,16 78,28 / 84,12 90,24"),
-  (
-    "パ",
-    "36,30 28,60 10,82 / 58,28 74,54 88,82 / 84,28 78,26 76,20 78,14 84,12 90,14 92,20 90,26 84,28",
-  ),
-]
-
-fn all_models() -> List<(Text, List<Stroke>)> {
-  characters.all() + (crowded_paths + kana_paths).map(((name, path)) => (name, strokes(path)))
-}
-
-fn ward_coach() -> Coach {
-  var coach = Coach.new()
-  for (name, model) in all_models() { coach.teach(name, model) }
-  coach
-}
-
-fn model_of(name: Str) -> List<Stroke> {
-  all_models().first_where(((each, _)) => each == name)?.1 else panic("no such sample")
-}
+import ./ward { all_models, model_of, review_of, ward_coach, with_stroke }
 
 // A shaky sample that may have lost some strokes, and gained some from another character.
 fn any_attempt(edit rng: random.Rng) -> List<Stroke> {
@@ -274,13 +234,6 @@ test message {
   :not_taught("二")      => "there's no model for 二"
 }
 
-// Returns an exact copy of a sample, but for one stroke, which is counted from 1 as in the advice.
-fn with_stroke(name: Str, number: Size, path: Str) -> List<Stroke> {
-  var attempt = model_of(name)
-  attempt[number - 1] = strokes(path)[0]
-  attempt
-}
-
 test "a stroke that lies across its model is one missing stroke and one extra" {
   (name, number, path) = each(
     ("薬", 7, "50,35 50,55"),
@@ -379,12 +332,6 @@ fn Bar.turned_by(self, degrees: Int) -> Stroke {
   dx = (reach * angle.cos()).to_int() else panic("a bar is finite")
   dy = (reach * angle.sin()).to_int() else panic("a bar is finite")
   [Point { x: i32(@x - dx), y: i32(@y - dy) }, Point { x: i32(@x + dx), y: i32(@y + dy) }]
-}
-
-fn review_of(model: [Stroke], attempt: [Stroke]) -> Review {
-  var coach = Coach.new()
-  coach.teach("a", model)
-  coach.review("a", attempt)
 }
 
 test "no stroke of any length, in any character, is paired with one that it lies across" (

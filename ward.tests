@@ -1,0 +1,58 @@
+// The samples and a few more characters, and a coach that knows them, for any test to use.
+
+import ./demo/characters { strokes }
+import ./strokecoach { Coach, Review, Stroke }
+
+// Two characters that have a dot close to a bar, and level bars close together.
+const crowded_paths: List<(Text, Text)> = [
+  (
+    "診",
+    "16,8 24,16 / 4,26 38,24 / 10,39 32,38 / 10,51 32,50 / 9,65 11,90 / 10,66 33,64 31,87"
+      + " / 12,85 31,84 / 66,6 56,26 42,42 / 66,10 80,28 96,39 / 70,36 50,54 / 78,52 50,73"
+      + " / 88,66 70,84 46,95",
+  ),
+  (
+    "護",
+    "16,8 24,16 / 4,26 36,24 / 10,39 30,38 / 10,51 30,50 / 9,65 11,90 / 10,66 31,64 29,87"
+      + " / 12,85 29,84 / 42,14 94,12 / 56,4 57,22 / 78,4 76,22 / 52,24 40,44 / 48,35 48,63"
+      + " / 72,22 67,31 / 49,32 90,31 / 68,32 68,60 / 49,41 86,40 / 49,50 86,49 / 49,60 92,59"
+      + " / 46,69 83,68 66,86 40,96 / 52,73 70,87 95,95",
+  ),
+]
+
+// Three that differ only in two dots or a ring.
+const kana_paths: List<(Text, Text)> = [
+  ("ハ", "36,30 28,60 10,82 / 58,28 74,54 88,82"),
+  ("バ", "36,30 28,60 10,82 / 58,28 74,54 88,82 / 72,16 78,28 / 84,12 90,24"),
+  (
+    "パ",
+    "36,30 28,60 10,82 / 58,28 74,54 88,82 / 84,28 78,26 76,20 78,14 84,12 90,14 92,20 90,26 84,28",
+  ),
+]
+
+pub fn all_models() -> List<(Text, List<Stroke>)> {
+  characters.all() + (crowded_paths + kana_paths).map(((name, path)) => (name, strokes(path)))
+}
+
+pub fn ward_coach() -> Coach {
+  var coach = Coach.new()
+  for (name, model) in all_models() { coach.teach(name, model) }
+  coach
+}
+
+pub fn model_of(name: Str) -> List<Stroke> {
+  all_models().first_where(((each, _)) => each == name)?.1 else panic("no such sample")
+}
+
+// Returns an exact copy of a sample, but for one stroke, which is counted from 1 as in the advice.
+pub fn with_stroke(name: Str, number: Size, path: Str) -> List<Stroke> {
+  var attempt = model_of(name)
+  attempt[number - 1] = strokes(path)[0]
+  attempt
+}
+
+pub fn review_of(model: [Stroke], attempt: [Stroke]) -> Review {
+  var coach = Coach.new()
+  coach.teach("a", model)
+  coach.review("a", attempt)
+}
