@@ -98,6 +98,24 @@ spec fn Attempt.is_earlier_tracing(self, first: Int, second: Int) -> Bool {
     and plain_either_way(@shape.traces[first], @shape.traces[second]) <= 15_000
 }
 
+// No two paired strokes are tracings of one.
+spec fn reads_each_once(faults: Feedback, scale: Scale, drawn: Attempt, model: Character) -> Bool {
+  opaque
+
+  every a: Pair, b: Pair {
+    if lists_pair(faults, a, drawn, model) and lists_pair(faults, b, drawn, model) {
+      not is_gone_over(a, b, drawn.shape, model.shape, scale)
+    }
+  }
+}
+
+spec fn lists_pair(faults: Feedback, pair: Pair, drawn: Attempt, model: Character) -> Bool {
+  drawn.origins.get(pair.drawn) is some(stroke)
+    and model.origins.get(pair.model) is some(proper)
+    and stroke.index < faults.partners.size
+    and faults.partners[stroke.index] == proper.index
+}
+
 // As the two pens really went, stroke `i` would be clearly nearer to model stroke `j` if it were
 // turned.
 spec fn Attempt.goes_backward(self, i: Int, model: Character, j: Int) -> Bool {

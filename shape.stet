@@ -14,6 +14,7 @@ import ./stub { Length, is_stub, length_of, min_length }
 import ./trace {
   Trace, are_distinct, max_feature, only_a_repeat_is_at_no_distance, plain_either_way,
 }
+import ./tracings { are_separate }
 
 // An attempt's sketch, with its strokes in bands too.
 pub type Drawing {
@@ -88,6 +89,7 @@ pub fn compare(drawn: Drawing, model: Model) -> Comparison {
   claim result.is_scored_by(distances(drawn, model))
   claim result.readings.scale == distances(drawn, model).scale
   claim pairs_the_copies(result.pairs, distances(drawn, model), drawn, model)
+  claim are_separate(result.pairs, drawn, model, result.readings.scale)
 
   pair_up(distances(drawn, model), drawn, model)
 }

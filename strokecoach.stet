@@ -31,6 +31,7 @@ import ./trace {
   Trace, are_distinct, distance, only_a_repeat_is_at_no_distance, plain_backward, plain_either_way,
   plain_forward, turned, turning_reads_backward,
 }
+import ./tracings { is_gone_over }
 import ./band { Folded }
 
 pub type Score = pairing.Score
@@ -205,6 +206,12 @@ pub fn Coach.review(self, target: Str, attempt: [Stroke]) -> Review fails Proble
         }
       }
     }
+  }
+
+  // Two tracings of one stroke never stand for two model strokes.
+  claim if succeeds and @models.get(target) is some(model) and Attempt.of(attempt) returns drawn {
+    scale = shape.distances(drawn.shape, model.shape).scale
+    reads_each_once(result.feedback, scale, drawn, model)
   }
 
   // A paired stroke is listed as misshapen exactly if it has a flaw, and isn't excused.

@@ -1,7 +1,10 @@
 // Strokes that are gone over, as a caller sees them.
 
+import random
+import strokecoach { Coach, Point }
 import ../demo/characters { strokes }
-import ../ward { model_of, ward_coach, with_stroke }
+import ../generated { altered, any_character }
+import ../ward { all_models, model_of, review_of, ward_coach, with_stroke }
 
 test "a stroke that's gone over doesn't pass for the next one too" {
   (name, number, path) =
@@ -25,4 +28,44 @@ test "going over a bar doesn't make the character that has one more" {
 test "dots that are close, but plainly two, are passed" {
   attempt = model_of("ハ") + strokes("74,15 80,27 / 82,13 88,25")
   expect ward_coach().review("バ", attempt).verdict == :correct
+}
+
+test "of two exact tracings, the later is extra, whatever the character and whatever else is wrong" (
+  seed: u32,
+) {
+  var rng = random.new(seed), coach = Coach.new()
+  model = any_character(edit rng).last_items(rng.between(2, 20))
+  coach.teach("a", model) catch :repeated_stroke(_, _) { return }
+  var attempt = if rng.chance(0.5) { altered(model, edit rng) } else { copy model }
+  for _ in 0..rng.between(1, 3) {
+    attempt[rng.below(attempt.size)] = attempt[rng.below(attempt.size)]
+  }
+
+  found = coach.review("a", attempt)
+  for at, stroke in attempt {
+    if attempt[..at].has(stroke) { expect found.feedback.extra.has(at) }
+  }
+
+  // Each different stroke earns up to 1000 for itself, and as much for one model stroke.
+  expect found.score * (attempt.size + model.size) <= 2000 * Set.of(attempt).size
+}
+
+test "no stroke of a sample passes for another too by being gone over, exactly or nearly" {
+  (_, model) = all_models()[each(0..all_models().size)]
+  off: i32 = each(0, 1)
+  for twice, stroke in model {
+    for skipped in 0..model.size {
+      if skipped == twice { continue }
+      var attempt = copy model
+      attempt[skipped] = stroke.map(p => Point { x: p.x + off, y: p.y + off })
+      expect review_of(model, attempt).feedback.extra.has(max(twice, skipped))
+    }
+  }
+}
+
+test "strokes that the teacher drew as close together count as two" {
+  gap = each(1..=9)
+  model = model_of("ハ") + strokes("72,16 78,28 / {72 + gap},16 {78 + gap},28")
+  attempt = model_of("ハ") + strokes("71,18 77,30 / {71 + gap},18 {77 + gap},30")
+  expect review_of(model, attempt).verdict == :correct
 }
