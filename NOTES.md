@@ -34,6 +34,8 @@ None.
     that the feedback for that character lists as reversed, or as out of order.
 17. Recognizing my strokes, and reviewing them for any character, name their near tie in the same
     order.
+18. Going over a stroke exactly never makes it count as two strokes of a model, unless the teacher
+    drew those as close together.
 
 ## Other rules
 - A stroke that's about a third of the character out of place counts as one extra stroke and one

@@ -126,6 +126,12 @@ settle which stroke is which:
   that makes the ink over four times as large.
 - Strokes that fit the model as well in two places, as one bar of 二 does, may be read as either.
 
+A stroke is **gone over** if another lies on it, and they're **under a quarter as far apart** as the
+two model strokes that they would stand for. That's about 3 on the grid for the dots of バ, 2 for the
+bars of 護, and never over 8. The two tracings stand for one model stroke at most, in every
+character's score too, and the later is extra. Strokes that the teacher drew as close together
+count as two.
+
 A **very short stroke** is never called reversed. That's one under 0.15 of its character's radius,
 or about 5 on the grid, if its model stroke is as short. The limit falls as the model stroke gets
 longer, to about 2.5 for one of 10 or more. A ring is measured by its circumference here.

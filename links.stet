@@ -167,7 +167,7 @@ simd fn link(drawn: Attempt, model: Character, comparison: Comparison) -> List<L
   claim links_once(drawn, result)
 
   Comparison { pairs, readings, .. } = comparison
-  var links = List<Link?>.filled(model.origins.size, none)
+  var links = List<Link?>.filled(model.origins.size, none), chosen = copy pairs
   var unpaired = List
     .filled_by(drawn.shape.traces.size, at => at)
     .filter(at => not pairs.any(pair => pair.drawn == at))
@@ -184,8 +184,17 @@ simd fn link(drawn: Attempt, model: Character, comparison: Comparison) -> List<L
 
     invariant every later in done..pairs.size { is_unlinked(drawn, pairs[later].drawn, links) }
 
-    others = unpaired.filter(at => readings.allows(at, pair.model))
-    first = drawn.first_tracing(pair.drawn, others)
+    // In a crowded character, a stroke that lies on this one may be a tracing of its neighbor.
+    others = unpaired.filter(at => {
+      readings.allows(at, pair.model)
+        and drawn.lies_on(at, pair.drawn)
+        and not chosen.any(other => {
+          goes_over(Pair { ..pair, drawn: at }, other, drawn.shape, model.shape, readings.scale)
+        })
+    })
+
+    first = drawn.first_drawn(pair.drawn, others)
+    chosen[done].drawn = first
     unpaired.retain(at => at != first)
 
     // The gain is of turning the arranged stroke, and the pen may have gone the other way.
@@ -221,14 +230,14 @@ fn Attempt.is_excused(self, i: Size, model: Character) -> Bool {
     and could_be_exact(@forms[i], @forms, model.forms)
 }
 
-// Returns the earliest of a stroke and the unpaired ones that lie on it. If a learner goes over a
-// stroke again, the second tracing is the extra one, even if it fits the model better.
-fn Attempt.first_tracing(self, paired: Size, unpaired: [Int]) -> Size {
-  claim result == paired or (unpaired.has(result) and @is_earlier_tracing(result, paired))
+// Returns the earliest of a stroke and its other tracings. If a learner goes over a stroke again,
+// the second tracing is the extra one, even if it fits the model better.
+fn Attempt.first_drawn(self, paired: Size, others: [Int]) -> Size {
+  claim result == paired or (others.has(result) and @origins[result].index < @origins[paired].index)
 
   var first = paired
-  for other in unpaired {
-    if @lies_on(other, paired) and @origins[other].index < @origins[first].index { first = other }
+  for other in others {
+    if @origins[other].index < @origins[first].index { first = other }
   }
 
   first
@@ -237,7 +246,5 @@ fn Attempt.first_tracing(self, paired: Size, unpaired: [Int]) -> Size {
 inline fn Attempt.lies_on(self, i: Size, other: Size) -> Bool {
   claim result == (plain_either_way(@shape.traces[i], @shape.traces[other]) <= 15_000)
 
-  (a, b) = (@shape.traces[i], @shape.traces[other])
-  proof turning_reads_backward(a, b)
-  min(distance(a, b), distance(turned(a), b)) <= max_overlap_distance
+  either_way(@shape.traces[i], @shape.traces[other]) <= max_overlap_distance
 }

@@ -31,6 +31,9 @@ pub data Mark {
 // A row of distances for each drawn stroke.
 type Table = List<List<Int>>
 
+// A drawn stroke and a model stroke.
+type Pair = (Int, Int)
+
 pub fn recognize(models: Map<Text, List<Mark>>, attempt: [Stroke]) -> Recognition {
   drawn = marks(attempt)
   found = rank(models.map((name, model) => Candidate { name, score: compare(drawn, model).score }))
@@ -124,14 +127,19 @@ fn link(drawn: [Mark], model: [Mark], comparison: Comparison) -> List<Link?> {
   var links = List<Link?>.filled(model.size, none)
   var unpaired = List.filled_by(drawn.size, at => at).filter(at => pairs.all(pair => pair.0 != at))
   may_excuse = pairs.size < max(drawn.size, model.size) <= 100
-  for (i, j) in pairs {
+  var chosen = copy pairs
+  for done, (i, j) in pairs {
     var first = i
     for other in unpaired {
       is_on_it =
         readings[other][j] < too_far and either_way(drawn[other].trace, drawn[i].trace) <= 15_000
-      if is_on_it and drawn[other].index < drawn[first].index { first = other }
+      if not is_on_it or drawn[other].index > drawn[first].index { continue }
+      if not chosen.any(pair => is_one_stroke((other, j), pair, drawn, model, scale)) {
+        first = other
+      }
     }
 
+    chosen[done] = (first, j)
     unpaired.retain(at => at != first)
     (stroke, proper) = (drawn[first].as_drawn(), model[j].as_drawn())
     gain = distance(stroke, proper) - distance(turned(stroke), proper)
@@ -216,10 +224,12 @@ pub fn compare(drawn: [Mark], model: [Mark]) -> Comparison {
   readings = table
   rule_out(edit table, (_, j, each) => each > model_limits[j])
 
-  costs = table.flatten().map(each => u32(min(each, too_far)))
-  var pairs = List<(Int, Int)>()
-  for i, choice in graph.min_cost_assignment(drawn.size, model.size, costs) {
-    if choice is some(j) and table[i][j] < too_far { pairs.push((i, Int(j))) }
+  var pairs = best_pairs(table, model.size)
+  loop {
+    again = second_tracings(pairs, table, drawn, model, fit.scale)
+    if again.is_empty() { break }
+    rule_out(edit table, (i, _, _) => again.has(i))
+    pairs = best_pairs(table, model.size)
   }
 
   closeness = pairs.sum(((i, j)) => too_far - table[i][j])
@@ -229,6 +239,45 @@ pub fn compare(drawn: [Mark], model: [Mark]) -> Comparison {
     readings,
     scale: fit.scale,
   }
+}
+
+fn best_pairs(table: Table, model_count: Size) -> List<Pair> {
+  costs = table.flatten().map(each => u32(min(each, too_far)))
+  var pairs = List<Pair>()
+  for i, choice in graph.min_cost_assignment(table.size, model_count, costs) {
+    if choice is some(j) and table[i][j] < too_far { pairs.push((i, Int(j))) }
+  }
+
+  pairs
+}
+
+fn second_tracings(
+  pairs: [Pair],
+  table: Table,
+  drawn: [Mark],
+  model: [Mark],
+  scale: Int,
+) -> List<Int> {
+  best_first = pairs.sorted_by(((i, j)) => table[i][j])
+  var again = List<Int>()
+  for at, (i, j) in best_first {
+    first = best_first[..at].first_where(other => {
+      not again.has(other.0) and is_one_stroke((i, j), other, drawn, model, scale)
+    }) else continue
+
+    for other in 0..drawn.size {
+      is_free = other == i or pairs.all(pair => pair.0 != other)
+      if is_free and is_one_stroke((other, j), first, drawn, model, scale) { again.push(other) }
+    }
+  }
+
+  again
+}
+
+fn is_one_stroke(a: Pair, b: Pair, drawn: [Mark], model: [Mark], scale: Int) -> Bool {
+  apart = either_way(drawn[a.0].trace, drawn[b.0].trace)
+  apart <= 15_000
+    and 16 * apart * scale * scale < either_way(model[a.1].trace, model[b.1].trace) * 4096 * 4096
 }
 
 fn rule_out(edit table: Table, is_barred: fn(Int, Int, Int) -> Bool) {

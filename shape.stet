@@ -14,7 +14,7 @@ import ./stub { Length, is_stub, length_of, min_length }
 import ./trace {
   Trace, are_distinct, max_feature, only_a_repeat_is_at_no_distance, plain_either_way,
 }
-import ./tracings { are_separate }
+import ./tracings { are_separate, second_tracings }
 
 // An attempt's sketch, with its strokes in bands too.
 pub type Drawing {
@@ -195,12 +195,12 @@ simd fn pair_up(take table: Table, drawn: Drawing, model: Model) -> Comparison {
     }
   }
 
-  Pairing { pairs, score } = table.best_pairing()
-  prove every pair in pairs {
-    table.distance(pair.drawn, pair.model) == (old table).distance(pair.drawn, pair.model)
+  loop {
+    Pairing { pairs, score } = table.best_pairing()
+    again = second_tracings(pairs, table, drawn, model)
+    if again.is_empty() { return Comparison { pairs, score, readings } }
+    table.rule_out(i => again.has(i), _ => false, (is_again, _, _) => is_again)
   }
-
-  Comparison { pairs, score, readings }
 }
 
 // The score is that of the pairs, and no stroke counts toward it twice.

@@ -6,7 +6,7 @@ import ./ink { Bounds, Point, Stroke }
 import ./route { Route, gap }
 import ./sketch { Frame, Outline, frame_of, outlines_of, radius, trace_of }
 import ./stub { max_dot_length }
-import ./trace { Trace, distance, samples, turned, x_row, y_row }
+import ./trace { Trace, either_way, samples, x_row, y_row }
 
 // A stroke fits closely up to this distance, which is about an eighth of the character out of
 // place.
@@ -196,8 +196,6 @@ pub data Change { sources: List<Source>, pieces: List<Piece>, total_distance: In
 pub fn is_clearly_better(changed_distance: Int, whole_distance: Int) -> Bool {
   2 * changed_distance < whole_distance
 }
-
-inline fn either_way(a: Trace, b: Trace) -> Int { min(distance(a, b), distance(a, turned(b))) }
 
 inline fn squared_gap(x: F64, y: F64, trace: Trace, k: Int) -> F64 {
   (F64(trace.positions[x_row + k]) - x).powi(2) + (F64(trace.positions[y_row + k]) - y).powi(2)

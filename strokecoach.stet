@@ -28,10 +28,10 @@ import ./slant { is_across }
 import ./stencil { Change, Slot, Source, max_close_distance, max_recut_strokes }
 import ./stub { is_stub }
 import ./trace {
-  Trace, are_distinct, distance, only_a_repeat_is_at_no_distance, plain_backward, plain_either_way,
-  plain_forward, turned, turning_reads_backward,
+  Trace, are_distinct, distance, either_way, only_a_repeat_is_at_no_distance, plain_backward,
+  plain_either_way, plain_forward, turned, turning_reads_backward,
 }
-import ./tracings { is_gone_over }
+import ./tracings { are_separate, goes_over, is_gone_over }
 import ./band { Folded }
 
 pub type Score = pairing.Score

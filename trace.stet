@@ -52,6 +52,13 @@ pub inline fn distance(a: Trace, b: Trace) -> i32 {
   total
 }
 
+pub inline fn either_way(a: Trace, b: Trace) -> Int {
+  claim result == plain_either_way(a, b) and result == plain_either_way(b, a)
+
+  proof turning_reads_backward(a, b)
+  min(distance(a, b), distance(turned(a), b))
+}
+
 // The plain definition, in exact arithmetic, that the vector code has to match.
 pub spec fn plain_either_way(drawn: Trace, model: Trace) -> Int {
   min(plain_forward(drawn, model, 32), plain_backward(drawn, model, 32))

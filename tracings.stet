@@ -1,12 +1,57 @@
 // Tells a stroke that's gone over from two strokes that are close together.
 
-import ./overlay { Scale }
-import ./pairing { Pair }
+import ./copies { max_overlap_distance }
+import ./overlay { Scale, unit_scale }
+import ./pairing { Pair, Table }
 import ./shape { Drawing, Model }
-import ./trace { plain_either_way }
+import ./trace { either_way, plain_either_way }
+
+// Strokes count as two unless their model strokes are over this many times as far apart. A fixed
+// limit would either miss a shaky second tracing, or merge the bars of a crowded character.
+const max_crowding = 4
+
+// Returns the drawn strokes that go over a paired one, if that's standing for two model strokes.
+// The tracing that fits best is the one that's spared.
+pub simd fn second_tracings(
+  pairs: [Pair],
+  table: Table,
+  drawn: Drawing,
+  model: Model,
+) -> List<Size> {
+  claim if result.is_empty() { are_separate(pairs, drawn, model, table.scale) }
+
+  var kept = List<Pair>(), again = List<Size>()
+  for pair in pairs.sorted_by(each => table.at(each.drawn, each.model)) {
+    first = kept.first_where(other => goes_over(pair, other, drawn, model, table.scale)) else {
+      kept.push(pair)
+      continue
+    }
+
+    // Any more tracings would only take this one's place in turn.
+    again.push(pair.drawn)
+    for spare in 0..table.drawn_count {
+      if goes_over(Pair { ..pair, drawn: spare }, first, drawn, model, table.scale)
+          and not pairs.any(other => other.drawn == spare) {
+        again.push(spare)
+      }
+    }
+  }
+
+  again
+}
+
+pub inline fn goes_over(a: Pair, b: Pair, drawn: Drawing, model: Model, scale: Scale) -> Bool {
+  claim result == is_gone_over(a, b, drawn, model, scale)
+  claim result == is_gone_over(b, a, drawn, model, scale)
+
+  apart = either_way(drawn.traces[a.drawn], drawn.traces[b.drawn])
+  if apart > max_overlap_distance { return false }
+  proper = either_way(model.strokes[a.model].trace(), model.strokes[b.model].trace())
+  apart * (max_crowding * Int(scale)).pow(2) < proper * unit_scale * unit_scale
+}
 
 // The drawn strokes of two pairs lie on each other, and once they're lined up, they're under a
-// third as far apart as their model strokes. Distances are squares.
+// quarter as far apart as their model strokes. Distances are squares.
 pub spec fn is_gone_over(a: Pair, b: Pair, drawn: Drawing, model: Model, scale: Scale) -> Bool {
   opaque
 
@@ -16,7 +61,7 @@ pub spec fn is_gone_over(a: Pair, b: Pair, drawn: Drawing, model: Model, scale: 
 
   apart = plain_either_way(drawn.traces[a.drawn], drawn.traces[b.drawn])
   proper = plain_either_way(model.strokes[a.model].source, model.strokes[b.model].source)
-  apart <= 15_000 and 9 * apart * scale * scale < proper * 4096 * 4096
+  apart <= 15_000 and 16 * apart * scale * scale < proper * 4096 * 4096
 }
 
 pub spec fn are_separate(pairs: [Pair], drawn: Drawing, model: Model, scale: Scale) -> Bool {
