@@ -30,8 +30,15 @@ const kana_paths: List<(Text, Text)> = [
   ),
 ]
 
+// These end with the two dots of a voicing mark, as バ does.
+const voiced_paths: List<(Text, Text)> = [
+  ("ガ", "19,35 79,32 76,66 67,88 55,82 / 49,10 45,46 35,70 16,88 / 76,12 82,23 / 86,8 92,19"),
+  ("じ", "32,10 30,66 38,86 56,88 80,68 / 60,20 67,31 / 73,15 80,26"),
+]
+
 pub fn all_models() -> List<(Text, List<Stroke>)> {
-  characters.all() + (crowded_paths + kana_paths).map(((name, path)) => (name, strokes(path)))
+  paths = crowded_paths + kana_paths + voiced_paths
+  characters.all() + paths.map(((name, path)) => (name, strokes(path)))
 }
 
 pub fn ward_coach() -> Coach {

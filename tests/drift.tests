@@ -1,0 +1,39 @@
+// Like strokes that are out of place together, as a caller sees them.
+
+import strokecoach { Point, Stroke }
+import ../demo/characters { strokes }
+import ../ward { model_of, ward_coach, with_stroke }
+
+fn own_numbers(count: Size) -> List<Size?> { List.filled_by(count, at => at) }
+
+fn moved(take attempt: List<Stroke>, which: [Int], right: Int, down: Int) -> List<Stroke> {
+  for at in which {
+    attempt[at] = attempt[at].map(p => Point { x: p.x + i32(right), y: p.y + i32(down) })
+  }
+
+  attempt
+}
+
+test "a voicing mark that's out of place is in order only if its left dot comes first" {
+  coach = ward_coach()
+  var attempt =
+    model_of("ガ")[..2] + strokes(each("88,6 94,17 / 98,2 104,13", "65,17 71,28 / 75,13 81,24"))
+  found = coach.review("ガ", attempt).feedback
+  expect found.partners == own_numbers(4) and found.out_of_order == []
+
+  attempt.swap(2, 3)
+  swapped = coach.review("ガ", attempt)
+  expect swapped.verdict != :correct
+  expect swapped.advice()[1..] == ["Your stroke 4 is out of order. It is stroke 3 of the model."]
+}
+
+test "the bars of a box that's drawn low keep their places" {
+  attempt = moved(model_of("薬"), [3, 4, 5, 6, 7], 0, 12)
+  expect ward_coach().review("薬", attempt).feedback.partners == own_numbers(16)
+}
+
+test "a turned stroke doesn't get two exact dots read as each other" {
+  found = ward_coach().review("じ", with_stroke("じ", 1, "16,72 72,74 92,66 94,48 74,24")).feedback
+  expect found.partners == [none, 1, 2]
+  expect found.advice() == ["Stroke 1 of the model is missing.", "Your stroke 1 is extra."]
+}
