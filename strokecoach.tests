@@ -504,6 +504,22 @@ test "no slant of one stroke gets an exact copy blamed, in any character" (seed:
   expect blamed_for_turning(model, rng.below(model.size), rng.below(360)) == []
 }
 
+// Turning the only long stroke moves the ink's center most, and small like strokes with it.
+test "no slant of a lone long stroke gets the dots beside it read as each other" (seed: u32) {
+  var rng = random.new(seed)
+  long_ones = all_models().flat_map(((_, model)) => model).filter(stroke => {
+    stroke.size > 2 and ink.Bounds.of(stroke).longer_side() >= 50
+  })
+
+  (x, y, gap) = (rng.between(60, 90), rng.between(0, 20), rng.between(9, 14))
+  dots = strokes("{x},{y} {x + 6},{y + 11} / {x + gap},{y - 4} {x + gap + 6},{y + 7}")
+  model = (rng.sample(long_ones, 1) + dots).map(stroke => {
+    stroke.map(p => Point { x: 90 * p.x, y: 90 * p.y })
+  })
+
+  for degrees in 15..360 by 15 { expect blamed_for_turning(model, 0, degrees) == [] }
+}
+
 test "no slant of any stroke of a sample gets an exact copy blamed" {
   (_, sample) = all_models()[each(0..all_models().size)]
   model = sample.map(stroke => stroke.map(p => Point { x: 90 * p.x, y: 90 * p.y }))

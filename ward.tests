@@ -34,6 +34,14 @@ const kana_paths: List<(Text, Text)> = [
 const voiced_paths: List<(Text, Text)> = [
   ("ガ", "19,35 79,32 76,66 67,88 55,82 / 49,10 45,46 35,70 16,88 / 76,12 82,23 / 86,8 92,19"),
   ("じ", "32,10 30,66 38,86 56,88 80,68 / 60,20 67,31 / 73,15 80,26"),
+  (
+    "が",
+    "10,38 52,33 56,60 46,88 34,82 / 38,10 30,50 14,86 / 68,34 80,46 87,62 / 74,12 80,23"
+      + " / 85,8 91,19",
+  ),
+  ("ぐ", "62,10 24,50 64,90 / 68,32 74,43 / 80,27 86,38"),
+  ("ド", "36,8 36,92 / 38,42 74,60 / 62,16 68,27 / 74,12 80,23"),
+  ("ブ", "14,26 74,24 62,62 28,88 / 76,10 82,21 / 87,6 93,17"),
 ]
 
 pub fn all_models() -> List<(Text, List<Stroke>)> {

@@ -2,7 +2,7 @@
 
 import strokecoach { Point, Stroke }
 import ../demo/characters { strokes }
-import ../ward { model_of, ward_coach, with_stroke }
+import ../ward { model_of, review_of, ward_coach, with_stroke }
 
 fn own_numbers(count: Size) -> List<Size?> { List.filled_by(count, at => at) }
 
@@ -36,4 +36,28 @@ test "a turned stroke doesn't get two exact dots read as each other" {
   found = ward_coach().review("じ", with_stroke("じ", 1, "16,72 72,74 92,66 94,48 74,24")).feedback
   expect found.partners == [none, 1, 2]
   expect found.advice() == ["Stroke 1 of the model is missing.", "Your stroke 1 is extra."]
+}
+
+// Moves some strokes of a sample together, to every place within `reach`.
+fn expect_own_places(name: Str, which: [Int], reach: Int) {
+  model = model_of(name)
+  for right in -reach..=reach {
+    for down in -reach..=reach {
+      if right * right + down * down > reach * reach { continue }
+      expect review_of(model, moved(model, which, right, down)).feedback.partners
+        == own_numbers(model.size)
+    }
+  }
+}
+
+test "the dots of a voicing mark are never read as each other, whichever way it's out of place" {
+  name = each("バ", "ガ", "じ", "が", "ぐ", "ド", "ブ")
+  count = model_of(name).size
+  expect_own_places(name, [count - 2, count - 1], 16)
+}
+
+test "two or more bars that are out of place together keep their places" {
+  (name, which): (Str, List<Int>) =
+    each(("薬", [6, 7]), ("薬", [3, 4, 5, 6, 7]), ("診", [2, 3]), ("護", [13, 15, 16, 17]))
+  expect_own_places(name, which, 12)
 }
