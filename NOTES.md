@@ -36,6 +36,8 @@ None.
     order.
 18. Going over a stroke exactly never makes it count as two strokes of a model, unless the teacher
     drew those as close together.
+19. If I draw both dots of a voicing mark a little out of place together, they're never read as each
+    other.
 
 ## Other rules
 - A stroke that's about a third of the character out of place counts as one extra stroke and one

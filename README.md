@@ -115,8 +115,16 @@ stroke may be paired with. The drawn stroke **copies** that one if it lies on it
 drawn stroke is nearer to it. A copy is never read as a model stroke that it fits **far worse**,
 which is over five times as far away, or about a twelfth of the character farther. Nor is it pushed
 onto another by a stroke that fits its model far worse. So one badly drawn stroke doesn't get its
-neighbor blamed. Within those limits, the pairs with the highest score win. The ink can't always
-settle which stroke is which:
+neighbor blamed.
+
+That rule gives way for like strokes that have **drifted** out of place together, if reading them in
+their own places scores more. So the left dot of a voicing mark is the model's left dot, even if it
+lands on the right one. Strokes are alike if one would fit the other closely (see below) once it's
+moved onto it. They're together if the way from one to the next is the model's to within about 12,
+and to within the gap between them, both as drawn and in the model.
+
+Within those limits, the pairs with the highest score win. The ink can't always settle which stroke
+is which:
 - If a stroke that would be extra lies on a paired one, **the first drawn is read as the model's,
   and the later is extra**, unless the first can't be paired with that model stroke, or fits it far
   worse than one that it copies. So if stroke 1 of 士 is drawn upright, on top of stroke 2, it's read
@@ -222,8 +230,8 @@ with nothing missing or extra took 0.04 ms. The others, which look for a recut, 
 in a hundred took over 4 ms. Those were nearly all scrawls or other characters, at up to 9 ms.
 Slips are only counted for a near tie, of the attempt or its recut, at under 0.01 ms for each name.
 
-A character of more than 32 strokes skips the sieve, and one of more than 100 skips the guesses and
-has no stroke excused. The time and memory of one fit grow with drawn strokes times model strokes,
+A character of more than 32 strokes skips the sieve, and one of more than 100 skips the guesses, has
+no stroke excused and none read as drifted. The time and memory of one fit grow with drawn strokes times model strokes,
 which test/full-size.stet measures. Looking for a recut in 100 long scribbles takes most of a
 second. The package starts no threads, and judging doesn't change a coach, so a caller's threads can
 share one.

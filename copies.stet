@@ -4,7 +4,7 @@
 // own model would take its neighbor's, and push the neighbor onto one that it hardly fits.
 
 import ./band { lanes }
-import ./pairing { Choices, Table, too_far }
+import ./pairing { Choices, Pair, Table, too_far }
 
 // Strokes this close, about a twelfth of the character apart, lie on each other.
 pub const max_overlap_distance = 15_000
@@ -42,6 +42,17 @@ pub simd fn Limits.of(table: Table) -> Limits {
   }
 
   limits
+}
+
+// Returns limits that give way just far enough to allow these pairs.
+pub fn Limits.widened_for(take self, pairs: [Pair], table: Table) -> Limits {
+  for pair in pairs {
+    distance = table.at(pair.drawn, pair.model)
+    @drawn[pair.drawn] = max(@drawn[pair.drawn], distance)
+    @model[pair.model] = max(@model[pair.model], distance)
+  }
+
+  self
 }
 
 // Distances are squares, so this is five times as far, or about a twelfth of the character

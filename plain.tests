@@ -220,36 +220,107 @@ pub fn compare(drawn: [Mark], model: [Mark]) -> Comparison {
     }
   }
 
-  rule_out(edit table, (i, _, each) => each > drawn_limits[i])
-  readings = table
-  rule_out(edit table, (_, j, each) => each > model_limits[j])
-
-  var pairs = best_pairs(table, model.size)
+  var again = List<Int>()
   loop {
-    again = second_tracings(pairs, table, drawn, model, fit.scale)
-    if again.is_empty() { break }
-    rule_out(edit table, (i, _, _) => again.has(i))
-    pairs = best_pairs(table, model.size)
-  }
+    held = pair_within(drawn_limits, model_limits, again, table, fit.scale).pairs
+    var wide_drawn = copy drawn_limits, wide_model = copy model_limits
+    for (i, j) in drifted(held, again, table, drawn, model, fit.scale) {
+      wide_drawn[i] = max(wide_drawn[i], table[i][j])
+      wide_model[j] = max(wide_model[j], table[i][j])
+    }
 
-  closeness = pairs.sum(((i, j)) => too_far - table[i][j])
-  Comparison {
-    pairs,
-    score: score_for(closeness, drawn.size + model.size),
-    readings,
-    scale: fit.scale,
+    found = pair_within(wide_drawn, wide_model, again, table, fit.scale)
+    more = second_tracings(found.pairs, table, drawn, model, fit.scale)
+    if more.is_empty() { return found }
+    again.append(more)
   }
 }
 
-fn best_pairs(table: Table, model_count: Size) -> List<Pair> {
+fn pair_within(
+  drawn_limits: [Int],
+  model_limits: [Int],
+  again: [Int],
+  take table: Table,
+  scale: Int,
+) -> Comparison {
+  rule_out(edit table, (i, _, each) => each > drawn_limits[i])
+  readings = table
+  rule_out(edit table, (i, j, each) => each > model_limits[j] or again.has(i))
+
   costs = table.flatten().map(each => u32(min(each, too_far)))
   var pairs = List<Pair>()
-  for i, choice in graph.min_cost_assignment(table.size, model_count, costs) {
+  for i, choice in graph.min_cost_assignment(table.size, model_limits.size, costs) {
     if choice is some(j) and table[i][j] < too_far { pairs.push((i, Int(j))) }
   }
 
-  pairs
+  closeness = pairs.sum(((i, j)) => too_far - table[i][j])
+  Comparison { pairs, score: score_for(closeness, table.size + model_limits.size), readings, scale }
 }
+
+fn drifted(
+  held: [Pair],
+  again: [Int],
+  table: Table,
+  drawn: [Mark],
+  model: [Mark],
+  scale: Int,
+) -> List<Pair> {
+  var now = List.filled(drawn.size, too_far), runs = List<(Int, List<Pair>)>()
+  for (i, j) in held { now[i] = table[i][j] }
+  for first in 0..drawn.size {
+    for (_, wanted) in held {
+      if again.has(first) or table[first][wanted] >= now[first] { continue }
+      run = completed([(first, wanted)], held, table, drawn, model, scale) else continue
+      runs.push((run.sum(((i, j)) => table[i][j] - now[i]), run))
+    }
+  }
+
+  var found = List<Pair>()
+  for (loss, run) in runs.sorted_by(each => each.0) {
+    if loss < 0 and run.all(a => found.all(b => a.0 != b.0 and a.1 != b.1)) { found.extend(run) }
+  }
+
+  found.flat_map(((i, j)) => {
+    List.filled_by(drawn.size, other => (other, j)).filter(((other, _)) => {
+      other == i
+        or (now[other] == too_far and either_way(drawn[other].trace, drawn[i].trace) <= 15_000)
+    })
+  })
+}
+
+fn completed(
+  run: [Pair],
+  held: [Pair],
+  table: Table,
+  drawn: [Mark],
+  model: [Mark],
+  scale: Int,
+) -> List<Pair>? {
+  (i, j) = run[run.size - 1]
+  next = held.first_where(pair => pair.1 == j and pair.0 != run[0].0)?.0 else return run
+  steps = List.filled_by(model.size, k => k).filter_map(k => {
+    if table[next][k] >= too_far or run.any(pair => pair.1 == k) { return none }
+    (x, y) = try way_if_alike(drawn[i], drawn[next])
+    (proper_x, proper_y) = try way_if_alike(model[j], model[k])
+    (right, down) = (x * scale / 4096, y * scale / 4096)
+    off = shift(right - proper_x, down - proper_y)
+    if off <= 40_000 and off < shift(right, down) and off < shift(proper_x, proper_y) {
+      some((off, k))
+    } else {
+      none
+    }
+  })
+
+  completed(run + [(next, (try steps.min()).1)], held, table, drawn, model, scale)
+}
+
+// The way from one center to the other, in sixteenths.
+fn way_if_alike(a: Mark, b: Mark) -> (Int, Int)? {
+  (x, y) = (total([b.trace], 0) - total([a.trace], 0), total([b.trace], 16) - total([a.trace], 16))
+  if either_way(a.trace, b.trace) - shift(x, y) <= 40_000 { (x, y) } else { none }
+}
+
+fn shift(x: Int, y: Int) -> Int { (x * x + y * y) / 16 }
 
 fn second_tracings(
   pairs: [Pair],

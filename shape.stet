@@ -4,6 +4,7 @@ part proofs/shape
 
 import ./band { Band, Folded, Sums, bands_of, holds, is_cell, lanes, measure }
 import ./copies { Limits, is_clear_copy, is_far_worse }
+import ./drift { drifted_pairs }
 import ./overlay { Moments, Overlay, Scale, unit_scale }
 import ./pairing {
   Estimate, Pair, Pairing, Score, Table, max_score, no_pairing_beats_the_counts, too_far,
@@ -183,24 +184,35 @@ simd fn pair_up(take table: Table, drawn: Drawing, model: Model) -> Comparison {
   }
 
   limits = Limits.of(table)
+  var again = List<Size>()
+  loop {
+    var found = pair_within(limits, again, table)
+    drifted = drifted_pairs(found.pairs, again, table, drawn, model)
+    if not drifted.is_empty() {
+      found = pair_within(limits.widened_for(drifted, table), again, table)
+    }
+
+    more = second_tracings(found.pairs, table, drawn, model)
+    if more.is_empty() { return found }
+    again.append(more)
+  }
+}
+
+// Returns the best pairing that keeps to the limits, and leaves out the strokes in `again`.
+simd fn pair_within(limits: Limits, again: [Size], take table: Table) -> Comparison {
   table.rule_out(i => limits.drawn[i], _ => 0, (limit, _, distance) => distance > limit)
 
   // The first of two tracings may fit far worse than the second, and still be read as that stroke.
-  // So the model strokes' limits only apply to choosing the pairs.
+  // So the rest only applies to choosing the pairs.
   readings = table
-  table.rule_out(_ => i32(0), j => limits.model[j], (_, limit, distance) => distance > limit)
-  prove every i, _ in drawn.slants {
-    every j, _ in model.slants {
-      if is_clear_copy(alike, i, j) { table.allows_only(i, j) }
-    }
-  }
+  table.rule_out(
+    i => i32(again.has(i)),
+    j => limits.model[j],
+    (is_again, limit, distance) => (is_again == 1) | (distance > limit),
+  )
 
-  loop {
-    Pairing { pairs, score } = table.best_pairing()
-    again = second_tracings(pairs, table, drawn, model)
-    if again.is_empty() { return Comparison { pairs, score, readings } }
-    table.rule_out(i => again.has(i), _ => false, (is_again, _, _) => is_again)
-  }
+  Pairing { pairs, score } = table.best_pairing()
+  Comparison { pairs, score, readings }
 }
 
 // The score is that of the pairs, and no stroke counts toward it twice.

@@ -61,3 +61,15 @@ test "two or more bars that are out of place together keep their places" {
     each(("薬", [6, 7]), ("薬", [3, 4, 5, 6, 7]), ("診", [2, 3]), ("護", [13, 15, 16, 17]))
   expect_own_places(name, which, 12)
 }
+
+test "a dot that's out of place and gone over is read by its first tracing" {
+  attempt = model_of("ガ")[..2] + strokes("88,6 94,17 / 98,2 104,13")
+  again = strokes(each("88,6 94,17", "87,7 93,18", "89,6 95,17", "97,2 103,13", "99,2 105,13"))
+  expect ward_coach().review("ガ", attempt + again).feedback.advice() == ["Your stroke 5 is extra."]
+}
+
+test "a bar that's crowded against a copy doesn't push it into the place of one that was left out" {
+  attempt = with_stroke("薬", 8, each("40,41 60,40", "42,41 62,40"))
+  expect ward_coach().review("薬", attempt).feedback.advice()
+    == ["Stroke 8 of the model is missing.", "Your stroke 8 is extra."]
+}
