@@ -130,6 +130,20 @@ test "a cut and a join are named among the other faults, by the strokes as drawn
   ]
 }
 
+test "two wrong lifts are named, though they leave as many strokes as the model has" {
+  coach = sample_coach()
+  attempt = redrawn("薬", 3, 6, "66,5 63,24 52,23 46,32 / 38,32 39,58 / 39,33 62,32 / 62,32 61,57")
+  expect lift_advice(coach.review("薬", attempt)) == [lift(3, "3 and 4"), keep("5 and 6", 6)]
+
+  other = redrawn("薬", 6, 8, "39,33 62,32 / 62,32 61,57 / 40,45 60,44 40,56 60,55")
+  expect lift_advice(coach.review("薬", other)) == [keep("6 and 7", 6), lift(8, "7 and 8")]
+}
+
+test "a stroke that's only misshapen isn't recut" {
+  found = sample_coach().review("薬", redrawn("薬", 6, 6, "39,33 61,57"))
+  expect found.recut is none and found.advice()[1..] == ["Your stroke 6 should bend."]
+}
+
 test "a scribble isn't cut into a character" {
   found =
     sample_coach().review("二", strokes("25,30 75,28 5,36 95,40 5,46 95,52 5,58 95,64 10,74 90,72"))
