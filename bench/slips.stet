@@ -49,7 +49,7 @@ fn run_together(take strokes: List<Stroke>, run: List<Size>) -> Slip {
   Slip { strokes, cuts: [Cut { drawn: models[0], models }] }
 }
 
-fn halves(stroke: Stroke, edit rng: random.Rng) -> List<Stroke> {
+pub fn halves(stroke: Stroke, edit rng: random.Rng) -> List<Stroke> {
   [start, end] = stroke else {
     corner = rng.between(1, stroke.size - 2)
     return [stroke[..corner + 1], stroke[corner..]]

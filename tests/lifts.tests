@@ -139,6 +139,20 @@ test "two wrong lifts are named, though they leave as many strokes as the model 
   expect lift_advice(coach.review("薬", other)) == [keep("6 and 7", 6), lift(8, "7 and 8")]
 }
 
+test "whichever two strokes are run together and whichever other is broken, there's a recut" {
+  coach = sample_coach()
+  (name, model) = characters.all()[each(0..32)]
+  var rng = random.new(4)
+  for first in 0..model.size - 1 {
+    run_on = model[..first] + [model[first] + model[first + 1]] + model[first + 2..]
+    for at, stroke in run_on {
+      if at == first { continue }
+      attempt = run_on[..at] + slips.halves(stroke, edit rng) + run_on[at + 1..]
+      expect coach.review(name, attempt).verdict == :wrong_lifts
+    }
+  }
+}
+
 test "a stroke that's only misshapen isn't recut" {
   found = sample_coach().review("薬", redrawn("薬", 6, 6, "39,33 61,57"))
   expect found.recut is none and found.advice()[1..] == ["Your stroke 6 should bend."]
