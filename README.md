@@ -148,9 +148,10 @@ demo/ is a short lesson with 32 sample characters. Build and run it with
 `stet build demo/main.stet -o tmp/demo && tmp/demo`.
 
 ## Where to lift the pen
-When strokes are missing or extra, a review looks for a **recut**: the learner's own ink, divided as
-the model is. It may **cut** strokes that run model strokes together, and **join** strokes that make
-one end to end, in any order and direction. It counts only if, judged as an attempt:
+When a stroke is missing, extra or misshapen, or doesn't fit closely, a review looks for a
+**recut**: the learner's own ink, divided as the model is. It may **cut** strokes that run model
+strokes together, and **join** strokes that make one end to end, in any order and direction. It
+counts only if, judged as an attempt:
 - each stroke that it cut or joined is paired, fits closely and isn't misshapen,
 - its reading names the character that was asked for, and
 - it scores more than the attempt does for that one, and over 20 more than the attempt does for any
@@ -214,7 +215,7 @@ Small strokes in crowded characters do less well. To measure it, run
 6. The real order and direction are brought back for the feedback (links.stet, feedback.stet), and
    each pair's shape is judged (form.stet). That's also done for each character in a near tie, to
    count its slips (ties.stet).
-7. If strokes are missing or extra, the model is laid over the sorted ink in a few likely ways
+7. If a stroke is unpaired or fits badly, the model is laid over the sorted ink in a few likely ways
    (plan.stet, stencil.stet), to find the cuts and joins that fit best (route.stet, cuts.stet,
    joins.stet). Those strokes then go through steps 1 to 6, to see if they count (lifts.stet).
 
@@ -300,9 +301,10 @@ call panics otherwise, and the proofs about pairs, scores and copies rely on tha
   are the same once resampled. A refusal changes nothing.
 
 **Recuts**
-- There's only a recut if strokes are missing or extra. Its reading names the character that was
-  asked for, and it scores more than the attempt does, and over 20 more than each of the attempt's
-  other candidates. That it's as far ahead of the models that aren't candidates is only tested.
+- There's only a recut if a stroke is missing, extra or misshapen, or doesn't fit closely. Its
+  reading names the character that was asked for, and it scores more than the attempt does, and over
+  20 more than each of the attempt's other candidates. That it's as far ahead of the models that
+  aren't candidates is only tested.
 - If a recut's strokes are handed in, they get the score and reading that it gave.
 - Reordering or reversing strokes changes neither whether there's a recut, nor its score.
 - An exact copy of the character that was asked for is never recut. Nor is one of any other that was

@@ -8,6 +8,17 @@ type Strand { ink: Stroke, sources: List<Source>, is_changed: Bool }
 // A recut of arranged strokes. Nothing about the pen's route has reached it.
 type Division { strands: List<Strand>, score: Score, reading: Reading }
 
+// One lift too many and one too few can leave every stroke paired, but some of them fit badly.
+fn Attempt.may_have_wrong_lifts(self, model: Character, own: Comparison) -> Bool {
+  own.pairs.size < max(@forms.size, model.forms.size)
+    or own.pairs.any(pair => not @fits_well(pair.drawn, model, pair.model, own))
+}
+
+// Returns whether stroke `i` fits model stroke `j` closely, and isn't misshapen.
+fn Attempt.fits_well(self, i: Size, model: Character, j: Size, comparison: Comparison) -> Bool {
+  comparison.readings.at(i, j) <= max_close_distance and @flaw(i, model, j, comparison) is none
+}
+
 // Returns the recut of an attempt at model `number`, if one counts. `recognition` is the attempt's.
 fn Coach.division(
   self,
@@ -109,7 +120,7 @@ fn Attempt.fits(self, i: Size, model: Character, comparison: Comparison) -> Bool
     if is_spare and @lies_on(other, i) { return false }
   }
 
-  readings.at(i, j) <= max_close_distance and @flaw(i, model, j, comparison) is none
+  @fits_well(i, model, j, comparison)
 }
 
 fn strands_of(arranged: [Stroke], changes: [Change]) -> List<Strand> {

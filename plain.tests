@@ -57,7 +57,9 @@ pub fn review_of(
   comparison = compare(drawn, model)
   faults = feedback_for(link(drawn, model, comparison), attempt.size)
   recognition = recognize(models, attempt)
-  recut = if found is some(offer) and faults.missing.size + faults.extra.size > 0 {
+  is_in_doubt = faults.missing.size + faults.extra.size + faults.misshapen.size > 0
+    or comparison.pairs.any(((i, j)) => comparison.readings[i][j] > 40_000)
+  recut = if found is some(offer) and is_in_doubt {
     judged(models, target, drawn, offer)
   } else {
     none
@@ -468,8 +470,8 @@ pub fn marks(strokes: [Stroke]) -> List<Mark> {
   List.filled_by(order.size, at => Mark {
     trace: trace_of(outlines[at], frame),
     slant: slant_of(outlines[at], frame),
-    bend: bend_of(strokes[order[at]]),
-    is_ring: ring_turn(strokes[order[at]]) is not none,
+    bend: bend_of(keys[order[at]]),
+    is_ring: ring_turn(keys[order[at]]) is not none,
     corners: corners(strokes[order[at]]),
     index: order[at],
     is_turned: keys[order[at]] != strokes[order[at]],

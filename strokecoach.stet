@@ -100,7 +100,8 @@ pub fn Coach.teach(edit self, name: Str, strokes: [Stroke]) fails Problem {
 
   if @models.has(name) { fail :already_taught(name) }
   if strokes.is_empty() { fail :empty_model }
-  (sketched, sources) = (sketch_of(strokes), origins(strokes))
+  arranged = arranged_ink(strokes)
+  (sketched, sources) = (sketch(arranged), origins(strokes))
 
   // Nothing could show which of two equal strokes came first, so even an exact copy might be told
   // that they were out of order.
@@ -111,7 +112,7 @@ pub fn Coach.teach(edit self, name: Str, strokes: [Stroke]) fails Problem {
 
   model = Model.of(sketched)
   @sieve.add(model, sketched.traces)
-  @models[name] = Character { shape: model, forms: forms_of(strokes, sources), origins: sources }
+  @models[name] = Character { shape: model, forms: forms_of(arranged), origins: sources }
 }
 
 // The model for `name` is what `teach` makes of these strokes.
@@ -291,10 +292,21 @@ pub fn Coach.review(self, target: Str, attempt: [Stroke]) -> Review fails Proble
   }
 
   claim if succeeds and result.recut is some(found) {
-    result.feedback.missing.size + result.feedback.extra.size > 0
-      and found.reading.names(target)
+    found.reading.names(target)
       and found.score > result.score
       and leads_the_others(found.score, target, result.recognition)
+  }
+
+  // There's only a recut if a stroke is missing, extra, misshapen or doesn't fit closely.
+  claim if succeeds
+      and result.recut is not none
+      and @models.get(target) is some(model)
+      and Attempt.of(attempt) returns drawn {
+    own = shape.compare(drawn.shape, model.shape)
+    result.feedback.missing.size + result.feedback.extra.size > 0 or any pair in own.pairs {
+      own.readings.distance(pair.drawn, pair.model) > 40_000
+        or drawn.flaw_against(pair.drawn, model, pair.model, own.readings.scale) is not none
+    }
   }
 
   // A recut is scored and read just as the attempt is.
@@ -320,7 +332,7 @@ pub fn Coach.review(self, target: Str, attempt: [Stroke]) -> Review fails Proble
       and Attempt.of(attempt) returns drawn {
     model = @models.value_at(number)
     own = shape.compare(drawn.shape, model.shape)
-    if own.pairs.size < max(attempt.size, model.origins.size) {
+    if drawn.may_have_wrong_lifts(model, own) {
       by_shape = @recognition(drawn.shape, (number, own.score))
       result.recut?.score == @division(number, arrange(attempt), drawn.shape, own, by_shape)?.score
     } else {
@@ -367,7 +379,7 @@ pub fn Coach.review(self, target: Str, attempt: [Stroke]) -> Review fails Proble
     a_copy_scores_1000(self, other, attempt, drawn)
   }
 
-  division = if comparison.pairs.size < max(attempt.size, model.origins.size) {
+  division = if drawn.may_have_wrong_lifts(model, comparison) {
     @division(number, arrange(attempt), drawn.shape, comparison, by_shape)
   } else {
     none
@@ -385,19 +397,23 @@ pub fn Coach.review(self, target: Str, attempt: [Stroke]) -> Review fails Proble
 }
 
 fn Attempt.of(strokes: [Stroke]) -> Attempt fails Problem {
-  (sketched, sources) = (sketch_of(strokes), origins(strokes))
-  Attempt { shape: Drawing.of(sketched), forms: forms_of(strokes, sources), origins: sources }
+  arranged = arranged_ink(strokes)
+  Attempt {
+    shape: Drawing.of(sketch(arranged)),
+    forms: forms_of(arranged),
+    origins: origins(strokes),
+  }
 }
 
-fn forms_of(strokes: [Stroke], sources: [Origin]) -> List<Form> {
-  sources.map(source => Form.of(strokes[source.index]))
-}
+fn forms_of(arranged: [Stroke]) -> List<Form> { arranged.map(stroke => Form.of(stroke)) }
 
-fn sketch_of(strokes: [Stroke]) -> Sketch fails Problem {
+fn sketch_of(strokes: [Stroke]) -> Sketch fails Problem { sketch(arranged_ink(strokes)) }
+
+fn arranged_ink(strokes: [Stroke]) -> List<Stroke> fails Problem {
   claim fails == strokes.any(stroke => stroke.is_empty())
 
   if strokes.find_where(stroke => stroke.is_empty()) is some(at) { fail :empty_stroke(at) }
-  sketch(arrange(strokes))
+  arrange(strokes)
 }
 
 // Returns the places of two strokes that are at no distance from each other.
