@@ -1,8 +1,10 @@
 // Rings that stand for boxes, as a caller sees them.
 
-import strokecoach { Stroke }
+import random
+import strokecoach { Point, Stroke }
 import ../demo/characters { strokes }
-import ../ward { ward_coach }
+import ../generated { Oval }
+import ../ward { model_of, review_of, ward_coach }
 
 // Goes the same way round the same points as a closed ring, from another of them.
 fn begun_at(ring: Stroke, start: Size) -> Stroke { ring[start..] + ring[1..start + 1] }
@@ -20,5 +22,52 @@ test "an oval for the box of 中 gets one answer from every start" {
       == ["Your stroke 1 runs strokes 1, 2 and 3 of the model together. Lift the pen between them."]
   for start in 1..16 {
     expect coach.review("中", [begun_at(drawn[0], start), drawn[1]]).advice() == first
+  }
+}
+
+// Characters that have a box, and its strokes, counted from 0.
+const boxes: List<(Text, List<Size>)> = [
+  ("口", [0, 1, 2]),
+  ("日", [0, 1, 3]),
+  ("目", [0, 1, 4]),
+  ("中", [0, 1, 2]),
+  ("右", [2, 3, 4]),
+  ("血", [1, 2, 5]),
+  ("診", [4, 5, 6]),
+]
+
+// Returns a closed oval of about a box's size, and then the other strokes, on a grid of 500.
+fn with_oval(name: Str, box: [Size], edit rng: random.Rng) -> List<Stroke> {
+  var rest = model_of(name).map(stroke => stroke.map(p => Point { x: 5 * p.x, y: 5 * p.y }))
+  var points = Stroke()
+  for at in reverse box { points.append(rest.remove(at)) }
+  (xs, ys) = (points.map(p => p.x).sorted(), points.map(p => p.y).sorted())
+  (width, height) = (F64(xs[xs.size - 1] - xs[0]), F64(ys[ys.size - 1] - ys[0]))
+  oval = Oval {
+    x: F64(xs[0]) + width / 2.0,
+    y: F64(ys[0]) + height / 2.0,
+    long_radius: max(width, height) * (0.45 + 0.15 * rng.float()),
+    short_radius: min(width, height) * (0.45 + 0.15 * rng.float()),
+    tilt: if width > height { 0.0 } else { 0.25 },
+  }
+
+  ring = oval.drawn(if rng.chance(0.5) { 1.0 } else { -1.0 }, edit rng)
+  [ring[1..] + [ring[1]]] + rest
+}
+
+test "any oval for any box gets one answer from every start, and is cut into all of it or none" (
+  seed: u32,
+) {
+  var rng = random.new(seed)
+  (name, box) = boxes[rng.below(boxes.size)]
+  (model, drawn) = (model_of(name), with_oval(name, box, edit rng))
+  first = review_of(model, drawn)
+  if first.recut is some(recut) {
+    expect recut.cuts.map(cut => cut.models) == [box] and recut.feedback.missing == []
+  }
+
+  for _ in 0..3 {
+    other = review_of(model, [begun_at(drawn[0], rng.below(drawn[0].size))] + drawn[1..])
+    expect other.advice() == first.advice() and other.feedback == first.feedback
   }
 }
