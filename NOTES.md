@@ -25,7 +25,8 @@ None.
 11. A stroke that I copy exactly isn't called misshapen because others are still to come, or because
     of a stray. But rule 10 wins if a stray takes the place of the only stroke that's left out, so
     that nothing is missing or extra.
-12. Where I begin a well drawn ring never changes the verdict or the faults.
+12. Where I begin a well drawn ring never changes the verdict or the faults, even if it stands for a
+    box.
 13. A recut is my own ink, with no stretch used twice. If I hand it in as an attempt, it gets the
     score and reading that I was given.
 14. Reordering my strokes, or reversing any, never changes whether there's a recut, or its score.

@@ -184,8 +184,12 @@ twice as long as their model strokes. Their mean distance is under half of the w
 any model stroke, and at most 20,000, with 8,000 added for each end where the pen doesn't turn. A
 stroke that has over four fifths of its model's length is only joined if that halves the distance.
 
-A box in one stroke may begin anywhere, and may be left open by a fifth of a side. No stroke is both
-cut and joined, and there's no recut if the attempt or the model has over 100 strokes. The ink can't
+A box in one stroke may begin anywhere, and may be left open by a fifth of a side. A ring that's
+closed to within about 4 is cut or joined in the same way wherever it was begun, and a straight line
+bridges its gap. **An oval for a box is cut into all of the box's strokes, or isn't cut**, because a
+ring's cut doesn't count if it leaves out a model stroke that the ring goes along.
+
+No stroke is both cut and joined, and there's no recut if the attempt or the model has over 100 strokes. The ink can't
 always settle where the pen should have been lifted. The pen's way may be read as a missing stroke
 that it lies along, and a stray that carries on from a short stroke may be joined to it.
 

@@ -1,5 +1,6 @@
 // Finds the ways to cut a drawn stroke that runs model strokes together.
 
+import ./circuit { Lap }
 import ./route { Route }
 import ./stencil {
   Change, End, Page, Piece, Source, Stencil, StrokeSet, Zone, is_clearly_better, max_close_distance,
@@ -23,12 +24,50 @@ type Chain { stretches: List<Stretch> = [], models: StrokeSet = 0, gain: Int = 0
 // Returns the cuts whose pieces fit closely, and clearly better than the whole stroke fits any
 // slot.
 pub fn cuts_for(page: Page, stencil: Stencil, drawn: Size) -> List<Change> {
-  route = page.routes[drawn] else return []
-  cuts_along(route, stencil, drawn)
-    + page.reopened_routes[drawn].flat_map(other => cuts_along(other, stencil, drawn))
+  var cuts = List<Change>()
+  if page.routes[drawn] is some(route) {
+    for chain in fitting_chains(route, stencil, drawn) {
+      cuts.push(Change {
+        sources: [Source { drawn, is_turned: false }],
+        pieces: chain.stretches.map(each => each.piece_of(route)),
+        total_distance: chain.distance(),
+      })
+    }
+  }
+
+  circuit = page.circuits[drawn] else return cuts
+  for lap in circuit.laps {
+    cuts.append(fitting_chains(lap.route, stencil, drawn).map(chain => chain.as_cut_of(lap, drawn)))
+  }
+
+  cuts.retain(cut => cut.pieces.all(piece => piece.has_own_ink()))
+  if circuit.is_ring and not cuts.is_empty() {
+    sides = stencil.sides_of(circuit.laps[0].route)
+    for edit cut in cuts { cut.sides = sides }
+  }
+
+  cuts
 }
 
-fn cuts_along(route: Route, stencil: Stencil, drawn: Size) -> List<Change> {
+// The pieces go round from the stroke's own start.
+fn Chain.as_cut_of(self, lap: Lap, drawn: Size) -> Change {
+  first = @stretches.count(each => lap.is_before_start((each.from + each.to) / 2))
+  Change {
+    sources: [Source { drawn, is_turned: lap.is_turned }],
+    pieces: (@stretches[first..] + @stretches[..first]).map(each => {
+      Piece { ..each.piece_of(lap.route), ends_on_seam: lap.ends_on_seam(each.from, each.to) }
+    }),
+    total_distance: @distance(),
+  }
+}
+
+fn Chain.distance(self) -> Int { @stretches.sum(each => each.distance) }
+
+fn Stretch.piece_of(self, route: Route) -> Piece {
+  Piece { model: @model, ink: route.ink(@from, @to) }
+}
+
+fn fitting_chains(route: Route, stencil: Stencil, drawn: Size) -> List<Chain> {
   whole = stencil.nearest_distance(drawn)
   var stretches = List<Stretch>()
   for model, holder in stencil.holders {
@@ -36,18 +75,11 @@ fn cuts_along(route: Route, stencil: Stencil, drawn: Size) -> List<Change> {
     stretches.append(stretches_for(route, stencil, model, rival, min(whole, max_close_distance)))
   }
 
-  chains_along(route, stretches).filter_map(chain => {
-    (count, total_distance) = (chain.stretches.size, chain.stretches.sum(each => each.distance))
-    if count < 2 or not is_clearly_better(total_distance / count, whole) { return none }
-    if chain.stretches.sum(each => each.cost) > max_mean_cost * count { return none }
-    Change {
-      sources: [Source { drawn, is_turned: false }],
-      pieces: chain.stretches.map(each => Piece {
-        model: each.model,
-        ink: route.ink(each.from, each.to),
-      }),
-      total_distance,
-    }
+  chains_along(route, stretches).filter(chain => {
+    count = chain.stretches.size
+    count >= 2
+      and is_clearly_better(chain.distance() / count, whole)
+      and chain.stretches.sum(each => each.cost) <= max_mean_cost * count
   })
 }
 
@@ -94,7 +126,7 @@ fn stops_near(route: Route, zone: Zone, end: End) -> List<Size> {
       not (zone.offset(next.point, end) is some(its) and (its < offset or next.is_corner))
     })
 
-    if is_stop and route.can_end_at(at) { stops.push(at) }
+    if is_stop { stops.push(at) }
   }
 
   stops

@@ -3,7 +3,9 @@
 import ./ink { Stroke }
 import ./route { Route, gap }
 import ./sketch { radius }
-import ./stencil { Change, Page, Piece, Source, Stencil, is_clearly_better, max_close_distance }
+import ./stencil {
+  Change, Page, Piece, Source, Stencil, Walk, is_clearly_better, max_close_distance,
+}
 import ./stub { length_of }
 
 // The longest gap and overlap that are small.
@@ -23,10 +25,10 @@ const bonus_per_stroke = 8_000
 const beam_width = 8
 
 // A stroke that's joined, from the knot where it stops going over the one before.
-type Part { source: Source, from: Size }
+type Part { drawn: Size, walk: Size, from: Size }
 
 // A stroke that could be joined, and how far it goes from the slot.
-type Fragment { source: Source, drift: F64 }
+type Fragment { drawn: Size, walk: Size, drift: F64 }
 
 // Strokes that follow on from each other, and the sum of their gaps and drifts. Lengths are in the
 // stencil's frame.
@@ -43,17 +45,18 @@ pub fn joins_for(page: Page, stencil: Stencil, model: Size) -> List<Change> {
       continue
     }
 
-    if page.routes[drawn] is none or page.turned_routes[drawn] is none { continue }
-    for is_turned in [false, true] {
-      fragments.push(Fragment { source: Source { drawn, is_turned }, drift })
-    }
+    for walk in 0..page.walks[drawn].size { fragments.push(Fragment { drawn, walk, drift }) }
   }
 
   var chains = fragments.filter_map(first => {
-    route = route_of(page, first.source)
+    route = page.walks[first.drawn][first.walk].route
     _ = try zone.offset(route.knots[0].point, :first)
     length = route.length(0, route.last()) * scale
-    Chain { parts: [Part { source: first.source, from: 0 }], length, error: first.drift }
+    Chain {
+      parts: [Part { drawn: first.drawn, walk: first.walk, from: 0 }],
+      length,
+      error: first.drift,
+    }
   })
 
   while not chains.is_empty() {
@@ -72,10 +75,10 @@ pub fn joins_for(page: Page, stencil: Stencil, model: Size) -> List<Change> {
 }
 
 fn Chain.followed_by(self, fragment: Fragment, page: Page, scale: F64) -> Chain? {
-  Fragment { source, drift } = fragment
-  (before, next) = (@last_route(page), route_of(page, source))
+  Fragment { drawn, walk, drift } = fragment
+  (before, next) = (@last_route(page), page.walks[drawn][walk].route)
   if gap(before.end(), next.knots[0].point) * scale > max_gap + max_overlap { return none }
-  if @parts.any(part => part.source.drawn == source.drawn) { return none }
+  if @parts.any(part => part.drawn == drawn) { return none }
 
   from = next.resumes_after(before.end())
   (overlap, rest) = (next.length(0, from) * scale, next.length(from, next.last()) * scale)
@@ -85,7 +88,7 @@ fn Chain.followed_by(self, fragment: Fragment, page: Page, scale: F64) -> Chain?
   // A stroke that's over two thirds overlap only goes over the other.
   if overlap > 2.0 * rest or 1.5 * overlap > before.length(0, before.last()) * scale { return none }
   Chain {
-    parts: @parts + [Part { source, from }],
+    parts: @parts + [Part { drawn, walk, from }],
     length: @length + rest,
     error: @error + space + drift,
   }
@@ -94,7 +97,7 @@ fn Chain.followed_by(self, fragment: Fragment, page: Page, scale: F64) -> Chain?
 fn Chain.as_join(self, page: Page, stencil: Stencil, model: Size) -> Change? {
   var corners = Stroke(), ink = Stroke()
   for part in @parts {
-    route = route_of(page, part.source)
+    route = part.walk_on(page).route
     corners.append(route.corners(part.from, route.last()))
     ink.append(route.ink(part.from, route.last()))
   }
@@ -102,7 +105,7 @@ fn Chain.as_join(self, page: Page, stencil: Stencil, model: Size) -> Change? {
   distance = stencil.distance(corners, model)
   if distance > max_close_distance { return none }
   for drawn, trace in stencil.traces {
-    is_rival = stencil.holders[model] == drawn or @parts.any(part => part.source.drawn == drawn)
+    is_rival = stencil.holders[model] == drawn or @parts.any(part => part.drawn == drawn)
     is_whole = F64(length_of(trace)) > min_whole_share * F64(length_of(stencil.slots[model].trace))
     if is_rival
         and is_whole
@@ -112,21 +115,19 @@ fn Chain.as_join(self, page: Page, stencil: Stencil, model: Size) -> Change? {
   }
 
   // A flick earns nothing, so it's only joined if that makes the fit better.
-  lengths = @parts.map(part => length_of(stencil.traces[part.source.drawn]))
+  lengths = @parts.map(part => length_of(stencil.traces[part.drawn]))
   main_count = lengths.count(length => lengths.all(other => other <= 4 * length))
   Change {
-    sources: @parts.map(part => part.source),
+    sources: @parts.map(part => Source {
+      drawn: part.drawn,
+      is_turned: part.walk_on(page).is_turned,
+    }),
     pieces: [Piece { model, ink }],
     total_distance: distance,
     bonus: bonus_per_stroke * (main_count - 1),
   }
 }
 
-fn Chain.last_route(self, page: Page) -> read Route {
-  route_of(page, @parts[@parts.size - 1].source)
-}
+fn Chain.last_route(self, page: Page) -> read Route { @parts[@parts.size - 1].walk_on(page).route }
 
-fn route_of(page: Page, source: Source) -> read Route {
-  routes = if source.is_turned { page.turned_routes[..] } else { page.routes[..] }
-  routes[source.drawn] else panic("a source has a route")
-}
+fn Part.walk_on(self, page: Page) -> read Walk { page.walks[@drawn][@walk] }

@@ -101,12 +101,19 @@ fn fitting_strands(arranged: [Stroke], model: Character, pairs: [Pair]) -> List<
     comparison = shape.compare(divided.shape, model.shape)
     misfit = List.filled_by(strands.size, i => i).find_where(i => {
       strands[divided.origins[i].index].is_changed and not divided.fits(i, model, comparison)
-    }) else return strands
+    })
 
-    changes.retain(change => change.sources != strands[divided.origins[misfit].index].sources)
+    sources = misfit.map(i => strands[divided.origins[i].index].sources)
+      else changes.first_where(change => lacks_a_side(change, comparison.pairs))?.sources
+      else return strands
+    changes.retain(change => change.sources != sources)
   }
 
   none
+}
+
+fn lacks_a_side(change: Change, pairs: [Pair]) -> Bool {
+  change.sides.any(side => not pairs.any(pair => pair.model == side))
 }
 
 // Returns whether stroke `i` is paired, fits closely and isn't misshapen.
@@ -125,7 +132,11 @@ fn Attempt.fits(self, i: Size, model: Character, comparison: Comparison) -> Bool
 
 fn strands_of(arranged: [Stroke], changes: [Change]) -> List<Strand> {
   var strands = changes.flat_map(change => {
-    change.pieces.map(piece => Strand { ink: piece.ink, sources: change.sources, is_changed: true })
+    change.pieces.map(piece => Strand {
+      ink: piece.own_ink(),
+      sources: change.sources,
+      is_changed: true,
+    })
   })
 
   for drawn, ink in arranged {

@@ -123,7 +123,10 @@ fn gain_of(change: Change, stencil: Stencil) -> Int {
 // it. A stray or a missing stroke does upset the box, so that's also tried without each stroke.
 fn first_frames(strokes: [Stroke], page: Page, slots: [Slot], pairs: [Pair]) -> List<Frame> {
   fits = pairs.map(pair => (trace_of(page.outlines[pair.drawn], page.frame), pair.model))
-  drawn_boxes = boxes_around(strokes.map(stroke => Bounds.of(stroke)))
+
+  // The first of two near frames is the one that's tried, and a ring is arranged by its start.
+  boxes = strokes.map(stroke => Bounds.of(stroke))
+  drawn_boxes = boxes_around(boxes.sorted_by(box => (box.left, box.top, box.right, box.bottom)))
   model_boxes = boxes_around(slots.map(slot => slot.bounds))
   var frames: List<Frame> = [refitted(page.frame, fits, slots), page.frame]
   frames.append(drawn_boxes.filter_map(box => box_to_box(box, model_boxes[0])))

@@ -22,8 +22,6 @@ pub type Route {
   step: F64,
   pub readonly bounds: Bounds,
   pub readonly knots: List<Knot>,
-  // For a ring that was reopened, the line that closes it where the pen really ended and began.
-  seam: (Point, Point)? = none,
 }
 
 // Returns none for a stroke that has more corners than this, counting its ends.
@@ -95,24 +93,18 @@ pub fn Route.resumes_after(self, end: Point) -> Size {
   early.find_min_by(knot => gap(knot.point, end)) else panic("the first knot is at 0")
 }
 
-// If this is a ring, returns it as it would be if it were begun at each of its other corners.
-pub fn Route.reopened(self, max_corners: Size) -> List<Route> {
-  if not @is_closed() { return [] }
-  end = @end()
-  start = @resumes_after(end)
-  var routes = List<Route>()
-  for at in start + 1..@last() {
-    if not @knots[at].is_corner { continue }
-    route = Route.of(@ink(at, @last()) + @ink(start, at), @step, max_corners) else continue
-    routes.push(Route { ..route, seam: (end, @knots[start].point) })
-  }
+// Returns a closed stroke from where it stops being gone over by its own end.
+pub fn Route.without_overshoot(self) -> Stroke {
+  start = @resumes_after(@end())
 
-  routes
+  // A knot is rounded to the grid, so it's only used if the pen didn't end on a point of its own.
+  early = @stroke[..@knots[min(start + 1, @last())].at + 1]
+  if early.find(@end()) is some(at) { @stroke[at..] } else { @ink(start, @last()) }
 }
 
 // A flat box is too thin to be a Ring, but it may begin anywhere too. A scribble that happens to
 // end near its start goes much farther than once round its box.
-fn Route.is_closed(self) -> Bool {
+pub fn Route.is_closed(self) -> Bool {
   if @length(0, @last()) > max_detour * F64(2 * (@bounds.width() + @bounds.height())) {
     return false
   }
@@ -121,10 +113,10 @@ fn Route.is_closed(self) -> Bool {
   4.0 * opening <= F64(@bounds.longer_side()) or Ring.of(@stroke, @bounds) is not none
 }
 
-// A seam isn't ink, so a piece may cross it, but not end on it unless it's next to nothing.
-pub fn Route.can_end_at(self, knot: Size) -> Bool {
-  (from, to) = @seam else return true
-  gap(from, to) <= 2.0 * @step or squared_stray(@knots[knot].point, from, to) > @step * @step
+// Returns the last of the stroke's own points that's short of a knot.
+pub fn Route.point_before(self, knot: Size) -> Int {
+  Knot { point, at, .. } = @knots[knot]
+  at - Int(point == @stroke[at])
 }
 
 pub inline fn gap(a: Point, b: Point) -> F64 {

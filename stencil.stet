@@ -1,6 +1,7 @@
 // A model that's laid over a learner's ink, to see which stretches of it fit which model strokes.
 
 import graph
+import ./circuit { Circuit, without_seam }
 import ./copies { max_overlap_distance }
 import ./ink { Bounds, Point, Stroke }
 import ./route { Route, gap }
@@ -22,12 +23,14 @@ const max_reach = 0.7 * radius
 pub data Page {
   outlines: List<Outline>,
   frame: Frame,
-  // Each stroke's route from either end. A scribble has none.
+  // Each stroke's route from its start. A scribble has none, and nor has a shut ring.
   routes: List<Route?>,
-  turned_routes: List<Route?>,
-  // A ring also has a route from each of its corners.
-  reopened_routes: List<List<Route>>,
+  // The ways that each could be followed in a join: from either end, or a shut ring's every corner.
+  walks: List<List<Walk>>,
+  circuits: List<Circuit?>,
 }
+
+pub data Walk { route: Route, is_turned: Bool }
 
 pub simd fn Page.of(strokes: [Stroke], model_count: Size) -> Page {
   require strokes.all(stroke => not stroke.is_empty())
@@ -41,14 +44,30 @@ pub simd fn Page.of(strokes: [Stroke], model_count: Size) -> Page {
 
   // That's a corner at every sample of every model stroke, and as many on the ways between them.
   max_corners = 2 * samples * model_count
-  routes = strokes.map(stroke => Route.of(stroke, step, max_corners))
-  Page {
-    outlines,
-    frame,
-    turned_routes: strokes.map(stroke => Route.of(stroke.reversed(), step, max_corners)),
-    reopened_routes: routes.map(route => route?.reopened(max_corners) else []),
-    routes,
+  var page = Page { outlines, frame, routes: [], walks: [], circuits: [] }
+  for stroke in strokes {
+    route = Route.of(stroke, step, max_corners)
+    circuit = if route is some(open) { Circuit.of(stroke, open, step, max_corners) } else { none }
+    if circuit is some(ring) and ring.is_shut {
+      page.routes.push(none)
+      page.walks.push(
+        ring.laps.flat_map(lap => both_ways(lap.own_ink(), lap.is_turned, step, max_corners))
+      )
+    } else {
+      page.routes.push(route)
+      page.walks.push(both_ways(stroke, false, step, max_corners))
+    }
+
+    page.circuits.push(circuit)
   }
+
+  page
+}
+
+fn both_ways(ink: Stroke, is_turned: Bool, step: F64, max_corners: Size) -> List<Walk> {
+  forward = Route.of(ink, step, max_corners) else return []
+  backward = Route.of(ink.reversed(), step, max_corners) else return []
+  [Walk { route: forward, is_turned }, Walk { route: backward, is_turned: not is_turned }]
 }
 
 // A model stroke. Its length is that of the pen's path.
@@ -115,6 +134,22 @@ pub fn Stencil.belongs_elsewhere(self, drawn: Size, model: Size) -> Bool {
   held != model and @whole_distance(drawn, held) <= max_overlap_distance
 }
 
+// Returns the slots that are nearest to half their own length of a ring, or to an eighth of it.
+pub fn Stencil.sides_of(self, ring: Route) -> List<Size> {
+  var lengths = List.filled(@slots.size, 0.0)
+  for at, knot in ring.knots[..ring.last()] {
+    (x, y) = in_frame(knot.point, @frame)
+    nearest = @slots.find_min_by(slot => squared_gap_to_nearest(x, y, slot.trace))
+      else panic("a model has strokes")
+    lengths[nearest] += ring.length(at, at + 1)
+  }
+
+  List<Size>.filled_by(@slots.size, model => model).filter(model => {
+    lengths[model] * @frame.scale > @slots[model].min_length()
+      or 8.0 * lengths[model] >= ring.length(0, ring.last())
+  })
+}
+
 pub simd fn Stencil.trace(self, stroke: Stroke) -> Trace {
   trace_of(outlines_of([stroke])[0], @frame)
 }
@@ -141,7 +176,7 @@ pub fn Stencil.zone(self, model: Size, max_distance: Int) -> Zone {
 // Returns the square of how far a point is from one end of the slot, or none if that's out of
 // reach. A ring's ends may be anywhere on it.
 pub inline fn Zone.offset(self, point: Point, end: End) -> F64? {
-  (x, y) = ((F64(point.x) - @frame.x) * @frame.scale, (F64(point.y) - @frame.y) * @frame.scale)
+  (x, y) = in_frame(point, @frame)
   square = if @slot.is_ring {
     squared_gap_to_nearest(x, y, @slot.trace)
   } else {
@@ -187,14 +222,33 @@ pub fn set_of(strokes: [Size]) -> StrokeSet {
 pub data Source { drawn: Size, is_turned: Bool }
 
 // A new stroke, and the model stroke that it's meant for.
-pub data Piece { model: Size, ink: Stroke }
+pub data Piece {
+  model: Size,
+  ink: Stroke,
+  // Whether its first step only closes a ring's gap, and its last.
+  ends_on_seam: (Bool, Bool) = (false, false),
+}
+
+pub fn Piece.own_ink(self) -> Stroke { without_seam(@ink, @ends_on_seam) }
+pub fn Piece.has_own_ink(self) -> Bool { @ends_on_seam == (false, false) or @ink.size > 2 }
 
 // A cut, which makes several pieces of one source, or a join, which makes one of several.
-pub data Change { sources: List<Source>, pieces: List<Piece>, total_distance: Int, bonus: Int = 0 }
+pub data Change {
+  sources: List<Source>,
+  pieces: List<Piece>,
+  total_distance: Int,
+  bonus: Int = 0,
+  // For a ring's cut, the model strokes that the ring goes along. None of them may be left missing.
+  sides: List<Size> = [],
+}
 
 // A stroke that already fits isn't changed for a small gain, which a shaky hand gives by chance.
 pub fn is_clearly_better(changed_distance: Int, whole_distance: Int) -> Bool {
   2 * changed_distance < whole_distance
+}
+
+inline fn in_frame(point: Point, frame: Frame) -> (F64, F64) {
+  ((F64(point.x) - frame.x) * frame.scale, (F64(point.y) - frame.y) * frame.scale)
 }
 
 inline fn squared_gap(x: F64, y: F64, trace: Trace, k: Int) -> F64 {

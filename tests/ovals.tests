@@ -25,6 +25,31 @@ test "an oval for the box of 中 gets one answer from every start" {
   }
 }
 
+test "a box's pieces come in the order and direction drawn, from the end of any" {
+  drawn = strokes("20,26 25,76 76,74 80,26 20,26")[0]
+  forward = begun_at(drawn, each(0..3))
+  box = each(forward, forward.reversed())
+  pieces = ward_coach().review("口", [box]).recut?.strokes else panic("there's no recut")
+  var round = pieces.flatten()
+  round.dedup()
+  expect round == box
+}
+
+test "a box is still cut if a stroke inside it is left out" {
+  expect review_of(model_of("目"), strokes("29,13 29,88 71,87 71,12 29,13 / 30,38 70,37"))
+      .advice()[1..]
+    == [
+      "Stroke 4 of the model is missing.",
+      "Your stroke 1 runs strokes 1, 2 and 5 of the model together. Lift the pen between them.",
+    ]
+}
+
+test "a ring that's part of a model stroke is joined to the rest from every start" {
+  drawn = strokes("53,24 46,56 30,78 17,72 13,52 26,30 53,24 / 53,24 77,30 87,52 78,73 56,84")
+  expect ward_coach().review("の", [begun_at(drawn[0], each(0..6)), drawn[1]]).advice()[1..]
+    == ["Your strokes 1 and 2 make stroke 1 of the model. Keep the pen down."]
+}
+
 // Characters that have a box, and its strokes, counted from 0.
 const boxes: List<(Text, List<Size>)> = [
   ("口", [0, 1, 2]),
