@@ -2,9 +2,14 @@
 //
 // An oval has no real corners, so those that a route finds depend on where the route starts.
 
-import ./ink { Point, Stroke }
+import ./ink { Bounds, Point, Stroke }
 import ./ring { Ring }
 import ./route { Route, gap }
+
+// With its box stretched to a square, an oval is within this share of a side from a circle. It's
+// open if its gap is over the second.
+const max_oval_stray = 0.05
+const max_oval_gap = 1.0 / 16.0
 
 pub data Circuit {
   // The way round from each corner. They're the same wherever the pen began, and either way round.
@@ -12,6 +17,8 @@ pub data Circuit {
   is_ring: Bool,
   // A ring is shut if its gap is next to nothing. Its ends then count for no more than its corners.
   is_shut: Bool,
+  // Whether one of these could be cut would depend on where its gap is.
+  is_open_oval: Bool,
 }
 
 pub type Lap {
@@ -45,7 +52,27 @@ pub fn Circuit.of(stroke: Stroke, route: Route, step: F64, max_corners: Size) ->
   })
 
   is_ring = Ring.of(stroke, route.bounds) is not none
-  Circuit { laps, is_ring, is_shut: is_ring and opening <= 2.0 * step }
+  Circuit {
+    laps,
+    is_ring,
+    is_shut: is_ring and opening <= 2.0 * step,
+    is_open_oval: is_ring and points[0] == stroke[0] and is_open_oval(route),
+  }
+}
+
+fn is_open_oval(ring: Route) -> Bool {
+  ((from_x, from_y), (to_x, to_y)) =
+    (stretched(ring.end(), ring.bounds), stretched(ring.knots[0].point, ring.bounds))
+  (to_x - from_x).hypot(to_y - from_y) > max_oval_gap and ring.knots.all(knot => {
+    (x, y) = stretched(knot.point, ring.bounds)
+    (x.hypot(y) - 0.5).abs() <= max_oval_stray
+  })
+}
+
+// Returns a point's place from the middle of a box, in shares of its sides.
+fn stretched(point: Point, box: Bounds) -> (F64, F64) {
+  (x, y) = box.middle()
+  ((F64(point.x) - x) / F64(box.width()), (F64(point.y) - y) / F64(box.height()))
 }
 
 fn neighbors(points: [Point], at: Size) -> (Point, Point) {

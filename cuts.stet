@@ -25,6 +25,7 @@ type Chain { stretches: List<Stretch> = [], models: StrokeSet = 0, gain: Int = 0
 // slot.
 pub fn cuts_for(page: Page, stencil: Stencil, drawn: Size) -> List<Change> {
   var cuts = List<Change>()
+  if page.circuits[drawn]?.is_open_oval == true { return cuts }
   if page.routes[drawn] is some(route) {
     for chain in fitting_chains(route, stencil, drawn) {
       cuts.push(Change {

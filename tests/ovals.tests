@@ -61,8 +61,8 @@ const boxes: List<(Text, List<Size>)> = [
   ("診", [4, 5, 6]),
 ]
 
-// Returns a closed oval of about a box's size, and then the other strokes, on a grid of 500.
-fn with_oval(name: Str, box: [Size], edit rng: random.Rng) -> List<Stroke> {
+// Returns an oval of about a box's size, and then the other strokes, on a grid of 500.
+fn with_oval(name: Str, box: [Size], turns: F64, edit rng: random.Rng) -> List<Stroke> {
   var rest = model_of(name).map(stroke => stroke.map(p => Point { x: 5 * p.x, y: 5 * p.y }))
   var points = Stroke()
   for at in reverse box { points.append(rest.remove(at)) }
@@ -76,8 +76,7 @@ fn with_oval(name: Str, box: [Size], edit rng: random.Rng) -> List<Stroke> {
     tilt: if width > height { 0.0 } else { 0.25 },
   }
 
-  ring = oval.drawn(if rng.chance(0.5) { 1.0 } else { -1.0 }, edit rng)
-  [ring[1..] + [ring[1]]] + rest
+  [oval.drawn(if rng.chance(0.5) { turns } else { -turns }, edit rng)] + rest
 }
 
 test "any oval for any box gets one answer from every start, and is cut into all of it or none" (
@@ -85,7 +84,9 @@ test "any oval for any box gets one answer from every start, and is cut into all
 ) {
   var rng = random.new(seed)
   (name, box) = boxes[rng.below(boxes.size)]
-  (model, drawn) = (model_of(name), with_oval(name, box, edit rng))
+  model = model_of(name)
+  var drawn = with_oval(name, box, 1.0, edit rng)
+  drawn[0] = begun_at(drawn[0], 1)
   first = review_of(model, drawn)
   if first.recut is some(recut) {
     expect recut.cuts.map(cut => cut.models) == [box] and recut.feedback.missing == []
@@ -95,4 +96,11 @@ test "any oval for any box gets one answer from every start, and is cut into all
     other = review_of(model, [begun_at(drawn[0], rng.below(drawn[0].size))] + drawn[1..])
     expect other.advice() == first.advice() and other.feedback == first.feedback
   }
+}
+
+test "an oval that's left open isn't cut, wherever its gap is" (seed: u32) {
+  var rng = random.new(seed)
+  (name, box) = boxes[rng.below(boxes.size)]
+  drawn = with_oval(name, box, 0.9 + 0.05 * rng.float(), edit rng)
+  expect review_of(model_of(name), drawn).recut is none
 }
