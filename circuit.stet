@@ -14,7 +14,6 @@ const max_oval_gap = 1.0 / 16.0
 pub data Circuit {
   // The way round from each corner. They're the same wherever the pen began, and either way round.
   laps: List<Lap>,
-  is_ring: Bool,
   // A ring is shut if its gap is next to nothing. Its ends then count for no more than its corners.
   is_shut: Bool,
   // Whether one of these could be cut would depend on where its gap is.
@@ -51,11 +50,12 @@ pub fn Circuit.of(stroke: Stroke, route: Route, step: F64, max_corners: Size) ->
     Lap.of(points, first + way * corner.at, way, opening > 0.0, step, max_corners)
   })
 
+  // The pen may end on its own ink without going over its start, as it does in a 6.
+  has_tail = knots.all(knot => gap(knot.point, stroke[0]) > 2.0 * step)
   is_ring = Ring.of(stroke, route.bounds) is not none
   Circuit {
     laps,
-    is_ring,
-    is_shut: is_ring and opening <= 2.0 * step,
+    is_shut: is_ring and opening <= 2.0 * step and not has_tail,
     is_open_oval: is_ring and points[0] == stroke[0] and is_open_oval(route),
   }
 }

@@ -42,7 +42,7 @@ pub fn cuts_for(page: Page, stencil: Stencil, drawn: Size) -> List<Change> {
   }
 
   cuts.retain(cut => cut.pieces.all(piece => piece.has_own_ink()))
-  if circuit.is_ring and not cuts.is_empty() {
+  if not cuts.is_empty() {
     sides = stencil.sides_of(circuit.laps[0].route)
     for edit cut in cuts { cut.sides = sides }
   }

@@ -35,6 +35,24 @@ test "a box's pieces come in the order and direction drawn, from the end of any"
   expect round == box
 }
 
+test "an oval that's too flat to be a ring isn't cut into part of a box either" {
+  model = strokes("10,40 12,58 / 11,41 90,40 88,57 / 13,57 88,56")
+  var rng = random.new(each(0..10))
+  oval = Oval { x: 0.0, y: 0.0, long_radius: 400.0, short_radius: 95.0, tilt: 0.0 }
+  ring = begun_at(oval.drawn(1.0, edit rng), 1)
+  for start in 0..ring.size {
+    if review_of(model, [begun_at(ring, start)]).recut is some(recut) {
+      expect recut.feedback.missing == []
+    }
+  }
+}
+
+test "a ring's tail isn't dropped as an overshoot" {
+  model = model_of("血")
+  attempt = model[..2] + [model[2].reversed() + model[3]] + model[4..]
+  expect ward_coach().review("血", attempt).recut?.score == 1000
+}
+
 test "a box is still cut if a stroke inside it is left out" {
   expect review_of(model_of("目"), strokes("29,13 29,88 71,87 71,12 29,13 / 30,38 70,37"))
       .advice()[1..]
