@@ -44,15 +44,22 @@ pub simd fn Limits.of(table: Table) -> Limits {
   limits
 }
 
-// Returns limits that give way just far enough to allow these pairs.
-pub fn Limits.widened_for(take self, pairs: [Pair], table: Table) -> Limits {
+// Gives way just far enough to allow these pairs.
+pub fn Limits.widen_for(edit self, pairs: [Pair], table: Table) {
+  claim @drawn.size == old @drawn.size and @model.size == old @model.size
+  claim every i, limit in old @drawn {
+    @drawn[i] == limit or any pair in pairs { pair.drawn == i }
+  }
+
+  claim every j, limit in old @model {
+    @model[j] == limit or any pair in pairs { pair.model == j }
+  }
+
   for pair in pairs {
     distance = table.at(pair.drawn, pair.model)
     @drawn[pair.drawn] = max(@drawn[pair.drawn], distance)
     @model[pair.model] = max(@model[pair.model], distance)
   }
-
-  self
 }
 
 // Distances are squares, so this is five times as far, or about a twelfth of the character
@@ -61,7 +68,7 @@ pub fn Limits.widened_for(take self, pairs: [Pair], table: Table) -> Limits {
 fn limit_for(distance: i32) -> i32 { min(25 * distance, 2 * (distance + max_overlap_distance)) }
 
 // Nothing within the limit is far worse than a model stroke that drawn stroke `i` lies on.
-spec fn is_tight(limit: Int, table: Table, i: Size) -> Bool {
+pub spec fn is_tight(limit: Int, table: Table, i: Size) -> Bool {
   every j in 0..table.model_count { not is_far_worse(limit, table.at(i, j)) }
 }
 

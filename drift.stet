@@ -20,11 +20,15 @@ pub fn drifted_pairs(
   drawn: Drawing,
   model: Model,
 ) -> List<Pair> {
+  claim if are_all_nearest(pairs, table) { result.is_empty() }
+
   var found = List<Pair>()
   if max(table.drawn_count, table.model_count) > max_guessed_strokes { return found }
 
   var seating = Seating.of(pairs, table, drawn, model), runs = List<List<Pair>>()
   for i in 0..table.drawn_count {
+    invariant if are_all_nearest(pairs, table) { runs.is_empty() }
+
     if again.has(i) { continue }
     distance = seating.distance(i)
     for held in pairs {
@@ -34,13 +38,28 @@ pub fn drifted_pairs(
     }
   }
 
-  for run in runs.sorted_by(each => -seating.gain(each)) {
+  runs.sort_by(run => -seating.gain(run))
+  for run in runs {
+    invariant if runs.is_empty() { found.is_empty() }
+
     if not run.any(a => found.any(b => a.drawn == b.drawn or a.model == b.model)) {
       found.extend(run)
     }
   }
 
   found + found.flat_map(pair => seating.other_tracings(pair))
+}
+
+// Each drawn stroke is paired, and no model stroke is nearer to it.
+pub spec fn are_all_nearest(pairs: [Pair], table: Table) -> Bool {
+  (every i in 0..table.drawn_count {
+    any pair in pairs { pair.drawn == i }
+  })
+    and every pair in pairs {
+      every other in pairs {
+        table.distance(pair.drawn, pair.model) <= table.distance(pair.drawn, other.model)
+      }
+    }
 }
 
 // Each stroke's partner under the rule for copies.
@@ -53,6 +72,14 @@ type Seating {
 }
 
 fn Seating.of(pairs: [Pair], table: Table, drawn: Drawing, model: Model) -> Seating {
+  claim result.table == table and result.partners.size == table.drawn_count
+  claim every i, partner in result.partners {
+    match partner {
+      some(j) => pairs.has(Pair { drawn: i, model: j })
+      none => every pair in pairs { pair.drawn != i }
+    }
+  }
+
   var partners = List<Size?>.filled(table.drawn_count, none)
   var holders = List<Size?>.filled(table.model_count, none)
   for pair in pairs {

@@ -15,6 +15,10 @@ fn Attempt.feedback(self, model: Character, comparison: Comparison) -> Feedback 
   claim (result.missing.size + result.extra.size > 0)
     == (comparison.pairs.size < max(@origins.size, model.origins.size))
   claim names_the_flaws(result, comparison.readings.scale, self, model)
+  claim if are_separate(comparison.pairs, @shape, model.shape, comparison.readings.scale) {
+    reads_each_once(result, comparison.readings.scale, self, model)
+  }
+
   claim every i, stroke in @origins {
     every j, proper in model.origins {
       if result.partners[stroke.index] == proper.index { comparison.readings.allows(i, j) }
@@ -165,6 +169,9 @@ simd fn link(drawn: Attempt, model: Character, comparison: Comparison) -> List<L
   claim links_rightly(comparison.pairs, drawn, model, result)
   claim links_flaws(comparison, drawn, model, result)
   claim links_once(drawn, result)
+  claim if are_separate(comparison.pairs, drawn.shape, model.shape, comparison.readings.scale) {
+    links_separately(comparison.readings.scale, drawn, model, result)
+  }
 
   Comparison { pairs, readings, .. } = comparison
   var links = List<Link?>.filled(model.origins.size, none), chosen = copy pairs
@@ -178,6 +185,12 @@ simd fn link(drawn: Attempt, model: Character, comparison: Comparison) -> List<L
     invariant links_rightly(pairs, drawn, model, links)
     invariant links_flaws(comparison, drawn, model, links)
     invariant links_once(drawn, links)
+    invariant chosen.size == pairs.size and links_among(chosen[..done], drawn, model, links)
+    invariant if are_separate(pairs, drawn.shape, model.shape, readings.scale) {
+      are_separate(chosen, drawn.shape, model.shape, readings.scale)
+    }
+
+    invariant every later in done..pairs.size { chosen[later] == pairs[later] }
     invariant every at in unpaired {
       is_unlinked(drawn, at, links) and every other in pairs { other.drawn != at }
     }
@@ -194,7 +207,14 @@ simd fn link(drawn: Attempt, model: Character, comparison: Comparison) -> List<L
     })
 
     first = drawn.first_drawn(pair.drawn, others)
+    prove first == pair.drawn or every other in chosen {
+      stand_in = Pair { ..pair, drawn: first }
+      not is_gone_over(stand_in, other, drawn.shape, model.shape, readings.scale)
+        and not is_gone_over(other, stand_in, drawn.shape, model.shape, readings.scale)
+    }
+
     chosen[done].drawn = first
+    proof no_pair_goes_over_itself(chosen[done], drawn.shape, model.shape, readings.scale)
     unpaired.retain(at => at != first)
 
     // The gain is of turning the arranged stroke, and the pen may have gone the other way.

@@ -3,7 +3,7 @@
 part proofs/shape
 
 import ./band { Band, Folded, Sums, bands_of, holds, is_cell, lanes, measure }
-import ./copies { Limits, is_clear_copy, is_far_worse }
+import ./copies { Limits, is_clear_copy, is_far_worse, is_tight }
 import ./drift { drifted_pairs }
 import ./overlay { Moments, Overlay, Scale, unit_scale }
 import ./pairing {
@@ -15,7 +15,7 @@ import ./stub { Length, is_stub, length_of, min_length }
 import ./trace {
   Trace, are_distinct, max_feature, only_a_repeat_is_at_no_distance, plain_either_way,
 }
-import ./tracings { are_separate, second_tracings }
+import ./tracings { are_separate, is_gone_over, lies_on_another, second_tracings }
 
 // An attempt's sketch, with its strokes in bands too.
 pub type Drawing {
@@ -81,16 +81,24 @@ pub data Comparison {
   score: Score,
   // Says which model strokes each drawn stroke may be read as.
   readings: Table,
+  // The pairs that the rule for copies gave way for.
+  drifted: List<Pair>,
+  // The drawn strokes that were left out for going over another.
+  again: List<Size>,
 }
 
 // Returns the best pairing of the drawn strokes with the model's.
 pub fn compare(drawn: Drawing, model: Model) -> Comparison {
   claim every pair in result.pairs { result.readings.allows(pair.drawn, pair.model) }
-  claim is_fair(result.readings, distances(drawn, model), drawn, model)
+  claim is_fair(result, distances(drawn, model), drawn, model)
   claim result.is_scored_by(distances(drawn, model))
   claim result.readings.scale == distances(drawn, model).scale
-  claim pairs_the_copies(result.pairs, distances(drawn, model), drawn, model)
+  claim pairs_the_copies(result, distances(drawn, model), drawn, model)
   claim are_separate(result.pairs, drawn, model, result.readings.scale)
+  claim every i in result.again { lies_on_another(i, drawn) }
+  claim if is_perfect(distances(drawn, model), drawn, model) {
+    result.drifted.is_empty() and result.again.is_empty()
+  }
 
   pair_up(distances(drawn, model), drawn, model)
 }
@@ -154,16 +162,21 @@ pub fn score_if_at_least(drawn: Drawing, model: Model, min_score: Int) -> Score?
   if score >= min_score { score } else { none }
 }
 
-// Returns the best pairing in which no stroke is unlike its partner, and no copy gives way to a far
-// worse fit. That can only lower a score, so an estimate is still a limit on it, and the models
-// that one rules out never need this.
+// Returns the best pairing in which no stroke is unlike its partner, no copy gives way to a far
+// worse fit unless it has drifted, and no two strokes are tracings of one. That can only lower a
+// score, so an estimate is still a limit on it, and the models that one rules out never need this.
 simd fn pair_up(take table: Table, drawn: Drawing, model: Model) -> Comparison {
   require table.drawn_count == drawn.slants.size and table.model_count == model.slants.size
   claim every pair in result.pairs { result.readings.allows(pair.drawn, pair.model) }
-  claim is_fair(result.readings, old table, drawn, model)
+  claim is_fair(result, old table, drawn, model)
   claim result.is_scored_by(old table)
   claim result.readings.scale == old table.scale
-  claim pairs_the_copies(result.pairs, old table, drawn, model)
+  claim pairs_the_copies(result, old table, drawn, model)
+  claim are_separate(result.pairs, drawn, model, result.readings.scale)
+  claim every i in result.again { lies_on_another(i, drawn) }
+  claim if is_perfect(old table, drawn, model) {
+    result.drifted.is_empty() and result.again.is_empty()
+  }
 
   scale = table.scale
   table.rule_out(
@@ -176,20 +189,26 @@ simd fn pair_up(take table: Table, drawn: Drawing, model: Model) -> Comparison {
     j => i32(min_length(model.lengths[j])),
     (length, least, _) => length < least,
   )
-  spec alike = table
   prove every i, _ in drawn.slants {
     every j, _ in model.slants {
-      if is_sole_copy(old table, drawn, model, i, j) { is_clear_copy(alike, i, j) }
+      if is_sole_copy(old table, drawn, model, i, j) { is_clear_copy(table, i, j) }
     }
   }
 
-  limits = Limits.of(table)
   var again = List<Size>()
   loop {
-    var found = pair_within(limits, again, table)
+    invariant every i in again { lies_on_another(i, drawn) }
+    invariant if is_perfect(old table, drawn, model) { again.is_empty() }
+
+    var found = pair_copies(table, [], again)
     drifted = drifted_pairs(found.pairs, again, table, drawn, model)
-    if not drifted.is_empty() {
-      found = pair_within(limits.widened_for(drifted, table), again, table)
+    prove if is_perfect(old table, drawn, model) {
+      is_diagonal(found.pairs, table.drawn_count) and drifted.is_empty()
+    }
+
+    if not drifted.is_empty() { found = pair_copies(table, drifted, again) }
+    prove every pair in found.pairs {
+      table.distance(pair.drawn, pair.model) == (old table).distance(pair.drawn, pair.model)
     }
 
     more = second_tracings(found.pairs, table, drawn, model)
@@ -198,8 +217,32 @@ simd fn pair_up(take table: Table, drawn: Drawing, model: Model) -> Comparison {
   }
 }
 
-// Returns the best pairing that keeps to the limits, and leaves out the strokes in `again`.
-simd fn pair_within(limits: Limits, again: [Size], take table: Table) -> Comparison {
+// Returns the best pairing that keeps to the rule for copies, except where strokes have `drifted`,
+// and leaves out those that were drawn `again`.
+simd fn pair_copies(take table: Table, drifted: [Pair], again: [Size]) -> Comparison {
+  claim result.drifted == drifted and result.again == again
+  claim every pair in result.pairs { result.readings.allows(pair.drawn, pair.model) }
+  claim (old table).is_pairing(result.pairs) and result.score == (old table).score_of(result.pairs)
+  claim result.readings.scale == old table.scale
+  claim every i in 0..old table.drawn_count {
+    every j in 0..old table.model_count {
+      if result.readings.allows(i, j) {
+        (old table).allows(i, j)
+          and (has_drifted(i, drifted) or is_tight((old table).at(i, j), old table, i))
+      }
+    }
+  }
+
+  claim every i in 0..old table.drawn_count {
+    every j in 0..old table.model_count {
+      if is_clear_copy(old table, i, j) and not is_exempt(i, j, drifted, again) {
+        result.pairs.has(Pair { drawn: i, model: j })
+      }
+    }
+  }
+
+  var limits = Limits.of(table)
+  limits.widen_for(drifted, table)
   table.rule_out(i => limits.drawn[i], _ => 0, (limit, _, distance) => distance > limit)
 
   // The first of two tracings may fit far worse than the second, and still be read as that stroke.
@@ -211,8 +254,29 @@ simd fn pair_within(limits: Limits, again: [Size], take table: Table) -> Compari
     (is_again, limit, distance) => (is_again == 1) | (distance > limit),
   )
 
+  prove every i in 0..table.drawn_count {
+    every j in 0..table.model_count {
+      if is_clear_copy(old table, i, j) and not is_exempt(i, j, drifted, again) {
+        table.allows_only(i, j)
+      }
+    }
+  }
+
   Pairing { pairs, score } = table.best_pairing()
-  Comparison { pairs, score, readings }
+  prove every pair in pairs {
+    table.distance(pair.drawn, pair.model) == (old table).distance(pair.drawn, pair.model)
+  }
+
+  Comparison { pairs, score, readings, drifted, again }
+}
+
+pub spec fn has_drifted(i: Int, drifted: [Pair]) -> Bool {
+  any pair in drifted { pair.drawn == i }
+}
+
+// Drawn stroke `i` has drifted or goes over another, or model stroke `j` is for one that drifted.
+pub spec fn is_exempt(i: Size, j: Size, drifted: [Pair], again: [Size]) -> Bool {
+  again.has(i) or any pair in drifted { pair.drawn == i or pair.model == j }
 }
 
 // The score is that of the pairs, and no stroke counts toward it twice.
@@ -222,12 +286,20 @@ pub spec fn Comparison.is_scored_by(self, table: Table) -> Bool {
   table.is_pairing(@pairs) and @score == table.score_of(@pairs)
 }
 
-pub spec fn pairs_the_copies(pairs: [Pair], table: Table, drawn: Drawing, model: Model) -> Bool {
+pub spec fn pairs_the_copies(
+  found: Comparison,
+  table: Table,
+  drawn: Drawing,
+  model: Model,
+) -> Bool {
   opaque
 
   every i, _ in drawn.slants {
     every j, _ in model.slants {
-      if is_sole_copy(table, drawn, model, i, j) { pairs.has(Pair { drawn: i, model: j }) }
+      if is_sole_copy(table, drawn, model, i, j)
+          and not is_exempt(i, j, found.drifted, found.again) {
+        found.pairs.has(Pair { drawn: i, model: j })
+      }
     }
   }
 }
@@ -271,12 +343,13 @@ spec fn has_same_strokes(drawn: [Trace], model: [Folded]) -> Bool {
     and every at, stroke in model { stroke.source == drawn[at] }
 }
 
-// No stroke may be read as one that it's unlike, or be misread.
-pub spec fn is_fair(readings: Table, table: Table, drawn: Drawing, model: Model) -> Bool {
+// No stroke may be read as one that it's unlike, or be misread unless it has drifted.
+pub spec fn is_fair(found: Comparison, table: Table, drawn: Drawing, model: Model) -> Bool {
   every i, _ in drawn.slants {
     every j, _ in model.slants {
-      if readings.allows(i, j) {
-        not is_unlike(table, drawn, model, i, j) and not is_misread(table, drawn, model, i, j)
+      if found.readings.allows(i, j) {
+        not is_unlike(table, drawn, model, i, j)
+          and (has_drifted(i, found.drifted) or not is_misread(table, drawn, model, i, j))
       }
     }
   }

@@ -19,8 +19,8 @@ import ./recut
 import ./review { judge }
 import ./screen { Screen }
 import ./shape {
-  Comparison, Drawing, Model, an_exact_copy_is_perfect, full_score, is_exact_copy, is_misread,
-  is_sole_copy, max_guessed_strokes, pairs_the_copies,
+  Comparison, Drawing, Model, an_exact_copy_is_perfect, full_score, has_drifted, is_exact_copy,
+  is_exempt, is_misread, is_sole_copy, max_guessed_strokes, pairs_the_copies,
 }
 import ./sieve { Hope, Sieve }
 import ./sketch { Sketch, sketch }
@@ -31,7 +31,7 @@ import ./trace {
   Trace, are_distinct, distance, either_way, only_a_repeat_is_at_no_distance, plain_backward,
   plain_either_way, plain_forward, turned, turning_reads_backward,
 }
-import ./tracings { are_separate, goes_over, is_gone_over }
+import ./tracings { are_separate, goes_over, is_gone_over, no_pair_goes_over_itself }
 import ./band { Folded }
 
 pub type Score = pairing.Score
@@ -182,12 +182,15 @@ pub fn Coach.review(self, target: Str, attempt: [Stroke]) -> Review fails Proble
       and reports(result.feedback, comparison.pairs, drawn, model)
   }
 
-  // A copy that has no rival is read as its own model stroke, unless an earlier tracing is.
+  // A copy that has no rival is read as its own model stroke, unless an earlier tracing is, or
+  // it's exempt.
   claim if succeeds and @models.get(target) is some(model) and Attempt.of(attempt) returns drawn {
     table = shape.distances(drawn.shape, model.shape)
+    own = shape.compare(drawn.shape, model.shape)
     every i, _ in drawn.origins {
       every j, _ in model.origins {
-        if is_sole_copy(table, drawn.shape, model.shape, i, j) {
+        if is_sole_copy(table, drawn.shape, model.shape, i, j)
+            and not is_exempt(i, j, own.drifted, own.again) {
           drawn.keeps_its_model(i, model, j, result.feedback)
         }
       }
@@ -195,7 +198,7 @@ pub fn Coach.review(self, target: Str, attempt: [Stroke]) -> Review fails Proble
   }
 
   // No stroke is paired with one that it lies across or is a stub of, nor with one that it fits far
-  // worse than a model stroke that it lies on.
+  // worse than a model stroke that it lies on, unless it has drifted.
   claim if succeeds and @models.get(target) is some(model) and Attempt.of(attempt) returns drawn {
     table = shape.distances(drawn.shape, model.shape)
     every i, stroke in drawn.origins {
@@ -203,7 +206,8 @@ pub fn Coach.review(self, target: Str, attempt: [Stroke]) -> Review fails Proble
         if result.feedback.partners[stroke.index] == proper.index {
           not is_across(drawn.shape.slants[i], model.shape.slants[j])
             and not is_stub(drawn.shape.length(i, table.scale), model.shape.lengths[j])
-            and not is_misread(table, drawn.shape, model.shape, i, j)
+            and (has_drifted(i, shape.compare(drawn.shape, model.shape).drifted)
+              or not is_misread(table, drawn.shape, model.shape, i, j))
         }
       }
     }

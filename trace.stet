@@ -56,6 +56,7 @@ pub inline fn either_way(a: Trace, b: Trace) -> Int {
   claim result == plain_either_way(a, b) and result == plain_either_way(b, a)
 
   proof turning_reads_backward(a, b)
+  proof distance_is_symmetric(a, b, 32)
   min(distance(a, b), distance(turned(a), b))
 }
 
@@ -89,6 +90,21 @@ pub spec fn plain_backward(drawn: Trace, model: Trace, count: Int) -> Int {
 
 pub proof fn turning_reads_backward(drawn: Trace, model: Trace) {
   claim plain_forward(turned(drawn), model, 32) == plain_backward(drawn, model, 32)
+}
+
+proof fn distance_is_symmetric(a: Trace, b: Trace, count: Int) {
+  require 0 <= count <= 32
+  claim plain_forward(a, b, count) == plain_forward(b, a, count)
+
+  // The same terms are added up from the other end of each row.
+  claim plain_backward(a, b, count)
+    == if count <= 16 {
+      plain_backward(b, a, 16) - plain_backward(b, a, 16 - count)
+    } else {
+      plain_backward(b, a, 16) + plain_backward(b, a, 32) - plain_backward(b, a, 48 - count)
+    }
+
+  if count > 0 { distance_is_symmetric(a, b, count - 1) }
 }
 
 pub proof fn only_a_repeat_is_at_no_distance(a: Trace, b: Trace) {

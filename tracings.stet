@@ -2,9 +2,9 @@
 
 import ./copies { max_overlap_distance }
 import ./overlay { Scale, unit_scale }
-import ./pairing { Pair, Table }
+import ./pairing { Pair, Table, is_one_to_one }
 import ./shape { Drawing, Model }
-import ./trace { either_way, plain_either_way }
+import ./trace { either_way, only_a_repeat_is_at_no_distance, plain_either_way }
 
 // Strokes count as two unless their model strokes are over this many times as far apart. A fixed
 // limit would either miss a shaky second tracing, or merge the bars of a crowded character.
@@ -18,10 +18,25 @@ pub simd fn second_tracings(
   drawn: Drawing,
   model: Model,
 ) -> List<Size> {
-  claim if result.is_empty() { are_separate(pairs, drawn, model, table.scale) }
+  proved require is_one_to_one(pairs)
+  claim result.is_empty() == are_separate(pairs, drawn, model, table.scale)
+  claim every i in result { lies_on_another(i, drawn) }
 
   var kept = List<Pair>(), again = List<Size>()
-  for pair in pairs.sorted_by(each => table.at(each.drawn, each.model)) {
+  best_first = pairs.sorted_by(each => table.at(each.drawn, each.model))
+  prove is_one_to_one(best_first)
+  for done, pair in best_first {
+    invariant every each in kept { best_first[..done].has(each) }
+    invariant are_separate(kept, drawn, model, table.scale)
+    invariant if again.is_empty() {
+      kept == best_first[..done]
+    } else {
+      not are_separate(pairs, drawn, model, table.scale)
+    }
+
+    invariant every i in again { lies_on_another(i, drawn) }
+
+    proof no_pair_goes_over_itself(pair, drawn, model, table.scale)
     first = kept.first_where(other => goes_over(pair, other, drawn, model, table.scale)) else {
       kept.push(pair)
       continue
@@ -29,7 +44,10 @@ pub simd fn second_tracings(
 
     // Any more tracings would only take this one's place in turn.
     again.push(pair.drawn)
+    prove pairs.has(first) and pairs.has(pair)
     for spare in 0..table.drawn_count {
+      invariant again.size > 0 and every i in again { lies_on_another(i, drawn) }
+
       if goes_over(Pair { ..pair, drawn: spare }, first, drawn, model, table.scale)
           and not pairs.any(other => other.drawn == spare) {
         again.push(spare)
@@ -67,5 +85,19 @@ pub spec fn is_gone_over(a: Pair, b: Pair, drawn: Drawing, model: Model, scale: 
 pub spec fn are_separate(pairs: [Pair], drawn: Drawing, model: Model, scale: Scale) -> Bool {
   every a in pairs {
     every b in pairs { not is_gone_over(a, b, drawn, model, scale) }
+  }
+}
+
+pub spec fn lies_on_another(i: Size, drawn: Drawing) -> Bool {
+  i < drawn.traces.size and any other, trace in drawn.traces {
+    other != i and plain_either_way(drawn.traces[i], trace) <= 15_000
+  }
+}
+
+pub proof fn no_pair_goes_over_itself(pair: Pair, drawn: Drawing, model: Model, scale: Scale) {
+  claim not is_gone_over(pair, pair, drawn, model, scale)
+
+  if model.strokes.get(pair.model) is some(stroke) {
+    only_a_repeat_is_at_no_distance(stroke.source, stroke.source)
   }
 }

@@ -71,6 +71,27 @@ spec fn links_once(drawn: Attempt, links: [Link?]) -> Bool {
   }
 }
 
+spec fn links_separately(scale: Scale, drawn: Attempt, model: Character, links: [Link?]) -> Bool {
+  every a: Pair, b: Pair {
+    if is_linked(a, drawn, model, links) and is_linked(b, drawn, model, links) {
+      not is_gone_over(a, b, drawn.shape, model.shape, scale)
+    }
+  }
+}
+
+spec fn links_among(pairs: [Pair], drawn: Attempt, model: Character, links: [Link?]) -> Bool {
+  every pair: Pair {
+    if is_linked(pair, drawn, model, links) { pairs.has(pair) }
+  }
+}
+
+spec fn is_linked(pair: Pair, drawn: Attempt, model: Character, links: [Link?]) -> Bool {
+  links.size == model.origins.size
+    and pair.drawn < drawn.origins.size
+    and pair.model < model.origins.size
+    and links[model.origins[pair.model].index]?.drawn == drawn.origins[pair.drawn].index
+}
+
 spec fn is_unlinked(drawn: Attempt, at: Int, links: [Link?]) -> Bool {
   0 <= at < drawn.origins.size and every each in links { each?.drawn != drawn.origins[at].index }
 }
