@@ -85,6 +85,32 @@ fn review_wrong_lifts(take coach: Coach, models: [List<Stroke>], edit rng: rando
   }
 }
 
+// Each stroke that's drawn is drawn `times` over, and every other one is left out.
+fn review_tracings(stroke_count: Size, times: Size) {
+  var coach = Coach.new()
+  model = slashes(stroke_count, 0, 100)
+  coach.teach("slashes", model)
+  half = List.filled_by(stroke_count / 2, at => model[2 * at])
+
+  start = Clock.monotonic()
+  if coach.review("slashes", List.filled(times, half).flatten()).feedback.missing.size
+      != half.size {
+    panic("a stroke that was gone over stood for two")
+  }
+
+  Console.print("{half.size} strokes drawn {times} times: {Clock.monotonic() - start}")
+}
+
+fn cut_a_long_box() {
+  var coach = Coach.new()
+  coach.teach("box", characters.strokes("20,26 25,80 / 21,28 80,26 75,78 / 26,74 76,72"))
+  box = filled_in(characters.strokes("50,26 80,26 76,74 25,76 20,26 50,26")[0], 200_000)
+
+  start = Clock.monotonic()
+  if coach.review("box", [box]).recut?.strokes.size != 3 { panic("a box wasn't cut") }
+  Console.print("a box of {box.size} points: {Clock.monotonic() - start}")
+}
+
 // Every model is the same ink, and only the last goes the learner's way.
 fn name_a_tie(twin_count: Size, attempt: [Stroke]) {
   var coach = Coach.new()
@@ -131,6 +157,8 @@ fn main() {
   Console.print("the mean of {review_count} reviews: {spent / review_count}")
 
   review_wrong_lifts(coach, models, edit rng)
+  cut_a_long_box()
+  for (strokes, times) in [(20, 1000), (100, 2), (600, 2)] { review_tracings(strokes, times) }
 
   for (strokes, points) in [(12, 100_000), (100, 300), (10_000, 2)] {
     attempt = scribble(strokes, points, edit rng)
