@@ -511,7 +511,7 @@ test "no slant of a lone long stroke gets the dots beside it read as each other"
     stroke.size > 2 and ink.Bounds.of(stroke).longer_side() >= 50
   })
 
-  (x, y, gap) = (rng.between(60, 90), rng.between(0, 20), rng.between(9, 14))
+  (x, y, gap) = (rng.between(50, 90), rng.between(0, 40), rng.between(9, 18))
   dots = strokes("{x},{y} {x + 6},{y + 11} / {x + gap},{y - 4} {x + gap + 6},{y + 7}")
   model = (rng.sample(long_ones, 1) + dots).map(stroke => {
     stroke.map(p => Point { x: 90 * p.x, y: 90 * p.y })

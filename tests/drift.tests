@@ -38,6 +38,12 @@ test "a turned stroke doesn't get two exact dots read as each other" {
   expect found.advice() == ["Stroke 1 of the model is missing.", "Your stroke 1 is extra."]
 }
 
+test "nor does one that moves the ink's center so far that only one dot is near the model's" {
+  dots = strokes("70,40 77,52 / 86,33 95,43")
+  found = review_of(strokes("21,28 80,26 75,78") + dots, strokes("36,87 16,32 67,20") + dots)
+  expect found.feedback.partners == [none, 1, 2]
+}
+
 // Moves some strokes of a sample together, to every place within `reach`.
 fn expect_own_places(name: Str, which: [Int], reach: Int) {
   model = model_of(name)
