@@ -214,7 +214,8 @@ Small strokes in crowded characters do less well. To measure it, run
 3. SIMD code measures every drawn stroke against every model stroke, both ways (band.stet).
 4. The drawing is laid over the model by its clearest matches and measured again (shape.stet). If
    the numbers of strokes differ, it's also laid over by each guess at the longest stroke's partner.
-   The fit that could score highest is kept.
+   The fit that could score highest is kept. If all but the longest stroke are exact copies, and that
+   fit mismatches them, they're laid over the model's instead.
 5. The strokes are paired for the highest score (pairing.stet), leaving out the pairs that lie
    across each other (slant.stet), have a stub (stub.stet) or would part a copy from its model
    (copies.stet).

@@ -375,13 +375,7 @@ type Fit { table: Table, scale: Int }
 fn line_up(drawn_marks: [Mark], model_marks: [Mark]) -> Fit {
   (drawn, model) = (drawn_marks.map(mark => mark.trace), model_marks.map(mark => mark.trace))
   var best = Fit { table: measure(drawn, model), scale: 4096 }
-  var anchors = List<(Int, Int)>()
-  for i, row in best.table {
-    j = row.find_min_by(each => each) else continue
-    if row[j] < too_far and row[j] == nearest_to(best.table, j) { anchors.push((i, j)) }
-  }
-
-  var tries: List<List<(Int, Int)>> = [anchors]
+  var tries: List<List<(Int, Int)>> = [anchors_of(best.table)]
   for guess in guesses(drawn_marks, model_marks) { tries.push([guess]) }
   for pairs in tries {
     if pairs.is_empty() { continue }
@@ -389,7 +383,30 @@ fn line_up(drawn_marks: [Mark], model_marks: [Mark]) -> Fit {
     if estimate(fit.table, model.size) > estimate(best.table, model.size) { best = take fit }
   }
 
-  best
+  if drawn.size != model.size or model.size < 3 { return best }
+  fit = lay_over(drawn, model, all_but_longest(drawn_marks), all_but_longest(model_marks))
+  (score, exact) = (estimate(fit.table, model.size), 1000 * (model.size - 1) / model.size)
+  is_news = anchors_of(fit.table).any(pair => not anchors_of(best.table).has(pair))
+  if is_news and exact - 5 < score <= exact and score > estimate(best.table, model.size) {
+    fit
+  } else {
+    best
+  }
+}
+
+fn anchors_of(table: Table) -> List<Pair> {
+  var anchors = List<Pair>()
+  for i, row in table {
+    j = row.find_min_by(each => each) else continue
+    if row[j] < too_far and row[j] == nearest_to(table, j) { anchors.push((i, j)) }
+  }
+
+  anchors
+}
+
+fn all_but_longest(take character: List<Mark>) -> List<Trace> {
+  _ = character.remove(character.find_max_by(mark => mark.length()) else return [])
+  character.map(mark => mark.trace)
 }
 
 fn guesses(drawn: [Mark], model: [Mark]) -> List<(Int, Int)> {

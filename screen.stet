@@ -9,7 +9,7 @@ import ./band { Band, Folded, Lanes, Sums, Terms, lanes }
 import ./layout { smaller }
 import ./overlay { Moments, Overlay, unit_scale }
 import ./pairing { Choices, min_closeness, too_far }
-import ./shape { Drawing, Model, guesses, overlay_by }
+import ./shape { Drawing, Model, guesses, overlay_by, overlay_without_longest, score_without_one }
 import ./trace { samples }
 
 // Rounding moves each of a stroke's 32 positions by up to a half, which takes less than d / 64 +
@@ -85,7 +85,10 @@ pub simd fn Screen.passes(
     }
   }
 
-  false
+  most = score_without_one(drawn, model)
+  most > 0
+    and most >= min_score
+    and @could_be_close_after(overlay_without_longest(drawn, model), bands, strokes, needed)
 }
 
 inline fn Screen.could_be_close_after(

@@ -7,7 +7,8 @@ import ./copies { Limits, is_clear_copy, is_far_worse, is_tight }
 import ./drift { drifted_pairs }
 import ./overlay { Moments, Overlay, Scale, unit_scale }
 import ./pairing {
-  Estimate, Pair, Pairing, Score, Table, max_score, no_pairing_beats_the_counts, too_far,
+  Estimate, Pair, Pairing, Score, Table, max_score, no_pairing_beats_the_counts, perfect_score,
+  too_far,
 }
 import ./sketch { Sketch }
 import ./slant { Slant, could_run_along, is_across, lies_across, slant_code }
@@ -390,7 +391,7 @@ fn Fit.of(
 
 // A missing or extra stroke changes the center and size of the ink, which puts every other stroke
 // out of place. So this also tries the drawing with its clearest matches laid over their models,
-// and then by each of its `guesses`.
+// then by each of its `guesses`, and then without its longest stroke.
 simd fn line_up(drawn: Drawing, model: Model) -> Fit {
   claim is_plain_once_lined_up(result.table, drawn.traces, model.strokes)
   claim result.table.scores_at_most(result.estimate.max_score)
@@ -416,7 +417,42 @@ simd fn line_up(drawn: Drawing, model: Model) -> Fit {
     if fit.estimate.max_score > best.estimate.max_score { best = take fit }
   }
 
+  // This is only kept if the rest are exact copies, which score just that, and were misread.
+  most = score_without_one(drawn, model)
+  if best.estimate.max_score < most {
+    fit = Fit.moved(drawn, overlay_without_longest(drawn, model), model.strokes)
+    is_exact =
+      max(best.estimate.max_score, most - max_rounding_loss) < fit.estimate.max_score <= most
+    if is_exact and not fit.estimate.anchors.all(pair => best.estimate.anchors.has(pair)) {
+      best = take fit
+    }
+  }
+
   best
+}
+
+// Exact copies lose less than this, once they've been resampled and moved.
+const max_rounding_loss = 5
+
+// Returns the score for copying all but one of three or more strokes, or 0 if the numbers of
+// strokes differ. With only two, the one that's left would fit anywhere.
+pub inline fn score_without_one(drawn: Drawing, model: Model) -> Score {
+  count = model.strokes.size
+  if 3 <= count and drawn.traces.size == count { perfect_score * (count - 1) / count } else { 0 }
+}
+
+// The longest stroke counts most toward the ink's center, so turning it can put all the others so
+// far out of place that their clearest matches are wrong.
+pub inline fn overlay_without_longest(drawn: Drawing, model: Model) -> Overlay {
+  var from = Moments {}, to = Moments {}
+  (i, j) =
+    (drawn.lengths.find_max_by(length => length), model.lengths.find_max_by(length => length))
+  for at, stroke in model.strokes {
+    if i != at { from.add(drawn.sums(at)) }
+    if j != at { to.add(stroke.sums) }
+  }
+
+  Overlay.of(from, to)
 }
 
 inline fn Fit.moved(drawn: Drawing, overlay: Overlay, model: [Folded]) -> Fit {
