@@ -1,7 +1,9 @@
 # Notes
 
 ## Open questions about the spec
-None.
+- Is a box with rounded corners "well drawn", for rule 12, if it's left open by more than about 4 on
+  the grid? It's taken not to be. Its ink differs with the place of its gap, and a few such places
+  can stop it from being cut.
 
 ## Rules that must always hold
 1. Every stroke that I drew is paired with one model stroke or marked as extra. No model stroke is
@@ -17,7 +19,8 @@ None.
 7. If I copy every stroke but one exactly, and draw that one where it belongs but at the wrong
    slant, none of my exact copies is called reversed or read as another stroke of the model, unless
    the wrong one lies on top of it.
-8. A tap or a flick never stands for a model stroke that's longer than a dot.
+8. A tap or a flick never stands for a model stroke that's longer than a dot, in an attempt that has
+   other, longer strokes.
 9. If I copy half or more of a character exactly, or all of it with a stray stroke nearby, none of
    my copies is blamed or read as another stroke, unless the ink fits the model as well that way.
 10. I'm never told that a character is correct, or that its strokes are right, when one of my
@@ -48,6 +51,9 @@ None.
 - A stroke that's only left out, gone over or stray is no reason for a recut.
 - A cut or a join isn't made if an extra stroke would lie on one of its strokes. Which of the two
   was paired would depend on which was drawn first, and rule 14 wins.
+- An oval that's left open isn't cut, even where a closed one would be, because rule 12 wins.
+- If I copy one of two like neighbors and put the other just past it, that's the same ink as both
+  being out of place together, and rule 19 wins: they're read by their places.
 - A ring is read from its bottom (the greatest y), and any other stroke from its ends. So a circle
   with a quarter left open fits a ring only if it was begun near the bottom.
 - If there's a choice of strokes to call out of order, those that have their proper number are

@@ -32,8 +32,8 @@ Your stroke 2 is out of order. It is stroke 1 of the model.
 A stroke is the list of points from pen down to pen up. Size, place and the pen's speed don't
 matter, but points are whole numbers, so use a unit that makes a character 200 or more across. A
 resting pen's tremor is ignored up to a thirty-second of the widest stroke, and more counts as ink.
-**Teach the look-alikes too.** A coach that knows 土 but not 士 will accept 士 as a slightly
-uneven 土.
+Since size comes from the ink, a flick on an empty page would pass for 一. So **have your app refuse
+ink that's tiny for its writing area**.
 
 | Call | What it does |
 |-|-|
@@ -81,7 +81,8 @@ degree. These have no slant, in an attempt or in a model, and so never lie acros
 A stroke is a **stub** of a model stroke if it's **under a quarter as long**, and the model stroke
 is longer than a dot: over 0.6 of its character's radius, or about 18 on the grid. Those two are
 never paired either. So a tap will do for a dot, but in place of a bar it's one extra stroke and one
-missing. A length is the diagonal of the box around a stroke, once the drawing is lined up.
+missing, as long as the attempt has other, longer strokes. A length is the diagonal of the box
+around a stroke, once the drawing is lined up.
 
 A paired stroke that's drawn longer than a dot is **misshapen** if it has one of these flaws. It
 stays paired, and no score or reading changes. `feedback.flaws` has the first that applies to each
@@ -147,6 +148,16 @@ longer, to about 2.5 for one of 10 or more. A ring is measured by its circumfere
 demo/ is a short lesson with 32 sample characters. Build and run it with
 `stet build demo/main.stet -o tmp/demo && tmp/demo`.
 
+## For teachers: what can still pass
+A score is a mean over the strokes, so unless one has a flaw that's listed above, it can be poor and
+still be "written correctly". Look out for these yourself:
+- A **zigzag, short or misplaced stroke**, such as a bar of 三 that stops a third of the way.
+- A **small circle** in place of a dot or a short bar.
+- A **loop that goes the wrong way**, as in は or ま. Only a whole stroke is called reversed.
+- A **look-alike that wasn't taught**. A coach that knows 土 but not 士 will accept 士 as a slightly
+  uneven 土, so teach the look-alikes too.
+- A **loose second tracing**, beyond the limit for what's gone over, in place of its neighbor.
+
 ## Where to lift the pen
 When a stroke is missing, extra or misshapen, or doesn't fit closely, a review looks for a
 **recut**: the learner's own ink, divided as the model is. It may **cut** strokes that run model
@@ -191,9 +202,10 @@ ring's cut doesn't count if it leaves out a model stroke that the ring goes alon
 cut if it's left open by over a sixteenth of a side, since the answer would depend on where its gap
 is. That's a ring within a twentieth of a side from a circle, with its box stretched to a square.
 
-No stroke is both cut and joined, and there's no recut if the attempt or the model has over 100 strokes. The ink can't
-always settle where the pen should have been lifted. The pen's way may be read as a missing stroke
-that it lies along, and a stray that carries on from a short stroke may be joined to it.
+No stroke is both cut and joined, and there's no recut if the attempt or the model has over 100
+strokes. The ink can't always settle where the pen should have been lifted. The pen's way may be
+read as a missing stroke that it lies along, and a stray that carries on from a short stroke may be
+joined to it.
 
 This is **how often one slip is named exactly**, in 200 tries at each sample. The demo's learner is
 ordinarily shaky, which means that each stroke and each corner strays by about 1.5 on the grid.
@@ -218,13 +230,15 @@ Small strokes in crowded characters do less well. To measure it, run
    fit mismatches them, they're laid over the model's instead.
 5. The strokes are paired for the highest score (pairing.stet), leaving out the pairs that lie
    across each other (slant.stet), have a stub (stub.stet) or would part a copy from its model
-   (copies.stet).
+   (copies.stet). They're paired again if like strokes have drifted (drift.stet), or two are
+   tracings of one (tracings.stet).
 6. The real order and direction are brought back for the feedback (links.stet, feedback.stet), and
    each pair's shape is judged (form.stet). That's also done for each character in a near tie, to
    count its slips (ties.stet).
 7. If a stroke is unpaired or fits badly, the model is laid over the sorted ink in a few likely ways
-   (plan.stet, stencil.stet), to find the cuts and joins that fit best (route.stet, cuts.stet,
-   joins.stet). Those strokes then go through steps 1 to 6, to see if they count (lifts.stet).
+   (plan.stet, stencil.stet), to find the cuts and joins that fit best (route.stet, circuit.stet,
+   cuts.stet, joins.stet). Those strokes then go through steps 1 to 6, to see if they count
+   (lifts.stet).
 
 Few models get as far as step 4, because two upper limits on the score rule out those that can't be
 likely. The first takes 64 models at a time, and holds however the drawing is lined up (sieve.stet).
@@ -234,15 +248,15 @@ The second follows from step 3 (screen.stet). Neither changes an answer.
 bench/ teaches 2,136 characters of 11 strokes on average, and then judges 10,000 attempts. Run it
 with `stet build bench/main.stet -o tmp/bench && tmp/bench`. On one x86-64 core with AVX-512,
 teaching took 16 ms and an attempt took 0.18 ms on average. The program peaked at 6.7 MB. A review
-with nothing missing or extra took 0.04 ms. The others, which look for a recut, took 0.6 ms, and one
-in a hundred took over 4 ms. Those were nearly all scrawls or other characters, at up to 9 ms.
-Slips are only counted for a near tie, of the attempt or its recut, at under 0.01 ms for each name.
+that didn't look for a recut took 0.04 ms. The others took 0.6 ms, and one in a hundred took over 4
+ms. Those were nearly all scrawls or other characters, at up to 9 ms. Slips are only counted for a
+near tie, of the attempt or its recut, at under 0.01 ms for each name.
 
 A character of more than 32 strokes skips the sieve, and one of more than 100 skips the guesses, has
-no stroke excused and none read as drifted. The time and memory of one fit grow with drawn strokes times model strokes,
-which test/full-size.stet measures. Looking for a recut in 100 long scribbles takes most of a
-second. The package starts no threads, and judging doesn't change a coach, so a caller's threads can
-share one.
+no stroke excused and none read as drifted. The time and memory of one fit grow with drawn strokes
+times model strokes, which test/full-size.stet measures. Looking for a recut in 100 long scribbles
+takes most of a second. The package starts no threads, and judging doesn't change a coach, so a
+caller's threads can share one.
 
 ## What's proved
 These hold for every call that returns. The claims are on the calls in strokecoach.stet and on
@@ -253,7 +267,7 @@ The rules about pairs, faults and verdicts start from the drawing once it's **li
 means moved and scaled to lie over the model. **That each stroke is then read as the one that the
 learner meant isn't proved.** So a stroke that was left out may not be listed as missing, and a well
 copied one may be blamed for another's fault. Tests try unfinished characters, strays, and strokes
-that are gone over or at the wrong slant. REVIEWS.md has cases that go wrong.
+that are gone over, at the wrong slant or out of place together.
 
 **Distances**
 - The SIMD distance from each drawn stroke to each model stroke equals a plain sum of squares, taken
@@ -272,11 +286,15 @@ that are gone over or at the wrong slant. REVIEWS.md has cases that go wrong.
   degrees off stay paired is only tested.
 - No stroke is paired with a model stroke that it's a stub of. That a stroke which stops halfway
   stays paired is only tested.
+- No two paired strokes are tracings of one, by the limit above, in any score or in the feedback.
+  That strokes with the same points always meet that limit is only tested.
 - A stroke that lies on a model stroke is never read as another that it fits far worse, unless it
-  lies across the first or is a stub of it.
+  lies across the first, is a stub of it, or was found to have drifted.
 - A stroke is always paired with the model stroke that it lies on, if their slants and lengths allow
   it and any other partner for either is ruled out or fits far worse. But an earlier tracing of it
-  may take its place.
+  may take its place, it may be left out as a second tracing if it lies on another drawn stroke, and
+  drift may move either. **Finding which strokes have drifted is only tested**, though it's proved
+  that none has in an exact copy.
 - A stroke is listed as misshapen exactly when it's paired, has a flaw and isn't excused, and it's
   given the first flaw that applies. None is excused unless strokes are missing or extra. That exact
   copies are excused then, and others aren't, is only tested, and so is the order of the list.
@@ -327,7 +345,8 @@ call panics otherwise, and the proofs about pairs, scores and copies rely on tha
   full. That doesn't look for a recut, but judges the one that was found. A change to the rules has
   to be made there too.
 - Resampling, finding a stroke's length, its bend, and its slant or that it has none.
-- Which strokes are rings, and that where a ring begins changes no verdict or fault.
+- Which strokes are rings, that where a ring begins changes no verdict or fault, and that an oval is
+  cut into all of a box's strokes or none.
 - That candidates come in order, that no list has a name or a stroke twice, and the advice's words.
 
 Indexes and arithmetic that aren't proved safe are checked at run time. The thresholds were chosen

@@ -1,4 +1,6 @@
 # Reviews
+The bugs in both reviews below have since been fixed, and the owner has settled their questions. A
+recut is now looked for when every stroke is paired, and the other eight stay as they were built.
 
 ## 2027-01-08, of commit 0b3942b
 I called the built package from a program that isn't committed, with the 32 samples and 48 more
