@@ -50,7 +50,7 @@ pub fn drifted_pairs(
   found + found.flat_map(pair => seating.other_tracings(pair))
 }
 
-// Each drawn stroke is paired, and no model stroke is nearer to it.
+// Each drawn stroke is paired, and is no nearer to the partner of any other.
 pub spec fn are_all_nearest(pairs: [Pair], table: Table) -> Bool {
   (every i in 0..table.drawn_count {
     any pair in pairs { pair.drawn == i }
@@ -128,7 +128,7 @@ fn Seating.other_tracings(self, pair: Pair) -> List<Pair> {
 // Returns how far out of place one drawn stroke would be if the other were moved into its own, or
 // none unless the two pairs are in step. That takes like strokes, and a misstep that's close, and
 // less than the gap between the drawn strokes or between the model's.
-pub fn misstep(a: Pair, b: Pair, drawn: Drawing, model: Model, scale: Scale) -> Int? {
+fn misstep(a: Pair, b: Pair, drawn: Drawing, model: Model, scale: Scale) -> Int? {
   (first, second) = (model.strokes[a.model], model.strokes[b.model])
   gap = Offset.between(drawn.sums(a.drawn), drawn.sums(b.drawn))
   lined_up = Offset { x: gap.x * scale / unit_scale, y: gap.y * scale / unit_scale }
