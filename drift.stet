@@ -40,8 +40,6 @@ pub fn drifted_pairs(
 
   runs.sort_by(run => -seating.gain(run))
   for run in runs {
-    invariant if runs.is_empty() { found.is_empty() }
-
     if not run.any(a => found.any(b => a.drawn == b.drawn or a.model == b.model)) {
       found.extend(run)
     }

@@ -203,6 +203,12 @@ simd fn pair_up(take table: Table, drawn: Drawing, model: Model) -> Comparison {
 
     var found = pair_copies(table, [], again)
     drifted = drifted_pairs(found.pairs, again, table, drawn, model)
+
+    // In an exact copy, each stroke has its own model stroke at once, so nothing is tried again.
+    prove if is_perfect(old table, drawn, model) {
+      every i in 0..table.drawn_count { is_clear_copy(table, i, i) }
+    }
+
     prove if is_perfect(old table, drawn, model) {
       is_diagonal(found.pairs, table.drawn_count) and drifted.is_empty()
     }

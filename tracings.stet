@@ -4,7 +4,7 @@ import ./copies { max_overlap_distance }
 import ./overlay { Scale, unit_scale }
 import ./pairing { Pair, Table, is_one_to_one }
 import ./shape { Drawing, Model }
-import ./trace { either_way, only_a_repeat_is_at_no_distance, plain_either_way }
+import ./trace { either_way, plain_either_way }
 
 // Strokes count as two unless their model strokes are over this many times as far apart. A fixed
 // limit would either miss a shaky second tracing, or merge the bars of a crowded character.
@@ -26,7 +26,8 @@ pub simd fn second_tracings(
   best_first = pairs.sorted_by(each => table.at(each.drawn, each.model))
   prove is_one_to_one(best_first)
   for done, pair in best_first {
-    invariant every each in kept { best_first[..done].has(each) }
+    // So a pair that goes over a kept one has another drawn stroke.
+    invariant every each in kept { best_first[..done].has(each) and pairs.has(each) }
     invariant are_separate(kept, drawn, model, table.scale)
     invariant if again.is_empty() {
       kept == best_first[..done]
@@ -46,8 +47,6 @@ pub simd fn second_tracings(
     again.push(pair.drawn)
     prove pairs.has(first) and pairs.has(pair)
     for spare in 0..table.drawn_count {
-      invariant again.size > 0 and every i in again { lies_on_another(i, drawn) }
-
       if goes_over(Pair { ..pair, drawn: spare }, first, drawn, model, table.scale)
           and not pairs.any(other => other.drawn == spare) {
         again.push(spare)
@@ -96,8 +95,4 @@ pub spec fn lies_on_another(i: Size, drawn: Drawing) -> Bool {
 
 pub proof fn no_pair_goes_over_itself(pair: Pair, drawn: Drawing, model: Model, scale: Scale) {
   claim not is_gone_over(pair, pair, drawn, model, scale)
-
-  if model.strokes.get(pair.model) is some(stroke) {
-    only_a_repeat_is_at_no_distance(stroke.source, stroke.source)
-  }
 }

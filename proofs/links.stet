@@ -142,10 +142,6 @@ proof fn unpaired_strokes_are_reported(
   if faults.missing.size > 0 {
     prove any proper in model.origins { proper.index == faults.missing[0] }
   } else {
-    prove every j, _ in model.origins {
-      any pair in pairs { pair.model == j }
-    }
-
     pigeonhole(range_list(0, model.origins.size), j => j, pairs.map(pair => Int(pair.model)))
     numbers = faults.partners.map(partner => Int(partner else model.origins.size))
     if faults.extra.size == 0 {
