@@ -215,7 +215,7 @@ Small strokes in crowded characters do less well. To measure it, run
 | Slip | Careful (1) | Ordinary (1.5) | Very shaky (2) |
 |-|-|-|-|
 | Two or three strokes run together in order | 100% | 99.9% | 99.8% |
-| Any two run together, from either end | 99.7% | 99.5% | 99.0% |
+| Any two run together, from either end | 99.7% | 99.5% | 98.9% |
 | A stroke broken at a corner or near its middle | 99.0% | 96.8% | 92.7% |
 
 ## How it works
@@ -226,8 +226,8 @@ Small strokes in crowded characters do less well. To measure it, run
 3. SIMD code measures every drawn stroke against every model stroke, both ways (band.stet).
 4. The drawing is laid over the model by its clearest matches and measured again (shape.stet). If
    the numbers of strokes differ, it's also laid over by each guess at the longest stroke's partner.
-   The fit that could score highest is kept. If all but the longest stroke are exact copies, and that
-   fit mismatches them, they're laid over the model's instead.
+   The fit that could score highest is kept. If all but the longest stroke are exact copies, and
+   that fit mismatches them, they're laid over the model's instead.
 5. The strokes are paired for the highest score (pairing.stet), leaving out the pairs that lie
    across each other (slant.stet), have a stub (stub.stet) or would part a copy from its model
    (copies.stet). They're paired again if like strokes have drifted (drift.stet), or two are
