@@ -7,7 +7,9 @@ import ./joins { joins_for }
 import ./overlay { Moments, Overlay, unit_scale }
 import ./pairing { Pair }
 import ./sketch { Frame, radius, trace_of }
-import ./stencil { Change, Page, Slot, Stencil, StrokeSet, max_close_distance, set_of, vacant }
+import ./stencil {
+  Change, Page, Slot, Stencil, StrokeSet, max_close_distance, max_recut_strokes, set_of, vacant,
+}
 import ./trace { Trace }
 
 // How many of the first frames are corrected by the strokes that fitted in them, and tried again.
@@ -20,6 +22,7 @@ const min_frame_shift = radius / 16.0
 pub fn propose(strokes: [Stroke], slots: [Slot], pairs: [Pair]) -> List<Change> {
   require not strokes.is_empty() and not slots.is_empty()
   require strokes.all(stroke => not stroke.is_empty())
+  require max(strokes.size, slots.size) <= max_recut_strokes
 
   page = Page.of(strokes, slots.size)
   var plans = List<Plan>()
