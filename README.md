@@ -197,10 +197,13 @@ stroke that has over four fifths of its model's length is only joined if that ha
 
 A box in one stroke may begin anywhere, and may be left open by a fifth of a side. A ring that's
 closed to within about 4 is cut or joined in the same way wherever it was begun, and a straight line
-bridges its gap. **An oval for a box is cut into all of the box's strokes, or isn't cut**, because a
-ring's cut doesn't count if it leaves out a model stroke that the ring goes along. Nor is an oval
-cut if it's left open by over a sixteenth of a side, since the answer would depend on where its gap
-is. That's a ring within a twentieth of a side from a circle, with its box stretched to a square.
+bridges its gap. A rounded box that's left open by more than about 4 isn't well drawn, and a few
+places for its gap can stop it from being cut.
+
+**An oval for a box is cut into all of the box's strokes, or isn't cut**, because a ring's cut
+doesn't count if it leaves out a model stroke that the ring goes along. Nor is an oval cut if it's
+left open by over a sixteenth of a side, since the answer would depend on where its gap is. That's a
+ring within a twentieth of a side from a circle, with its box stretched to a square.
 
 No stroke is both cut and joined, and there's no recut if the attempt or the model has over 100
 strokes. The ink can't always settle where the pen should have been lifted. The pen's way may be
