@@ -92,6 +92,7 @@ pub fn badly_lifted(character: [Stroke], edit rng: random.Rng) -> List<Stroke> {
   in_any_way(strokes, edit rng)
 }
 
+// Shuffles the strokes, and reverses some.
 pub fn in_any_way(take strokes: List<Stroke>, edit rng: random.Rng) -> List<Stroke> {
   rng.shuffle(edit strokes)
   strokes.map(stroke => if rng.chance(0.3) { stroke.reversed() } else { stroke })

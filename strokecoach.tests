@@ -3,9 +3,9 @@ import random
 import ./bench/class
 import ./demo/characters { strokes }
 import ./demo/learner { handwrite }
-import ./generated { altered, any_family, any_oval, badly_lifted }
+import ./generated { altered, any_family, any_oval, badly_lifted, in_any_way }
 import ./plain
-import ./ward { all_models, model_of, review_of, ward_coach, with_stroke }
+import ./ward { all_models, model_of, redrawn, review_of, ward_coach }
 
 // A shaky sample that may have lost some strokes, and gained some from another character.
 fn any_attempt(edit rng: random.Rng) -> List<Stroke> {
@@ -13,12 +13,6 @@ fn any_attempt(edit rng: random.Rng) -> List<Stroke> {
   var drawn = samples[rng.below(samples.size)].1.filter(_ => rng.chance(0.9))
   drawn.append(samples[rng.below(samples.size)].1.filter(_ => rng.chance(0.1)))
   handwrite(drawn, 5.0 * rng.float(), edit rng)
-}
-
-fn scrambled(attempt: [Stroke], edit rng: random.Rng) -> List<Stroke> {
-  var redrawn = attempt.map(stroke => if rng.chance(0.3) { stroke.reversed() } else { stroke })
-  rng.shuffle(edit redrawn)
-  redrawn
 }
 
 // Forgets the order of a near tie's names, which depends on the way that the pen went.
@@ -88,7 +82,8 @@ test "the order and direction of strokes don't change what's recognized" (seed: 
   coach = ward_coach()
   var rng = random.new(seed)
   attempt = any_attempt(edit rng)
-  expect by_name(coach.recognize(scrambled(attempt, edit rng))) == by_name(coach.recognize(attempt))
+  expect by_name(coach.recognize(in_any_way(attempt, edit rng)))
+    == by_name(coach.recognize(attempt))
 }
 
 test "an exact copy of any model scores 1000, and has nothing to correct" (model: List<Stroke>) {
@@ -119,9 +114,9 @@ test "reordering changes no score, nor what's missing" (seed: u32) {
   coach = ward_coach()
   var rng = random.new(seed)
   attempt = any_attempt(edit rng)
-  redrawn = scrambled(attempt, edit rng)
+  reordered = in_any_way(attempt, edit rng)
   target = coach.recognize(attempt).candidates.first()?.name else "病"
-  (first, second) = (coach.review(target, attempt), coach.review(target, redrawn))
+  (first, second) = (coach.review(target, attempt), coach.review(target, reordered))
   expect first.score == second.score and by_name(first.recognition) == by_name(second.recognition)
   expect first.recognition == coach.recognize(attempt)
   expect first.recognition.candidates.all(each => each.name != target or each.score == first.score)
@@ -135,7 +130,7 @@ test "going over a stroke again makes the second tracing extra, even if it's the
 }
 
 test "a first tracing that lies across its model is the extra one" {
-  attempt = with_stroke("病", 4, "14,37 11,39") + strokes("12,38")
+  attempt = redrawn("病", 4, "14,37 11,39") + strokes("12,38")
   found = ward_coach().review("病", attempt).feedback
   expect found.extra == [3] and found.partners[10] == 3
 }
@@ -246,7 +241,7 @@ test "a stroke that lies across its model is one missing stroke and one extra" {
     ("心", 3, "60,22 44,34"),
   )
 
-  found = ward_coach().review(name, with_stroke(name, number, path))
+  found = ward_coach().review(name, redrawn(name, number, path))
   expect found.verdict == :wrong_strokes
   expect found.feedback.advice()
     == ["Stroke {number} of the model is missing.", "Your stroke {number} is extra."]
@@ -254,7 +249,7 @@ test "a stroke that lies across its model is one missing stroke and one extra" {
 
 test "a stroke lies across its model whenever it was drawn" {
   coach = ward_coach()
-  attempt = with_stroke("病", 4, "18,34 6,41")
+  attempt = redrawn("病", 4, "18,34 6,41")
   (forward, backward) = (coach.review("病", attempt), coach.review("病", attempt.reversed()))
   expect backward.score == forward.score and backward.recognition == forward.recognition
   expect backward.feedback.missing == [3] and backward.feedback.extra == [6]
@@ -263,12 +258,12 @@ test "a stroke lies across its model whenever it was drawn" {
 
 test "a stroke that's a little off, a tap and a tiny dot don't lie across their models" {
   (number, path) = each((10, "60,65 77,72"), (4, "12,38"), (4, "13,37 12,38"))
-  expect ward_coach().review("病", with_stroke("病", number, path)).advice()
+  expect ward_coach().review("病", redrawn("病", number, path)).advice()
     == ["This is 病, written correctly."]
 }
 
 test "a dot that's drawn from its other end is only reversed" {
-  found = ward_coach().review("病", with_stroke("病", 4, "16,44 9,32"))
+  found = ward_coach().review("病", redrawn("病", 4, "16,44 9,32"))
   expect found.score == 1000 and found.verdict == :wrong_direction
   expect found.feedback.advice() == ["Your stroke 4 is reversed. Start from its other end."]
 }
@@ -292,7 +287,7 @@ test "a tap or a flick in place of a bar is one missing stroke and one extra" {
     ("護", 8, "68,13"),
   )
 
-  expect ward_coach().review(name, with_stroke(name, number, path)).feedback.advice()
+  expect ward_coach().review(name, redrawn(name, number, path)).feedback.advice()
     == ["Stroke {number} of the model is missing.", "Your stroke {number} is extra."]
 }
 
@@ -416,7 +411,7 @@ test "a wrong dot is one missing stroke and one extra, and its neighbor isn't bl
   (name, number, path) =
     each(("診", 1, "24,8 16,16"), ("護", 11, "38,26 54,42"), ("護", 13, "65,24 74,29"))
 
-  found = ward_coach().review(name, with_stroke(name, number, path))
+  found = ward_coach().review(name, redrawn(name, number, path))
   expect found.verdict == :wrong_strokes
   expect found.feedback.advice()
     == ["Stroke {number} of the model is missing.", "Your stroke {number} is extra."]
@@ -424,18 +419,18 @@ test "a wrong dot is one missing stroke and one extra, and its neighbor isn't bl
 
 test "a wrong dot isn't passed for being drawn after its neighbor, from its other end" {
   coach = ward_coach()
-  var attempt = with_stroke("診", 1, "16,16 24,8")
+  var attempt = redrawn("診", 1, "16,16 24,8")
   attempt.swap(0, 1)
   found = coach.review("診", attempt)
   expect found.verdict == :wrong_strokes
   expect found.feedback.advice() == ["Stroke 1 of the model is missing.", "Your stroke 2 is extra."]
 
-  in_order = coach.review("診", with_stroke("診", 1, "24,8 16,16"))
+  in_order = coach.review("診", redrawn("診", 1, "24,8 16,16"))
   expect found.score == in_order.score and found.recognition == in_order.recognition
 }
 
 test "a wrong dot's neighbor isn't blamed for being a little off" {
-  var attempt = with_stroke("診", 1, "24,8 16,16")
+  var attempt = redrawn("診", 1, "24,8 16,16")
   attempt[1] = strokes("5,25 37,24")[0]
   found = ward_coach().review("診", attempt)
   expect found.verdict == :wrong_strokes
@@ -444,7 +439,7 @@ test "a wrong dot's neighbor isn't blamed for being a little off" {
 
 test "strokes that really are swapped are named, with or without a wrong dot" {
   coach = ward_coach()
-  var attempt = with_stroke("診", 1, "24,8 16,16")
+  var attempt = redrawn("診", 1, "24,8 16,16")
   attempt.swap(10, 11)
   found = coach.review("診", attempt)
   expect found.verdict == :wrong_strokes
@@ -463,7 +458,7 @@ test "strokes that really are swapped are named, with or without a wrong dot" {
 }
 
 test "a slanted dot that's drawn level or upright is passed" {
-  attempt = with_stroke("診", 1, each("14,12 26,12", "20,6 20,18"))
+  attempt = redrawn("診", 1, each("14,12 26,12", "20,6 20,18"))
   expect ward_coach().review("診", attempt).verdict == :correct
 }
 
@@ -563,7 +558,7 @@ test "a wrong dot gets no other stroke of shaky writing blamed" {
   (name, number, path) =
     each(("診", 1, "24,8 16,16"), ("護", 11, "38,26 54,42"), ("護", 13, "65,24 74,29"))
 
-  (model, attempt) = (model_of(name), with_stroke(name, number, path))
+  (model, attempt) = (model_of(name), redrawn(name, number, path))
   var rng = random.new(5)
   for _ in 0..100 {
     found = review_of(model, handwrite(attempt, 1.5, edit rng)).feedback
@@ -586,7 +581,7 @@ test "a stroke that's drawn twice doesn't stand in for one that was left out" {
 
 test "a second tracing of one bar isn't taken for a first tracing of the next" {
   // Stroke 16 is drawn twice, and stroke 17 is close to it.
-  var attempt = with_stroke("護", 17, "49,47 86,46")
+  var attempt = redrawn("護", 17, "49,47 86,46")
   attempt.insert(16, strokes("49,41 87,40")[0])
   expect ward_coach().review("護", attempt).feedback.advice() == ["Your stroke 17 is extra."]
 }
@@ -625,7 +620,7 @@ test "one badly shaped stroke makes a character misshapen, and leaves its score 
     ("薬", 13, "9,76 50,40 91,74", 975, "should be straighter"),
   )
 
-  found = ward_coach().review(name, with_stroke(name, number, path))
+  found = ward_coach().review(name, redrawn(name, number, path))
   expect found.score == score and found.verdict == :misshapen
   expect found.feedback.misshapen == [number - 1]
   expect found.advice() == [
@@ -636,7 +631,7 @@ test "one badly shaped stroke makes a character misshapen, and leaves its score 
 
 test "a misshapen stroke is named along with the other faults" {
   coach = ward_coach()
-  var attempt = with_stroke("薬", 6, "39,33 61,57")
+  var attempt = redrawn("薬", 6, "39,33 61,57")
   unfinished = coach.review("薬", attempt[..15])
   expect unfinished.verdict == :wrong_strokes
   expect unfinished.advice()[1..]
@@ -659,7 +654,7 @@ test "a rounded corner, a straight sweep, a lost hook and a rough dot are all pa
     ("病", 4, "6,26 20,50"),
   )
 
-  expect ward_coach().review(name, with_stroke(name, number, path)).advice()
+  expect ward_coach().review(name, redrawn(name, number, path)).advice()
     == ["This is {name}, written correctly."]
 }
 
@@ -715,7 +710,7 @@ test "a misshapen stroke is still listed in an unfinished character, or beside a
   (name, number, path) =
     each(("口", 2, "21,28 75,78"), ("右", 4, "36,58 76,90"), ("病", 4, "-1,14 27,62"))
 
-  whole = with_stroke(name, number, path)
+  whole = redrawn(name, number, path)
   expect ward_coach().review(name, whole[1..]).feedback.misshapen == [number - 2]
   expect ward_coach().review(name, whole + strokes("90,96 99,99")).feedback.misshapen
     == [number - 1]
@@ -749,13 +744,13 @@ test "a ring that's begun at the top is correct, if it's closed, left open or ov
     "84,12 90,14 92,20 90,26 84,28 78,26 76,20 78,14 84,12 87,13",
   )
 
-  found = ward_coach().review("パ", with_stroke("パ", 3, path))
+  found = ward_coach().review("パ", redrawn("パ", 3, path))
   expect found.recognition.reading == :clear("パ") and found.verdict == :correct
 }
 
 test "a ring that goes round the other way is only reversed" {
   coach = ward_coach()
-  var attempt = with_stroke("パ", 3, ring_from_the_top)
+  var attempt = redrawn("パ", 3, ring_from_the_top)
   forward = coach.review("パ", attempt)
   attempt[2].reverse()
   backward = coach.review("パ", attempt)
@@ -767,7 +762,7 @@ test "a ring that goes round the other way is only reversed" {
 test "a teacher's ring may begin at the top too" {
   var coach = Coach.new()
   for (name, model) in all_models() {
-    coach.teach(name, if name == "パ" { with_stroke("パ", 3, ring_from_the_top) } else { model })
+    coach.teach(name, if name == "パ" { redrawn("パ", 3, ring_from_the_top) } else { model })
   }
 
   expect coach.review("パ", model_of("パ")).advice() == ["This is パ, written correctly."]

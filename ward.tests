@@ -44,28 +44,37 @@ const voiced_paths: List<(Text, Text)> = [
   ("ブ", "14,26 74,24 62,62 28,88 / 76,10 82,21 / 87,6 93,17"),
 ]
 
-pub fn all_models() -> List<(Text, List<Stroke>)> {
-  paths = crowded_paths + kana_paths + voiced_paths
-  characters.all() + paths.map(((name, path)) => (name, strokes(path)))
-}
+const more_paths = crowded_paths + kana_paths + voiced_paths
 
-pub fn ward_coach() -> Coach {
-  var coach = Coach.new()
-  for (name, model) in all_models() { coach.teach(name, model) }
-  coach
+pub fn all_models() -> List<(Text, List<Stroke>)> {
+  characters.all() + more_paths.map(((name, path)) => (name, strokes(path)))
 }
 
 pub fn model_of(name: Str) -> List<Stroke> {
   all_models().first_where(((each, _)) => each == name)?.1 else panic("no such sample")
 }
 
-// Returns an exact copy of a sample, but for one stroke, which is counted from 1 as in the advice.
-pub fn with_stroke(name: Str, number: Size, path: Str) -> List<Stroke> {
-  var attempt = model_of(name)
-  attempt[number - 1] = strokes(path)[0]
-  attempt
+// Returns a coach that knows the 32 samples, and the characters above that are named in `also`.
+pub fn sample_coach(also: [Text] = []) -> Coach {
+  var coach = Coach.new()
+  for (name, model) in characters.all() { coach.teach(name, model) }
+  for (name, path) in more_paths {
+    if also.has(name) { coach.teach(name, strokes(path)) }
+  }
+
+  coach
 }
 
+pub fn ward_coach() -> Coach { sample_coach(more_paths.map(((name, _)) => name)) }
+
+// Returns an exact copy of a model, with a path in place of stroke `first`, or of all the strokes
+// from there to `last`. They're counted from 1, as in the advice.
+pub fn redrawn(name: Str, first: Size, path: Str, last: Size? = none) -> List<Stroke> {
+  model = model_of(name)
+  model[..first - 1] + strokes(path) + model[last else first..]
+}
+
+// Reviews an attempt with a coach that knows nothing but this model, as "a".
 pub fn review_of(model: [Stroke], attempt: [Stroke]) -> Review {
   var coach = Coach.new()
   coach.teach("a", model)

@@ -2,7 +2,7 @@
 
 import strokecoach { Point, Stroke }
 import ../demo/characters { strokes }
-import ../ward { model_of, review_of, ward_coach, with_stroke }
+import ../ward { model_of, redrawn, review_of, ward_coach }
 
 fn own_numbers(count: Size) -> List<Size?> { List.filled_by(count, at => at) }
 
@@ -33,7 +33,7 @@ test "the bars of a box that's drawn low keep their places" {
 }
 
 test "a turned stroke doesn't get two exact dots read as each other" {
-  found = ward_coach().review("じ", with_stroke("じ", 1, "16,72 72,74 92,66 94,48 74,24")).feedback
+  found = ward_coach().review("じ", redrawn("じ", 1, "16,72 72,74 92,66 94,48 74,24")).feedback
   expect found.partners == [none, 1, 2]
   expect found.advice() == ["Stroke 1 of the model is missing.", "Your stroke 1 is extra."]
 }
@@ -75,7 +75,7 @@ test "a dot that's out of place and gone over is read by its first tracing" {
 }
 
 test "a bar that's crowded against a copy doesn't push it into the place of one that was left out" {
-  attempt = with_stroke("薬", 8, each("40,41 60,40", "42,41 62,40"))
+  attempt = redrawn("薬", 8, each("40,41 60,40", "42,41 62,40"))
   expect ward_coach().review("薬", attempt).feedback.advice()
     == ["Stroke 8 of the model is missing.", "Your stroke 8 is extra."]
 }

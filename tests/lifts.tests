@@ -5,22 +5,7 @@ import strokecoach { Coach, Point, Review, Stroke }
 import ../bench/slips { Kind, Slip, is_named }
 import ../demo/characters { strokes }
 import ../demo/learner { handwrite }
-
-fn sample_coach() -> Coach {
-  var coach = Coach.new()
-  for (name, model) in characters.all() { coach.teach(name, model) }
-  coach
-}
-
-fn sample(name: Str) -> List<Stroke> {
-  characters.all().first_where(((each, _)) => each == name)?.1 else panic("no such sample")
-}
-
-// Returns a sample with a path in place of its strokes `first` to `last`, which count from 1.
-fn redrawn(name: Str, first: Size, last: Size, path: Str) -> List<Stroke> {
-  model = sample(name)
-  model[..first - 1] + strokes(path) + model[last..]
-}
+import ../ward { model_of, redrawn, sample_coach }
 
 // Returns the advice after its first sentence.
 fn lift_advice(found: Review) -> List<Text> {
@@ -38,7 +23,7 @@ fn keep(drawn: Str, model: Int) -> Text {
 }
 
 test "a corner in two strokes is joined, and the review's own answers are about them as drawn" {
-  found = sample_coach().review("日", redrawn("日", 2, 2, "29,16 72,14 / 72,14 72,88"))
+  found = sample_coach().review("日", redrawn("日", 2, "29,16 72,14 / 72,14 72,88"))
   expect lift_advice(found) == [keep("2 and 3", 2)]
   expect found.recut is some(recut)
     and recut.strokes.size == 4
@@ -56,21 +41,21 @@ test "strokes are joined in any order and direction, over gaps, and at a hook" {
     ("一", 1, 1, "10,52 54,50 / 48,50 90,49", "1 and 2", 1),
   )
 
-  found = sample_coach().review(name, redrawn(name, first, last, path))
+  found = sample_coach().review(name, redrawn(name, first, path, last))
   expect lift_advice(found) == [keep(drawn, model)]
 }
 
 test "a recut's near tie is named" {
-  attempt = redrawn("力", 1, 1, "18,35 80,32 / 80,32 76,66 66,90 54,82")
+  attempt = redrawn("力", 1, "18,35 80,32 / 80,32 76,66 66,90 54,82")
   expect lift_advice(sample_coach().review("力", attempt))
     == ["It could be read as 力 or カ.", keep("1 and 2", 1)]
 }
 
 test "a stroke that's left out, a tap and a stroke that's gone over aren't recut" {
   (name, attempt, fault) = each(
-    ("日", copy sample("日")[..3], "Stroke 4 of the model is missing."),
-    ("日", sample("日") + strokes("72,88"), "Your stroke 5 is extra."),
-    ("木", sample("木") + [sample("木")[1]], "Your stroke 5 is extra."),
+    ("日", copy model_of("日")[..3], "Stroke 4 of the model is missing."),
+    ("日", model_of("日") + strokes("72,88"), "Your stroke 5 is extra."),
+    ("木", model_of("木") + [model_of("木")[1]], "Your stroke 5 is extra."),
   )
 
   found = sample_coach().review(name, attempt)
@@ -83,8 +68,8 @@ test "an exact copy of a sample is never recut, whichever was asked for" {
     for (target, _) in characters.all() { expect coach.review(target, model).recut is none }
   }
 
-  expect coach.review("目", sample("日")).verdict == :wrong_character
-  expect coach.review("日", sample("目")).verdict == :wrong_character
+  expect coach.review("目", model_of("日")).verdict == :wrong_character
+  expect coach.review("日", model_of("目")).verdict == :wrong_character
 }
 
 const two_in_one = "25,30 75,28 10,74 90,72"
@@ -101,7 +86,7 @@ test "bars in one stroke are cut from either end, though their own score is 0" {
 }
 
 test "a recut's strokes leave out the pen's way between them" {
-  expect sample_coach().review("二", strokes(two_in_one)).recut?.strokes == sample("二")
+  expect sample_coach().review("二", strokes(two_in_one)).recut?.strokes == model_of("二")
 }
 
 test "a stroke is cut among others, with or without a way between its pieces" {
@@ -110,12 +95,12 @@ test "a stroke is cut among others, with or without a way between its pieces" {
     ("口", 1, 3, "20,26 25,76 76,72 / 21,28 80,26 75,78", "1 and 3"),
   )
 
-  found = sample_coach().review(name, redrawn(name, first, last, path))
+  found = sample_coach().review(name, redrawn(name, first, path, last))
   expect lift_advice(found) == [lift(first, models)]
 }
 
 test "a cut and a join are named among the other faults, by the strokes as drawn" {
-  model = sample("病")
+  model = model_of("病")
   attempt = model[1..3]
     + strokes("9,32 16,44 6,65 25,54")
     + [model[5].reversed(), model[6]]
@@ -132,10 +117,11 @@ test "a cut and a join are named among the other faults, by the strokes as drawn
 
 test "two wrong lifts are named, though they leave as many strokes as the model has" {
   coach = sample_coach()
-  attempt = redrawn("薬", 3, 6, "66,5 63,24 52,23 46,32 / 38,32 39,58 / 39,33 62,32 / 62,32 61,57")
+  attempt =
+    redrawn("薬", 3, "66,5 63,24 52,23 46,32 / 38,32 39,58 / 39,33 62,32 / 62,32 61,57", last: 6)
   expect lift_advice(coach.review("薬", attempt)) == [lift(3, "3 and 4"), keep("5 and 6", 6)]
 
-  other = redrawn("薬", 6, 8, "39,33 62,32 / 62,32 61,57 / 40,45 60,44 40,56 60,55")
+  other = redrawn("薬", 6, "39,33 62,32 / 62,32 61,57 / 40,45 60,44 40,56 60,55", last: 8)
   expect lift_advice(coach.review("薬", other)) == [keep("6 and 7", 6), lift(8, "7 and 8")]
 }
 
@@ -154,7 +140,7 @@ test "whichever two strokes are run together and whichever other is broken, ther
 }
 
 test "a stroke that's only misshapen isn't recut" {
-  found = sample_coach().review("薬", redrawn("薬", 6, 6, "39,33 61,57"))
+  found = sample_coach().review("薬", redrawn("薬", 6, "39,33 61,57"))
   expect found.recut is none and found.advice()[1..] == ["Your stroke 6 should bend."]
 }
 
@@ -187,7 +173,7 @@ test "a box in one stroke is cut, wherever it's begun" {
     ("右", 3, "35,57 38,89 76,88 79,56 36,58", "3, 4 and 5"),
   )
 
-  found = sample_coach().review(name, redrawn(name, first, first + 2, path))
+  found = sample_coach().review(name, redrawn(name, first, path, last: first + 2))
   expect lift_advice(found) == [lift(first, models)] and found.recognition.reading == :unreadable
 }
 
@@ -236,7 +222,7 @@ test "a crowded character in a single stroke is cut back into its model" {
 
 test "a stray that carries on from an exact copy isn't joined to it" {
   (name, path) = each(("人", "92,87 102,91"), ("入", "10,87 -4,99"), ("一", "90,49 98,53"))
-  expect sample_coach().review(name, sample(name) + strokes(path)).recut is none
+  expect sample_coach().review(name, model_of(name) + strokes(path)).recut is none
 }
 
 test "no zigzag is cut into a crowded character" (seed: u32) {
@@ -251,7 +237,7 @@ test "no zigzag is cut into a crowded character" (seed: u32) {
 }
 
 test "many strokes are cut at once" {
-  model = sample("薬")
+  model = model_of("薬")
   attempt = List.filled_by(8, at => model[2 * at] + model[2 * at + 1])
   expect lift_advice(sample_coach().review("薬", attempt))
     == List.filled_by(8, at => lift(at + 1, "{2 * at + 1} and {2 * at + 2}"))
@@ -316,7 +302,7 @@ test "a recut counts exactly if it scores over 20 more than the attempt does for
   var leads = Set<Int>()
   for shift in 0..150 {
     var coach = Coach.new()
-    coach.teach("二", sample("二"))
+    coach.teach("二", model_of("二"))
     coach.teach("Z", strokes("250,300 {750 + shift},280 100,740 900,720"))
     lead = 1000 - coach.review("Z", attempt).score
     expect (coach.review("二", attempt).recut is not none) == (lead > 20)
@@ -327,14 +313,14 @@ test "a recut counts exactly if it scores over 20 more than the attempt does for
 }
 
 test "a tap in the gap isn't joined" {
-  attempt = redrawn("十", 2, 2, "50,10 50,48 / 50,51 / 50,54 50,92")
+  attempt = redrawn("十", 2, "50,10 50,48 / 50,51 / 50,54 50,92")
   expect lift_advice(sample_coach().review("十", attempt))
     == [keep("2 and 4", 2), "Your stroke 3 is extra."]
 }
 
 test "halves aren't joined if the whole stroke is there too, whichever came first" {
   (whole, halves) = ("50,10 50,92", "50,10 50,50 / 50,50 50,92")
-  attempt = redrawn("十", 2, 2, each("{whole} / {halves}", "{halves} / {whole}"))
+  attempt = redrawn("十", 2, each("{whole} / {halves}", "{halves} / {whole}"))
   expect sample_coach().review("十", attempt).recut is none
 }
 
@@ -352,7 +338,7 @@ test "a model's ring is joined from arcs, and cut from the stroke before, wherev
 
 test "a long scribble in the gap is neither cut nor joined" {
   scribble = List.filled_by(100, k => Point { x: i32(47 + k % 2 * 6), y: i32(48 + k / 20) })
-  attempt = redrawn("十", 2, 2, "50,10 50,48 / 50,54 50,92") + [scribble]
+  attempt = redrawn("十", 2, "50,10 50,48 / 50,54 50,92") + [scribble]
   expect lift_advice(sample_coach().review("十", attempt))
     == [keep("2 and 3", 2), "Your stroke 4 is extra."]
 }

@@ -5,18 +5,7 @@ import strokecoach { Coach, Reading, Recognition, Stroke }
 import ../demo/characters { strokes }
 import ../demo/learner { handwrite }
 import ../generated { altered, any_family, badly_lifted, in_any_way }
-
-// Knows the samples, and these too.
-fn coach_with(paths: [(Str, Str)]) -> Coach {
-  var coach = Coach.new()
-  for (name, model) in characters.all() { coach.teach(name, model) }
-  for (name, path) in paths { coach.teach(name, strokes(path)) }
-  coach
-}
-
-fn sample(name: Str) -> List<Stroke> {
-  characters.all().first_where(((each, _)) => each == name)?.1 else panic("no such sample")
-}
+import ../ward { model_of, redrawn, sample_coach }
 
 fn likely(found: Recognition) -> Text {
   found.candidates.map(each => "{each.name} {each.score}").join(", ")
@@ -28,12 +17,12 @@ const swept_up = "20,23 38,42 / 26,86 62,62 83,26"
 
 test "the way of the long stroke puts ソ or ン first, and leaves the likely characters alone" {
   (path, first, second) = each((swept_down, "ソ", "ン"), (swept_up, "ン", "ソ"))
-  found = coach_with([]).recognize(strokes(path))
+  found = sample_coach().recognize(strokes(path))
   expect found.reading == :near_tie([first, second]) and likely(found) == "ン 950, ソ 948"
 }
 
 test "the advice has the same order, whichever character was asked for" {
-  (coach, attempt) = (coach_with([]), strokes(swept_down))
+  (coach, attempt) = (sample_coach(), strokes(swept_down))
   expect coach.review("ソ", attempt).advice()
     == ["The strokes are right for ソ.", "It could be read as ソ or ン."]
 
@@ -48,10 +37,10 @@ test "the advice has the same order, whichever character was asked for" {
 }
 
 fn thousand_coach() -> Coach {
-  coach_with([
-    ("千", "72,10 50,19 24,24 / 10,50 90,47 / 50,20 50,94"),
-    ("干", "22,18 78,16 / 10,50 90,47 / 50,18 50,94"),
-  ])
+  var coach = sample_coach()
+  coach.teach("千", strokes("72,10 50,19 24,24 / 10,50 90,47 / 50,20 50,94"))
+  coach.teach("干", strokes("22,18 78,16 / 10,50 90,47 / 50,18 50,94"))
+  coach
 }
 
 test "the way of the top stroke puts 千 or 干 first" {
@@ -81,15 +70,15 @@ test "in shaky writing with a slant halfway between, the one that was meant is n
 }
 
 test "equal slips leave the higher score first" {
-  coach = coach_with([])
-  expect coach.recognize(sample("力")).reading == :near_tie(["力", "カ"])
-  expect coach.recognize(sample("カ").reversed()).reading == :near_tie(["カ", "力"])
+  coach = sample_coach()
+  expect coach.recognize(model_of("力")).reading == :near_tie(["力", "カ"])
+  expect coach.recognize(model_of("カ").reversed()).reading == :near_tie(["カ", "力"])
 }
 
 test "a slip doesn't turn a clear reading into a near tie" {
-  var attempt = sample("ソ")
+  var attempt = model_of("ソ")
   attempt[1].reverse()
-  found = coach_with([]).review("ソ", attempt)
+  found = sample_coach().review("ソ", attempt)
   expect found.recognition.reading == :clear("ソ") and found.verdict == :wrong_direction
 }
 
@@ -99,7 +88,10 @@ fn slips(coach: Coach, name: Str, attempt: [Stroke]) -> Int {
 }
 
 fn crosses_coach() -> Coach {
-  coach_with([("plus", "50,10 50,92 / 10,46 90,44"), ("cross", "50,92 50,10 / 90,44 10,46")])
+  var coach = sample_coach()
+  coach.teach("plus", strokes("50,10 50,92 / 10,46 90,44"))
+  coach.teach("cross", strokes("50,92 50,10 / 90,44 10,46"))
+  coach
 }
 
 test "a stroke that's reversed and out of order is two slips, and a dead heat goes by name" {
@@ -117,8 +109,7 @@ test "a stroke that's reversed and out of order is two slips, and a dead heat go
 }
 
 test "extra strokes aren't slips" {
-  (coach, sun) = (coach_with([]), sample("日"))
-  attempt = sun[..1] + strokes("29,16 72,14 / 72,14 72,88") + sun[2..]
+  (coach, attempt) = (sample_coach(), redrawn("日", 2, "29,16 72,14 / 72,14 72,88"))
   expect coach.recognize(attempt).reading == :near_tie(["三", "日", "左"])
   expect ["三", "日", "左"].map(name => slips(coach, name, attempt)) == [0, 0, 2]
 }
@@ -133,7 +124,7 @@ test "a recut's near tie goes by the way of its cut or joined strokes, as if it 
     ("ン", "20,23 38,42 26,86 62,62 83,26", "ン", "ソ"),
   )
 
-  coach = coach_with([])
+  coach = sample_coach()
   found = coach.review(target, strokes(path))
   recut = found.recut else panic("there's no recut")
   expect recut.reading == :near_tie([first, second])

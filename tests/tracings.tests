@@ -4,13 +4,13 @@ import random
 import strokecoach { Coach, Point }
 import ../demo/characters { strokes }
 import ../generated { altered, any_character }
-import ../ward { all_models, model_of, review_of, ward_coach, with_stroke }
+import ../ward { all_models, model_of, redrawn, review_of, ward_coach }
 
 test "a stroke that's gone over doesn't pass for the next one too" {
   (name, number, path) =
     each(("バ", 4, "72,16 78,28"), ("バ", 4, "71,16 77,28"), ("手", 3, "24,42 80,39"))
 
-  found = ward_coach().review(name, with_stroke(name, number, path))
+  found = ward_coach().review(name, redrawn(name, number, path))
   expect found.verdict == :wrong_strokes
   expect found.advice()[1..]
     == ["Stroke {number} of the model is missing.", "Your stroke {number} is extra."]
