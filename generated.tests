@@ -1,13 +1,53 @@
-// Characters and attempts for comparing the tuned code with the plain version. They favor what real
-// handwriting lacks: ties, taps, far strays, huge coordinates and many strokes.
+// Random characters, strokes and attempts, for any test to use.
 
 import math { tau }
 import random
-import ./demo/characters
+import ./demo/characters { placed }
 import ./demo/learner { handwrite }
 import ./ink { Point, Stroke }
 
-pub fn any_character(edit rng: random.Rng) -> List<Stroke> {
+// A shaky sample that may have lost some strokes, and gained some from another character.
+pub fn any_attempt(edit rng: random.Rng) -> List<Stroke> {
+  samples = characters.all()
+  var drawn = samples[rng.below(samples.size)].1.filter(_ => rng.chance(0.9))
+  drawn.append(samples[rng.below(samples.size)].1.filter(_ => rng.chance(0.1)))
+  handwrite(drawn, 5.0 * rng.float(), edit rng)
+}
+
+// One, four or nine samples in a square, which have up to about 80 strokes, on a grid of 9000.
+pub fn any_tiled_character(edit rng: random.Rng) -> List<Stroke> {
+  side = i32(rng.between(1, 3))
+  size = 9000 / side
+  var character = List<Stroke>()
+  for at, (_, part) in rng.sample(characters.all(), side * side) {
+    character.append(placed(part, i32(at) % side * size, i32(at) / side * size, size, size))
+  }
+
+  character
+}
+
+// A straight stroke on that grid, which is longer than a tiny dot.
+pub data Bar { x: Int, y: Int, length: Int, degrees: Int }
+
+pub fn any_bar(max_length: Int, edit rng: random.Rng) -> Bar {
+  Bar {
+    x: rng.between(2000, 7000),
+    y: rng.between(2000, 7000),
+    length: rng.between(280, if rng.chance(0.5) { 400 } else { max_length }),
+    degrees: rng.below(360),
+  }
+}
+
+pub fn Bar.turned_by(self, degrees: Int) -> Stroke {
+  angle = F64(@degrees + degrees).to_radians()
+  reach = F64(@length) / 2.0
+  dx = (reach * angle.cos()).to_int() else panic("a bar is finite")
+  dy = (reach * angle.sin()).to_int() else panic("a bar is finite")
+  [Point { x: i32(@x - dx), y: i32(@y - dy) }, Point { x: i32(@x + dx), y: i32(@y + dy) }]
+}
+
+// This favors what real handwriting lacks: ties, taps, huge coordinates and many strokes.
+pub fn any_odd_character(edit rng: random.Rng) -> List<Stroke> {
   match rng.below(4) {
     0 => scribble(rng.between(1, 6), edit rng)
     1 => scribble(rng.between(1, 40), edit rng)
@@ -100,7 +140,7 @@ pub fn in_any_way(take strokes: List<Stroke>, edit rng: random.Rng) -> List<Stro
 
 // Returns characters that are each a look-alike of an earlier one.
 pub fn any_family(count: Size, edit rng: random.Rng) -> List<List<Stroke>> {
-  var family: List<List<Stroke>> = [any_character(edit rng)]
+  var family: List<List<Stroke>> = [any_odd_character(edit rng)]
   while family.size < count {
     family.push(altered(family[rng.below(family.size)], edit rng))
   }

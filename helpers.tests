@@ -1,3 +1,5 @@
+// Small helpers for making strokes and traces, for any test to use.
+
 import random
 import ./form { Form }
 import ./ink { Point, Stroke }
@@ -10,6 +12,14 @@ import ./trace { Trace }
 pub fn pen(numbers: [i32]) -> Stroke {
   List.filled_by(numbers.size / 2, at => Point { x: numbers[2 * at], y: numbers[2 * at + 1] })
 }
+
+// Makes a character this many times as large, and then moves it.
+pub fn enlarged(character: [Stroke], times: i32, right: i32 = 0, down: i32 = 0) -> List<Stroke> {
+  character.map(stroke => stroke.map(p => Point { x: times * p.x + right, y: times * p.y + down }))
+}
+
+// Goes the same way round the same points as a stroke that ends at its start, from another of them.
+pub fn begun_at(stroke: Stroke, start: Size) -> Stroke { stroke[start..] + stroke[1..start + 1] }
 
 // Returns a trace's positions, and then its headings.
 pub fn features(trace: Trace) -> List<Int> {

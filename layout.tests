@@ -1,6 +1,6 @@
 import random
 import ./band { Folded }
-import ./generated { any_character }
+import ./generated { any_odd_character }
 import ./helpers { features, squares_apart }
 import ./sketch { sketch }
 import ./trace { Trace }
@@ -74,7 +74,7 @@ fn both_distances(a: Trace, b: Trace) -> (F64, F64) {
 
 test "strokes are at least as far apart as their places, and just as far from a tap" (seed: u32) {
   var rng = random.new(seed)
-  traces = sketch(any_character(edit rng)).traces
+  traces = sketch(any_odd_character(edit rng)).traces
   tap = Trace { positions: [i16(rng.between(-200, 200)); 32], headings: [0; 32] }
   for trace in traces {
     (places, positions) = both_distances(trace, traces[0])

@@ -1,10 +1,10 @@
 import ./demo/characters { strokes }
-import ./helpers { slots_for }
+import ./helpers { enlarged, slots_for }
 
 // Returns the drawn strokes and the model strokes of each change that's proposed for 口.
 fn changes_for(path: Str) -> List<(List<Size>, List<Size>)> {
   slots = slots_for(strokes("20,26 25,80 / 21,28 80,26 75,78 / 26,74 76,72"))
-  elsewhere = strokes(path).map(stroke => stroke.map(p => Point { x: 7 * p.x - 900, y: 7 * p.y }))
+  elsewhere = enlarged(strokes(path), 7, right: -900)
   propose(elsewhere, slots, [])
     .map(change => (change.sources.map(each => each.drawn), change.pieces.map(each => each.model)))
     .sorted()

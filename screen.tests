@@ -1,7 +1,7 @@
 import random
 import ./band { bands_of }
 import ./demo/characters
-import ./generated { altered, any_character }
+import ./generated { altered, any_odd_character }
 import ./helpers { any_trace, plain_move }
 import ./shape { distances }
 import ./sketch { Sketch, sketch }
@@ -15,7 +15,7 @@ fn passes_at_its_estimate(first: Sketch, second: Sketch) -> Bool {
 
 test "no look-alike is ruled out at a score that it could reach" (seed: u32) {
   var rng = random.new(seed)
-  character = any_character(edit rng)
+  character = any_odd_character(edit rng)
   expect passes_at_its_estimate(
     sketch(altered(character, edit rng)),
     sketch(altered(character, edit rng)),

@@ -1,7 +1,7 @@
 import random
 import ./demo/characters
 import ./demo/learner { handwrite }
-import ./generated { altered, any_character, any_family }
+import ./generated { altered, any_odd_character, any_family }
 import ./helpers { any_trace, features, squares_apart }
 import ./ink { Point }
 import ./layout { Place }
@@ -69,7 +69,7 @@ fn Sifting.of(attempt: Sketch, proper: Sketch) -> Sifting? {
 fn any_look_alikes(seed: u32) -> (Sketch, Sketch) {
   var rng = random.new(seed)
   if rng.chance(0.5) {
-    character = any_character(edit rng)
+    character = any_odd_character(edit rng)
     return (sketch(altered(character, edit rng)), sketch(character))
   }
 

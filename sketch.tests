@@ -1,5 +1,5 @@
 import random
-import ./generated { altered, any_character }
+import ./generated { altered, any_odd_character }
 import ./helpers { features, pen }
 import ./ink { Point, arrange }
 import ./plain
@@ -87,7 +87,7 @@ test "a tiny dot is one that's under a sixteenth of the character's radius" {
 
 test "traces and slants match the plain version" (seed: u32) {
   var rng = random.new(seed)
-  strokes = altered(any_character(edit rng), edit rng)
+  strokes = altered(any_odd_character(edit rng), edit rng)
   found = sketch(arrange(strokes))
   for at, mark in plain.marks(strokes) {
     expect features(found.traces[at]) == mark.trace.list()

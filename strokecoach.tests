@@ -3,17 +3,13 @@ import random
 import ./bench/class
 import ./demo/characters { strokes }
 import ./demo/learner { handwrite }
-import ./generated { altered, any_family, any_oval, badly_lifted, in_any_way }
+import ./generated {
+  Bar, altered, any_attempt, any_bar, any_family, any_oval, any_tiled_character, badly_lifted,
+  in_any_way,
+}
+import ./helpers { begun_at, enlarged }
 import ./plain
 import ./ward { all_models, model_of, redrawn, review_of, ward_coach }
-
-// A shaky sample that may have lost some strokes, and gained some from another character.
-fn any_attempt(edit rng: random.Rng) -> List<Stroke> {
-  samples = characters.all()
-  var drawn = samples[rng.below(samples.size)].1.filter(_ => rng.chance(0.9))
-  drawn.append(samples[rng.below(samples.size)].1.filter(_ => rng.chance(0.1)))
-  handwrite(drawn, 5.0 * rng.float(), edit rng)
-}
 
 // Forgets the order of a near tie's names, which depends on the way that the pen went.
 fn by_name(found: Recognition) -> Recognition {
@@ -50,7 +46,7 @@ test "a shaky ring is passed, whichever corner it's begun at" {
   coach = ward_coach()
   var rng = random.new(8), attempt = model_of("パ")
   start = each(0..8)
-  attempt[2] = attempt[2][start..] + attempt[2][1..start + 1]
+  attempt[2] = begun_at(attempt[2], start)
   for _ in 0..10 {
     expect coach.review("パ", handwrite(attempt, 1.0, edit rng)).verdict == :correct
   }
@@ -298,45 +294,11 @@ test "a far slip of the pen shrinks the other strokes, but doesn't make stubs of
     == ["Your stroke {model.size + 1} is extra."]
 }
 
-// A character of one to nine samples, which has up to about 80 strokes, on a grid of 9000.
-fn any_character(edit rng: random.Rng) -> List<Stroke> {
-  side = i32(rng.between(1, 3))
-  var character = List<Stroke>()
-  for at, (_, part) in rng.sample(characters.all(), side * side) {
-    (left, top) = (i32(at) % side * 100, i32(at) / side * 100)
-    character.append(part.map(stroke => {
-      stroke.map(p => Point { x: (left + p.x) * 90 / side, y: (top + p.y) * 90 / side })
-    }))
-  }
-
-  character
-}
-
-// A straight stroke on that grid, which is longer than a tiny dot.
-data Bar { x: Int, y: Int, length: Int, degrees: Int }
-
-fn any_bar(max_length: Int, edit rng: random.Rng) -> Bar {
-  Bar {
-    x: rng.between(2000, 7000),
-    y: rng.between(2000, 7000),
-    length: rng.between(280, if rng.chance(0.5) { 400 } else { max_length }),
-    degrees: rng.below(360),
-  }
-}
-
-fn Bar.turned_by(self, degrees: Int) -> Stroke {
-  angle = F64(@degrees + degrees).to_radians()
-  reach = F64(@length) / 2.0
-  dx = (reach * angle.cos()).to_int() else panic("a bar is finite")
-  dy = (reach * angle.sin()).to_int() else panic("a bar is finite")
-  [Point { x: i32(@x - dx), y: i32(@y - dy) }, Point { x: i32(@x + dx), y: i32(@y + dy) }]
-}
-
 test "no stroke of any length, in any character, is paired with one that it lies across" (
   seed: u32,
 ) {
   var rng = random.new(seed)
-  (rest, bar) = (any_character(edit rng), any_bar(4000, edit rng))
+  (rest, bar) = (any_tiled_character(edit rng), any_bar(4000, edit rng))
   across = bar.turned_by(rng.between(63, 117) + 180 * rng.below(2))
 
   // The learner may go there and back, or go over it again at a better slant.
@@ -349,7 +311,7 @@ test "no stroke of any length, in any character, is paired with one that it lies
 // The bar may fall on another stroke, and then either can stand for either.
 test "a short stroke that's up to 30 degrees off is paired, in any character" (seed: u32) {
   var rng = random.new(seed)
-  (rest, bar) = (any_character(edit rng), any_bar(1500, edit rng))
+  (rest, bar) = (any_tiled_character(edit rng), any_bar(1500, edit rng))
   found = review_of([bar.turned_by(0)] + rest, [bar.turned_by(rng.between(-30, 30))] + rest)
   expect found.feedback.missing.is_empty() and found.feedback.extra.is_empty()
 }
@@ -357,7 +319,7 @@ test "a short stroke that's up to 30 degrees off is paired, in any character" (s
 // A character on this grid has a radius of about 3000.
 test "no tap, flick or scribble passes for a long stroke, wherever it is along it" (seed: u32) {
   var rng = random.new(seed)
-  rest = any_character(edit rng)
+  rest = any_tiled_character(edit rng)
   bar = Bar { ..any_bar(400, edit rng), length: rng.between(3500, 6000) }.turned_by(0)
   share = i32(rng.between(0, 100))
   (x, y) =
@@ -388,7 +350,7 @@ test "no straight stroke of a sample is paired with its model after a quarter tu
   var count = 0
   for (name, sample) in characters.all() {
     // Twice the size, so that a stroke's middle is on the grid.
-    model = sample.map(stroke => stroke.map(p => Point { x: 2 * p.x, y: 2 * p.y }))
+    model = enlarged(sample, 2)
     for at, stroke in model {
       [from, to] = stroke else continue
       (x, y) = ((from.x + to.x) / 2, (from.y + to.y) / 2)
@@ -495,7 +457,7 @@ fn blamed_for_turning(model: [Stroke], wrong: Size, degrees: Int) -> List<Int> {
 
 test "no slant of one stroke gets an exact copy blamed, in any character" (seed: u32) {
   var rng = random.new(seed)
-  model = any_character(edit rng)
+  model = any_tiled_character(edit rng)
   expect blamed_for_turning(model, rng.below(model.size), rng.below(360)) == []
 }
 
@@ -508,16 +470,13 @@ test "no slant of a lone long stroke gets the dots beside it read as each other"
 
   (x, y, gap) = (rng.between(50, 90), rng.between(0, 40), rng.between(9, 18))
   dots = strokes("{x},{y} {x + 6},{y + 11} / {x + gap},{y - 4} {x + gap + 6},{y + 7}")
-  model = (rng.sample(long_ones, 1) + dots).map(stroke => {
-    stroke.map(p => Point { x: 90 * p.x, y: 90 * p.y })
-  })
-
+  model = enlarged(rng.sample(long_ones, 1) + dots, 90)
   for degrees in 15..360 by 15 { expect blamed_for_turning(model, 0, degrees) == [] }
 }
 
 test "no slant of any stroke of a sample gets an exact copy blamed" {
   (_, sample) = all_models()[each(0..all_models().size)]
-  model = sample.map(stroke => stroke.map(p => Point { x: 90 * p.x, y: 90 * p.y }))
+  model = enlarged(sample, 90)
   for wrong in 0..model.size {
     for degrees in 5..180 by 5 { expect blamed_for_turning(model, wrong, degrees) == [] }
   }
@@ -528,7 +487,7 @@ test "if half or more of any character is copied exactly, the rest is all that's
   seed: u32,
 ) {
   var rng = random.new(seed)
-  model = any_character(edit rng)
+  model = any_tiled_character(edit rng)
   var order: List<Size> = List.filled_by(model.size, at => at)
   if rng.chance(0.5) { rng.shuffle(edit order) }
   count = rng.between(min(max(model.size.ceil_div(2), 2), model.size), model.size)
@@ -541,11 +500,8 @@ test "if half or more of any character is copied exactly, the rest is all that's
 // A stray moves the frame most in a character of a few strokes, so every sample is tried too.
 test "a stray stroke in or near an exact copy of any character is all that's blamed" (seed: u32) {
   var rng = random.new(seed)
-  var models = characters.all().map(((_, sample)) => {
-    sample.map(stroke => stroke.map(p => Point { x: 90 * p.x, y: 90 * p.y }))
-  })
-
-  models.push(any_character(edit rng))
+  var models = characters.all().map(((_, sample)) => enlarged(sample, 90))
+  models.push(any_tiled_character(edit rng))
   for model in models.filter(character => character.size >= 2) {
     (x, y) = (rng.between(-3000, 12_000), rng.between(-3000, 12_000))
     stray = Bar { ..any_bar(6000, edit rng), x, y }.turned_by(0)
@@ -679,7 +635,7 @@ fn any_bad_shape(edit rng: random.Rng) -> (Stroke, Stroke, Text) {
 // It may be too far from its model to be paired, or fall on another stroke and be read as that.
 test "no badly shaped stroke passes, in any character, whenever it's drawn" (seed: u32) {
   var rng = random.new(seed)
-  (rest, (proper, drawn, fault)) = (any_character(edit rng), any_bad_shape(edit rng))
+  (rest, (proper, drawn, fault)) = (any_tiled_character(edit rng), any_bad_shape(edit rng))
   at = rng.between(0, rest.size)
   found = review_of(rest[..at] + [proper] + rest[at..], rest[..at] + [drawn] + rest[at..])
   expect found.verdict != :correct
@@ -727,8 +683,7 @@ test "no exact copy is misshapen, however little is drawn and wherever a stray i
     stray = Bar { x, y, length: rng.between(0, reach), degrees: rng.below(360) }.turned_by(0)
     drawn = kept.map(at => model[at]) + [stray].filter(_ => rng.chance(0.7))
 
-    size = i32(rng.between(1, 3))
-    attempt = drawn.map(stroke => stroke.map(p => Point { x: size * p.x + 70, y: size * p.y - 40 }))
+    attempt = enlarged(drawn, i32(rng.between(1, 3)), right: 70, down: -40)
     found = review_of(model, attempt).feedback
     if count < model.size and found.missing.is_empty() { continue }
     expect found.misshapen.filter(at => at < count) == []
@@ -775,7 +730,7 @@ fn about_a_turn(edit rng: random.Rng) -> F64 {
 
 test "wherever two rings begin, going round the other way is the only fault" (seed: u32) {
   var rng = random.new(seed)
-  rest = if rng.chance(0.2) { List<Stroke>() } else { any_character(edit rng) }
+  rest = if rng.chance(0.2) { List<Stroke>() } else { any_tiled_character(edit rng) }
   (oval, way) = (any_oval(edit rng), if rng.chance(0.5) { 1.0 } else { -1.0 })
   model = [oval.drawn(way * about_a_turn(edit rng), edit rng)] + rest
   ring = oval.drawn(way * about_a_turn(edit rng), edit rng)
@@ -788,13 +743,13 @@ test "wherever two rings begin, going round the other way is the only fault" (se
 
 test "where a ring begins changes no verdict or fault, whatever else is wrong" (seed: u32) {
   var rng = random.new(seed)
-  (rest, oval) = (any_character(edit rng), any_oval(edit rng))
+  (rest, oval) = (any_tiled_character(edit rng), any_oval(edit rng))
   model = rest + [oval.drawn(1.0, edit rng)].filter(_ => rng.chance(0.8))
   others = altered(rest, edit rng)
   ring = oval.drawn(if rng.chance(0.5) { 1.0 } else { -1.0 }, edit rng)
   start = rng.between(1, ring.size - 2)
   first = review_of(model, others + [ring])
-  second = review_of(model, others + [ring[start..] + ring[1..start + 1]])
+  second = review_of(model, others + [begun_at(ring, start)])
   expect first.verdict == second.verdict and first.feedback == second.feedback
 }
 

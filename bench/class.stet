@@ -2,7 +2,7 @@
 
 import random
 import strokecoach { Point, Stroke }
-import ../demo/characters
+import ../demo/characters { placed }
 
 const max_strokes = 25
 
@@ -63,10 +63,6 @@ fn compound(parts: [List<Stroke>], edit rng: random.Rng) -> List<Stroke> {
       placed(parts[at], left, top, width, height)
     })
     .flatten()
-}
-
-fn placed(part: [Stroke], x: i32, y: i32, width: i32, height: i32) -> List<Stroke> {
-  part.map(stroke => stroke.map(p => Point { x: x + p.x * width / 100, y: y + p.y * height / 100 }))
 }
 
 // Six attempts in ten are shaky but right, three have a fault in their strokes, and the rest are

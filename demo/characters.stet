@@ -66,6 +66,11 @@ pub fn strokes(path: Str) -> List<Stroke> {
   path.split('/').map(stroke => stroke.words().map(word => point(word) else panic("bad point")))
 }
 
+// Moves a character from the grid of 100 by 100 into a box whose top left corner is at `x`, `y`.
+pub fn placed(part: [Stroke], x: i32, y: i32, width: i32, height: i32) -> List<Stroke> {
+  part.map(stroke => stroke.map(p => Point { x: x + p.x * width / 100, y: y + p.y * height / 100 }))
+}
+
 fn point(word: Str) -> Point? {
   (x, y) = word.cut(',')
   Point { x: try i32.of(try x.to_int()), y: try i32.of(try (try y).to_int()) }

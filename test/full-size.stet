@@ -5,18 +5,14 @@
 import random
 import strokecoach { Coach, Point, Stroke }
 import ../bench/slips { Kind, Slip, is_named }
-import ../demo/characters
+import ../demo/characters { placed }
 import ../demo/learner { handwrite }
 
 const model_count = 2136
 
 // Makes a character as most kanji are made, with a part on the left and two on the right.
 fn compound(left: [Stroke], top: [Stroke], bottom: [Stroke]) -> List<Stroke> {
-  squeezed(left, 0, 0, 40, 100) + squeezed(top, 40, 0, 60, 50) + squeezed(bottom, 40, 50, 60, 50)
-}
-
-fn squeezed(part: [Stroke], x: i32, y: i32, width: i32, height: i32) -> List<Stroke> {
-  part.map(stroke => stroke.map(p => Point { x: x + p.x * width / 100, y: y + p.y * height / 100 }))
+  placed(left, 0, 0, 40, 100) + placed(top, 40, 0, 60, 50) + placed(bottom, 40, 50, 60, 50)
 }
 
 fn scribble(stroke_count: Size, point_count: Size, edit rng: random.Rng) -> List<Stroke> {

@@ -5,6 +5,7 @@ import strokecoach { Coach, Point, Review, Stroke }
 import ../bench/slips { Kind, Slip, is_named }
 import ../demo/characters { strokes }
 import ../demo/learner { handwrite }
+import ../helpers { enlarged }
 import ../ward { model_of, redrawn, sample_coach }
 
 // Returns the advice after its first sentence.
@@ -197,7 +198,7 @@ test "where a box begins doesn't change the advice, if it's closed, left open or
   )
 
   (drawn, count) = (strokes(path), each(38, 40, 44))
-  rest = drawn[1..].map(stroke => stroke.map(p => Point { x: 10 * p.x, y: 10 * p.y }))
+  rest = enlarged(drawn[1..], 10)
   for start in 0..40 {
     found = coach.review(name, [round_a_box(drawn[0], start, count)] + rest)
     expect lift_advice(found) == [lift(1, models)]

@@ -4,10 +4,8 @@ import random
 import strokecoach { Point, Stroke }
 import ../demo/characters { strokes }
 import ../generated { Oval }
+import ../helpers { begun_at, enlarged }
 import ../ward { model_of, review_of, ward_coach }
-
-// Goes the same way round the same points as a closed ring, from another of them.
-fn begun_at(ring: Stroke, start: Size) -> Stroke { ring[start..] + ring[1..start + 1] }
 
 test "an oval for the box of 中 gets one answer from every start" {
   coach = ward_coach()
@@ -81,7 +79,7 @@ const boxes: List<(Text, List<Size>)> = [
 
 // Returns an oval of about a box's size, and then the other strokes, on a grid of 500.
 fn with_oval(name: Str, box: [Size], turns: F64, edit rng: random.Rng) -> List<Stroke> {
-  var rest = model_of(name).map(stroke => stroke.map(p => Point { x: 5 * p.x, y: 5 * p.y }))
+  var rest = enlarged(model_of(name), 5)
   var points = Stroke()
   for at in reverse box { points.append(rest.remove(at)) }
   (xs, ys) = (points.map(p => p.x).sorted(), points.map(p => p.y).sorted())

@@ -3,7 +3,7 @@
 import random
 import strokecoach { Coach, Point }
 import ../demo/characters { strokes }
-import ../generated { altered, any_character }
+import ../generated { altered, any_odd_character }
 import ../ward { all_models, model_of, redrawn, review_of, ward_coach }
 
 test "a stroke that's gone over doesn't pass for the next one too" {
@@ -34,7 +34,7 @@ test "of two exact tracings, the later is extra, whatever the character and what
   seed: u32,
 ) {
   var rng = random.new(seed), coach = Coach.new()
-  model = any_character(edit rng).last_items(rng.between(2, 20))
+  model = any_odd_character(edit rng).last_items(rng.between(2, 20))
   coach.teach("a", model) catch :repeated_stroke(_, _) { return }
   var attempt = if rng.chance(0.5) { altered(model, edit rng) } else { copy model }
   for _ in 0..rng.between(1, 3) {
