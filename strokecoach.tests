@@ -9,38 +9,7 @@ import ./generated {
 }
 import ./helpers { begun_at, enlarged }
 import ./plain
-import ./ward { all_models, model_of, redrawn, review_of, ward_coach }
-
-// Forgets the order of a near tie's names, which depends on the way that the pen went.
-fn by_name(found: Recognition) -> Recognition {
-  :near_tie(names) = found.reading else return found
-  Recognition { ..found, reading: :near_tie(names.sorted()) }
-}
-
-test "a shaky copy of each sample is read as that character" {
-  coach = ward_coach()
-  var rng = random.new(2)
-  for (name, model) in characters.all() {
-    reading = coach.recognize(handwrite(model, 1.5, edit rng)).reading
-    if name == "力" or name == "カ" {
-      expect reading is :near_tie(names) and names.sorted() == ["カ", "力"]
-    } else {
-      expect reading == :clear(name)
-    }
-  }
-}
-
-test "ordinary shaky writing is passed, dots and all" {
-  coach = ward_coach()
-  var rng = random.new(4)
-  name = each("心", "病", "薬", "診", "護")
-  reviews = List.filled_by(50, _ => coach.review(name, handwrite(model_of(name), 2.0, edit rng)))
-
-  // Once, the hand puts both bars of 薬's box within 2 of each other, which is going over one.
-  gone_over: List<Text> = ["Stroke 8 of the model is missing.", "Your stroke 8 is extra."]
-  expect reviews.filter(found => found.verdict != :correct).map(found => found.feedback.advice())
-    == List.filled(if name == "薬" { 1 } else { 0 }, gone_over)
-}
+import ./ward { advice_for, all_models, by_name, model_of, redrawn, review_of, ward_coach }
 
 test "a shaky ring is passed, whichever corner it's begun at" {
   coach = ward_coach()
@@ -50,16 +19,6 @@ test "a shaky ring is passed, whichever corner it's begun at" {
   for _ in 0..10 {
     expect coach.review("パ", handwrite(attempt, 1.0, edit rng)).verdict == :correct
   }
-}
-
-test "a look-alike is listed as likely" {
-  candidates = ward_coach().recognize(model_of("未")).candidates
-  expect candidates.map(each => each.name) == ["未", "末"] and candidates[0].score == 1000
-}
-
-test "a blank page, a tap and a zigzag aren't read as anything" {
-  attempt = each(List<Stroke>(), strokes("5,5"), strokes("0,0 9,90 20,0 30,90 40,0 50,90"))
-  expect ward_coach().recognize(attempt).reading == :unreadable
 }
 
 test "ruling models out early gives the same answer as scoring them all" (seed: u32) {
@@ -74,52 +33,6 @@ test "ruling models out early gives the same answer as scoring them all" (seed: 
   expect by_name(coach.recognize(attempt)) == by_name(rank(scored))
 }
 
-test "the order and direction of strokes don't change what's recognized" (seed: u32) {
-  coach = ward_coach()
-  var rng = random.new(seed)
-  attempt = any_attempt(edit rng)
-  expect by_name(coach.recognize(in_any_way(attempt, edit rng)))
-    == by_name(coach.recognize(attempt))
-}
-
-test "an exact copy of any model scores 1000, and has nothing to correct" (model: List<Stroke>) {
-  var coach = Coach.new()
-  coach.teach("a", model) catch _ { return }
-  found = coach.review("a", model)
-  expect found.score == 1000 and found.verdict == :correct
-}
-
-test "whichever strokes of a sample are swapped or reversed, that's what is reported" {
-  coach = ward_coach()
-  var rng = random.new(3)
-  for (name, model) in characters.all() {
-    var order: List<Size> = List.filled_by(model.size, at => at)
-    rng.shuffle(edit order)
-    backward: List<Size> = order.filter(_ => rng.chance(0.3)).sorted()
-    var attempt = handwrite(order.map(at => model[at]), 1.5, edit rng)
-    for at in backward { attempt[at].reverse() }
-
-    found = coach.review(name, attempt)
-    expect found.feedback.partners == order.map(at => some(at))
-    expect found.feedback.reversed == backward
-    expect (found.verdict == :wrong_order) == not order.is_sorted()
-  }
-}
-
-test "reordering changes no score, nor what's missing" (seed: u32) {
-  coach = ward_coach()
-  var rng = random.new(seed)
-  attempt = any_attempt(edit rng)
-  reordered = in_any_way(attempt, edit rng)
-  target = coach.recognize(attempt).candidates.first()?.name else "病"
-  (first, second) = (coach.review(target, attempt), coach.review(target, reordered))
-  expect first.score == second.score and by_name(first.recognition) == by_name(second.recognition)
-  expect first.recognition == coach.recognize(attempt)
-  expect first.recognition.candidates.all(each => each.name != target or each.score == first.score)
-  expect first.feedback.missing == second.feedback.missing
-  expect first.feedback.extra.size == second.feedback.extra.size
-}
-
 test "going over a stroke again makes the second tracing extra, even if it's the better one" {
   attempt = strokes("10,49 90,47 / 50,10 50,92 / 90,44 10,46")
   expect ward_coach().review("十", attempt).feedback.advice() == ["Your stroke 3 is extra."]
@@ -129,80 +42,6 @@ test "a first tracing that lies across its model is the extra one" {
   attempt = redrawn("病", 4, "14,37 11,39") + strokes("12,38")
   found = ward_coach().review("病", attempt).feedback
   expect found.extra == [3] and found.partners[10] == 3
-}
-
-// Reviews a sample's strokes, drawn in the given order.
-fn advice_for(target: Str, drawn: Str, order: [Size]) -> List<Text> {
-  model = model_of(drawn)
-  ward_coach().review(target, order.map(at => model[at])).advice()
-}
-
-test "the wrong order isn't mistaken for the wrong character, or the other way around" {
-  expect advice_for("右", "右", [0, 1, 2, 3, 4]) == ["This is 右, written correctly."]
-  expect advice_for("右", "右", [1, 0, 2, 3, 4]) == [
-    "This is 右, drawn in the wrong order.",
-    "Your stroke 2 is out of order. It is stroke 1 of the model.",
-  ]
-
-  expect advice_for("土", "士", [0, 1, 2]) == ["This looks like 士, not 土."]
-  expect advice_for("心", "力", [0, 1]) == ["This looks like 力 or カ, not 心."]
-}
-
-test "missing and extra strokes are named" {
-  expect advice_for("病", "病", [0, 1, 2, 4, 5, 6, 7, 8, 9])
-    == ["This is close to 病, but check which strokes it has.", "Stroke 4 of the model is missing."]
-
-  expect advice_for("水", "水", [0, 1, 2, 3, 1])[1..] == ["Your stroke 5 is extra."]
-  expect advice_for("体", "休", [0, 1, 2, 3, 4, 5])
-    == ["This looks like 休, not 体.", "Stroke 7 of the model is missing."]
-}
-
-test "a character that's left unfinished is only told what's still to come" {
-  (name, count) = each(("手", 2), ("三", 2), ("薬", 11), ("薬", 12), ("護", 14), ("護", 16))
-  model = model_of(name)
-  expect ward_coach().review(name, model[..count]).feedback.advice()
-    == List.filled_by(model.size - count, at => "Stroke {count + at + 1} of the model is missing.")
-}
-
-test "a stray stroke beside a character of two strokes is its only fault" {
-  model = strokes("28,16 28,60 / 72,12 70,58 42,92")
-  expect review_of(model, model + strokes("11,61 10,25")).feedback.advice()
-    == ["Your stroke 3 is extra."]
-}
-
-test "a near tie names both characters, whatever the verdict" {
-  expect advice_for("カ", "カ", [0, 1])
-    == ["The strokes are right for カ.", "It could be read as カ or 力."]
-  expect advice_for("カ", "力", [1, 0])[..2]
-    == ["This is カ, drawn in the wrong order.", "It could be read as 力 or カ."]
-}
-
-test "a blank page lacks every stroke" {
-  found = ward_coach().review("三", [])
-  expect found.score == 0 and found.feedback.missing == [0, 1, 2]
-  expect found.advice() == ["This can't be read as 三."]
-}
-
-test "a backward stroke is reported, but a tap in place of a dot isn't" {
-  coach = ward_coach()
-  expect coach.review("一", strokes("90,50 10,50")).advice() == [
-    "This is 一, but check which way the strokes go.",
-    "Your stroke 1 is reversed. Start from its other end.",
-  ]
-
-  var attempt = model_of("病")
-  attempt[3] = strokes(each("12,38", "13,39 12,38"))[0]
-  expect coach.review("病", attempt).verdict == :correct
-}
-
-test "a crooked character isn't passed just because nothing else is closer" {
-  expect ward_coach().review("十", strokes("10,70 90,25 / 60,10 30,92")).advice()
-    == ["This is close to 十, but follow the model's shape more closely."]
-}
-
-test "a crooked character in the wrong order is called misshapen, and told of its order too" {
-  found = ward_coach().review("十", strokes("60,10 30,92 / 10,70 90,25"))
-  expect found.verdict == :misshapen and found.feedback.out_of_order == [1]
 }
 
 test "bad models and attempts are refused" {
@@ -256,20 +95,6 @@ test "a stroke that's a little off, a tap and a tiny dot don't lie across their 
   (number, path) = each((10, "60,65 77,72"), (4, "12,38"), (4, "13,37 12,38"))
   expect ward_coach().review("病", redrawn("病", number, path)).advice()
     == ["This is 病, written correctly."]
-}
-
-test "a dot that's drawn from its other end is only reversed" {
-  found = ward_coach().review("病", redrawn("病", 4, "16,44 9,32"))
-  expect found.score == 1000 and found.verdict == :wrong_direction
-  expect found.feedback.advice() == ["Your stroke 4 is reversed. Start from its other end."]
-}
-
-test "a stray tap doesn't turn one character into another" {
-  expect ward_coach().review("体", model_of("休") + strokes("62,74")).advice() == [
-    "This looks like 休, not 体.",
-    "Stroke 7 of the model is missing.",
-    "Your stroke 7 is extra.",
-  ]
 }
 
 test "a tap or a flick in place of a bar is one missing stroke and one extra" {
@@ -399,26 +224,6 @@ test "a wrong dot's neighbor isn't blamed for being a little off" {
   expect found.feedback.advice() == ["Stroke 1 of the model is missing.", "Your stroke 1 is extra."]
 }
 
-test "strokes that really are swapped are named, with or without a wrong dot" {
-  coach = ward_coach()
-  var attempt = redrawn("診", 1, "24,8 16,16")
-  attempt.swap(10, 11)
-  found = coach.review("診", attempt)
-  expect found.verdict == :wrong_strokes
-  expect found.feedback.advice() == [
-    "Stroke 1 of the model is missing.",
-    "Your stroke 1 is extra.",
-    "Your stroke 12 is out of order. It is stroke 11 of the model.",
-  ]
-
-  attempt = model_of("診")
-  attempt.swap(0, 1)
-  swapped = coach.review("診", attempt)
-  expect swapped.score == 1000 and swapped.verdict == :wrong_order
-  expect swapped.feedback.advice()
-    == ["Your stroke 2 is out of order. It is stroke 1 of the model."]
-}
-
 test "a slanted dot that's drawn level or upright is passed" {
   attempt = redrawn("診", 1, each("14,12 26,12", "20,6 20,18"))
   expect ward_coach().review("診", attempt).verdict == :correct
@@ -482,34 +287,6 @@ test "no slant of any stroke of a sample gets an exact copy blamed" {
   }
 }
 
-// A single stroke could be any that's like it, so at least two are drawn.
-test "if half or more of any character is copied exactly, the rest is all that's blamed" (
-  seed: u32,
-) {
-  var rng = random.new(seed)
-  model = any_tiled_character(edit rng)
-  var order: List<Size> = List.filled_by(model.size, at => at)
-  if rng.chance(0.5) { rng.shuffle(edit order) }
-  count = rng.between(min(max(model.size.ceil_div(2), 2), model.size), model.size)
-  kept = order[..count].sorted()
-  found = review_of(model, kept.map(at => model[at])).feedback
-  expect found.partners == kept.map(at => some(at))
-  expect found.reversed.is_empty() and found.out_of_order.is_empty()
-}
-
-// A stray moves the frame most in a character of a few strokes, so every sample is tried too.
-test "a stray stroke in or near an exact copy of any character is all that's blamed" (seed: u32) {
-  var rng = random.new(seed)
-  var models = characters.all().map(((_, sample)) => enlarged(sample, 90))
-  models.push(any_tiled_character(edit rng))
-  for model in models.filter(character => character.size >= 2) {
-    (x, y) = (rng.between(-3000, 12_000), rng.between(-3000, 12_000))
-    stray = Bar { ..any_bar(6000, edit rng), x, y }.turned_by(0)
-    expect review_of(model, model + [stray]).feedback.advice()
-      == ["Your stroke {model.size + 1} is extra."]
-  }
-}
-
 test "a wrong dot gets no other stroke of shaky writing blamed" {
   (name, number, path) =
     each(("診", 1, "24,8 16,16"), ("護", 11, "38,26 54,42"), ("護", 13, "65,24 74,29"))
@@ -550,22 +327,6 @@ test "level bars that have drifted nearer to each other's models are still passe
   }
 
   expect ward_coach().review("護", attempt).verdict == :correct
-}
-
-// Reviews a stroke that's drawn upward, where the model's goes down. They're in a square whose
-// radius is about 1170.
-fn is_called_reversed(length: Size, model_length: Size) -> Bool {
-  square = strokes("0,0 2000,0 / 2000,0 2000,2000 / 0,2000 2000,2000 / 0,0 0,2000")
-  proper = strokes("1000,{1000 - model_length / 2} 1000,{1000 + model_length / 2}")
-  drawn = strokes("1000,{1000 + length / 2} 1000,{1000 - length / 2}")
-  review_of(proper + square, drawn + square).feedback.reversed == [0]
-}
-
-test is_called_reversed {
-  170, 170 => false
-  180, 180 => true
-  80, 370  => false
-  90, 370  => true
 }
 
 test "one badly shaped stroke makes a character misshapen, and leaves its score alone" {
@@ -751,24 +512,6 @@ test "where a ring begins changes no verdict or fault, whatever else is wrong" (
   first = review_of(model, others + [ring])
   second = review_of(model, others + [begun_at(ring, start)])
   expect first.verdict == second.verdict and first.feedback == second.feedback
-}
-
-test "a stroke that's out of order but has its proper number is told where to go" {
-  expect advice_for("右", "右", [3, 4, 2, 0, 1]) == [
-    "This is 右, drawn in the wrong order.",
-    "Your stroke 3 is out of order. It should come before your stroke 1.",
-    "Your stroke 4 is out of order. It is stroke 1 of the model.",
-    "Your stroke 5 is out of order. It is stroke 2 of the model.",
-  ]
-
-  model = model_of("病")
-  attempt = strokes("90,8 / 95,30") + [model[2], model[0], model[1]] + model[3..]
-  expect ward_coach().review("病", attempt).advice() == [
-    "This is close to 病, but check which strokes it has.",
-    "Your stroke 1 is extra.",
-    "Your stroke 2 is extra.",
-    "Your stroke 3 is out of order. It should come after your stroke 5.",
-  ]
 }
 
 // Teaches the tuned coach and the plain one, leaving out models that have a stroke twice.

@@ -1,7 +1,7 @@
 // The samples and a few more characters, and a coach that knows them, for any test to use.
 
 import ./demo/characters { strokes }
-import ./strokecoach { Coach, Review, Stroke }
+import ./strokecoach { Coach, Recognition, Review, Stroke }
 
 // Two characters that have a dot close to a bar, and level bars close together.
 const crowded_paths: List<(Text, Text)> = [
@@ -79,4 +79,16 @@ pub fn review_of(model: [Stroke], attempt: [Stroke]) -> Review {
   var coach = Coach.new()
   coach.teach("a", model)
   coach.review("a", attempt)
+}
+
+// Reviews a sample's strokes, drawn in the given order.
+pub fn advice_for(target: Str, drawn: Str, order: [Size]) -> List<Text> {
+  model = model_of(drawn)
+  ward_coach().review(target, order.map(at => model[at])).advice()
+}
+
+// Forgets the order of a near tie's names, which depends on the way that the pen went.
+pub fn by_name(found: Recognition) -> Recognition {
+  :near_tie(names) = found.reading else return found
+  Recognition { ..found, reading: :near_tie(names.sorted()) }
 }
