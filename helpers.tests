@@ -2,11 +2,11 @@
 
 import random
 import ./form { Form }
-import ./ink { Point, Stroke }
+import ./ink { Bounds, Point, Stroke }
 import ./overlay { Overlay }
 import ./sketch { Frame, frame_of, outlines_of, sketch }
 import ./stencil { Slot }
-import ./trace { Trace }
+import ./trace { Trace, distance, turned }
 
 // Makes a stroke from a list such as [x, y, x, y].
 pub fn pen(numbers: [i32]) -> Stroke {
@@ -20,6 +20,14 @@ pub fn enlarged(character: [Stroke], times: i32, right: i32 = 0, down: i32 = 0) 
 
 // Goes the same way round the same points as a stroke that ends at its start, from another of them.
 pub fn begun_at(stroke: Stroke, start: Size) -> Stroke { stroke[start..] + stroke[1..start + 1] }
+
+pub fn longer_side(stroke: Stroke) -> Int { Bounds.of(stroke).longer_side() }
+
+// Returns the distance between two strokes of a character, in the nearer direction.
+pub fn distance_between(character: [Stroke], a: Size, b: Size) -> Int {
+  traces = sketch(character).traces
+  min(distance(traces[a], traces[b]), distance(turned(traces[a]), traces[b]))
+}
 
 // Returns a trace's positions, and then its headings.
 pub fn features(trace: Trace) -> List<Int> {
