@@ -79,3 +79,13 @@ test "a bar that's crowded against a copy doesn't push it into the place of one 
   expect ward_coach().review("薬", attempt).feedback.advice()
     == ["Stroke 8 of the model is missing.", "Your stroke 8 is extra."]
 }
+
+test "level bars that have drifted nearer to each other's models are still passed" {
+  var attempt = model_of("護")
+  drift: i32 = each(-6, -5, 5, 6)
+  for at in [13, 15, 16, 17] {
+    for edit point in attempt[at] { point.y += drift }
+  }
+
+  expect ward_coach().review("護", attempt).verdict == :correct
+}

@@ -69,3 +69,34 @@ test "strokes that the teacher drew as close together count as two" {
   attempt = model_of("ハ") + strokes("71,18 77,30 / {71 + gap},18 {77 + gap},30")
   expect review_of(model, attempt).verdict == :correct
 }
+
+test "going over a stroke again makes the second tracing extra, even if it's the better one" {
+  attempt = strokes("10,49 90,47 / 50,10 50,92 / 90,44 10,46")
+  expect ward_coach().review("十", attempt).feedback.advice() == ["Your stroke 3 is extra."]
+}
+
+test "a first tracing that lies across its model is the extra one" {
+  attempt = redrawn("病", 4, "14,37 11,39") + strokes("12,38")
+  found = ward_coach().review("病", attempt).feedback
+  expect found.extra == [3] and found.partners[10] == 3
+}
+
+test "a stroke that's drawn twice doesn't stand in for one that was left out" {
+  model = model_of("護")
+  for twice in 0..model.size {
+    for skipped in 0..model.size {
+      if skipped == twice { continue }
+      var attempt = copy model
+      attempt[skipped] = model[twice]
+      found = review_of(model, attempt).feedback
+      expect found.missing == [skipped] and found.extra == [max(twice, skipped)]
+    }
+  }
+}
+
+test "a second tracing of one bar isn't taken for a first tracing of the next" {
+  // Stroke 16 is drawn twice, and stroke 17 is close to it.
+  var attempt = redrawn("護", 17, "49,47 86,46")
+  attempt.insert(16, strokes("49,41 87,40")[0])
+  expect ward_coach().review("護", attempt).feedback.advice() == ["Your stroke 17 is extra."]
+}
