@@ -46,6 +46,9 @@ const voiced_paths: List<(Text, Text)> = [
 
 const more_paths = crowded_paths + kana_paths + voiced_paths
 
+// Kana for a coach to know beside the samples, if it shouldn't know all of those above.
+pub const some_kana: List<Text> = ["ハ", "バ", "パ", "ガ", "じ"]
+
 pub fn all_models() -> List<(Text, List<Stroke>)> {
   characters.all() + more_paths.map(((name, path)) => (name, strokes(path)))
 }

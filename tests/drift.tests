@@ -2,7 +2,7 @@
 
 import strokecoach { Point, Stroke }
 import ../demo/characters { strokes }
-import ../ward { model_of, redrawn, review_of, ward_coach }
+import ../ward { model_of, redrawn, review_of, sample_coach, some_kana, ward_coach }
 
 fn own_numbers(count: Size) -> List<Size?> { List.filled_by(count, at => at) }
 
@@ -25,6 +25,13 @@ test "a voicing mark that's out of place is in order only if its left dot comes 
   swapped = coach.review("ガ", attempt)
   expect swapped.verdict != :correct
   expect swapped.advice()[1..] == ["Your stroke 4 is out of order. It is stroke 3 of the model."]
+}
+
+test "a dot that's out of place and drawn backward is only reversed" {
+  attempt = redrawn("ガ", 3, "88,6 94,17 / 104,13 98,2", last: 4)
+  found = sample_coach(some_kana).review("ガ", attempt)
+  expect found.verdict == :wrong_direction
+  expect found.advice()[1..] == ["Your stroke 4 is reversed. Start from its other end."]
 }
 
 test "the bars of a box that's drawn low keep their places" {

@@ -5,8 +5,8 @@ import strokecoach { Coach, Point, Review, Stroke }
 import ../bench/slips { Kind, Slip, is_named }
 import ../demo/characters { strokes }
 import ../demo/learner { handwrite }
-import ../helpers { enlarged }
-import ../ward { model_of, redrawn, sample_coach }
+import ../helpers { begun_at, enlarged }
+import ../ward { model_of, redrawn, sample_coach, some_kana }
 
 // Returns the advice after its first sentence.
 fn lift_advice(found: Review) -> List<Text> {
@@ -145,6 +145,29 @@ test "a stroke that's only misshapen isn't recut" {
   expect found.recut is none and found.advice()[1..] == ["Your stroke 6 should bend."]
 }
 
+test "strokes aren't joined if their join would be misshapen" {
+  found = sample_coach(some_kana).review("上", redrawn("上", 2, "47,44 61,31 / 61,31 78,42"))
+  expect found.recut is none and found.verdict == :wrong_strokes
+  expect found.advice()[1..] == ["Your stroke 2 is extra."]
+}
+
+test "a join is named beside a voicing mark that's out of place, whose dots keep their places" {
+  coach = sample_coach(some_kana)
+  var attempt = redrawn("ガ", 1, "19,35 79,32 / 79,32 76,66 67,88 55,82")[..3]
+    + strokes("88,6 94,17 / 98,2 104,13")
+  expect lift_advice(coach.review("ガ", attempt)) == [keep("1 and 2", 1)]
+
+  attempt.swap(3, 4)
+  expect lift_advice(coach.review("ガ", attempt))
+    == [keep("1 and 2", 1), "Your stroke 5 is out of order. It is stroke 3 of the model."]
+}
+
+test "a dot that's gone over doesn't pass for the next one in a recut" {
+  attempt = strokes("36,30 28,60 / 28,60 10,82 / 58,28 74,54 88,82 / 72,16 78,28 / 72,16 78,28")
+  expect lift_advice(sample_coach(some_kana).review("バ", attempt))
+    == ["Stroke 4 of the model is missing.", keep("1 and 2", 1), "Your stroke 5 is extra."]
+}
+
 test "a scribble isn't cut into a character" {
   found =
     sample_coach().review("二", strokes("25,30 75,28 5,36 95,40 5,46 95,52 5,58 95,64 10,74 90,72"))
@@ -176,6 +199,13 @@ test "a box in one stroke is cut, wherever it's begun" {
 
   found = sample_coach().review(name, redrawn(name, first, path, last: first + 2))
   expect lift_advice(found) == [lift(first, models)] and found.recognition.reading == :unreadable
+}
+
+test "a rounded box is cut from each of its points, going either way round" {
+  box = strokes("30,26 23,29 20,36 20,66 23,73 30,76 70,76 77,73 80,66 80,36 77,29 70,26 30,26")[0]
+  forward = begun_at(box, each(0..12))
+  found = sample_coach(some_kana).review("口", [each(forward, forward.reversed())])
+  expect lift_advice(found) == [lift(1, "1, 2 and 3")]
 }
 
 // Goes `count` steps round a box that has ten to a side, on a grid of 1000.

@@ -1,7 +1,7 @@
 // Rings that stand for boxes, as a caller sees them.
 
 import random
-import strokecoach { Point, Stroke }
+import strokecoach { Stroke }
 import ../demo/characters { strokes }
 import ../generated { Oval }
 import ../helpers { begun_at, enlarged }

@@ -5,7 +5,7 @@ import strokecoach { Coach, Reading, Recognition, Stroke }
 import ../demo/characters { strokes }
 import ../demo/learner { handwrite }
 import ../generated { altered, any_family, badly_lifted, in_any_way }
-import ../ward { model_of, redrawn, sample_coach }
+import ../ward { model_of, redrawn, sample_coach, some_kana }
 
 fn likely(found: Recognition) -> Text {
   found.candidates.map(each => "{each.name} {each.score}").join(", ")
@@ -112,6 +112,18 @@ test "extra strokes aren't slips" {
   (coach, attempt) = (sample_coach(), redrawn("日", 2, "29,16 72,14 / 72,14 72,88"))
   expect coach.recognize(attempt).reading == :near_tie(["三", "日", "左"])
   expect ["三", "日", "左"].map(name => slips(coach, name, attempt)) == [0, 0, 2]
+}
+
+test "a misshapen stroke isn't a slip" {
+  var coach = sample_coach(some_kana), twin = redrawn("薬", 6, "39,33 61,57")
+  twin[0] = strokes("28,14 104,12")[0]
+  coach.teach("twin", twin)
+
+  attempt = redrawn("薬", 6, "39,33 52,43 61,57")
+  found = coach.recognize(attempt)
+  expect found.reading == :near_tie(["薬", "twin"]) and likely(found) == "薬 985, twin 980"
+  expect coach.review("薬", attempt).feedback.misshapen == [5]
+  expect coach.review("twin", attempt).feedback.misshapen == []
 }
 
 test "a recut's near tie goes by the way of its cut or joined strokes, as if it were handed in" {

@@ -4,7 +4,7 @@ import random
 import strokecoach { Coach, Point }
 import ../demo/characters { strokes }
 import ../generated { altered, any_odd_character }
-import ../ward { all_models, model_of, redrawn, review_of, ward_coach }
+import ../ward { all_models, model_of, redrawn, review_of, sample_coach, some_kana, ward_coach }
 
 test "a stroke that's gone over doesn't pass for the next one too" {
   (name, number, path) =
@@ -14,6 +14,21 @@ test "a stroke that's gone over doesn't pass for the next one too" {
   expect found.verdict == :wrong_strokes
   expect found.advice()[1..]
     == ["Stroke {number} of the model is missing.", "Your stroke {number} is extra."]
+}
+
+test "a dot that's gone over backward takes its direction from the first tracing" {
+  coach = sample_coach(some_kana)
+  (missing, extra) = ("Stroke 4 of the model is missing.", "Your stroke 4 is extra.")
+  var attempt = redrawn("バ", 4, "78,28 72,16")
+  found = coach.review("バ", attempt)
+  expect found.verdict == :wrong_strokes and found.score == 747
+  expect found.advice()[1..] == [missing, extra]
+
+  attempt.swap(2, 3)
+  swapped = coach.review("バ", attempt)
+  expect swapped.verdict == :wrong_strokes and swapped.score == 747
+  expect swapped.advice()[1..]
+    == [missing, "Your stroke 3 is reversed. Start from its other end.", extra]
 }
 
 test "going over a bar doesn't make the character that has one more" {

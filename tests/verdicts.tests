@@ -42,7 +42,7 @@ test "an exact copy of any model scores 1000, and has nothing to correct" (model
   expect found.score == 1000 and found.verdict == :correct
 }
 
-test "ordinary shaky writing is passed, dots and all" {
+test "very shaky writing is passed, dots and all, unless one bar lands on another" {
   coach = ward_coach()
   var rng = random.new(4)
   name = each("心", "病", "薬", "診", "護")
