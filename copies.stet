@@ -5,9 +5,7 @@
 
 import ./band { lanes }
 import ./pairing { Choices, Pair, Table, too_far }
-
-// Strokes this close, about a twelfth of the character apart, lie on each other.
-pub const max_overlap_distance = 15_000
+import ./trace { max_overlap_distance }
 
 // How far each stroke of the two characters may be from its partner.
 pub data Limits { drawn: List<i32>, model: List<i32> }

@@ -1,11 +1,12 @@
 // Finds the ways to cut a drawn stroke that runs model strokes together.
 
+import ./change { Change, Piece, Source, is_clearly_better }
 import ./circuit { Lap }
+import ./page { Page }
 import ./route { Route }
-import ./stencil {
-  Change, End, Page, Piece, Source, Stencil, StrokeSet, Zone, is_clearly_better, max_close_distance,
-  set_of, vacant,
-}
+import ./stencil { End, Stencil, Zone, vacant }
+import ./stroke_set { StrokeSet, set_of }
+import ./trace { max_close_distance }
 
 // How many ways of cutting a stroke up to one knot are followed at once.
 const beam_width = 8

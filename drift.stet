@@ -4,12 +4,10 @@
 // But how they stand to each other still shows which is which, however the drawing is lined up.
 
 import ./band { Sums }
-import ./copies { max_overlap_distance }
 import ./overlay { Scale, unit_scale }
 import ./pairing { Pair, Table, too_far }
 import ./shape { Drawing, Model, max_guessed_strokes }
-import ./stencil { max_close_distance }
-import ./trace { Trace, either_way, samples }
+import ./trace { Trace, either_way, max_close_distance, max_overlap_distance, samples }
 
 // Returns the pairs that would put such strokes back in their own places. `pairs` are those that
 // the rule for copies gives, and `table` is from before that rule. `again` are second tracings.

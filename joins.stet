@@ -1,12 +1,13 @@
 // Finds drawn strokes that make one model stroke end to end.
 
+import ./change { Change, Piece, Source, is_clearly_better }
 import ./ink { Stroke }
+import ./page { Page, Walk }
 import ./route { Route, gap }
 import ./sketch { radius }
-import ./stencil {
-  Change, Page, Piece, Source, Stencil, Walk, is_clearly_better, max_close_distance,
-}
+import ./stencil { Stencil }
 import ./stub { length_of }
+import ./trace { max_close_distance }
 
 // The longest gap and overlap that are small.
 const max_gap = 0.45 * radius

@@ -1,16 +1,17 @@
 // Chooses which strokes to cut and join. This only proposes them, and lifts.stet decides.
 
 import ./band { Folded }
+import ./change { Change }
 import ./cuts { cuts_for }
 import ./ink { Bounds, Point, Stroke }
 import ./joins { joins_for }
 import ./overlay { Moments, Overlay, unit_scale }
+import ./page { Page }
 import ./pairing { Pair }
 import ./sketch { Frame, radius, trace_of }
-import ./stencil {
-  Change, Page, Slot, Stencil, StrokeSet, max_close_distance, max_recut_strokes, set_of, vacant,
-}
-import ./trace { Trace }
+import ./stencil { Slot, Stencil, vacant }
+import ./stroke_set { StrokeSet, max_recut_strokes, set_of }
+import ./trace { Trace, max_close_distance }
 
 // How many of the first frames are corrected by the strokes that fitted in them, and tried again.
 const refit_count = 2

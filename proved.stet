@@ -1,7 +1,7 @@
 // Laws that compare two calls. This file is only here for its proofs.
 
 import ./ink { Stroke, direction_is_forgotten, is_same_but_for_direction, order_is_forgotten }
-import ./strokecoach { Coach, Reading, Review }
+import ./strokecoach { Coach, Review }
 
 pub proof fn reordering_keeps_the_recognition(coach: Coach, a: [Stroke], b: [Stroke]) {
   require is_permutation(a, b)

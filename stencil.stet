@@ -1,74 +1,18 @@
 // A model that's laid over a learner's ink, to see which stretches of it fit which model strokes.
 
 import graph
-import ./circuit { Circuit, without_seam }
-import ./copies { max_overlap_distance }
 import ./ink { Bounds, Point, Stroke }
+import ./page { Page }
 import ./route { Route, gap }
-import ./sketch { Frame, Outline, frame_of, outlines_of, radius, trace_of }
+import ./sketch { Frame, outlines_of, radius, trace_of }
 import ./stub { max_dot_length }
-import ./trace { Trace, either_way, samples, x_row, y_row }
-
-// A stroke fits closely up to this distance, which is about an eighth of the character out of
-// place.
-pub const max_close_distance = 40_000
+import ./trace { Trace, either_way, max_overlap_distance, samples, x_row, y_row }
 
 // Here, a stroke that's this far from a model stroke is no better than none.
 pub const vacant = 80_000
 
 // A stroke's ends are never looked for farther than this from its model's.
 const max_reach = 0.7 * radius
-
-// An attempt's arranged strokes, and what's known of them wherever the model is laid.
-pub data Page {
-  outlines: List<Outline>,
-  frame: Frame,
-  // Each stroke's route from its start. A scribble has none, and nor has a shut ring.
-  routes: List<Route?>,
-  // The ways that each could be followed in a join: from either end, or a shut ring's every corner.
-  walks: List<List<Walk>>,
-  circuits: List<Circuit?>,
-}
-
-pub data Walk { route: Route, is_turned: Bool }
-
-pub simd fn Page.of(strokes: [Stroke], model_count: Size) -> Page {
-  require strokes.all(stroke => not stroke.is_empty())
-
-  outlines = outlines_of(strokes)
-  frame = frame_of(outlines)
-
-  // The radius comes from samples, which can miss nearly all of a zigzag.
-  widest = strokes.map(stroke => Bounds.of(stroke).longer_side()).max() else 0
-  step = max(radius / 16.0 / frame.scale, F64(widest) / 64.0)
-
-  // That's a corner at every sample of every model stroke, and as many on the ways between them.
-  max_corners = 2 * samples * model_count
-  var page = Page { outlines, frame, routes: [], walks: [], circuits: [] }
-  for stroke in strokes {
-    route = Route.of(stroke, step, max_corners)
-    circuit = if route is some(open) { Circuit.of(stroke, open, step, max_corners) } else { none }
-    if circuit is some(ring) and ring.is_shut {
-      page.routes.push(none)
-      page.walks.push(
-        ring.laps.flat_map(lap => both_ways(lap.own_ink(), lap.is_turned, step, max_corners))
-      )
-    } else {
-      page.routes.push(route)
-      page.walks.push(both_ways(stroke, false, step, max_corners))
-    }
-
-    page.circuits.push(circuit)
-  }
-
-  page
-}
-
-fn both_ways(ink: Stroke, is_turned: Bool, step: F64, max_corners: Size) -> List<Walk> {
-  forward = Route.of(ink, step, max_corners) else return []
-  backward = Route.of(ink.reversed(), step, max_corners) else return []
-  [Walk { route: forward, is_turned }, Walk { route: backward, is_turned: not is_turned }]
-}
 
 // A model stroke. Its length is that of the pen's path.
 pub data Slot { trace: Trace, is_ring: Bool, length: F64, bounds: Bounds }
@@ -207,47 +151,6 @@ pub fn Zone.drift(self, trace: Trace) -> F64? {
   }
 
   if most <= @squared_reach { most.sqrt() } else { none }
-}
-
-// No character has this many strokes, and a StrokeSet has room for them.
-pub const max_recut_strokes = 100
-
-// A bit for each stroke.
-pub type StrokeSet = i128
-
-pub fn set_of(strokes: [Size]) -> StrokeSet {
-  var set: StrokeSet = 0
-  for stroke in strokes { set |= i128(1) << stroke }
-  set
-}
-
-// A drawn stroke that goes into a change, and whether it's read from its other end.
-pub data Source { drawn: Size, is_turned: Bool }
-
-// A new stroke, and the model stroke that it's meant for.
-pub data Piece {
-  model: Size,
-  ink: Stroke,
-  // Whether its first step only closes a ring's gap, and its last.
-  ends_on_seam: (Bool, Bool) = (false, false),
-}
-
-pub fn Piece.own_ink(self) -> Stroke { without_seam(@ink, @ends_on_seam) }
-pub fn Piece.has_own_ink(self) -> Bool { @ends_on_seam == (false, false) or @ink.size > 2 }
-
-// A cut, which makes several pieces of one source, or a join, which makes one of several.
-pub data Change {
-  sources: List<Source>,
-  pieces: List<Piece>,
-  total_distance: Int,
-  bonus: Int = 0,
-  // For a ring's cut, the model strokes that the ring goes along. None of them may be left missing.
-  sides: List<Size> = [],
-}
-
-// A stroke that already fits isn't changed for a small gain, which a shaky hand gives by chance.
-pub fn is_clearly_better(changed_distance: Int, whole_distance: Int) -> Bool {
-  2 * changed_distance < whole_distance
 }
 
 inline fn in_frame(point: Point, frame: Frame) -> (F64, F64) {

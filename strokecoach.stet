@@ -7,7 +7,7 @@ pub module
 
 part lifts, links, search, ties, proofs/links, proofs/search
 
-import ./copies { max_overlap_distance }
+import ./change { Change, Source }
 import ./feedback { Link, feedback_for, is_in_order_without }
 import ./form { Form, could_be_exact, flaw_of, plain_flaw }
 import ./ink { Origin, arrange, is_each_once, origins }
@@ -25,11 +25,13 @@ import ./shape {
 import ./sieve { Hope, Sieve }
 import ./sketch { Sketch, sketch }
 import ./slant { is_across }
-import ./stencil { Change, Slot, Source, max_close_distance, max_recut_strokes }
+import ./stencil { Slot }
+import ./stroke_set { max_recut_strokes }
 import ./stub { is_stub }
 import ./trace {
-  Trace, are_distinct, distance, either_way, only_a_repeat_is_at_no_distance, plain_backward,
-  plain_either_way, plain_forward, turned, turning_reads_backward,
+  Trace, are_distinct, distance, either_way, max_close_distance, max_overlap_distance,
+  only_a_repeat_is_at_no_distance, plain_backward, plain_either_way, plain_forward, turned,
+  turning_reads_backward,
 }
 import ./tracings { are_separate, goes_over, is_gone_over, no_pair_goes_over_itself }
 import ./band { Folded }

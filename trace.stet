@@ -16,6 +16,13 @@ pub data Trace { positions: [Feature; 2 * samples], headings: [Heading; 2 * samp
 pub const x_row = 0
 pub const y_row = samples
 
+// Strokes this close, about a twelfth of the character apart, lie on each other.
+pub const max_overlap_distance = 15_000
+
+// A stroke fits closely up to this distance, which is about an eighth of the character out of
+// place.
+pub const max_close_distance = 40_000
+
 // Returns the place in the same row that's as far from its other end.
 inline fn opposite(k: Int) -> Int {
   require 0 <= k < 2 * samples

@@ -1,10 +1,9 @@
 // Tells a stroke that's gone over from two strokes that are close together.
 
-import ./copies { max_overlap_distance }
 import ./overlay { Scale, unit_scale }
 import ./pairing { Pair, Table, is_one_to_one }
 import ./shape { Drawing, Model }
-import ./trace { either_way, plain_either_way }
+import ./trace { either_way, max_overlap_distance, plain_either_way }
 
 // Strokes count as two unless their model strokes are over this many times as far apart. A fixed
 // limit would either miss a shaky second tracing, or merge the bars of a crowded character.
