@@ -1,12 +1,12 @@
 // Finds the ways to cut a drawn stroke that runs model strokes together.
 
 import ./change { Change, Piece, Source, is_clearly_better }
-import ./circuit { Lap }
 import ./page { Page }
 import ./route { Route }
 import ./stencil { End, Stencil, Zone, vacant }
 import ./stroke_set { StrokeSet, set_of }
 import ./trace { max_close_distance }
+import ./walk { Walk }
 
 // How many ways of cutting a stroke up to one knot are followed at once.
 const beam_width = 8
@@ -25,49 +25,35 @@ type Chain { stretches: List<Stretch> = [], models: StrokeSet = 0, gain: Int = 0
 // Returns the cuts whose pieces fit closely, and clearly better than the whole stroke fits any
 // slot.
 pub fn cuts_for(page: Page, stencil: Stencil, drawn: Size) -> List<Change> {
-  var cuts = List<Change>()
-  if page.circuits[drawn]?.is_open_oval == true { return cuts }
-  if page.routes[drawn] is some(route) {
-    for chain in fitting_chains(route, stencil, drawn) {
-      cuts.push(Change {
-        sources: [Source { drawn, is_turned: false }],
-        pieces: chain.stretches.map(each => each.piece_of(route)),
-        total_distance: chain.distance(),
-      })
-    }
-  }
+  walks = page.walks[drawn].to_cut
+  var cuts = walks.flat_map(walk => {
+    fitting_chains(walk.route, stencil, drawn).filter_map(chain => chain.as_cut_of(walk, drawn))
+  })
 
-  circuit = page.circuits[drawn] else return cuts
-  for lap in circuit.laps {
-    cuts.append(fitting_chains(lap.route, stencil, drawn).map(chain => chain.as_cut_of(lap, drawn)))
-  }
-
-  cuts.retain(cut => cut.pieces.all(piece => piece.has_own_ink()))
-  if not cuts.is_empty() {
-    sides = stencil.sides_of(circuit.laps[0].route)
+  if not cuts.is_empty() and walks.first_where(walk => walk.is_lap) is some(lap) {
+    sides = stencil.sides_of(lap.route)
     for edit cut in cuts { cut.sides = sides }
   }
 
   cuts
 }
 
-// The pieces go round from the stroke's own start.
-fn Chain.as_cut_of(self, lap: Lap, drawn: Size) -> Change {
-  first = @stretches.count(each => lap.is_before_start((each.from + each.to) / 2))
+// The pieces go on from the stroke's own start. Returns none if one of them would have no ink.
+fn Chain.as_cut_of(self, walk: Walk, drawn: Size) -> Change? {
+  first = @stretches.count(each => walk.is_before_start((each.from + each.to) / 2))
+  var pieces = List<Piece>()
+  for each in @stretches[first..] + @stretches[..first] {
+    pieces.push(Piece { model: each.model, line: try walk.line(each.from, each.to) })
+  }
+
   Change {
-    sources: [Source { drawn, is_turned: lap.is_turned }],
-    pieces: (@stretches[first..] + @stretches[..first]).map(each => {
-      Piece { ..each.piece_of(lap.route), ends_on_seam: lap.ends_on_seam(each.from, each.to) }
-    }),
+    sources: [Source { drawn, is_turned: walk.is_turned }],
+    pieces,
     total_distance: @distance(),
   }
 }
 
 fn Chain.distance(self) -> Int { @stretches.sum(each => each.distance) }
-
-fn Stretch.piece_of(self, route: Route) -> Piece {
-  Piece { model: @model, ink: route.ink(@from, @to) }
-}
 
 fn fitting_chains(route: Route, stencil: Stencil, drawn: Size) -> List<Chain> {
   whole = stencil.nearest_distance(drawn)

@@ -2,12 +2,13 @@
 
 import ./change { Change, Piece, Source, is_clearly_better }
 import ./ink { Stroke }
-import ./page { Page, Walk }
+import ./page { Page }
 import ./route { Route, gap }
 import ./sketch { radius }
 import ./stencil { Stencil }
 import ./stub { length_of }
 import ./trace { max_close_distance }
+import ./walk { Line, Walk }
 
 // The longest gap and overlap that are small.
 const max_gap = 0.45 * radius
@@ -46,11 +47,13 @@ pub fn joins_for(page: Page, stencil: Stencil, model: Size) -> List<Change> {
       continue
     }
 
-    for walk in 0..page.walks[drawn].size { fragments.push(Fragment { drawn, walk, drift }) }
+    for walk in 0..page.walks[drawn].to_join.size {
+      fragments.push(Fragment { drawn, walk, drift })
+    }
   }
 
   var chains = fragments.filter_map(first => {
-    route = page.walks[first.drawn][first.walk].route
+    route = page.walks[first.drawn].to_join[first.walk].route
     _ = try zone.offset(route.knots[0].point, :first)
     length = route.length(0, route.last()) * scale
     Chain {
@@ -77,7 +80,7 @@ pub fn joins_for(page: Page, stencil: Stencil, model: Size) -> List<Change> {
 
 fn Chain.followed_by(self, fragment: Fragment, page: Page, scale: F64) -> Chain? {
   Fragment { drawn, walk, drift } = fragment
-  (before, next) = (@last_route(page), page.walks[drawn][walk].route)
+  (before, next) = (@last_route(page), page.walks[drawn].to_join[walk].route)
   if gap(before.end(), next.knots[0].point) * scale > max_gap + max_overlap { return none }
   if @parts.any(part => part.drawn == drawn) { return none }
 
@@ -123,7 +126,7 @@ fn Chain.as_join(self, page: Page, stencil: Stencil, model: Size) -> Change? {
       drawn: part.drawn,
       is_turned: part.walk_on(page).is_turned,
     }),
-    pieces: [Piece { model, ink }],
+    pieces: [Piece { model, line: Line.of(ink) }],
     total_distance: distance,
     bonus: bonus_per_stroke * (main_count - 1),
   }
@@ -131,4 +134,4 @@ fn Chain.as_join(self, page: Page, stencil: Stencil, model: Size) -> Change? {
 
 fn Chain.last_route(self, page: Page) -> read Route { @parts[@parts.size - 1].walk_on(page).route }
 
-fn Part.walk_on(self, page: Page) -> read Walk { page.walks[@drawn][@walk] }
+fn Part.walk_on(self, page: Page) -> read Walk { page.walks[@drawn].to_join[@walk] }

@@ -29,6 +29,6 @@ test joined {
 }
 
 test "an overlap is left out of a join" {
-  ink = joins_of("500,100 500,550 / 500,450 500,900")[0].pieces[0].ink
+  ink = joins_of("500,100 500,550 / 500,450 500,900")[0].pieces[0].line.own_ink()
   expect ink.size == 4 and (ink[2].y - 550).abs() < 10
 }

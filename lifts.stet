@@ -133,7 +133,7 @@ fn Attempt.fits(self, i: Size, model: Character, comparison: Comparison) -> Bool
 fn strands_of(arranged: [Stroke], changes: [Change]) -> List<Strand> {
   var strands = changes.flat_map(change => {
     change.pieces.map(piece => Strand {
-      ink: piece.own_ink(),
+      ink: piece.line.own_ink(),
       sources: change.sources,
       is_changed: true,
     })

@@ -5,19 +5,13 @@ import ./ink { Bounds, Stroke }
 import ./route { Route }
 import ./sketch { Frame, Outline, frame_of, outlines_of, radius }
 import ./trace { samples }
+import ./walk { Walk }
 
 // An attempt's arranged strokes, and what's known of them wherever the model is laid.
-pub data Page {
-  outlines: List<Outline>,
-  frame: Frame,
-  // Each stroke's route from its start. A scribble has none, and nor has a shut ring.
-  routes: List<Route?>,
-  // The ways that each could be followed in a join: from either end, or a shut ring's every corner.
-  walks: List<List<Walk>>,
-  circuits: List<Circuit?>,
-}
+pub data Page { outlines: List<Outline>, frame: Frame, walks: List<Walks> }
 
-pub data Walk { route: Route, is_turned: Bool }
+// The ways that one stroke may be followed. circuit.stet says how they depend on its kind.
+pub data Walks { to_cut: List<Walk>, to_join: List<Walk> }
 
 pub simd fn Page.of(strokes: [Stroke], model_count: Size) -> Page {
   require strokes.all(stroke => not stroke.is_empty())
@@ -31,28 +25,39 @@ pub simd fn Page.of(strokes: [Stroke], model_count: Size) -> Page {
 
   // That's a corner at every sample of every model stroke, and as many on the ways between them.
   max_corners = 2 * samples * model_count
-  var page = Page { outlines, frame, routes: [], walks: [], circuits: [] }
-  for stroke in strokes {
-    route = Route.of(stroke, step, max_corners)
-    circuit = if route is some(open) { Circuit.of(stroke, open, step, max_corners) } else { none }
-    if circuit is some(ring) and ring.is_shut {
-      page.routes.push(none)
-      page.walks.push(
-        ring.laps.flat_map(lap => both_ways(lap.own_ink(), lap.is_turned, step, max_corners))
-      )
-    } else {
-      page.routes.push(route)
-      page.walks.push(both_ways(stroke, false, step, max_corners))
-    }
-
-    page.circuits.push(circuit)
-  }
-
-  page
+  Page { outlines, frame, walks: strokes.map(stroke => Walks.of(stroke, step, max_corners)) }
 }
 
-fn both_ways(ink: Stroke, is_turned: Bool, step: F64, max_corners: Size) -> List<Walk> {
-  forward = Route.of(ink, step, max_corners) else return []
-  backward = Route.of(ink.reversed(), step, max_corners) else return []
-  [Walk { route: forward, is_turned }, Walk { route: backward, is_turned: not is_turned }]
+fn Walks.of(stroke: Stroke, step: F64, max_corners: Size) -> Walks {
+  // A scribble has too many corners to be cut or joined.
+  route = Route.of(stroke, step, max_corners) else return Walks { to_cut: [], to_join: [] }
+  circuit =
+    Circuit.of(stroke, route, step, max_corners) else return Walks.from_ends(route, max_corners)
+
+  Circuit { laps, is_shut, is_open_oval } = take circuit
+  var walks = if is_shut {
+    Walks { to_cut: [], to_join: laps.flat_map(lap => opened(lap, step, max_corners)) }
+  } else {
+    Walks.from_ends(route, max_corners)
+  }
+
+  if is_open_oval { walks.to_cut.clear() } else { walks.to_cut.append(laps) }
+  walks
+}
+
+// A cut's pieces may go either way, so one walk is enough for those.
+fn Walks.from_ends(take route: Route, max_corners: Size) -> Walks {
+  Walks { to_join: both_ways(route, false, max_corners), to_cut: [Walk.along(route, false)] }
+}
+
+// Returns the walks from both ends of a lap's own ink, as if the pen had begun at its corner.
+fn opened(lap: Walk, step: F64, max_corners: Size) -> List<Walk> {
+  line = lap.line(0, lap.route.last()) else panic("a lap has ink")
+  route = Route.of(line.own_ink(), step, max_corners) else return []
+  both_ways(route, lap.is_turned, max_corners)
+}
+
+fn both_ways(take forward: Route, is_turned: Bool, max_corners: Size) -> List<Walk> {
+  backward = forward.reversed(max_corners) else return []
+  [Walk.along(forward, is_turned), Walk.along(backward, not is_turned)]
 }

@@ -50,7 +50,7 @@ type Plan { frame: Frame, changes: List<Change>, misfit: Int, refitted: Frame }
 fn Plan.of(page: Page, slots: [Slot], frame: Frame) -> Plan {
   stencil = Stencil.of(page, slots, frame)
   var offers = List<Change>(), misfit = 0
-  for drawn in 0..page.routes.size { offers.append(cuts_for(page, stencil, drawn)) }
+  for drawn in 0..page.walks.size { offers.append(cuts_for(page, stencil, drawn)) }
   for model in 0..slots.size {
     offers.append(joins_for(page, stencil, model))
     misfit += stencil.held_distance(model)
@@ -58,8 +58,9 @@ fn Plan.of(page: Page, slots: [Slot], frame: Frame) -> Plan {
 
   choice = best_choice(offers, stencil)
   changes = choice.offers.map(at => offers[at])
-  var fits =
-    changes.flat_map(change => change.pieces.map(piece => (stencil.trace(piece.ink), piece.model)))
+  var fits = changes.flat_map(
+    change => change.pieces.map(piece => (stencil.trace(piece.line.points), piece.model))
+  )
   for model, holder in stencil.holders {
     drawn = holder else continue
     is_kept = (choice.drawn & set_of([drawn])) == 0 and (choice.models & set_of([model])) == 0
@@ -128,7 +129,8 @@ fn gain_of(change: Change, stencil: Stencil) -> Int {
 fn first_frames(strokes: [Stroke], page: Page, slots: [Slot], pairs: [Pair]) -> List<Frame> {
   fits = pairs.map(pair => (trace_of(page.outlines[pair.drawn], page.frame), pair.model))
 
-  // The first of two near frames is the one that's tried, and a ring is arranged by its start.
+  // The first of two near frames is the one that's tried. So the boxes are sorted, since a closed
+  // stroke's place among the arranged ones depends on where it was begun.
   boxes = strokes.map(stroke => Bounds.of(stroke))
   drawn_boxes = boxes_around(boxes.sorted_by(box => (box.left, box.top, box.right, box.bottom)))
   model_boxes = boxes_around(slots.map(slot => slot.bounds))

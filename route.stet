@@ -1,10 +1,9 @@
 // The places where a stroke could be divided, and the ink between them.
 
 import ./ink { Bounds, Point, Stroke }
-import ./ring { Ring }
 
 // The pen's way is direct if it's at most this many times as long as a straight line, plus a step.
-const max_detour = 1.3
+pub const max_detour = 1.3
 
 // A place on a stroke.
 pub data Knot {
@@ -50,6 +49,11 @@ pub fn Route.of(take stroke: Stroke, step: F64, max_corners: Size) -> Route? {
   }
 
   Route { bounds: Bounds.of(stroke), stroke, step, knots }
+}
+
+// Returns the route from the stroke's other end, whose corners may differ.
+pub fn Route.reversed(self, max_corners: Size) -> Route? {
+  Route.of(@stroke.reversed(), @step, max_corners)
 }
 
 pub fn Route.last(self) -> Size { @knots.size - 1 }
@@ -100,17 +104,6 @@ pub fn Route.without_overshoot(self) -> Stroke {
   // A knot is rounded to the grid, so it's only used if the pen didn't end on a point of its own.
   early = @stroke[..@knots[min(start + 1, @last())].at + 1]
   if early.find(@end()) is some(at) { @stroke[at..] } else { @ink(start, @last()) }
-}
-
-// A flat box is too thin to be a Ring, but it may begin anywhere too. A scribble that happens to
-// end near its start goes much farther than once round its box.
-pub fn Route.is_closed(self) -> Bool {
-  if @length(0, @last()) > max_detour * F64(2 * (@bounds.width() + @bounds.height())) {
-    return false
-  }
-
-  opening = gap(@knots[0].point, @end())
-  4.0 * opening <= F64(@bounds.longer_side()) or Ring.of(@stroke, @bounds) is not none
 }
 
 // Returns the last of the stroke's own points that's short of a knot.

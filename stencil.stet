@@ -78,22 +78,22 @@ pub fn Stencil.belongs_elsewhere(self, drawn: Size, model: Size) -> Bool {
   held != model and @whole_distance(drawn, held) <= max_overlap_distance
 }
 
-// Returns the slots that are nearest to a third of their own length of a ring, or to an eighth of
-// it. A dot, or a stroke that only ends at the ring, isn't one of its sides.
-pub fn Stencil.sides_of(self, ring: Route) -> List<Size> {
+// Returns the slots that are nearest to a third of their own length of a closed stroke's lap, or to
+// an eighth of the lap. A dot, or a stroke that only ends at the lap, isn't one of its sides.
+pub fn Stencil.sides_of(self, lap: Route) -> List<Size> {
   var lengths = List.filled(@slots.size, 0.0)
-  for at, knot in ring.knots[..ring.last()] {
+  for at, knot in lap.knots[..lap.last()] {
     (x, y) = in_frame(knot.point, @frame)
     gaps = @slots.map(slot => squared_gap_to_nearest(x, y, slot.trace))
     nearest = gaps.find_min_by(each => each) else panic("a model has strokes")
     if End.all.all(end => squared_gap(x, y, @slots[nearest].trace, end.sample) > gaps[nearest]) {
-      lengths[nearest] += ring.length(at, at + 1)
+      lengths[nearest] += lap.length(at, at + 1)
     }
   }
 
   List<Size>.filled_by(@slots.size, model => model).filter(model => {
     F64(max_dot_length) < @slots[model].length < 3.0 * lengths[model] * @frame.scale
-      or 8.0 * lengths[model] >= ring.length(0, ring.last())
+      or 8.0 * lengths[model] >= lap.length(0, lap.last())
   })
 }
 

@@ -1,4 +1,4 @@
-// Rings that stand for boxes, as a caller sees them.
+// Ovals and other closed strokes that stand for boxes, as a caller sees them.
 
 import random
 import strokecoach { Stroke }

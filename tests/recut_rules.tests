@@ -36,7 +36,7 @@ test "a recut is the learner's own ink, and gets its score and reading if it's h
     } else if recut.joins.first_where(each => each.drawn.has(drawn)) is some(join) {
       expect added_steps(made, join.drawn.map(at => attempt[at])).size < join.drawn.size
     } else {
-      // A ring may be closed, from one of its ends.
+      // A closed stroke's gap may be bridged, from one of its ends.
       (added, ends) =
         (added_steps(made, [attempt[drawn]]), [attempt[drawn].first(), attempt[drawn].last()])
       expect added.size <= 1 and added.all(((a, b)) => ends.has(a) or ends.has(b))
