@@ -4,9 +4,9 @@
 // But how they stand to each other still shows which is which, however the drawing is lined up.
 
 import ./band { Sums }
+import ./drawing { Drawing, Model, max_guessed_strokes }
 import ./overlay { Scale, unit_scale }
 import ./pairing { Pair, Table, too_far }
-import ./shape { Drawing, Model, max_guessed_strokes }
 import ./trace { Trace, either_way, max_close_distance, max_overlap_distance, samples }
 
 // Returns the pairs that would put such strokes back in their own places. `pairs` are those that

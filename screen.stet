@@ -6,10 +6,11 @@
 
 import masks
 import ./band { Band, Folded, Lanes, Sums, Terms, lanes }
+import ./drawing { Drawing, Model }
 import ./layout { smaller }
+import ./lineup { guesses, overlay_by, overlay_without_longest, score_without_one }
 import ./overlay { Moments, Overlay, unit_scale }
 import ./pairing { Choices, min_closeness, too_far }
-import ./shape { Drawing, Model, guesses, overlay_by, overlay_without_longest, score_without_one }
 import ./trace { samples }
 
 // Rounding moves each of a stroke's 32 positions by up to a half, which takes less than d / 64 +

@@ -3,7 +3,7 @@ import ./band { bands_of }
 import ./demo/characters
 import ./generated { altered, any_odd_character }
 import ./helpers { any_trace, plain_move }
-import ./shape { distances }
+import ./lineup { distances }
 import ./sketch { Sketch, sketch }
 
 // The estimate is the highest score that lining up leaves possible, so it tests the screen harder.

@@ -15,9 +15,9 @@
 
 import masks
 import ./course { Class, Classes, Way, class_count }
+import ./drawing { Drawing, Model }
 import ./layout { Layout, Spread, larger, max_misfit, smaller, spreads }
 import ./pairing { min_closeness, perfect_score, too_far }
-import ./shape { Drawing, Model }
 import ./trace { Trace }
 
 // A block has a model in each of this many lanes.

@@ -5,7 +5,8 @@ import ./generated { altered, any_odd_character, any_family }
 import ./helpers { any_trace, features, squares_apart }
 import ./ink { Point }
 import ./layout { Place }
-import ./shape { compare, distances }
+import ./lineup { distances }
+import ./shape { compare }
 import ./sketch { Sketch, sketch }
 import ./trace { turned }
 

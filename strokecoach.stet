@@ -8,9 +8,11 @@ pub module
 part lifts, links, search, ties, proofs/links, proofs/search
 
 import ./change { Change, Source }
+import ./drawing { Drawing, Model, is_exact_copy, max_guessed_strokes }
 import ./feedback { Link, feedback_for, is_in_order_without }
 import ./form { Form, could_be_exact, flaw_of, plain_flaw }
 import ./ink { Origin, arrange, is_each_once, origins }
+import ./lineup { distances }
 import ./overlay { Scale }
 import ./pairing { Pair, Table, is_one_to_one }
 import ./plan { propose }
@@ -19,8 +21,8 @@ import ./recut
 import ./review { judge }
 import ./screen { Screen }
 import ./shape {
-  Comparison, Drawing, Model, an_exact_copy_is_perfect, full_score, has_drifted, is_exact_copy,
-  is_exempt, is_misread, is_sole_copy, max_guessed_strokes, pairs_the_copies,
+  Comparison, an_exact_copy_is_perfect, full_score, has_drifted, is_exempt, is_misread,
+  is_sole_copy,
 }
 import ./sieve { Hope, Sieve }
 import ./sketch { Sketch, sketch }
@@ -177,7 +179,7 @@ pub fn Coach.review(self, target: Str, attempt: [Stroke]) -> Review fails Proble
 
   // The score and the feedback come from the same pairs.
   claim if succeeds and @models.get(target) is some(model) and Attempt.of(attempt) returns drawn {
-    table = shape.distances(drawn.shape, model.shape)
+    table = distances(drawn.shape, model.shape)
     comparison = shape.compare(drawn.shape, model.shape)
     result.score == comparison.score
       and comparison.is_scored_by(table)
@@ -187,7 +189,7 @@ pub fn Coach.review(self, target: Str, attempt: [Stroke]) -> Review fails Proble
   // A copy that has no rival is read as its own model stroke, unless an earlier tracing is, or
   // it's exempt.
   claim if succeeds and @models.get(target) is some(model) and Attempt.of(attempt) returns drawn {
-    table = shape.distances(drawn.shape, model.shape)
+    table = distances(drawn.shape, model.shape)
     own = shape.compare(drawn.shape, model.shape)
     every i, _ in drawn.origins {
       every j, _ in model.origins {
@@ -202,7 +204,7 @@ pub fn Coach.review(self, target: Str, attempt: [Stroke]) -> Review fails Proble
   // No stroke is paired with one that it lies across or is a stub of, nor with one that it fits far
   // worse than a model stroke that it lies on, unless it has drifted.
   claim if succeeds and @models.get(target) is some(model) and Attempt.of(attempt) returns drawn {
-    table = shape.distances(drawn.shape, model.shape)
+    table = distances(drawn.shape, model.shape)
     every i, stroke in drawn.origins {
       every j, proper in model.origins {
         if result.feedback.partners[stroke.index] == proper.index {
@@ -217,13 +219,13 @@ pub fn Coach.review(self, target: Str, attempt: [Stroke]) -> Review fails Proble
 
   // Two tracings of one stroke never stand for two model strokes.
   claim if succeeds and @models.get(target) is some(model) and Attempt.of(attempt) returns drawn {
-    scale = shape.distances(drawn.shape, model.shape).scale
+    scale = distances(drawn.shape, model.shape).scale
     reads_each_once(result.feedback, scale, drawn, model)
   }
 
   // A paired stroke is listed as misshapen exactly if it has a flaw, and isn't excused.
   claim if succeeds and @models.get(target) is some(model) and Attempt.of(attempt) returns drawn {
-    names_the_flaws(result.feedback, shape.distances(drawn.shape, model.shape).scale, drawn, model)
+    names_the_flaws(result.feedback, distances(drawn.shape, model.shape).scale, drawn, model)
   }
 
   claim if succeeds {
@@ -281,7 +283,7 @@ pub fn Coach.review(self, target: Str, attempt: [Stroke]) -> Review fails Proble
       and result.verdict is :correct | :near_tie
       and @models.get(target) is some(model)
       and Attempt.of(attempt) returns drawn {
-    scale = shape.distances(drawn.shape, model.shape).scale
+    scale = distances(drawn.shape, model.shape).scale
     every i, stroke in drawn.origins {
       every j, proper in model.origins {
         if result.feedback.partners[stroke.index] == proper.index {

@@ -1,8 +1,8 @@
 // Tells a stroke that's gone over from two strokes that are close together.
 
+import ./drawing { Drawing, Model }
 import ./overlay { Scale, unit_scale }
 import ./pairing { Pair, Table, is_one_to_one }
-import ./shape { Drawing, Model }
 import ./trace { either_way, max_overlap_distance, plain_either_way }
 
 // Strokes count as two unless their model strokes are over this many times as far apart. A fixed
