@@ -76,6 +76,9 @@ fn Fit.of(
 // A missing or extra stroke changes the center and size of the ink, which puts every other stroke
 // out of place. So this also tries the drawing with its clearest matches laid over their models,
 // then by each of its `guesses`, and then without its longest stroke.
+//
+// `Screen.passes` has to try the same overlays. If one is added or changed here alone, the screen
+// will rule out models that are likely, and no proof will notice.
 pub simd fn line_up(drawn: Drawing, model: Model) -> Fit {
   claim is_plain_once_lined_up(result.table, drawn.traces, model.strokes)
   claim result.table.scores_at_most(result.estimate.max_score)
@@ -101,18 +104,29 @@ pub simd fn line_up(drawn: Drawing, model: Model) -> Fit {
     if fit.estimate.max_score > best.estimate.max_score { best = take fit }
   }
 
-  // This is only kept if the rest are exact copies, which score just that, and were misread.
-  most = score_without_one(drawn, model)
-  if best.estimate.max_score < most {
-    fit = Fit.moved(drawn, overlay_without_longest(drawn, model), model.strokes)
-    is_exact =
-      max(best.estimate.max_score, most - max_rounding_loss) < fit.estimate.max_score <= most
-    if is_exact and not fit.estimate.anchors.all(pair => best.estimate.anchors.has(pair)) {
-      best = take fit
-    }
+  Fit.without_longest(drawn, model, best.estimate) else best
+}
+
+// The longest stroke counts most toward the ink's center, so turning it can put exact copies of the
+// others so far out of place that they're read as each other. Returns the fit that lays just those
+// over the model's, or none unless it shows that this is what went wrong with the `best` so far.
+inline fn Fit.without_longest(drawn: Drawing, model: Model, best: Estimate) -> Fit? {
+  claim if result is some(fit) {
+    is_plain_once_lined_up(fit.table, drawn.traces, model.strokes)
+      and fit.table.scores_at_most(fit.estimate.max_score)
+      and best.max_score < fit.estimate.max_score
   }
 
-  best
+  exact_score = score_without_one(drawn, model)
+  if best.max_score >= exact_score { return none }
+
+  fit = Fit.moved(drawn, overlay_without_longest(drawn, model), model.strokes)
+  score = fit.estimate.max_score
+  are_exact_copies = exact_score - max_rounding_loss < score <= exact_score
+  if not are_exact_copies or score <= best.max_score { return none }
+
+  were_misread = fit.estimate.anchors.any(pair => not best.anchors.has(pair))
+  if were_misread { fit } else { none }
 }
 
 // Exact copies lose less than this, once they've been resampled and moved.
@@ -125,8 +139,7 @@ pub inline fn score_without_one(drawn: Drawing, model: Model) -> Score {
   if 3 <= count and drawn.traces.size == count { perfect_score * (count - 1) / count } else { 0 }
 }
 
-// The longest stroke counts most toward the ink's center, so turning it can put all the others so
-// far out of place that their clearest matches are wrong.
+// Lays all but the longest drawn stroke over all but the model's longest.
 pub inline fn overlay_without_longest(drawn: Drawing, model: Model) -> Overlay {
   var from = Moments {}, to = Moments {}
   (i, j) =

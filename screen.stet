@@ -2,7 +2,8 @@
 //
 // Lining up keeps the best of several tables. This works out the first, and the overlays, exactly.
 // Moving and scaling a drawing changes its products with a model in a simple way, so the other
-// tables follow from the first one's terms, apart from rounding.
+// tables follow from the first one's terms, apart from rounding. It has to try every overlay that
+// `line_up` does.
 
 import masks
 import ./band { Band, Folded, Lanes, Sums, Terms, lanes }

@@ -26,6 +26,14 @@ test "no traces are ruled out at a score that they could reach" (drawn: Sketch, 
   expect passes_at_its_estimate(drawn, model)
 }
 
+test "a drawing that's only lined up without its longest stroke isn't ruled out" {
+  dots = "70,40 77,52 / 86,33 95,43"
+  expect passes_at_its_estimate(
+    sketch(characters.strokes("36,87 16,32 67,20 / {dots}")),
+    sketch(characters.strokes("21,28 80,26 75,78 / {dots}")),
+  )
+}
+
 test "a sample is ruled out for another, and not for itself" {
   sketches = characters.all().map(((_, strokes)) => sketch(strokes))
   var screen = Screen.new()
