@@ -131,7 +131,7 @@ is which:
   worse than one that it copies. So if stroke 1 of 士 is drawn upright, on top of stroke 2, it's read
   as stroke 2, and the real stroke 2 is called extra.
 - Size and place come from the ink. If as many strokes are drawn as the model has, a long one that's
-  far out of place can shift the others so much that they're misread. So can a far slip of the pen
+  far out of place can shift the others so much that they're misread. So can a far stray stroke
   that makes the ink over four times as large.
 - Strokes that fit the model as well in two places, as one bar of 二 does, may be read as either.
 
@@ -210,12 +210,12 @@ strokes. The ink can't always settle where the pen should have been lifted. The 
 read as a missing stroke that it lies along, and a stray that carries on from a short stroke may be
 joined to it.
 
-This is **how often one slip is named exactly**, in 200 tries at each sample. The demo's learner is
-ordinarily shaky, which means that each stroke and each corner strays by about 1.5 on the grid.
-Small strokes in crowded characters do less well. To measure it, run
+This is **how often one wrong lift is named exactly**, in 200 tries at each sample. The demo's
+learner is ordinarily shaky, which means that each stroke and each corner strays by about 1.5 on the
+grid. Small strokes in crowded characters do less well. To measure it, run
 `stet build bench/lifts.stet -o tmp/lifts && tmp/lifts`.
 
-| Slip | Careful (1) | Ordinary (1.5) | Very shaky (2) |
+| Wrong lift | Careful (1) | Ordinary (1.5) | Very shaky (2) |
 |-|-|-|-|
 | Two or three strokes run together in order | 100% | 99.9% | 99.8% |
 | Any two run together, from either end | 99.7% | 99.5% | 98.9% |

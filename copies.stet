@@ -5,7 +5,7 @@
 
 import ./band { lanes }
 import ./pairing { Choices, Pair, Table, too_far }
-import ./trace { max_overlap_distance }
+import ./trace { max_lying_on_distance }
 
 // How far each stroke of the two characters may be from its partner.
 pub data Limits { drawn: List<i32>, model: List<i32> }
@@ -32,7 +32,7 @@ pub simd fn Limits.of(table: Table) -> Limits {
 
       (distance, model) = (distances[lane], models[lane])
       if distance == too_far { continue }
-      if distance <= max_overlap_distance or distance == nearest_drawn[model] {
+      if distance <= max_lying_on_distance or distance == nearest_drawn[model] {
         limits.drawn[band * lanes + lane] = limit_for(distance)
         limits.model[model] = min(limits.model[model], limit_for(distance))
       }
@@ -63,7 +63,7 @@ pub fn Limits.widen_for(edit self, pairs: [Pair], table: Table) {
 // Distances are squares, so this is five times as far, or about a twelfth of the character
 // farther. The first holds an exact copy however crowded the character is. The second is loose
 // enough that level bars keep their order when a shaky hand leaves one nearer to the next's model.
-fn limit_for(distance: i32) -> i32 { min(25 * distance, 2 * (distance + max_overlap_distance)) }
+fn limit_for(distance: i32) -> i32 { min(25 * distance, 2 * (distance + max_lying_on_distance)) }
 
 // Nothing within the limit is far worse than a model stroke that drawn stroke `i` lies on.
 pub spec fn is_tight(limit: Int, table: Table, i: Size) -> Bool {

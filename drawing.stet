@@ -8,8 +8,9 @@ import ./slant { Slant }
 import ./stub { Length, length_of }
 import ./trace { Trace, are_distinct, max_feature }
 
-// No character has this many strokes, and the time for guesses grows with the cube of the number.
-pub const max_guessed_strokes = 100
+// No character has this many strokes. Beyond it, there are no guesses at lining up, no stroke is
+// found to have drifted and none is excused, since those take up to the cube of the number in time.
+pub const max_plausible_strokes = 100
 
 // An attempt's sketch, with its strokes in bands too.
 pub type Drawing {
@@ -35,7 +36,7 @@ pub simd fn Drawing.of(take sketch: Sketch) -> Drawing {
 
 pub fn Drawing.sums(self, at: Size) -> Sums { @bands[at / lanes].sums(at % lanes) }
 
-// Returns a stroke's length once it's lined up. In the drawing's own frame, a far slip of the pen
+// Returns a stroke's length once it's lined up. In the drawing's own frame, a far stray stroke
 // makes every other stroke short.
 pub inline fn Drawing.length(self, at: Size, scale: Scale) -> i32 {
   i32(@lengths[at]) * scale / unit_scale

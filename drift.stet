@@ -4,10 +4,10 @@
 // But how they stand to each other still shows which is which, however the drawing is lined up.
 
 import ./band { Sums }
-import ./drawing { Drawing, Model, max_guessed_strokes }
+import ./drawing { Drawing, Model, max_plausible_strokes }
 import ./overlay { Scale, unit_scale }
 import ./pairing { Pair, Table, too_far }
-import ./trace { Trace, either_way, max_close_distance, max_overlap_distance, samples }
+import ./trace { Trace, either_way, max_close_distance, max_lying_on_distance, samples }
 
 // Returns the pairs that would put such strokes back in their own places. `pairs` are those that
 // the rule for copies gives, and `table` is from before that rule. `again` are second tracings.
@@ -21,7 +21,7 @@ pub fn drifted_pairs(
   claim if are_all_nearest(pairs, table) { result.is_empty() }
 
   var found = List<Pair>()
-  if max(table.drawn_count, table.model_count) > max_guessed_strokes { return found }
+  if max(table.drawn_count, table.model_count) > max_plausible_strokes { return found }
 
   var seating = Seating.of(pairs, table, drawn, model), runs = List<List<Pair>>()
   for i in 0..table.drawn_count {
@@ -117,7 +117,7 @@ fn Seating.other_tracings(self, pair: Pair) -> List<Pair> {
   List.filled_by(@partners.size, drawn => Pair { ..pair, drawn }).filter(other => {
     other != pair
       and @partners[other.drawn] is none
-      and either_way(@drawn.traces[other.drawn], @drawn.traces[pair.drawn]) <= max_overlap_distance
+      and either_way(@drawn.traces[other.drawn], @drawn.traces[pair.drawn]) <= max_lying_on_distance
   })
 }
 

@@ -30,10 +30,10 @@ const beam_width = 8
 type Part { drawn: Size, walk: Size, from: Size }
 
 // A stroke that could be joined, and how far it goes from the slot.
-type Fragment { drawn: Size, walk: Size, drift: F64 }
+type Fragment { drawn: Size, walk: Size, deviation: F64 }
 
-// Strokes that follow on from each other, and the sum of their gaps and drifts. Lengths are in the
-// stencil's frame.
+// Strokes that follow on from each other, and the sum of their gaps and deviations. Lengths are in
+// the stencil's frame.
 type Chain { parts: List<Part>, length: F64, error: F64 }
 
 // Returns the joins that fit a slot closely, and clearly better than a stroke that may be all of
@@ -42,13 +42,13 @@ pub fn joins_for(page: Page, stencil: Stencil, model: Size) -> List<Change> {
   (zone, scale) = (stencil.zone(model, stencil.held_distance(model)), stencil.frame.scale)
   var fragments = List<Fragment>(), joins = List<Change>()
   for drawn, trace in stencil.traces {
-    drift = zone.drift(trace) else continue
+    deviation = zone.deviation(trace) else continue
     if F64(length_of(trace)) < min_part_length or stencil.belongs_elsewhere(drawn, model) {
       continue
     }
 
     for walk in 0..page.walks[drawn].to_join.size {
-      fragments.push(Fragment { drawn, walk, drift })
+      fragments.push(Fragment { drawn, walk, deviation })
     }
   }
 
@@ -59,7 +59,7 @@ pub fn joins_for(page: Page, stencil: Stencil, model: Size) -> List<Change> {
     Chain {
       parts: [Part { drawn: first.drawn, walk: first.walk, from: 0 }],
       length,
-      error: first.drift,
+      error: first.deviation,
     }
   })
 
@@ -79,7 +79,7 @@ pub fn joins_for(page: Page, stencil: Stencil, model: Size) -> List<Change> {
 }
 
 fn Chain.followed_by(self, fragment: Fragment, page: Page, scale: F64) -> Chain? {
-  Fragment { drawn, walk, drift } = fragment
+  Fragment { drawn, walk, deviation } = fragment
   (before, next) = (@last_route(page), page.walks[drawn].to_join[walk].route)
   if gap(before.end(), next.knots[0].point) * scale > max_gap + max_overlap { return none }
   if @parts.any(part => part.drawn == drawn) { return none }
@@ -94,7 +94,7 @@ fn Chain.followed_by(self, fragment: Fragment, page: Page, scale: F64) -> Chain?
   Chain {
     parts: @parts + [Part { drawn, walk, from }],
     length: @length + rest,
-    error: @error + space + drift,
+    error: @error + space + deviation,
   }
 }
 

@@ -16,7 +16,7 @@ fn Attempt.may_have_wrong_lifts(self, model: Character, own: Comparison) -> Bool
 
 // Returns whether stroke `i` fits model stroke `j` closely, and isn't misshapen.
 fn Attempt.fits_well(self, i: Size, model: Character, j: Size, comparison: Comparison) -> Bool {
-  comparison.readings.at(i, j) <= max_close_distance and @flaw(i, model, j, comparison) is none
+  comparison.allowed.at(i, j) <= max_close_distance and @flaw(i, model, j, comparison) is none
 }
 
 // Returns the recut of an attempt at model `number`, if one counts. `recognition` is the attempt's.
@@ -118,12 +118,12 @@ fn lacks_a_side(change: Change, pairs: [Pair]) -> Bool {
 
 // Returns whether stroke `i` is paired, fits closely and isn't misshapen.
 fn Attempt.fits(self, i: Size, model: Character, comparison: Comparison) -> Bool {
-  Comparison { pairs, readings, .. } = comparison
+  Comparison { pairs, allowed, .. } = comparison
   j = pairs.first_where(pair => pair.drawn == i)?.model else return false
 
   // If it's gone over, then whether it's the one that's paired would depend on which came first.
   for other in 0..@origins.size {
-    is_spare = readings.allows(other, j) and not pairs.any(pair => pair.drawn == other)
+    is_spare = allowed.allows(other, j) and not pairs.any(pair => pair.drawn == other)
     if is_spare and @lies_on(other, i) { return false }
   }
 

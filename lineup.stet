@@ -3,7 +3,7 @@
 part proofs/lineup
 
 import ./band { Band, Folded, holds, is_cell, measure }
-import ./drawing { Drawing, Model, has_same_strokes, is_exact_copy, max_guessed_strokes }
+import ./drawing { Drawing, Model, has_same_strokes, is_exact_copy, max_plausible_strokes }
 import ./overlay { Moments, Overlay, Scale, unit_scale }
 import ./pairing { Estimate, Pair, Score, Table, perfect_score, too_far }
 import ./slant { could_run_along }
@@ -176,7 +176,7 @@ pub inline fn overlay_by(pairs: [Pair], drawn: Drawing, model: Model) -> Overlay
 pub inline fn guesses(drawn: Drawing, model: Model) -> List<Pair> {
   (drawn_count, model_count) = (drawn.traces.size, model.strokes.size)
   var pairs = List<Pair>()
-  if max(drawn_count, model_count) > max_guessed_strokes { return pairs }
+  if max(drawn_count, model_count) > max_plausible_strokes { return pairs }
   if drawn_count < model_count and drawn.lengths.find_max_by(length => length) is some(i) {
     for j, slant in model.slants {
       if could_run_along(drawn.slants[i], slant) { pairs.push(Pair { drawn: i, model: j }) }

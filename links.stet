@@ -14,14 +14,14 @@ fn Attempt.feedback(self, model: Character, comparison: Comparison) -> Feedback 
   claim reports(result, comparison.pairs, self, model)
   claim (result.missing.size + result.extra.size > 0)
     == (comparison.pairs.size < max(@origins.size, model.origins.size))
-  claim names_the_flaws(result, comparison.readings.scale, self, model)
-  claim if are_separate(comparison.pairs, @shape, model.shape, comparison.readings.scale) {
-    reads_each_once(result, comparison.readings.scale, self, model)
+  claim names_the_flaws(result, comparison.allowed.scale, self, model)
+  claim if are_separate(comparison.pairs, @shape, model.shape, comparison.allowed.scale) {
+    reads_each_once(result, comparison.allowed.scale, self, model)
   }
 
   claim every i, stroke in @origins {
     every j, proper in model.origins {
-      if result.partners[stroke.index] == proper.index { comparison.readings.allows(i, j) }
+      if result.partners[stroke.index] == proper.index { comparison.allowed.allows(i, j) }
     }
   }
 
@@ -164,30 +164,30 @@ spec fn Attempt.flaw_against(self, i: Size, model: Character, j: Size, scale: Sc
 simd fn link(drawn: Attempt, model: Character, comparison: Comparison) -> List<Link?> {
   proved require can_link(drawn, model, comparison)
   claim result.size == model.origins.size
-  claim links_only(comparison.readings, drawn, model, result)
+  claim links_only(comparison.allowed, drawn, model, result)
   claim links_each(comparison.pairs, model, result)
   claim links_rightly(comparison.pairs, drawn, model, result)
   claim links_flaws(comparison, drawn, model, result)
   claim links_once(drawn, result)
-  claim if are_separate(comparison.pairs, drawn.shape, model.shape, comparison.readings.scale) {
-    links_separately(comparison.readings.scale, drawn, model, result)
+  claim if are_separate(comparison.pairs, drawn.shape, model.shape, comparison.allowed.scale) {
+    links_separately(comparison.allowed.scale, drawn, model, result)
   }
 
-  Comparison { pairs, readings, .. } = comparison
+  Comparison { pairs, allowed, .. } = comparison
   var links = List<Link?>.filled(model.origins.size, none), chosen = copy pairs
   var unpaired = List
     .filled_by(drawn.shape.traces.size, at => at)
     .filter(at => not pairs.any(pair => pair.drawn == at))
   for done, pair in pairs {
     // Each of the claims holds of the links so far.
-    invariant links_only(readings, drawn, model, links)
+    invariant links_only(allowed, drawn, model, links)
     invariant links_each(pairs[..done], model, links)
     invariant links_rightly(pairs, drawn, model, links)
     invariant links_flaws(comparison, drawn, model, links)
     invariant links_once(drawn, links)
     invariant chosen.size == pairs.size and links_among(chosen[..done], drawn, model, links)
-    invariant if are_separate(pairs, drawn.shape, model.shape, readings.scale) {
-      are_separate(chosen, drawn.shape, model.shape, readings.scale)
+    invariant if are_separate(pairs, drawn.shape, model.shape, allowed.scale) {
+      are_separate(chosen, drawn.shape, model.shape, allowed.scale)
     }
 
     invariant every later in done..pairs.size { chosen[later] == pairs[later] }
@@ -199,22 +199,20 @@ simd fn link(drawn: Attempt, model: Character, comparison: Comparison) -> List<L
 
     // In a crowded character, a stroke that lies on this one may be a tracing of its neighbor.
     others = unpaired.filter(at => {
-      readings.allows(at, pair.model)
-        and drawn.lies_on(at, pair.drawn)
-        and not chosen.any(other => {
-          goes_over(Pair { ..pair, drawn: at }, other, drawn.shape, model.shape, readings.scale)
-        })
+      allowed.allows(at, pair.model) and drawn.lies_on(at, pair.drawn) and not chosen.any(other => {
+        goes_over(Pair { ..pair, drawn: at }, other, drawn.shape, model.shape, allowed.scale)
+      })
     })
 
     first = drawn.first_drawn(pair.drawn, others)
     prove first == pair.drawn or every other in chosen {
       stand_in = Pair { ..pair, drawn: first }
-      not is_gone_over(stand_in, other, drawn.shape, model.shape, readings.scale)
-        and not is_gone_over(other, stand_in, drawn.shape, model.shape, readings.scale)
+      not is_gone_over(stand_in, other, drawn.shape, model.shape, allowed.scale)
+        and not is_gone_over(other, stand_in, drawn.shape, model.shape, allowed.scale)
     }
 
     chosen[done].drawn = first
-    proof no_pair_goes_over_itself(chosen[done], drawn.shape, model.shape, readings.scale)
+    proof no_pair_goes_over_itself(chosen[done], drawn.shape, model.shape, allowed.scale)
     unpaired.retain(at => at != first)
 
     // The gain is of turning the arranged stroke, and the pen may have gone the other way.
@@ -239,14 +237,14 @@ simd fn link(drawn: Attempt, model: Character, comparison: Comparison) -> List<L
 fn Attempt.flaw(self, i: Size, model: Character, j: Size, comparison: Comparison) -> Flaw? {
   claim @is_listed_flaw(result, i, model, j, comparison)
 
-  length = @shape.length(i, comparison.readings.scale)
+  length = @shape.length(i, comparison.allowed.scale)
   flaw = try flaw_of(length, @forms[i].bend, model.shape.lengths[j], model.forms[j].bend)
   has_unpaired = comparison.pairs.size < max(@forms.size, model.forms.size)
   if has_unpaired and @is_excused(i, model) { none } else { flaw }
 }
 
 fn Attempt.is_excused(self, i: Size, model: Character) -> Bool {
-  max(@forms.size, model.forms.size) <= max_guessed_strokes
+  max(@forms.size, model.forms.size) <= max_plausible_strokes
     and could_be_exact(@forms[i], @forms, model.forms)
 }
 
@@ -266,5 +264,5 @@ fn Attempt.first_drawn(self, paired: Size, others: [Int]) -> Size {
 inline fn Attempt.lies_on(self, i: Size, other: Size) -> Bool {
   claim result == (plain_either_way(@shape.traces[i], @shape.traces[other]) <= 15_000)
 
-  either_way(@shape.traces[i], @shape.traces[other]) <= max_overlap_distance
+  either_way(@shape.traces[i], @shape.traces[other]) <= max_lying_on_distance
 }

@@ -58,7 +58,7 @@ pub fn review_of(
   faults = feedback_for(link(drawn, model, comparison), attempt.size)
   recognition = recognize(models, attempt)
   is_in_doubt = faults.missing.size + faults.extra.size + faults.misshapen.size > 0
-    or comparison.pairs.any(((i, j)) => comparison.readings[i][j] > 40_000)
+    or comparison.pairs.any(((i, j)) => comparison.allowed[i][j] > 40_000)
   recut = if found is some(offer) and is_in_doubt {
     judged(models, target, drawn, offer)
   } else {
@@ -87,7 +87,7 @@ fn judged(models: Map<Text, List<Mark>>, target: Str, drawn: [Mark], offer: Recu
     if is_changed {
       partner = try faults.partners[mark.index]
       j = try model.find_where(proper => proper.index == partner)
-      if comparison.readings[i][j] > 40_000 or faults.flaws[mark.index] is not none { return none }
+      if comparison.allowed[i][j] > 40_000 or faults.flaws[mark.index] is not none { return none }
       made.get_or_insert(source, []).push(partner)
     } else if faults.partners[mark.index] is some(partner) {
       kept[partner] = links[partner].map(each => Link { ..each, drawn: source })
@@ -125,7 +125,7 @@ pub fn sources_of(recut: Recut, drawn_count: Size) -> List<(Size, Bool)> {
 }
 
 fn link(drawn: [Mark], model: [Mark], comparison: Comparison) -> List<Link?> {
-  Comparison { pairs, readings, scale, .. } = comparison
+  Comparison { pairs, allowed, scale, .. } = comparison
   var links = List<Link?>.filled(model.size, none)
   var unpaired = List.filled_by(drawn.size, at => at).filter(at => pairs.all(pair => pair.0 != at))
   may_excuse = pairs.size < max(drawn.size, model.size) <= 100
@@ -134,7 +134,7 @@ fn link(drawn: [Mark], model: [Mark], comparison: Comparison) -> List<Link?> {
     var first = i
     for other in unpaired {
       is_on_it =
-        readings[other][j] < too_far and either_way(drawn[other].trace, drawn[i].trace) <= 15_000
+        allowed[other][j] < too_far and either_way(drawn[other].trace, drawn[i].trace) <= 15_000
       if not is_on_it or drawn[other].index > drawn[first].index { continue }
       if not chosen.any(pair => is_one_stroke((other, j), pair, drawn, model, scale)) {
         first = other
@@ -199,7 +199,7 @@ fn Mark.length(self) -> Int {
   ((xs[15] - xs[0]).pow(2) + (ys[15] - ys[0]).pow(2)).isqrt()
 }
 
-pub data Comparison { pairs: List<(Int, Int)>, score: Int, readings: List<List<Int>>, scale: Int }
+pub data Comparison { pairs: List<(Int, Int)>, score: Int, allowed: List<List<Int>>, scale: Int }
 
 pub fn compare(drawn: [Mark], model: [Mark]) -> Comparison {
   fit = line_up(drawn, model)
@@ -246,7 +246,7 @@ fn pair_within(
   scale: Int,
 ) -> Comparison {
   rule_out(edit table, (i, _, each) => each > drawn_limits[i])
-  readings = table
+  allowed = table
   rule_out(edit table, (i, j, each) => each > model_limits[j] or again.has(i))
 
   costs = table.flatten().map(each => u32(min(each, too_far)))
@@ -256,7 +256,7 @@ fn pair_within(
   }
 
   closeness = pairs.sum(((i, j)) => too_far - table[i][j])
-  Comparison { pairs, score: score_for(closeness, table.size + model_limits.size), readings, scale }
+  Comparison { pairs, score: score_for(closeness, table.size + model_limits.size), allowed, scale }
 }
 
 fn drifted(

@@ -14,8 +14,8 @@ import ./tracings { are_separate, lies_on_another, second_tracings }
 pub data Comparison {
   pairs: List<Pair>,
   score: Score,
-  // Says which model strokes each drawn stroke may be read as.
-  readings: Table,
+  // The distances once the drawing is lined up, with each pair that isn't allowed ruled out.
+  allowed: Table,
   // The pairs that the rule for copies gave way for.
   drifted: List<Pair>,
   // The drawn strokes that were left out for going over another.
@@ -24,12 +24,12 @@ pub data Comparison {
 
 // Returns the best pairing of the drawn strokes with the model's.
 pub fn compare(drawn: Drawing, model: Model) -> Comparison {
-  claim every pair in result.pairs { result.readings.allows(pair.drawn, pair.model) }
+  claim every pair in result.pairs { result.allowed.allows(pair.drawn, pair.model) }
   claim is_fair(result, distances(drawn, model), drawn, model)
   claim result.is_scored_by(distances(drawn, model))
-  claim result.readings.scale == distances(drawn, model).scale
+  claim result.allowed.scale == distances(drawn, model).scale
   claim pairs_the_copies(result, distances(drawn, model), drawn, model)
-  claim are_separate(result.pairs, drawn, model, result.readings.scale)
+  claim are_separate(result.pairs, drawn, model, result.allowed.scale)
   claim every i in result.again { lies_on_another(i, drawn) }
   claim if is_perfect(distances(drawn, model), drawn, model) {
     result.drifted.is_empty() and result.again.is_empty()
@@ -61,12 +61,12 @@ pub fn score_if_at_least(drawn: Drawing, model: Model, min_score: Int) -> Score?
 // score, so an estimate is still a limit on it, and the models that one rules out never need this.
 simd fn pair_up(take table: Table, drawn: Drawing, model: Model) -> Comparison {
   require table.drawn_count == drawn.slants.size and table.model_count == model.slants.size
-  claim every pair in result.pairs { result.readings.allows(pair.drawn, pair.model) }
+  claim every pair in result.pairs { result.allowed.allows(pair.drawn, pair.model) }
   claim is_fair(result, old table, drawn, model)
   claim result.is_scored_by(old table)
-  claim result.readings.scale == old table.scale
+  claim result.allowed.scale == old table.scale
   claim pairs_the_copies(result, old table, drawn, model)
-  claim are_separate(result.pairs, drawn, model, result.readings.scale)
+  claim are_separate(result.pairs, drawn, model, result.allowed.scale)
   claim every i in result.again { lies_on_another(i, drawn) }
   claim if is_perfect(old table, drawn, model) {
     result.drifted.is_empty() and result.again.is_empty()
@@ -121,12 +121,12 @@ simd fn pair_up(take table: Table, drawn: Drawing, model: Model) -> Comparison {
 // and leaves out those that were drawn `again`.
 simd fn pair_copies(take table: Table, drifted: [Pair], again: [Size]) -> Comparison {
   claim result.drifted == drifted and result.again == again
-  claim every pair in result.pairs { result.readings.allows(pair.drawn, pair.model) }
+  claim every pair in result.pairs { result.allowed.allows(pair.drawn, pair.model) }
   claim (old table).is_pairing(result.pairs) and result.score == (old table).score_of(result.pairs)
-  claim result.readings.scale == old table.scale
+  claim result.allowed.scale == old table.scale
   claim every i in 0..old table.drawn_count {
     every j in 0..old table.model_count {
-      if result.readings.allows(i, j) {
+      if result.allowed.allows(i, j) {
         (old table).allows(i, j)
           and (has_drifted(i, drifted) or is_tight((old table).at(i, j), old table, i))
       }
@@ -147,7 +147,7 @@ simd fn pair_copies(take table: Table, drifted: [Pair], again: [Size]) -> Compar
 
   // The first of two tracings may fit far worse than the second, and still be read as that stroke.
   // So the rest only applies to choosing the pairs.
-  readings = table
+  allowed = table
   table.rule_out(
     i => i32(again.has(i)),
     j => limits.model[j],
@@ -167,7 +167,7 @@ simd fn pair_copies(take table: Table, drifted: [Pair], again: [Size]) -> Compar
     table.distance(pair.drawn, pair.model) == (old table).distance(pair.drawn, pair.model)
   }
 
-  Comparison { pairs, score, readings, drifted, again }
+  Comparison { pairs, score, allowed, drifted, again }
 }
 
 pub spec fn has_drifted(i: Int, drifted: [Pair]) -> Bool {
@@ -234,7 +234,7 @@ pub spec fn is_sole_copy(table: Table, drawn: Drawing, model: Model, i: Size, j:
 pub spec fn is_fair(found: Comparison, table: Table, drawn: Drawing, model: Model) -> Bool {
   every i, _ in drawn.slants {
     every j, _ in model.slants {
-      if found.readings.allows(i, j) {
+      if found.allowed.allows(i, j) {
         not is_unlike(table, drawn, model, i, j)
           and (has_drifted(i, found.drifted) or not is_misread(table, drawn, model, i, j))
       }

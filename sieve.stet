@@ -296,12 +296,12 @@ simd fn Query.sift(edit self, block: Block, min_score: Int, edit hopes: List<Hop
   (block.numbers[likeliest % width], guess)
 }
 
-// Returns a lower limit on the mean distance that's left after lining up. `slip` is b(1 - r). The
+// Returns a lower limit on the mean distance that's left after lining up. `skew` is b(1 - r). The
 // excess might be the headings' instead, as H is only a lower limit.
 inline fn least_apart(as_they_lie: F32, drawn: Spread, model: Spread, factor: F32) -> F32 {
   excess = larger(as_they_lie - max_misfit(drawn, model), 0.0)
-  slip = smaller(excess * (0.5 / drawn.high), model.low)
-  smaller(slip * (2.0 * model.low - slip) * factor, excess * (1.0 / heading_weight))
+  skew = smaller(excess * (0.5 / drawn.high), model.low)
+  smaller(skew * (2.0 * model.low - skew) * factor, excess * (1.0 / heading_weight))
 }
 
 inline fn find_nearest(

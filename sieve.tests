@@ -167,8 +167,8 @@ fn Sifting.plain_limit(self, pairs: Int) -> F64 {
 
   (a, b) = (@query.spreads[rows - pairs], @block.spreads[columns - pairs].of(0))
   excess = max((joint - 1.5 * headings) / count - F64(max_misfit(a, b)), 0.0)
-  slip = min(excess / (2.0 * F64(a.high)), F64(b.low))
-  apart = min(slip * (2.0 * F64(b.low) - slip) * F64(laid_out.size).powi(2), excess / 1.5)
+  skew = min(excess / (2.0 * F64(a.high)), F64(b.low))
+  apart = min(skew * (2.0 * F64(b.low) - skew) * F64(laid_out.size).powi(2), excess / 1.5)
   200_000.0 * count - headings - max((count * apart).sqrt() - rounding, 0.0).powi(2)
 }
 

@@ -6,7 +6,7 @@ import ./page { Page }
 import ./route { Route, gap }
 import ./sketch { Frame, outlines_of, radius, trace_of }
 import ./stub { max_dot_length }
-import ./trace { Trace, either_way, max_overlap_distance, samples, x_row, y_row }
+import ./trace { Trace, either_way, max_lying_on_distance, samples, x_row, y_row }
 
 // Here, a stroke that's this far from a model stroke is no better than none.
 pub const vacant = 80_000
@@ -75,7 +75,7 @@ pub fn Stencil.nearest_distance(self, drawn: Size) -> Int {
 // Returns whether a stroke holds some other slot, and lies on it.
 pub fn Stencil.belongs_elsewhere(self, drawn: Size, model: Size) -> Bool {
   held = @holders.find(drawn) else return false
-  held != model and @whole_distance(drawn, held) <= max_overlap_distance
+  held != model and @whole_distance(drawn, held) <= max_lying_on_distance
 }
 
 // Returns the slots that are nearest to a third of their own length of a closed stroke's lap, or to
@@ -142,7 +142,7 @@ pub fn Zone.reaches(self, ink: Bounds, end: End) -> Bool {
 }
 
 // Returns how far a drawn stroke goes from the slot, or none if any of it is out of reach.
-pub fn Zone.drift(self, trace: Trace) -> F64? {
+pub fn Zone.deviation(self, trace: Trace) -> F64? {
   var most = 0.0
   for k in 0..samples by 3 {
     (x, y) = (F64(trace.positions[x_row + k]), F64(trace.positions[y_row + k]))

@@ -10,7 +10,7 @@ test "a stencil shows which slots whole strokes hold, and what fits the others" 
   expect stencil.distance(model[1].reversed(), 1) == 0
 
   (level, upright) = (stencil.zone(0, vacant), stencil.zone(1, vacant))
-  expect level.drift(stencil.traces[1]) == 0.0 and upright.drift(stencil.traces[1]) is none
+  expect level.deviation(stencil.traces[1]) == 0.0 and upright.deviation(stencil.traces[1]) is none
 
   top = Point { x: 55, y: 5 }
   expect upright.offset(top, :first) is not none and upright.offset(top, :last) is none

@@ -8,7 +8,7 @@ pub module
 part lifts, links, search, ties, proofs/links, proofs/search
 
 import ./change { Change, Source }
-import ./drawing { Drawing, Model, is_exact_copy, max_guessed_strokes }
+import ./drawing { Drawing, Model, is_exact_copy, max_plausible_strokes }
 import ./feedback { Link, feedback_for, is_in_order_without }
 import ./form { Form, could_be_exact, flaw_of, plain_flaw }
 import ./ink { Origin, arrange, is_each_once, origins }
@@ -31,7 +31,7 @@ import ./stencil { Slot }
 import ./stroke_set { max_recut_strokes }
 import ./stub { is_stub }
 import ./trace {
-  Trace, are_distinct, distance, either_way, max_close_distance, max_overlap_distance,
+  Trace, are_distinct, distance, either_way, max_close_distance, max_lying_on_distance,
   only_a_repeat_is_at_no_distance, plain_backward, plain_either_way, plain_forward, turned,
   turning_reads_backward,
 }
@@ -312,8 +312,8 @@ pub fn Coach.review(self, target: Str, attempt: [Stroke]) -> Review fails Proble
       and Attempt.of(attempt) returns drawn {
     own = shape.compare(drawn.shape, model.shape)
     result.feedback.missing.size + result.feedback.extra.size > 0 or any pair in own.pairs {
-      own.readings.distance(pair.drawn, pair.model) > 40_000
-        or drawn.flaw_against(pair.drawn, model, pair.model, own.readings.scale) is not none
+      own.allowed.distance(pair.drawn, pair.model) > 40_000
+        or drawn.flaw_against(pair.drawn, model, pair.model, own.allowed.scale) is not none
     }
   }
 
@@ -371,7 +371,7 @@ pub fn Coach.review(self, target: Str, attempt: [Stroke]) -> Review fails Proble
     a_pair_is_reported(faults, comparison.pairs, drawn, model, pair)
   }
 
-  proof no_fault_means_no_flaw(faults, comparison.readings.scale, drawn, model)
+  proof no_fault_means_no_flaw(faults, comparison.allowed.scale, drawn, model)
   prove if @has_model(target, attempt) { score == 1000 and faults.is_faultless() } by {
     an_exact_copy_is_perfect(drawn.shape, model.shape)
     own_pairs_have_no_faults(faults, comparison.pairs, drawn, model)

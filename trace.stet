@@ -17,7 +17,7 @@ pub const x_row = 0
 pub const y_row = samples
 
 // Strokes this close, about a twelfth of the character apart, lie on each other.
-pub const max_overlap_distance = 15_000
+pub const max_lying_on_distance = 15_000
 
 // A stroke fits closely up to this distance, which is about an eighth of the character out of
 // place.

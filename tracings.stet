@@ -3,7 +3,7 @@
 import ./drawing { Drawing, Model }
 import ./overlay { Scale, unit_scale }
 import ./pairing { Pair, Table, is_one_to_one }
-import ./trace { either_way, max_overlap_distance, plain_either_way }
+import ./trace { either_way, max_lying_on_distance, plain_either_way }
 
 // Strokes count as two unless their model strokes are over this many times as far apart. A fixed
 // limit would either miss a shaky second tracing, or merge the bars of a crowded character.
@@ -61,7 +61,7 @@ pub inline fn goes_over(a: Pair, b: Pair, drawn: Drawing, model: Model, scale: S
   claim result == is_gone_over(b, a, drawn, model, scale)
 
   apart = either_way(drawn.traces[a.drawn], drawn.traces[b.drawn])
-  if apart > max_overlap_distance { return false }
+  if apart > max_lying_on_distance { return false }
   proper = either_way(model.strokes[a.model].trace(), model.strokes[b.model].trace())
   apart * (max_crowding * Int(scale)).pow(2) < proper * unit_scale * unit_scale
 }

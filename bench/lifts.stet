@@ -3,7 +3,7 @@
 import random
 import strokecoach { Coach }
 import ../demo/characters
-import ./slips { Kind, Slip, is_named }
+import ./wrong_lifts { Kind, WrongLift, is_named }
 
 const tries_per_sample = 200
 
@@ -17,8 +17,8 @@ fn main() {
       var named = 0
       for (name, model) in samples {
         for _ in 0..tries_per_sample {
-          slip = Slip.of(kind, model, edit rng)
-          if is_named(coach, name, slip, wobble, edit rng) { named += 1 }
+          wrong = WrongLift.of(kind, model, edit rng)
+          if is_named(coach, name, wrong, wobble, edit rng) { named += 1 }
         }
       }
 

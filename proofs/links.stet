@@ -6,14 +6,14 @@ spec fn can_link(drawn: Attempt, model: Character, comparison: Comparison) -> Bo
   is_one_to_one(comparison.pairs) and every pair in comparison.pairs {
     pair.drawn < drawn.origins.size
       and pair.model < model.origins.size
-      and comparison.readings.allows(pair.drawn, pair.model)
+      and comparison.allowed.allows(pair.drawn, pair.model)
   }
 }
 
-spec fn links_only(readings: Table, drawn: Attempt, model: Character, links: [Link?]) -> Bool {
+spec fn links_only(allowed: Table, drawn: Attempt, model: Character, links: [Link?]) -> Bool {
   links.size == model.origins.size and every i, stroke in drawn.origins {
     every j, proper in model.origins {
-      if links[proper.index]?.drawn == stroke.index { readings.allows(i, j) }
+      if links[proper.index]?.drawn == stroke.index { allowed.allows(i, j) }
     }
   }
 }
@@ -57,7 +57,7 @@ spec fn Attempt.is_listed_flaw(
   j: Size,
   comparison: Comparison,
 ) -> Bool {
-  flaw = @flaw_against(i, model, j, comparison.readings.scale)
+  flaw = @flaw_against(i, model, j, comparison.allowed.scale)
   has_unpaired = comparison.pairs.size < max(@forms.size, model.forms.size)
   listed == if flaw is not none and has_unpaired and @is_excused(i, model) { none } else { flaw }
 }

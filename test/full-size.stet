@@ -4,7 +4,7 @@
 
 import random
 import strokecoach { Coach, Point, Stroke }
-import ../bench/slips { Kind, Slip, is_named }
+import ../bench/wrong_lifts { Kind, WrongLift, is_named }
 import ../demo/characters { placed }
 import ../demo/learner { handwrite }
 
@@ -53,11 +53,11 @@ fn review_wrong_lifts(take coach: Coach, models: [List<Stroke>], edit rng: rando
     var named = 0
     start = Clock.monotonic()
     for number in 0..20 {
-      slip = Slip.of(kind, models[number], edit rng)
-      if is_named(coach, "{number}", slip, 0.5, edit rng) { named += 1 }
+      wrong = WrongLift.of(kind, models[number], edit rng)
+      if is_named(coach, "{number}", wrong, 0.5, edit rng) { named += 1 }
     }
 
-    if named < 18 { panic("too few slips were named") }
+    if named < 18 { panic("too few wrong lifts were named") }
     Console.print("{kind.about}: {(Clock.monotonic() - start) / 20}")
   }
 

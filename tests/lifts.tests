@@ -2,7 +2,7 @@
 
 import random
 import strokecoach { Coach, Point, Review, Stroke }
-import ../bench/slips { Kind, Slip, is_named }
+import ../bench/wrong_lifts { Kind, WrongLift, is_named }
 import ../demo/characters { strokes }
 import ../demo/learner { handwrite }
 import ../helpers { begun_at, enlarged }
@@ -134,7 +134,7 @@ test "whichever two strokes are run together and whichever other is broken, ther
     run_on = model[..first] + [model[first] + model[first + 1]] + model[first + 2..]
     for at, stroke in run_on {
       if at == first { continue }
-      attempt = run_on[..at] + slips.halves(stroke, edit rng) + run_on[at + 1..]
+      attempt = run_on[..at] + wrong_lifts.halves(stroke, edit rng) + run_on[at + 1..]
       expect coach.review(name, attempt).verdict == :wrong_lifts
     }
   }
@@ -288,14 +288,14 @@ test "a pen that skips in every stroke has them all joined" {
   ]
 }
 
-test "one slip in shaky writing is named at least nine times in ten" {
+test "one wrong lift in shaky writing is named at least nine times in ten" {
   (coach, kind) = (sample_coach(), each(Kind.all))
   var rng = random.new(2), named = 0, tried = 0
   for (name, model) in characters.all() {
     if model.size < kind.min_strokes { continue }
     for _ in 0..8 {
-      slip = Slip.of(kind, model, edit rng)
-      if is_named(coach, name, slip, 1.5, edit rng) { named += 1 }
+      wrong = WrongLift.of(kind, model, edit rng)
+      if is_named(coach, name, wrong, 1.5, edit rng) { named += 1 }
       tried += 1
     }
   }

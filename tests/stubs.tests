@@ -50,7 +50,7 @@ test "a stroke of a sample that stops halfway is still paired, in a character of
   }
 }
 
-test "a far slip of the pen shrinks the other strokes, but doesn't make stubs of them" {
+test "a far stray stroke shrinks the other strokes, but doesn't make stubs of them" {
   (name, path) = each(("目", "398,-369 408,-387"), ("病", "448,497 433,514"))
   model = model_of(name)
   expect ward_coach().review(name, model + strokes(path)).feedback.advice()

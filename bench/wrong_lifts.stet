@@ -5,7 +5,7 @@ import strokecoach { Coach, Cut, Join, Point, Stroke }
 import ../demo/learner { handwrite }
 
 // What the learner means to draw, and what a review should say of it.
-pub data Slip { strokes: List<Stroke>, cuts: List<Cut> = [], joins: List<Join> = [] }
+pub data WrongLift { strokes: List<Stroke>, cuts: List<Cut> = [], joins: List<Join> = [] }
 
 pub table Kind | min_strokes: Size | about: Str {
   run_on       | 2                 | "two or three strokes run together in their proper order"
@@ -13,13 +13,19 @@ pub table Kind | min_strokes: Size | about: Str {
   broken       | 1                 | "a stroke broken at a corner, or near its middle"
 }
 
-// Returns whether one slip in a shaky copy of a model is named, with no other cut or join.
-pub fn is_named(coach: Coach, name: Str, slip: Slip, wobble: F64, edit rng: random.Rng) -> Bool {
-  recut = coach.review(name, handwrite(slip.strokes, wobble, edit rng)).recut else return false
-  recut.cuts == slip.cuts and recut.joins == slip.joins
+// Returns whether one wrong lift in a shaky copy of a model is named, with no other cut or join.
+pub fn is_named(
+  coach: Coach,
+  name: Str,
+  wrong: WrongLift,
+  wobble: F64,
+  edit rng: random.Rng,
+) -> Bool {
+  recut = coach.review(name, handwrite(wrong.strokes, wobble, edit rng)).recut else return false
+  recut.cuts == wrong.cuts and recut.joins == wrong.joins
 }
 
-pub fn Slip.of(kind: Kind, model: [Stroke], edit rng: random.Rng) -> Slip {
+pub fn WrongLift.of(kind: Kind, model: [Stroke], edit rng: random.Rng) -> WrongLift {
   require model.size >= kind.min_strokes
 
   match kind {
@@ -34,7 +40,7 @@ pub fn Slip.of(kind: Kind, model: [Stroke], edit rng: random.Rng) -> Slip {
     }
     :broken => {
       at = rng.below(model.size)
-      Slip {
+      WrongLift {
         strokes: model[..at] + halves(model[at], edit rng) + model[at + 1..],
         joins: [Join { drawn: [at, at + 1], model: at }],
       }
@@ -42,11 +48,11 @@ pub fn Slip.of(kind: Kind, model: [Stroke], edit rng: random.Rng) -> Slip {
   }
 }
 
-fn run_together(take strokes: List<Stroke>, run: List<Size>) -> Slip {
+fn run_together(take strokes: List<Stroke>, run: List<Size>) -> WrongLift {
   models = run.sorted()
   strokes[models[0]] = run.flat_map(at => strokes[at])
   for at in reverse models[1..] { _ = strokes.remove(at) }
-  Slip { strokes, cuts: [Cut { drawn: models[0], models }] }
+  WrongLift { strokes, cuts: [Cut { drawn: models[0], models }] }
 }
 
 pub fn halves(stroke: Stroke, edit rng: random.Rng) -> List<Stroke> {
