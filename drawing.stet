@@ -6,7 +6,9 @@ import ./pairing { too_far }
 import ./sketch { Sketch }
 import ./slant { Slant }
 import ./stub { Length, length_of }
-import ./trace { Trace, are_distinct, max_feature }
+import ./trace {
+  Trace, are_distinct, either_way, max_feature, max_lying_on_distance, plain_either_way,
+}
 
 // No character has this many strokes. Beyond it, there are no guesses at lining up, no stroke is
 // found to have drifted and none is excused, since those take up to the cube of the number in time.
@@ -40,6 +42,12 @@ pub fn Drawing.sums(self, at: Size) -> Sums { @bands[at / lanes].sums(at % lanes
 // makes every other stroke short.
 pub inline fn Drawing.length(self, at: Size, scale: Scale) -> i32 {
   i32(@lengths[at]) * scale / unit_scale
+}
+
+pub inline fn Drawing.lies_on(self, i: Size, other: Size) -> Bool {
+  claim result == (plain_either_way(@traces[i], @traces[other]) <= 15_000)
+
+  either_way(@traces[i], @traces[other]) <= max_lying_on_distance
 }
 
 // A model's sketch, with its strokes folded.

@@ -7,7 +7,7 @@ import ./band { Sums }
 import ./drawing { Drawing, Model, max_plausible_strokes }
 import ./overlay { Scale, unit_scale }
 import ./pairing { Pair, Table, too_far }
-import ./trace { Trace, either_way, max_close_distance, max_lying_on_distance, samples }
+import ./trace { Trace, either_way, max_close_distance, samples }
 
 // Returns the pairs that would put such strokes back in their own places. `pairs` are those that
 // the rule for copies gives, and `table` is from before that rule. `again` are second tracings.
@@ -115,9 +115,7 @@ fn Seating.run_from(self, first: Pair) -> List<Pair>? {
 // If a stroke that has drifted is gone over, any of its tracings may be the first.
 fn Seating.other_tracings(self, pair: Pair) -> List<Pair> {
   List.filled_by(@partners.size, drawn => Pair { ..pair, drawn }).filter(other => {
-    other != pair
-      and @partners[other.drawn] is none
-      and either_way(@drawn.traces[other.drawn], @drawn.traces[pair.drawn]) <= max_lying_on_distance
+    other != pair and @partners[other.drawn] is none and @drawn.lies_on(other.drawn, pair.drawn)
   })
 }
 

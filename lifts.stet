@@ -124,7 +124,7 @@ fn Attempt.fits(self, i: Size, model: Character, comparison: Comparison) -> Bool
   // If it's gone over, then whether it's the one that's paired would depend on which came first.
   for other in 0..@origins.size {
     is_spare = allowed.allows(other, j) and not pairs.any(pair => pair.drawn == other)
-    if is_spare and @lies_on(other, i) { return false }
+    if is_spare and @shape.lies_on(other, i) { return false }
   }
 
   @fits_well(i, model, j, comparison)

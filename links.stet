@@ -25,7 +25,9 @@ fn Attempt.feedback(self, model: Character, comparison: Comparison) -> Feedback 
     }
   }
 
-  links = link(self, model, comparison)
+  pairs = first_tracings(comparison.pairs, comparison.allowed, @origins, @shape, model.shape)
+  links = @links(model, pairs, comparison)
+  proof links_stand_for_the_pairs(links, pairs, self, model, comparison)
   faults = feedback_for(links, @origins.size)
   prove every at, each in links {
     if each is some(made) { faults.partners[made.drawn] == at }
@@ -37,6 +39,53 @@ fn Attempt.feedback(self, model: Character, comparison: Comparison) -> Feedback 
   }
 
   faults
+}
+
+// Brings order and direction back. Returns a link for each model stroke, in the teacher's order.
+fn Attempt.links(self, model: Character, pairs: [Pair], comparison: Comparison) -> List<Link?> {
+  proved require is_one_to_one(pairs)
+  claim are_links_of(result, pairs, self, model, comparison)
+
+  var links = List<Link?>.filled(model.origins.size, none)
+  for done, pair in pairs {
+    invariant are_links_of(links, pairs[..done], self, model, comparison)
+
+    (i, j) = (pair.drawn, pair.model)
+    links[model.origins[j].index] = Link {
+      drawn: @origins[i].index,
+      is_reversed: @is_reversed(i, model, j),
+      is_ring: @forms[i].is_ring,
+      flaw: @flaw(i, model, j, comparison),
+    }
+  }
+
+  links
+}
+
+simd fn Attempt.is_reversed(self, i: Size, model: Character, j: Size) -> Bool {
+  claim result == @goes_backward(i, model, j)
+
+  // The gain is of turning the arranged stroke, and the pen may have gone the other way.
+  (stroke, proper) = (@shape.traces[i], model.shape.strokes[j].trace())
+  gain = distance(stroke, proper) - distance(turned(stroke), proper)
+  is_same_way = @origins[i].is_turned == model.origins[j].is_turned
+  proof turning_reads_backward(stroke, proper)
+  (if is_same_way { gain } else { -gain }) >= min_reversal_gain
+}
+
+// With strokes missing or extra, lining up can go so wrong that an exact copy seems to have a flaw.
+fn Attempt.flaw(self, i: Size, model: Character, j: Size, comparison: Comparison) -> Flaw? {
+  claim @is_listed_flaw(result, i, model, j, comparison)
+
+  length = @shape.length(i, comparison.allowed.scale)
+  flaw = try flaw_of(length, @forms[i].bend, model.shape.lengths[j], model.forms[j].bend)
+  has_unpaired = comparison.pairs.size < max(@forms.size, model.forms.size)
+  if has_unpaired and @is_excused(i, model) { none } else { flaw }
+}
+
+fn Attempt.is_excused(self, i: Size, model: Character) -> Bool {
+  max(@forms.size, model.forms.size) <= max_plausible_strokes
+    and could_be_exact(@forms[i], @forms, model.forms)
 }
 
 // The feedback is about these pairs. A model stroke is missing exactly if it's in none of them.
@@ -70,7 +119,8 @@ spec fn Attempt.stands_for(self, i: Int, j: Int, pairs: [Pair]) -> Bool {
   any pair in pairs {
     pair.model == j
       and (pair.drawn == i
-        or (@is_earlier_tracing(i, pair.drawn) and every other in pairs { other.drawn != i }))
+        or (is_earlier_tracing(i, pair.drawn, @origins, @shape)
+          and every other in pairs { other.drawn != i }))
   }
 }
 
@@ -91,15 +141,8 @@ spec fn Attempt.keeps_its_model(
   (partner, proper) = (faults.partners[@origins[i].index], model.origins[j].index)
   partner == proper
     or (partner is none and any first, stroke in @origins {
-      @is_earlier_tracing(first, i) and faults.partners[stroke.index] == proper
+      is_earlier_tracing(first, i, @origins, @shape) and faults.partners[stroke.index] == proper
     })
-}
-
-spec fn Attempt.is_earlier_tracing(self, first: Int, second: Int) -> Bool {
-  0 <= first < @origins.size
-    and 0 <= second < @origins.size
-    and @origins[first].index < @origins[second].index
-    and plain_either_way(@shape.traces[first], @shape.traces[second]) <= 15_000
 }
 
 // No two paired strokes are tracings of one.
@@ -158,111 +201,4 @@ spec fn names_the_flaws(faults: Feedback, scale: Scale, drawn: Attempt, model: C
 spec fn Attempt.flaw_against(self, i: Size, model: Character, j: Size, scale: Scale) -> Flaw? {
   if i >= @forms.size or j >= model.forms.size { return none }
   plain_flaw(@shape.length(i, scale), @forms[i].bend, model.shape.lengths[j], model.forms[j].bend)
-}
-
-// Brings order and direction back. Returns a link for each model stroke, in the teacher's order.
-simd fn link(drawn: Attempt, model: Character, comparison: Comparison) -> List<Link?> {
-  proved require can_link(drawn, model, comparison)
-  claim result.size == model.origins.size
-  claim links_only(comparison.allowed, drawn, model, result)
-  claim links_each(comparison.pairs, model, result)
-  claim links_rightly(comparison.pairs, drawn, model, result)
-  claim links_flaws(comparison, drawn, model, result)
-  claim links_once(drawn, result)
-  claim if are_separate(comparison.pairs, drawn.shape, model.shape, comparison.allowed.scale) {
-    links_separately(comparison.allowed.scale, drawn, model, result)
-  }
-
-  Comparison { pairs, allowed, .. } = comparison
-  var links = List<Link?>.filled(model.origins.size, none), chosen = copy pairs
-  var unpaired = List
-    .filled_by(drawn.shape.traces.size, at => at)
-    .filter(at => not pairs.any(pair => pair.drawn == at))
-  for done, pair in pairs {
-    // Each of the claims holds of the links so far.
-    invariant links_only(allowed, drawn, model, links)
-    invariant links_each(pairs[..done], model, links)
-    invariant links_rightly(pairs, drawn, model, links)
-    invariant links_flaws(comparison, drawn, model, links)
-    invariant links_once(drawn, links)
-    invariant chosen.size == pairs.size and links_among(chosen[..done], drawn, model, links)
-    invariant if are_separate(pairs, drawn.shape, model.shape, allowed.scale) {
-      are_separate(chosen, drawn.shape, model.shape, allowed.scale)
-    }
-
-    invariant every later in done..pairs.size { chosen[later] == pairs[later] }
-    invariant every at in unpaired {
-      is_unlinked(drawn, at, links) and every other in pairs { other.drawn != at }
-    }
-
-    invariant every later in done..pairs.size { is_unlinked(drawn, pairs[later].drawn, links) }
-
-    // In a crowded character, a stroke that lies on this one may be a tracing of its neighbor.
-    others = unpaired.filter(at => {
-      allowed.allows(at, pair.model) and drawn.lies_on(at, pair.drawn) and not chosen.any(other => {
-        goes_over(Pair { ..pair, drawn: at }, other, drawn.shape, model.shape, allowed.scale)
-      })
-    })
-
-    first = drawn.first_drawn(pair.drawn, others)
-    prove first == pair.drawn or every other in chosen {
-      stand_in = Pair { ..pair, drawn: first }
-      not is_gone_over(stand_in, other, drawn.shape, model.shape, allowed.scale)
-        and not is_gone_over(other, stand_in, drawn.shape, model.shape, allowed.scale)
-    }
-
-    chosen[done].drawn = first
-    proof no_pair_goes_over_itself(chosen[done], drawn.shape, model.shape, allowed.scale)
-    unpaired.retain(at => at != first)
-
-    // The gain is of turning the arranged stroke, and the pen may have gone the other way.
-    (stroke, proper) = (drawn.shape.traces[first], model.shape.strokes[pair.model].trace())
-    gain = distance(stroke, proper) - distance(turned(stroke), proper)
-    is_same_way = drawn.origins[first].is_turned == model.origins[pair.model].is_turned
-    proof turning_reads_backward(stroke, proper)
-    prove drawn.stands_for(first, pair.model, pairs)
-    prove is_unlinked(drawn, first, links)
-    links[model.origins[pair.model].index] = Link {
-      drawn: drawn.origins[first].index,
-      is_reversed: (if is_same_way { gain } else { -gain }) >= min_reversal_gain,
-      is_ring: drawn.forms[first].is_ring,
-      flaw: drawn.flaw(first, model, pair.model, comparison),
-    }
-  }
-
-  links
-}
-
-// With strokes missing or extra, lining up can go so wrong that an exact copy seems to have a flaw.
-fn Attempt.flaw(self, i: Size, model: Character, j: Size, comparison: Comparison) -> Flaw? {
-  claim @is_listed_flaw(result, i, model, j, comparison)
-
-  length = @shape.length(i, comparison.allowed.scale)
-  flaw = try flaw_of(length, @forms[i].bend, model.shape.lengths[j], model.forms[j].bend)
-  has_unpaired = comparison.pairs.size < max(@forms.size, model.forms.size)
-  if has_unpaired and @is_excused(i, model) { none } else { flaw }
-}
-
-fn Attempt.is_excused(self, i: Size, model: Character) -> Bool {
-  max(@forms.size, model.forms.size) <= max_plausible_strokes
-    and could_be_exact(@forms[i], @forms, model.forms)
-}
-
-// Returns the earliest of a stroke and its other tracings. If a learner goes over a stroke again,
-// the second tracing is the extra one, even if it fits the model better.
-fn Attempt.first_drawn(self, paired: Size, others: [Int]) -> Size {
-  claim result == paired or (others.has(result) and @origins[result].index < @origins[paired].index)
-
-  var first = paired
-  for other in others {
-    if @origins[other].index < @origins[first].index { first = other }
-  }
-
-  first
-}
-
-inline fn Attempt.lies_on(self, i: Size, other: Size) -> Bool {
-  claim result == (plain_either_way(@shape.traces[i], @shape.traces[other]) <= 15_000)
-
-  either_way(@shape.traces[i], @shape.traces[other]) <= max_lying_on_distance
 }

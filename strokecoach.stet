@@ -31,11 +31,10 @@ import ./stencil { Slot }
 import ./stroke_set { max_recut_strokes }
 import ./stub { is_stub }
 import ./trace {
-  Trace, are_distinct, distance, either_way, max_close_distance, max_lying_on_distance,
-  only_a_repeat_is_at_no_distance, plain_backward, plain_either_way, plain_forward, turned,
-  turning_reads_backward,
+  Trace, are_distinct, distance, max_close_distance, only_a_repeat_is_at_no_distance,
+  plain_backward, plain_either_way, plain_forward, turned, turning_reads_backward,
 }
-import ./tracings { are_separate, goes_over, is_gone_over, no_pair_goes_over_itself }
+import ./tracings { are_separate, are_stand_ins, first_tracings, is_earlier_tracing, is_gone_over }
 import ./band { Folded }
 
 pub type Score = pairing.Score

@@ -1,9 +1,10 @@
 // Tells a stroke that's gone over from two strokes that are close together.
 
 import ./drawing { Drawing, Model }
+import ./ink { Origin }
 import ./overlay { Scale, unit_scale }
 import ./pairing { Pair, Table, is_one_to_one }
-import ./trace { either_way, max_lying_on_distance, plain_either_way }
+import ./trace { either_way, plain_either_way }
 
 // Strokes count as two unless their model strokes are over this many times as far apart. A fixed
 // limit would either miss a shaky second tracing, or merge the bars of a crowded character.
@@ -56,12 +57,67 @@ pub simd fn second_tracings(
   again
 }
 
-pub inline fn goes_over(a: Pair, b: Pair, drawn: Drawing, model: Model, scale: Scale) -> Bool {
+// Puts the first tracing of each paired stroke in its place. If a learner goes over a stroke again,
+// the second tracing is the extra one, even if it fits the model better.
+pub simd fn first_tracings(
+  pairs: [Pair],
+  allowed: Table,
+  origins: [Origin],
+  drawn: Drawing,
+  model: Model,
+) -> List<Pair> {
+  proved require is_one_to_one(pairs) and origins.size == drawn.traces.size
+  claim are_stand_ins(result, pairs, allowed, origins, drawn) and is_one_to_one(result)
+  claim if are_separate(pairs, drawn, model, allowed.scale) {
+    are_separate(result, drawn, model, allowed.scale)
+  }
+
+  var chosen = copy pairs
+  spares = List<Size>
+    .filled_by(origins.size, at => at)
+    .filter(at => not pairs.any(pair => pair.drawn == at))
+  for done, pair in pairs {
+    // Each of the claims holds all along.
+    invariant are_stand_ins(chosen, pairs, allowed, origins, drawn) and is_one_to_one(chosen)
+    invariant if are_separate(pairs, drawn, model, allowed.scale) {
+      are_separate(chosen, drawn, model, allowed.scale)
+    }
+
+    earlier = spares.filter(at => {
+      origins[at].index < origins[pair.drawn].index
+        and allowed.allows(at, pair.model)
+        and drawn.lies_on(at, pair.drawn)
+        and is_free(Pair { ..pair, drawn: at }, chosen, drawn, model, allowed.scale)
+    })
+
+    first = earlier.min_by(at => origins[at].index) else continue
+    chosen[done] = Pair { ..pair, drawn: first }
+    proof no_pair_goes_over_itself(chosen[done], drawn, model, allowed.scale)
+  }
+
+  chosen
+}
+
+// Returns whether a pair's drawn stroke isn't among those `chosen`, and doesn't go over any. In a
+// crowded character, a stroke that lies on one may be a tracing of its neighbor.
+inline fn is_free(pair: Pair, chosen: [Pair], drawn: Drawing, model: Model, scale: Scale) -> Bool {
+  claim if result {
+    every other in chosen {
+      other.drawn != pair.drawn
+        and not is_gone_over(pair, other, drawn, model, scale)
+        and not is_gone_over(other, pair, drawn, model, scale)
+    }
+  }
+
+  not chosen.any(other => other.drawn == pair.drawn or goes_over(pair, other, drawn, model, scale))
+}
+
+inline fn goes_over(a: Pair, b: Pair, drawn: Drawing, model: Model, scale: Scale) -> Bool {
   claim result == is_gone_over(a, b, drawn, model, scale)
   claim result == is_gone_over(b, a, drawn, model, scale)
 
+  if not drawn.lies_on(a.drawn, b.drawn) { return false }
   apart = either_way(drawn.traces[a.drawn], drawn.traces[b.drawn])
-  if apart > max_lying_on_distance { return false }
   proper = either_way(model.strokes[a.model].trace(), model.strokes[b.model].trace())
   apart * (max_crowding * Int(scale)).pow(2) < proper * unit_scale * unit_scale
 }
@@ -86,12 +142,37 @@ pub spec fn are_separate(pairs: [Pair], drawn: Drawing, model: Model, scale: Sca
   }
 }
 
+// Each of the `chosen` is its pair, or has an earlier tracing that's allowed and wasn't paired.
+pub spec fn are_stand_ins(
+  chosen: [Pair],
+  pairs: [Pair],
+  allowed: Table,
+  origins: [Origin],
+  drawn: Drawing,
+) -> Bool {
+  chosen.size == pairs.size and every at, pair in chosen {
+    pair == pairs[at]
+      or (pair.model == pairs[at].model
+        and is_earlier_tracing(pair.drawn, pairs[at].drawn, origins, drawn)
+        and allowed.allows(pair.drawn, pair.model)
+        and every other in pairs { other.drawn != pair.drawn })
+  }
+}
+
+pub spec fn is_earlier_tracing(first: Int, second: Int, origins: [Origin], drawn: Drawing) -> Bool {
+  origins.size == drawn.traces.size
+    and 0 <= first < origins.size
+    and 0 <= second < origins.size
+    and origins[first].index < origins[second].index
+    and plain_either_way(drawn.traces[first], drawn.traces[second]) <= 15_000
+}
+
 pub spec fn lies_on_another(i: Size, drawn: Drawing) -> Bool {
   i < drawn.traces.size and any other, trace in drawn.traces {
     other != i and plain_either_way(drawn.traces[i], trace) <= 15_000
   }
 }
 
-pub proof fn no_pair_goes_over_itself(pair: Pair, drawn: Drawing, model: Model, scale: Scale) {
+proof fn no_pair_goes_over_itself(pair: Pair, drawn: Drawing, model: Model, scale: Scale) {
   claim not is_gone_over(pair, pair, drawn, model, scale)
 }

@@ -1,4 +1,4 @@
-// What `link` needs, and what holds of its links as it makes them.
+// Why the links, and the feedback that's made of them, are about the pairs that were scored.
 
 part of strokecoach
 
@@ -7,6 +7,22 @@ spec fn can_link(drawn: Attempt, model: Character, comparison: Comparison) -> Bo
     pair.drawn < drawn.origins.size
       and pair.model < model.origins.size
       and comparison.allowed.allows(pair.drawn, pair.model)
+  }
+}
+
+// Each pair has its link, and no other model stroke has one.
+spec fn are_links_of(
+  links: [Link?],
+  pairs: [Pair],
+  drawn: Attempt,
+  model: Character,
+  comparison: Comparison,
+) -> Bool {
+  links_each(pairs, model, links) and every pair in pairs {
+    is_linked(pair, drawn, model, links)
+      and links[model.origins[pair.model].index] is some(made)
+      and made.is_reversed == drawn.goes_backward(pair.drawn, model, pair.model)
+      and drawn.is_listed_flaw(made.flaw, pair.drawn, model, pair.model, comparison)
   }
 }
 
@@ -79,12 +95,6 @@ spec fn links_separately(scale: Scale, drawn: Attempt, model: Character, links: 
   }
 }
 
-spec fn links_among(pairs: [Pair], drawn: Attempt, model: Character, links: [Link?]) -> Bool {
-  every pair: Pair {
-    if is_linked(pair, drawn, model, links) { pairs.has(pair) }
-  }
-}
-
 spec fn is_linked(pair: Pair, drawn: Attempt, model: Character, links: [Link?]) -> Bool {
   links.size == model.origins.size
     and pair.drawn < drawn.origins.size
@@ -92,8 +102,33 @@ spec fn is_linked(pair: Pair, drawn: Attempt, model: Character, links: [Link?]) 
     and links[model.origins[pair.model].index]?.drawn == drawn.origins[pair.drawn].index
 }
 
-spec fn is_unlinked(drawn: Attempt, at: Int, links: [Link?]) -> Bool {
-  0 <= at < drawn.origins.size and every each in links { each?.drawn != drawn.origins[at].index }
+proof fn links_stand_for_the_pairs(
+  links: [Link?],
+  chosen: [Pair],
+  drawn: Attempt,
+  model: Character,
+  comparison: Comparison,
+) {
+  spec scale = comparison.allowed.scale
+
+  require can_link(drawn, model, comparison), is_one_to_one(chosen)
+  require are_stand_ins(chosen, comparison.pairs, comparison.allowed, drawn.origins, drawn.shape)
+  require are_links_of(links, chosen, drawn, model, comparison)
+
+  claim links_only(comparison.allowed, drawn, model, links)
+  claim links_each(comparison.pairs, model, links)
+  claim links_rightly(comparison.pairs, drawn, model, links)
+  claim links_flaws(comparison, drawn, model, links)
+  claim links_once(drawn, links)
+  claim if are_separate(chosen, drawn.shape, model.shape, scale) {
+    links_separately(scale, drawn, model, links)
+  }
+
+  every_stroke_has_a_place(model.origins)
+  prove every pair in chosen { drawn.stands_for(pair.drawn, pair.model, comparison.pairs) }
+  prove every pair: Pair {
+    if is_linked(pair, drawn, model, links) { chosen.has(pair) }
+  }
 }
 
 proof fn a_pair_is_reported(
