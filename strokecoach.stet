@@ -5,8 +5,9 @@
 
 pub module
 
-part lifts, links, search, ties, proofs/links, proofs/search
+part lifts, links, promises, search, ties, proofs/links, proofs/review, proofs/search
 
+import ./band { Folded }
 import ./change { Change, Source }
 import ./drawing { Drawing, Model, is_exact_copy, max_plausible_strokes }
 import ./feedback { Link, feedback_for, is_in_order_without }
@@ -35,7 +36,6 @@ import ./trace {
   plain_backward, plain_either_way, plain_forward, turned, turning_reads_backward,
 }
 import ./tracings { are_separate, are_stand_ins, first_tracings, is_earlier_tracing, is_gone_over }
-import ./band { Folded }
 
 pub type Score = pairing.Score
 
@@ -164,198 +164,23 @@ pub fn Coach.recognize(self, attempt: [Stroke]) -> Recognition fails Problem {
 // Judges an attempt at the character `target`, and says which strokes to correct.
 pub fn Coach.review(self, target: Str, attempt: [Stroke]) -> Review fails Problem {
   claim fails == (@stroke_count(target) is none or attempt.any(stroke => stroke.is_empty()))
-  claim if succeeds and @stroke_count(target) is some(count) {
-    result.feedback.accounts_for(attempt.size, count)
+
+  // promises.stet spells these out, rule by rule.
+  claim if succeeds { keeps_the_rules_for_answers(self, target, attempt, result) }
+  claim if succeeds {
+    keeps_the_rules_for_pairs(Case.of(self, target, attempt, result))
   }
 
   claim if succeeds {
-    is_in_order_without(result.feedback.partners, result.feedback.out_of_order)
-  }
-
-  claim if succeeds and is_in_order_without(result.feedback.partners, []) {
-    result.feedback.out_of_order.size == 0
-  }
-
-  // The score and the feedback come from the same pairs.
-  claim if succeeds and @models.get(target) is some(model) and Attempt.of(attempt) returns drawn {
-    table = distances(drawn.shape, model.shape)
-    comparison = shape.compare(drawn.shape, model.shape)
-    result.score == comparison.score
-      and comparison.is_scored_by(table)
-      and reports(result.feedback, comparison.pairs, drawn, model)
-  }
-
-  // A copy that has no rival is read as its own model stroke, unless an earlier tracing is, or
-  // it's exempt.
-  claim if succeeds and @models.get(target) is some(model) and Attempt.of(attempt) returns drawn {
-    table = distances(drawn.shape, model.shape)
-    own = shape.compare(drawn.shape, model.shape)
-    every i, _ in drawn.origins {
-      every j, _ in model.origins {
-        if is_sole_copy(table, drawn.shape, model.shape, i, j)
-            and not is_exempt(i, j, own.drifted, own.again) {
-          drawn.keeps_its_model(i, model, j, result.feedback)
-        }
-      }
-    }
-  }
-
-  // No stroke is paired with one that it lies across or is a stub of, nor with one that it fits far
-  // worse than a model stroke that it lies on, unless it has drifted.
-  claim if succeeds and @models.get(target) is some(model) and Attempt.of(attempt) returns drawn {
-    table = distances(drawn.shape, model.shape)
-    every i, stroke in drawn.origins {
-      every j, proper in model.origins {
-        if result.feedback.partners[stroke.index] == proper.index {
-          not is_across(drawn.shape.slants[i], model.shape.slants[j])
-            and not is_stub(drawn.shape.length(i, table.scale), model.shape.lengths[j])
-            and (has_drifted(i, shape.compare(drawn.shape, model.shape).drifted)
-              or not is_misread(table, drawn.shape, model.shape, i, j))
-        }
-      }
-    }
-  }
-
-  // Two tracings of one stroke never stand for two model strokes.
-  claim if succeeds and @models.get(target) is some(model) and Attempt.of(attempt) returns drawn {
-    scale = distances(drawn.shape, model.shape).scale
-    reads_each_once(result.feedback, scale, drawn, model)
-  }
-
-  // A paired stroke is listed as misshapen exactly if it has a flaw, and isn't excused.
-  claim if succeeds and @models.get(target) is some(model) and Attempt.of(attempt) returns drawn {
-    names_the_flaws(result.feedback, distances(drawn.shape, model.shape).scale, drawn, model)
+    keeps_the_rules_for_flaws(Case.of(self, target, attempt, result))
   }
 
   claim if succeeds {
-    result.verdict.is_first_to_apply(
-      target,
-      result.recognition.reading,
-      result.score,
-      result.feedback,
-      result.recut is not none,
-    )
+    keeps_the_rules_for_readings(Case.of(self, target, attempt, result))
   }
 
-  // Near ties name every character in them, unless the sieve or the screen has lost one.
-  claim if succeeds
-      and @models.position(target) is some(number)
-      and Attempt.of(attempt) returns drawn {
-    @has_true_scores(result.recognition, drawn.shape)
-      and if @is_lossless(@search(drawn.shape, (number, result.score)), drawn.shape) {
-        @names_the_best(result.recognition, drawn.shape)
-      }
-  }
-
-  // Even then, the target is only passed over for a model that really scores clearly more.
-  claim if succeeds and result.score >= 600 {
-    result.recognition.reading.names(target)
-      or any other in result.recognition.candidates { other.score > result.score + 20 }
-  }
-
-  // A near tie is in order of its characters' places, and the target's is what this review shows.
-  claim if succeeds and Attempt.of(attempt) returns drawn {
-    @is_by_slips(result.recognition.reading, drawn)
-  }
-
-  claim if succeeds
-      and Attempt.of(attempt) returns drawn
-      and @place_in_tie(target, drawn) returns place {
-    place.slips == result.feedback.reversed.size + result.feedback.out_of_order.size
-      and place.points_lost == 1000 - result.score
-  }
-
-  // Nobody is corrected for copying the model exactly.
-  claim if succeeds and @has_model(target, attempt) {
-    result.score == 1000
-      and result.feedback.is_faultless()
-      and result.verdict is :correct | :near_tie
-  }
-
-  // Nobody is passed for another character, or with a fault in their strokes.
-  claim if succeeds and result.verdict is :correct | :near_tie {
-    result.recognition.reading.names(target) and result.feedback.is_faultless()
-  }
-
-  // Nor with a misshapen stroke, whatever the feedback lists.
-  claim if succeeds
-      and result.verdict is :correct | :near_tie
-      and @models.get(target) is some(model)
-      and Attempt.of(attempt) returns drawn {
-    scale = distances(drawn.shape, model.shape).scale
-    every i, stroke in drawn.origins {
-      every j, proper in model.origins {
-        if result.feedback.partners[stroke.index] == proper.index {
-          drawn.flaw_against(i, model, j, scale) is none
-        }
-      }
-    }
-  }
-
-  // An attempt is the wrong character only if its shape is read as another, even once it's recut.
   claim if succeeds {
-    reading = result.recut?.reading else result.recognition.reading
-    (result.verdict is :wrong_character | :unreadable) != reading.names(target)
-  }
-
-  claim if succeeds and result.recut is some(found) {
-    found.reading.names(target)
-      and found.score > result.score
-      and leads_the_others(found.score, target, result.recognition)
-  }
-
-  // There's only a recut if a stroke is missing, extra, misshapen or doesn't fit closely.
-  claim if succeeds
-      and result.recut is not none
-      and @models.get(target) is some(model)
-      and Attempt.of(attempt) returns drawn {
-    own = shape.compare(drawn.shape, model.shape)
-    result.feedback.missing.size + result.feedback.extra.size > 0 or any pair in own.pairs {
-      own.allowed.distance(pair.drawn, pair.model) > 40_000
-        or drawn.flaw_against(pair.drawn, model, pair.model, own.allowed.scale) is not none
-    }
-  }
-
-  // A recut is scored and read just as the attempt is.
-  claim if succeeds
-      and @models.position(target) is some(number)
-      and Attempt.of(attempt) returns drawn {
-    @gives(number, drawn, result.score, result.recognition.reading)
-      and result.recognition.is_same_but_for_order(
-        @recognition(drawn.shape, (number, result.score))
-      )
-  }
-
-  claim if succeeds
-      and result.recut is some(found)
-      and @models.position(target) is some(number)
-      and Attempt.of(found.strokes) returns divided {
-    @gives(number, divided, found.score, found.reading)
-  }
-
-  // A recut's score comes from the arranged strokes alone, which the laws in proved.stet rely on.
-  claim if succeeds
-      and @models.position(target) is some(number)
-      and Attempt.of(attempt) returns drawn {
-    model = @models.value_at(number)
-    own = shape.compare(drawn.shape, model.shape)
-    if drawn.may_have_wrong_lifts(model, own) {
-      by_shape = @recognition(drawn.shape, (number, own.score))
-      result.recut?.score == @division(number, arrange(attempt), drawn.shape, own, by_shape)?.score
-    } else {
-      result.recut is none
-    }
-  }
-
-  // An exact copy of any model is never recut, unless the sieve or the screen has lost that model.
-  claim if succeeds
-      and @models.position(target) is some(number)
-      and Attempt.of(attempt) returns drawn {
-    if @is_lossless(@search(drawn.shape, (number, result.score)), drawn.shape) {
-      every other in 0..@models.size {
-        if @is_copied(other, attempt, drawn.shape) { result.recut is none }
-      }
-    }
+    keeps_the_rules_for_recuts(Case.of(self, target, attempt, result))
   }
 
   model = @models.get(target) else fail :not_taught(target)
@@ -364,28 +189,7 @@ pub fn Coach.review(self, target: Str, attempt: [Stroke]) -> Review fails Proble
   comparison = shape.compare(drawn.shape, model.shape)
   score = comparison.score
   faults = drawn.feedback(model, comparison)
-  prove every pair in comparison.pairs {
-    drawn.keeps_its_model(pair.drawn, model, pair.model, faults)
-  } by {
-    a_pair_is_reported(faults, comparison.pairs, drawn, model, pair)
-  }
-
-  proof no_fault_means_no_flaw(faults, comparison.allowed.scale, drawn, model)
-  prove if @has_model(target, attempt) { score == 1000 and faults.is_faultless() } by {
-    an_exact_copy_is_perfect(drawn.shape, model.shape)
-    own_pairs_have_no_faults(faults, comparison.pairs, drawn, model)
-    own_pairs_have_no_flaws(faults, drawn, model)
-  }
-
   by_shape = @recognition(drawn.shape, (number, score))
-  prove every other in 0..@models.size {
-    if @is_copied(other, attempt, drawn.shape) and @names_the_best(by_shape, drawn.shape) {
-      any each in by_shape.candidates { each.name == @models.key_at(other) and each.score == 1000 }
-    }
-  } by {
-    a_copy_scores_1000(self, other, attempt, drawn)
-  }
-
   division = if drawn.may_have_wrong_lifts(model, comparison) {
     @division(number, arrange(attempt), drawn.shape, comparison, by_shape)
   } else {
@@ -393,7 +197,7 @@ pub fn Coach.review(self, target: Str, attempt: [Stroke]) -> Review fails Proble
   }
 
   reading = @fewest_slips_first(take by_shape.reading, drawn)
-  Review {
+  answer = Review {
     target,
     verdict: judge(target, reading, score, faults, division is not none),
     score,
@@ -401,6 +205,17 @@ pub fn Coach.review(self, target: Str, attempt: [Stroke]) -> Review fails Proble
     recognition: Recognition { reading, candidates: take by_shape.candidates },
     recut: division.map(found => found.recut(drawn.origins, model, self)),
   }
+
+  // These lemmas are in proofs/review.stet.
+  proof if Case.of(self, target, attempt, answer) is some(case) {
+    pairs_keep_their_rules(case)
+    flaws_keep_their_rules(case)
+    verdicts_keep_their_rules(case)
+    only_a_poor_fit_is_recut(case)
+    no_exact_copy_is_recut(case)
+  }
+
+  answer
 }
 
 fn Attempt.of(strokes: [Stroke]) -> Attempt fails Problem {
