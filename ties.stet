@@ -18,6 +18,12 @@ fn Coach.fewest_slips_first(self, take reading: Reading, drawn: Attempt) -> Read
   places.sort()
   prove unsorted.map(place => place.name) == names
   proof permutation_map(places, unsorted, place => place.name)
+
+  // So the order of the places is that of their names.
+  prove every place in places {
+    @place_in_tie(place.name, drawn) returns _ and @place_in_tie(place.name, drawn) == place
+  }
+
   :near_tie(places.map(place => place.name))
 }
 

@@ -24,7 +24,6 @@ pub simd fn second_tracings(
 
   var kept = List<Pair>(), again = List<Size>()
   best_first = pairs.sorted_by(each => table.at(each.drawn, each.model))
-  prove is_one_to_one(best_first)
   for done, pair in best_first {
     // So a pair that goes over a kept one has another drawn stroke.
     invariant every each in kept { best_first[..done].has(each) and pairs.has(each) }
@@ -77,8 +76,9 @@ pub simd fn first_tracings(
     .filled_by(origins.size, at => at)
     .filter(at => not pairs.any(pair => pair.drawn == at))
   for done, pair in pairs {
-    // Each of the claims holds all along.
     invariant are_stand_ins(chosen, pairs, allowed, origins, drawn) and is_one_to_one(chosen)
+
+    // This is why a stand-in has to be free.
     invariant if are_separate(pairs, drawn, model, allowed.scale) {
       are_separate(chosen, drawn, model, allowed.scale)
     }

@@ -125,10 +125,6 @@ proof fn links_stand_for_the_pairs(
   }
 
   every_stroke_has_a_place(model.origins)
-  prove every pair in chosen { drawn.stands_for(pair.drawn, pair.model, comparison.pairs) }
-  prove every pair: Pair {
-    if is_linked(pair, drawn, model, links) { chosen.has(pair) }
-  }
 }
 
 proof fn a_pair_is_reported(
